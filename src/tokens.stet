@@ -1,0 +1,20 @@
+// The administrator hands out tokens. A new one ends its holder's last.
+import server/auth
+import server/db { Tx }
+import server/http
+import server/verbs { Verbs }
+import ./access { Admin }
+import ./sources { Roster }
+
+// A token is never stored, so a retry can't be sent the same one. It gets a new one.
+pub fn add_routes(edit router: http.Router<Text>) {
+  router.change("POST /sources/:source/token", replace_importer_token, key: :ignored)
+}
+
+fn replace_importer_token(admin: Admin, edit tx: Tx, source: Roster) -> http.Response {
+  token = auth.new_token()
+  tx.must_change(
+    "update {access.sources_for_admin(admin)} set token_hash = {token.hash} where name = {source}"
+  )
+  http.json_with_token(201, "token", token)
+}
