@@ -6,3 +6,11 @@ import sql { Row }
 pub type Roster = personnel | contractor
 pub Roster is Json
 pub Roster is Row
+
+pub type Source = personnel | contractor | own_edit
+pub Source is Json { own_edit as "self" }
+
+pub table Roster.source(self) -> Source {
+  :personnel  => :personnel
+  :contractor => :contractor
+}
