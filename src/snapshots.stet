@@ -1,0 +1,80 @@
+// Checks an uploaded list, and gives each value one spelling so that rows can be compared.
+import error
+import json { Json }
+import unicode
+import server/account
+import ./people { Entry }
+
+pub const max_rows = 100_000
+
+pub type Words = Text where it.char_count() <= 200
+type Name = Words where not unicode.trim(it).is_empty(), "can't be blank"
+type Email = Text where is_email(it), "isn't an email address"
+type Groups = List<Name> where it.size <= 100
+
+data SentRow is Json {
+  id: Name,
+  name: Name,
+  email: Email,
+  title: Words? = none,
+  department: Words? = none,
+  agency: Words? = none,
+  phone: Words? = none,
+  groups: Groups = [],
+}
+
+type SentRows = List<SentRow> where it.size <= max_rows
+
+// `rows` has no default, since an empty list drops everyone.
+pub data Snapshot is Json { rows: SentRows }
+
+fn is_email(text: Str) -> Bool { account.is_email(unicode.trim(text)) }
+
+pub fn tidy_email(text: Str) -> Text { unicode.name_key(text) }
+
+pub fn tidy_group(text: Str) -> Text { unicode.name_key(text) }
+
+// A blank value is the same as none.
+pub fn tidy_value(text: Str?) -> Text? {
+  trimmed = unicode.trim(try text)
+  if trimmed.is_empty() { none } else { copy trimmed }
+}
+
+fn SentRow.tidy(self) -> Entry {
+  var groups = @groups.map(group => tidy_group(group))
+  groups.sort()
+  groups.dedup()
+  Entry {
+    id: unicode.trim(@id),
+    name: unicode.trim(@name),
+    email: tidy_email(@email),
+    title: tidy_value(@title),
+    department: tidy_value(@department),
+    agency: tidy_value(@agency),
+    phone: tidy_value(@phone),
+    groups,
+  }
+}
+
+// A snapshot that gives one id or email to two rows contradicts itself, so none of it is used.
+pub fn Snapshot.entries(self) -> List<Entry> {
+  entries = @rows.map(row => row.tidy())
+  var ids = Set<Text>(), emails = Set<Text>()
+  for at, entry in entries {
+    if not ids.add(entry.id) {
+      fail error.with_field(
+        error.bad_request("An earlier row has this id.", code: "repeated_id"),
+        "rows[{at}].id",
+      )
+    }
+
+    if not emails.add(entry.email) {
+      fail error.with_field(
+        error.bad_request("An earlier row has this email.", code: "repeated_email"),
+        "rows[{at}].email",
+      )
+    }
+  }
+
+  entries
+}
