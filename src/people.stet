@@ -28,6 +28,8 @@ pub data Person {
   own: OwnEdits = OwnEdits {},
 }
 
+pub type People = Map<Int, Person>
+
 pub type Field = name | email | title | department | agency | phone | preferred_name | location
 
 pub fn Person.listing(self, roster: Roster) -> read Listing? {
@@ -37,10 +39,10 @@ pub fn Person.listing(self, roster: Roster) -> read Listing? {
   }
 }
 
-pub fn Person.set_listing(edit self, roster: Roster, take listing: Listing) {
+pub fn Person.with_listing(self, roster: Roster, listing: Listing?) -> Person {
   match roster {
-    :personnel => @personnel = listing
-    :contractor => @contractor = listing
+    :personnel => Person { ..copy self, personnel: listing }
+    :contractor => Person { ..copy self, contractor: listing }
   }
 }
 
