@@ -1,11 +1,14 @@
 // Who is calling, and which rows they may reach. A statement takes each table from one of these
 // functions.
 
+import error
 import keys
 import sql { Row }
 import server/auth
-import server/http { Staff }
+import server/db { Tx }
+import server/http { SignedIn, Staff }
 import server/tables
+import server/verbs
 import ./sources { Roster }
 
 // ## Callers
@@ -14,6 +17,19 @@ import ./sources { Roster }
 pub type Role = person | importer | admin
 
 pub type Admin = Staff<Text>
+
+// The importer of the list that the path's :source names, or the admin.
+pub check Importer { pub readonly roster: Roster }
+
+pub data InSource { source: Roster }
+
+pub Importer is verbs.Caller<Text> {
+  checks = ["importer of this list"]
+  fn admit(take by: SignedIn<Text>, given: InSource, edit _tx: verbs.NoDatabase) -> Importer {
+    if by.role != Int(Role.admin) and by.id != importer_id(given.source) { fail error.forbidden() }
+    Importer { roster: given.source }
+  }
+}
 
 data SourceName is Row { name: Roster }
 
@@ -41,3 +57,39 @@ pub type Sources {}
 Sources is tables.Shared { name = "source" }
 
 pub fn sources_for_admin(_: Admin) -> sql.Writable<Sources, sql.Everyone> { Sources.rows() }
+
+// Each change to a list reads both lists, so they all take turns, across every copy of the server.
+pub fn take_turn(edit tx: Tx) {
+  _ = tx.all<Text>("select name from {Sources.rows()} order by name for no key update")
+}
+
+pub type Persons {}
+Persons is tables.Shared { name = "person" }
+
+pub fn persons() -> sql.Writable<Persons, sql.Everyone> { Persons.rows() }
+
+pub type Uploads {}
+
+Uploads is tables.Shared {
+  name = "upload"
+  fixed = ["source"]
+}
+
+pub fn uploads_of(roster: Roster) -> sql.Writable<Uploads, sql.Everyone> {
+  Uploads.rows().restrict_to("source = {roster}")
+}
+
+pub type Listings {}
+
+Listings is tables.Shared {
+  name = "listing"
+  fixed = ["source", "person_id"]
+}
+
+pub fn open_listings() -> sql.Rows<Listings> {
+  Listings.rows().where("closed_in is null").read_only()
+}
+
+pub fn listings_of(roster: Roster) -> sql.Writable<Listings, sql.Everyone> {
+  Listings.rows().where("source = {roster}")
+}

@@ -17,5 +17,41 @@ pub Migrations is db.Schema {
         insert into source (name) values ('personnel'), ('contractor')
         """,
     ),
+    // A listing is never edited. An upload closes it and opens another, so the open ones are the
+    // directory and the rest are its history. The foreign keys have the source in them, so that
+    // one list's upload can't open or close another's listing.
+    db.step(
+      "create_listing",
+      """
+        create table upload (
+          id bigserial primary key,
+          source text not null references source,
+          uploaded_at timestamptz not null default now(),
+          created bigint not null,
+          updated bigint not null,
+          deactivated bigint not null,
+          reactivated bigint not null,
+          unique (source, id));
+        create table person (id bigserial primary key);
+        create table listing (
+          person_id bigint not null references person,
+          source text not null,
+          source_id text not null,
+          name text not null,
+          email text not null,
+          title text,
+          department text,
+          agency text,
+          phone text,
+          groups text[] not null,
+          dropped_at timestamptz,
+          opened_in bigint not null,
+          closed_in bigint,
+          foreign key (source, opened_in) references upload (source, id),
+          foreign key (source, closed_in) references upload (source, id));
+        create unique index one_listing_per_person on listing (person_id, source) where closed_in is null;
+        create unique index one_person_per_id on listing (source, source_id) where closed_in is null
+        """,
+    ),
   ]
 }

@@ -11,10 +11,14 @@ import server/db { Db, Tx }
 import server/http
 import ./access { Role }
 import ./database
+import ./profiles
 import ./tokens
+import ./uploads
 
 fn add_routes(edit router: http.Router<Text>) {
   tokens.add_routes(edit router)
+  uploads.add_routes(edit router)
+  profiles.add_routes(edit router)
   router.health("/healthz", () => true)
 }
 
@@ -33,9 +37,9 @@ fn main() {
   // Check the settings first, since a migration can't be undone.
   http_config.validate(host)
 
-  // Transactions behave as if they ran one at a time, across all copies of the server. So what a
-  // handler has checked is still true when it commits.
-  var opened = db.open_from_settings(db.all_serializable())
+  // Changes to the lists take turns by a lock. If they were serializable instead, any small write
+  // could make a long upload start again.
+  var opened = db.open_from_settings(db.all_read_committed())
   opened.migrate<database.Migrations>()
 
   // Up to four cores serve requests. They share what's created above, and the database's

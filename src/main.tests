@@ -1,7 +1,8 @@
 // These tests run the real server beside an empty database, on a simulated network and clock.
+import json
 import keys { FakeKeys }
 import server/db { Schema }
-import server/scenarios { TestClient, anonymous, as_user }
+import server/scenarios { Reply, TestClient, anonymous, as_user }
 import server/test_db
 
 with scenarios
@@ -32,5 +33,103 @@ test "only the admin hands out tokens, and a new token ends the last one" {
     expect admin().post("/sources/payroll/token", "").status() == 404
     _ = importer("personnel")
     expect first.post("/sources/personnel/token", "").status() == 401
+  })
+}
+
+// ## Uploads
+
+data TestRow is json.Json {
+  id: Text,
+  name: Text,
+  email: Text,
+  title: Text? = none,
+  agency: Text? = none,
+  phone: Text? = none,
+  groups: List<Text> = [],
+}
+
+const ann = TestRow { id: "p1", name: "Ann", email: "ann@x.test", title: "Engineer" }
+const bo = TestRow { id: "p2", name: "Bo", email: "bo@x.test" }
+
+fn send(client: TestClient, source: Str, rows: [TestRow]) -> Reply {
+  client.post("/sources/{source}/uploads", json.object().put("rows", rows).finish())
+}
+
+fn upload(source: Str, rows: [TestRow]) -> Reply {
+  reply = send(admin(), source, rows)
+  expect reply.status() == 200
+  reply
+}
+
+fn profile(id: Int) -> Reply { admin().get("/people/{id}") }
+
+// A field's value and its source, as in "Ann from personnel".
+fn shown(id: Int, field: Str) -> Text {
+  reply = profile(id)
+  "{reply.text_at("fields.{field}.value")} from {reply.text_at("fields.{field}.source")}"
+}
+
+fn is_active(id: Int) -> Bool { profile(id).json_at("is_active") == "true" }
+
+fn stored_rows() -> List<List<Text?>> {
+  test_db.rows("select * from upload order by id")
+    + test_db.rows("select * from person order by id")
+    + test_db.rows("select * from listing order by opened_in, person_id, closed_in")
+}
+
+test "an upload creates, updates, deactivates and reactivates people" {
+  with_server(() => {
+    expect upload("personnel", [ann, bo]).int_at("created") == 2
+    expect shown(1, "title") == "Engineer from personnel" and profile(3).status() == 404
+
+    second = upload("personnel", [TestRow { ..ann, title: "Manager" }])
+    expect second.int_at("updated") == 1 and second.int_at("deactivated") == 1
+    expect shown(1, "title") == "Manager from personnel" and not is_active(2)
+
+    expect upload("personnel", [ann, bo]).int_at("reactivated") == 1
+    expect is_active(2)
+  })
+}
+
+test "the same snapshot changes nothing the second time" {
+  with_server(() => {
+    expect upload("personnel", [ann, bo]).int_at("upload_id") == 1
+    before = stored_rows()
+    expect upload("personnel", [bo, ann]).json_at("upload_id") == "null"
+    expect stored_rows() == before
+  })
+}
+
+test "two people swap emails in one upload" {
+  with_server(() => {
+    _ = upload("personnel", [ann, bo])
+    _ = upload("personnel", [
+      TestRow { ..ann, email: bo.email },
+      TestRow { ..bo, email: ann.email },
+    ])
+    expect shown(1, "name") == "Ann from personnel"
+      and shown(1, "email") == "bo@x.test from personnel"
+    expect shown(2, "name") == "Bo from personnel"
+      and shown(2, "email") == "ann@x.test from personnel"
+  })
+}
+
+test "a snapshot with a bad row is refused whole, and the reply names the row" {
+  with_server(() => {
+    for bad in [TestRow { ..bo, email: ann.email }, TestRow { ..bo, email: "bo" }] {
+      reply = send(admin(), "personnel", [ann, bad])
+      expect reply.status() == 400 and reply.text_at("field") == "rows[1].email"
+    }
+
+    expect send(admin(), "personnel", [ann, TestRow { ..bo, name: "B\0" }]).status() == 400
+    expect stored_rows().is_empty()
+  })
+}
+
+test "an importer uploads only its own list" {
+  with_server(() => {
+    agency = importer("contractor")
+    expect send(agency, "personnel", [ann]).status() == 403
+    expect send(agency, "contractor", [ann]).status() == 200
   })
 }

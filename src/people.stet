@@ -2,6 +2,7 @@
 //
 // The sources' values are kept apart, and a profile is worked out from them when it's read. So no
 // source has a way to overwrite another's.
+import sql { Row }
 import ./sources { Roster, Source }
 
 // One row of a list. `id` is the list's own identifier for the person.
@@ -16,9 +17,11 @@ pub data Entry {
   groups: List<Text> = [],
 }
 
+pub Entry is Row { id as "source_id" }
+
 // The last that a list said about a person. It's kept after the list drops them, so that they're
 // recognized if they come back.
-pub data Listing { entry: Entry, dropped_at: Moment? = none }
+pub data Listing is Row { entry: Entry, dropped_at: Moment? = none }
 
 pub data OwnEdits { preferred_name: Text? = none, phone: Text? = none, location: Text? = none }
 

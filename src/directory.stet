@@ -1,0 +1,60 @@
+// Reads people from the database, and saves plans to it.
+import sql { Row }
+import server/db { Tx }
+import ./access
+import ./people { Listing, People, Person }
+import ./plans { Plan }
+import ./sources { Roster }
+
+data StoredListing is Row { person_id: Int, source: Roster, listing: Listing }
+
+fn gather(take rows: List<StoredListing>) -> People {
+  var found = Map<Int, Person>()
+  for row in take rows {
+    edit person = found.get_or_insert(row.person_id, Person {})
+    person = person.with_listing(row.source, row.listing)
+  }
+
+  found
+}
+
+pub fn everyone(edit tx: Tx) -> People {
+  gather(tx.all<StoredListing>("select * from {access.open_listings()} order by person_id"))
+}
+
+pub fn find(edit tx: Tx, ids: [Int]) -> People {
+  gather(
+    tx.all<StoredListing>(
+      "select * from {access.open_listings()} where person_id = any({ids}) order by person_id"
+    )
+  )
+}
+
+data NewListing is Row { stored: StoredListing, opened_in: Int }
+
+pub fn save(edit tx: Tx, roster: Roster, upload_id: Int, plan: Plan) {
+  listings = access.listings_of(roster)
+  changed_ids = plan.changes.map(change => change.person_id)
+  tx.execute("""
+    update {listings} set closed_in = {upload_id}
+    where closed_in is null and person_id = any({changed_ids})
+    """)
+
+  var opened = plan.changes.map(change => (change.person_id, copy change.listing))
+  for at, person_id in add_people(edit tx, plan.newcomers.size) {
+    opened.push((person_id, Listing { entry: plan.newcomers[at] }))
+  }
+
+  _ = tx.insert_all(listings, opened.map(((person_id, listing)) => NewListing {
+    stored: StoredListing { person_id, source: roster, listing },
+    opened_in: upload_id,
+  }))
+}
+
+fn add_people(edit tx: Tx, count: Int) -> List<Int> {
+  tx.execute_all<Int>("""
+    insert into {access.persons()} (id)
+    select nextval('person_id_seq') from generate_series(1, {count})
+    returning id
+    """)
+}
