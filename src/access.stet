@@ -90,6 +90,8 @@ pub fn open_listings() -> sql.Rows<Listings> {
   Listings.rows().where("closed_in is null").read_only()
 }
 
+pub fn current_listings() -> sql.Rows<Listings> { open_listings().where("dropped_at is null") }
+
 pub fn listings_of(roster: Roster) -> sql.Writable<Listings, sql.Everyone> {
   Listings.rows().where("source = {roster}")
 }

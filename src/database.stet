@@ -53,5 +53,12 @@ pub Migrations is db.Schema {
         create unique index one_person_per_id on listing (source, source_id) where closed_in is null
         """,
     ),
+    db.step(
+      "index_listing",
+      """
+        create index listing_by_email on listing (email) where closed_in is null;
+        create index listing_by_group on listing using gin (groups) where closed_in is null
+        """,
+    ),
   ]
 }

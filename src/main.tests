@@ -133,3 +133,39 @@ test "an importer uploads only its own list" {
     expect send(agency, "contractor", [ann]).status() == 200
   })
 }
+
+// ## Looking people up
+
+fn ids_at(path: Str, client: TestClient = admin()) -> List<Int> {
+  reply = client.get(path)
+  List.filled_by(reply.int_at("items.size"), at => reply.int_at("items.{at}.id"))
+}
+
+test "groups follow the list, and a leaver is in none" {
+  with_server(() => {
+    _ = upload("personnel", [
+      TestRow { ..ann, groups: ["Ops", "web"] },
+      TestRow { ..bo, groups: ["ops"] },
+    ])
+    expect admin().get("/groups").json_at("items")
+      == `[{"name":"ops","members":2},{"name":"web","members":1}]`
+    expect ids_at("/people?group=OPS") == [1, 2]
+
+    _ = upload("personnel", [TestRow { ..ann, groups: ["ops"] }])
+    expect admin().get("/groups").json_at("items") == `[{"name":"ops","members":1}]`
+    expect profile(1).json_at("groups") == `[{"name":"ops","source":"personnel"}]`
+    expect profile(2).json_at("groups") == "[]" and ids_at("/people?group=ops") == [1]
+  })
+}
+
+test "people are listed a page at a time, and found by email" {
+  with_server(() => {
+    _ = upload("personnel", [ann, bo])
+    expect ids_at("/people?limit=1") == [1]
+    expect ids_at("/people?after={admin().get("/people?limit=1").text_at("next")}") == [2]
+    expect ids_at("/people?email=BO@x.test") == [2]
+
+    _ = upload("personnel", [ann])
+    expect ids_at("/people") == [1] and ids_at("/people?is_active=false") == [2]
+  })
+}

@@ -59,6 +59,15 @@ pub fn Person.is_active(self) -> Bool {
   @is_listed_by(:personnel) or @is_listed_by(:contractor)
 }
 
+// The groups that one list gives this person. They end when it drops them.
+pub fn Person.groups_from(self, roster: Roster) -> List<Text> {
+  spec stored = if roster == :personnel { @personnel } else { @contractor }
+  claim result == if stored is some(found) and is_current(stored) { found.entry.groups } else { [] }
+
+  listing = @listing(roster) else return []
+  if listing.dropped_at is none { listing.entry.groups } else { [] }
+}
+
 // The list that speaks for this person. If neither lists them, it's the last that did, so that a
 // profile doesn't go back to older values when it's deactivated.
 fn Person.main_roster(self) -> Roster {

@@ -1,24 +1,33 @@
-// Shows people, with the source of each value.
+// Shows people and their groups, with the source of each value.
 import error
 import json { Json }
-import server/db { Tx }
+import sql { Row }
+import server/db { Page, Tx }
 import server/http
+import server/owned
 import server/verbs { Verbs }
 import ./access { Admin }
 import ./directory
 import ./people { Field, Person }
+import ./snapshots
 import ./sources { Roster, Source }
 
-pub fn add_routes(edit router: http.Router<Text>) { router.query("GET /people/:id", show_person) }
+pub fn add_routes(edit router: http.Router<Text>) {
+  router.query("GET /people", list_people)
+  router.query("GET /people/:id", show_person)
+  router.query("GET /groups", list_groups)
+}
 
 data Sourced is Json { value: Text, source: Source }
+data Membership is Json { name: Text, source: Roster }
 
-// A field that's blank is left out.
+// A field that's blank is left out. A group that both lists give is there once for each.
 data Profile is Json {
   id: Int,
   is_active: Bool,
   listed_by: List<Roster>,
   fields: Map<Text, Sourced>,
+  groups: List<Membership>,
 }
 
 fn profile_of(id: Int, person: Person) -> Profile {
@@ -30,9 +39,60 @@ fn profile_of(id: Int, person: Person) -> Profile {
   }
 
   listed_by = Roster.all.filter(roster => person.is_listed_by(roster))
-  Profile { id, is_active: person.is_active(), listed_by, fields }
+  groups = Roster.all.flat_map(source => person.groups_from(source)
+    .map(name => Membership { name, source }))
+  Profile { id, is_active: person.is_active(), listed_by, fields, groups }
 }
 
 fn show_person(_: Admin, edit tx: Tx, id: Int) -> Profile {
   profile_of(id, error.found(directory.find(edit tx, [id]).get(id)))
+}
+
+type Paging = owned.Wanted<100>
+
+data Filter is http.Query { is_active: Bool = true, email: Text? = none, group: Text? = none }
+data PersonId is Row { id: Int }
+
+fn list_people(_: Admin, edit tx: Tx, filter: Filter, paging: Paging) -> Page<Profile> {
+  (open, current) = (access.open_listings(), access.current_listings())
+  email = filter.email.map(text => snapshots.tidy_email(text))
+  var rows = access.persons().read_only()
+  if filter.is_active {
+    rows = rows.where("id in (select found.person_id from {current} found)")
+  } else {
+    rows = rows.where("""
+      exists (select 1 from {open} found where found.person_id = person.id)
+      and not exists (select 1 from {current} found where found.person_id = person.id)
+      """)
+  }
+
+  if email is some(address) {
+    rows =
+      rows.where("id in (select found.person_id from {open} found where found.email = {address})")
+  }
+
+  if filter.group is some(text) {
+    wanted: List<Text> = [snapshots.tidy_group(text)]
+    rows = rows.where(
+      "id in (select found.person_id from {current} found where found.groups @> {wanted}::text[])"
+    )
+  }
+
+  page = tx.page<PersonId>(rows, "id", paging.page())
+  var found = directory.find(edit tx, page.items.map(item => item.id))
+
+  // A list that doesn't own someone's email may have another for them, which isn't to be shown.
+  found.retain((_, person) => email is none or person.value(:email) == email)
+  Page { items: found.map((id, person) => profile_of(id, person)), next: page.next }
+}
+
+data Group is Json, Row { name: Text, members: Int }
+
+fn list_groups(_: Admin, edit tx: Tx, paging: Paging) -> Page<Group> {
+  groups: sql.Rows<Group> = """
+    select joined.name, count(distinct person_id) as members
+    from {access.current_listings()} cross join unnest(groups) joined (name)
+    group by joined.name
+    """
+  tx.page<Group>(groups, "name", paging.page())
 }
