@@ -95,3 +95,18 @@ pub fn current_listings() -> sql.Rows<Listings> { open_listings().where("dropped
 pub fn listings_of(roster: Roster) -> sql.Writable<Listings, sql.Everyone> {
   Listings.rows().where("source = {roster}")
 }
+
+pub type Holds {}
+
+Holds is tables.Shared {
+  name = "hold"
+  fixed = ["source"]
+}
+
+pub fn open_holds_for_admin(_: Admin) -> sql.Rows<Holds> {
+  Holds.rows().where("closed_in is null").read_only()
+}
+
+pub fn holds_of(roster: Roster) -> sql.Writable<Holds, sql.Everyone> {
+  Holds.rows().where("source = {roster}")
+}

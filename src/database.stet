@@ -60,5 +60,30 @@ pub Migrations is db.Schema {
         create index listing_by_group on listing using gin (groups) where closed_in is null
         """,
     ),
+    // Holds are opened and closed as listings are.
+    db.step(
+      "create_hold",
+      """
+        alter table upload add column held bigint not null default 0;
+        create table hold (
+          id bigserial primary key,
+          source text not null,
+          source_id text not null,
+          name text not null,
+          email text not null,
+          title text,
+          department text,
+          agency text,
+          phone text,
+          groups text[] not null,
+          doubt text not null,
+          candidates bigint[] not null,
+          opened_in bigint not null,
+          closed_in bigint,
+          foreign key (source, opened_in) references upload (source, id),
+          foreign key (source, closed_in) references upload (source, id));
+        create unique index one_hold_per_id on hold (source, source_id) where closed_in is null
+        """,
+    ),
   ]
 }

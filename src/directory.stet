@@ -2,6 +2,7 @@
 import sql { Row }
 import server/db { Tx }
 import ./access
+import ./matching { Hold }
 import ./people { Listing, People, Person }
 import ./plans { Plan }
 import ./sources { Roster }
@@ -30,9 +31,18 @@ pub fn find(edit tx: Tx, ids: [Int]) -> People {
   )
 }
 
-data NewListing is Row { stored: StoredListing, opened_in: Int }
+pub fn held_rows(edit tx: Tx, roster: Roster) -> List<Hold> {
+  tx.all<Hold>("select * from {access.holds_of(roster)} where closed_in is null order by id")
+}
 
 pub fn save(edit tx: Tx, roster: Roster, upload_id: Int, plan: Plan) {
+  save_listings(edit tx, roster, upload_id, plan)
+  save_holds(edit tx, roster, upload_id, plan)
+}
+
+data NewListing is Row { stored: StoredListing, opened_in: Int }
+
+fn save_listings(edit tx: Tx, roster: Roster, upload_id: Int, plan: Plan) {
   listings = access.listings_of(roster)
   changed_ids = plan.changes.map(change => change.person_id)
   tx.execute("""
@@ -57,4 +67,19 @@ fn add_people(edit tx: Tx, count: Int) -> List<Int> {
     select nextval('person_id_seq') from generate_series(1, {count})
     returning id
     """)
+}
+
+data NewHold is Row { source: Roster, hold: Hold, opened_in: Int }
+
+fn save_holds(edit tx: Tx, roster: Roster, upload_id: Int, plan: Plan) {
+  holds = access.holds_of(roster)
+  tx.execute("""
+    update {holds} set closed_in = {upload_id}
+    where closed_in is null and source_id = any({plan.closed_holds})
+    """)
+  _ = tx.insert_all(holds, plan.opened_holds.map(hold => NewHold {
+    source: roster,
+    hold,
+    opened_in: upload_id,
+  }))
 }

@@ -11,6 +11,7 @@ import server/db { Db, Tx }
 import server/http
 import ./access { Role }
 import ./database
+import ./holds
 import ./profiles
 import ./tokens
 import ./uploads
@@ -18,6 +19,7 @@ import ./uploads
 fn add_routes(edit router: http.Router<Text>) {
   tokens.add_routes(edit router)
   uploads.add_routes(edit router)
+  holds.add_routes(edit router)
   profiles.add_routes(edit router)
   router.health("/healthz", () => true)
 }

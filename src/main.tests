@@ -75,6 +75,7 @@ fn stored_rows() -> List<List<Text?>> {
   test_db.rows("select * from upload order by id")
     + test_db.rows("select * from person order by id")
     + test_db.rows("select * from listing order by opened_in, person_id, closed_in")
+    + test_db.rows("select * from hold order by id")
 }
 
 test "an upload creates, updates, deactivates and reactivates people" {
@@ -167,5 +168,65 @@ test "people are listed a page at a time, and found by email" {
 
     _ = upload("personnel", [ann])
     expect ids_at("/people") == [1] and ids_at("/people?is_active=false") == [2]
+  })
+}
+
+// ## Matching by email
+
+const ann_as_contractor = TestRow {
+  id: "c1",
+  name: "Ann",
+  email: "ann@x.test",
+  title: "Temp",
+  agency: "Acme",
+}
+
+const doubtful_ann = TestRow { ..ann_as_contractor, name: "A. Lee" }
+
+test "someone on both lists has each one's fields and groups, until both drop them" {
+  with_server(() => {
+    _ = upload("personnel", [TestRow { ..ann, agency: "None", groups: ["staff"] }])
+    expect upload("contractor", [TestRow { ..ann_as_contractor, groups: ["temps"] }])
+        .int_at("created")
+      == 0
+    expect shown(1, "title") == "Engineer from personnel"
+      and shown(1, "agency") == "Acme from contractor"
+    expect profile(1).int_at("groups.size") == 2
+
+    expect upload("personnel", []).int_at("deactivated") == 0
+    expect is_active(1) and shown(1, "title") == "Temp from contractor"
+    expect profile(1).json_at("groups") == `[{"name":"temps","source":"contractor"}]`
+
+    expect upload("contractor", []).int_at("deactivated") == 1
+    expect not is_active(1)
+  })
+}
+
+test "a search doesn't find someone by an email that their profile doesn't show" {
+  with_server(() => {
+    _ = upload("contractor", [ann_as_contractor])
+    _ = upload("personnel", [ann])
+    _ = upload("personnel", [TestRow { ..ann, email: "lee@x.test" }])
+    expect ids_at("/people?email=ann@x.test").is_empty()
+      and ids_at("/people?email=lee@x.test") == [1]
+  })
+}
+
+test "a doubtful row is held once, and until it leaves the list" {
+  with_server(() => {
+    _ = upload("personnel", [ann])
+    expect upload("contractor", [doubtful_ann]).int_at("held") == 1
+    holds = admin().get("/holds")
+    expect holds.text_at("items.0.doubt") == "name_differs"
+      and holds.json_at("items.0.candidates") == "[1]"
+    expect holds.text_at("items.0.row.name") == "A. Lee"
+      and profile(1).json_at("listed_by") == `["personnel"]`
+
+    before = stored_rows()
+    expect upload("contractor", [doubtful_ann]).int_at("held") == 1
+    expect stored_rows() == before
+
+    expect upload("contractor", []).int_at("held") == 0
+    expect ids_at("/holds").is_empty()
   })
 }

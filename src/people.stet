@@ -2,6 +2,7 @@
 //
 // The sources' values are kept apart, and a profile is worked out from them when it's read. So no
 // source has a way to overwrite another's.
+import json { Json }
 import sql { Row }
 import ./sources { Roster, Source }
 
@@ -17,6 +18,7 @@ pub data Entry {
   groups: List<Text> = [],
 }
 
+pub Entry is Json
 pub Entry is Row { id as "source_id" }
 
 // The last that a list said about a person. It's kept after the list drops them, so that they're

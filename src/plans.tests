@@ -1,9 +1,16 @@
 // A directory in memory, which applies plans as the database does. People are numbered from 1.
-type Directory { people: People = Map(), now: Moment = Moment.epoch() }
+type Directory {
+  people: People = Map(),
+  holds: Map<Roster, List<Hold>> = Map(),
+  now: Moment = Moment.epoch(),
+}
 
 fn Directory.upload(edit self, roster: Roster, rows: [Entry]) -> Plan {
   @now += 1h
-  planned = plan(@people, roster, rows, @now)
+  edit held = @holds.get_or_insert(roster, [])
+  planned = plan(@people, roster, held, rows, @now)
+  held.retain(hold => not planned.closed_holds.has(hold.entry.id))
+  held.extend(planned.opened_holds)
   for change in planned.changes {
     @people[change.person_id] = @person(change.person_id).with_listing(roster, change.listing)
   }
@@ -55,4 +62,65 @@ test "each list has its own ids, and drops only its own people" {
   cy = row("1", "Cy", "c")
   expect directory.upload(:contractor, [cy]) == Plan { newcomers: [cy] }
   expect directory.upload(:contractor, []).effects() == [(3, :deactivated)]
+}
+
+// ## Matching by email
+
+fn Plan.doubts(self) -> List<(matching.Doubt, List<Int>)> {
+  @opened_holds.map(hold => (hold.doubt, copy hold.candidates))
+}
+
+test "an unknown id is matched by its email if the name agrees" {
+  var directory = ann_and_bo()
+  expect directory.upload(:contractor, [row("c", "ANN", "a")]).effects() == [(1, :updated)]
+
+  // She stays active until both lists have dropped her.
+  expect directory.upload(:personnel, [row("2", "Bo", "b")]).effects() == [(1, :updated)]
+  expect directory.upload(:contractor, []).effects() == [(1, :deactivated)]
+}
+
+test "a list can renumber its people" {
+  var directory = ann_and_bo()
+  planned = directory.upload(:personnel, [row("8", "Ann", "a"), row("9", "Bo", "b")])
+  expect planned.effects() == [(1, :updated), (2, :updated)] and planned.newcomers.is_empty()
+}
+
+test "a newcomer can have an email that someone gives up in the same upload" {
+  var directory = ann_and_bo()
+  planned = directory.upload(:personnel, [row("3", "Ann", "a"), row("1", "Ann", "c")])
+  expect planned.newcomers == [row("3", "Ann", "a")] and planned.doubts().is_empty()
+}
+
+test "another name is held, and the person that it may be stays active meanwhile" {
+  var directory = ann_and_bo()
+  rows = [row("9", "Ann Li", "a"), row("2", "Bo", "b")]
+  planned = directory.upload(:personnel, rows)
+  expect planned.doubts() == [(:name_differs, [1])] and planned.changes.is_empty()
+  expect directory.upload(:personnel, rows) == Plan {}
+
+  // The hold ends when its row goes.
+  later = directory.upload(:personnel, rows[1..])
+  expect later.closed_holds == ["9"] and later.effects() == [(1, :deactivated)]
+}
+
+test "a leaver's email is held, even with the same name" {
+  var directory = ann_and_bo()
+  _ = directory.upload(:personnel, [])
+  planned = directory.upload(:contractor, [row("c", "Ann", "a")])
+  expect planned.doubts() == [(:former_email, [1])] and planned.changes.is_empty()
+}
+
+test "an email that two people have had is held" {
+  var directory = ann_and_bo()
+  _ = directory.upload(:personnel, [row("2", "Bo", "a")])
+  expect directory.upload(:contractor, [row("c", "Bo", "a")]).doubts()
+    == [(:several_people, [1, 2])]
+}
+
+test "two rows that point to one person are both held" {
+  var directory = ann_and_bo()
+  _ = directory.upload(:contractor, [row("c", "Ann", "a")])
+  _ = directory.upload(:contractor, [row("c", "Ann", "c")])
+  planned = directory.upload(:contractor, [row("d", "Ann", "a"), row("e", "Ann", "c")])
+  expect planned.doubts() == [(:several_rows, [1]), (:several_rows, [1])]
 }

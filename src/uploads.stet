@@ -16,14 +16,22 @@ pub fn add_routes(edit router: http.Router<Text>) {
   router.with(whole_list, group => group.change("POST /sources/:source/uploads", upload))
 }
 
-data Counts is Json, Row { created: Int, updated: Int, deactivated: Int, reactivated: Int }
+// `held` is how many of the list's rows are waiting afterward, including any that were already.
+data Counts is Json, Row {
+  created: Int,
+  updated: Int,
+  deactivated: Int,
+  reactivated: Int,
+  held: Int,
+}
 
-fn counts_of(plan: Plan) -> Counts {
+fn counts_of(plan: Plan, held_before: Int) -> Counts {
   Counts {
     created: plan.newcomers.size,
     updated: plan.changes.count(change => change.effect == :updated),
     deactivated: plan.changes.count(change => change.effect == :deactivated),
     reactivated: plan.changes.count(change => change.effect == :reactivated),
+    held: held_before - plan.closed_holds.size + plan.opened_holds.size,
   }
 }
 
@@ -35,15 +43,17 @@ fn upload(importer: Importer, edit tx: Tx, snapshot: Snapshot) -> Receipt {
   rows = snapshot.entries()
   roster = importer.roster
   access.take_turn(edit tx)
-  plan = plans.plan(directory.everyone(edit tx), roster, rows, Clock.now())
-  counts = counts_of(plan)
+  held = directory.held_rows(edit tx, roster)
+  plan = plans.plan(directory.everyone(edit tx), roster, held, rows, Clock.now())
+  counts = counts_of(plan, held.size)
   if plan == Plan {} {
     return Receipt { upload_id: none, counts: format.Flat(counts) }
   }
 
   upload_id = row.required(tx.execute_one<Int>("""
-    insert into {access.uploads_of(roster)} (source, created, updated, deactivated, reactivated)
-    values ({roster}, {counts.created}, {counts.updated}, {counts.deactivated}, {counts.reactivated})
+    insert into {access.uploads_of(roster)} (source, created, updated, deactivated, reactivated, held)
+    values ({roster}, {counts.created}, {counts.updated}, {counts.deactivated},
+      {counts.reactivated}, {counts.held})
     returning id
     """))
   directory.save(edit tx, roster, upload_id, plan)
