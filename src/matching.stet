@@ -2,7 +2,7 @@
 import json { Json }
 import sql { Row }
 import unicode
-import ./people { Entry, People, Person }
+import ./people { Entry, People, Person, person_in }
 import ./sources { Roster }
 
 pub type Doubt =
@@ -10,6 +10,7 @@ pub type Doubt =
   | former_email    // The email was someone's when a list dropped them, and may have been reused.
   | several_people  // The email points to more than one person.
   | several_rows    // Another row's email points to the same person.
+  | email_taken     // The row would give someone an email that another active person has.
 
 pub Doubt is Json
 pub Doubt is Row
@@ -37,8 +38,7 @@ pub fn match_rows(people: People, roster: Roster, rows: [Entry]) -> List<Match> 
     candidates = by_email.get(row.email) else return :newcomer
     [person_id] = candidates else return :held(:several_people, candidates)
     if rows_pointing_to.get(person_id) != 1 { return :held(:several_rows, candidates) }
-    person = people.get(person_id) else panic("a candidate is one of the people")
-    if doubt_about(row, person) is some(doubt) {
+    if doubt_about(row, person_in(people, person_id)) is some(doubt) {
       :held(doubt, candidates)
     } else {
       :person(person_id)

@@ -35,6 +35,10 @@ pub data Person {
 
 pub type People = Map<Int, Person>
 
+pub fn person_in(people: People, id: Int) -> read Person {
+  people.get(id) else panic("the id came from these people")
+}
+
 pub type Field = name | email | title | department | agency | phone | preferred_name | location
 
 pub fn Person.listing(self, roster: Roster) -> read Listing? {

@@ -1,7 +1,7 @@
 // Works out what a snapshot changes. A plan's listings and holds are all for the snapshot's own
 // list, so it can't touch what another source said.
-import ./matching { Hold }
-import ./people { Entry, Listing, People, Person }
+import ./matching { Hold, Match }
+import ./people { Entry, Listing, People, Person, person_in }
 import ./sources { Roster }
 
 pub type Effect = updated | deactivated | reactivated
@@ -23,21 +23,22 @@ type Mention =
 
 // `held` has the list's rows that are waiting from before.
 pub fn plan(people: People, roster: Roster, held: [Hold], rows: [Entry], now: Moment) -> Plan {
-  var result = Plan {}, mentions = Map<Int, Mention>(), holds = List<Hold>()
-  for at, found in matching.match_rows(people, roster, rows) {
+  var matches = matching.match_rows(people, roster, rows)
+  hold_taken_emails(edit matches, people, roster, rows, now)
+
+  var result = Plan {}, holds = List<Hold>()
+  for at, found in matches {
     match found {
-      :person(person_id) => mentions[person_id] = :row(rows[at])
+      :person(_) => {}
       :newcomer => result.newcomers.push(rows[at])
-      :held(doubt, candidates) => {
-        for person_id in candidates { mentions[person_id] = :maybe }
-        holds.push(Hold { entry: rows[at], doubt, candidates })
-      }
+      :held(doubt, candidates) => holds.push(Hold { entry: rows[at], doubt, candidates })
     }
   }
 
   result.opened_holds = without(holds, held)
   result.closed_holds = without(held, holds).map(hold => copy hold.entry.id)
 
+  mentions = mentions_in(matches, people, roster, rows)
   for person_id, person in people {
     before = person.listing(roster)
     listing = next_listing(before, mentions.get(person_id) else :absent, now) else continue
@@ -54,6 +55,36 @@ fn without(holds: [Hold], others: [Hold]) -> List<Hold> {
   holds.filter(hold => not unwanted.has(hold))
 }
 
+// Anyone who isn't in the result is absent.
+fn mentions_in(
+  matches: [Match],
+  people: People,
+  roster: Roster,
+  rows: [Entry],
+) -> Map<Int, Mention> {
+  var mentions = Map<Int, Mention>()
+  for at, found in matches {
+    match found {
+      :person(person_id) => mentions[person_id] = :row(rows[at])
+      :newcomer => {}
+      :held(_, candidates) => for person_id in candidates {
+        mentions[person_id] = mention_while_held(person_in(people, person_id), roster, rows[at])
+      }
+    }
+  }
+
+  mentions
+}
+
+// A row with someone's own id lists them even while it's held, but with the values that they had.
+fn mention_while_held(person: Person, roster: Roster, row: Entry) -> Mention {
+  if person.listing(roster) is some(listing) and listing.entry.id == row.id {
+    :row(listing.entry)
+  } else {
+    :maybe
+  }
+}
+
 fn next_listing(before: Listing?, mention: Mention, now: Moment) -> Listing? {
   match mention {
     :row(entry) => Listing { entry }
@@ -68,4 +99,57 @@ fn next_listing(before: Listing?, mention: Mention, now: Moment) -> Listing? {
 fn effect_of(before: Person, after: Person) -> Effect {
   if before.is_active() == after.is_active() { return :updated }
   if after.is_active() { :reactivated } else { :deactivated }
+}
+
+// Holds each row that would give someone an email that another active person keeps. It goes by who
+// has each email after the upload, so people can swap theirs, or pass them around a ring.
+fn hold_taken_emails(
+  edit matches: List<Match>,
+  people: People,
+  roster: Roster,
+  rows: [Entry],
+  now: Moment,
+) {
+  var row_taking = Map<Text, Int>(), movers = Set<Int>()
+  for at, found in matches {
+    if found is :newcomer { row_taking[rows[at].email] = at }
+    :person(person_id) = found else continue
+    person = person_in(people, person_id)
+    if email_after(person, roster, :row(rows[at]), now)
+        != email_while_held(person, roster, rows[at], now) {
+      row_taking[rows[at].email] = at
+      movers.add(person_id)
+    }
+  }
+
+  mentions = mentions_in(matches, people, roster, rows)
+  var kept = people.filter_map((person_id, person) => {
+    if movers.has(person_id) { return none }
+    email_after(person, roster, mentions.get(person_id) else :absent, now)
+  })
+
+  while kept.pop() is some(email) {
+    at = row_taking.swap_remove(email) else continue
+    var candidates = List<Int>()
+    if matches[at] is :person(person_id) {
+      candidates.push(person_id)
+
+      // They now keep the email that they were giving up, which another row may want.
+      if email_while_held(person_in(people, person_id), roster, rows[at], now) is some(own) {
+        kept.push(own)
+      }
+    }
+
+    matches[at] = :held(:email_taken, candidates)
+  }
+}
+
+// The email that their profile would show, or none if they'd be inactive.
+fn email_after(person: Person, roster: Roster, mention: Mention, now: Moment) -> Text? {
+  after = person.with_listing(roster, next_listing(person.listing(roster), mention, now))
+  if after.is_active() { after.value(:email) } else { none }
+}
+
+fn email_while_held(person: Person, roster: Roster, row: Entry, now: Moment) -> Text? {
+  email_after(person, roster, mention_while_held(person, roster, row), now)
 }

@@ -124,3 +124,44 @@ test "two rows that point to one person are both held" {
   planned = directory.upload(:contractor, [row("d", "Ann", "a"), row("e", "Ann", "c")])
   expect planned.doubts() == [(:several_rows, [1]), (:several_rows, [1])]
 }
+
+// ## Emails that are taken
+
+test "a known id with someone else's email is held, and so is a row that waits for its old one" {
+  var directory = ann_and_bo()
+  _ = directory.upload(:contractor, [row("c", "Cy", "c")])
+  rows = [row("3", "Di", "b"), row("2", "Bo", "a"), row("1", "Ann", "c")]
+  planned = directory.upload(:personnel, rows)
+  expect planned.doubts() == [(:email_taken, []), (:email_taken, [2]), (:email_taken, [1])]
+  expect planned.changes.is_empty() and planned.newcomers.is_empty()
+  expect directory.upload(:personnel, rows) == Plan {}
+
+  // Once the email is free, the same rows go through.
+  _ = directory.upload(:contractor, [])
+  expect directory.upload(:personnel, rows).closed_holds == ["3", "2", "1"]
+  expect directory.person(1).value(:email) == "c"
+}
+
+test "people on both lists swap emails, one list at a time" {
+  var directory = ann_and_bo()
+  _ = directory.upload(:contractor, [row("1", "Ann", "a"), row("2", "Bo", "b")])
+  planned = directory.upload(each(Roster.all), [row("1", "Ann", "b"), row("2", "Bo", "a")])
+  expect planned.effects() == [(1, :updated), (2, :updated)] and planned.doubts().is_empty()
+}
+
+test "three people pass their emails around" {
+  var directory = Directory {}
+  _ = directory.upload(:personnel, [row("1", "Ann", "a"), row("2", "Bo", "b"), row("3", "Cy", "c")])
+  planned =
+    directory.upload(:personnel, [row("1", "Ann", "b"), row("2", "Bo", "c"), row("3", "Cy", "a")])
+  expect planned.changes.size == 3 and planned.doubts().is_empty()
+}
+
+test "someone who comes back is active even if their row is held" {
+  var directory = ann_and_bo()
+  _ = directory.upload(:personnel, [])
+  _ = directory.upload(:contractor, [row("c", "Cy", "c")])
+  planned = directory.upload(:personnel, [row("1", "Ann", "c")])
+  expect planned.doubts() == [(:email_taken, [1])] and planned.effects() == [(1, :reactivated)]
+  expect directory.person(1).value(:email) == "a"
+}
