@@ -35,6 +35,11 @@ pub fn held_rows(edit tx: Tx, roster: Roster) -> List<Hold> {
   tx.all<Hold>("select * from {access.holds_of(roster)} where closed_in is null order by id")
 }
 
+// The upload that the list now stands at.
+pub fn latest_upload(edit tx: Tx, roster: Roster) -> Int? {
+  tx.one<Int>("select id from {access.uploads_of(roster)} order by id desc limit 1")
+}
+
 pub fn save(edit tx: Tx, roster: Roster, upload_id: Int, plan: Plan) {
   save_listings(edit tx, roster, upload_id, plan)
   save_holds(edit tx, roster, upload_id, plan)

@@ -1,16 +1,27 @@
-// The administrator sees the rows that were held.
+// The administrator sees the rows that were held, and decides who each is.
+import error
 import json { Json }
 import sql { Row }
-import server/db { Page }
+import server/db { Page, Tx }
 import server/http
 import server/owned
+import server/row
 import server/verbs { Verbs }
 import ./access { Admin }
-import ./matching { Doubt }
+import ./directory
+import ./matching { Decision, Doubt }
 import ./people { Entry }
+import ./plans { Refusal }
 import ./sources { Roster }
+import ./uploads
 
-pub fn add_routes(edit router: http.Router<Text>) { router.read("GET /holds", list_holds) }
+pub fn add_routes(edit router: http.Router<Text>) {
+  router.read("GET /holds", list_holds)
+  router.with(uploads.whole_directory, group => {
+    group.change("POST /holds/:id/match", match_to_person)
+    group.change("POST /holds/:id/create", create_person)
+  })
+}
 
 data StoredHold is Json, Row {
   id: Int,
@@ -22,4 +33,39 @@ data StoredHold is Json, Row {
 
 fn list_holds(admin: Admin, paging: owned.Wanted<100>) -> Page<StoredHold> {
   db.page<StoredHold>(access.open_holds_for_admin(admin), "id", paging.page())
+}
+
+data Chosen is Json, Row { person_id: Int }
+
+fn match_to_person(admin: Admin, edit tx: Tx, id: Int, chosen: Chosen) -> Chosen {
+  decide(admin, edit tx, id, chosen.person_id)
+}
+
+fn create_person(admin: Admin, edit tx: Tx, id: Int) -> Chosen { decide(admin, edit tx, id, none) }
+
+// A hold gets a new id whenever its row changes, so a decision is about the row that was seen.
+fn decide(admin: Admin, edit tx: Tx, hold_id: Int, person_id: Int?) -> Chosen {
+  access.take_turn(edit tx)
+  hold = error.found(tx.find<StoredHold>(access.open_holds_for_admin(admin), hold_id))
+  (roster, decision) = (hold.source, Decision { row_id: hold.row.id, person_id })
+  (people, held) = (directory.everyone(edit tx), directory.held_rows(edit tx, roster))
+  plan = plans.plan_decision(people, roster, held, decision, Clock.now()) catch refusal {
+    fail error_for(refusal)
+  }
+
+  upload_id = directory.latest_upload(edit tx, roster) else panic("a hold comes from an upload")
+  directory.save(edit tx, roster, upload_id, plan)
+  row.required(tx.one<Chosen>("""
+    select person_id from {access.open_listings()} where source = {roster} and source_id = {hold.row.id}
+    """))
+}
+
+fn error_for(refusal: Refusal) -> error.Error {
+  match refusal {
+    :no_such_person => error.bad_request("There's no such person.", code: "no_such_person")
+    :id_is_anothers =>
+      error.conflict("This row's id belongs to another person.", code: "id_is_anothers")
+    :person_has_a_row =>
+      error.conflict("The list has another row for that person.", code: "person_has_a_row")
+  }
 }

@@ -230,3 +230,33 @@ test "a doubtful row is held once, and until it leaves the list" {
     expect ids_at("/holds").is_empty()
   })
 }
+
+// ## Decisions
+
+fn match_hold(hold_id: Int, person_id: Int) -> Reply {
+  admin().post("/holds/{hold_id}/match", json.object().int("person_id", person_id).finish())
+}
+
+test "the admin matches a held row to a person, once" {
+  with_server(() => {
+    _ = upload("personnel", [ann])
+    _ = upload("contractor", [doubtful_ann])
+    expect importer("contractor").post("/holds/1/match", `{"person_id":1}`).status() == 403
+    expect match_hold(1, 9).text_at("code") == "no_such_person"
+    expect match_hold(1, 1).int_at("person_id") == 1
+    expect shown(1, "name") == "Ann from personnel" and shown(1, "agency") == "Acme from contractor"
+    expect match_hold(1, 1).status() == 404
+    expect upload("contractor", [doubtful_ann]).json_at("upload_id") == "null"
+  })
+}
+
+test "the admin makes a new person from a held row, but not if it has changed since they saw it" {
+  with_server(() => {
+    _ = upload("personnel", [ann])
+    _ = upload("contractor", [doubtful_ann])
+    _ = upload("contractor", [TestRow { ..doubtful_ann, name: "Al" }])
+    expect admin().post("/holds/1/create", "").status() == 404
+    expect admin().post("/holds/2/create", "").int_at("person_id") == 2
+    expect shown(2, "name") == "Al from contractor" and ids_at("/holds").is_empty()
+  })
+}

@@ -20,21 +20,33 @@ pub data Hold is Row { entry: Entry, doubt: Doubt, candidates: List<Int> }
 
 pub type Match = person(Int) | newcomer | held(Doubt, List<Int>)
 
+// An administrator's word on who a held row is. It's someone new if `person_id` is none.
+pub data Decision { row_id: Text, person_id: Int? }
+
 // Returns a match for each row, in order. No two rows have the same id or email.
-pub fn match_rows(people: People, roster: Roster, rows: [Entry]) -> List<Match> {
-  by_id = people_by_id(people, roster)
+pub fn match_rows(
+  people: People,
+  roster: Roster,
+  rows: [Entry],
+  decision: Decision?,
+) -> List<Match> {
+  var by_id = people_by_id(people, roster)
+  if decision is some(decided) and decided.person_id is some(person_id) {
+    by_id[decided.row_id] = person_id
+  }
 
   // Someone whom an id has found can't be found again by an email. That's what lets an email move
   // from one person to another.
   by_email = people_by_email(people, Set.of(rows.filter_map(row => by_id.get(row.id))))
   var rows_pointing_to = Map<Int, Int>()
   for row in rows {
-    if by_id.has(row.id) { continue }
+    if by_id.has(row.id) or decision?.row_id == row.id { continue }
     for person_id in by_email.get(row.email) else continue { rows_pointing_to.increment(person_id) }
   }
 
   rows.map(row => {
     if by_id.get(row.id) is some(person_id) { return :person(person_id) }
+    if decision?.row_id == row.id { return :newcomer }
     candidates = by_email.get(row.email) else return :newcomer
     [person_id] = candidates else return :held(:several_people, candidates)
     if rows_pointing_to.get(person_id) != 1 { return :held(:several_rows, candidates) }
@@ -47,7 +59,7 @@ pub fn match_rows(people: People, roster: Roster, rows: [Entry]) -> List<Match> 
 }
 
 // A list's id keeps its person after they're dropped.
-fn people_by_id(people: People, roster: Roster) -> Map<Text, Int> {
+pub fn people_by_id(people: People, roster: Roster) -> Map<Text, Int> {
   var by_id = Map<Text, Int>()
   for person_id, person in people {
     if person.listing(roster) is some(listing) { by_id[listing.entry.id] = person_id }

@@ -1,6 +1,6 @@
 // Works out what a snapshot changes. A plan's listings and holds are all for the snapshot's own
 // list, so it can't touch what another source said.
-import ./matching { Hold, Match }
+import ./matching { Decision, Hold, Match }
 import ./people { Entry, Listing, People, Person, person_in }
 import ./sources { Roster }
 
@@ -22,9 +22,16 @@ type Mention =
   | absent
 
 // `held` has the list's rows that are waiting from before.
-pub fn plan(people: People, roster: Roster, held: [Hold], rows: [Entry], now: Moment) -> Plan {
-  var matches = matching.match_rows(people, roster, rows)
-  hold_taken_emails(edit matches, people, roster, rows, now)
+pub fn plan(
+  people: People,
+  roster: Roster,
+  held: [Hold],
+  rows: [Entry],
+  now: Moment,
+  decision: Decision? = none,
+) -> Plan {
+  var matches = matching.match_rows(people, roster, rows, decision)
+  hold_taken_emails(edit matches, people, roster, rows, now, decision)
 
   var result = Plan {}, holds = List<Hold>()
   for at, found in matches {
@@ -48,6 +55,46 @@ pub fn plan(people: People, roster: Roster, held: [Hold], rows: [Entry], now: Mo
   }
 
   result
+}
+
+pub type Refusal =
+  | no_such_person
+  | id_is_anothers    // The list has already used the row's id for someone else.
+  | person_has_a_row  // Another row of the list is about that person.
+
+// A decision plans the list's last snapshot again, with that one row settled. So it also drops
+// whoever was kept only in case the row was theirs, and frees any rows that were waiting on it.
+pub fn plan_decision(
+  people: People,
+  roster: Roster,
+  held: [Hold],
+  decision: Decision,
+  now: Moment,
+) -> Plan {
+  rows = last_snapshot(people, roster, held)
+  if refusal(people, roster, rows, decision) is some(reason) { fail reason }
+  plan(people, roster, held, rows, now, decision)
+}
+
+fn refusal(people: People, roster: Roster, rows: [Entry], decision: Decision) -> Refusal? {
+  if matching.people_by_id(people, roster).get(decision.row_id) is some(known) {
+    return if decision.person_id == known { none } else { :id_is_anothers }
+  }
+
+  person = people.get(try decision.person_id) else return :no_such_person
+  listing = try person.listing(roster)
+  if rows.any(row => row.id == listing.entry.id) { :person_has_a_row } else { none }
+}
+
+// Each row is either held or a current listing. A hold's candidates have no other row.
+fn last_snapshot(people: People, roster: Roster, held: [Hold]) -> List<Entry> {
+  candidates = Set.of(held.flat_map(hold => copy hold.candidates))
+  applied = people.filter_map((person_id, person) => {
+    if candidates.has(person_id) or not person.is_listed_by(roster) { return none }
+    copy (try person.listing(roster)).entry
+  })
+
+  applied + held.map(hold => copy hold.entry)
 }
 
 fn without(holds: [Hold], others: [Hold]) -> List<Hold> {
@@ -109,9 +156,11 @@ fn hold_taken_emails(
   roster: Roster,
   rows: [Entry],
   now: Moment,
+  decision: Decision?,
 ) {
   var row_taking = Map<Text, Int>(), movers = Set<Int>()
   for at, found in matches {
+    if decision?.row_id == rows[at].id { continue }
     if found is :newcomer { row_taking[rows[at].email] = at }
     :person(person_id) = found else continue
     person = person_in(people, person_id)

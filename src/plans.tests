@@ -5,10 +5,22 @@ type Directory {
   now: Moment = Moment.epoch(),
 }
 
+fn Directory.held(self, roster: Roster) -> List<Hold> { @holds.get(roster) else [] }
+
 fn Directory.upload(edit self, roster: Roster, rows: [Entry]) -> Plan {
+  @apply(roster, plan(@people, roster, @held(roster), rows, @now))
+}
+
+fn Directory.decide(edit self, roster: Roster, row_id: Str, person_id: Int?) -> Plan {
+  @apply(
+    roster,
+    plan_decision(@people, roster, @held(roster), Decision { row_id, person_id }, @now),
+  )
+}
+
+fn Directory.apply(edit self, roster: Roster, take planned: Plan) -> Plan {
   @now += 1h
   edit held = @holds.get_or_insert(roster, [])
-  planned = plan(@people, roster, held, rows, @now)
   held.retain(hold => not planned.closed_holds.has(hold.entry.id))
   held.extend(planned.opened_holds)
   for change in planned.changes {
@@ -164,4 +176,40 @@ test "someone who comes back is active even if their row is held" {
   planned = directory.upload(:personnel, [row("1", "Ann", "c")])
   expect planned.doubts() == [(:email_taken, [1])] and planned.effects() == [(1, :reactivated)]
   expect directory.person(1).value(:email) == "a"
+}
+
+// ## Decisions
+
+test "a held row is matched to a person, and stays so" {
+  var directory = ann_and_bo()
+  rows = [row("9", "Ann Li", "a"), row("2", "Bo", "b")]
+  _ = directory.upload(:personnel, rows)
+  expect directory.decide(:personnel, "9", 1).effects() == [(1, :updated)]
+  expect directory.person(1).value(:name) == "Ann Li" and directory.held(:personnel).is_empty()
+  expect directory.upload(:personnel, rows) == Plan {}
+}
+
+test "if a held row is someone new, the person who was kept for it is dropped" {
+  var directory = ann_and_bo()
+  rows = [row("9", "Al", "a"), row("2", "Bo", "b")]
+  _ = directory.upload(:personnel, rows)
+  planned = directory.decide(:personnel, "9", none)
+  expect planned.newcomers == [rows[0]] and planned.effects() == [(1, :deactivated)]
+  expect directory.upload(:personnel, rows) == Plan {}
+}
+
+test "accepting a taken email frees the row that was waiting on it" {
+  var directory = ann_and_bo()
+  _ = directory.upload(:contractor, [row("c", "Cy", "c")])
+  _ = directory.upload(:personnel, [row("1", "Ann", "c"), row("2", "Bo", "a")])
+  expect directory.decide(:personnel, "1", none) fails :id_is_anothers
+  expect directory.decide(:personnel, "1", 3) fails :id_is_anothers
+  expect directory.decide(:personnel, "1", 1).closed_holds == ["1", "2"]
+}
+
+test "a held row can't go to someone who has another row, or to nobody" {
+  var directory = ann_and_bo()
+  _ = directory.upload(:personnel, [row("9", "Al", "a"), row("2", "Bo", "b")])
+  expect directory.decide(:personnel, "9", 2) fails :person_has_a_row
+  expect directory.decide(:personnel, "9", 7) fails :no_such_person
 }

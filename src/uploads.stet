@@ -11,8 +11,11 @@ import ./directory
 import ./plans { Plan }
 import ./snapshots { Snapshot }
 
+// The limits for a route that works on everyone at once, and may have to wait for its turn.
+pub const whole_directory = http.Options { memory: 1 << 30, cpu: 30s, time_limit: 5m }
+
 pub fn add_routes(edit router: http.Router<Text>) {
-  whole_list = http.Options { max_body: 32 << 20, memory: 1 << 30, cpu: 30s, time_limit: 5m }
+  whole_list = http.Options { ..whole_directory, max_body: 32 << 20 }
   router.with(whole_list, group => group.change("POST /sources/:source/uploads", upload))
 }
 
