@@ -31,6 +31,37 @@ pub Importer is verbs.Caller<Text> {
   }
 }
 
+// Someone in the directory. Their token only works while they're active.
+pub check Member { pub readonly person_id: Int }
+
+pub Member is verbs.Caller<Text> {
+  checks = ["active person"]
+  fn admit(take by: SignedIn<Text>, _given: (), edit tx: Tx) -> Member {
+    Member { person_id: active_person(by, edit tx) }
+  }
+}
+
+// Whoever may look people up, which is any active person or the admin.
+pub check Reader { pub readonly sees_leavers: Bool }
+
+pub Reader is verbs.Caller<Text> {
+  checks = ["active person or admin"]
+  fn admit(take by: SignedIn<Text>, _given: (), edit tx: Tx) -> Reader {
+    is_admin = by.role == Int(Role.admin)
+    if not is_admin { _ = active_person(by, edit tx) }
+    Reader { sees_leavers: is_admin }
+  }
+}
+
+fn active_person(caller: SignedIn<Text>, edit tx: Tx) -> Int {
+  person_id = caller.id.strip_prefix(person_prefix)?.to_int() else fail error.forbidden()
+  tx.one<Int>("select person_id from {current_listings()} where person_id = {person_id} limit 1")
+    else fail error.forbidden("You've been deactivated.", code: "deactivated")
+}
+
+const person_prefix: Str = "person:"
+
+data PersonId is Row { id: Int }
 data SourceName is Row { name: Roster }
 
 fn importer_id(roster: Roster) -> Text { "importer:{roster.name}" }
@@ -46,6 +77,10 @@ pub fn sign_in(request: http.SignInRequest, admin_token: keys.Key) -> auth.SignI
   }
 
   auth.by_hash(request.bearer(), hash => {
+    if Persons.whole().find_by_token<PersonId>("token_hash", hash) is some(person) {
+      return :found("{person_prefix}{person.id}", Int(Role.person))
+    }
+
     source = Sources.whole().find_by_token<SourceName>("token_hash", hash) else return :unknown
     :found(importer_id(source.name), Int(Role.importer))
   })
@@ -66,7 +101,22 @@ pub fn take_turn(edit tx: Tx) {
 pub type Persons {}
 Persons is tables.Shared { name = "person" }
 
-pub fn persons() -> sql.Writable<Persons, sql.Everyone> { Persons.rows() }
+pub fn persons() -> sql.Rows<Persons> { Persons.rows().read_only() }
+
+pub fn own_person(member: Member) -> sql.Writable<Persons, sql.Everyone> {
+  Persons.rows().where("id = {member.person_id}")
+}
+
+pub fn persons_for_admin(_: Admin) -> sql.Writable<Persons, sql.Everyone> { Persons.rows() }
+
+// An upload can add people, but has no way to write to what they've set for themselves.
+pub fn add_persons(edit tx: Tx, count: Int) -> List<Int> {
+  tx.execute_all<Int>("""
+    insert into {Persons.rows()} (id)
+    select nextval('person_id_seq') from generate_series(1, {count})
+    returning id
+    """)
+}
 
 pub type Uploads {}
 

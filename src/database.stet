@@ -85,5 +85,15 @@ pub Migrations is db.Schema {
         create unique index one_hold_per_id on hold (source, source_id) where closed_in is null
         """,
     ),
+    db.step(
+      "add_own_edits",
+      """
+        alter table person
+          add column token_hash bytea unique,
+          add column preferred_name text,
+          add column phone text,
+          add column location text
+        """,
+    ),
   ]
 }

@@ -3,7 +3,7 @@ import sql { Row }
 import server/db { Tx }
 import ./access
 import ./matching { Hold }
-import ./people { Listing, People, Person }
+import ./people { Listing, OwnEdits, People, Person }
 import ./plans { Plan }
 import ./sources { Roster }
 
@@ -19,16 +19,24 @@ fn gather(take rows: List<StoredListing>) -> People {
   found
 }
 
+// This leaves out people's own edits, which play no part in an upload.
 pub fn everyone(edit tx: Tx) -> People {
   gather(tx.all<StoredListing>("select * from {access.open_listings()} order by person_id"))
 }
 
+data StoredEdits is Row { id: Int, own: OwnEdits }
+
 pub fn find(edit tx: Tx, ids: [Int]) -> People {
-  gather(
+  var found = gather(
     tx.all<StoredListing>(
       "select * from {access.open_listings()} where person_id = any({ids}) order by person_id"
     )
   )
+  for row in tx.all<StoredEdits>("select * from {access.persons()} where id = any({ids})") {
+    if edit found.get(row.id) is some(person) { person.own = row.own }
+  }
+
+  found
 }
 
 pub fn held_rows(edit tx: Tx, roster: Roster) -> List<Hold> {
@@ -56,7 +64,7 @@ fn save_listings(edit tx: Tx, roster: Roster, upload_id: Int, plan: Plan) {
     """)
 
   var opened = plan.changes.map(change => (change.person_id, copy change.listing))
-  for at, person_id in add_people(edit tx, plan.newcomers.size) {
+  for at, person_id in access.add_persons(edit tx, plan.newcomers.size) {
     opened.push((person_id, Listing { entry: plan.newcomers[at] }))
   }
 
@@ -64,14 +72,6 @@ fn save_listings(edit tx: Tx, roster: Roster, upload_id: Int, plan: Plan) {
     stored: StoredListing { person_id, source: roster, listing },
     opened_in: upload_id,
   }))
-}
-
-fn add_people(edit tx: Tx, count: Int) -> List<Int> {
-  tx.execute_all<Int>("""
-    insert into {access.persons()} (id)
-    select nextval('person_id_seq') from generate_series(1, {count})
-    returning id
-    """)
 }
 
 data NewHold is Row { source: Roster, hold: Hold, opened_in: Int }

@@ -260,3 +260,57 @@ test "the admin makes a new person from a held row, but not if it has changed si
     expect shown(2, "name") == "Al from contractor" and ids_at("/holds").is_empty()
   })
 }
+
+// ## People's own edits
+
+fn person(id: Int) -> TestClient {
+  with_token("person {id}", admin().post("/people/{id}/token", "").text_at("token"))
+}
+
+test "no upload overwrites what a person set, and clearing a phone hands it back" {
+  with_server(() => {
+    _ = upload("personnel", [TestRow { ..ann, phone: "100" }, bo])
+    me = person(1)
+    expect me.patch("/me", `{"phone":" 200 "}`).text_at("fields.phone.source") == "self"
+    expect me.patch("/me", `{"preferred_name":"Annie","location":"Leeds"}`).status() == 200
+
+    _ = upload("personnel", [TestRow { ..ann, phone: "300" }, bo])
+    expect shown(1, "phone") == "200 from self" and shown(1, "preferred_name") == "Annie from self"
+    expect shown(1, "location") == "Leeds from self" and not profile(2).contains("self")
+
+    expect me.patch("/me", `{"phone":null}`).status() == 200
+    expect shown(1, "phone") == "300 from personnel" and me.get("/me").body == profile(1).body
+  })
+}
+
+test "a person can't edit a list's fields, and a list can't send a person's" {
+  with_server(() => {
+    _ = upload("personnel", [ann])
+    me = person(1)
+    for field in ["name", "email", "title", "department", "agency", "groups"] {
+      expect me.patch("/me", json.object().text(field, "x@x.test").finish()).status() == 400
+    }
+
+    expect send(me, "personnel", []).status() == 403
+    row = `{"rows":[{"id":"p1","name":"Ann","email":"ann@x.test","location":"Hull"}]}`
+    expect admin().post("/sources/personnel/uploads", row).status() == 400
+  })
+}
+
+test "a leaver can't use the directory, and only the admin sees them" {
+  with_server(() => {
+    _ = upload("personnel", [ann, bo])
+    (stayer, leaver) = (person(1), person(2))
+    expect stayer.get("/people/2").status() == 200
+      and admin().post("/people/3/token", "").status() == 404
+
+    _ = upload("personnel", [ann])
+    expect stayer.get("/people/2").status() == 404 and ids_at("/people", stayer) == [1]
+    expect stayer.get("/people?is_active=false").status() == 403
+    for path in ["/me", "/people", "/people/1", "/groups"] {
+      expect leaver.get(path).status() == 403
+    }
+
+    expect leaver.patch("/me", `{"phone":"1"}`).text_at("code") == "deactivated"
+  })
+}

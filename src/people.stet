@@ -25,7 +25,11 @@ pub Entry is Row { id as "source_id" }
 // recognized if they come back.
 pub data Listing is Row { entry: Entry, dropped_at: Moment? = none }
 
-pub data OwnEdits { preferred_name: Text? = none, phone: Text? = none, location: Text? = none }
+pub data OwnEdits is Row {
+  preferred_name: Text? = none,
+  phone: Text? = none,
+  location: Text? = none,
+}
 
 pub data Person {
   personnel: Listing? = none,

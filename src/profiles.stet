@@ -1,4 +1,4 @@
-// Shows people and their groups, with the source of each value.
+// Shows people and their groups, with the source of each value, and lets people edit their own.
 import error
 import json { Json }
 import sql { Row }
@@ -6,16 +6,18 @@ import server/db { Page, Tx }
 import server/http
 import server/owned
 import server/verbs { Verbs }
-import ./access { Admin }
+import ./access { Member, Reader }
 import ./directory
 import ./people { Field, Person }
-import ./snapshots
+import ./snapshots { Words, tidy_value }
 import ./sources { Roster, Source }
 
 pub fn add_routes(edit router: http.Router<Text>) {
   router.query("GET /people", list_people)
   router.query("GET /people/:id", show_person)
   router.query("GET /groups", list_groups)
+  router.query("GET /me", show_me)
+  router.change("PATCH /me", edit_me, key: :ignored)
 }
 
 data Sourced is Json { value: Text, source: Source }
@@ -44,8 +46,36 @@ fn profile_of(id: Int, person: Person) -> Profile {
   Profile { id, is_active: person.is_active(), listed_by, fields, groups }
 }
 
-fn show_person(_: Admin, edit tx: Tx, id: Int) -> Profile {
+fn find_profile(edit tx: Tx, id: Int) -> Profile {
   profile_of(id, error.found(directory.find(edit tx, [id]).get(id)))
+}
+
+fn show_person(reader: Reader, edit tx: Tx, id: Int) -> Profile {
+  profile = find_profile(edit tx, id)
+  if not profile.is_active and not reader.sees_leavers { fail error.not_found() }
+  profile
+}
+
+fn show_me(me: Member, edit tx: Tx) -> Profile { find_profile(edit tx, me.person_id) }
+
+// A field that a list owns isn't here, so it's refused as unknown.
+data Edits is Json, Row {
+  preferred_name: Words? = none,
+  phone: Words? = none,
+  location: Words? = none,
+}
+
+// A null or a blank clears a field. For the phone, that hands it back to the list.
+fn edit_me(me: Member, edit tx: Tx, patch: http.Patch<Edits>) -> http.Response {
+  own = access.own_person(me)
+  edits = patch.applied_to(error.found(tx.one<Edits>("select * from {own} for no key update")))
+  tx.must_change("""
+    update {own} set
+      preferred_name = {tidy_value(edits.preferred_name)},
+      phone = {tidy_value(edits.phone)},
+      location = {tidy_value(edits.location)}
+    """)
+  http.json(200, json.encode(find_profile(edit tx, me.person_id)))
 }
 
 type Paging = owned.Wanted<100>
@@ -53,10 +83,11 @@ type Paging = owned.Wanted<100>
 data Filter is http.Query { is_active: Bool = true, email: Text? = none, group: Text? = none }
 data PersonId is Row { id: Int }
 
-fn list_people(_: Admin, edit tx: Tx, filter: Filter, paging: Paging) -> Page<Profile> {
+fn list_people(reader: Reader, edit tx: Tx, filter: Filter, paging: Paging) -> Page<Profile> {
+  if not filter.is_active and not reader.sees_leavers { fail error.forbidden() }
   (open, current) = (access.open_listings(), access.current_listings())
   email = filter.email.map(text => snapshots.tidy_email(text))
-  var rows = access.persons().read_only()
+  var rows = access.persons()
   if filter.is_active {
     rows = rows.where("id in (select found.person_id from {current} found)")
   } else {
@@ -88,7 +119,7 @@ fn list_people(_: Admin, edit tx: Tx, filter: Filter, paging: Paging) -> Page<Pr
 
 data Group is Json, Row { name: Text, members: Int }
 
-fn list_groups(_: Admin, edit tx: Tx, paging: Paging) -> Page<Group> {
+fn list_groups(_: Reader, edit tx: Tx, paging: Paging) -> Page<Group> {
   groups: sql.Rows<Group> = """
     select joined.name, count(distinct person_id) as members
     from {access.current_listings()} cross join unnest(groups) joined (name)

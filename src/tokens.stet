@@ -9,6 +9,7 @@ import ./sources { Roster }
 // A token is never stored, so a retry can't be sent the same one. It gets a new one.
 pub fn add_routes(edit router: http.Router<Text>) {
   router.change("POST /sources/:source/token", replace_importer_token, key: :ignored)
+  router.change("POST /people/:id/token", replace_person_token, key: :ignored)
 }
 
 fn replace_importer_token(admin: Admin, edit tx: Tx, source: Roster) -> http.Response {
@@ -16,5 +17,14 @@ fn replace_importer_token(admin: Admin, edit tx: Tx, source: Roster) -> http.Res
   tx.must_change(
     "update {access.sources_for_admin(admin)} set token_hash = {token.hash} where name = {source}"
   )
+  http.json_with_token(201, "token", token)
+}
+
+fn replace_person_token(admin: Admin, edit tx: Tx, id: Int) -> http.Response {
+  token = auth.new_token()
+  tx.must_change("""
+    update {access.persons_for_admin(admin)} set token_hash = {token.hash}
+    where id = {id} and id in (select found.person_id from {access.open_listings()} found)
+    """)
   http.json_with_token(201, "token", token)
 }
