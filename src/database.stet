@@ -95,5 +95,15 @@ pub Migrations is db.Schema {
           add column location text
         """,
     ),
+    db.step(
+      "add_reversal",
+      """
+        alter table upload add column reversed_at timestamptz;
+        create index listing_by_opener on listing (source, opened_in);
+        create index listing_by_closer on listing (source, closed_in) where closed_in is not null;
+        create index hold_by_opener on hold (source, opened_in);
+        create index hold_by_closer on hold (source, closed_in) where closed_in is not null
+        """,
+    ),
   ]
 }

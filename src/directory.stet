@@ -1,4 +1,4 @@
-// Reads people from the database, and saves plans to it.
+// Reads people from the database, saves plans to it, and undoes them.
 import sql { Row }
 import server/db { Tx }
 import ./access
@@ -45,7 +45,9 @@ pub fn held_rows(edit tx: Tx, roster: Roster) -> List<Hold> {
 
 // The upload that the list now stands at.
 pub fn latest_upload(edit tx: Tx, roster: Roster) -> Int? {
-  tx.one<Int>("select id from {access.uploads_of(roster)} order by id desc limit 1")
+  tx.one<Int>(
+    "select id from {access.uploads_of(roster)} where reversed_at is null order by id desc limit 1"
+  )
 }
 
 pub fn save(edit tx: Tx, roster: Roster, upload_id: Int, plan: Plan) {
@@ -87,4 +89,14 @@ fn save_holds(edit tx: Tx, roster: Roster, upload_id: Int, plan: Plan) {
     hold,
     opened_in: upload_id,
   }))
+}
+
+// Undoes all that was saved under the list's latest upload. Someone who is left with no listing is
+// no longer in the directory.
+pub fn undo(edit tx: Tx, roster: Roster, upload_id: Int) {
+  (listings, holds) = (access.listings_of(roster), access.holds_of(roster))
+  tx.execute("delete from {listings} where opened_in = {upload_id}")
+  tx.execute("update {listings} set closed_in = null where closed_in = {upload_id}")
+  tx.execute("delete from {holds} where opened_in = {upload_id}")
+  tx.execute("update {holds} set closed_in = null where closed_in = {upload_id}")
 }

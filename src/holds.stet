@@ -53,6 +53,7 @@ fn decide(admin: Admin, edit tx: Tx, hold_id: Int, person_id: Int?) -> Chosen {
     fail error_for(refusal)
   }
 
+  // Reversing that upload then undoes the decision too.
   upload_id = directory.latest_upload(edit tx, roster) else panic("a hold comes from an upload")
   directory.save(edit tx, roster, upload_id, plan)
   row.required(tx.one<Chosen>("""

@@ -80,14 +80,14 @@ fn stored_rows() -> List<List<Text?>> {
 
 test "an upload creates, updates, deactivates and reactivates people" {
   with_server(() => {
-    expect upload("personnel", [ann, bo]).int_at("created") == 2
+    expect upload("personnel", [ann, bo]).int_at("counts.created") == 2
     expect shown(1, "title") == "Engineer from personnel" and profile(3).status() == 404
 
     second = upload("personnel", [TestRow { ..ann, title: "Manager" }])
-    expect second.int_at("updated") == 1 and second.int_at("deactivated") == 1
+    expect second.int_at("counts.updated") == 1 and second.int_at("counts.deactivated") == 1
     expect shown(1, "title") == "Manager from personnel" and not is_active(2)
 
-    expect upload("personnel", [ann, bo]).int_at("reactivated") == 1
+    expect upload("personnel", [ann, bo]).int_at("counts.reactivated") == 1
     expect is_active(2)
   })
 }
@@ -187,17 +187,17 @@ test "someone on both lists has each one's fields and groups, until both drop th
   with_server(() => {
     _ = upload("personnel", [TestRow { ..ann, agency: "None", groups: ["staff"] }])
     expect upload("contractor", [TestRow { ..ann_as_contractor, groups: ["temps"] }])
-        .int_at("created")
+        .int_at("counts.created")
       == 0
     expect shown(1, "title") == "Engineer from personnel"
       and shown(1, "agency") == "Acme from contractor"
     expect profile(1).int_at("groups.size") == 2
 
-    expect upload("personnel", []).int_at("deactivated") == 0
+    expect upload("personnel", []).int_at("counts.deactivated") == 0
     expect is_active(1) and shown(1, "title") == "Temp from contractor"
     expect profile(1).json_at("groups") == `[{"name":"temps","source":"contractor"}]`
 
-    expect upload("contractor", []).int_at("deactivated") == 1
+    expect upload("contractor", []).int_at("counts.deactivated") == 1
     expect not is_active(1)
   })
 }
@@ -215,7 +215,7 @@ test "a search doesn't find someone by an email that their profile doesn't show"
 test "a doubtful row is held once, and until it leaves the list" {
   with_server(() => {
     _ = upload("personnel", [ann])
-    expect upload("contractor", [doubtful_ann]).int_at("held") == 1
+    expect upload("contractor", [doubtful_ann]).int_at("counts.held") == 1
     holds = admin().get("/holds")
     expect holds.text_at("items.0.doubt") == "name_differs"
       and holds.json_at("items.0.candidates") == "[1]"
@@ -223,10 +223,10 @@ test "a doubtful row is held once, and until it leaves the list" {
       and profile(1).json_at("listed_by") == `["personnel"]`
 
     before = stored_rows()
-    expect upload("contractor", [doubtful_ann]).int_at("held") == 1
+    expect upload("contractor", [doubtful_ann]).int_at("counts.held") == 1
     expect stored_rows() == before
 
-    expect upload("contractor", []).int_at("held") == 0
+    expect upload("contractor", []).int_at("counts.held") == 0
     expect ids_at("/holds").is_empty()
   })
 }
@@ -312,5 +312,77 @@ test "a leaver can't use the directory, and only the admin sees them" {
     }
 
     expect leaver.patch("/me", `{"phone":"1"}`).text_at("code") == "deactivated"
+  })
+}
+
+// ## Reversals
+
+fn reverse_upload(source: Str, id: Int, client: TestClient = admin()) -> Reply {
+  client.post("/sources/{source}/uploads/{id}/reverse", "")
+}
+
+fn everything_shown() -> List<Text> {
+  ["/people", "/people?is_active=false", "/groups", "/holds"].map(
+    path => admin().get(path).json_at("items")
+  )
+}
+
+const cy = TestRow { id: "p3", name: "Cy", email: "cy@x.test", groups: ["web"] }
+
+test "a reversal undoes an upload's creations, swaps, deactivations and groups" {
+  with_server(() => {
+    _ = upload("personnel", [ann, TestRow { ..bo, groups: ["ops"] }, cy])
+    before = everything_shown()
+    _ = upload("personnel", [
+      TestRow { ..ann, email: bo.email },
+      TestRow { ..bo, email: ann.email },
+      TestRow { id: "p4", name: "Di", email: "di@x.test" },
+    ])
+    expect reverse_upload("personnel", 2).status() == 200
+    expect everything_shown() == before and profile(4).status() == 404
+  })
+}
+
+test "a reversal keeps what other sources have supplied since" {
+  with_server(() => {
+    _ = upload("personnel", [ann])
+    _ = upload("contractor", [ann_as_contractor])
+    _ = person(1).patch("/me", `{"phone":"200"}`)
+    expect reverse_upload("personnel", 1).status() == 200
+    expect is_active(1) and shown(1, "title") == "Temp from contractor"
+    expect shown(1, "phone") == "200 from self"
+  })
+}
+
+test "a reversal undoes the decisions that were made since its upload" {
+  with_server(() => {
+    _ = upload("personnel", [ann])
+    _ = upload("contractor", [doubtful_ann])
+    before = everything_shown()
+    _ = upload("contractor", [doubtful_ann, bo])
+    expect match_hold(1, 1).status() == 200
+    expect reverse_upload("contractor", 3).status() == 200
+    expect everything_shown() == before
+  })
+}
+
+test "uploads are reversed newest first, once each, and only by their own importer" {
+  with_server(() => {
+    _ = upload("personnel", [ann])
+    _ = upload("personnel", [ann, bo])
+    (staff, agency) = (importer("personnel"), importer("contractor"))
+    expect reverse_upload("personnel", 2, agency).status() == 403
+    expect reverse_upload("contractor", 2, agency).status() == 404
+    expect reverse_upload("personnel", 1, staff).text_at("code") == "not_latest"
+    expect reverse_upload("personnel", 2, staff).status() == 200
+    expect reverse_upload("personnel", 2, staff).text_at("code") == "already_reversed"
+
+    listed = staff.get("/sources/personnel/uploads")
+    expect listed.json_at("items.0.reversed_at") != "null"
+      and listed.json_at("items.1.reversed_at") == "null"
+    expect ids_at("/sources/contractor/uploads", agency).is_empty()
+
+    expect reverse_upload("personnel", 1, staff).int_at("counts.created") == 1
+    expect ids_at("/people").is_empty()
   })
 }

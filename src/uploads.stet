@@ -1,9 +1,10 @@
-// Importers upload their lists.
-import format
+// Importers upload their lists, and reverse uploads.
+import error
 import json { Json }
 import sql { Row }
-import server/db { Tx }
+import server/db { Page, Tx }
 import server/http
+import server/owned
 import server/row
 import server/verbs { Verbs }
 import ./access { Importer }
@@ -17,6 +18,11 @@ pub const whole_directory = http.Options { memory: 1 << 30, cpu: 30s, time_limit
 pub fn add_routes(edit router: http.Router<Text>) {
   whole_list = http.Options { ..whole_directory, max_body: 32 << 20 }
   router.with(whole_list, group => group.change("POST /sources/:source/uploads", upload))
+  router.with(
+    whole_directory,
+    group => group.change("POST /sources/:source/uploads/:id/reverse", reverse_upload),
+  )
+  router.read("GET /sources/:source/uploads", list_uploads)
 }
 
 // `held` is how many of the list's rows are waiting afterward, including any that were already.
@@ -39,7 +45,7 @@ fn counts_of(plan: Plan, held_before: Int) -> Counts {
 }
 
 // `upload_id` is none if the snapshot changed nothing, since then there's nothing to record.
-data Receipt { upload_id: Int?, counts: format.Flat<Counts> }
+data Receipt { upload_id: Int?, counts: Counts }
 Receipt is Json { writes_null = true }
 
 fn upload(importer: Importer, edit tx: Tx, snapshot: Snapshot) -> Receipt {
@@ -49,9 +55,7 @@ fn upload(importer: Importer, edit tx: Tx, snapshot: Snapshot) -> Receipt {
   held = directory.held_rows(edit tx, roster)
   plan = plans.plan(directory.everyone(edit tx), roster, held, rows, Clock.now())
   counts = counts_of(plan, held.size)
-  if plan == Plan {} {
-    return Receipt { upload_id: none, counts: format.Flat(counts) }
-  }
+  if plan == Plan {} { return Receipt { upload_id: none, counts } }
 
   upload_id = row.required(tx.execute_one<Int>("""
     insert into {access.uploads_of(roster)} (source, created, updated, deactivated, reactivated, held)
@@ -60,5 +64,32 @@ fn upload(importer: Importer, edit tx: Tx, snapshot: Snapshot) -> Receipt {
     returning id
     """))
   directory.save(edit tx, roster, upload_id, plan)
-  Receipt { upload_id, counts: format.Flat(counts) }
+  Receipt { upload_id, counts }
+}
+
+data Upload is Row { id: Int, uploaded_at: Moment, reversed_at: Moment?, counts: Counts }
+Upload is Json { writes_null = true }
+
+fn list_uploads(importer: Importer, paging: owned.Wanted<100>) -> Page<Upload> {
+  db.page<Upload>(access.uploads_of(importer.roster), "id desc", paging.page())
+}
+
+// Each snapshot replaces the one before it, so only the latest has anything to undo.
+fn reverse_upload(importer: Importer, edit tx: Tx, id: Int) -> Upload {
+  roster = importer.roster
+  access.take_turn(edit tx)
+  uploads = access.uploads_of(roster)
+  found = error.found(tx.find<Upload>(uploads, id))
+  if found.reversed_at is not none {
+    fail error.conflict("That upload has already been reversed.", code: "already_reversed")
+  }
+
+  if directory.latest_upload(edit tx, roster) != id {
+    fail error.conflict("Reverse this list's later uploads first.", code: "not_latest")
+  }
+
+  directory.undo(edit tx, roster, id)
+  row.required(
+    tx.execute_one<Upload>("update {uploads} set reversed_at = now() where id = {id} returning *")
+  )
 }
