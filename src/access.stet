@@ -110,13 +110,21 @@ pub fn own_person(member: Member) -> sql.Writable<Persons, sql.Everyone> {
 pub fn persons_for_admin(_: Admin) -> sql.Writable<Persons, sql.Everyone> { Persons.rows() }
 
 // An upload can add people, but has no way to write to what they've set for themselves.
-pub fn add_persons(edit tx: Tx, count: Int) -> List<Int> {
-  tx.execute_all<Int>("""
-    insert into {Persons.rows()} (id)
-    select nextval('person_id_seq') from generate_series(1, {count})
-    returning id
+pub fn add_persons(
+  edit tx: Tx,
+  roster: Roster,
+  source_ids: [Text],
+  emails: [Text],
+) -> List<Origin> {
+  tx.execute_all<Origin>("""
+    insert into {Persons.rows()} (first_source, first_source_id, first_email)
+    select {roster}, sent.source_id, sent.email
+    from unnest({source_ids}::text[], {emails}::text[]) sent (source_id, email)
+    returning *
     """)
 }
+
+pub data Origin is Row { id: Int, first_source_id: Text?, first_email: Text? }
 
 pub type Uploads {}
 

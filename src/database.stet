@@ -105,5 +105,15 @@ pub Migrations is db.Schema {
         create index hold_by_closer on hold (source, closed_in) where closed_in is not null
         """,
     ),
+    // The row that a person was created from.
+    db.step(
+      "add_origin",
+      """
+        alter table person
+          add column first_source text,
+          add column first_source_id text,
+          add column first_email text
+        """,
+    ),
   ]
 }

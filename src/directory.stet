@@ -1,9 +1,9 @@
 // Reads people from the database, saves plans to it, and undoes them.
 import sql { Row }
 import server/db { Tx }
-import ./access
+import ./access { Origin }
 import ./matching { Hold }
-import ./people { Listing, OwnEdits, People, Person }
+import ./people { Entry, Listing, OwnEdits, People, Person }
 import ./plans { Plan }
 import ./sources { Roster }
 
@@ -66,7 +66,7 @@ fn save_listings(edit tx: Tx, roster: Roster, upload_id: Int, plan: Plan) {
     """)
 
   var opened = plan.changes.map(change => (change.person_id, copy change.listing))
-  for at, person_id in access.add_persons(edit tx, plan.newcomers.size) {
+  for at, person_id in ids_for(edit tx, roster, plan.newcomers) {
     opened.push((person_id, Listing { entry: plan.newcomers[at] }))
   }
 
@@ -74,6 +74,26 @@ fn save_listings(edit tx: Tx, roster: Roster, upload_id: Int, plan: Plan) {
     stored: StoredListing { person_id, source: roster, listing },
     opened_in: upload_id,
   }))
+}
+
+// Returns a person's id for each newcomer. If a reversal removed someone who was created from the
+// same id and email, it's theirs, so they get back their own edits and their token.
+fn ids_for(edit tx: Tx, roster: Roster, newcomers: [Entry]) -> List<Int> {
+  removed = tx.all<Origin>("""
+    select * from {access.persons()}
+    where first_source = {roster}
+      and not exists (select 1 from {access.open_listings()} found where found.person_id = person.id)
+    order by id
+    """)
+  var ids = Map.of(removed, origin => ((origin.first_source_id, origin.first_email), origin.id))
+
+  unseen = newcomers.filter(entry => not ids.has((entry.id, entry.email)))
+  (source_ids, emails) = (unseen.map(entry => copy entry.id), unseen.map(entry => copy entry.email))
+  for origin in access.add_persons(edit tx, roster, source_ids, emails) {
+    ids[(origin.first_source_id, origin.first_email)] = origin.id
+  }
+
+  newcomers.map(entry => ids.get((entry.id, entry.email)) else panic("each was found or added"))
 }
 
 data NewHold is Row { source: Roster, hold: Hold, opened_in: Int }

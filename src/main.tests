@@ -386,3 +386,18 @@ test "uploads are reversed newest first, once each, and only by their own import
     expect ids_at("/people").is_empty()
   })
 }
+
+test "someone who is removed by a reversal gets their edits back when they're uploaded again" {
+  with_server(() => {
+    _ = upload("personnel", [ann, bo])
+    (first, second) = (person(1), person(2))
+    _ = first.patch("/me", `{"phone":"200"}`)
+    _ = reverse_upload("personnel", 1)
+    expect first.get("/me").status() == 403
+
+    // Bo's id was a mistake, and is really Cy's. Cy mustn't inherit Bo's token.
+    expect upload("personnel", [ann, TestRow { ..cy, id: bo.id }]).int_at("counts.created") == 2
+    expect first.get("/me").text_at("fields.phone.value") == "200"
+    expect second.get("/me").status() == 403 and ids_at("/people") == [1, 3]
+  })
+}
