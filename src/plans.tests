@@ -1,3 +1,5 @@
+import random
+
 // A directory in memory, which applies plans as the database does. People are numbered from 1.
 type Directory {
   people: People = Map(),
@@ -212,4 +214,116 @@ test "a held row can't go to someone who has another row, or to nobody" {
   _ = directory.upload(:personnel, [row("9", "Al", "a"), row("2", "Bo", "b")])
   expect directory.decide(:personnel, "9", 2) fails :person_has_a_row
   expect directory.decide(:personnel, "9", 7) fails :no_such_person
+}
+
+// ## The rules, over long runs in a small world
+// There are so few ids, names and emails that rows collide all the time.
+
+fn random_rows(edit rng: random.Rng) -> List<Entry> {
+  var emails: List<Text> = ["a", "b", "c", "d", "e"], rows = List<Entry>()
+  rng.shuffle(edit emails)
+  for at, email in emails {
+    if rng.below(2) == 0 { rows.push(row("{at}", "name {rng.below(2)}", email)) }
+  }
+
+  rows
+}
+
+fn Person.entries(self) -> List<Entry> {
+  [@personnel, @contractor].filter_map(listing => listing?.entry)
+}
+
+fn Directory.showing(self, email: Str) -> List<Int> {
+  @people.filter_map((id, person) => if person.is_active() and person.value(:email) == email {
+    id
+  } else {
+    none
+  })
+}
+
+// These hold after an upload of `rows`, and after any decision about them.
+fn expect_settled(before: Directory, after: Directory, roster: Roster, rows: [Entry]) {
+  var again = copy after
+  expect again.upload(roster, rows.reversed()) == Plan {}
+
+  held = after.held(roster)
+  for entry in rows {
+    applied = after.people.count((_, person) => person.listing(roster) == Listing { entry })
+    expect applied + held.count(hold => hold.entry == entry) == 1
+  }
+
+  expect held.all(hold => rows.has(hold.entry))
+  for id, person in after.people {
+    was = before.people.get(id) else Person {}
+    expect person.with_listing(roster, none) == was.with_listing(roster, none)
+    if was.listing(roster) is some(known) and rows.any(entry => entry.id == known.entry.id) {
+      expect person.is_listed_by(roster) and person.listing(roster)?.entry.id == known.entry.id
+    }
+
+    if person.is_listed_by(roster) and not held.any(hold => hold.candidates.has(id)) {
+      expect rows.any(entry => person.listing(roster)?.entry == entry)
+    }
+
+    if held.any(hold => hold.candidates.has(id)) and was.is_active() { expect person.is_active() }
+  }
+}
+
+// These hold unless an administrator says otherwise.
+fn expect_no_guess(before: Directory, after: Directory, roster: Roster) {
+  for id, person in after.people {
+    entry = person.listing(roster)?.entry else continue
+    was = before.people.get(id) else Person {}
+    if was.listing(roster)?.entry.id != entry.id {
+      expect was == Person {} or [was.personnel, was.contractor].any(listing => {
+        listing is some(found)
+          and found.dropped_at is none
+          and found.entry.email == entry.email
+          and found.entry.name == entry.name
+      })
+    }
+
+    email = person.value(:email) else panic("everyone has an email")
+    if not was.entries().any(earlier => earlier.email == email) {
+      expect after.showing(email) == [id]
+    }
+  }
+
+  // Nothing is held without cause.
+  for hold in after.held(roster) {
+    if hold.doubt == :email_taken {
+      expect after.showing(hold.entry.email).any(id => not hold.candidates.has(id))
+    } else {
+      expect not hold.candidates.is_empty()
+      expect hold.candidates.all(
+        id => before.person(id).entries().any(entry => entry.email == hold.entry.email)
+      )
+    }
+  }
+}
+
+test "every upload and decision keeps the rules" {
+  set_time_limit(120s)
+  var rng = random.new(1), doubts = Set<matching.Doubt>()
+  for _ in 0..1000 {
+    var directory = Directory {}
+    for _ in 0..10 {
+      (roster, rows) = (Roster.all[rng.below(2)], random_rows(edit rng))
+      before = copy directory
+      doubts.extend(directory.upload(roster, rows).opened_holds.map(hold => hold.doubt))
+      expect_settled(before, directory, roster, rows)
+      expect_no_guess(before, directory, roster)
+
+      for hold in directory.held(roster) {
+        if rng.below(2) == 0 or not directory.held(roster).has(hold) { continue }
+        undecided = copy directory
+        chosen: Int? = if rng.below(3) == 0 { none } else { 1 + rng.below(directory.people.size) }
+        _ = directory.decide(roster, hold.entry.id, chosen) catch _refused { continue }
+        expect_settled(undecided, directory, roster, rows)
+        person = directory.person(chosen else continue)
+        expect person.listing(roster) == Listing { entry: hold.entry }
+      }
+    }
+  }
+
+  expect doubts.size == matching.Doubt.all.size
 }
