@@ -1,9 +1,11 @@
 // These tests run the real server beside an empty database, on a simulated network and clock.
 import json
 import keys { FakeKeys }
+import tasks
 import server/db { Schema }
-import server/scenarios { Reply, TestClient, anonymous, as_user }
+import server/scenarios { Reply, TestClient, anonymous, as_user, becomes_true }
 import server/test_db
+import ./sources
 
 with scenarios
 
@@ -73,7 +75,7 @@ fn is_active(id: Int) -> Bool { profile(id).json_at("is_active") == "true" }
 
 fn stored_rows() -> List<List<Text?>> {
   test_db.rows("select * from upload order by id")
-    + test_db.rows("select * from person order by id")
+    + test_db.rows("select person::text from person order by id")
     + test_db.rows("select * from listing order by opened_in, person_id, closed_in")
     + test_db.rows("select * from hold order by id")
 }
@@ -399,5 +401,176 @@ test "someone who is removed by a reversal gets their edits back when they're up
     expect upload("personnel", [ann, TestRow { ..cy, id: bo.id }]).int_at("counts.created") == 2
     expect first.get("/me").text_at("fields.phone.value") == "200"
     expect second.get("/me").status() == 403 and ids_at("/people") == [1, 3]
+  })
+}
+
+// ## Any order of events
+
+type Few = one | two | three
+data Drawn { id: Few, email: Few, has_other_name: Bool }
+type DrawnRows = List<Drawn> where it.size <= 3
+type Action = send(sources.Roster, DrawnRows) | match_first_hold(Few) | create_from_first_hold
+type Actions = List<Action> where it.size <= 8
+
+fn rows_from(drawn: [Drawn]) -> List<TestRow> {
+  var rows = List<TestRow>()
+  for each_row in drawn {
+    (id, email) = (each_row.id.name, "{each_row.email.name}@x.test")
+    if rows.any(row => row.id == id or row.email == email) { continue }
+    rows.push(TestRow {
+      id,
+      email,
+      name: if each_row.has_other_name { "Bo" } else { "Ann" },
+      groups: [copy id],
+    })
+  }
+
+  rows
+}
+
+fn open_rows_of(source: Str) -> List<List<Text?>> {
+  rows = test_db.rows("select source, * from listing where closed_in is null order by person_id")
+    + test_db.rows("select source, * from hold where closed_in is null order by id")
+  rows.filter(row => row[0] == source)
+}
+
+test "each upload can be repeated, and reversals take each list back through its history" (
+  actions: Actions,
+) {
+  set_time_limit(120s)
+  with_server(() => {
+    var history = List<(Text, Int, List<List<Text?>>)>()
+    for action in actions {
+      match action {
+        :send(roster, drawn) => {
+          before = open_rows_of(roster.name)
+          reply = upload(roster.name, rows_from(drawn))
+          if reply.json_at("upload_id") != "null" {
+            history.push((roster.name, reply.int_at("upload_id"), before))
+          }
+
+          expect upload(roster.name, rows_from(drawn)).json_at("upload_id") == "null"
+        }
+        :match_first_hold(who) => if ids_at("/holds").first() is some(id) {
+          expect_decided(match_hold(id, Int(who) + 1))
+        }
+        :create_from_first_hold => if ids_at("/holds").first() is some(id) {
+          expect_decided(admin().post("/holds/{id}/create", ""))
+        }
+      }
+    }
+
+    for (source, other) in [("personnel", "contractor"), ("contractor", "personnel")] {
+      others_rows = open_rows_of(other)
+      for (uploaded_to, id, before) in reverse history {
+        if uploaded_to != source { continue }
+        expect reverse_upload(source, id).status() == 200
+        expect open_rows_of(source) == before and open_rows_of(other) == others_rows
+      }
+    }
+
+    expect everything_shown() == ["[]", "[]", "[]", "[]"]
+  })
+}
+
+fn expect_decided(reply: Reply) {
+  expect reply.status() == 200
+    or reply.text_at("code") is "no_such_person" | "id_is_anothers" | "person_has_a_row"
+}
+
+// ## Callers at once, and failures
+
+test "when both lists send the same person at once, twice, there's one person" {
+  with_server(() => {
+    _ = tasks.map_index(4, i => {
+      if i % 2 == 0 {
+        upload("personnel", [ann])
+      } else {
+        upload("contractor", [ann_as_contractor])
+      }
+    })
+
+    expect ids_at("/people") == [1] and profile(1).int_at("listed_by.size") == 2
+    expect test_db.rows("select id from upload").size == 2
+  })
+}
+
+test "of two decisions or reversals at once, one is refused" {
+  with_server(() => {
+    _ = upload("personnel", [ann])
+    _ = upload("contractor", [doubtful_ann])
+    expect tasks.map_index(2, _ => admin().post("/holds/1/create", "").status()).sorted()
+      == [200, 404]
+    expect ids_at("/people") == [1, 2]
+    expect tasks.map_index(2, _ => reverse_upload("contractor", 2).status()).sorted() == [200, 409]
+  })
+}
+
+test "edits and an upload at once all take effect" {
+  with_server(() => {
+    _ = upload("personnel", [ann])
+    me = person(1)
+    statuses = tasks.map_index(3, i => match i {
+      0 => me.patch("/me", `{"phone":"200"}`).status()
+      1 => me.patch("/me", `{"location":"Leeds"}`).status()
+      else =>
+        send(admin(), "personnel", [TestRow { ..ann, title: "Manager", phone: "100" }]).status()
+    })
+
+    expect statuses == [200, 200, 200] and shown(1, "title") == "Manager from personnel"
+    expect shown(1, "phone") == "200 from self" and shown(1, "location") == "Leeds from self"
+  })
+}
+
+test "an upload is saved whole or not at all, whatever fails" {
+  set_time_limit(120s)
+  with_server(() => {
+    _ = upload("personnel", [ann, bo])
+    rows = [TestRow { ..ann, email: bo.email }, cy]
+    _ = simulate(() => send(admin(), "personnel", rows))
+    expect becomes_true(5m, () => admin().get("/people").end is :status(200))
+    was_saved = not test_db.rows("select id from upload where created = 1").is_empty()
+    expect is_active(2) != was_saved and ids_at("/people?email=cy@x.test").is_empty() != was_saved
+    expect ids_at("/people?email=bo@x.test") == if was_saved { [1] } else { [2] }
+
+    _ = upload("personnel", rows)
+    expect test_db.rows("select id from upload").size == 2 and ids_at("/people").size == 2
+  })
+}
+
+// ## Access
+
+test "each route refuses the callers that it isn't for" {
+  with_server(() => {
+    _ = upload("personnel", [ann])
+    _ = upload("contractor", [doubtful_ann])
+    callers = [
+      ("person", person(1)),
+      ("personnel", importer("personnel")),
+      ("contractor", importer("contractor")),
+    ]
+    before = stored_rows()
+    for (method, path, allowed) in [
+      ("GET", "/people", "person"),
+      ("GET", "/people/1", "person"),
+      ("GET", "/groups", "person"),
+      ("GET", "/me", "person"),
+      ("PATCH", "/me", "person"),
+      ("GET", "/sources/personnel/uploads", "personnel"),
+      ("POST", "/sources/personnel/uploads", "personnel"),
+      ("POST", "/sources/personnel/uploads/1/reverse", "personnel"),
+      ("POST", "/sources/personnel/token", "admin"),
+      ("POST", "/people/1/token", "admin"),
+      ("GET", "/holds", "admin"),
+      ("POST", "/holds/1/match", "admin"),
+      ("POST", "/holds/1/create", "admin"),
+    ] {
+      expect anonymous().call(method, path, "").status() == 401
+      for (name, client) in callers {
+        if name != allowed { expect client.call(method, path, "").status() == 403 }
+      }
+    }
+
+    expect stored_rows() == before
   })
 }
