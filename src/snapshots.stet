@@ -5,7 +5,8 @@ import unicode
 import server/account
 import ./people { Entry }
 
-pub const max_rows = 100_000
+const max_rows = 100_000
+const max_memberships = 1_000_000  // A group takes far more memory than its bytes in the body.
 
 pub type Words = Text where it.char_count() <= 200
 type Name = Words where not unicode.trim(it).is_empty(), "can't be blank"
@@ -58,6 +59,10 @@ fn SentRow.tidy(self) -> Entry {
 
 // A snapshot that gives one id or email to two rows contradicts itself, so none of it is used.
 pub fn Snapshot.entries(self) -> List<Entry> {
+  if @rows.sum(row => row.groups.size) > max_memberships {
+    fail error.bad_request("The rows have over a million groups in all.", code: "too_many_groups")
+  }
+
   entries = @rows.map(row => row.tidy())
   var ids = Set<Text>(), emails = Set<Text>()
   for at, entry in entries {

@@ -42,3 +42,11 @@ test "a snapshot with no rows has to say so" {
   expect entries_of("").is_empty()
   expect json.decode<Snapshot>(`{}`) fails json.Error { .. }
 }
+
+test "a snapshot can't have over a million memberships" {
+  row = SentRow { id: "1", name: "Ann", email: "ann@x.test", groups: List.filled(100, "g") }
+  expect Snapshot { rows: List.filled(10_001, row) }.entries() fails error.Error {
+    code: "too_many_groups",
+    ..,
+  }
+}

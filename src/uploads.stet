@@ -13,7 +13,7 @@ import ./plans { Plan }
 import ./snapshots { Snapshot }
 
 // The limits for a route that works on everyone at once, and may have to wait for its turn.
-pub const whole_directory = http.Options { memory: 1 << 30, cpu: 30s, time_limit: 5m }
+pub const whole_directory = http.Options { memory: 2 << 30, cpu: 30s, time_limit: 5m }
 
 pub fn add_routes(edit router: http.Router<Text>) {
   whole_list = http.Options { ..whole_directory, max_body: 32 << 20 }

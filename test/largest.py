@@ -1,0 +1,102 @@
+#!/usr/bin/env python3
+"""Runs the largest snapshot through each route of the built program, with two copies on one database."""
+import json
+import os
+import subprocess
+import time
+import urllib.error
+import urllib.request
+from concurrent.futures import ThreadPoolExecutor
+
+ROWS = 100_000
+MAX_BODY = 32 << 20
+TOKEN = "the-admin-token-for-this-script"
+PORTS = [int(os.environ["PORT"]), int(os.environ["PORT"]) + 1]
+
+
+def call(method, path, body=None, port=PORTS[0], status=200):
+    data = None if body is None else json.dumps(body, separators=(",", ":")).encode()
+    headers = {"Authorization": f"Bearer {TOKEN}", "Content-Type": "application/json"}
+    request = urllib.request.Request(f"http://127.0.0.1:{port}{path}", data, headers, method=method)
+    began = time.monotonic()
+    try:
+        reply = urllib.request.urlopen(request, timeout=300)
+    except urllib.error.HTTPError as refusal:
+        reply = refusal
+    text = reply.read()
+    print(f"{time.monotonic() - began:6.2f} s  {method} {path} ({len(data or '')} bytes)", flush=True)
+    assert reply.status == status, (reply.status, text[:300])
+    return json.loads(text)
+
+
+def start(port):
+    server = subprocess.Popen([os.environ["PROGRAM"]], env={**os.environ, "PORT": str(port), "ADMIN_TOKEN": TOKEN})
+    for _ in range(600):
+        try:
+            urllib.request.urlopen(f"http://127.0.0.1:{port}/healthz", timeout=5)
+            return server
+        except OSError:
+            time.sleep(0.1)
+    server.kill()
+    raise SystemExit("the server didn't start")
+
+
+def row(n, name="Person", shift=0):
+    return {
+        "id": f"{n:06}",
+        "name": f"{name} {n}",
+        "email": f"p{(n + shift) % ROWS:06}@example.test",
+        "title": "t" * 80,
+        "department": "d" * 75,
+        "groups": ["everyone", f"team-{n % 1000}", *"stuvwxyz"],
+    }
+
+
+def upload(source, rows, **options):
+    return call("POST", f"/sources/{source}/uploads", {"rows": rows}, **options)
+
+
+def email_of(person_id):
+    return call("GET", f"/people/{person_id}")["fields"]["email"]["value"]
+
+
+def check():
+    staff = [row(n) for n in range(ROWS)]
+    assert 0.9 * MAX_BODY < len(json.dumps(staff, separators=(",", ":"))) < MAX_BODY
+    upload("personnel", staff + [row(ROWS)], status=400)
+
+    # Both copies get the same snapshot at once, and only one has anything to do.
+    with ThreadPoolExecutor() as pool:
+        receipts = pool.map(lambda port: upload("personnel", staff, port=port), PORTS)
+    assert sorted(receipt["counts"]["created"] for receipt in receipts) == [0, ROWS]
+
+    # Everyone takes the next person's email.
+    rotated = upload("personnel", [row(n, shift=1) for n in range(ROWS)])
+    assert rotated["counts"] == {"created": 0, "updated": ROWS, "deactivated": 0, "reactivated": 0, "held": 0}
+    assert email_of(1) == "p000001@example.test"
+    call("POST", f"/sources/personnel/uploads/{rotated['upload_id']}/reverse")
+    assert email_of(1) == "p000000@example.test"
+
+    # The other list has the same emails, and half have another name.
+    counts = upload("contractor", [row(n, "Other" if n % 2 else "Person") for n in range(ROWS)])["counts"]
+    assert (counts["updated"], counts["held"]) == (ROWS // 2, ROWS // 2)
+    hold = call("GET", "/holds")["items"][0]
+    assert call("POST", f"/holds/{hold['id']}/match", {"person_id": 2}) == {"person_id": 2}
+
+    assert call("GET", "/groups")["items"][0] == {"name": "everyone", "members": ROWS}
+    assert len(call("GET", "/people")["items"]) == 100
+    assert len(call("GET", "/people?group=team-7")["items"]) == 100
+    assert len(call("GET", "/people?email=p099999@example.test")["items"]) == 1
+    assert call("GET", "/people?is_active=false")["items"] == []
+    assert upload("personnel", [])["counts"]["deactivated"] == ROWS // 2 - 1
+
+
+servers = []
+try:
+    for port in PORTS:
+        servers.append(start(port))
+    check()
+finally:
+    for server in servers:
+        server.terminate()
+        server.wait()
