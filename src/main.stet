@@ -11,10 +11,16 @@ import server/db { Db, Tx }
 import server/http
 import ./access { Role }
 import ./database
+import ./directory
 import ./holds
 import ./profiles
 import ./tokens
 import ./uploads
+
+// Nothing changes a list without first waiting for its turn, in the same transaction.
+claim before directory.save(_, _, _, _) inside db.change { access.take_turn returned _ }
+claim before directory.undo(_, _, _) inside db.change { access.take_turn returned _ }
+claim before directory.everyone(_) inside db.change { access.take_turn returned _ }
 
 fn add_routes(edit router: http.Router<Text>) {
   tokens.add_routes(edit router)

@@ -2,7 +2,7 @@
 import json { Json }
 import sql { Row }
 import unicode
-import ./people { Entry, People, Person, person_in }
+import ./people { Entry, Listing, People, Person, person_in }
 import ./sources { Roster }
 
 pub type Doubt =
@@ -30,6 +30,18 @@ pub fn match_rows(
   rows: [Entry],
   decision: Decision?,
 ) -> List<Match> {
+  // A known id goes to the person who has it, whatever any row's email is.
+  claim result.size == rows.size
+  claim if decision is none {
+    every at, row in rows {
+      if any _, person in people { has_id(person, roster, row.id) } {
+        result[at] is :person(found)
+          and people.get(found) is some(person)
+          and has_id(person, roster, row.id)
+      }
+    }
+  }
+
   var by_id = people_by_id(people, roster)
   if decision is some(decided) and decided.person_id is some(person_id) {
     by_id[decided.row_id] = person_id
@@ -60,6 +72,14 @@ pub fn match_rows(
 
 // A list's id keeps its person after they're dropped.
 pub fn people_by_id(people: People, roster: Roster) -> Map<Text, Int> {
+  claim every _, person in people {
+    if person.listing(roster) is some(listing) { result.has(listing.entry.id) }
+  }
+
+  claim every id, person_id in result {
+    people.get(person_id) is some(person) and has_id(person, roster, id)
+  }
+
   var by_id = Map<Text, Int>()
   for person_id, person in people {
     if person.listing(roster) is some(listing) { by_id[listing.entry.id] = person_id }
@@ -84,6 +104,9 @@ fn people_by_email(people: People, except: Set<Int>) -> Map<Text, List<Int>> {
 
 // Says why a row may not be about the one person that its email points to.
 fn doubt_about(row: Entry, person: Person) -> Doubt? {
+  claim (result is none)
+    == (vouches_for(person.personnel, row) or vouches_for(person.contractor, row))
+
   var doubt = Doubt.former_email
   for roster in Roster.all {
     listing = person.listing(roster) else continue
@@ -96,3 +119,15 @@ fn doubt_about(row: Entry, person: Person) -> Doubt? {
 }
 
 fn is_same_name(a: Str, b: Str) -> Bool { unicode.name_key(a) == unicode.name_key(b) }
+
+spec fn has_id(person: Person, roster: Roster, id: Text) -> Bool {
+  stored = if roster == :personnel { person.personnel } else { person.contractor }
+  stored is some(listing) and listing.entry.id == id
+}
+
+spec fn vouches_for(stored: Listing?, row: Entry) -> Bool {
+  stored is some(listing)
+    and listing.dropped_at is none
+    and listing.entry.email == row.email
+    and unicode.name_key(listing.entry.name) == unicode.name_key(row.name)
+}

@@ -33,6 +33,13 @@ data Profile is Json {
 }
 
 fn profile_of(id: Int, person: Person) -> Profile {
+  claim every field: Field {
+    result.fields.get(field.name)?.value == person.value(field)
+      and if result.fields.get(field.name) is some(shown) { shown.source == person.owner(field) }
+  }
+
+  claim result.is_active == person.is_active()
+
   var fields = Map<Text, Sourced>()
   for field in Field.all {
     if person.value(field) is some(value) {
