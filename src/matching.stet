@@ -120,7 +120,7 @@ fn doubt_about(row: Entry, person: Person) -> Doubt? {
 
 fn is_same_name(a: Str, b: Str) -> Bool { unicode.name_key(a) == unicode.name_key(b) }
 
-spec fn has_id(person: Person, roster: Roster, id: Text) -> Bool {
+pub spec fn has_id(person: Person, roster: Roster, id: Text) -> Bool {
   stored = if roster == :personnel { person.personnel } else { person.contractor }
   stored is some(listing) and listing.entry.id == id
 }

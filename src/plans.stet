@@ -1,6 +1,6 @@
 // Works out what a snapshot changes. A plan's listings and holds are all for the snapshot's own
 // list, so it can't touch what another source said.
-import ./matching { Decision, Hold, Match }
+import ./matching { Decision, Hold, Match, has_id }
 import ./people { Entry, Listing, People, Person, person_in }
 import ./sources { Roster }
 
@@ -30,6 +30,20 @@ pub fn plan(
   now: Moment,
   decision: Decision? = none,
 ) -> Plan {
+  // An upload never drops someone whose id is in it, and never gives their id's row to another.
+  claim if decision is none and has_unique_ids(people, roster) {
+    every change in result.changes {
+      every person_id, person in people {
+        every row in rows {
+          if has_id(person, roster, row.id) {
+            if change.person_id == person_id { change.listing.dropped_at is none }
+              and if change.listing.entry == row { change.person_id == person_id }
+          }
+        }
+      }
+    }
+  }
+
   var matches = matching.match_rows(people, roster, rows, decision)
   hold_taken_emails(edit matches, people, roster, rows, now, decision)
 
@@ -109,6 +123,21 @@ fn mentions_in(
   roster: Roster,
   rows: [Entry],
 ) -> Map<Int, Mention> {
+  require matches.size == rows.size
+  claim every _, mention in result { mention is not :absent }
+  claim every found in matches {
+    every person_id: Int {
+      if is_about(found, person_id) { result.has(person_id) }
+    }
+  }
+
+  claim every person_id, mention in result {
+    if mention is :row(entry) {
+      (people.get(person_id) is some(person) and has_id(person, roster, entry.id))
+        or any at, found in matches { found == :person(person_id) and rows[at] == entry }
+    }
+  }
+
   var mentions = Map<Int, Mention>()
   for at, found in matches {
     match found {
@@ -158,6 +187,16 @@ fn hold_taken_emails(
   now: Moment,
   decision: Decision?,
 ) {
+  // A row may become held, but it stays with its person.
+  claim matches.size == (old matches).size
+  claim every at, found in matches {
+    if found is :person(_) { found == (old matches)[at] }
+  }
+
+  claim every at, found in old matches {
+    if found is :person(person_id) { is_about(matches[at], person_id) }
+  }
+
   var row_taking = Map<Text, Int>(), movers = Set<Int>()
   for at, found in matches {
     if decision?.row_id == rows[at].id { continue }
@@ -179,17 +218,18 @@ fn hold_taken_emails(
 
   while kept.pop() is some(email) {
     at = row_taking.swap_remove(email) else continue
-    var candidates = List<Int>()
-    if matches[at] is :person(person_id) {
-      candidates.push(person_id)
+    match matches[at] {
+      :newcomer => matches[at] = :held(:email_taken, [])
+      :person(person_id) => {
+        matches[at] = :held(:email_taken, [person_id])
 
-      // They now keep the email that they were giving up, which another row may want.
-      if email_while_held(person_in(people, person_id), roster, rows[at], now) is some(own) {
-        kept.push(own)
+        // They now keep the email that they were giving up, which another row may want.
+        if email_while_held(person_in(people, person_id), roster, rows[at], now) is some(own) {
+          kept.push(own)
+        }
       }
+      :held(_, _) => panic("a held row takes no email")
     }
-
-    matches[at] = :held(:email_taken, candidates)
   }
 }
 
@@ -201,4 +241,23 @@ fn email_after(person: Person, roster: Roster, mention: Mention, now: Moment) ->
 
 fn email_while_held(person: Person, roster: Roster, row: Entry, now: Moment) -> Text? {
   email_after(person, roster, mention_while_held(person, roster, row), now)
+}
+
+// A unique index keeps this true of the database.
+spec fn has_unique_ids(people: People, roster: Roster) -> Bool {
+  every first_id, first in people {
+    every second_id, second in people {
+      if first.listing(roster) is some(listing) and has_id(second, roster, listing.entry.id) {
+        first_id == second_id
+      }
+    }
+  }
+}
+
+spec fn is_about(found: Match, person_id: Int) -> Bool {
+  match found {
+    :person(id) => id == person_id
+    :newcomer => false
+    :held(_, candidates) => candidates.has(person_id)
+  }
 }
