@@ -22,3 +22,30 @@
 5. Reversing an upload puts its list back as it was, and loses nothing that another source supplied.
 6. Each value on a profile came from the source that's shown beside it.
 7. An importer changes only its own list, and a person only their own profile.
+
+## Other rules
+- A snapshot with a bad row, or with two rows that share an id or an email, is refused whole.
+- An empty snapshot drops everyone from its list.
+- Spaces around a value are ignored, and a blank is the same as no value. Emails and group names are
+  put in lower case. Names agree if they differ only in case. An id's case counts.
+- An agency in a personnel row is accepted, and never shown. A contractor's agency goes once only
+  personnel lists them.
+- A leaver's profile keeps the values of the last list that had them, and has no groups.
+- A dropped person's id stays theirs, and brings them back. If an unknown id is matched to someone
+  who had another in that list, it replaces the old one.
+- While a row is held, its list doesn't drop the people that it may be. The other list still can.
+- A held row with a known id keeps or makes its person active, with the values that they had.
+- A list's holds are worked out again at each of its uploads and decisions, and not at the other
+  list's. A hold that changes gets a new id.
+- A held row can be matched to anyone who has no other row in that list. A row with a known id can
+  only be matched to that id's person. Two existing people can't be merged.
+- Two active people share an email only if the admin accepts that, or if an email that someone had
+  comes back: by their return, by a reversal, or when the contractor list takes over their profile.
+- In an upload's counts, `updated` includes someone who joins or leaves that list but stays active.
+  `held` is all of the list's rows that are waiting. Later decisions don't alter the counts.
+- A snapshot that changes nothing isn't recorded as an upload.
+- Reversing an upload also undoes the decisions on that list's holds that were made since.
+- A reversal removes the people that its upload created, unless the other list has them too. If the
+  same id and email are uploaded again, they get back their person id, own edits and token.
+- A person's token is refused while they're inactive, and works again if they're reactivated.
+- A page of `GET /people?email=` can be short or empty and still have a `next`.
