@@ -1,4 +1,5 @@
 // These tests run the real server beside an empty database, on a simulated network and clock.
+import error
 import json
 import keys { FakeKeys }
 import tasks
@@ -572,5 +573,24 @@ test "each route refuses the callers that it isn't for" {
     }
 
     expect stored_rows() == before
+  })
+}
+
+test "the database refuses a shared id, and a change under the other list's upload" {
+  with_server(() => {
+    _ = upload("personnel", [ann, bo])
+    _ = upload("contractor", [cy])
+    with db.Pool = db.new_pool(), db.Db = test_db.of_scene() {
+      listings = access.listings_of(:personnel)
+      expect db.execute("update {listings} set source_id = 'p1'") fails error.Error {
+        cause: :duplicate(_),
+        ..,
+      }
+
+      expect db.execute("update {listings} set closed_in = 2") fails error.Error {
+        cause: :foreign_key(_),
+        ..,
+      }
+    }
   })
 }
