@@ -27,7 +27,10 @@
 - A snapshot with a bad row, or with two rows that share an id or an email, is refused whole.
 - An empty snapshot drops everyone from its list.
 - Spaces around a value are ignored, and a blank is the same as no value. Emails and group names are
-  put in lower case. Names agree if they differ only in case. An id's case counts.
+  put in lower case, and keep their letters, so `weiß@` and `weiss@` are two addresses. An id's case
+  counts.
+- Names agree if they differ only in case, so `Weiß` agrees with `WEISS`. Accents count, but not
+  whether one was typed as one character or two. Turkish `ı` and `İ` aren't paired with `I` and `i`.
 - An agency in a personnel row is accepted, and never shown. A contractor's agency goes once only
   personnel lists them.
 - A leaver's profile keeps the values of the last list that had them, and has no groups.

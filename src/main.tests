@@ -174,6 +174,43 @@ test "people are listed a page at a time, and found by email" {
   })
 }
 
+test "letters outside ASCII are saved, matched and searched for in either case" {
+  with_server(() => {
+    zoe = TestRow { id: "É1", name: "Zoë Weiß", email: "ZOË@Straße.test", groups: ["Außendienst"] }
+    _ = upload("personnel", [zoe])
+    expect shown(1, "name") == "Zoë Weiß from personnel"
+    expect shown(1, "email") == "zoë@straße.test from personnel"
+    expect profile(1).text_at("groups.0.name") == "außendienst"
+    expect ids_at("/people?email={"Zoë@STRAẞE.test".percent_encode()}") == [1]
+    expect ids_at("/people?group={"AUẞENDIENST".percent_encode()}") == [1]
+
+    respelled = TestRow { ..zoe, email: "zoe\u{308}@straße.test", groups: ["AUẞENDIENST"] }
+    expect upload("personnel", [respelled]).json_at("upload_id") == "null"
+    expect upload("contractor", [TestRow { ..respelled, name: "ZOË WEISS" }])
+        .int_at("counts.updated")
+      == 1
+  })
+}
+
+test "values that mean something in a SQL array are saved as they were sent" {
+  with_server(() => {
+    odd = each("null", "NULL", `a,b`, `{a}`, `"a"`, `a\`, "a'b", "a\nb", "𠮷".repeat(200))
+    rows = [TestRow { ..ann, id: odd, title: odd, groups: [copy odd] }]
+    _ = upload("personnel", rows)
+    expect shown(1, "title") == "{odd} from personnel"
+    expect profile(1).text_at("groups.0.name") == odd.lower_ascii()
+    expect ids_at("/people?group={odd.percent_encode()}") == [1]
+    expect upload("personnel", rows).json_at("upload_id") == "null"
+
+    // The same goes for a row that's held, and then leaves the list.
+    held = [TestRow { ..rows[0], name: "Al" }]
+    expect upload("contractor", held).int_at("counts.held") == 1
+    expect upload("contractor", held).json_at("upload_id") == "null"
+    _ = upload("contractor", [])
+    expect ids_at("/holds").is_empty()
+  })
+}
+
 // ## Matching by email
 
 const ann_as_contractor = TestRow {

@@ -93,6 +93,23 @@ test "an unknown id is matched by its email if the name agrees" {
   expect directory.upload(:contractor, []).effects() == [(1, :deactivated)]
 }
 
+// Uploads one name to personnel and the other as a contractor, with the same email.
+fn do_names_agree(first: Str, second: Str) -> Bool {
+  var directory = Directory {}
+  _ = directory.upload(:personnel, [row("1", first, "a")])
+  directory.upload(:contractor, [row("c", second, "a")]).doubts().is_empty()
+}
+
+test do_names_agree {
+  "Zoë", "ZOË"        => true
+  "Zoë", "Zoe\u{308}" => true
+  "Weiß", "WEISS"     => true
+  "Νίκος", "ΝΊΚΟΣ"    => true
+  "Zoë", "Zoe"        => false
+  "Anna", "Аnna"      => false  // The second begins with a Cyrillic letter.
+  "Işık", "IŞIK"      => false
+}
+
 test "a list can renumber its people" {
   var directory = ann_and_bo()
   planned = directory.upload(:personnel, [row("8", "Ann", "a"), row("9", "Bo", "b")])

@@ -31,9 +31,13 @@ pub data Snapshot is Json { rows: SentRows }
 
 fn is_email(text: Str) -> Bool { account.is_email(unicode.trim(text)) }
 
-pub fn tidy_email(text: Str) -> Text { unicode.name_key(text) }
+pub fn tidy_email(text: Str) -> Text { lower_case(text) }
 
-pub fn tidy_group(text: Str) -> Text { unicode.name_key(text) }
+pub fn tidy_group(text: Str) -> Text { lower_case(text) }
+
+// The result is shown, so it can't be a `name_key`. That would turn ß into ss, and so give someone
+// another address.
+fn lower_case(text: Str) -> Text { unicode.nfc(unicode.lower(unicode.trim(text))) }
 
 // A blank value is the same as none.
 pub fn tidy_value(text: Str?) -> Text? {

@@ -50,3 +50,43 @@ test "a snapshot can't have over a million memberships" {
     ..,
   }
 }
+
+// ## Letters outside ASCII
+
+test tidy_email {
+  "ÉLODIE@Exämple.test"    => "élodie@exämple.test"
+  "e\u{301}lodie@x.test"   => "élodie@x.test"
+  "\u{a0}ЯНА@x.test\u{a0}" => "яна@x.test"
+  "Weiß@Straße.test"       => "weiß@straße.test"
+  "ΝΙΚΟΣ@x.test"           => "νικος@x.test"
+}
+
+test tidy_group {
+  "Außendienst"   => "außendienst"
+  "Πωλήσεις"      => "πωλήσεις"
+  "E\u{301}QUIPE" => "équipe"
+  "\u{3000}営業"  => "営業"
+}
+
+test "an id and a name keep their letters as they were sent" {
+  expect entries_of(`{"id":"É\u00a0","name":"\u3000Zoë Weiß","email":"z@x.test"}`)
+    == [Entry { id: "É", name: "Zoë Weiß", email: "z@x.test" }]
+}
+
+test "emails that differ in a letter are two addresses, and those that differ in case are one" {
+  first = `{"id":"é","name":"Zoë","email":"zoë.weiß@x.test"},`
+  other = each("zoë.weiss@x.test", "zoe.weiß@x.test")
+  expect entries_of(first + `{"id":"É","name":"Zoë","email":"` + other + `"}`).size == 2
+
+  same = each("ZOË.WEIẞ@x.test", "zoe\u{308}.weiß@x.test")
+  expect entries_of(first + `{"id":"É","name":"Zoë","email":"` + same + `"}`) fails error.Error {
+    code: "repeated_email",
+    ..,
+  }
+}
+
+test "a value's limit counts characters, and not bytes" {
+  row = `{"id":"1","email":"a@x.test","name":"` + "𠮷".repeat(200)
+  expect entries_of(row + `"}`).size == 1
+  expect entries_of(row + `𠮷"}`) fails json.Error { path: "rows[0].name", .. }
+}
