@@ -58,6 +58,9 @@ pub fn save(edit tx: Tx, roster: Roster, upload_id: Int, plan: Plan) {
 data NewListing is Row { stored: StoredListing, opened_in: Int }
 
 fn save_listings(edit tx: Tx, roster: Roster, upload_id: Int, plan: Plan) {
+  // This comes first, since someone whose listing has just been closed would seem to be removed.
+  new_ids = ids_for(edit tx, roster, plan.newcomers)
+
   listings = access.listings_of(roster)
   changed_ids = plan.changes.map(change => change.person_id)
   tx.execute("""
@@ -66,7 +69,7 @@ fn save_listings(edit tx: Tx, roster: Roster, upload_id: Int, plan: Plan) {
     """)
 
   var opened = plan.changes.map(change => (change.person_id, copy change.listing))
-  for at, person_id in ids_for(edit tx, roster, plan.newcomers) {
+  for at, person_id in new_ids {
     opened.push((person_id, Listing { entry: plan.newcomers[at] }))
   }
 

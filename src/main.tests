@@ -271,6 +271,20 @@ test "a doubtful row is held once, and until it leaves the list" {
   })
 }
 
+test "a newcomer can have the id and email that a renumbered person began with" {
+  with_server(() => {
+    renumbered = TestRow { ..ann, id: "p9" }
+    _ = upload("personnel", [ann])
+    _ = upload("personnel", [renumbered])
+    _ = upload("personnel", [
+      TestRow { ..renumbered, email: "lee@x.test" },
+      TestRow { ..ann, name: "Cy" },
+    ])
+    expect shown(1, "email") == "lee@x.test from personnel"
+    expect shown(2, "name") == "Cy from personnel"
+  })
+}
+
 // ## Decisions
 
 fn match_hold(hold_id: Int, person_id: Int) -> Reply {
