@@ -48,7 +48,8 @@
   `held` is all of the list's rows that are waiting. Later decisions don't alter the counts.
 - A snapshot that changes nothing isn't recorded as an upload.
 - Reversing an upload also undoes the decisions on that list's holds that were made since.
-- A reversal removes the people that its upload created, unless the other list has them too. If the
-  same id and email are uploaded again, they get back their person id, own edits and token.
+- A reversal removes anyone whom it leaves on neither list, even as a leaver. If the id and email that
+  they were created from are uploaded again as someone new, they get back their person id, own edits
+  and token. If several removed people were created from those, it's the last to be removed.
 - A person's token is refused while they're inactive, and works again if they're reactivated.
 - A page of `GET /people?email=` can be short or empty and still have a `next`.

@@ -124,6 +124,15 @@ pub fn add_persons(
     """)
 }
 
+// Puts those of `ids` who have no listing left last in the order of removal.
+pub fn note_removals(edit tx: Tx, ids: [Int]) {
+  tx.execute("""
+    update {Persons.rows()} set removal_order = nextval('removal_order')
+    where id = any({ids})
+      and not exists (select 1 from {open_listings()} found where found.person_id = person.id)
+    """)
+}
+
 pub data Origin is Row { id: Int, first_source_id: Text?, first_email: Text? }
 
 pub type Uploads {}

@@ -115,5 +115,13 @@ pub Migrations is db.Schema {
           add column first_email text
         """,
     ),
+    // The order in which reversals removed people.
+    db.step(
+      "add_removal_order",
+      """
+        alter table person add column removal_order bigint;
+        create sequence removal_order owned by person.removal_order
+        """,
+    ).ignorable(),
   ]
 }

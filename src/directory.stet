@@ -80,13 +80,14 @@ fn save_listings(edit tx: Tx, roster: Roster, upload_id: Int, plan: Plan) {
 }
 
 // Returns a person's id for each newcomer. If a reversal removed someone who was created from the
-// same id and email, it's theirs, so they get back their own edits and their token.
+// same id and email, it's theirs, so they get back their own edits and their token. A list can
+// reuse an id and an email, so there may be several. Then it's the last to be removed.
 fn ids_for(edit tx: Tx, roster: Roster, newcomers: [Entry]) -> List<Int> {
   removed = tx.all<Origin>("""
     select * from {access.persons()}
     where first_source = {roster}
       and not exists (select 1 from {access.open_listings()} found where found.person_id = person.id)
-    order by id
+    order by removal_order nulls first, id
     """)
   var ids = Map.of(removed, origin => ((origin.first_source_id, origin.first_email), origin.id))
 
@@ -118,8 +119,10 @@ fn save_holds(edit tx: Tx, roster: Roster, upload_id: Int, plan: Plan) {
 // no longer in the directory.
 pub fn undo(edit tx: Tx, roster: Roster, upload_id: Int) {
   (listings, holds) = (access.listings_of(roster), access.holds_of(roster))
-  tx.execute("delete from {listings} where opened_in = {upload_id}")
+  touched =
+    tx.execute_all<Int>("delete from {listings} where opened_in = {upload_id} returning person_id")
   tx.execute("update {listings} set closed_in = null where closed_in = {upload_id}")
   tx.execute("delete from {holds} where opened_in = {upload_id}")
   tx.execute("update {holds} set closed_in = null where closed_in = {upload_id}")
+  access.note_removals(edit tx, touched)
 }

@@ -456,6 +456,31 @@ test "someone who is removed by a reversal gets their edits back when they're up
   })
 }
 
+test "two removed people who were created from the same id and email each come back as themselves" {
+  with_server(() => {
+    // Ann is renumbered, and then Cy is given her old id and her old email.
+    renumbered = TestRow { ..ann, id: "p9" }
+    snapshots: List<List<TestRow>> = [
+      [ann],
+      [renumbered],
+      [TestRow { ..renumbered, email: "lee@x.test" }, TestRow { ..ann, name: "Cy" }],
+    ]
+    for rows in snapshots { _ = upload("personnel", rows) }
+    (as_ann, as_cy) = (person(1), person(2))
+    _ = as_ann.patch("/me", `{"phone":"100"}`)
+    _ = as_cy.patch("/me", `{"phone":"200"}`)
+    before = everything_shown()
+    for id in [3, 2, 1] { expect reverse_upload("personnel", id).status() == 200 }
+
+    _ = upload("personnel", snapshots[0])
+    expect as_cy.get("/me").status() == 403
+    expect as_ann.get("/me").text_at("fields.phone.value") == "100"
+
+    for rows in snapshots[1..] { _ = upload("personnel", rows) }
+    expect everything_shown() == before
+  })
+}
+
 // ## Any order of events
 
 type Few = one | two | three
