@@ -124,10 +124,10 @@ pub fn add_persons(
     """)
 }
 
-// Puts those of `ids` who have no listing left last in the order of removal.
+// Puts those of `ids` who have no listing left last in the order of removal, all at one place.
 pub fn note_removals(edit tx: Tx, ids: [Int]) {
   tx.execute("""
-    update {Persons.rows()} set removal_order = nextval('removal_order')
+    update {Persons.rows()} set removal_order = (select nextval('removal_order'))
     where id = any({ids})
       and not exists (select 1 from {open_listings()} found where found.person_id = person.id)
     """)

@@ -2,11 +2,13 @@
 import error
 import json
 import keys { FakeKeys }
+import random
 import tasks
 import server/db { Schema }
-import server/scenarios { Reply, TestClient, anonymous, as_user, becomes_true }
+import server/scenarios { Reply, TestClient, anonymous, as_user, becomes_true, wait }
 import server/test_db
-import ./sources
+import ./model { Choice, Model, Row }
+import ./sources { Roster }
 
 with scenarios
 
@@ -486,7 +488,7 @@ test "two removed people who were created from the same id and email each come b
 type Few = one | two | three
 data Drawn { id: Few, email: Few, has_other_name: Bool }
 type DrawnRows = List<Drawn> where it.size <= 3
-type Action = send(sources.Roster, DrawnRows) | match_first_hold(Few) | create_from_first_hold
+type Action = send(Roster, DrawnRows) | match_first_hold(Few) | create_from_first_hold
 type Actions = List<Action> where it.size <= 8
 
 fn rows_from(drawn: [Drawn]) -> List<TestRow> {
@@ -553,6 +555,209 @@ test "each upload can be repeated, and reversals take each list back through its
 fn expect_decided(reply: Reply) {
   expect reply.status() == 200
     or reply.text_at("code") is "no_such_person" | "id_is_anothers" | "person_has_a_row"
+}
+
+// ## Long histories, against a plain model
+// Uploads, decisions, own edits and reversals come in any order. There are few ids, names and
+// emails, so they're reused all the time, and a snapshot is usually a few edits of an earlier one.
+
+type History {
+  rng: random.Rng,
+  model: Model = Model.new(),
+  sent: List<List<Row>> = [],
+  clients: Map<Int, TestClient> = Map(),
+  seen: Set<Text> = Set(),  // the kinds of thing that have happened
+}
+
+fn History.one_of<T: Copy>(edit self, choices: [T]) -> T { choices[@rng.below(choices.size)] }
+
+fn History.value(edit self, kind: Str) -> Text? {
+  if @rng.below(3) == 0 { none } else { "{kind} {@rng.below(2)}" }
+}
+
+fn History.row(edit self) -> Row {
+  Row {
+    id: "{@rng.below(12)}",
+    name: @one_of<Text>(["Ann", "ANN", "Zoë"]),
+    email: "é{@rng.below(7)}@x.test",
+    title: @value("title"),
+    department: @value("department"),
+    agency: @value("agency"),
+    phone: @value("phone"),
+    groups: @one_of<List<Text>>([[], ["ops"], ["außen", "ops"]]),
+  }
+}
+
+fn History.snapshot(edit self, roster: Roster) -> List<Row> {
+  if not @sent.is_empty() and @rng.below(4) == 0 { return @one_of(@sent) }
+  var rows = @model.sheet(roster).rows
+  for _ in 0..1 + @rng.below(3) {
+    drawn = @row()
+    if rows.size < 2 {
+      rows.push(drawn)
+      continue
+    }
+
+    @rng.shuffle(edit rows)
+    match @rng.below(10) {
+      0 | 1 => rows.push(drawn)
+      2 => _ = rows.pop()
+      3 => rows[0].id = drawn.id
+      4 => rows[0].email = drawn.email
+      5 => rows[0] = Row { ..drawn, id: rows[0].id, email: rows[0].email }
+      6 => rows.edit_two(0, 1, (first, second) => swap(edit first.email, edit second.email))
+      7 => for edit row in rows { row.id = @row().id }
+      else => {
+        // Someone gets a new email, and a row that once had their old one comes back.
+        earlier = @sent.flat_map(sent => sent.filter(row => row.email == rows[0].email))
+        if not earlier.is_empty() { rows.push(@one_of(earlier)) }
+        rows[0].email = drawn.email
+      }
+    }
+  }
+
+  var valid = List<Row>()
+  for row in rows {
+    if not valid.any(other => other.id == row.id or other.email == row.email) { valid.push(row) }
+  }
+
+  valid
+}
+
+fn saved_ids(roster: Roster) -> Map<Text, Int> {
+  rows = test_db.rows("select source, source_id, person_id from listing where closed_in is null")
+  Map.of(
+    rows.filter(row => row[0] == roster.name),
+    row => (row[1] else panic("it's not null"), row[2]?.to_int() else panic("it's a number")),
+  )
+}
+
+fn post_rows(roster: Roster, rows: [Row]) -> Reply {
+  reply = admin().post("/sources/{roster.name}/uploads", json.object().put("rows", rows).finish())
+  expect reply.status() == 200
+  reply
+}
+
+fn History.upload(edit self, roster: Roster) {
+  rows = @snapshot(roster)
+  @sent.push(rows)
+  reply = post_rows(roster, rows)
+  upload_id = reply.json_at("upload_id").to_int()
+  (counts, has_changed) = @model.upload(roster, rows, upload_id, saved_ids(roster))
+  expect reply.json_at("counts") == json.encode(counts) and (upload_id is not none) == has_changed
+  @expect_repeat_changes_nothing(roster)
+}
+
+fn History.expect_repeat_changes_nothing(self, roster: Roster) {
+  expect post_rows(roster, @model.sheet(roster).rows.reversed()).json_at("upload_id") == "null"
+}
+
+fn History.decide(edit self) {
+  holds = admin().get("/holds")
+  if holds.int_at("items.size") == 0 { return }
+  item = "items.{@rng.below(holds.int_at("items.size"))}"
+  (hold_id, hold) = (holds.int_at("{item}.id"), json.decode<model.Held>(holds.json_at(item)))
+  chosen: Int? = match @rng.below(8) {
+    0 | 1 => none
+    2 => 0  // Nobody has this id.
+    3..=5 if not hold.candidates.is_empty() => @one_of(hold.candidates)
+    else => @one_of(@model.people() + [0])
+  }
+
+  reply = if chosen is some(id) {
+    match_hold(hold_id, id)
+  } else {
+    admin().post("/holds/{hold_id}/create", "")
+  }
+
+  ids = saved_ids(hold.source)
+  if @model.decide(hold.source, Choice { row_id: hold.row.id, person: chosen }, ids) is some(code) {
+    expect reply.text_at("code") == code
+    @seen.add(code)
+  } else {
+    expect reply.status() == 200 and ids.get(hold.row.id) == reply.int_at("person_id")
+    @expect_repeat_changes_nothing(hold.source)
+    @seen.add(if chosen is none { "created" } else { "matched" })
+  }
+}
+
+// A person keeps their first token, through whatever happens to them.
+fn History.edit_own(edit self) {
+  ids = Set.of(@model.people() + @clients.keys()).keys()
+  if ids.is_empty() { return }
+  id = @one_of(ids)
+  field = @one_of<Text>(["preferred_name", "phone", "location"])
+  value = @value("own")
+  body = json.encode(Map.of_pairs([(field, value)]))
+  status = @clients.get_or_insert_by(id, () => person(id)).patch("/me", body).status()
+  expect status == if @model.is_active(id) { 200 } else { 403 }
+  if status == 200 { @model.set_own(id, field, value) }
+  @seen.add("edit {status}")
+}
+
+// Several in a row go back far enough to remove people who have since been changed.
+fn History.reverse_some(edit self, roster: Roster) {
+  for _ in 0..@one_of([1, 1, 2, 5]) {
+    standing = @model.standing_uploads(roster)
+    latest = standing.last() else return
+    if standing.size > 1 {
+      expect reverse_upload(roster.name, standing[0].id).text_at("code") == "not_latest"
+    }
+
+    expect reverse_upload(roster.name, latest.id).status() == 200
+    @model.reverse_latest(roster)
+    @expect_agreement()
+  }
+}
+
+fn items_at<T: json.Json + Owned>(path: Str) -> List<T> {
+  json.decode<List<T>>(admin().get(path).json_at("items"))
+}
+
+fn History.expect_agreement(edit self) {
+  profiles = @model.people().map(id => @model.profile(id))
+  expect items_at<model.Profile>("/people") == profiles.filter(shown => shown.is_active)
+  expect items_at<model.Profile>("/people?is_active=false")
+    == profiles.filter(shown => not shown.is_active)
+  expect items_at<model.Group>("/groups") == @model.groups()
+
+  holds = items_at<model.Held>("/holds").sorted_by(hold => (Int(hold.source), hold.row.id[..]))
+  expect holds == @model.sheet(:personnel).holds + @model.sheet(:contractor).holds
+  @seen.extend(holds.map(hold => copy hold.doubt))
+}
+
+// Returns the kinds of thing that happened.
+fn play_history(seed: u64, steps: Int) -> Set<Text> {
+  var history = History { rng: random.new(seed) }
+  for _ in 0..steps {
+    wait(1s)
+    roster = history.one_of(Roster.all)
+    match history.rng.below(10) {
+      0..=4 => history.upload(roster)
+      5 | 6 => history.decide()
+      7 | 8 => history.edit_own()
+      else => history.reverse_some(roster)
+    }
+
+    history.expect_agreement()
+  }
+
+  history.seen
+}
+
+test "the server agrees with a plain model, over histories of 50 steps" (seed: u64) {
+  set_time_limit(120s)
+  with_server(() => _ = play_history(seed, 50))
+}
+
+test "the server agrees with a plain model, over a long history that has every outcome" {
+  set_time_limit(120s)
+  with_server(() => {
+    expect play_history(1, 400).keys().sorted() == [
+      "created", "edit 200", "edit 403", "email_taken", "former_email", "id_is_anothers", "matched",
+      "name_differs", "no_such_person", "person_has_a_row", "several_people", "several_rows",
+    ]
+  })
 }
 
 // ## Callers at once, and failures
