@@ -140,6 +140,16 @@ spec fn is_current(listing: Listing?) -> Bool {
   listing is some(found) and found.dropped_at is none
 }
 
+pub spec fn listing_in(person: Person, roster: Roster) -> Listing? {
+  if roster == :personnel { person.personnel } else { person.contractor }
+}
+
+// What a list says of someone, unless it has dropped them or never had them.
+pub spec fn current_entry(person: Person, roster: Roster) -> Entry? {
+  listing = try listing_in(person, roster)
+  if listing.dropped_at is none { listing.entry } else { none }
+}
+
 spec fn supplied(person: Person, source: Source, field: Field) -> Text? {
   if source == :own_edit {
     if field == :preferred_name { return person.own.preferred_name }

@@ -8,7 +8,7 @@ import server/owned
 import server/verbs { Verbs }
 import ./access { Member, Reader }
 import ./directory
-import ./people { Field, Person }
+import ./people { Field, Person, current_entry }
 import ./snapshots { Words, tidy_value }
 import ./sources { Roster, Source }
 
@@ -38,7 +38,20 @@ fn profile_of(id: Int, person: Person) -> Profile {
       and if result.fields.get(field.name) is some(shown) { shown.source == person.owner(field) }
   }
 
-  claim result.is_active == person.is_active()
+  claim every name, _ in result.fields {
+    any field: Field { field.name == name }
+  }
+
+  claim result.id == id and result.is_active == person.is_active()
+  claim every roster: Roster {
+    result.listed_by.has(roster) == (current_entry(person, roster) is not none)
+  }
+
+  // A group is shown beside a list exactly if that list has the person now, and puts them in it.
+  claim every shown: Membership {
+    result.groups.has(shown)
+      == (current_entry(person, shown.source) is some(entry) and entry.groups.has(shown.name))
+  }
 
   var fields = Map<Text, Sourced>()
   for field in Field.all {
