@@ -1,6 +1,6 @@
 // Works out what a snapshot changes. A plan's listings and holds are all for the snapshot's own
 // list, so it can't touch what another source said.
-import ./matching { Decision, Hold, Match, has_id }
+import ./matching { Decision, Hold, Match, has_id, has_unique_ids }
 import ./people { Entry, Listing, People, Person, person_in }
 import ./sources { Roster }
 
@@ -241,17 +241,6 @@ fn email_after(person: Person, roster: Roster, mention: Mention, now: Moment) ->
 
 fn email_while_held(person: Person, roster: Roster, row: Entry, now: Moment) -> Text? {
   email_after(person, roster, mention_while_held(person, roster, row), now)
-}
-
-// A unique index keeps this true of the database.
-spec fn has_unique_ids(people: People, roster: Roster) -> Bool {
-  every first_id, first in people {
-    every second_id, second in people {
-      if first.listing(roster) is some(listing) and has_id(second, roster, listing.entry.id) {
-        first_id == second_id
-      }
-    }
-  }
 }
 
 spec fn is_about(found: Match, person_id: Int) -> Bool {
