@@ -1,7 +1,9 @@
 // Works out what a snapshot changes. A plan's listings and holds are all for the snapshot's own
 // list, so it can't touch what another source said.
-import ./matching { Decision, Hold, Match, has_id, has_unique_ids }
-import ./people { Entry, Listing, People, Person, person_in }
+part plans/rules
+
+import ./matching { Decision, Hold, Match, Task, has_id, has_unique_ids }
+import ./people { Entry, Listing, People, Person, current_entry, listing_in, person_in }
 import ./sources { Roster }
 
 pub type Effect = updated | deactivated | reactivated
@@ -138,6 +140,12 @@ fn mentions_in(
     }
   }
 
+  claim every person_id, mention in result {
+    any at, found in matches {
+      is_about(found, person_id) and is_mention(people, roster, rows[at], found, person_id, mention)
+    }
+  }
+
   var mentions = Map<Int, Mention>()
   for at, found in matches {
     match found {
@@ -197,8 +205,35 @@ fn hold_taken_emails(
     if found is :person(person_id) { is_about(matches[at], person_id) }
   }
 
+  spec task = Task { people, roster, rows, decision }
+  claim if task.is_valid() and fit_together(task, old matches) {
+    holds_taken_emails(task, old matches, matches)
+  }
+
+  spec first = matches
+  spec is_valid = task.is_valid() and fit_together(task, first)
   var row_taking = Map<Text, Int>(), movers = Set<Int>()
   for at, found in matches {
+    invariant every email, taker in row_taking {
+      0 <= taker < at
+        and rows[taker].email == email
+        and takes_email(task, rows[taker], first[taker])
+    }
+
+    invariant if is_valid {
+      every taker in 0..at {
+        if takes_email(task, rows[taker], first[taker]) {
+          row_taking.get(rows[taker].email) == taker
+        }
+      }
+    }
+
+    invariant every person_id: Int {
+      movers.has(person_id) == any taker in 0..at {
+        first[taker] == :person(person_id) and takes_email(task, rows[taker], first[taker])
+      }
+    }
+
     if decision?.row_id == rows[at].id { continue }
     if found is :newcomer { row_taking[rows[at].email] = at }
     :person(person_id) = found else continue
@@ -210,13 +245,67 @@ fn hold_taken_emails(
     }
   }
 
+  prove every person_id: Int {
+    movers.has(person_id) == moves(task, first, first, person_id)
+  }
+
   mentions = mentions_in(matches, people, roster, rows)
+  prove if is_valid {
+    every person_id, person in people {
+      if not movers.has(person_id) {
+        email_by(person, roster, mentions.get(person_id) else :absent)
+          == standing_email(task, first, person_id)
+      }
+    }
+  }
+
   var kept = people.filter_map((person_id, person) => {
     if movers.has(person_id) { return none }
     email_after(person, roster, mentions.get(person_id) else :absent, now)
   })
 
   while kept.pop() is some(email) {
+    invariant matches.size == first.size
+    invariant every at in 0..first.size {
+      matches[at] == first[at]
+        or (takes_email(task, rows[at], first[at]) and is_held_as_taken(first[at], matches[at]))
+    }
+
+    invariant every address, at in row_taking {
+      0 <= at < first.size
+        and rows[at].email == address
+        and takes_email(task, rows[at], first[at])
+        and matches[at] == first[at]
+    }
+
+    invariant if is_valid {
+      every at in 0..first.size {
+        if takes_email(task, rows[at], first[at]) and matches[at] == first[at] {
+          row_taking.get(rows[at].email) == at
+        }
+      }
+    }
+
+    invariant if is_valid {
+      every person_id: Int {
+        if standing_email(task, first, person_id) is some(address)
+            and not moves(task, first, matches, person_id) {
+          kept.has(address) or not row_taking.has(address)
+        }
+      }
+    }
+
+    invariant if is_valid {
+      every address in kept {
+        any person_id: Int {
+          standing_email(task, first, person_id) == address
+            and not moves(task, first, matches, person_id)
+        }
+      }
+    }
+
+    invariant if is_valid { holds_no_free_row(task, first, matches) }
+
     at = row_taking.swap_remove(email) else continue
     match matches[at] {
       :newcomer => matches[at] = :held(:email_taken, [])
@@ -235,18 +324,14 @@ fn hold_taken_emails(
 
 // The email that their profile would show, or none if they'd be inactive.
 fn email_after(person: Person, roster: Roster, mention: Mention, now: Moment) -> Text? {
+  claim result == email_by(person, roster, mention)
+
   after = person.with_listing(roster, next_listing(person.listing(roster), mention, now))
   if after.is_active() { after.value(:email) } else { none }
 }
 
 fn email_while_held(person: Person, roster: Roster, row: Entry, now: Moment) -> Text? {
-  email_after(person, roster, mention_while_held(person, roster, row), now)
-}
+  claim result == email_if_held(person, roster, row)
 
-spec fn is_about(found: Match, person_id: Int) -> Bool {
-  match found {
-    :person(id) => id == person_id
-    :newcomer => false
-    :held(_, candidates) => candidates.has(person_id)
-  }
+  email_after(person, roster, mention_while_held(person, roster, row), now)
 }

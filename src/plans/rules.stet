@@ -1,0 +1,166 @@
+// What a plan has to be. These call none of the planning code, so that one slip can't change both.
+part of plans
+
+spec fn is_about(found: Match, person_id: Int) -> Bool {
+  match found {
+    :person(id) => id == person_id
+    :newcomer => false
+    :held(_, candidates) => candidates.has(person_id)
+  }
+}
+
+// A row with someone's id is about them. Only rows that are held, and don't have that person's id,
+// can share a person.
+spec fn fit_together(task: Task, matches: [Match]) -> Bool {
+  matches.size == task.rows.size
+    and (every at, found in matches {
+      every person_id: Int {
+        if is_about(found, person_id) { task.people.has(person_id) }
+          and if task.names(task.rows[at], person_id) { is_about(found, person_id) }
+      }
+    })
+    and (every at, found in matches {
+      if task.is_decided(task.rows[at]) { found is not :held(_, _) }
+    })
+    and every i in 0..matches.size {
+      every j in 0..matches.size {
+        every person_id, person in task.people {
+          if i != j and is_about(matches[i], person_id) and is_about(matches[j], person_id) {
+            matches[i] is :held(_, _) and not has_id(person, task.roster, task.rows[i].id)
+          }
+        }
+      }
+    }
+}
+
+// What a row says about a person whom its match is about.
+spec fn is_mention(
+  people: People,
+  roster: Roster,
+  row: Entry,
+  found: Match,
+  person_id: Int,
+  mention: Mention,
+) -> Bool {
+  if found is :person(_) { return mention == :row(row) }
+  person = people.get(person_id) else return false
+  if listing_in(person, roster) is some(listing) and listing.entry.id == row.id {
+    mention == :row(listing.entry)
+  } else {
+    mention == :maybe
+  }
+}
+
+// ## Emails that are taken
+
+// The email on an active person's profile, if `own` is the one that this list gives them.
+spec fn email_with(person: Person, roster: Roster, own: Text?) -> Text? {
+  if roster == :personnel {
+    own else current_entry(person, :contractor)?.email
+  } else {
+    current_entry(person, :personnel)?.email else own
+  }
+}
+
+spec fn email_by(person: Person, roster: Roster, mention: Mention) -> Text? {
+  match mention {
+    :row(entry) => email_with(person, roster, entry.email)
+    :maybe => email_with(person, roster, current_entry(person, roster)?.email)
+    :absent => email_with(person, roster, none)
+  }
+}
+
+spec fn email_if_held(person: Person, roster: Roster, row: Entry) -> Text? {
+  if has_id(person, roster, row.id) {
+    email_with(person, roster, listing_in(person, roster)?.entry.email)
+  } else {
+    email_with(person, roster, current_entry(person, roster)?.email)
+  }
+}
+
+// The row gives its person an email that they wouldn't otherwise show, without a decision.
+spec fn takes_email(task: Task, row: Entry, found: Match) -> Bool {
+  not task.is_decided(row) and match found {
+    :person(person_id) => task.people.get(person_id) is some(person)
+      and email_with(person, task.roster, row.email) != email_if_held(person, task.roster, row)
+    :newcomer => true
+    :held(_, _) => false
+  }
+}
+
+// The email that someone shows afterward, unless a row that takes an email is applied to them.
+spec fn standing_email(task: Task, first: [Match], person_id: Int) -> Text? {
+  person = try task.people.get(person_id)
+  at = first.find_where(found => is_about(found, person_id))
+    else return email_with(person, task.roster, none)
+  row = try task.rows.get(at)
+  if task.is_decided(row) {
+    email_with(person, task.roster, row.email)
+  } else {
+    email_if_held(person, task.roster, row)
+  }
+}
+
+spec fn moves(task: Task, first: [Match], matches: [Match], person_id: Int) -> Bool {
+  any at, found in first {
+    found == :person(person_id)
+      and matches.get(at) == found
+      and task.rows.get(at) is some(row)
+      and takes_email(task, row, found)
+  }
+}
+
+spec fn is_held_as_taken(first: Match, found: Match) -> Bool {
+  :held(doubt, candidates) = found else return false
+  doubt == :email_taken
+    and if first is :person(person_id) { candidates == [person_id] } else { candidates.is_empty() }
+}
+
+// Each email that these rows take is nobody's, or is given up by another of them.
+spec fn is_free(task: Task, first: [Match], group: [Entry]) -> Bool {
+  every at, row in task.rows {
+    every person_id: Int {
+      if group.has(row)
+          and first.get(at) is some(found)
+          and takes_email(task, row, found)
+          and standing_email(task, first, person_id) == row.email {
+        any giver, other in task.rows {
+          group.has(other)
+            and first.get(giver) == :person(person_id)
+            and takes_email(task, other, :person(person_id))
+        }
+      }
+    }
+  }
+}
+
+spec fn holds_no_free_row(task: Task, first: [Match], matches: [Match]) -> Bool {
+  every group: List<Entry> {
+    if is_free(task, first, group) {
+      every at, row in task.rows {
+        if group.has(row) { matches.get(at) == first.get(at) }
+      }
+    }
+  }
+}
+
+// `first` has the matches by id and email. Of those, `matches` holds each that takes an email which
+// someone keeps, and no more.
+spec fn holds_taken_emails(task: Task, first: [Match], matches: [Match]) -> Bool {
+  matches.size == task.rows.size
+    and first.size == task.rows.size
+    and (every at, row in task.rows {
+      matches[at] == first[at]
+        or (takes_email(task, row, first[at]) and is_held_as_taken(first[at], matches[at]))
+    })
+    and (every at, row in task.rows {
+      every person_id: Int {
+        if takes_email(task, row, first[at])
+            and matches[at] == first[at]
+            and standing_email(task, first, person_id) == row.email {
+          moves(task, first, matches, person_id)
+        }
+      }
+    })
+    and holds_no_free_row(task, first, matches)
+}
