@@ -1,8 +1,8 @@
 // Works out what a snapshot changes. A plan's listings and holds are all for the snapshot's own
 // list, so it can't touch what another source said.
-part plans/rules
+part plans/rules, plans/lemmas
 
-import ./matching { Decision, Hold, Match, Task, has_id, has_unique_ids }
+import ./matching { Decision, Hold, Match, Task, are_distinct, has_id, has_unique_ids }
 import ./people { Entry, Listing, People, Person, current_entry, listing_in, person_in }
 import ./sources { Roster }
 
@@ -46,11 +46,34 @@ pub fn plan(
     }
   }
 
+  // It's just the plan that the rules call for.
+  spec task = Task { people, roster, rows, decision }
+  claim if task.is_valid() { is_right_plan(task, held, now, result) }
+
   var matches = matching.match_rows(people, roster, rows, decision)
+  spec first = matches
   hold_taken_emails(edit matches, people, roster, rows, now, decision)
+  prove if task.is_valid() {
+    are_settled(task, first, matches) and fit_together(task, matches)
+  } by {
+    right_matches_fit(task, first)
+    held_matches_fit(task, first, matches)
+  }
 
   var result = Plan {}, holds = List<Hold>()
   for at, found in matches {
+    invariant every entry: Entry {
+      result.newcomers.has(entry) == any i in 0..at { matches[i] is :newcomer and rows[i] == entry }
+    }
+
+    invariant if task.is_valid() { are_distinct(result.newcomers) }
+    invariant every hold: Hold {
+      holds.has(hold) == any i in 0..at { is_hold_for(rows[i], matches[i], hold) }
+    }
+
+    invariant if task.is_valid() { have_distinct_ids(holds) }
+    invariant result.changes.is_empty()
+
     match found {
       :person(_) => {}
       :newcomer => result.newcomers.push(rows[at])
@@ -59,18 +82,66 @@ pub fn plan(
   }
 
   result.opened_holds = without(holds, held)
-  result.closed_holds = without(held, holds).map(hold => copy hold.entry.id)
+  result.closed_holds = ids_of(without(held, holds))
+  result.changes = changes_for(matches, people, roster, rows, now)
+  prove every hold: Hold { holds.has(hold) == is_waiting(task, matches, hold) }
+  prove if task.is_valid() { has_changes(task, matches, now, result.changes) }
+  prove if task.is_valid() { has_newcomers(task, matches, result) }
+  prove if task.is_valid() { has_holds(task, matches, held, result) }
+  prove if task.is_valid() { is_planned_by(task, held, now, result, first, matches) }
+  result
+}
+
+fn changes_for(
+  matches: [Match],
+  people: People,
+  roster: Roster,
+  rows: [Entry],
+  now: Moment,
+) -> List<Change> {
+  require matches.size == rows.size
+  claim every change in result { is_backed(people, roster, rows, matches, change) }
+  spec task = Task { people, roster, rows, decision: none }
+  claim if are_apart(task, matches) { has_changes(task, matches, now, result) }
 
   mentions = mentions_in(matches, people, roster, rows)
+  prove if are_apart(task, matches) {
+    every person_id, person in people {
+      next_listing(person.listing(roster), mentions.get(person_id) else :absent, now)
+        == listing_after(task, matches, now, person_id)
+    }
+  }
+
+  var changes = List<Change>()
   for person_id, person in people {
+    invariant every change in changes { is_backed(people, roster, rows, matches, change) }
+    invariant every change in changes { not _rest.has(change.person_id) }
+    invariant every i in 0..changes.size {
+      every j in 0..changes.size {
+        if i != j { changes[i].person_id != changes[j].person_id }
+      }
+    }
+
+    invariant if are_apart(task, matches) {
+      every change in changes { is_right_change(task, matches, now, change) }
+    }
+
+    invariant if are_apart(task, matches) {
+      every id, done in people {
+        _rest.has(id)
+          or listing_in(done, roster) == listing_after(task, matches, now, id)
+          or any change in changes { change.person_id == id }
+      }
+    }
+
     before = person.listing(roster)
     listing = next_listing(before, mentions.get(person_id) else :absent, now) else continue
     if before == listing { continue }
     effect = effect_of(person, person.with_listing(roster, listing))
-    result.changes.push(Change { person_id, listing, effect })
+    changes.push(Change { person_id, listing, effect })
   }
 
-  result
+  changes
 }
 
 pub type Refusal =
@@ -114,8 +185,22 @@ fn last_snapshot(people: People, roster: Roster, held: [Hold]) -> List<Entry> {
 }
 
 fn without(holds: [Hold], others: [Hold]) -> List<Hold> {
+  claim every hold: Hold {
+    result.has(hold) == (holds.has(hold) and not others.has(hold))
+  }
+
+  claim if have_distinct_ids(holds) { have_distinct_ids(result) }
+
   unwanted = Set.of(others)
   holds.filter(hold => not unwanted.has(hold))
+}
+
+fn ids_of(holds: [Hold]) -> List<Text> {
+  claim every id: Text {
+    result.has(id) == any hold in holds { hold.entry.id == id }
+  }
+
+  holds.map(hold => copy hold.entry.id)
 }
 
 // Anyone who isn't in the result is absent.

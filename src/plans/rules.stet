@@ -9,10 +9,9 @@ spec fn is_about(found: Match, person_id: Int) -> Bool {
   }
 }
 
-// A row with someone's id is about them. Only rows that are held, and don't have that person's id,
-// can share a person.
+// A row with someone's id is about them, and a row that has been decided isn't held.
 spec fn fit_together(task: Task, matches: [Match]) -> Bool {
-  matches.size == task.rows.size
+  are_apart(task, matches)
     and (every at, found in matches {
       every person_id: Int {
         if is_about(found, person_id) { task.people.has(person_id) }
@@ -22,15 +21,21 @@ spec fn fit_together(task: Task, matches: [Match]) -> Bool {
     and (every at, found in matches {
       if task.is_decided(task.rows[at]) { found is not :held(_, _) }
     })
-    and every i in 0..matches.size {
-      every j in 0..matches.size {
-        every person_id, person in task.people {
-          if i != j and is_about(matches[i], person_id) and is_about(matches[j], person_id) {
-            matches[i] is :held(_, _) and not has_id(person, task.roster, task.rows[i].id)
-          }
+}
+
+// Rows only share a person if they're held, and don't have that person's id.
+spec fn are_apart(task: Task, matches: [Match]) -> Bool {
+  claim if result { matches.size == task.rows.size }
+
+  matches.size == task.rows.size and every i in 0..matches.size {
+    every j in 0..matches.size {
+      every person_id, person in task.people {
+        if i != j and is_about(matches[i], person_id) and is_about(matches[j], person_id) {
+          matches[i] is :held(_, _) and not has_id(person, task.roster, task.rows[i].id)
         }
       }
     }
+  }
 }
 
 // What a row says about a person whom its match is about.
@@ -163,4 +168,129 @@ spec fn holds_taken_emails(task: Task, first: [Match], matches: [Match]) -> Bool
       }
     })
     and holds_no_free_row(task, first, matches)
+}
+
+// ## A whole plan
+
+spec fn are_right_matches(task: Task, first: [Match]) -> Bool {
+  first.size == task.rows.size
+    and every at, row in task.rows { task.is_right_match(row, first[at]) }
+}
+
+spec fn are_settled(task: Task, first: [Match], matches: [Match]) -> Bool {
+  are_right_matches(task, first) and holds_taken_emails(task, first, matches)
+}
+
+spec fn has_newcomers(task: Task, matches: [Match], planned: Plan) -> Bool {
+  are_distinct(planned.newcomers) and every entry: Entry {
+    planned.newcomers.has(entry)
+      == any at, row in task.rows { row == entry and matches.get(at) == :newcomer }
+  }
+}
+
+spec fn is_hold_for(row: Entry, found: Match, hold: Hold) -> Bool {
+  found is :held(doubt, candidates)
+    and hold.entry == row
+    and hold.doubt == doubt
+    and hold.candidates == candidates
+}
+
+spec fn is_waiting(task: Task, matches: [Match], hold: Hold) -> Bool {
+  any at, row in task.rows {
+    matches.get(at) is some(found) and is_hold_for(row, found, hold)
+  }
+}
+
+spec fn have_distinct_ids(holds: [Hold]) -> Bool {
+  every i in 0..holds.size {
+    every j in 0..holds.size {
+      if i != j { holds[i].entry.id != holds[j].entry.id }
+    }
+  }
+}
+
+// A hold that's just as it was stays open.
+spec fn has_holds(task: Task, matches: [Match], held: [Hold], planned: Plan) -> Bool {
+  have_distinct_ids(planned.opened_holds)
+    and (every hold: Hold {
+      planned.opened_holds.has(hold) == (is_waiting(task, matches, hold) and not held.has(hold))
+    })
+    and every id: Text {
+      planned.closed_holds.has(id)
+        == any hold in held { hold.entry.id == id and not is_waiting(task, matches, hold) }
+    }
+}
+
+// What the list says of someone afterward.
+spec fn listing_after(task: Task, matches: [Match], now: Moment, person_id: Int) -> Listing? {
+  before = listing_in(try task.people.get(person_id), task.roster)
+  at = matches.find_where(found => is_about(found, person_id)) else {
+    left_out = try before
+    return Listing { entry: left_out.entry, dropped_at: left_out.dropped_at else now }
+  }
+
+  row = try task.rows.get(at)
+  if matches[at] is :person(_) { return Listing { entry: row } }
+  if before is some(listing) and listing.entry.id == row.id {
+    Listing { entry: listing.entry }
+  } else {
+    before
+  }
+}
+
+spec fn is_right_change(task: Task, matches: [Match], now: Moment, change: Change) -> Bool {
+  task.people.get(change.person_id) is some(person)
+    and listing_after(task, matches, now, change.person_id) == change.listing
+    and listing_in(person, task.roster) != change.listing
+}
+
+// It doesn't drop someone that a row is about, and it only gives them a new id by their own row.
+spec fn is_backed(
+  people: People,
+  roster: Roster,
+  rows: [Entry],
+  matches: [Match],
+  change: Change,
+) -> Bool {
+  (every found in matches {
+    if is_about(found, change.person_id) { change.listing.dropped_at is none }
+  })
+    and ((people.get(change.person_id) is some(person)
+        and has_id(person, roster, change.listing.entry.id))
+      or any at, found in matches {
+        found == :person(change.person_id) and rows.get(at) == change.listing.entry
+      })
+}
+
+spec fn has_changes(task: Task, matches: [Match], now: Moment, changes: [Change]) -> Bool {
+  (every change in changes { is_right_change(task, matches, now, change) })
+    and (every i in 0..changes.size {
+      every j in 0..changes.size {
+        if i != j { changes[i].person_id != changes[j].person_id }
+      }
+    })
+    and every person_id, person in task.people {
+      listing_in(person, task.roster) == listing_after(task, matches, now, person_id)
+        or any change in changes { change.person_id == person_id }
+    }
+}
+
+spec fn is_planned_by(
+  task: Task,
+  held: [Hold],
+  now: Moment,
+  planned: Plan,
+  first: [Match],
+  matches: [Match],
+) -> Bool {
+  are_settled(task, first, matches)
+    and has_newcomers(task, matches, planned)
+    and has_holds(task, matches, held, planned)
+    and has_changes(task, matches, now, planned.changes)
+}
+
+spec fn is_right_plan(task: Task, held: [Hold], now: Moment, planned: Plan) -> Bool {
+  any first: List<Match> {
+    any matches: List<Match> { is_planned_by(task, held, now, planned, first, matches) }
+  }
 }
