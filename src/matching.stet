@@ -235,7 +235,7 @@ fn is_same_name(a: Str, b: Str) -> Bool { unicode.name_key(a) == unicode.name_ke
 // These call none of the code above, so that one slip can't change both.
 
 // A snapshot to be matched with the directory, and any decision about one of its rows.
-pub spec data Task { people: People, roster: Roster, rows: List<Entry>, decision: Decision? }
+pub data Task { people: People, roster: Roster, rows: List<Entry>, decision: Decision? }
 
 pub spec fn Task.is_valid(self) -> Bool {
   has_unique_ids(@people, @roster) and are_distinct(@rows) and @is_decision_allowed()

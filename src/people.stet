@@ -144,6 +144,10 @@ pub spec fn listing_in(person: Person, roster: Roster) -> Listing? {
   if roster == :personnel { person.personnel } else { person.contractor }
 }
 
+pub spec fn other_list(roster: Roster) -> Roster {
+  if roster == :personnel { :contractor } else { :personnel }
+}
+
 // What a list says of someone, unless it has dropped them or never had them.
 pub spec fn current_entry(person: Person, roster: Roster) -> Entry? {
   listing = try listing_in(person, roster)

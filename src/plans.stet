@@ -1,9 +1,11 @@
 // Works out what a snapshot changes. A plan's listings and holds are all for the snapshot's own
 // list, so it can't touch what another source said.
-part plans/rules, plans/lemmas
+part plans/rules, plans/promises, plans/lemmas
 
-import ./matching { Decision, Hold, Match, Task, are_distinct, has_id, has_unique_ids }
-import ./people { Entry, Listing, People, Person, current_entry, listing_in, person_in }
+import ./matching {
+  Decision, Hold, Match, Task, are_distinct, doubt_of, has_email, has_id, has_unique_ids,
+}
+import ./people { Entry, Listing, People, Person, current_entry, listing_in, other_list, person_in }
 import ./sources { Roster }
 
 pub type Effect = updated | deactivated | reactivated
@@ -46,7 +48,7 @@ pub fn plan(
     }
   }
 
-  // It's just the plan that the rules call for.
+  // It's just the plan that the rules call for. plans/promises.stet says what follows from that.
   spec task = Task { people, roster, rows, decision }
   claim if task.is_valid() { is_right_plan(task, held, now, result) }
 

@@ -283,6 +283,8 @@ spec fn is_planned_by(
   first: [Match],
   matches: [Match],
 ) -> Bool {
+  opaque
+
   are_settled(task, first, matches)
     and has_newcomers(task, matches, planned)
     and has_holds(task, matches, held, planned)
