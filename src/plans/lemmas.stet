@@ -226,3 +226,268 @@ proof fn outcome_has_unique_ids(task: Task, now: Moment, trace: Trace, after: St
     }
   }
 }
+
+proof fn identities_are_kept(task: Task, now: Moment, trace: Trace, after: Stored) {
+  require is_outcome(task, now, trace, after)
+  claim keeps_identities(task, after)
+
+  people_follow_matches(task, now, trace, after)
+  prove every at, row in task.rows {
+    every person_id, person in task.people {
+      if has_id(person, task.roster, row.id) {
+        is_about(trace.matches[at], person_id)
+          and after.people.get(person_id) is some(later)
+          and current_entry(later, task.roster)?.id == row.id
+      }
+    }
+  } by {
+    prove task.names(row, person_id)
+  }
+
+  prove every hold in after.held {
+    every person_id, person in task.people {
+      if hold.candidates.has(person_id) and current_entry(person, task.roster) is some(entry) {
+        after.people.get(person_id) is some(later) and current_entry(later, task.roster) == entry
+      }
+    }
+  }
+}
+
+proof fn decided_row_is_applied(task: Task, now: Moment, trace: Trace, after: Stored, row: Entry) {
+  require is_outcome(task, now, trace, after), task.rows.has(row), task.is_decided(row)
+  claim goes_to(task, after, row, task.decision?.person_id)
+
+  if task.rows.find(row) is some(at) {
+    row_is_applied(task, now, trace, after, at)
+    prove trace.matches[at] == trace.first[at]
+    if task.decision?.person_id is some(chosen) {
+      prove task.names(row, chosen) and trace.matches[at] == :person(chosen)
+    } else {
+      prove trace.matches[at] is :newcomer
+    }
+  }
+}
+
+// ## Emails
+
+// Any row that's about someone tells their standing email.
+proof fn standing_email_by_row(task: Task, first: [Match], at: Int, person_id: Int) {
+  require task.is_valid(),
+    fit_together(task, first),
+    0 <= at < first.size,
+    is_about(first[at], person_id)
+  claim task.people.get(person_id) is some(person)
+    and standing_email(task, first, person_id)
+      == if task.is_decided(task.rows[at]) {
+        email_with(person, task.roster, task.rows[at].email)
+      } else {
+        email_if_held(person, task.roster, task.rows[at])
+      }
+}
+
+// Someone shows their standing email, unless a row that takes an email was applied to them.
+proof fn shows_standing_email(
+  task: Task,
+  now: Moment,
+  trace: Trace,
+  after: Stored,
+  person_id: Int,
+) {
+  require is_outcome(task, now, trace, after), task.people.has(person_id)
+  require not moves(task, trace.first, trace.matches, person_id)
+  claim after.people.get(person_id) is some(later)
+    and active_email(later) == standing_email(task, trace.first, person_id)
+
+  people_follow_matches(task, now, trace, after)
+  prove every at, found in trace.matches {
+    is_about(found, person_id) == is_about(trace.first[at], person_id)
+  }
+
+  if trace.first.find_where(found => is_about(found, person_id)) is some(at) {
+    standing_email_by_row(task, trace.first, at, person_id)
+    prove is_about(trace.matches[at], person_id)
+  }
+}
+
+// The row at `at` takes an email, and was applied to this person.
+spec fn has_taken(task: Task, trace: Trace, after: Stored, at: Int, person_id: Int) -> Bool {
+  task.rows.get(at) is some(row)
+    and trace.first.get(at) is some(found)
+    and trace.matches.get(at) == found
+    and takes_email(task, row, found)
+    and after.people.get(person_id) is some(later)
+    and current_entry(later, task.roster) == row
+    and active_email(later) == row.email
+}
+
+proof fn email_is_standing_or_taken(
+  task: Task,
+  now: Moment,
+  trace: Trace,
+  after: Stored,
+  person_id: Int,
+) {
+  require is_outcome(task, now, trace, after), after.people.has(person_id)
+
+  spec later = after.people[person_id]
+  claim (any at in 0..task.rows.size { has_taken(task, trace, after, at, person_id) })
+    or (current_entry(later, task.roster) is some(row)
+      and task.is_decided(row)
+      and task.rows.has(row)
+      and active_email(later) == row.email
+      and not task.people.has(person_id))
+    or (task.people.has(person_id)
+      and not moves(task, trace.first, trace.matches, person_id)
+      and active_email(later) == standing_email(task, trace.first, person_id))
+
+  if not task.people.has(person_id) {
+    prove every at, row in task.rows {
+      if trace.matches[at] is :newcomer
+          and current_entry(later, task.roster) == row
+          and not task.is_decided(row) {
+        has_taken(task, trace, after, at, person_id)
+      }
+    }
+  } else if moves(task, trace.first, trace.matches, person_id) {
+    prove every at, row in task.rows {
+      if trace.first[at] == :person(person_id)
+          and trace.matches[at] == trace.first[at]
+          and takes_email(task, row, trace.first[at]) {
+        has_taken(task, trace, after, at, person_id)
+      }
+    } by {
+      row_is_applied(task, now, trace, after, at)
+    }
+  } else {
+    shows_standing_email(task, now, trace, after, person_id)
+  }
+}
+
+// A standing email is one that its person had, or one that the administrator accepted.
+proof fn standing_email_is_old(task: Task, first: [Match], person_id: Int) {
+  require task.is_valid(), fit_together(task, first)
+  claim if standing_email(task, first, person_id) is some(email) {
+    task.people.get(person_id) is some(person)
+      and (has_email(person, email) or any at, row in task.rows {
+        task.is_decided(row) and row.email == email and first[at] == :person(person_id)
+      })
+  }
+}
+
+proof fn taken_email_is_unshared(
+  task: Task,
+  now: Moment,
+  trace: Trace,
+  after: Stored,
+  at: Int,
+  person_id: Int,
+  other_id: Int,
+) {
+  require is_outcome(task, now, trace, after), has_taken(task, trace, after, at, person_id)
+  require other_id != person_id, after.people.has(other_id)
+  claim active_email(after.people[other_id]) != task.rows[at].email
+
+  outcome_has_unique_ids(task, now, trace, after)
+  email_is_standing_or_taken(task, now, trace, after, other_id)
+  prove current_entry(after.people[other_id], task.roster) != task.rows[at]
+}
+
+proof fn new_emails_are_unshared(task: Task, now: Moment, trace: Trace, after: Stored) {
+  require is_outcome(task, now, trace, after)
+  claim shares_no_new_email(task, after)
+
+  prove every person_id, later in after.people {
+    every other_id, other in after.people {
+      if other_id != person_id
+          and active_email(later) is some(email)
+          and active_email(other) == email {
+        (task.people.get(person_id) is some(person) and has_email(person, email))
+          or (current_entry(later, task.roster) is some(row) and task.is_decided(row))
+      }
+    }
+  } by {
+    email_is_standing_or_taken(task, now, trace, after, person_id)
+    standing_email_is_old(task, trace.first, person_id)
+    prove every at in 0..task.rows.size {
+      if has_taken(task, trace, after, at, person_id) { active_email(other) != task.rows[at].email }
+    } by {
+      taken_email_is_unshared(task, now, trace, after, at, person_id, other_id)
+    }
+
+    prove every at, row in task.rows {
+      if task.is_decided(row) and trace.first[at] == :person(person_id) {
+        current_entry(later, task.roster) == row
+      }
+    } by {
+      row_is_applied(task, now, trace, after, at)
+    }
+  }
+}
+
+proof fn swapped_email_is_given_up(
+  task: Task,
+  first: [Match],
+  group: [Entry],
+  at: Int,
+  person_id: Int,
+) {
+  require task.is_valid(),
+    are_right_matches(task, first),
+    fit_together(task, first),
+    only_swaps(task, group)
+  require 0 <= at < first.size,
+    group.has(task.rows[at]),
+    takes_email(task, task.rows[at], first[at])
+  require standing_email(task, first, person_id) == task.rows[at].email
+  claim any giver, other in task.rows {
+    group.has(other)
+      and first.get(giver) == :person(person_id)
+      and takes_email(task, other, :person(person_id))
+  }
+
+  standing_email_is_old(task, first, person_id)
+  spec person = task.people[person_id]
+  prove has_email(person, task.rows[at].email)
+  prove any own in task.rows { group.has(own) and has_id(person, task.roster, own.id) }
+  prove every giver, own in task.rows {
+    if group.has(own) and has_id(person, task.roster, own.id) {
+      first[giver] == :person(person_id) and takes_email(task, own, :person(person_id))
+    }
+  } by {
+    prove task.names(own, person_id)
+    standing_email_by_row(task, first, giver, person_id)
+  }
+}
+
+proof fn swaps_are_free(task: Task, now: Moment, trace: Trace, after: Stored, group: List<Entry>) {
+  require is_outcome(task, now, trace, after), only_swaps(task, group)
+  claim are_applied_by_id(task, after, group)
+
+  prove every at, row in task.rows {
+    every person_id: Int {
+      if group.has(row)
+          and takes_email(task, row, trace.first[at])
+          and standing_email(task, trace.first, person_id) == row.email {
+        any giver, other in task.rows {
+          group.has(other)
+            and trace.first.get(giver) == :person(person_id)
+            and takes_email(task, other, :person(person_id))
+        }
+      }
+    }
+  } by {
+    swapped_email_is_given_up(task, trace.first, group, at, person_id)
+  }
+
+  prove is_free(task, trace.first, group)
+  prove every at, row in task.rows {
+    every person_id, person in task.people {
+      if group.has(row) and has_id(person, task.roster, row.id) {
+        after.people.get(person_id) is some(later) and current_entry(later, task.roster) == row
+      }
+    }
+  } by {
+    prove task.names(row, person_id) and trace.matches[at] == trace.first[at]
+    row_is_applied(task, now, trace, after, at)
+  }
+}

@@ -120,3 +120,141 @@ pub proof fn ids_stay_unique(task: Task, held: List<Hold>, now: Moment, after: S
     outcome_has_unique_ids(task, now, trace, after)
   }
 }
+
+// Nobody is mistaken for someone else, or dropped by mistake, in an upload or a decision.
+pub proof fn nobody_is_mistaken(task: Task, held: List<Hold>, now: Moment, after: Stored) {
+  require leads_to(task, held, now, after)
+  claim keeps_identities(task, after)
+
+  has_a_trace(task, held, now, after)
+  prove every trace: Trace {
+    if is_outcome(task, now, trace, after) { keeps_identities(task, after) }
+  } by {
+    identities_are_kept(task, now, trace, after)
+  }
+}
+
+spec fn keeps_identities(task: Task, after: Stored) -> Bool {
+  every person_id, person in task.people {
+    after.people.get(person_id) is some(later)
+      // Someone whose id is in the snapshot keeps it, and is on the list.
+      and (every row in task.rows {
+        if has_id(person, task.roster, row.id) { current_entry(later, task.roster)?.id == row.id }
+      })
+      // They only get another id from the administrator, or from a row with their current email and
+      // name.
+      and (if listing_in(later, task.roster) is some(listing)
+          and not has_id(person, task.roster, listing.entry.id) {
+            (task.decision is some(decided)
+                and decided.row_id == listing.entry.id
+                and decided.person_id == person_id)
+              or doubt_of(person, listing.entry) is none
+          })
+      // They aren't dropped while a held row may be theirs.
+      and every hold in after.held {
+        if hold.candidates.has(person_id) and current_entry(person, task.roster) is some(entry) {
+          current_entry(later, task.roster) == entry
+        }
+      }
+  }
+}
+
+// A row that the administrator has decided is applied, to the person they chose or to a new one.
+pub proof fn a_decision_is_carried_out(
+  task: Task,
+  held: List<Hold>,
+  now: Moment,
+  after: Stored,
+  row: Entry,
+) {
+  require leads_to(task, held, now, after), task.rows.has(row), task.is_decided(row)
+  claim goes_to(task, after, row, task.decision?.person_id)
+
+  has_a_trace(task, held, now, after)
+  prove every trace: Trace {
+    if is_outcome(task, now, trace, after) { goes_to(task, after, row, task.decision?.person_id) }
+  } by {
+    decided_row_is_applied(task, now, trace, after, row)
+  }
+}
+
+spec fn goes_to(task: Task, after: Stored, row: Entry, chosen: Int?) -> Bool {
+  any person_id, person in after.people {
+    current_entry(person, task.roster) == row
+      and if chosen is none { not task.people.has(person_id) } else { chosen == person_id }
+  }
+}
+
+// Any people can pass their emails among themselves, or take unused ones, whatever else is in the
+// snapshot. `group` has their rows.
+pub proof fn swapped_emails_are_applied(
+  task: Task,
+  held: List<Hold>,
+  now: Moment,
+  after: Stored,
+  group: List<Entry>,
+) {
+  require leads_to(task, held, now, after), only_swaps(task, group)
+  claim are_applied_by_id(task, after, group)
+
+  has_a_trace(task, held, now, after)
+  prove every trace: Trace {
+    if is_outcome(task, now, trace, after) { are_applied_by_id(task, after, group) }
+  } by {
+    swaps_are_free(task, now, trace, after, group)
+  }
+}
+
+// Whoever has one of the group's emails, in either list, has a row in the group and gets their
+// email from this list.
+spec fn only_swaps(task: Task, group: [Entry]) -> Bool {
+  every row in group {
+    task.rows.has(row) and not task.is_decided(row) and every _, person in task.people {
+      if has_email(person, row.email) {
+        (any own in group { has_id(person, task.roster, own.id) })
+          and (task.roster == :personnel or current_entry(person, :personnel) is none)
+      }
+    }
+  }
+}
+
+spec fn are_applied_by_id(task: Task, after: Stored, group: [Entry]) -> Bool {
+  every row in group {
+    every person_id, person in task.people {
+      if has_id(person, task.roster, row.id) {
+        after.people.get(person_id) is some(later) and current_entry(later, task.roster) == row
+      }
+    }
+  }
+}
+
+// Unless the administrator accepts it, nobody gets an email that's new to them and that another
+// active person also shows.
+pub proof fn no_email_is_taken(task: Task, held: List<Hold>, now: Moment, after: Stored) {
+  require leads_to(task, held, now, after)
+  claim shares_no_new_email(task, after)
+
+  has_a_trace(task, held, now, after)
+  prove every trace: Trace {
+    if is_outcome(task, now, trace, after) { shares_no_new_email(task, after) }
+  } by {
+    new_emails_are_unshared(task, now, trace, after)
+  }
+}
+
+spec fn active_email(person: Person) -> Text? {
+  current_entry(person, :personnel)?.email else current_entry(person, :contractor)?.email
+}
+
+spec fn shares_no_new_email(task: Task, after: Stored) -> Bool {
+  every person_id, later in after.people {
+    every other_id, other in after.people {
+      if other_id != person_id
+          and active_email(later) is some(email)
+          and active_email(other) == email {
+        (task.people.get(person_id) is some(person) and has_email(person, email))
+          or (current_entry(later, task.roster) is some(row) and task.is_decided(row))
+      }
+    }
+  }
+}
