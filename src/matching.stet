@@ -308,6 +308,8 @@ pub spec fn Task.is_contested(self, row: Entry, person_id: Int) -> Bool {
 
 // Why a row is held, if it points to this person and nobody else.
 pub spec fn Task.doubt(self, row: Entry, person_id: Int) -> Doubt? {
+  opaque
+
   if @is_contested(row, person_id) { return :several_rows }
   doubt_of(try @people.get(person_id), row)
 }

@@ -1,6 +1,6 @@
 // Works out what a snapshot changes. A plan's listings and holds are all for the snapshot's own
 // list, so it can't touch what another source said.
-part plans/rules, plans/promises, plans/lemmas
+part plans/rules, plans/promises, plans/lemmas, plans/repeats
 
 import ./matching {
   Decision, Hold, Match, Task, are_distinct, doubt_of, has_email, has_id, has_unique_ids,

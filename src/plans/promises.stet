@@ -258,3 +258,41 @@ spec fn shares_no_new_email(task: Task, after: Stored) -> Bool {
     }
   }
 }
+
+// Sending the same rows again changes nothing, in any order and at any time. That's so after a
+// decision about them too.
+pub proof fn a_repeat_changes_nothing(
+  task: Task,
+  held: List<Hold>,
+  now: Moment,
+  after: Stored,
+  again: List<Entry>,
+  later: Moment,
+) {
+  require leads_to(task, held, now, after), are_same_rows(task.rows, again)
+  claim if plan(after.people, task.roster, after.held, again, later) returns planned {
+    is_empty(planned)
+  }
+
+  has_a_trace(task, held, now, after)
+  ids_stay_unique(task, held, now, after)
+  if plan(after.people, task.roster, after.held, again, later) returns planned {
+    prove is_right_plan(repeat_of(task, after, again), after.held, later, planned)
+    prove every trace: Trace {
+      if is_outcome(task, now, trace, after) { is_empty(planned) }
+    } by {
+      right_repeat_is_empty(task, now, trace, after, again, later, planned)
+    }
+  }
+}
+
+spec fn are_same_rows(rows: [Entry], again: [Entry]) -> Bool {
+  are_distinct(again) and every row: Entry { again.has(row) == rows.has(row) }
+}
+
+spec fn is_empty(planned: Plan) -> Bool {
+  planned.newcomers.is_empty()
+    and planned.changes.is_empty()
+    and planned.opened_holds.is_empty()
+    and planned.closed_holds.is_empty()
+}

@@ -1,0 +1,548 @@
+// Why a repeat changes nothing. A row that was applied is now found by its id, and a row that was
+// held meets just what it met before. The rows that are held for their emails are as few as can be,
+// so the second run can't free any of them.
+part of plans
+
+spec fn repeat_of(task: Task, after: Stored, again: List<Entry>) -> Task {
+  Task { people: after.people, roster: task.roster, rows: again, decision: none }
+}
+
+// `task` led to `after`, by way of `trace`, and `again` has the same rows.
+data Repeat { task: Task, now: Moment, trace: Trace, after: Stored, again: List<Entry> }
+
+spec fn Repeat.second(self) -> Task { repeat_of(@task, @after, @again) }
+
+spec fn Repeat.is_valid(self) -> Bool {
+  is_outcome(@task, @now, @trace, @after)
+    and are_same_rows(@task.rows, @again)
+    and @trace.first.size == @task.rows.size
+    and @trace.matches.size == @task.rows.size
+    and has_unique_ids(@after.people, @task.roster)
+}
+
+spec fn Repeat.was_held(self, at: Int) -> Bool {
+  0 <= at < @task.rows.size and @trace.matches.get(at) is some(found) and found is :held(_, _)
+}
+
+// ## Matching by id and email
+
+proof fn held_row_names_the_same(run: Repeat, at: Int) {
+  require run.is_valid(), run.was_held(at)
+
+  spec row = run.task.rows[at]
+  claim every person_id: Int {
+    run.second().names(row, person_id) == run.task.names(row, person_id)
+  }
+
+  claim run.second().is_unknown(row) == run.task.is_unknown(row)
+
+  people_follow_matches(run.task, run.now, run.trace, run.after)
+  prove not run.task.is_decided(row)
+  prove every person_id: Int {
+    if run.second().names(row, person_id) { run.task.names(row, person_id) }
+  } by {
+    id_comes_from_row(run.task, run.now, run.trace, run.after, at, person_id)
+  }
+
+  prove every person_id: Int {
+    if run.task.names(row, person_id) { run.second().names(row, person_id) }
+  } by {
+    prove is_about(run.trace.matches[at], person_id)
+  }
+
+  prove every person_id, person in run.task.people {
+    has_id(person, run.task.roster, row.id) == run.task.names(row, person_id)
+  }
+
+  prove every person_id, person in run.after.people {
+    has_id(person, run.task.roster, row.id) == run.second().names(row, person_id)
+  }
+}
+
+proof fn pointing_is_about(
+  task: Task,
+  now: Moment,
+  trace: Trace,
+  after: Stored,
+  at: Int,
+  person_id: Int,
+) {
+  require is_outcome(task, now, trace, after),
+    0 <= at < task.rows.size,
+    task.points_to(task.rows[at], person_id)
+  claim is_about(trace.first[at], person_id) and is_about(trace.matches[at], person_id)
+
+  prove task.is_right_match(task.rows[at], trace.first[at])
+}
+
+// Someone whom a held row points to is left as they were.
+proof fn candidate_is_unchanged(run: Repeat, at: Int, person_id: Int) {
+  require run.is_valid(), run.was_held(at), run.task.points_to(run.task.rows[at], person_id)
+  claim run.task.people.get(person_id) is some(person)
+    and run.after.people.get(person_id) is some(later)
+    and later.personnel == person.personnel
+    and later.contractor == person.contractor
+
+  people_follow_matches(run.task, run.now, run.trace, run.after)
+  pointing_is_about(run.task, run.now, run.trace, run.after, at, person_id)
+}
+
+// Someone whom no row names now was there before, with the same values, and no row named them.
+proof fn unnamed_is_as_before(run: Repeat, person_id: Int) {
+  require run.is_valid(), run.after.people.has(person_id), not run.second().is_named(person_id)
+  claim not run.task.is_named(person_id)
+  claim run.task.people.get(person_id) is some(person)
+    and run.after.people[person_id].personnel?.entry == person.personnel?.entry
+    and run.after.people[person_id].contractor?.entry == person.contractor?.entry
+
+  spec later = run.after.people[person_id]
+  people_follow_matches(run.task, run.now, run.trace, run.after)
+  prove every row in run.task.rows { not has_id(later, run.task.roster, row.id) } by {
+    prove run.again.has(row) and not run.second().names(row, person_id)
+  }
+
+  prove run.task.people.has(person_id)
+  prove every at, row in run.task.rows {
+    not run.task.names(row, person_id) and run.trace.matches[at] != :person(person_id)
+  }
+}
+
+proof fn held_row_points_the_same(run: Repeat, at: Int, person_id: Int) {
+  require run.is_valid(), run.was_held(at)
+
+  spec row = run.task.rows[at]
+  claim run.second().points_to(row, person_id) == run.task.points_to(row, person_id)
+
+  held_row_names_the_same(run, at)
+  if run.task.points_to(row, person_id) {
+    candidate_is_unchanged(run, at, person_id)
+    prove run.task.is_valid()
+    prove every other in run.again { not run.second().names(other, person_id) } by {
+      prove run.task.rows.has(other) and not run.task.names(other, person_id)
+    }
+  } else if run.second().points_to(row, person_id) {
+    unnamed_is_as_before(run, person_id)
+  }
+}
+
+proof fn held_row_has_the_same_doubt(run: Repeat, at: Int, person_id: Int) {
+  require run.is_valid(), run.was_held(at), run.task.points_to(run.task.rows[at], person_id)
+
+  spec row = run.task.rows[at]
+  claim run.second().doubt(row, person_id) == run.task.doubt(row, person_id)
+
+  candidate_is_unchanged(run, at, person_id)
+  pointing_is_about(run.task, run.now, run.trace, run.after, at, person_id)
+  prove every i, other in run.task.rows {
+    if i != at {
+      run.second().points_to(other, person_id) == run.task.points_to(other, person_id)
+    }
+  } by {
+    if run.was_held(i) {
+      held_row_points_the_same(run, i, person_id)
+    } else {
+      row_is_applied(run.task, run.now, run.trace, run.after, i)
+      prove not run.second().is_unknown(other)
+      if run.task.points_to(other, person_id) {
+        pointing_is_about(run.task, run.now, run.trace, run.after, i, person_id)
+      }
+    }
+  }
+
+  prove every other in run.task.rows {
+    if other.id != row.id {
+      run.second().points_to(other, person_id) == run.task.points_to(other, person_id)
+    }
+  }
+
+  prove run.second().is_contested(row, person_id) == run.task.is_contested(row, person_id)
+}
+
+proof fn held_row_matches_the_same(run: Repeat, at: Int) {
+  require run.is_valid(), run.was_held(at)
+
+  spec row = run.task.rows[at]
+  claim run.second().is_right_match(row, run.trace.first[at])
+
+  held_row_names_the_same(run, at)
+  prove every person_id: Int {
+    run.second().points_to(row, person_id) == run.task.points_to(row, person_id)
+  } by {
+    held_row_points_the_same(run, at, person_id)
+  }
+
+  prove every person_id: Int {
+    if run.task.points_to(row, person_id) {
+      run.second().doubt(row, person_id) == run.task.doubt(row, person_id)
+    }
+  } by {
+    held_row_has_the_same_doubt(run, at, person_id)
+  }
+
+  prove run.task.is_right_match(row, run.trace.first[at])
+  if run.trace.first[at] is :held(why, ids) {
+    prove run.task.points_to(row, ids[0])
+    held_row_has_the_same_doubt(run, at, ids[0])
+    prove ids.size > 1 or run.task.doubt(row, ids[0]) == why
+    prove ids.size > 1 or run.second().doubt(row, ids[0]) == why
+  }
+
+  if run.trace.first[at] is :person(person_id) {
+    prove run.task.names(row, person_id) or run.task.points_to(row, person_id)
+  }
+}
+
+// The rules leave no choice.
+proof fn only_one_match_is_right(task: Task, row: Entry, found: Match, other: Match) {
+  require has_unique_ids(task.people, task.roster), task.decision is none
+  require task.is_right_match(row, found), task.is_right_match(row, other)
+  claim found == other
+
+  if found is :held(_, ids) {
+    prove task.points_to(row, ids[0])
+      and if ids.size > 1 { task.points_to(row, ids[1]) and ids[0] < ids[1] }
+  }
+
+  if other is :held(_, ids) {
+    prove task.points_to(row, ids[0])
+      and if ids.size > 1 { task.points_to(row, ids[1]) and ids[0] < ids[1] }
+  }
+
+  if found is :person(person_id) {
+    prove task.names(row, person_id) or task.points_to(row, person_id)
+  }
+
+  if other is :person(person_id) {
+    prove task.names(row, person_id) or task.points_to(row, person_id)
+  }
+
+  if found is :held(_, ids) and other is :held(_, other_ids) {
+    prove every id in ids { other_ids.has(id) }
+    prove every id in other_ids { ids.has(id) }
+    same_members_sorted(ids, other_ids, (a, b) => a < b)
+  }
+}
+
+// What the second run first makes of the row that was at `at`.
+spec fn Repeat.is_met_again(self, at: Int, found: Match) -> Bool {
+  row = @task.rows.get(at) else return false
+  if @was_held(at) {
+    @trace.first.get(at) == found
+      and takes_email(@second(), row, found) == takes_email(@task, row, found)
+  } else {
+    found is :person(person_id)
+      and @after.people.get(person_id) is some(later)
+      and current_entry(later, @task.roster) == row
+      and not takes_email(@second(), row, found)
+  }
+}
+
+proof fn row_is_met_again(run: Repeat, at: Int, found: Match) {
+  require run.is_valid(),
+    0 <= at < run.task.rows.size,
+    run.second().is_right_match(run.task.rows[at], found)
+  claim run.is_met_again(at, found)
+
+  spec row = run.task.rows[at]
+  if run.was_held(at) {
+    held_row_matches_the_same(run, at)
+    only_one_match_is_right(run.second(), row, found, run.trace.first[at])
+    people_follow_matches(run.task, run.now, run.trace, run.after)
+    prove not run.task.is_decided(row)
+    if found is :person(person_id) {
+      prove is_about(run.trace.matches[at], person_id) and run.task.people.has(person_id)
+    }
+  } else {
+    row_is_applied(run.task, run.now, run.trace, run.after, at)
+    prove every person_id, later in run.after.people {
+      if current_entry(later, run.task.roster) == row { found == :person(person_id) }
+    } by {
+      only_one_match_is_right(run.second(), row, found, :person(person_id))
+    }
+  }
+}
+
+// ## Holding taken emails
+
+// `second` has the second run's matches.
+spec fn Repeat.is_traced_by(self, second: Trace) -> Bool {
+  @is_valid()
+    and @second().is_valid()
+    and second.first.size == @again.size
+    and second.matches.size == @again.size
+    and holds_taken_emails(@second(), second.first, second.matches)
+    and fit_together(@second(), second.first)
+    and fit_together(@second(), second.matches)
+    and every at, row in @task.rows {
+      every place, same in @again {
+        if same == row { @is_met_again(at, second.first[place]) }
+      }
+    }
+}
+
+proof fn repeat_is_traced(run: Repeat, second: Trace) {
+  require run.is_valid(), are_settled(run.second(), second.first, second.matches)
+  claim run.is_traced_by(second)
+
+  right_matches_fit(run.second(), second.first)
+  held_matches_fit(run.second(), second.first, second.matches)
+  prove every at, row in run.task.rows {
+    every place, same in run.again {
+      if same == row { run.is_met_again(at, second.first[place]) }
+    }
+  } by {
+    row_is_met_again(run, at, second.first[place])
+  }
+}
+
+// Where the row that was at `at` is the second time.
+spec fn Repeat.place_of(self, at: Int) -> Int {
+  claim if are_same_rows(@task.rows, @again) and 0 <= at < @task.rows.size {
+    0 <= result < @again.size and @again[result] == @task.rows[at]
+  }
+
+  row = @task.rows.get(at) else return 0
+  @again.find(row) else 0
+}
+
+spec fn Repeat.origin_of(self, place: Int) -> Int {
+  claim if are_same_rows(@task.rows, @again) and 0 <= place < @again.size {
+    0 <= result < @task.rows.size and @task.rows[result] == @again[place]
+  }
+
+  row = @again.get(place) else return 0
+  @task.rows.find(row) else 0
+}
+
+// The second run has a row about everyone whom the list has.
+proof fn listed_person_has_a_row(run: Repeat, second: Trace, person_id: Int) {
+  require run.is_traced_by(second), run.after.people.has(person_id)
+  require current_entry(run.after.people[person_id], run.task.roster) is not none
+  claim any found in second.first { is_about(found, person_id) }
+
+  people_follow_matches(run.task, run.now, run.trace, run.after)
+  spec entry = current_entry(run.after.people[person_id], run.task.roster)
+  prove any at, row in run.task.rows {
+    entry == row or (run.was_held(at) and is_about(run.trace.first[at], person_id))
+  }
+
+  prove every at, row in run.task.rows {
+    if entry == row or (run.was_held(at) and is_about(run.trace.first[at], person_id)) {
+      is_about(second.first[run.place_of(at)], person_id)
+    }
+  } by {
+    prove entry != row or run.second().names(run.again[run.place_of(at)], person_id)
+  }
+}
+
+// Someone whose id is in the snapshot is on the list.
+proof fn named_person_is_listed(run: Repeat, at: Int, person_id: Int) {
+  require run.is_valid(), 0 <= at < run.task.rows.size, run.after.people.has(person_id)
+  require has_id(run.after.people[person_id], run.task.roster, run.task.rows[at].id)
+  claim current_entry(run.after.people[person_id], run.task.roster) is not none
+
+  people_follow_matches(run.task, run.now, run.trace, run.after)
+  id_comes_from_row(run.task, run.now, run.trace, run.after, at, person_id)
+  prove if run.task.people.has(person_id) { is_about(run.trace.matches[at], person_id) }
+}
+
+proof fn everyone_stands_as_shown(run: Repeat, second: Trace, person_id: Int) {
+  require run.is_traced_by(second), run.after.people.has(person_id)
+
+  spec later = run.after.people[person_id]
+  claim standing_email(run.second(), second.first, person_id) == active_email(later)
+
+  if second.first.find_where(found => is_about(found, person_id)) is some(place) {
+    standing_email_by_row(run.second(), second.first, place, person_id)
+    if has_id(later, run.task.roster, run.again[place].id) {
+      named_person_is_listed(run, run.origin_of(place), person_id)
+    }
+  } else if current_entry(later, run.task.roster) is not none {
+    listed_person_has_a_row(run, second, person_id)
+  }
+}
+
+// The rows that the second run doesn't hold for their emails.
+spec fn Repeat.are_let_through(self, second: Trace, group: [Entry]) -> Bool {
+  every place, row in @again {
+    group.has(row) == (second.matches.get(place) == second.first.get(place))
+  }
+}
+
+proof fn email_was_given_up(run: Repeat, second: Trace, group: [Entry], at: Int, person_id: Int) {
+  require run.is_traced_by(second), run.are_let_through(second, group), 0 <= at < run.task.rows.size
+  require group.has(run.task.rows[at]),
+    takes_email(run.task, run.task.rows[at], run.trace.first[at])
+  require standing_email(run.task, run.trace.first, person_id) == run.task.rows[at].email
+  claim any giver, other in run.task.rows {
+    group.has(other)
+      and run.trace.first.get(giver) == :person(person_id)
+      and takes_email(run.task, other, :person(person_id))
+  }
+
+  if moves(run.task, run.trace.first, run.trace.matches, person_id) {
+    prove every giver, other in run.task.rows {
+      if run.trace.matches[giver] == :person(person_id) { group.has(other) }
+    } by {
+      prove run.is_met_again(giver, second.first[run.place_of(giver)])
+    }
+  } else {
+    prove run.was_held(at) and run.is_met_again(at, second.first[run.place_of(at)])
+    shows_standing_email(run.task, run.now, run.trace, run.after, person_id)
+    everyone_stands_as_shown(run, second, person_id)
+    prove moves(run.second(), second.first, second.matches, person_id)
+    prove every place, other in run.again {
+      if second.first[place] == :person(person_id)
+          and takes_email(run.second(), other, second.first[place]) {
+        run.trace.first[run.origin_of(place)] == :person(person_id)
+          and takes_email(run.task, run.task.rows[run.origin_of(place)], :person(person_id))
+      }
+    } by {
+      prove run.is_met_again(run.origin_of(place), second.first[place])
+    }
+  }
+}
+
+proof fn let_through_was_free(run: Repeat, second: Trace, group: List<Entry>) {
+  require run.is_traced_by(second), run.are_let_through(second, group)
+  claim every at, row in run.task.rows {
+    if group.has(row) { run.trace.matches[at] == run.trace.first[at] }
+  }
+
+  prove every at, row in run.task.rows {
+    every person_id: Int {
+      if group.has(row)
+          and takes_email(run.task, row, run.trace.first[at])
+          and standing_email(run.task, run.trace.first, person_id) == row.email {
+        any giver, other in run.task.rows {
+          group.has(other)
+            and run.trace.first.get(giver) == :person(person_id)
+            and takes_email(run.task, other, :person(person_id))
+        }
+      }
+    }
+  } by {
+    email_was_given_up(run, second, group, at, person_id)
+  }
+
+  prove is_free(run.task, run.trace.first, group)
+}
+
+// A row that was held is held in the same way, and any other goes to the person who already has it.
+spec fn Repeat.ends_alike(self, at: Int, found: Match) -> Bool {
+  if @was_held(at) { return @trace.matches.get(at) == found }
+  found is :person(person_id)
+    and @after.people.get(person_id) is some(later)
+    and current_entry(later, @task.roster) == @task.rows.get(at)
+}
+
+proof fn row_ends_alike(run: Repeat, second: Trace, at: Int, place: Int) {
+  require run.is_traced_by(second), 0 <= at < run.task.rows.size, 0 <= place < run.again.size
+  require run.again[place] == run.task.rows[at]
+  claim run.ends_alike(at, second.matches[place])
+
+  spec group = run.again.filter(row => any i, same in run.again {
+    same == row and second.matches.get(i) == second.first.get(i)
+  })
+
+  let_through_was_free(run, second, group)
+  prove run.is_met_again(at, second.first[place])
+  prove (second.matches[place] == second.first[place]) == group.has(run.task.rows[at])
+}
+
+// ## The second plan
+
+proof fn nobody_changes(run: Repeat, second: Trace, later: Moment, person_id: Int) {
+  require run.is_traced_by(second), run.after.people.has(person_id)
+
+  spec person = run.after.people[person_id]
+  claim listing_after(run.second(), second.matches, later, person_id)
+    == listing_in(person, run.task.roster)
+
+  if second.matches.find_where(found => is_about(found, person_id)) is some(place) {
+    row_ends_alike(run, second, run.origin_of(place), place)
+    if has_id(person, run.task.roster, run.again[place].id) {
+      named_person_is_listed(run, run.origin_of(place), person_id)
+    }
+  } else if current_entry(person, run.task.roster) is not none {
+    listed_person_has_a_row(run, second, person_id)
+    prove every place, found in second.first {
+      is_about(found, person_id) == is_about(second.matches[place], person_id)
+    }
+  }
+}
+
+proof fn same_rows_wait(run: Repeat, second: Trace, hold: Hold) {
+  require run.is_traced_by(second)
+  claim is_waiting(run.second(), second.matches, hold) == run.after.held.has(hold)
+
+  prove run.after.held.has(hold) == is_waiting(run.task, run.trace.matches, hold)
+  prove every at, row in run.task.rows {
+    is_hold_for(row, run.trace.matches[at], hold)
+      == is_hold_for(run.again[run.place_of(at)], second.matches[run.place_of(at)], hold)
+  } by {
+    row_ends_alike(run, second, at, run.place_of(at))
+  }
+
+  prove every place, row in run.again {
+    is_hold_for(row, second.matches[place], hold) == is_hold_for(
+      run.task.rows[run.origin_of(place)],
+      run.trace.matches[run.origin_of(place)],
+      hold,
+    )
+  } by {
+    row_ends_alike(run, second, run.origin_of(place), place)
+  }
+}
+
+proof fn traced_repeat_is_empty(run: Repeat, second: Trace, later: Moment, planned: Plan) {
+  require run.is_valid(),
+    is_planned_by(run.second(), run.after.held, later, planned, second.first, second.matches)
+  claim is_empty(planned)
+
+  repeat_is_traced(run, second)
+  prove every place in 0..run.again.size { second.matches[place] is not :newcomer } by {
+    row_ends_alike(run, second, run.origin_of(place), place)
+  }
+
+  prove every hold: Hold {
+    is_waiting(run.second(), second.matches, hold) == run.after.held.has(hold)
+  } by {
+    same_rows_wait(run, second, hold)
+  }
+
+  if planned.newcomers.first() is some(entry) { prove not planned.newcomers.has(entry) }
+  if planned.opened_holds.first() is some(hold) { prove not planned.opened_holds.has(hold) }
+  if planned.closed_holds.first() is some(id) { prove not planned.closed_holds.has(id) }
+  if planned.changes.first() is some(change) {
+    prove is_right_change(run.second(), second.matches, later, change)
+    nobody_changes(run, second, later, change.person_id)
+  }
+}
+
+proof fn right_repeat_is_empty(
+  task: Task,
+  now: Moment,
+  trace: Trace,
+  after: Stored,
+  again: List<Entry>,
+  later: Moment,
+  planned: Plan,
+) {
+  require is_outcome(task, now, trace, after), are_same_rows(task.rows, again)
+  require is_right_plan(repeat_of(task, after, again), after.held, later, planned)
+  claim is_empty(planned)
+
+  spec run = Repeat { task, now, trace, after, again }
+  outcome_has_unique_ids(task, now, trace, after)
+  prove run.is_valid()
+  prove every first: List<Match> {
+    every matches: List<Match> {
+      if is_planned_by(run.second(), after.held, later, planned, first, matches) {
+        is_empty(planned)
+      }
+    }
+  } by {
+    traced_repeat_is_empty(run, Trace { first, matches }, later, planned)
+  }
+}
