@@ -160,12 +160,24 @@ pub fn plan_decision(
   decision: Decision,
   now: Moment,
 ) -> Plan {
+  // It's refused only if it would move a known id or give someone a second row, or if there's no
+  // such person. Otherwise all that's promised of a plan holds of it.
+  spec task = Task { people, roster, rows: last_snapshot(people, roster, held), decision }
+  claim if has_unique_ids(people, roster) { succeeds == task.is_decision_allowed() }
+  claim if succeeds {
+    result == plan(people, roster, held, task.rows, now, decision)
+  }
+
   rows = last_snapshot(people, roster, held)
   if refusal(people, roster, rows, decision) is some(reason) { fail reason }
   plan(people, roster, held, rows, now, decision)
 }
 
 fn refusal(people: People, roster: Roster, rows: [Entry], decision: Decision) -> Refusal? {
+  claim if has_unique_ids(people, roster) {
+    (result is none) == Task { people, roster, rows, decision }.is_decision_allowed()
+  }
+
   if matching.people_by_id(people, roster).get(decision.row_id) is some(known) {
     return if decision.person_id == known { none } else { :id_is_anothers }
   }
@@ -177,13 +189,36 @@ fn refusal(people: People, roster: Roster, rows: [Entry], decision: Decision) ->
 
 // Each row is either held or a current listing. A hold's candidates have no other row.
 fn last_snapshot(people: People, roster: Roster, held: [Hold]) -> List<Entry> {
-  candidates = Set.of(held.flat_map(hold => copy hold.candidates))
-  applied = people.filter_map((person_id, person) => {
-    if candidates.has(person_id) or not person.is_listed_by(roster) { return none }
-    copy (try person.listing(roster)).entry
-  })
+  claim every row: Entry {
+    result.has(row) == is_in_last_snapshot(people, roster, held, row)
+  }
 
-  applied + held.map(hold => copy hold.entry)
+  claim if has_unique_ids(people, roster)
+      and have_distinct_ids(held)
+      and are_held_apart(people, roster, held) {
+    have_no_repeats(result)
+  }
+
+  candidates = Set.of(held.flat_map(hold => copy hold.candidates))
+  prove every person_id: Int {
+    candidates.has(person_id) == any hold in held { hold.candidates.has(person_id) }
+  }
+
+  var rows = List<Entry>()
+  for person_id, person in people {
+    invariant every row: Entry {
+      rows.has(row) == any id, done in people {
+        not _rest.has(id) and not candidates.has(id) and current_entry(done, roster) == row
+      }
+    }
+
+    invariant if has_unique_ids(people, roster) { have_no_repeats(rows) }
+
+    if candidates.has(person_id) or not person.is_listed_by(roster) { continue }
+    if person.listing(roster) is some(listing) { rows.push(listing.entry) }
+  }
+
+  rows + held.map(hold => copy hold.entry)
 }
 
 fn without(holds: [Hold], others: [Hold]) -> List<Hold> {

@@ -3,6 +3,7 @@ import error
 import json { Json }
 import unicode
 import server/account
+import ./matching
 import ./people { Entry }
 
 const max_rows = 100_000
@@ -63,6 +64,8 @@ fn SentRow.tidy(self) -> Entry {
 
 // A snapshot that gives one id or email to two rows contradicts itself, so none of it is used.
 pub fn Snapshot.entries(self) -> List<Entry> {
+  claim if succeeds { result.size == @rows.size and matching.are_distinct(result) }
+
   if @rows.sum(row => row.groups.size) > max_memberships {
     fail error.bad_request("The rows have over a million groups in all.", code: "too_many_groups")
   }
@@ -70,6 +73,13 @@ pub fn Snapshot.entries(self) -> List<Entry> {
   entries = @rows.map(row => row.tidy())
   var ids = Set<Text>(), emails = Set<Text>()
   for at, entry in entries {
+    invariant every i in 0..at { ids.has(entries[i].id) and emails.has(entries[i].email) }
+    invariant every j in 0..at {
+      every i in 0..j {
+        entries[i].id != entries[j].id and entries[i].email != entries[j].email
+      }
+    }
+
     if not ids.add(entry.id) {
       fail error.with_field(
         error.bad_request("An earlier row has this id.", code: "repeated_id"),

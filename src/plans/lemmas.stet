@@ -491,3 +491,68 @@ proof fn swaps_are_free(task: Task, now: Moment, trace: Trace, after: Stored, gr
     row_is_applied(task, now, trace, after, at)
   }
 }
+
+// ## The last snapshot
+
+spec fn applied_are_no_candidates(task: Task, after: Stored) -> Bool {
+  every person_id, person in after.people {
+    every hold in after.held {
+      if hold.candidates.has(person_id) and current_entry(person, task.roster) is some(entry) {
+        not task.rows.has(entry)
+      }
+    }
+  }
+}
+
+proof fn candidates_have_no_row(task: Task, now: Moment, trace: Trace, after: Stored) {
+  require is_outcome(task, now, trace, after)
+  claim applied_are_no_candidates(task, after)
+
+  rows_are_kept(task, now, trace, after)
+  prove every person_id, person in after.people {
+    every hold in after.held {
+      every at, row in task.rows {
+        if hold.candidates.has(person_id) { current_entry(person, task.roster) != row }
+      }
+    }
+  } by {
+    prove is_waiting(task, trace.matches, hold)
+    if hold.candidates.has(person_id) and current_entry(person, task.roster) == row {
+      prove any i, found in trace.matches { found is :held(_, _) and is_about(found, person_id) }
+      prove is_applied(after, task.roster, row)
+      if trace.matches[at] is :held(doubt, candidates) {
+        prove after.held.has(Hold { entry: row, doubt, candidates })
+      }
+
+      id_comes_from_row(task, now, trace, after, at, person_id)
+    }
+  }
+}
+
+proof fn saved_rows_are_recovered(task: Task, after: Stored, people: People) {
+  require are_distinct(task.rows),
+    keeps_each_row(task, after),
+    applied_are_no_candidates(task, after)
+  require has_unique_ids(after.people, task.roster), have_distinct_ids(after.held)
+  require have_same_list(after.people, people, task.roster)
+  claim are_same_rows(task.rows, last_snapshot(people, task.roster, after.held))
+
+  prove every person_id, person in people {
+    if listing_in(person, task.roster) is some(listing) {
+      after.people.get(person_id) is some(saved) and listing_in(saved, task.roster) == listing
+    }
+  }
+
+  prove every person_id, saved in after.people {
+    if listing_in(saved, task.roster) is some(listing) {
+      people.get(person_id) is some(person) and listing_in(person, task.roster) == listing
+    }
+  }
+
+  prove has_unique_ids(people, task.roster)
+  prove are_held_apart(people, task.roster, after.held)
+  prove every row in task.rows { is_in_last_snapshot(people, task.roster, after.held, row) }
+  prove every row: Entry {
+    if is_in_last_snapshot(people, task.roster, after.held, row) { task.rows.has(row) }
+  }
+}

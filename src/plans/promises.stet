@@ -296,3 +296,34 @@ spec fn is_empty(planned: Plan) -> Bool {
     and planned.opened_holds.is_empty()
     and planned.closed_holds.is_empty()
 }
+
+// A decision isn't sent the snapshot, and works it out from what was saved. It gets the same rows,
+// whatever the other list has done since. `people` is everyone by then.
+pub proof fn the_snapshot_is_recovered(
+  task: Task,
+  held: List<Hold>,
+  now: Moment,
+  after: Stored,
+  people: People,
+) {
+  require leads_to(task, held, now, after), have_same_list(after.people, people, task.roster)
+  claim are_same_rows(task.rows, last_snapshot(people, task.roster, after.held))
+
+  has_a_trace(task, held, now, after)
+  ids_stay_unique(task, held, now, after)
+  each_row_is_applied_or_held(task, held, now, after)
+  prove every trace: Trace {
+    if is_outcome(task, now, trace, after) { applied_are_no_candidates(task, after) }
+  } by {
+    candidates_have_no_row(task, now, trace, after)
+  }
+
+  saved_rows_are_recovered(task, after, people)
+}
+
+spec fn have_same_list(people: People, others: People, roster: Roster) -> Bool {
+  every person_id: Int {
+    (if people.get(person_id) is some(person) { listing_in(person, roster) } else { none })
+      == if others.get(person_id) is some(person) { listing_in(person, roster) } else { none }
+  }
+}

@@ -296,3 +296,27 @@ spec fn is_right_plan(task: Task, held: [Hold], now: Moment, planned: Plan) -> B
     any matches: List<Match> { is_planned_by(task, held, now, planned, first, matches) }
   }
 }
+
+// ## The last snapshot
+
+spec fn is_in_last_snapshot(people: People, roster: Roster, held: [Hold], row: Entry) -> Bool {
+  (any hold in held { hold.entry == row }) or any person_id, person in people {
+    current_entry(person, roster) == row
+      and every hold in held { not hold.candidates.has(person_id) }
+  }
+}
+
+// No held row has also been applied.
+spec fn are_held_apart(people: People, roster: Roster, held: [Hold]) -> Bool {
+  every hold in held {
+    every _, person in people { current_entry(person, roster) != hold.entry }
+  }
+}
+
+spec fn have_no_repeats(rows: [Entry]) -> Bool {
+  every i in 0..rows.size {
+    every j in 0..rows.size {
+      if i != j { rows[i] != rows[j] }
+    }
+  }
+}
