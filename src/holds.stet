@@ -45,6 +45,25 @@ fn create_person(admin: Admin, edit tx: Tx, id: Int) -> Chosen { decide(admin, e
 
 // A hold gets a new id whenever its row changes, so a decision is about the row that was seen.
 fn decide(admin: Admin, edit tx: Tx, hold_id: Int, person_id: Int?) -> Chosen {
+  // It plans the administrator's choice against what's stored now, and saves that plan under the
+  // list's latest upload.
+  claim before plans.plan_decision(everyone, list, waiting, choice, _) {
+    choice.person_id == person_id
+      and (any directory.everyone(_) returned found { identical(found, everyone) })
+      and any directory.held_rows(_, asked) returned found { asked == list and found == waiting }
+  }
+
+  claim before directory.save(_, list, under, saved) {
+    (any plans.plan_decision(_, asked, _, _, _) returned planned {
+      asked == list and planned == saved
+    })
+      and any directory.latest_upload(_, asked) returned latest {
+        asked == list and latest == under
+      }
+  }
+
+  claim if succeeds { directory.save returned _ }
+
   access.take_turn(edit tx)
   hold = error.found(tx.find<StoredHold>(access.open_holds_for_admin(admin), hold_id))
   (roster, decision) = (hold.source, Decision { row_id: hold.row.id, person_id })

@@ -21,6 +21,13 @@ import ./uploads
 claim before directory.save(_, _, _, _) inside db.change { access.take_turn returned _ }
 claim before directory.undo(_, _, _) inside db.change { access.take_turn returned _ }
 claim before directory.everyone(_) inside db.change { access.take_turn returned _ }
+claim before directory.held_rows(_, _) inside db.change { access.take_turn returned _ }
+claim before directory.latest_upload(_, _) inside db.change { access.take_turn returned _ }
+
+// Only a list's latest upload is undone.
+claim before directory.undo(_, roster, id) inside db.change {
+  any directory.latest_upload(_, asked) returned latest { asked == roster and latest == id }
+}
 
 fn add_routes(edit router: http.Router<Text>) {
   tokens.add_routes(edit router)

@@ -9,6 +9,7 @@ import server/row
 import server/verbs { Verbs }
 import ./access { Importer }
 import ./directory
+import ./matching
 import ./plans { Plan }
 import ./snapshots { Snapshot }
 
@@ -49,6 +50,24 @@ data Receipt { upload_id: Int?, counts: Counts }
 Receipt is Json { writes_null = true }
 
 fn upload(importer: Importer, edit tx: Tx, snapshot: Snapshot) -> Receipt {
+  // It plans the snapshot against what's stored now, and saves that plan to the caller's own list.
+  claim before plans.plan(people, list, waiting, sent, _, decision) {
+    list == importer.roster
+      and decision is none
+      and matching.are_distinct(sent)
+      and (any Snapshot.entries(_) returned entries { entries == sent })
+      and (any directory.everyone(_) returned found { identical(found, people) })
+      and any directory.held_rows(_, asked) returned found { asked == list and found == waiting }
+  }
+
+  claim before directory.save(_, list, _, saved) {
+    list == importer.roster and any plans.plan returned planned { planned == saved }
+  }
+
+  claim if succeeds {
+    every plans.plan returned planned { (planned == Plan {}) == (directory.save never called) }
+  }
+
   rows = snapshot.entries()
   roster = importer.roster
   access.take_turn(edit tx)
@@ -76,6 +95,9 @@ fn list_uploads(importer: Importer, paging: owned.Wanted<100>) -> Page<Upload> {
 
 // Each snapshot replaces the one before it, so only the latest has anything to undo.
 fn reverse_upload(importer: Importer, edit tx: Tx, id: Int) -> Upload {
+  claim before directory.undo(_, list, undone) { list == importer.roster and undone == id }
+  claim if succeeds { directory.undo returned _ }
+
   roster = importer.roster
   access.take_turn(edit tx)
   uploads = access.uploads_of(roster)
