@@ -148,9 +148,13 @@ pub fn uploads_of(roster: Roster) -> sql.Writable<Uploads, sql.Everyone> {
 
 pub type Listings {}
 
+// A listing or a hold is history, so the only column that an update may set is `closed_in`.
 Listings is tables.Shared {
   name = "listing"
-  fixed = ["source", "person_id"]
+  fixed = [
+    "source", "person_id", "source_id", "name", "email", "title", "department", "agency", "phone",
+    "groups", "dropped_at", "opened_in",
+  ]
 }
 
 pub fn open_listings() -> sql.Rows<Listings> {
@@ -167,7 +171,10 @@ pub type Holds {}
 
 Holds is tables.Shared {
   name = "hold"
-  fixed = ["source"]
+  fixed = [
+    "id", "source", "source_id", "name", "email", "title", "department", "agency", "phone",
+    "groups", "doubt", "candidates", "opened_in",
+  ]
 }
 
 pub fn open_holds_for_admin(_: Admin) -> sql.Rows<Holds> {

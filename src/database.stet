@@ -123,5 +123,73 @@ pub Migrations is db.Schema {
         create sequence removal_order owned by person.removal_order
         """,
     ).ignorable(),
+    // A write may only touch what a list's latest upload opened or closed, and a reversal has to
+    // leave none of that. reversal.stet proves that the list is then back as it was. These triggers
+    // aren't db_rules, whose triggers run for each row, and made a large upload 40% slower.
+    db.step(
+      "create_history_guard",
+      """
+        create function only_under_latest_upload() returns trigger language plpgsql as $$
+        begin
+          if exists (
+            select 1
+            from (
+              select distinct source, case when tg_op = 'UPDATE' then closed_in else opened_in end as id
+              from written) used
+            where used.id is not null and used.id is distinct from (
+              select max(id) from upload where source = used.source and reversed_at is null))
+          then
+            raise check_violation using constraint = 'only_under_latest_upload';
+          end if;
+          return null;
+        end $$
+        """,
+    ).ignorable(),
+    db.step(
+      "guard_listing_history",
+      """
+        create trigger opened after insert on listing referencing new table as written
+          for each statement execute function only_under_latest_upload();
+        create trigger closed after update on listing referencing new table as written
+          for each statement execute function only_under_latest_upload();
+        create trigger reopened after update on listing referencing old table as written
+          for each statement execute function only_under_latest_upload();
+        create trigger deleted after delete on listing referencing old table as written
+          for each statement execute function only_under_latest_upload()
+        """,
+    ).ignorable(),
+    db.step(
+      "guard_hold_history",
+      """
+        create trigger opened after insert on hold referencing new table as written
+          for each statement execute function only_under_latest_upload();
+        create trigger closed after update on hold referencing new table as written
+          for each statement execute function only_under_latest_upload();
+        create trigger reopened after update on hold referencing old table as written
+          for each statement execute function only_under_latest_upload();
+        create trigger deleted after delete on hold referencing old table as written
+          for each statement execute function only_under_latest_upload()
+        """,
+    ).ignorable(),
+    db.step(
+      "guard_reversal",
+      """
+        create function reversal_is_complete() returns trigger language plpgsql as $$
+        begin
+          if old.reversed_at is not null or new.reversed_at is null
+            or exists (select 1 from upload where source = new.source and id > new.id and reversed_at is null)
+            or exists (select 1 from listing where source = new.source and opened_in = new.id)
+            or exists (select 1 from listing where source = new.source and closed_in = new.id)
+            or exists (select 1 from hold where source = new.source and opened_in = new.id)
+            or exists (select 1 from hold where source = new.source and closed_in = new.id)
+          then
+            raise check_violation using constraint = 'reversal_is_complete';
+          end if;
+          return null;
+        end $$;
+        create trigger reversed after update on upload
+          for each row execute function reversal_is_complete()
+        """,
+    ).ignorable(),
   ]
 }

@@ -1,4 +1,6 @@
 // Reads people from the database, saves plans to it, and undoes them.
+part reversal
+
 import sql { Row }
 import server/db { Tx }
 import ./access { Origin }
