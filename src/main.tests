@@ -10,6 +10,9 @@ import server/scenarios { Reply, TestClient, anonymous, as_user, becomes_true, w
 import server/test_db
 import ./model { Choice, Model, Row }
 import ./sources { Roster }
+import ./people
+import ./matching
+import ./plans
 
 with scenarios
 
@@ -759,6 +762,41 @@ test "the server agrees with a plain model, over a long history that has every o
       "name_differs", "no_such_person", "person_has_a_row", "several_people", "several_rows",
     ]
   })
+}
+
+// plans/promises.stet supposes that what's stored is valid, and that a plan is saved as it says.
+test "the database saves a plan as the proofs suppose" {
+  var steps = List<(matching.Task, List<matching.Hold>, Moment, plans.Stored)>()
+  with_server(() => {
+    var history = History { rng: random.new(2) }
+    for _ in 0..60 {
+      roster = history.one_of(Roster.all)
+      rows = history.snapshot(roster)
+      before = read_stored(roster)
+      wait(1s)
+      _ = post_rows(roster, rows)
+      entries = json.decode<List<people.Entry>>(json.encode(rows))
+      task = matching.Task { people: before.people, roster, rows: entries, decision: none }
+      after = read_stored(roster)
+
+      // The time only shows in whoever was dropped.
+      now = after.people.filter_map((_, person) => person.listing(roster)?.dropped_at).max()
+        else Moment.epoch()
+      steps.push((task, before.held, now, after))
+    }
+  })
+
+  expect steps.size == 60
+  claim every step in steps { plans.leads_to(step.0, step.1, step.2, step.3) }
+}
+
+fn read_stored(roster: Roster) -> plans.Stored {
+  with db.Pool = db.new_pool(), db.Db = test_db.of_scene() {
+    db.snapshot(tx => plans.Stored {
+      people: directory.everyone(edit tx),
+      held: directory.held_rows(edit tx, roster),
+    })
+  }
 }
 
 // ## Callers at once, and failures

@@ -27,10 +27,13 @@ spec fn is_saved(
   })
     and are_created(people, roster, planned.newcomers, after.people)
     and are_held_once(after.held)
-    and every hold: Hold {
-      after.held.has(hold)
-        == (planned.opened_holds.has(hold)
-          or (held.has(hold) and not planned.closed_holds.has(hold.entry.id)))
+    and (every hold in planned.opened_holds { after.held.has(hold) })
+    and (every hold in held {
+      planned.closed_holds.has(hold.entry.id) or after.held.has(hold)
+    })
+    and every hold in after.held {
+      planned.opened_holds.has(hold)
+        or (held.has(hold) and not planned.closed_holds.has(hold.entry.id))
     }
 }
 
