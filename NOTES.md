@@ -22,6 +22,8 @@
 5. Reversing an upload puts its list back as it was, and loses nothing that another source supplied.
 6. Each value on a profile came from the source that's shown beside it.
 7. An importer changes only its own list, and a person only their own profile.
+8. A colleague can't find out what's in a leaver's profile or a held row, or an email that a profile
+   doesn't show.
 
 ## Other rules
 - A snapshot with a bad row, or with two rows that share an id or an email, is refused whole.
@@ -52,4 +54,3 @@
   they were created from are uploaded again as someone new, they get back their person id, own edits
   and token. If several removed people were created from those, it's the last to be removed.
 - A person's token is refused while they're inactive, and works again if they're reactivated.
-- A page of `GET /people?email=` can be short or empty and still have a `next`.

@@ -8,6 +8,7 @@ import tasks
 import server/db { Schema }
 import server/scenarios { Reply, TestClient, anonymous, as_user, becomes_true, wait }
 import server/test_db
+import server/two_worlds
 import ./model { Choice, Model, Row }
 import ./sources { Roster }
 import ./people
@@ -893,6 +894,43 @@ test "each route refuses the callers that it isn't for" {
     }
 
     expect stored_rows() == before
+  })
+}
+
+test "a colleague can't tell what's in a leaver's profile or a held row" {
+  set_time_limit(120s)
+  two_worlds.run(with_server, worlds => {
+    _ = upload("personnel", [ann])
+    _ = worlds.secretly_either(
+      owner: admin(),
+      outsiders: [person(1), anonymous()],
+      first: () => leave_and_hold(TestRow { ..bo, groups: ["ops"] }),
+      second: () => leave_and_hold(TestRow { ..cy, id: bo.id, title: "Cook" }),
+    )
+    worlds.also_get([
+      "/people?email=bo@x.test", "/people?group=ops", "/people?group=web", "/people/2",
+    ])
+  })
+}
+
+// Adds someone who then leaves, and holds a row that has their values under another id.
+fn leave_and_hold(row: TestRow) -> Reply {
+  _ = upload("contractor", [row])
+  _ = upload("contractor", [])
+  upload("contractor", [TestRow { ..row, id: "c9" }])
+}
+
+test "a search doesn't give away an email that a profile doesn't show" {
+  set_time_limit(120s)
+  two_worlds.run(with_server, worlds => {
+    _ = upload("personnel", [ann, bo])
+    _ = upload("contractor", [ann_as_contractor])
+    _ = worlds.secretly(
+      owner: importer("contractor"),
+      outsiders: [person(2)],
+      () => upload("contractor", [TestRow { ..ann_as_contractor, email: bo.email }]),
+    )
+    worlds.also_get(["/people?email=bo@x.test&limit=1"])
   })
 }
 

@@ -106,7 +106,6 @@ data PersonId is Row { id: Int }
 fn list_people(reader: Reader, edit tx: Tx, filter: Filter, paging: Paging) -> Page<Profile> {
   if not filter.is_active and not reader.sees_leavers { fail error.forbidden() }
   (open, current) = (access.open_listings(), access.current_listings())
-  email = filter.email.map(text => snapshots.tidy_email(text))
   var rows = access.persons()
   if filter.is_active {
     rows = rows.where("id in (select found.person_id from {current} found)")
@@ -117,9 +116,9 @@ fn list_people(reader: Reader, edit tx: Tx, filter: Filter, paging: Paging) -> P
       """)
   }
 
-  if email is some(address) {
-    rows =
-      rows.where("id in (select found.person_id from {open} found where found.email = {address})")
+  if filter.email is some(text) {
+    showing = people_showing(edit tx, snapshots.tidy_email(text))
+    rows = rows.where("id = any({showing})")
   }
 
   if filter.group is some(text) {
@@ -130,11 +129,16 @@ fn list_people(reader: Reader, edit tx: Tx, filter: Filter, paging: Paging) -> P
   }
 
   page = tx.page<PersonId>(rows, "id", paging.page())
-  var found = directory.find(edit tx, page.items.map(item => item.id))
-
-  // A list that doesn't own someone's email may have another for them, which isn't to be shown.
-  found.retain((_, person) => email is none or person.value(:email) == email)
+  found = directory.find(edit tx, page.items.map(item => item.id))
   Page { items: found.map((id, person) => profile_of(id, person)), next: page.next }
+}
+
+// A list that doesn't own someone's email may have another for them, which isn't to be shown.
+// They're left out before the page is cut, or its `next` would give that away.
+fn people_showing(edit tx: Tx, email: Text) -> List<Int> {
+  ids = tx.all<Int>("select person_id from {access.open_listings()} where email = {email}")
+  directory.find(edit tx, ids)
+    .filter_map((id, person) => if person.value(:email) == email { id } else { none })
 }
 
 data Group is Json, Row { name: Text, members: Int }
