@@ -166,7 +166,6 @@ fn people_by_email(people: People, except: Set<Int>) -> Map<Text, List<Int>> {
 
   var by_email = Map<Text, List<Int>>()
   for person_id, person in people {
-    invariant every _, ids in by_email { has_no_repeats(ids) }
     invariant every email: Text {
       every id: Int {
         is_under(by_email, email, id)

@@ -59,7 +59,6 @@ pub fn plan(
     are_settled(task, first, matches) and fit_together(task, matches)
   } by {
     right_matches_fit(task, first)
-    held_matches_fit(task, first, matches)
   }
 
   var result = Plan {}, holds = List<Hold>()
@@ -74,7 +73,6 @@ pub fn plan(
     }
 
     invariant if task.is_valid() { have_distinct_ids(holds) }
-    invariant result.changes.is_empty()
 
     match found {
       :person(_) => {}
@@ -88,9 +86,7 @@ pub fn plan(
   result.changes = changes_for(matches, people, roster, rows, now)
   prove every hold: Hold { holds.has(hold) == is_waiting(task, matches, hold) }
   prove if task.is_valid() { has_changes(task, matches, now, result.changes) }
-  prove if task.is_valid() { has_newcomers(task, matches, result) }
   prove if task.is_valid() { has_holds(task, matches, held, result) }
-  prove if task.is_valid() { is_planned_by(task, held, now, result, first, matches) }
   result
 }
 
@@ -116,7 +112,6 @@ fn changes_for(
 
   var changes = List<Change>()
   for person_id, person in people {
-    invariant every change in changes { is_backed(people, roster, rows, matches, change) }
     invariant every change in changes { not _rest.has(change.person_id) }
     invariant every i in 0..changes.size {
       every j in 0..changes.size {
@@ -393,6 +388,7 @@ fn hold_taken_emails(
         or (takes_email(task, rows[at], first[at]) and is_held_as_taken(first[at], matches[at]))
     }
 
+    // `row_taking` has just the rows that take an email and aren't held yet.
     invariant every address, at in row_taking {
       0 <= at < first.size
         and rows[at].email == address
@@ -408,6 +404,8 @@ fn hold_taken_emails(
       }
     }
 
+    // `kept` has each email that someone keeps and that a row still wants, and none that's given
+    // up.
     invariant if is_valid {
       every person_id: Int {
         if standing_email(task, first, person_id) is some(address)

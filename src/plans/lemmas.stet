@@ -11,9 +11,6 @@ proof fn held_matches_fit(task: Task, first: [Match], matches: [Match]) {
   claim fit_together(task, matches)
 
   right_matches_fit(task, first)
-  prove every at, found in matches {
-    every person_id: Int { is_about(found, person_id) == is_about(first[at], person_id) }
-  }
 }
 
 // ## What a saved plan leaves
@@ -84,7 +81,6 @@ proof fn has_a_trace(task: Task, held: List<Hold>, now: Moment, after: Stored) {
   claim any trace: Trace { is_outcome(task, now, trace, after) }
 
   spec planned = plan(task.people, task.roster, held, task.rows, now, task.decision)
-  prove is_right_plan(task, held, now, planned)
   prove every first: List<Match> {
     every matches: List<Match> {
       if is_planned_by(task, held, now, planned, first, matches) {
@@ -155,13 +151,6 @@ proof fn row_is_applied(task: Task, now: Moment, trace: Trace, after: Stored, at
   }
 
   claim if trace.matches[at] is not :held(_, _) { is_applied(after, task.roster, task.rows[at]) }
-
-  people_follow_matches(task, now, trace, after)
-  if trace.matches[at] is :person(person_id) {
-    prove is_about(trace.matches[at], person_id) and task.people.has(person_id)
-    prove after.people.get(person_id) is some(later)
-      and current_entry(later, task.roster) == task.rows[at]
-  }
 }
 
 proof fn rows_are_kept(task: Task, now: Moment, trace: Trace, after: Stored) {
@@ -203,7 +192,6 @@ proof fn outcome_has_unique_ids(task: Task, now: Moment, trace: Trace, after: St
   claim has_unique_ids(after.people, task.roster)
   claim have_distinct_ids(after.held)
 
-  people_follow_matches(task, now, trace, after)
   prove every at, row in task.rows {
     every person_id, later in after.people {
       if has_id(later, task.roster, row.id) {
@@ -340,25 +328,15 @@ proof fn email_is_standing_or_taken(
       and not moves(task, trace.first, trace.matches, person_id)
       and active_email(later) == standing_email(task, trace.first, person_id))
 
-  if not task.people.has(person_id) {
-    prove every at, row in task.rows {
-      if trace.matches[at] is :newcomer
-          and current_entry(later, task.roster) == row
-          and not task.is_decided(row) {
-        has_taken(task, trace, after, at, person_id)
-      }
-    }
-  } else if moves(task, trace.first, trace.matches, person_id) {
+  if moves(task, trace.first, trace.matches, person_id) {
     prove every at, row in task.rows {
       if trace.first[at] == :person(person_id)
           and trace.matches[at] == trace.first[at]
           and takes_email(task, row, trace.first[at]) {
         has_taken(task, trace, after, at, person_id)
       }
-    } by {
-      row_is_applied(task, now, trace, after, at)
     }
-  } else {
+  } else if task.people.has(person_id) {
     shows_standing_email(task, now, trace, after, person_id)
   }
 }
@@ -389,7 +367,6 @@ proof fn taken_email_is_unshared(
 
   outcome_has_unique_ids(task, now, trace, after)
   email_is_standing_or_taken(task, now, trace, after, other_id)
-  prove current_entry(after.people[other_id], task.roster) != task.rows[at]
 }
 
 proof fn new_emails_are_unshared(task: Task, now: Moment, trace: Trace, after: Stored) {
@@ -407,7 +384,6 @@ proof fn new_emails_are_unshared(task: Task, now: Moment, trace: Trace, after: S
     }
   } by {
     email_is_standing_or_taken(task, now, trace, after, person_id)
-    standing_email_is_old(task, trace.first, person_id)
     prove every at in 0..task.rows.size {
       if has_taken(task, trace, after, at, person_id) { active_email(other) != task.rows[at].email }
     } by {
@@ -447,8 +423,9 @@ proof fn swapped_email_is_given_up(
 
   standing_email_is_old(task, first, person_id)
   spec person = task.people[person_id]
-  prove has_email(person, task.rows[at].email)
   prove any own in task.rows { group.has(own) and has_id(person, task.roster, own.id) }
+
+  // Their own row has another email, so it gives this one up.
   prove every giver, own in task.rows {
     if group.has(own) and has_id(person, task.roster, own.id) {
       first[giver] == :person(person_id) and takes_email(task, own, :person(person_id))
@@ -518,11 +495,7 @@ proof fn candidates_have_no_row(task: Task, now: Moment, trace: Trace, after: St
   } by {
     prove is_waiting(task, trace.matches, hold)
     if hold.candidates.has(person_id) and current_entry(person, task.roster) == row {
-      prove any i, found in trace.matches { found is :held(_, _) and is_about(found, person_id) }
       prove is_applied(after, task.roster, row)
-      if trace.matches[at] is :held(doubt, candidates) {
-        prove after.held.has(Hold { entry: row, doubt, candidates })
-      }
 
       id_comes_from_row(task, now, trace, after, at, person_id)
     }
@@ -536,18 +509,6 @@ proof fn saved_rows_are_recovered(task: Task, after: Stored, people: People) {
   require has_unique_ids(after.people, task.roster), have_distinct_ids(after.held)
   require have_same_list(after.people, people, task.roster)
   claim are_same_rows(task.rows, last_snapshot(people, task.roster, after.held))
-
-  prove every person_id, person in people {
-    if listing_in(person, task.roster) is some(listing) {
-      after.people.get(person_id) is some(saved) and listing_in(saved, task.roster) == listing
-    }
-  }
-
-  prove every person_id, saved in after.people {
-    if listing_in(saved, task.roster) is some(listing) {
-      people.get(person_id) is some(person) and listing_in(person, task.roster) == listing
-    }
-  }
 
   prove has_unique_ids(people, task.roster)
   prove are_held_apart(people, task.roster, after.held)

@@ -280,7 +280,6 @@ pub proof fn a_repeat_changes_nothing(
   has_a_trace(task, held, now, after)
   ids_stay_unique(task, held, now, after)
   if plan(after.people, task.roster, after.held, again, later) returns planned {
-    prove is_right_plan(repeat_of(task, after, again), after.held, later, planned)
     prove every trace: Trace {
       if is_outcome(task, now, trace, after) { is_empty(planned) }
     } by {
@@ -314,6 +313,8 @@ pub proof fn the_snapshot_is_recovered(
 
   has_a_trace(task, held, now, after)
   ids_stay_unique(task, held, now, after)
+
+  // Each row is saved as a hold or a listing, and no such listing is taken for a candidate's.
   each_row_is_applied_or_held(task, held, now, after)
   prove every trace: Trace {
     if is_outcome(task, now, trace, after) { applied_are_no_candidates(task, after) }

@@ -36,26 +36,11 @@ proof fn held_row_names_the_same(run: Repeat, at: Int) {
 
   claim run.second().is_unknown(row) == run.task.is_unknown(row)
 
-  people_follow_matches(run.task, run.now, run.trace, run.after)
   prove not run.task.is_decided(row)
   prove every person_id: Int {
     if run.second().names(row, person_id) { run.task.names(row, person_id) }
   } by {
     id_comes_from_row(run.task, run.now, run.trace, run.after, at, person_id)
-  }
-
-  prove every person_id: Int {
-    if run.task.names(row, person_id) { run.second().names(row, person_id) }
-  } by {
-    prove is_about(run.trace.matches[at], person_id)
-  }
-
-  prove every person_id, person in run.task.people {
-    has_id(person, run.task.roster, row.id) == run.task.names(row, person_id)
-  }
-
-  prove every person_id, person in run.after.people {
-    has_id(person, run.task.roster, row.id) == run.second().names(row, person_id)
   }
 }
 
@@ -71,8 +56,6 @@ proof fn pointing_is_about(
     0 <= at < task.rows.size,
     task.points_to(task.rows[at], person_id)
   claim is_about(trace.first[at], person_id) and is_about(trace.matches[at], person_id)
-
-  prove task.is_right_match(task.rows[at], trace.first[at])
 }
 
 // Someone whom a held row points to is left as they were.
@@ -84,7 +67,6 @@ proof fn candidate_is_unchanged(run: Repeat, at: Int, person_id: Int) {
     and later.contractor == person.contractor
 
   people_follow_matches(run.task, run.now, run.trace, run.after)
-  pointing_is_about(run.task, run.now, run.trace, run.after, at, person_id)
 }
 
 // Someone whom no row names now was there before, with the same values, and no row named them.
@@ -102,9 +84,6 @@ proof fn unnamed_is_as_before(run: Repeat, person_id: Int) {
   }
 
   prove run.task.people.has(person_id)
-  prove every at, row in run.task.rows {
-    not run.task.names(row, person_id) and run.trace.matches[at] != :person(person_id)
-  }
 }
 
 proof fn held_row_points_the_same(run: Repeat, at: Int, person_id: Int) {
@@ -132,7 +111,6 @@ proof fn held_row_has_the_same_doubt(run: Repeat, at: Int, person_id: Int) {
   claim run.second().doubt(row, person_id) == run.task.doubt(row, person_id)
 
   candidate_is_unchanged(run, at, person_id)
-  pointing_is_about(run.task, run.now, run.trace, run.after, at, person_id)
   prove every i, other in run.task.rows {
     if i != at {
       run.second().points_to(other, person_id) == run.task.points_to(other, person_id)
@@ -142,7 +120,6 @@ proof fn held_row_has_the_same_doubt(run: Repeat, at: Int, person_id: Int) {
       held_row_points_the_same(run, i, person_id)
     } else {
       row_is_applied(run.task, run.now, run.trace, run.after, i)
-      prove not run.second().is_unknown(other)
       if run.task.points_to(other, person_id) {
         pointing_is_about(run.task, run.now, run.trace, run.after, i, person_id)
       }
@@ -180,16 +157,6 @@ proof fn held_row_matches_the_same(run: Repeat, at: Int) {
   }
 
   prove run.task.is_right_match(row, run.trace.first[at])
-  if run.trace.first[at] is :held(why, ids) {
-    prove run.task.points_to(row, ids[0])
-    held_row_has_the_same_doubt(run, at, ids[0])
-    prove ids.size > 1 or run.task.doubt(row, ids[0]) == why
-    prove ids.size > 1 or run.second().doubt(row, ids[0]) == why
-  }
-
-  if run.trace.first[at] is :person(person_id) {
-    prove run.task.names(row, person_id) or run.task.points_to(row, person_id)
-  }
 }
 
 // The rules leave no choice.
@@ -206,14 +173,6 @@ proof fn only_one_match_is_right(task: Task, row: Entry, found: Match, other: Ma
   if other is :held(_, ids) {
     prove task.points_to(row, ids[0])
       and if ids.size > 1 { task.points_to(row, ids[1]) and ids[0] < ids[1] }
-  }
-
-  if found is :person(person_id) {
-    prove task.names(row, person_id) or task.points_to(row, person_id)
-  }
-
-  if other is :person(person_id) {
-    prove task.names(row, person_id) or task.points_to(row, person_id)
   }
 
   if found is :held(_, ids) and other is :held(_, other_ids) {
@@ -247,11 +206,6 @@ proof fn row_is_met_again(run: Repeat, at: Int, found: Match) {
   if run.was_held(at) {
     held_row_matches_the_same(run, at)
     only_one_match_is_right(run.second(), row, found, run.trace.first[at])
-    people_follow_matches(run.task, run.now, run.trace, run.after)
-    prove not run.task.is_decided(row)
-    if found is :person(person_id) {
-      prove is_about(run.trace.matches[at], person_id) and run.task.people.has(person_id)
-    }
   } else {
     row_is_applied(run.task, run.now, run.trace, run.after, at)
     prove every person_id, later in run.after.people {
@@ -342,8 +296,6 @@ proof fn named_person_is_listed(run: Repeat, at: Int, person_id: Int) {
   claim current_entry(run.after.people[person_id], run.task.roster) is not none
 
   people_follow_matches(run.task, run.now, run.trace, run.after)
-  id_comes_from_row(run.task, run.now, run.trace, run.after, at, person_id)
-  prove if run.task.people.has(person_id) { is_about(run.trace.matches[at], person_id) }
 }
 
 proof fn everyone_stands_as_shown(run: Repeat, second: Trace, person_id: Int) {
@@ -353,7 +305,6 @@ proof fn everyone_stands_as_shown(run: Repeat, second: Trace, person_id: Int) {
   claim standing_email(run.second(), second.first, person_id) == active_email(later)
 
   if second.first.find_where(found => is_about(found, person_id)) is some(place) {
-    standing_email_by_row(run.second(), second.first, place, person_id)
     if has_id(later, run.task.roster, run.again[place].id) {
       named_person_is_listed(run, run.origin_of(place), person_id)
     }
@@ -397,8 +348,6 @@ proof fn email_was_given_up(run: Repeat, second: Trace, group: [Entry], at: Int,
         run.trace.first[run.origin_of(place)] == :person(person_id)
           and takes_email(run.task, run.task.rows[run.origin_of(place)], :person(person_id))
       }
-    } by {
-      prove run.is_met_again(run.origin_of(place), second.first[place])
     }
   }
 }
@@ -466,9 +415,6 @@ proof fn nobody_changes(run: Repeat, second: Trace, later: Moment, person_id: In
     }
   } else if current_entry(person, run.task.roster) is not none {
     listed_person_has_a_row(run, second, person_id)
-    prove every place, found in second.first {
-      is_about(found, person_id) == is_about(second.matches[place], person_id)
-    }
   }
 }
 
@@ -476,22 +422,11 @@ proof fn same_rows_wait(run: Repeat, second: Trace, hold: Hold) {
   require run.is_traced_by(second)
   claim is_waiting(run.second(), second.matches, hold) == run.after.held.has(hold)
 
-  prove run.after.held.has(hold) == is_waiting(run.task, run.trace.matches, hold)
   prove every at, row in run.task.rows {
     is_hold_for(row, run.trace.matches[at], hold)
       == is_hold_for(run.again[run.place_of(at)], second.matches[run.place_of(at)], hold)
   } by {
     row_ends_alike(run, second, at, run.place_of(at))
-  }
-
-  prove every place, row in run.again {
-    is_hold_for(row, second.matches[place], hold) == is_hold_for(
-      run.task.rows[run.origin_of(place)],
-      run.trace.matches[run.origin_of(place)],
-      hold,
-    )
-  } by {
-    row_ends_alike(run, second, run.origin_of(place), place)
   }
 }
 
@@ -535,7 +470,6 @@ proof fn right_repeat_is_empty(
 
   spec run = Repeat { task, now, trace, after, again }
   outcome_has_unique_ids(task, now, trace, after)
-  prove run.is_valid()
   prove every first: List<Match> {
     every matches: List<Match> {
       if is_planned_by(run.second(), after.held, later, planned, first, matches) {

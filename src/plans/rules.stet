@@ -291,6 +291,7 @@ spec fn is_planned_by(
     and has_changes(task, matches, now, planned.changes)
 }
 
+// It follows from matching each row by id and email, and then holding those that take an email.
 spec fn is_right_plan(task: Task, held: [Hold], now: Moment, planned: Plan) -> Bool {
   any first: List<Match> {
     any matches: List<Match> { is_planned_by(task, held, now, planned, first, matches) }
