@@ -12,6 +12,8 @@
   two people can end up sharing one.
 - **Can any upload be reversed?** A snapshot replaces the one before it, so a list's uploads are
   reversed newest first.
+- **Are `weiß@` and `weiss@` one address?** They're taken as two, since mail to one needn't reach the
+  other. A list that spells an email both ways over time is still matched by its ids.
 
 ## Rules that must always hold
 1. Uploading the same snapshot twice changes nothing the second time.
@@ -29,8 +31,7 @@
 - A snapshot with a bad row, or with two rows that share an id or an email, is refused whole.
 - An empty snapshot drops everyone from its list.
 - Spaces around a value are ignored, and a blank is the same as no value. Emails and group names are
-  put in lower case, and keep their letters, so `weiß@` and `weiss@` are two addresses. An id's case
-  counts.
+  put in lower case, and otherwise keep their letters. An id's case counts.
 - Names agree if they differ only in case, so `Weiß` agrees with `WEISS`. Accents count, but not
   whether one was typed as one character or two. Turkish `ı` and `İ` aren't paired with `I` and `i`.
 - An agency in a personnel row is accepted, and never shown. A contractor's agency goes once only
