@@ -64,6 +64,7 @@ fn upload(importer: Importer, edit tx: Tx, snapshot: Snapshot) -> Receipt {
     list == importer.roster and any plans.plan returned planned { planned == saved }
   }
 
+  claim if succeeds { plans.plan returned _ }
   claim if succeeds {
     every plans.plan returned planned { (planned == Plan {}) == (directory.save never called) }
   }
