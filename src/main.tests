@@ -897,6 +897,37 @@ test "each route refuses the callers that it isn't for" {
   })
 }
 
+// ## Tokens that are replaced
+
+test "an upload that was waiting is refused if its token has been replaced" {
+  with_server(() => {
+    _ = upload("personnel", [ann])
+    leaked = importer("personnel")
+    statuses = tasks.map_index(3, i => {
+      _ = tasks.sleep(200ms * i)
+      match i {
+        0 => keep_the_lists_busy(1s)
+        1 => return send(leaked, "personnel", []).status()
+        else => return admin().post("/sources/personnel/token", "").status()
+      }
+
+      0
+    })
+
+    expect statuses[1..] == [401, 201] and is_active(1)
+  })
+}
+
+// Takes the first of the lists' locks, as another copy of the server might.
+fn keep_the_lists_busy(time: Duration) {
+  with db.Pool = db.new_pool(), db.Db = test_db.of_scene() {
+    db.transaction_no_retry(tx => {
+      _ = tx.all<Text>("select name from source where name = 'contractor' for no key update")
+      _ = tasks.sleep(time)
+    })
+  }
+}
+
 test "a colleague can't tell what's in a leaver's profile or a held row" {
   set_time_limit(120s)
   two_worlds.run(with_server, worlds => {
