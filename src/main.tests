@@ -6,7 +6,9 @@ import random
 import sql
 import tasks
 import server/db { Schema }
-import server/scenarios { Reply, TestClient, anonymous, as_user, becomes_true, wait }
+import server/scenarios {
+  Reply, TestClient, anonymous, as_user, becomes_true, served_routes, set_peer, wait,
+}
 import server/test_db
 import server/two_worlds
 import ./model { Choice, Model, Row }
@@ -916,6 +918,59 @@ test "an upload that was waiting is refused if its token has been replaced" {
 
     expect statuses[1..] == [401, 201] and is_active(1)
   })
+}
+
+// It tries every route that writes, so a new one is tried too. The database is slow, and the token
+// is replaced at each point of the requests' way.
+test "once a token has been replaced, nothing more is saved with it" {
+  set_time_limit(120s)
+  (issuer, lead) = (each("/sources/personnel/token", "/people/1/token"), 100ms * each(0..5))
+  with_server(() => {
+    var raced = 0
+    for (method, pattern) in served_routes() {
+      if method is "GET" | "HEAD" { continue }
+      latest = upload("personnel", [TestRow { ..ann, title: pattern }]).int_at("upload_id")
+      path = pattern.replace(":source", "personnel").replace(":id", "{latest}")
+      holder = with_token("holder", admin().post(issuer, "").text_at("token"))
+      if holder.call(method, path.replace("{latest}", "99"), "").status() == 403 { continue }
+      expect_nothing_saved_late(holder, method, path, issuer, lead)
+      raced += 1
+    }
+
+    expect raced > 0
+  })
+}
+
+// Starts three requests at once, `lead` before their token is replaced.
+fn expect_nothing_saved_late(
+  holder: TestClient,
+  method: Str,
+  path: Str,
+  issuer: Str,
+  lead: Duration,
+) {
+  set_peer("sql", :slow(100ms))
+  (statuses, when_replaced) = tasks.all(
+    () => tasks.map_index(3, i => {
+      body = if method == "PATCH" {
+        json.object().put("phone", "{i}")
+      } else {
+        json.object().put("rows", [TestRow { ..ann, phone: "{i}" }])
+      }
+
+      holder.call(method, path, body.finish()).status()
+    }),
+    () => {
+      _ = tasks.sleep(lead)
+      expect admin().post(issuer, "").status() == 201
+      stored_rows()
+    },
+  )
+  set_peer("sql", :ok)
+  expect stored_rows() == when_replaced
+  expect statuses.all(
+    status => status is 200 | 401 or (status == 409 and path.ends_with("reverse"))
+  )
 }
 
 // Takes the first of the lists' locks, as another copy of the server might.
