@@ -26,6 +26,7 @@
 7. An importer changes only its own list, and a person only their own profile.
 8. A colleague can't find out what's in a leaver's profile or a held row, or an email that a profile
    doesn't show.
+9. Once a token has been replaced, nothing more is saved with it, even by a request that was waiting.
 
 ## Other rules
 - A snapshot with a bad row, or with two rows that share an id or an email, is refused whole.

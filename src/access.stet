@@ -16,74 +16,96 @@ import ./sources { Roster }
 // In order of rank, since the library knows a role by its number.
 pub type Role = person | importer | admin
 
-pub type Admin = Staff<Text>
+pub type TokenHash = [u8; 32]
+
+// Whose token a request came with. It may be replaced while the request waits, so a write checks
+// the hash again once it has its lock.
+pub type Bearer = admin | importer(Roster, TokenHash) | person(Int, TokenHash)
+
+pub type Admin = Staff<Bearer>
 
 // The importer of the list that the path's :source names, or the admin.
-pub check Importer { pub readonly roster: Roster }
+pub check Importer { pub readonly roster: Roster, pub readonly bearer: Bearer }
 
 pub data InSource { source: Roster }
 
-pub Importer is verbs.Caller<Text> {
+pub Importer is verbs.Caller<Bearer> {
   checks = ["importer of this list"]
-  fn admit(take by: SignedIn<Text>, given: InSource, edit _tx: verbs.NoDatabase) -> Importer {
-    if by.role != Int(Role.admin) and by.id != importer_id(given.source) { fail error.forbidden() }
-    Importer { roster: given.source }
+  fn admit(take by: SignedIn<Bearer>, given: InSource, edit _tx: verbs.NoDatabase) -> Importer {
+    is_own_list = by.id is :importer(roster, _) and roster == given.source
+    if by.id != :admin and not is_own_list { fail error.forbidden() }
+    Importer { roster: given.source, bearer: by.id }
   }
 }
 
 // Someone in the directory. Their token only works while they're active.
-pub check Member { pub readonly person_id: Int }
+pub check Member { pub readonly person_id: Int, token_hash: TokenHash }
 
-pub Member is verbs.Caller<Text> {
+pub Member is verbs.Caller<Bearer> {
   checks = ["active person"]
-  fn admit(take by: SignedIn<Text>, _given: (), edit tx: Tx) -> Member {
-    Member { person_id: active_person(by, edit tx) }
+  fn admit(take by: SignedIn<Bearer>, _given: (), edit tx: Tx) -> Member {
+    active_person(by.id, edit tx)
   }
 }
 
 // Whoever may look people up, which is any active person or the admin.
 pub check Reader { pub readonly sees_leavers: Bool }
 
-pub Reader is verbs.Caller<Text> {
+pub Reader is verbs.Caller<Bearer> {
   checks = ["active person or admin"]
-  fn admit(take by: SignedIn<Text>, _given: (), edit tx: Tx) -> Reader {
-    is_admin = by.role == Int(Role.admin)
-    if not is_admin { _ = active_person(by, edit tx) }
+  fn admit(take by: SignedIn<Bearer>, _given: (), edit tx: Tx) -> Reader {
+    is_admin = by.id == :admin
+    if not is_admin { _ = active_person(by.id, edit tx) }
     Reader { sees_leavers: is_admin }
   }
 }
 
-fn active_person(caller: SignedIn<Text>, edit tx: Tx) -> Int {
-  person_id = caller.id.strip_prefix(person_prefix)?.to_int() else fail error.forbidden()
-  tx.one<Int>("select person_id from {current_listings()} where person_id = {person_id} limit 1")
-    else fail error.forbidden("You've been deactivated.", code: "deactivated")
+fn active_person(bearer: Bearer, edit tx: Tx) -> Member {
+  :person(person_id, token_hash) = bearer else fail error.forbidden()
+  _ = tx.one<Int>(
+    "select person_id from {current_listings()} where person_id = {person_id} limit 1"
+  ) else fail error.forbidden("You've been deactivated.", code: "deactivated")
+  Member { person_id, token_hash }
 }
 
-const person_prefix: Str = "person:"
+pub fn token_replaced() -> error.Error { error.new(401, code: "token_replaced") }
 
 data PersonId is Row { id: Int }
 data SourceName is Row { name: Roster }
 
-fn importer_id(roster: Roster) -> Text { "importer:{roster.name}" }
+// Idempotency keys and the log go by this, so it stays the same when a token is replaced.
+fn account_id(bearer: Bearer) -> Text {
+  match bearer {
+    :admin => "admin"
+    :importer(roster, _) => "importer:{roster.name}"
+    :person(person_id, _) => "person:{person_id}"
+  }
+}
 
 // The admin's token is a setting. Every other is stored, as its hash.
-pub fn sign_in(request: http.SignInRequest, admin_token: keys.Key) -> auth.SignIn<Text> {
+pub fn sign_in(request: http.SignInRequest, admin_token: keys.Key) -> auth.SignIn<Bearer> {
   proof = auth.verify_key("ADMIN_TOKEN", request.bearer(), admin_token) catch e {
     return auth.key_unavailable(e)
   }
 
   if proof is not none {
-    return auth.by_proof_lookup(proof, _ => :found("admin", Int(Role.admin)))
+    return auth.by_proof_lookup_with_id(
+      proof,
+      _ => :found(Bearer.admin, Int(Role.admin)),
+      account_id,
+    )
   }
 
-  auth.by_hash(request.bearer(), hash => {
-    if Persons.whole().find_by_token<PersonId>("token_hash", hash) is some(person) {
-      return :found("{person_prefix}{person.id}", Int(Role.person))
-    }
+  auth.by_hash_with_id(request.bearer(), find_bearer, account_id)
+}
 
-    source = Sources.whole().find_by_token<SourceName>("token_hash", hash) else return :unknown
-    :found(importer_id(source.name), Int(Role.importer))
-  })
+fn find_bearer(take hash: TokenHash) -> auth.LookupResult<Bearer> {
+  if Persons.whole().find_by_token<PersonId>("token_hash", hash) is some(person) {
+    return :found(:person(person.id, hash), Int(Role.person))
+  }
+
+  source = Sources.whole().find_by_token<SourceName>("token_hash", hash) else return :unknown
+  :found(:importer(source.name, hash), Int(Role.importer))
 }
 
 // ## Tables
@@ -94,8 +116,13 @@ Sources is tables.Shared { name = "source" }
 pub fn sources_for_admin(_: Admin) -> sql.Writable<Sources, sql.Everyone> { Sources.rows() }
 
 // Each change to a list reads both lists, so they all take turns, across every copy of the server.
-pub fn take_turn(edit tx: Tx) {
+// An importer's token is in a row that this locks, so it can't be replaced during their turn.
+pub fn take_turn(edit tx: Tx, bearer: Bearer) {
   _ = tx.all<Text>("select name from {Sources.rows()} order by name for no key update")
+  :importer(_, hash) = bearer else return
+  if tx.one<Text>("select name from {Sources.rows()} where token_hash = {hash}") is none {
+    fail token_replaced()
+  }
 }
 
 pub type Persons {}
@@ -103,8 +130,9 @@ Persons is tables.Shared { name = "person" }
 
 pub fn persons() -> sql.Rows<Persons> { Persons.rows().read_only() }
 
+// It has no row once their token has been replaced.
 pub fn own_person(member: Member) -> sql.Writable<Persons, sql.Everyone> {
-  Persons.rows().where("id = {member.person_id}")
+  Persons.rows().where("id = {member.person_id} and token_hash = {member.token_hash}")
 }
 
 pub fn persons_for_admin(_: Admin) -> sql.Writable<Persons, sql.Everyone> { Persons.rows() }

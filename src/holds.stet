@@ -7,7 +7,7 @@ import server/http
 import server/owned
 import server/row
 import server/verbs { Verbs }
-import ./access { Admin }
+import ./access { Admin, Bearer }
 import ./directory
 import ./matching { Decision, Doubt }
 import ./people { Entry }
@@ -15,7 +15,7 @@ import ./plans { Refusal }
 import ./sources { Roster }
 import ./uploads
 
-pub fn add_routes(edit router: http.Router<Text>) {
+pub fn add_routes(edit router: http.Router<Bearer>) {
   router.read("GET /holds", list_holds)
   router.with(uploads.whole_directory, group => {
     group.change("POST /holds/:id/match", match_to_person)
@@ -64,7 +64,7 @@ fn decide(admin: Admin, edit tx: Tx, hold_id: Int, person_id: Int?) -> Chosen {
 
   claim if succeeds { directory.save returned _ }
 
-  access.take_turn(edit tx)
+  access.take_turn(edit tx, admin.id)
   hold = error.found(tx.find<StoredHold>(access.open_holds_for_admin(admin), hold_id))
   (roster, decision) = (hold.source, Decision { row_id: hold.row.id, person_id })
   (people, held) = (directory.everyone(edit tx), directory.held_rows(edit tx, roster))

@@ -9,7 +9,7 @@ import system
 import server/config
 import server/db { Db, Tx }
 import server/http
-import ./access { Role }
+import ./access { Bearer, Role }
 import ./database
 import ./directory
 import ./holds
@@ -29,7 +29,7 @@ claim before directory.undo(_, roster, id) inside db.change {
   any directory.latest_upload(_, asked) returned latest { asked == roster and latest == id }
 }
 
-fn add_routes(edit router: http.Router<Text>) {
+fn add_routes(edit router: http.Router<Bearer>) {
   tokens.add_routes(edit router)
   uploads.add_routes(edit router)
   holds.add_routes(edit router)

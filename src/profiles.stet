@@ -6,13 +6,13 @@ import server/db { Page, Tx }
 import server/http
 import server/owned
 import server/verbs { Verbs }
-import ./access { Member, Reader }
+import ./access { Bearer, Member, Reader }
 import ./directory
 import ./people { Field, Person, current_entry }
 import ./snapshots { Words, tidy_value }
 import ./sources { Roster, Source }
 
-pub fn add_routes(edit router: http.Router<Text>) {
+pub fn add_routes(edit router: http.Router<Bearer>) {
   router.query("GET /people", list_people)
   router.query("GET /people/:id", show_person)
   router.query("GET /groups", list_groups)
@@ -88,7 +88,8 @@ data Edits is Json, Row {
 // A null or a blank clears a field. For the phone, that hands it back to the list.
 fn edit_me(me: Member, edit tx: Tx, patch: http.Patch<Edits>) -> http.Response {
   own = access.own_person(me)
-  edits = patch.applied_to(error.found(tx.one<Edits>("select * from {own} for no key update")))
+  current = tx.one<Edits>("select * from {own} for no key update") else fail access.token_replaced()
+  edits = patch.applied_to(current)
   tx.must_change("""
     update {own} set
       preferred_name = {tidy_value(edits.preferred_name)},

@@ -3,11 +3,11 @@ import server/auth
 import server/db { Tx }
 import server/http
 import server/verbs { Verbs }
-import ./access { Admin }
+import ./access { Admin, Bearer }
 import ./sources { Roster }
 
 // A token is never stored, so a retry can't be sent the same one. It gets a new one.
-pub fn add_routes(edit router: http.Router<Text>) {
+pub fn add_routes(edit router: http.Router<Bearer>) {
   router.change("POST /sources/:source/token", replace_importer_token, key: :ignored)
   router.change("POST /people/:id/token", replace_person_token, key: :ignored)
 }

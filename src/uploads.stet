@@ -7,7 +7,7 @@ import server/http
 import server/owned
 import server/row
 import server/verbs { Verbs }
-import ./access { Importer }
+import ./access { Bearer, Importer }
 import ./directory
 import ./matching
 import ./plans { Plan }
@@ -16,7 +16,7 @@ import ./snapshots { Snapshot }
 // The limits for a route that works on everyone at once, and may have to wait for its turn.
 pub const whole_directory = http.Options { memory: 2 << 30, cpu: 30s, time_limit: 5m }
 
-pub fn add_routes(edit router: http.Router<Text>) {
+pub fn add_routes(edit router: http.Router<Bearer>) {
   whole_list = http.Options { ..whole_directory, max_body: 32 << 20 }
   router.with(whole_list, group => group.change("POST /sources/:source/uploads", upload))
   router.with(
@@ -71,7 +71,7 @@ fn upload(importer: Importer, edit tx: Tx, snapshot: Snapshot) -> Receipt {
 
   rows = snapshot.entries()
   roster = importer.roster
-  access.take_turn(edit tx)
+  access.take_turn(edit tx, importer.bearer)
   held = directory.held_rows(edit tx, roster)
   plan = plans.plan(directory.everyone(edit tx), roster, held, rows, Clock.now())
   counts = counts_of(plan, held.size)
@@ -100,7 +100,7 @@ fn reverse_upload(importer: Importer, edit tx: Tx, id: Int) -> Upload {
   claim if succeeds { directory.undo returned _ }
 
   roster = importer.roster
-  access.take_turn(edit tx)
+  access.take_turn(edit tx, importer.bearer)
   uploads = access.uploads_of(roster)
   found = error.found(tx.find<Upload>(uploads, id))
   if found.reversed_at is not none {
