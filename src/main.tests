@@ -899,90 +899,6 @@ test "each route refuses the callers that it isn't for" {
   })
 }
 
-// ## Tokens that are replaced
-
-test "an upload that was waiting is refused if its token has been replaced" {
-  with_server(() => {
-    _ = upload("personnel", [ann])
-    leaked = importer("personnel")
-    statuses = tasks.map_index(3, i => {
-      _ = tasks.sleep(200ms * i)
-      match i {
-        0 => keep_the_lists_busy(1s)
-        1 => return send(leaked, "personnel", []).status()
-        else => return admin().post("/sources/personnel/token", "").status()
-      }
-
-      0
-    })
-
-    expect statuses[1..] == [401, 201] and is_active(1)
-  })
-}
-
-// It tries every route that writes, so a new one is tried too. The database is slow, and the token
-// is replaced at each point of the requests' way.
-test "once a token has been replaced, nothing more is saved with it" {
-  set_time_limit(120s)
-  (issuer, lead) = (each("/sources/personnel/token", "/people/1/token"), 100ms * each(0..5))
-  with_server(() => {
-    var raced = 0
-    for (method, pattern) in served_routes() {
-      if method is "GET" | "HEAD" { continue }
-      latest = upload("personnel", [TestRow { ..ann, title: pattern }]).int_at("upload_id")
-      path = pattern.replace(":source", "personnel").replace(":id", "{latest}")
-      holder = with_token("holder", admin().post(issuer, "").text_at("token"))
-      if holder.call(method, path.replace("{latest}", "99"), "").status() == 403 { continue }
-      expect_nothing_saved_late(holder, method, path, issuer, lead)
-      raced += 1
-    }
-
-    expect raced > 0
-  })
-}
-
-// Starts three requests at once, `lead` before their token is replaced.
-fn expect_nothing_saved_late(
-  holder: TestClient,
-  method: Str,
-  path: Str,
-  issuer: Str,
-  lead: Duration,
-) {
-  set_peer("sql", :slow(100ms))
-  (statuses, when_replaced) = tasks.all(
-    () => tasks.map_index(3, i => {
-      body = if method == "PATCH" {
-        json.object().put("phone", "{i}")
-      } else {
-        json.object().put("rows", [TestRow { ..ann, phone: "{i}" }])
-      }
-
-      holder.call(method, path, body.finish()).status()
-    }),
-    () => {
-      _ = tasks.sleep(lead)
-      expect admin().post(issuer, "").status() == 201
-      stored_rows()
-    },
-  )
-  set_peer("sql", :ok)
-  expect stored_rows() == when_replaced
-  expect statuses.all(
-    status => status is 200 | 401 or (status == 409 and path.ends_with("reverse"))
-  )
-}
-
-// Takes the first of the lists' locks, as another copy of the server might.
-fn keep_the_lists_busy(time: Duration) {
-  with db.Pool = db.new_pool(), db.Db = test_db.of_scene() {
-    db.transaction_no_retry(tx => {
-      _ = tx.all<Text>("select name from source where name = 'contractor' for no key update")
-      _ = tasks.sleep(time)
-    })
-  }
-}
-
 test "a colleague can't tell what's in a leaver's profile or a held row" {
   set_time_limit(120s)
   two_worlds.run(with_server, worlds => {
@@ -1106,5 +1022,110 @@ test "the database refuses a reversal that leaves out any of its four steps" {
     }
 
     expect stored_rows() == before
+  })
+}
+
+// ## Tokens that are replaced
+
+test "an upload that was waiting is refused if its token has been replaced" {
+  with_server(() => {
+    _ = upload("personnel", [ann])
+    leaked = importer("personnel")
+    statuses = tasks.map_index(3, i => {
+      _ = tasks.sleep(200ms * i)
+      match i {
+        0 => keep_the_lists_busy(1s)
+        1 => return send(leaked, "personnel", []).status()
+        else => return admin().post("/sources/personnel/token", "").status()
+      }
+
+      0
+    })
+
+    expect statuses[1..] == [401, 201] and is_active(1)
+  })
+}
+
+// It tries every route that writes, so a new one is tried too. The database is slow, and the token
+// is replaced at each point of the requests' way.
+test "once a token has been replaced, nothing more is saved with it" {
+  set_time_limit(120s)
+  (issuer, lead) = (each("/sources/personnel/token", "/people/1/token"), 100ms * each(0..5))
+  with_server(() => {
+    var raced = 0
+    for (method, pattern) in served_routes() {
+      if method is "GET" | "HEAD" { continue }
+      latest = upload("personnel", [TestRow { ..ann, title: pattern }]).int_at("upload_id")
+      path = pattern.replace(":source", "personnel").replace(":id", "{latest}")
+      holder = with_token("holder", admin().post(issuer, "").text_at("token"))
+      if holder.call(method, path.replace("{latest}", "99"), "").status() == 403 { continue }
+      expect_nothing_saved_late(holder, method, path, issuer, lead)
+      raced += 1
+    }
+
+    expect raced > 0
+  })
+}
+
+// Starts three requests at once, `lead` before their token is replaced.
+fn expect_nothing_saved_late(
+  holder: TestClient,
+  method: Str,
+  path: Str,
+  issuer: Str,
+  lead: Duration,
+) {
+  set_peer("sql", :slow(100ms))
+  (statuses, when_replaced) = tasks.all(
+    () => tasks.map_index(3, i => {
+      body = if method == "PATCH" {
+        json.object().put("phone", "{i}")
+      } else {
+        json.object().put("rows", [TestRow { ..ann, phone: "{i}" }])
+      }
+
+      holder.call(method, path, body.finish()).status()
+    }),
+    () => {
+      _ = tasks.sleep(lead)
+      expect admin().post(issuer, "").status() == 201
+      stored_rows()
+    },
+  )
+  set_peer("sql", :ok)
+  expect stored_rows() == when_replaced
+  expect statuses.all(
+    status => status is 200 | 401 or (status == 409 and path.ends_with("reverse"))
+  )
+}
+
+// Takes the first of the lists' locks, as another copy of the server might.
+fn keep_the_lists_busy(time: Duration) {
+  with db.Pool = db.new_pool(), db.Db = test_db.of_scene() {
+    db.transaction_no_retry(tx => {
+      _ = tx.all<Text>("select name from source where name = 'contractor' for no key update")
+      _ = tasks.sleep(time)
+    })
+  }
+}
+
+// ## Callers who send a great deal at once
+
+test "people can use the directory while many uploads wait, and none of those is refused" {
+  with_server(() => {
+    _ = upload("personnel", [ann])
+    (me, sender) = (person(1), if each(true, false) { admin() } else { importer("contractor") })
+    (_, statuses, _) = tasks.all(
+      () => keep_the_lists_busy(2s),
+      () => tasks.map_index(30, _ => {
+        _ = tasks.sleep(100ms)
+        send(sender, "contractor", [bo]).status()
+      }),
+      () => {
+        _ = tasks.sleep(1s)
+        expect me.with_timeout(500ms).get("/me").end is :status(200)
+      },
+    )
+    expect statuses.all(status => status == 200)
   })
 }
