@@ -1129,3 +1129,39 @@ test "people can use the directory while many uploads wait, and none of those is
     expect statuses.all(status => status == 200)
   })
 }
+
+// Every listing is locked, so any request that needs one is slow. It tries each of the routes.
+test "the admin can replace a token, whichever route someone else is flooding" {
+  set_time_limit(120s)
+  with_server(() => {
+    _ = upload("personnel", [ann])
+    for client in [person(1), importer("contractor")] {
+      for (method, pattern) in served_routes() {
+        path = pattern.replace(":source", "contractor").replace(":id", "1")
+        body = if method == "PATCH" { "\{}" } else if method == "POST" { `{"rows":[]}` } else { "" }
+        _ = tasks.all(
+          () => keep_the_listings_busy(2s),
+          () => tasks.map_index(16, _ => {
+            _ = tasks.sleep(100ms)
+            client.call(method, path, body).status()
+          }),
+          () => {
+            _ = tasks.sleep(1s)
+            reply = admin().with_timeout(500ms).post("/sources/personnel/token", "")
+            expect reply.end is :status(201)
+          },
+        )
+      }
+    }
+  })
+}
+
+fn keep_the_listings_busy(time: Duration) {
+  with db.Pool = db.new_pool(), db.Db = test_db.of_scene() {
+    db.transaction_no_retry(tx => {
+      _ = tx.all<Text>("select name from source where name = 'contractor' for no key update")
+      tx.execute("lock table listing")
+      _ = tasks.sleep(time)
+    })
+  }
+}
