@@ -59,6 +59,7 @@ test tidy_email {
   "\u{a0}ЯНА@x.test\u{a0}" => "яна@x.test"
   "Weiß@Straße.test"       => "weiß@straße.test"
   "ΝΙΚΟΣ@x.test"           => "νικος@x.test"
+  "ΝΙΚΟΣ.ΠΑΠΑΣ@x.test"     => "νικος.παπας@x.test"
 }
 
 test tidy_group {
