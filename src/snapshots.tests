@@ -69,6 +69,13 @@ test tidy_group {
   "\u{3000}営業"  => "営業"
 }
 
+test "an email that's made of words is the same in capitals as in lower case" {
+  words = [("ΝΙΚΟΣ", "νικος"), ("ΣΑΣΑ", "σασα"), ("ЯНА", "яна"), ("ZOË", "zoë"), ("WEIẞ", "weiß")]
+  (first, second, gap) = (each(words), each(words), each(".", "-", "_", "+", "2"))
+  typed = "{first.1}{gap}{second.1}@x.test"
+  expect tidy_email("{first.0}{gap}{second.0}@X.TEST") == typed and tidy_email(typed) == typed
+}
+
 test "an id and a name keep their letters as they were sent" {
   expect entries_of(`{"id":"É\u00a0","name":"\u3000Zoë Weiß","email":"z@x.test"}`)
     == [Entry { id: "É", name: "Zoë Weiß", email: "z@x.test" }]
