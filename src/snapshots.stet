@@ -37,8 +37,10 @@ pub fn tidy_email(text: Str) -> Text { lower_case(text) }
 pub fn tidy_group(text: Str) -> Text { lower_case(text) }
 
 // The result is shown, so it can't be a `name_key`. That would turn ß into ss, and so give someone
-// another address.
-fn lower_case(text: Str) -> Text { unicode.nfc(unicode.lower(unicode.trim(text))) }
+// another address. A dot ends a word here, which decides whether Σ becomes σ or ς.
+fn lower_case(text: Str) -> Text {
+  unicode.nfc(unicode.trim(text).split('.').map(word => unicode.lower(word)).join("."))
+}
 
 // A blank value is the same as none.
 pub fn tidy_value(text: Str?) -> Text? {
