@@ -64,6 +64,9 @@ fn decide(admin: Admin, edit tx: Tx, hold_id: Int, person_id: Int?) -> Chosen {
 
   claim if succeeds { directory.save returned _ }
 
+  // A hold that was read before this turn could have been closed since.
+  claim before access.open_holds_for_admin(_) { access.take_turn returned _ }
+
   access.take_turn(edit tx, admin.id)
   hold = error.found(tx.find<StoredHold>(access.open_holds_for_admin(admin), hold_id))
   (roster, decision) = (hold.source, Decision { row_id: hold.row.id, person_id })

@@ -64,6 +64,7 @@ fn upload(importer: Importer, edit tx: Tx, snapshot: Snapshot) -> Receipt {
     list == importer.roster and any plans.plan returned planned { planned == saved }
   }
 
+  claim before access.uploads_of(list) { list == importer.roster and access.take_turn returned _ }
   claim if succeeds { plans.plan returned _ }
   claim if succeeds {
     every plans.plan returned planned { (planned == Plan {}) == (directory.save never called) }
@@ -97,6 +98,7 @@ fn list_uploads(importer: Importer, paging: owned.Wanted<100>) -> Page<Upload> {
 // Each snapshot replaces the one before it, so only the latest has anything to undo.
 fn reverse_upload(importer: Importer, edit tx: Tx, id: Int) -> Upload {
   claim before directory.undo(_, list, undone) { list == importer.roster and undone == id }
+  claim before access.uploads_of(list) { list == importer.roster and access.take_turn returned _ }
   claim if succeeds { directory.undo returned _ }
 
   roster = importer.roster
