@@ -14,6 +14,24 @@
   reversed newest first.
 - **Are `weiß@` and `weiss@` one address?** They're taken as two, since mail to one needn't reach the
   other. A list that spells an email both ways over time is still matched by its ids.
+- **How long are leavers kept?** For ever, and each upload reads them all. At about 900,000 people a
+  large upload fails with 503, and one importer can get there with eight snapshots of new ids and
+  emails. Reversing those is the way out. The alternatives are to purge old leavers, or to read only
+  the people whom a snapshot is about, which the proofs would have to be extended to.
+- **Should a hold outlast its reason?** It doesn't. If a contractor's row is held as maybe Ann, and
+  personnel then changes Ann's email, the same snapshot makes a second person with no decision. So
+  does a first row with an email that she has just given up. The alternative is to remember old
+  emails, and hold such rows.
+- **May values that a profile doesn't show vouch for a match?** They do. If the contractor list
+  renames its row for Ann to Cy, with Cy's email, and personnel then drops Ann as it adds Cy, he gets
+  her profile, own edits and token. The alternative is to hold a row that only those values match.
+- **What should a reversal remember?** Only the row that a removed person was created from. If the
+  other list's row is sent first, they start again without their own edits. If the other list still
+  has them, under another email, sending the reversed snapshot again makes a second person. The
+  alternative is to hold such rows.
+- **Does a held row count as listing someone?** Only if it has their id. So personnel can deactivate
+  someone whom a held contractor's row may be, until that's decided. The alternative is to keep them
+  active, which would let a doubtful row keep a leaver's access.
 
 ## Rules that must always hold
 1. Uploading the same snapshot twice changes nothing the second time.
