@@ -75,4 +75,4 @@
   and token. If several removed people were created from those, it's the last to be removed.
 - A person's token is refused while they're inactive, and works again if they're reactivated.
 - On each copy of the server, a token has two reads and two writes running at once. Its others wait,
-  and get 429 after five minutes.
+  for five minutes at most.
