@@ -490,6 +490,82 @@ test "two removed people who were created from the same id and email each come b
   })
 }
 
+// ## Holds whose email no longer points to anyone
+
+const robert = TestRow { id: "p1", name: "Robert", email: "robert@x.test" }
+const bob = TestRow { id: "c1", name: "Bob", email: "bob@x.test" }
+
+// The counts that aren't 0, as in "created 1, held 2".
+fn counted(reply: Reply) -> Text {
+  json.decode<Map<Text, Int>>(reply.json_at("counts"))
+    .filter_map((name, count) => if count == 0 { none } else { "{name} {count}" })
+    .join(", ")
+}
+
+fn doubts() -> List<(Text, List<Int>)> {
+  items_at<model.Held>("/holds").map(hold => (copy hold.doubt, copy hold.candidates))
+}
+
+// Bob is held as maybe Robert, who then gets another email.
+fn with_bob_held(scene: fn()) {
+  with_server(() => {
+    _ = upload("personnel", [TestRow { ..robert, email: bob.email }])
+    _ = upload("contractor", [bob])
+    _ = upload("personnel", [robert])
+    again = upload("contractor", [bob])
+    expect counted(again) == "held 1" and again.json_at("upload_id") == "null"
+    expect doubts() == [("name_differs", [1])] and ids_at("/holds") == [1]
+    expect ids_at("/people") == [1]
+    scene()
+  })
+}
+
+test "a hold outlasts its candidate's email, and can still be matched to them" {
+  with_bob_held(() => {
+    expect match_hold(1, 1).status() == 200
+    expect ids_at("/people") == [1] and profile(1).int_at("listed_by.size") == 2
+  })
+}
+
+test "a hold outlasts a new title, under a new id" {
+  with_bob_held(() => {
+    expect counted(upload("contractor", [TestRow { ..bob, title: "Cook" }])) == "held 1"
+    expect doubts() == [("name_differs", [1])] and ids_at("/holds") == [2]
+  })
+}
+
+test "a hold doesn't outlast its row's email" {
+  with_bob_held(() => {
+    expect counted(upload("contractor", [TestRow { ..bob, email: "bobby@x.test" }])) == "created 1"
+  })
+}
+
+test "a hold doesn't outlast its candidate getting another row" {
+  with_bob_held(() => {
+    rows = [bob, TestRow { ..robert, id: "c2" }]
+    expect counted(upload("contractor", rows)) == "created 1, updated 1"
+  })
+}
+
+test "a hold doesn't outlast its candidate's removal" {
+  with_bob_held(() => {
+    for id in [3, 1] { expect reverse_upload("personnel", id).status() == 200 }
+    expect counted(upload("contractor", [bob])) == "created 1"
+  })
+}
+
+test "a hold outlasts a decision about another row" {
+  with_server(() => {
+    susan = TestRow { id: "p2", name: "Susan", email: "sue@x.test" }
+    _ = upload("personnel", [TestRow { ..robert, email: bob.email }, susan])
+    _ = upload("contractor", [bob, TestRow { ..susan, id: "c2", name: "Sue" }])
+    before = admin().get("/holds").json_at("items.0")
+    _ = upload("personnel", [robert, susan])
+    expect match_hold(2, 2).status() == 200
+    expect ids_at("/people") == [1, 2] and admin().get("/holds").json_at("items") == "[{before}]"
+  })
+}
+
 // ## Any order of events
 
 type Few = one | two | three
