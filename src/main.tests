@@ -646,6 +646,7 @@ fn expect_decided(reply: Reply) {
 
 type History {
   rng: random.Rng,
+  is_roomy: Bool = false,  // Ids and emails are seldom reused, except by copying a row.
   model: Model = Model.new(),
   sent: List<List<Row>> = [],
   clients: Map<Int, TestClient> = Map(),
@@ -671,7 +672,30 @@ fn History.row(edit self) -> Row {
   }
 }
 
+// One edit of the list's last snapshot, whose email is new or comes from the other list.
+fn History.roomy_snapshot(edit self, roster: Roster) -> List<Row> {
+  var rows = @model.sheet(roster).rows
+  var drawn = Row { ..@row(), id: "n{@sent.size}", email: "n{@sent.size}@x.test" }
+  others = @model.sheet(Roster.all[1 - Int(roster)]).rows
+    .filter(other => rows.all(row => row.email != other.email))
+  if not others.is_empty() and @rng.below(3) > 0 {
+    copied = @one_of(others)
+    (drawn.email, drawn.name) = (copied.email, @one_of([copied.name, drawn.name]))
+  }
+
+  @rng.shuffle(edit rows)
+  if rows.size < 3 { return rows + [drawn] }
+  match @rng.below(6) {
+    0 => _ = rows.pop()
+    1 | 2 => rows[0] = drawn
+    else => rows[0].email = "n{@sent.size}@x.test"
+  }
+
+  rows
+}
+
 fn History.snapshot(edit self, roster: Roster) -> List<Row> {
+  if @is_roomy { return @roomy_snapshot(roster) }
   if not @sent.is_empty() and @rng.below(4) == 0 { return @one_of(@sent) }
   var rows = @model.sheet(roster).rows
   for _ in 0..1 + @rng.below(3) {
@@ -810,8 +834,8 @@ fn History.expect_agreement(edit self) {
 }
 
 // Returns the kinds of thing that happened.
-fn play_history(seed: u64, steps: Int) -> Set<Text> {
-  var history = History { rng: random.new(seed) }
+fn play_history(seed: u64, steps: Int, is_roomy: Bool = false) -> Set<Text> {
+  var history = History { rng: random.new(seed), is_roomy }
   for _ in 0..steps {
     wait(1s)
     roster = history.one_of(Roster.all)
@@ -841,6 +865,11 @@ test "the server agrees with a plain model, over a long history that has every o
       "name_differs", "no_such_person", "person_has_a_row", "several_people", "several_rows",
     ]
   })
+}
+
+test "the server agrees with a plain model, over histories in which emails fall out of use" {
+  set_time_limit(120s)
+  with_server(() => _ = play_history(u64(each(0..10)), 80, is_roomy: true))
 }
 
 // plans/promises.stet supposes that what's stored is valid, and that a plan is saved as it says.

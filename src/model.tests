@@ -111,6 +111,21 @@ fn Model.verdict(self, roster: Roster, rows: [Row], row: Row, choice: Choice?) -
   }
 }
 
+// A row that would make a new person stays held, if it was held for someone who has no other row.
+fn Model.lasting_verdict(self, roster: Roster, rows: [Row], row: Row, choice: Choice?) -> Verdict {
+  fresh = @verdict(roster, rows, row, choice)
+  if fresh != :newcomer or choice?.row_id == row.id { return fresh }
+  holds = @sheet(roster).holds
+  hold =
+    holds.first_where(was => was.row.id == row.id and was.row.email == row.email) else return fresh
+  left = hold.candidates.filter(person => {
+    @people().has(person)
+      and not rows.any(other => @verdict(roster, rows, other, choice) == :person(person))
+  })
+
+  if left.is_empty() { fresh } else { :held(hold.doubt, left) }
+}
+
 // `new_ids` has a person's id for each row, in case it's someone new.
 fn Model.with_verdicts(
   self,
@@ -144,7 +159,7 @@ fn Model.with_verdicts(
 // Tries the snapshot, and holds one row that leaves its person with a new email that's another's
 // too. Then it tries again, until there's no such row.
 fn Model.verdicts(self, roster: Roster, rows: [Row], choice: Choice?) -> List<Verdict> {
-  var verdicts = rows.map(row => @verdict(roster, rows, row, choice))
+  var verdicts = rows.map(row => @lasting_verdict(roster, rows, row, choice))
   stand_ins = List.filled_by(rows.size, at => -1 - at)
   var at = 0
   while at < rows.size {

@@ -318,6 +318,31 @@ fn expect_no_guess(before: Directory, after: Directory, roster: Roster) {
   }
 }
 
+// A row that was held only makes a new person by its own decision, or if its candidates all have
+// other rows.
+fn expect_no_double(
+  before: Directory,
+  after: Directory,
+  roster: Roster,
+  rows: [Entry],
+  decided: Str? = none,
+) {
+  created = after.people.filter_map((id, person) => if before.people.has(id) {
+    none
+  } else {
+    person.listing(roster)?.entry
+  })
+
+  for hold in before.held(roster) {
+    if hold.entry.id == decided { continue }
+    if created.any(entry => entry.id == hold.entry.id and entry.email == hold.entry.email) {
+      expect hold.candidates.all(
+        id => rows.any(entry => after.person(id).listing(roster)?.entry.id == entry.id)
+      )
+    }
+  }
+}
+
 test "every upload and decision keeps the rules" {
   set_time_limit(120s)
   var rng = random.new(1), doubts = Set<matching.Doubt>()
@@ -329,6 +354,7 @@ test "every upload and decision keeps the rules" {
       doubts.extend(directory.upload(roster, rows).opened_holds.map(hold => hold.doubt))
       expect_settled(before, directory, roster, rows)
       expect_no_guess(before, directory, roster)
+      expect_no_double(before, directory, roster, rows)
 
       for hold in directory.held(roster) {
         if rng.below(2) == 0 or not directory.held(roster).has(hold) { continue }
@@ -336,6 +362,7 @@ test "every upload and decision keeps the rules" {
         chosen: Int? = if rng.below(3) == 0 { none } else { 1 + rng.below(directory.people.size) }
         _ = directory.decide(roster, hold.entry.id, chosen) catch _refused { continue }
         expect_settled(undecided, directory, roster, rows)
+        expect_no_double(undecided, directory, roster, rows, hold.entry.id)
         person = directory.person(chosen else continue)
         expect person.listing(roster) == Listing { entry: hold.entry }
       }

@@ -162,6 +162,33 @@ spec fn keeps_identities(task: Task, after: Stored) -> Bool {
   }
 }
 
+// Unless the administrator says so, a held row that's sent with the same id and email only makes a
+// new person once each of its candidates has another row, or is no longer in the directory.
+pub proof fn no_hold_slips_through(task: Task, held: List<Hold>, now: Moment, after: Stored) {
+  require leads_to(task, held, now, after)
+  claim creates_no_double(task, held, after)
+}
+
+spec fn creates_no_double(task: Task, held: [Hold], after: Stored) -> Bool {
+  every hold in held {
+    every row in task.rows {
+      if row.id == hold.entry.id
+          and row.email == hold.entry.email
+          and not task.is_decided(row)
+          and goes_to(task, after, row, none) {
+        every person_id in hold.candidates {
+          if task.people.has(person_id) { has_another_row(task, after, row, person_id) }
+        }
+      }
+    }
+  }
+}
+
+spec fn has_another_row(task: Task, after: Stored, row: Entry, person_id: Int) -> Bool {
+  after.people.get(person_id) is some(later)
+    and any other in task.rows { other.id != row.id and has_id(later, task.roster, other.id) }
+}
+
 // A row that the administrator has decided is applied, to the person they chose or to a new one.
 pub proof fn a_decision_is_carried_out(
   task: Task,
