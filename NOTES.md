@@ -18,10 +18,6 @@
   large upload fails with 503, and one importer can get there with eight snapshots of new ids and
   emails. Reversing those is the way out. The alternatives are to purge old leavers, or to read only
   the people whom a snapshot is about, which the proofs would have to be extended to.
-- **Should a hold outlast its reason?** It doesn't. If a contractor's row is held as maybe Ann, and
-  personnel then changes Ann's email, the same snapshot makes a second person with no decision. So
-  does a first row with an email that she has just given up. The alternative is to remember old
-  emails, and hold such rows.
 - **May values that a profile doesn't show vouch for a match?** They do. If the contractor list
   renames its row for Ann to Cy, with Cy's email, and personnel then drops Ann as it adds Cy, he gets
   her profile, own edits and token. The alternative is to hold a row that only those values match.
@@ -45,6 +41,8 @@
 8. A colleague can't find out what's in a leaver's profile or a held row, or an email that a profile
    doesn't show.
 9. Once a token has been replaced, nothing more is saved with it, even by a request that was waiting.
+10. A held row never becomes a new person without the administrator, while it has the same id and
+    email and one of its candidates is in the directory with no other row.
 
 ## Other rules
 - A snapshot with a bad row, or with two rows that share an id or an email, is refused whole.
@@ -62,6 +60,10 @@
 - A held row with a known id keeps or makes its person active, with the values that they had.
 - A list's holds are worked out again at each of its uploads and decisions, and not at the other
   list's. A hold that changes gets a new id.
+- A held row with an unknown id, whose email now points to nobody, stays held with the same doubt
+  while its list sends that id and email. It keeps the candidates who are still in the directory,
+  leavers included, and to whom no other row is matched by id, email or decision. With none left, or
+  if its email points to somebody, it's treated as a fresh row.
 - A held row can be matched to anyone who has no other row in that list. A row with a known id can
   only be matched to that id's person. Two existing people can't be merged.
 - Two active people share an email only if the admin accepts that, or if an email that someone had

@@ -1,6 +1,6 @@
 // Works out what a snapshot changes. A plan's listings and holds are all for the snapshot's own
 // list, so it can't touch what another source said.
-part plans/rules, plans/promises, plans/lemmas, plans/repeats
+part plans/doubts, plans/rules, plans/promises, plans/lemmas, plans/repeats
 
 import ./matching {
   Decision, Hold, Match, Task, are_distinct, doubt_of, has_email, has_id, has_unique_ids,
@@ -53,6 +53,7 @@ pub fn plan(
   claim if task.is_valid() { is_right_plan(task, held, now, result) }
 
   var matches = matching.match_rows(people, roster, rows, decision)
+  keep_holds(edit matches, people, held, rows, decision)
   spec first = matches
   hold_taken_emails(edit matches, people, roster, rows, now, decision)
   prove if task.is_valid() {

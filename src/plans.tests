@@ -305,8 +305,18 @@ fn expect_no_guess(before: Directory, after: Directory, roster: Roster) {
     }
   }
 
-  // Nothing is held without cause.
+  // Nothing is held without cause, though a hold can outlast that.
   for hold in after.held(roster) {
+    was = before.held(roster).first_where(
+      earlier => earlier.entry.id == hold.entry.id and earlier.entry.email == hold.entry.email
+    )
+    if was is some(earlier)
+        and earlier.doubt == hold.doubt
+        and not hold.candidates.is_empty()
+        and hold.candidates.all(id => earlier.candidates.has(id)) {
+      continue
+    }
+
     if hold.doubt == :email_taken {
       expect after.showing(hold.entry.email).any(id => not hold.candidates.has(id))
     } else {
