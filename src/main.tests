@@ -566,6 +566,36 @@ test "a hold outlasts a decision about another row" {
   })
 }
 
+// ## Values that a profile doesn't show
+
+test "a new hire isn't matched to someone by contractor values that their profile hides" {
+  with_server(() => {
+    _ = upload("personnel", [ann])
+    _ = upload("contractor", [ann_as_contractor])
+    me = person(1)
+    _ = me.patch("/me", `{"phone":"200"}`)
+    _ = upload("contractor", [TestRow { ..cy, id: "c1" }])
+    before = me.get("/me").body
+
+    expect counted(upload("personnel", [cy])) == "held 1" and doubts() == [("hidden_match", [1])]
+    expect me.get("/me").body == before and shown(1, "email") == "ann@x.test from personnel"
+    expect upload("personnel", [cy]).json_at("upload_id") == "null"
+  })
+}
+
+test "contractor values vouch for that list's rows, and for personnel's once it has dropped someone" {
+  with_server(() => {
+    at_agency = TestRow { ..ann_as_contractor, email: "agency@x.test" }
+    _ = upload("personnel", [ann])
+    _ = upload("contractor", [ann_as_contractor])
+    _ = upload("contractor", [at_agency])
+    source = each("contractor", "personnel")
+    if source == "personnel" { expect counted(upload(source, [])) == "updated 1" }
+    expect counted(upload(source, [TestRow { ..at_agency, id: "9" }])) == "updated 1"
+    expect ids_at("/people") == [1]
+  })
+}
+
 // ## Any order of events
 
 type Few = one | two | three
