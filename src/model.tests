@@ -111,16 +111,26 @@ fn Model.verdict(self, roster: Roster, rows: [Row], row: Row, choice: Choice?) -
   }
 }
 
+// A personnel row with a new id can't take over a profile that personnel gives other values.
+fn Model.wary_verdict(self, roster: Roster, rows: [Row], row: Row, choice: Choice?) -> Verdict {
+  plain = @verdict(roster, rows, row, choice)
+  :person(person) = plain else return plain
+  if roster != :personnel or @named_by(roster, row, choice) == person { return plain }
+  shown = @current_row(:personnel, person) else return plain
+  is_shown = shown.email == row.email and shown.name.lower_ascii() == row.name.lower_ascii()
+  if is_shown { plain } else { :held("hidden_match", [person]) }
+}
+
 // A row that would make a new person stays held, if it was held for someone who has no other row.
 fn Model.lasting_verdict(self, roster: Roster, rows: [Row], row: Row, choice: Choice?) -> Verdict {
-  fresh = @verdict(roster, rows, row, choice)
+  fresh = @wary_verdict(roster, rows, row, choice)
   if fresh != :newcomer or choice?.row_id == row.id { return fresh }
   holds = @sheet(roster).holds
   hold =
     holds.first_where(was => was.row.id == row.id and was.row.email == row.email) else return fresh
   left = hold.candidates.filter(person => {
     @people().has(person)
-      and not rows.any(other => @verdict(roster, rows, other, choice) == :person(person))
+      and not rows.any(other => @wary_verdict(roster, rows, other, choice) == :person(person))
   })
 
   if left.is_empty() { fresh } else { :held(hold.doubt, left) }
@@ -156,10 +166,27 @@ fn Model.with_verdicts(
   after
 }
 
+// A row is only a hidden match if it would otherwise have been applied.
+fn Model.verdicts(self, roster: Roster, rows: [Row], choice: Choice?) -> List<Verdict> {
+  otherwise =
+    @with_taken_held(roster, rows, choice, rows.map(row => @verdict(roster, rows, row, choice)))
+  @with_taken_held(roster, rows, choice, List.filled_by(rows.size, at => {
+    is_hidden = @wary_verdict(roster, rows, rows[at], choice) is :held("hidden_match", _)
+    if is_hidden and otherwise[at] is :held(_, _) { return copy otherwise[at] }
+    @lasting_verdict(roster, rows, rows[at], choice)
+  }))
+}
+
 // Tries the snapshot, and holds one row that leaves its person with a new email that's another's
 // too. Then it tries again, until there's no such row.
-fn Model.verdicts(self, roster: Roster, rows: [Row], choice: Choice?) -> List<Verdict> {
-  var verdicts = rows.map(row => @lasting_verdict(roster, rows, row, choice))
+fn Model.with_taken_held(
+  self,
+  roster: Roster,
+  rows: [Row],
+  choice: Choice?,
+  take first: List<Verdict>,
+) -> List<Verdict> {
+  var verdicts = first
   stand_ins = List.filled_by(rows.size, at => -1 - at)
   var at = 0
   while at < rows.size {

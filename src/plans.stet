@@ -2,6 +2,7 @@
 // list, so it can't touch what another source said.
 part plans/doubts, plans/rules, plans/promises, plans/lemmas, plans/repeats
 
+import unicode
 import ./matching {
   Decision, Hold, Match, Task, are_distinct, doubt_of, has_email, has_id, has_unique_ids,
 }

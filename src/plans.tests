@@ -291,12 +291,14 @@ fn expect_no_guess(before: Directory, after: Directory, roster: Roster) {
     entry = person.listing(roster)?.entry else continue
     was = before.people.get(id) else Person {}
     if was.listing(roster)?.entry.id != entry.id {
-      expect was == Person {} or [was.personnel, was.contractor].any(listing => {
-        listing is some(found)
-          and found.dropped_at is none
-          and found.entry.email == entry.email
-          and found.entry.name == entry.name
-      })
+      is_hidden = roster == :personnel and was.is_listed_by(:personnel)
+      expect was == Person {}
+        or [was.personnel, if is_hidden { none } else { was.contractor }].any(listing => {
+          listing is some(found)
+            and found.dropped_at is none
+            and found.entry.email == entry.email
+            and found.entry.name == entry.name
+        })
     }
 
     email = person.value(:email) else panic("everyone has an email")

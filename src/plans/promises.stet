@@ -153,6 +153,15 @@ spec fn keeps_identities(task: Task, after: Stored) -> Bool {
                 and decided.person_id == person_id)
               or doubt_of(person, listing.entry) is none
           })
+      // If personnel lists them, its row has to have the email and name that their profile shows.
+      and (if task.roster == :personnel
+          and current_entry(person, :personnel) is some(shown)
+          and later.personnel is some(listing)
+          and listing.entry.id != shown.id
+          and not task.is_decided(listing.entry) {
+            listing.entry.email == shown.email
+              and unicode.name_key(listing.entry.name) == unicode.name_key(shown.name)
+          })
       // They aren't dropped while a held row may be theirs.
       and every hold in after.held {
         if hold.candidates.has(person_id) and current_entry(person, task.roster) is some(entry) {
