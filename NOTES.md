@@ -18,9 +18,6 @@
   large upload fails with 503, and one importer can get there with eight snapshots of new ids and
   emails. Reversing those is the way out. The alternatives are to purge old leavers, or to read only
   the people whom a snapshot is about, which the proofs would have to be extended to.
-- **May values that a profile doesn't show vouch for a match?** They do. If the contractor list
-  renames its row for Ann to Cy, with Cy's email, and personnel then drops Ann as it adds Cy, he gets
-  her profile, own edits and token. The alternative is to hold a row that only those values match.
 - **What should a reversal remember?** Only the row that a removed person was created from. If the
   other list's row is sent first, they start again without their own edits. If the other list still
   has them, under another email, sending the reversed snapshot again makes a second person. The

@@ -191,5 +191,7 @@ pub Migrations is db.Schema {
           for each row execute function reversal_is_complete()
         """,
     ).ignorable(),
+    // An older build can't read a hold that has this doubt, so going back to one is refused.
+    db.step("add_hidden_match", "select 1 as hidden_match"),
   ]
 }

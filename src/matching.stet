@@ -11,6 +11,7 @@ pub type Doubt =
   | several_people  // The email points to more than one person.
   | several_rows    // Another row's email points to the same person.
   | email_taken     // The row would give someone an email that another active person has.
+  | hidden_match    // Only contractor values that the profile doesn't show match a personnel row.
 
 pub Doubt is Json
 pub Doubt is Row
@@ -228,7 +229,7 @@ fn doubt_about(row: Entry, person: Person) -> Doubt? {
   doubt
 }
 
-fn is_same_name(a: Str, b: Str) -> Bool { unicode.name_key(a) == unicode.name_key(b) }
+pub fn is_same_name(a: Str, b: Str) -> Bool { unicode.name_key(a) == unicode.name_key(b) }
 
 // ## The rules
 // These call none of the code above, so that one slip can't change both.

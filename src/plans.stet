@@ -54,6 +54,7 @@ pub fn plan(
   claim if task.is_valid() { is_right_plan(task, held, now, result) }
 
   var matches = matching.match_rows(people, roster, rows, decision)
+  hold_hidden_matches(edit matches, people, roster, rows, now, decision)
   keep_holds(edit matches, people, held, rows, decision)
   spec first = matches
   hold_taken_emails(edit matches, people, roster, rows, now, decision)

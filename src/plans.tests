@@ -197,6 +197,48 @@ test "someone who comes back is active even if their row is held" {
   expect directory.person(1).value(:email) == "a"
 }
 
+// ## Hidden matches
+
+// The contractor list has this name and email for Ann, which her profile doesn't show.
+fn ann_hidden_as(name: Str, email: Str) -> Directory {
+  var directory = ann_and_bo()
+  _ = directory.upload(:contractor, [row("c", "Ann", "a")])
+  _ = directory.upload(:contractor, [row("c", name, email), row("d", "Di", "d")])
+  directory
+}
+
+test "a hidden name or a hidden email is held, until the admin matches it" {
+  (name, email) = each(("Cy", "a"), ("Ann", "c"))
+  var directory = ann_hidden_as(name, email)
+  planned = directory.upload(:personnel, [row("9", name, email), row("2", "Bo", "b")])
+  expect planned.doubts() == [(:hidden_match, [1])] and planned.changes.is_empty()
+  expect directory.decide(:personnel, "9", 1).effects() == [(1, :updated)]
+}
+
+test "a hidden match that would be held anyway keeps that doubt" {
+  var directory = ann_hidden_as("Cy", "b")
+  rows = [row("9", "Cy", "b"), row("2", "Bo", "d")]
+  expect directory.upload(:personnel, rows).doubts() == [(:email_taken, [1]), (:email_taken, [2])]
+  expect directory.upload(:personnel, rows) == Plan {}
+}
+
+test "a hidden match doesn't free its candidate's email for a swap" {
+  var directory = ann_hidden_as("Cy", "b")
+  rows = [row("9", "Cy", "b"), row("2", "Bo", "a")]
+  expect directory.upload(:personnel, rows).doubts() == [(:hidden_match, [1]), (:email_taken, [2])]
+  expect directory.upload(:personnel, rows) == Plan {}
+}
+
+test "a hidden match doesn't take a candidate from an earlier hold" {
+  var directory = ann_hidden_as("Cy", "c")
+  rows = [row("8", "Cy", "c"), row("2", "Bo", "b"), row("9", "Ed", "e")]
+  _ = directory.upload(:personnel, rows[..2])
+  _ = directory.upload(:contractor, [row("c", "Ed", "e")])
+  planned = directory.upload(:personnel, rows)
+  expect planned
+    == Plan { opened_holds: [Hold { entry: rows[2], doubt: :hidden_match, candidates: [1] }] }
+}
+
 // ## Decisions
 
 test "a held row is matched to a person, and stays so" {

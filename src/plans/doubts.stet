@@ -1,6 +1,45 @@
 // Holds rows that matching by id and email alone would let through.
 part of plans
 
+// A row that would be held anyway, for taking someone's email, has that as its doubt.
+fn hold_hidden_matches(
+  edit matches: List<Match>,
+  people: People,
+  roster: Roster,
+  rows: [Entry],
+  now: Moment,
+  decision: Decision?,
+) {
+  hidden =
+    List.filled_by(rows.size, at => hidden_match(people, roster, rows[at], matches[at], decision))
+  if hidden.all(person_id => person_id is none) { return }
+
+  var otherwise = copy matches
+  hold_taken_emails(edit otherwise, people, roster, rows, now, decision)
+  for at, found in otherwise {
+    person_id = hidden[at] else continue
+    matches[at] =
+      :held(if found is :held(_, _) { :email_taken } else { :hidden_match }, [person_id])
+  }
+}
+
+// Returns the person whom a personnel row is matched to, if personnel lists them and only the
+// contractor list's values vouch for it.
+fn hidden_match(
+  people: People,
+  roster: Roster,
+  row: Entry,
+  found: Match,
+  decision: Decision?,
+) -> Int? {
+  :person(person_id) = found else return none
+  if roster != :personnel or decision?.row_id == row.id { return none }
+  shown = try person_in(people, person_id).personnel
+  if shown.dropped_at is not none or shown.entry.id == row.id { return none }
+  is_shown = shown.entry.email == row.email and matching.is_same_name(shown.entry.name, row.name)
+  if is_shown { none } else { person_id }
+}
+
 // A held row doesn't become a newcomer just because its email now points to nobody. It goes on
 // waiting for those of its candidates who have no other row.
 fn keep_holds(
