@@ -1,44 +1,12 @@
 #!/usr/bin/env python3
 """Runs the largest snapshot through each route of the built program, with two copies on one database."""
 import json
-import os
-import subprocess
-import time
-import urllib.error
-import urllib.request
 from concurrent.futures import ThreadPoolExecutor
+
+from server import PORTS, call, start, upload
 
 ROWS = 100_000
 MAX_BODY = 32 << 20
-TOKEN = "the-admin-token-for-this-script"
-PORTS = [int(os.environ["PORT"]), int(os.environ["PORT"]) + 1]
-
-
-def call(method, path, body=None, port=PORTS[0], status=200):
-    data = None if body is None else json.dumps(body, separators=(",", ":")).encode()
-    headers = {"Authorization": f"Bearer {TOKEN}", "Content-Type": "application/json"}
-    request = urllib.request.Request(f"http://127.0.0.1:{port}{path}", data, headers, method=method)
-    began = time.monotonic()
-    try:
-        reply = urllib.request.urlopen(request, timeout=300)
-    except urllib.error.HTTPError as refusal:
-        reply = refusal
-    text = reply.read()
-    print(f"{time.monotonic() - began:6.2f} s  {method} {path} ({len(data or '')} bytes)", flush=True)
-    assert reply.status == status, (reply.status, text[:300])
-    return json.loads(text)
-
-
-def start(port):
-    server = subprocess.Popen([os.environ["PROGRAM"]], env={**os.environ, "PORT": str(port), "ADMIN_TOKEN": TOKEN})
-    for _ in range(600):
-        try:
-            urllib.request.urlopen(f"http://127.0.0.1:{port}/healthz", timeout=5)
-            return server
-        except OSError:
-            time.sleep(0.1)
-    server.kill()
-    raise SystemExit("the server didn't start")
 
 
 def row(n, name="Person", shift=0):
@@ -50,10 +18,6 @@ def row(n, name="Person", shift=0):
         "department": "d" * 75,
         "groups": ["everyone", f"team-{n % 1000}", *"stuvwxyz"],
     }
-
-
-def upload(source, rows, **options):
-    return call("POST", f"/sources/{source}/uploads", {"rows": rows}, **options)
 
 
 def email_of(person_id):
