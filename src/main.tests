@@ -937,6 +937,39 @@ fn read_stored(roster: Roster) -> plans.Stored {
   }
 }
 
+// ## Leavers whom nothing concerns
+
+// Each list has dropped someone whose groups have a null, so any request that reads them fails.
+const unreadable_leavers: Sql = """
+  insert into upload (source, created, updated, deactivated, reactivated)
+    select name, 0, 0, 1, 0 from source;
+  insert into person (first_source) select source from upload;
+  insert into listing (person_id, source, source_id, name, email, groups, dropped_at, opened_in)
+    select id, source, 'gone', 'Ann', 'gone@x.test', array[null], now(), id from upload
+  """
+
+test "no upload, decision or reversal reads a leaver whom it doesn't concern" {
+  set_time_limit(120s)
+  var history = History { rng: random.new(3), is_roomy: each(false, true) }
+  test_db.run(main, database.Migrations.steps, inserts: [unreadable_leavers], () => {
+    expect profile(1).status() == 500 and profile(2).status() == 500
+    for _ in 0..80 {
+      wait(1s)
+      roster = history.one_of(Roster.all)
+      match history.rng.below(8) {
+        0 | 1 => history.decide()
+        2 => if history.model.standing_uploads(roster).last() is some(latest) {
+          expect reverse_upload(roster.name, latest.id).status() == 200
+          history.model.reverse_latest(roster)
+        }
+        else => history.upload(roster)
+      }
+    }
+
+    expect history.seen.has("matched")
+  })
+}
+
 // ## Callers at once, and failures
 
 test "when both lists send the same person at once, twice, there's one person" {
