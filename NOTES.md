@@ -14,10 +14,6 @@
   reversed newest first.
 - **Are `weiß@` and `weiss@` one address?** They're taken as two, since mail to one needn't reach the
   other. A list that spells an email both ways over time is still matched by its ids.
-- **How long are leavers kept?** For ever, and each upload reads them all. At about 900,000 people a
-  large upload fails with 503, and one importer can get there with eight snapshots of new ids and
-  emails. Reversing those is the way out. The alternatives are to purge old leavers, or to read only
-  the people whom a snapshot is about, which the proofs would have to be extended to.
 - **What should a reversal remember?** Only the row that a removed person was created from. If the
   other list's row is sent first, they start again without their own edits. If the other list still
   has them, under another email, sending the reversed snapshot again makes a second person. The
@@ -40,6 +36,7 @@
 9. Once a token has been replaced, nothing more is saved with it, even by a request that was waiting.
 10. A held row never becomes a new person without the administrator, while it has the same id and
     email and one of its candidates is in the directory with no other row.
+11. Leavers whom a snapshot doesn't concern never change its answer.
 
 ## Other rules
 - A snapshot with a bad row, or with two rows that share an id or an email, is refused whole.
@@ -50,6 +47,7 @@
   whether one was typed as one character or two. Turkish `ı` and `İ` aren't paired with `I` and `i`.
 - An agency in a personnel row is accepted, and never shown. A contractor's agency goes once only
   personnel lists them.
+- Leavers are kept for ever. An upload or a decision reads only those whom a row or a hold concerns.
 - A leaver's profile keeps the values of the last list that had them, and has no groups.
 - A dropped person's id stays theirs, and brings them back. If an unknown id is matched to someone
   who had another in that list, it replaces the old one.

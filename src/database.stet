@@ -193,5 +193,46 @@ pub Migrations is db.Schema {
     ).ignorable(),
     // An older build can't read a hold that has this doubt, so going back to one is refused.
     db.step("add_hidden_match", "select 1 as hidden_match"),
+    // These let an upload find the people who are listed now, and those whom a reversal removed,
+    // without passing over leavers. Anyone removed before that order was kept comes first in it.
+    db.step(
+      "index_current_listing",
+      """
+        create index concurrently if not exists current_listing on listing (source)
+          where closed_in is null and dropped_at is null
+        """,
+    ),
+    db.step(
+      "fill_removal_order",
+      """
+        update person set removal_order = 0
+        where removal_order is null
+          and not exists (select 1 from listing where person_id = person.id and closed_in is null)
+        """,
+    ).ignorable(),
+    db.step(
+      "index_removed_person",
+      """
+        create index concurrently if not exists removed_person on person (first_source_id)
+          where removal_order is not null
+        """,
+    ),
+    db.step(
+      "defer_listing_keys",
+      """
+        alter table listing
+          alter constraint listing_person_id_fkey deferrable,
+          alter constraint listing_source_opened_in_fkey deferrable,
+          alter constraint listing_source_closed_in_fkey deferrable
+        """,
+    ).ignorable(),
+    db.step(
+      "defer_hold_keys",
+      """
+        alter table hold
+          alter constraint hold_source_opened_in_fkey deferrable,
+          alter constraint hold_source_closed_in_fkey deferrable
+        """,
+    ).ignorable(),
   ]
 }

@@ -11,7 +11,11 @@ import ./sources { Roster }
 
 data StoredListing is Row { person_id: Int, source: Roster, listing: Listing }
 
-fn gather(take rows: List<StoredListing>) -> People {
+// This leaves out people's own edits, which play no part in an upload.
+pub fn as_listed(edit tx: Tx, ids: [Int]) -> People {
+  rows = tx.all<StoredListing>(
+    "select * from {access.open_listings()} where person_id = any({ids}) order by person_id"
+  )
   var found = Map<Int, Person>()
   for row in take rows {
     edit person = found.get_or_insert(row.person_id, Person {})
@@ -21,19 +25,47 @@ fn gather(take rows: List<StoredListing>) -> People {
   found
 }
 
-// This leaves out people's own edits, which play no part in an upload.
-pub fn everyone(edit tx: Tx) -> People {
-  gather(tx.all<StoredListing>("select * from {access.open_listings()} order by person_id"))
+data KnownId is Row { person_id: Int, source_id: Text }
+
+// Reads the people whom a plan for this list can depend on, and no other leavers. `rows` may leave
+// out any that the list already has just as they are. `chosen` is whoever a decision names.
+pub fn concerned(
+  edit tx: Tx,
+  roster: Roster,
+  held: [Hold],
+  rows: [Entry],
+  chosen: Int? = none,
+) -> People {
+  (open, current) = (access.open_listings(), access.current_listings())
+  listed = tx.all<KnownId>("select person_id, source_id from {current} where source = {roster}")
+  var known = Set.of(listed.map(found => copy found.source_id))
+
+  unlisted = rows.filter_map(row => if known.has(row.id) { none } else { copy row.id })
+  returning = tx.all<KnownId>(
+    "select person_id, source_id from {open} where source = {roster} and source_id = any({unlisted})"
+  )
+  known.extend(returning.map(found => copy found.source_id))
+
+  // An unknown id's email may point to anyone. A known id's only matters if it's someone's now.
+  var pointing = List<Text>(), wanted = List<Text>()
+  for row in rows {
+    if known.has(row.id) { wanted.push(row.email) } else { pointing.push(row.email) }
+  }
+
+  var ids = listed.map(found => found.person_id) + returning.map(found => found.person_id)
+  ids += tx.all<Int>("select person_id from {open} where email = any({pointing})")
+  ids += tx.all<Int>(
+    "select person_id from {current} where source <> {roster} and email = any({wanted})"
+  )
+  ids += held.flat_map(hold => copy hold.candidates)
+  if chosen is some(person_id) { ids.push(person_id) }
+  as_listed(edit tx, ids)
 }
 
 data StoredEdits is Row { id: Int, own: OwnEdits }
 
 pub fn find(edit tx: Tx, ids: [Int]) -> People {
-  var found = gather(
-    tx.all<StoredListing>(
-      "select * from {access.open_listings()} where person_id = any({ids}) order by person_id"
-    )
-  )
+  var found = as_listed(edit tx, ids)
   for row in tx.all<StoredEdits>("select * from {access.persons()} where id = any({ids})") {
     if edit found.get(row.id) is some(person) { person.own = row.own }
   }
@@ -53,8 +85,13 @@ pub fn latest_upload(edit tx: Tx, roster: Roster) -> Int? {
 }
 
 pub fn save(edit tx: Tx, roster: Roster, upload_id: Int, plan: Plan) {
+  tx.execute("set constraints all deferred")
   save_listings(edit tx, roster, upload_id, plan)
   save_holds(edit tx, roster, upload_id, plan)
+
+  // A foreign key takes a query for each row, so those are checked last, with their plans reused.
+  _ = tx.all<Text>("select set_config('plan_cache_mode', 'auto', true)")
+  tx.execute("set constraints all immediate")
 }
 
 data NewListing is Row { stored: StoredListing, opened_in: Int }
@@ -85,11 +122,12 @@ fn save_listings(edit tx: Tx, roster: Roster, upload_id: Int, plan: Plan) {
 // same id and email, it's theirs, so they get back their own edits and their token. A list can
 // reuse an id and an email, so there may be several. Then it's the last to be removed.
 fn ids_for(edit tx: Tx, roster: Roster, newcomers: [Entry]) -> List<Int> {
+  sent_ids = newcomers.map(entry => copy entry.id)
   removed = tx.all<Origin>("""
     select * from {access.persons()}
-    where first_source = {roster}
+    where removal_order is not null and first_source = {roster} and first_source_id = any({sent_ids})
       and not exists (select 1 from {access.open_listings()} found where found.person_id = person.id)
-    order by removal_order nulls first, id
+    order by removal_order, id
     """)
   var ids = Map.of(removed, origin => ((origin.first_source_id, origin.first_email), origin.id))
 

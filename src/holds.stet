@@ -47,9 +47,15 @@ fn create_person(admin: Admin, edit tx: Tx, id: Int) -> Chosen { decide(admin, e
 fn decide(admin: Admin, edit tx: Tx, hold_id: Int, person_id: Int?) -> Chosen {
   // It plans the administrator's choice against what's stored now, and saves that plan under the
   // list's latest upload.
-  claim before plans.plan_decision(everyone, list, waiting, choice, _) {
+  claim before plans.plan_decision(concerned, list, waiting, choice, _) {
     choice.person_id == person_id
-      and (any directory.everyone(_) returned found { identical(found, everyone) })
+      and (any directory.concerned(_, asked, holds, entries, chosen) returned found {
+        asked == list
+          and holds == waiting
+          and chosen == person_id
+          and identical(found, concerned)
+          and every waits in waiting { entries.has(waits.entry) }
+      })
       and any directory.held_rows(_, asked) returned found { asked == list and found == waiting }
   }
 
@@ -70,7 +76,9 @@ fn decide(admin: Admin, edit tx: Tx, hold_id: Int, person_id: Int?) -> Chosen {
   access.take_turn(edit tx, admin.id)
   hold = error.found(tx.find<StoredHold>(access.open_holds_for_admin(admin), hold_id))
   (roster, decision) = (hold.source, Decision { row_id: hold.row.id, person_id })
-  (people, held) = (directory.everyone(edit tx), directory.held_rows(edit tx, roster))
+  held = directory.held_rows(edit tx, roster)
+  people =
+    directory.concerned(edit tx, roster, held, held.map(waits => copy waits.entry), person_id)
   plan = plans.plan_decision(people, roster, held, decision, Clock.now()) catch refusal {
     fail error_for(refusal)
   }

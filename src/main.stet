@@ -22,7 +22,7 @@ import ./uploads
 // Nothing changes a list without first waiting for its turn, in the same transaction.
 claim before directory.save(_, _, _, _) inside db.change { access.take_turn returned _ }
 claim before directory.undo(_, _, _) inside db.change { access.take_turn returned _ }
-claim before directory.everyone(_) inside db.change { access.take_turn returned _ }
+claim before directory.concerned(_, _, _, _, _) inside db.change { access.take_turn returned _ }
 claim before directory.held_rows(_, _) inside db.change { access.take_turn returned _ }
 claim before directory.latest_upload(_, _) inside db.change { access.take_turn returned _ }
 

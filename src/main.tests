@@ -490,6 +490,14 @@ test "two removed people who were created from the same id and email each come b
   })
 }
 
+test "someone who was removed before the order of removals was kept still comes back" {
+  removed: Sql = "insert into person (first_source, first_source_id, first_email) values ('personnel', 'p1', 'ann@x.test')"
+  test_db.run(main, database.Migrations.steps[..9], inserts: [removed], () => {
+    _ = upload("personnel", [bo, ann])
+    expect shown(1, "name") == "Ann from personnel"
+  })
+}
+
 // ## Holds whose email no longer points to anyone
 
 const robert = TestRow { id: "p1", name: "Robert", email: "robert@x.test" }
@@ -931,7 +939,7 @@ test "the database saves a plan as the proofs suppose" {
 fn read_stored(roster: Roster) -> plans.Stored {
   with db.Pool = db.new_pool(), db.Db = test_db.of_scene() {
     db.snapshot(tx => plans.Stored {
-      people: directory.everyone(edit tx),
+      people: directory.as_listed(edit tx, tx.all<Int>("select id from {access.persons()}")),
       held: directory.held_rows(edit tx, roster),
     })
   }

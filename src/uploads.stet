@@ -56,7 +56,9 @@ fn upload(importer: Importer, edit tx: Tx, snapshot: Snapshot) -> Receipt {
       and decision is none
       and matching.are_distinct(sent)
       and (any Snapshot.entries(_) returned entries { entries == sent })
-      and (any directory.everyone(_) returned found { identical(found, people) })
+      and (any directory.concerned(_, asked, holds, entries, _) returned found {
+        asked == list and holds == waiting and entries == sent and identical(found, people)
+      })
       and any directory.held_rows(_, asked) returned found { asked == list and found == waiting }
   }
 
@@ -74,7 +76,8 @@ fn upload(importer: Importer, edit tx: Tx, snapshot: Snapshot) -> Receipt {
   roster = importer.roster
   access.take_turn(edit tx, importer.bearer)
   held = directory.held_rows(edit tx, roster)
-  plan = plans.plan(directory.everyone(edit tx), roster, held, rows, Clock.now())
+  plan =
+    plans.plan(directory.concerned(edit tx, roster, held, rows), roster, held, rows, Clock.now())
   counts = counts_of(plan, held.size)
   if plan == Plan {} { return Receipt { upload_id: none, counts } }
 
