@@ -122,18 +122,24 @@ fn Model.wary_verdict(self, roster: Roster, rows: [Row], row: Row, choice: Choic
 }
 
 // A row that would make a new person stays held, if it was held for someone who has no other row.
-fn Model.lasting_verdict(self, roster: Roster, rows: [Row], row: Row, choice: Choice?) -> Verdict {
-  fresh = @wary_verdict(roster, rows, row, choice)
-  if fresh != :newcomer or choice?.row_id == row.id { return fresh }
-  holds = @sheet(roster).holds
-  hold =
-    holds.first_where(was => was.row.id == row.id and was.row.email == row.email) else return fresh
-  left = hold.candidates.filter(person => {
-    @people().has(person)
-      and not rows.any(other => @wary_verdict(roster, rows, other, choice) == :person(person))
-  })
+fn Model.with_old_holds(
+  self,
+  roster: Roster,
+  rows: [Row],
+  choice: Choice?,
+  fresh: [Verdict],
+) -> List<Verdict> {
+  var verdicts = copy fresh
+  for hold in @sheet(roster).holds {
+    at = rows.find_where(row => row.id == hold.row.id and row.email == hold.row.email) else continue
+    left =
+      hold.candidates.filter(person => @people().has(person) and not fresh.has(:person(person)))
+    if fresh[at] == :newcomer and choice?.row_id != hold.row.id and not left.is_empty() {
+      verdicts[at] = :held(hold.doubt, left)
+    }
+  }
 
-  if left.is_empty() { fresh } else { :held(hold.doubt, left) }
+  verdicts
 }
 
 // `new_ids` has a person's id for each row, in case it's someone new.
@@ -173,7 +179,7 @@ fn Model.verdicts(self, roster: Roster, rows: [Row], choice: Choice?) -> List<Ve
   @with_taken_held(roster, rows, choice, List.filled_by(rows.size, at => {
     is_hidden = @wary_verdict(roster, rows, rows[at], choice) is :held("hidden_match", _)
     if is_hidden and otherwise[at] is :held(_, _) { return copy otherwise[at] }
-    @lasting_verdict(roster, rows, rows[at], choice)
+    @wary_verdict(roster, rows, rows[at], choice)
   }))
 }
 
@@ -184,9 +190,9 @@ fn Model.with_taken_held(
   roster: Roster,
   rows: [Row],
   choice: Choice?,
-  take first: List<Verdict>,
+  fresh: [Verdict],
 ) -> List<Verdict> {
-  var verdicts = first
+  var verdicts = @with_old_holds(roster, rows, choice, fresh)
   stand_ins = List.filled_by(rows.size, at => -1 - at)
   var at = 0
   while at < rows.size {

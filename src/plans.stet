@@ -53,9 +53,9 @@ pub fn plan(
   spec task = Task { people, roster, rows, decision }
   claim if task.is_valid() { is_right_plan(task, held, now, result) }
 
-  var matches = matching.match_rows(people, roster, rows, decision)
-  hold_hidden_matches(edit matches, people, roster, rows, now, decision)
-  keep_holds(edit matches, people, held, rows, decision)
+  plain = matching.match_rows(people, roster, rows, decision)
+  wary = with_hidden_held(plain, people, roster, held, rows, now, decision)
+  var matches = with_holds_kept(wary, people, held, rows, decision)
   spec first = matches
   hold_taken_emails(edit matches, people, roster, rows, now, decision)
   prove if task.is_valid() {

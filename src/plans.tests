@@ -239,6 +239,20 @@ test "a hidden match doesn't take a candidate from an earlier hold" {
     == Plan { opened_holds: [Hold { entry: rows[2], doubt: :hidden_match, candidates: [1] }] }
 }
 
+test "a hidden match has the same doubt on a repeat, though a hold keeps someone on the list" {
+  var directory = Directory {}
+  staff = [row("1", "Ann", "a"), row("2", "Bo", "b"), row("3", "Di", "d")]
+  for roster in Roster.all { _ = directory.upload(roster, staff) }
+  _ = directory.upload(:contractor, [row("3", "Di", "x")])
+  _ = directory.upload(:personnel, [staff[0], staff[1], row("8", "Al", "x")])
+  _ = directory.upload(:contractor, [row("1", "Cy", "b"), row("3", "Di", "e")])
+
+  // If Di were dropped she'd show the email that Bo wants, and he'd keep the one that Cy wants.
+  rows = [row("9", "Cy", "b"), row("2", "Bo", "e"), row("8", "Al", "x")]
+  expect directory.upload(:personnel, rows).doubts() == [(:hidden_match, [1])]
+  expect directory.upload(:personnel, rows) == Plan {}
+}
+
 // ## Decisions
 
 test "a held row is matched to a person, and stays so" {

@@ -1,26 +1,27 @@
 // Holds rows that matching by id and email alone would let through.
 part of plans
 
-// A row that would be held anyway, for taking someone's email, has that as its doubt.
-fn hold_hidden_matches(
-  edit matches: List<Match>,
+// Holds each hidden match. One that would be held anyway, for taking an email, has that as its
+// doubt.
+fn with_hidden_held(
+  plain: List<Match>,
   people: People,
   roster: Roster,
+  held: [Hold],
   rows: [Entry],
   now: Moment,
   decision: Decision?,
-) {
+) -> List<Match> {
   hidden =
-    List.filled_by(rows.size, at => hidden_match(people, roster, rows[at], matches[at], decision))
-  if hidden.all(person_id => person_id is none) { return }
+    List.filled_by(rows.size, at => hidden_match(people, roster, rows[at], plain[at], decision))
+  if hidden.all(person_id => person_id is none) { return plain }
 
-  var otherwise = copy matches
+  var otherwise = with_holds_kept(plain, people, held, rows, decision)
   hold_taken_emails(edit otherwise, people, roster, rows, now, decision)
-  for at, found in otherwise {
-    person_id = hidden[at] else continue
-    matches[at] =
-      :held(if found is :held(_, _) { :email_taken } else { :hidden_match }, [person_id])
-  }
+  List.filled_by(rows.size, at => {
+    person_id = hidden[at] else return copy plain[at]
+    :held(if otherwise[at] is :held(_, _) { :email_taken } else { :hidden_match }, [person_id])
+  })
 }
 
 // Returns the person whom a personnel row is matched to, if personnel lists them and only the
@@ -42,22 +43,23 @@ fn hidden_match(
 
 // A held row doesn't become a newcomer just because its email now points to nobody. It goes on
 // waiting for those of its candidates who have no other row.
-fn keep_holds(
-  edit matches: List<Match>,
+fn with_holds_kept(
+  matches: [Match],
   people: People,
   held: [Hold],
   rows: [Entry],
   decision: Decision?,
-) {
+) -> List<Match> {
   var place_of = Map<Text, Int>()
   for place, hold in held { place_of[hold.entry.id] = place }
 
   matched = Set.of(matches.filter_map(found => if found is :person(id) { id } else { none }))
-  for at, row in rows {
-    if matches[at] is not :newcomer or decision?.row_id == row.id { continue }
-    hold = held[place_of.get(row.id) else continue]
-    if hold.entry.email != row.email { continue }
+  List.filled_by(rows.size, at => {
+    row = rows[at]
+    if matches[at] is not :newcomer or decision?.row_id == row.id { return copy matches[at] }
+    hold = held[place_of.get(row.id) else return :newcomer]
+    if hold.entry.email != row.email { return :newcomer }
     left = hold.candidates.filter(id => people.has(id) and not matched.has(id))
-    if not left.is_empty() { matches[at] = :held(hold.doubt, left) }
-  }
+    if left.is_empty() { :newcomer } else { :held(hold.doubt, left) }
+  })
 }
