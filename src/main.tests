@@ -1203,6 +1203,21 @@ test "the database refuses a reversal that leaves out any of its four steps" {
 
 // ## Tokens that are replaced
 
+test "a removed person's token can be replaced, and only the new one works once they're back" {
+  with_server(() => {
+    _ = upload("personnel", [ann])
+    leaked = person(1)
+    _ = reverse_upload("personnel", 1)
+    issued = admin().post("/people/1/token", "")
+    expect issued.status() == 201 and admin().post("/people/2/token", "").status() == 404
+    me = with_token("ann", issued.text_at("token"))
+    expect leaked.get("/me").status() == 401 and me.get("/me").status() == 403
+
+    _ = upload("personnel", [ann])
+    expect leaked.get("/me").status() == 401 and me.get("/me").text_at("fields.name.value") == "Ann"
+  })
+}
+
 test "an upload that was waiting is refused if its token has been replaced" {
   with_server(() => {
     _ = upload("personnel", [ann])
