@@ -840,6 +840,23 @@ fn History.edit_own(edit self) {
   @seen.add("edit {status}")
 }
 
+// Anyone who was ever in the directory can be given a token, which ends their last.
+fn History.replace_tokens(edit self) {
+  for id in Set.of(@model.people() + @clients.keys()) {
+    if @clients.put(id, person(id)) is some(last) { expect last.get("/me").status() == 401 }
+    expect @clients.get(id)?.get("/me").status() == if @model.is_active(id) { 200 } else { 403 }
+    @seen.add(
+      if @model.is_active(id) {
+        "active"
+      } else if @model.people().has(id) {
+        "left"
+      } else {
+        "removed"
+      }
+    )
+  }
+}
+
 // Several in a row go back far enough to remove people who have since been changed.
 fn History.reverse_some(edit self, roster: Roster) {
   for _ in 0..@one_of([1, 1, 2, 5]) {
@@ -1215,6 +1232,20 @@ test "a removed person's token can be replaced, and only the new one works once 
 
     _ = upload("personnel", [ann])
     expect leaked.get("/me").status() == 401 and me.get("/me").text_at("fields.name.value") == "Ann"
+  })
+}
+
+test "a person's token can be ended whatever has become of them" {
+  with_server(() => {
+    var history = History { rng: random.new(4) }
+    for step in 1..=20 {
+      wait(1s)
+      roster = history.one_of(Roster.all)
+      if step % 3 == 0 { history.reverse_some(roster) } else { history.upload(roster) }
+      history.replace_tokens()
+    }
+
+    expect ["active", "left", "removed"].all(state => history.seen.has(state))
   })
 }
 
