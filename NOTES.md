@@ -71,5 +71,6 @@
   they were created from are uploaded again as someone new, they get back their person id, own edits
   and token. If several removed people were created from those, it's the last to be removed.
 - A person's token is refused while they're inactive, and works again if they're reactivated.
+  It can be replaced at any time, even while a reversal has removed them.
 - On each copy of the server, a token has two reads and two writes running at once. Its others wait,
   for five minutes at most.

@@ -22,9 +22,8 @@ fn replace_importer_token(admin: Admin, edit tx: Tx, source: Roster) -> http.Res
 
 fn replace_person_token(admin: Admin, edit tx: Tx, id: Int) -> http.Response {
   token = auth.new_token()
-  tx.must_change("""
-    update {access.persons_for_admin(admin)} set token_hash = {token.hash}
-    where id = {id} and id in (select found.person_id from {access.open_listings()} found)
-    """)
+  tx.must_change(
+    "update {access.persons_for_admin(admin)} set token_hash = {token.hash} where id = {id}"
+  )
   http.json_with_token(201, "token", token)
 }
