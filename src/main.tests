@@ -201,6 +201,21 @@ test "letters outside ASCII are saved, matched and searched for in either case" 
   })
 }
 
+const ipek = TestRow { id: "p1", name: "İpek", email: "İPEK@x.test", groups: ["İK"] }
+
+test "İ is a plain i in an email or a group, and in a search for one" {
+  with_server(() => {
+    _ = upload("personnel", [ipek])
+    expect shown(1, "name") == "İpek from personnel"
+    expect shown(1, "email") == "ipek@x.test from personnel"
+    expect profile(1).text_at("groups.0.name") == "ik"
+    expect counted(upload("contractor", [TestRow { id: "c1", name: "İpek", email: "ipek@x.test" }]))
+      == "updated 1"
+    expect ids_at("/people?email={ipek.email.percent_encode()}") == [1]
+    expect ids_at("/people?group={"İK".percent_encode()}") == [1]
+  })
+}
+
 test "values that mean something in a SQL array are saved as they were sent" {
   with_server(() => {
     odd = each("null", "NULL", `a,b`, `{a}`, `"a"`, `a\`, "a'b", "a\nb", "𠮷".repeat(200))
