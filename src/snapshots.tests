@@ -76,6 +76,17 @@ test "an email that's made of words is the same in capitals as in lower case" {
   expect tidy_email("{first.0}{gap}{second.0}@X.TEST") == typed and tidy_email(typed) == typed
 }
 
+test "every capital becomes its one small letter, whether or not its accents are typed apart" {
+  for code in 0..0x20000 {
+    capital = Char.of(u32(code)) else continue
+    if not unicode.is_upper(capital) { continue }
+    small = unicode.nfc("{unicode.lower_char(capital)}")
+    for typed in ["{capital}", unicode.nfd("{capital}"), unicode.lower("{capital}")] {
+      expect tidy_group(typed) == small and tidy_email("{typed}@x.test") == "{small}@x.test"
+    }
+  }
+}
+
 test "an id and a name keep their letters as they were sent" {
   expect entries_of(`{"id":"É\u00a0","name":"\u3000Zoë Weiß","email":"z@x.test"}`)
     == [Entry { id: "É", name: "Zoë Weiß", email: "z@x.test" }]
