@@ -42,9 +42,11 @@
 - A snapshot with a bad row, or with two rows that share an id or an email, is refused whole.
 - An empty snapshot drops everyone from its list.
 - Spaces around a value are ignored, and a blank is the same as no value. Emails and group names are
-  put in lower case, and otherwise keep their letters. An id's case counts.
+  put in lower case, also in a filter, and otherwise keep their letters. `İ` becomes a plain `i`,
+  whether it's typed as one character or two. An id's case counts.
+- A value that an older build spelled another way is mended by its list's next upload.
 - Names agree if they differ only in case, so `Weiß` agrees with `WEISS`. Accents count, but not
-  whether one was typed as one character or two. Turkish `ı` and `İ` aren't paired with `I` and `i`.
+  whether one was typed as one character or two. In a name, `ı` and `İ` aren't paired with `I` and `i`.
 - An agency in a personnel row is accepted, and never shown. A contractor's agency goes once only
   personnel lists them.
 - Leavers are kept for ever. An upload or a decision reads only those whom a row or a hold concerns.

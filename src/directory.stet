@@ -7,6 +7,7 @@ import ./access { Origin }
 import ./matching { Hold }
 import ./people { Entry, Listing, OwnEdits, People, Person }
 import ./plans { Plan }
+import ./snapshots
 import ./sources { Roster }
 
 data StoredListing is Row { person_id: Int, source: Roster, listing: Listing }
@@ -129,7 +130,14 @@ fn ids_for(edit tx: Tx, roster: Roster, newcomers: [Entry]) -> List<Int> {
       and not exists (select 1 from {access.open_listings()} found where found.person_id = person.id)
     order by removal_order, id
     """)
-  var ids = Map.of(removed, origin => ((origin.first_source_id, origin.first_email), origin.id))
+
+  // An older build may have spelled their email another way.
+  var ids = Map.of(removed, origin => {
+    (
+      (origin.first_source_id, origin.first_email.map(email => snapshots.tidy_email(email))),
+      origin.id,
+    )
+  })
 
   unseen = newcomers.filter(entry => not ids.has((entry.id, entry.email)))
   (source_ids, emails) = (unseen.map(entry => copy entry.id), unseen.map(entry => copy entry.email))

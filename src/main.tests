@@ -216,6 +216,28 @@ test "İ is a plain i in an email or a group, and in a search for one" {
   })
 }
 
+// İpek is listed, a contractor's row is held as maybe her, and a reversal has removed İlk.
+const saved_with_stray_dots: Sql = """
+  insert into upload (source, created, updated, deactivated, reactivated)
+    values ('personnel', 1, 0, 0, 0), ('contractor', 0, 0, 0, 0);
+  insert into person (first_source, first_source_id, first_email, removal_order)
+    values ('personnel', 'p1', 'i\u{307}pek@x.test', null), ('personnel', 'p2', 'i\u{307}lk@x.test', 1);
+  insert into listing (person_id, source, source_id, name, email, groups, opened_in)
+    values (1, 'personnel', 'p1', 'İpek', 'i\u{307}pek@x.test', array['i\u{307}k'], 1);
+  insert into hold (source, source_id, name, email, groups, doubt, candidates, opened_in)
+    values ('contractor', 'c1', 'Al', 'i\u{307}pek@x.test', array['i\u{307}k'], 'name_differs', array[1], 2)
+  """
+
+test "a stray dot that was saved is mended by the next upload, which makes nobody new" {
+  test_db.run(main, database.Migrations.steps, inserts: [saved_with_stray_dots], () => {
+    expect counted(upload("contractor", [TestRow { ..ipek, id: "c1", name: "Al" }])) == "held 1"
+    expect admin().get("/holds").text_at("items.0.row.email") == "ipek@x.test"
+
+    _ = upload("personnel", [ipek, TestRow { id: "p2", name: "İlk", email: "İLK@x.test" }])
+    expect ids_at("/people?email=ipek@x.test&group=ik") == [1] and ids_at("/people") == [1, 2]
+  })
+}
+
 test "values that mean something in a SQL array are saved as they were sent" {
   with_server(() => {
     odd = each("null", "NULL", `a,b`, `{a}`, `"a"`, `a\`, "a'b", "a\nb", "𠮷".repeat(200))

@@ -39,7 +39,20 @@ pub fn tidy_group(text: Str) -> Text { lower_case(text) }
 // The result is shown, so it can't be a `name_key`. That would turn ß into ss, and so give someone
 // another address. A dot ends a word here, which decides whether Σ becomes σ or ς.
 fn lower_case(text: Str) -> Text {
-  unicode.nfc(unicode.trim(text).split('.').map(word => unicode.lower(word)).join("."))
+  lower = unicode.trim(text).split('.').map(word => unicode.lower(word)).join(".")
+  unicode.nfc(without_dots_on_i(lower))
+}
+
+// Unicode's lower case of İ is an i and a combining dot, which may come after another accent.
+fn without_dots_on_i(take text: Text) -> Text {
+  if not text.contains("\u{307}") { return text }
+  var plain = "", is_on_i = false
+  for c in unicode.nfd(text).chars {
+    is_on_i = c == 'i' or (is_on_i and unicode.category(c) == :nonspacing_mark)
+    if not (is_on_i and c == '\u{307}') { plain.push_char(c) }
+  }
+
+  plain
 }
 
 // A blank value is the same as none.

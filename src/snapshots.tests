@@ -63,6 +63,7 @@ test tidy_email {
 }
 
 test tidy_group {
+  "İ\u{323}Ż"     => "ịż"
   "Außendienst"   => "außendienst"
   "Πωλήσεις"      => "πωλήσεις"
   "E\u{301}QUIPE" => "équipe"

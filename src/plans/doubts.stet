@@ -58,8 +58,15 @@ fn with_holds_kept(
     row = rows[at]
     if matches[at] is not :newcomer or decision?.row_id == row.id { return copy matches[at] }
     hold = held[place_of.get(row.id) else return :newcomer]
-    if hold.entry.email != row.email { return :newcomer }
+    if hold.entry.email != row.email and respelled(hold.entry.email) != row.email {
+      return :newcomer
+    }
+
     left = hold.candidates.filter(id => people.has(id) and not matched.has(id))
     if left.is_empty() { :newcomer } else { :held(hold.doubt, left) }
   })
 }
+
+// An older build may have spelled a held row's email another way. This is never none, but being
+// optional lets the rules call it.
+fn respelled(email: Text) -> Text? { snapshots.tidy_email(email) }
