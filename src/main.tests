@@ -134,7 +134,14 @@ test "a snapshot with a bad row is refused whole, and the reply names the row" {
       expect reply.status() == 400 and reply.text_at("field") == "rows[1].email"
     }
 
-    expect send(admin(), "personnel", [ann, TestRow { ..bo, name: "B\0" }]).status() == 400
+    for (field, bad) in [
+      ("name", TestRow { ..bo, name: "B\0o" }),
+      ("title", TestRow { ..bo, title: "B\0o" }),
+    ] {
+      reply = send(admin(), "personnel", [ann, bad])
+      expect reply.status() == 400 and reply.text_at("field") == "rows[1].{field}"
+    }
+
     expect stored_rows().is_empty()
   })
 }
