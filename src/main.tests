@@ -146,6 +146,25 @@ test "a snapshot with a bad row is refused whole, and the reply names the row" {
   })
 }
 
+test "a value with any control character is either saved, or refused by its row and field" {
+  field = each("id", "name", "email", "title", "department", "agency", "phone", "groups[0]")
+  with_server(() => {
+    for code in 0..32 {
+      odd = "a{Char(u8(code))}b@x.test"
+      var row = json.object()
+      for name in ["id", "name", "email"] {
+        if name != field { row = row.put(name, "a@x.test") }
+      }
+
+      row = if field == "groups[0]" { row.put("groups", [odd]) } else { row.put(field, odd) }
+      reply = admin().post("/sources/personnel/uploads", `{"rows":[` + row.finish() + "]}")
+      if reply.status() != 200 {
+        expect reply.status() == 400 and reply.text_at("field") == "rows[0].{field}"
+      }
+    }
+  })
+}
+
 test "an importer uploads only its own list" {
   with_server(() => {
     agency = importer("contractor")
