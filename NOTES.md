@@ -39,7 +39,8 @@
 11. Leavers whom a snapshot doesn't concern never change its answer.
 
 ## Other rules
-- A snapshot with a bad row, or with two rows that share an id or an email, is refused whole.
+- A snapshot with a bad row, or with two rows that share an id or an email, is refused whole. No
+  value may have a NUL. The refusal names the row and the field.
 - An empty snapshot drops everyone from its list.
 - Spaces around a value are ignored, and a blank is the same as no value. Emails and group names are
   put in lower case, also in a filter, and otherwise keep their letters. `İ` becomes a plain `i`,

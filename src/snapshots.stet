@@ -9,7 +9,8 @@ import ./people { Entry }
 const max_rows = 100_000
 const max_memberships = 1_000_000  // A group takes far more memory than its bytes in the body.
 
-pub type Words = Text where it.char_count() <= 200
+type Storable = Text where not it.has('\0'), "can't have a NUL character"
+pub type Words = Storable where it.char_count() <= 200
 type Name = Words where not unicode.trim(it).is_empty(), "can't be blank"
 type Email = Text where is_email(it), "isn't an email address"
 type Groups = List<Name> where it.size <= 100
