@@ -314,7 +314,7 @@ pub spec fn Task.doubt(self, row: Entry, person_id: Int) -> Doubt? {
   doubt_of(try @people.get(person_id), row)
 }
 
-// This is before any row is held for taking someone's email.
+// This goes by ids and emails alone. plans/rules.stet holds more rows.
 pub spec fn Task.is_right_match(self, row: Entry, found: Match) -> Bool {
   match found {
     :person(person_id) => @names(row, person_id)
@@ -356,7 +356,7 @@ pub spec fn has_id(person: Person, roster: Roster, id: Text) -> Bool {
   stored is some(listing) and listing.entry.id == id
 }
 
-spec fn vouches_for(stored: Listing?, row: Entry) -> Bool {
+pub spec fn vouches_for(stored: Listing?, row: Entry) -> Bool {
   stored is some(listing)
     and listing.dropped_at is none
     and listing.entry.email == row.email

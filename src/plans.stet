@@ -1,6 +1,6 @@
 // Works out what a snapshot changes. A plan's listings and holds are all for the snapshot's own
 // list, so it can't touch what another source said.
-part plans/doubts, plans/rules, plans/promises, plans/lemmas, plans/repeats
+part plans/doubts, plans/rules, plans/promises, plans/lemmas, plans/doubt_lemmas, plans/repeats
 
 import unicode
 import ./matching {
@@ -52,17 +52,21 @@ pub fn plan(
 
   // It's just the plan that the rules call for. plans/promises.stet says what follows from that.
   spec task = Task { people, roster, rows, decision }
-  claim if task.is_valid() { is_right_plan(task, held, now, result) }
+  claim if task.is_valid() and have_distinct_ids(held) { is_right_plan(task, held, now, result) }
 
   plain = matching.match_rows(people, roster, rows, decision)
   wary = with_hidden_held(plain, people, roster, held, rows, now, decision)
   var matches = with_holds_kept(wary, people, held, rows, decision)
   spec first = matches
   hold_taken_emails(edit matches, people, roster, rows, now, decision)
-  prove if task.is_valid() {
-    are_settled(task, first, matches) and fit_together(task, matches)
+  spec trace = Trace { held, plain, wary, first, matches }
+  prove if task.is_valid() and have_distinct_ids(held) {
+    are_settled(task, trace) and fit_together(task, matches)
   } by {
-    right_matches_fit(task, first)
+    prove are_right_matches(task, plain)
+    right_matches_fit(task, plain)
+    doubtful_matches_fit(task, trace)
+    held_matches_fit(task, trace)
   }
 
   var result = Plan {}, holds = List<Hold>()
@@ -89,8 +93,14 @@ pub fn plan(
   result.closed_holds = ids_of(without(held, holds))
   result.changes = changes_for(matches, people, roster, rows, now)
   prove every hold: Hold { holds.has(hold) == is_waiting(task, matches, hold) }
-  prove if task.is_valid() { has_changes(task, matches, now, result.changes) }
-  prove if task.is_valid() { has_holds(task, matches, held, result) }
+  prove if task.is_valid() and have_distinct_ids(held) {
+    is_planned_by(task, now, result, trace)
+  } by {
+    prove has_changes(task, matches, now, result.changes)
+    prove has_holds(task, matches, held, result)
+    prove has_newcomers(task, matches, result)
+  }
+
   result
 }
 

@@ -12,16 +12,49 @@ fn with_hidden_held(
   now: Moment,
   decision: Decision?,
 ) -> List<Match> {
+  require plain.size == rows.size
+  spec task = Task { people, roster, rows, decision }
+  claim holds_hidden_matches(task, plain, result)
+  claim if task.is_valid() and have_distinct_ids(held) and follow_names(task, plain) {
+    every first: List<Match> {
+      if keeps_holds(task, held, result, first) { has_hidden_doubts(task, plain, first) }
+    }
+  }
+
   hidden =
     List.filled_by(rows.size, at => hidden_match(people, roster, rows[at], plain[at], decision))
   if hidden.all(person_id => person_id is none) { return plain }
 
   var otherwise = with_holds_kept(plain, people, held, rows, decision)
+  spec tried = otherwise
   hold_taken_emails(edit otherwise, people, roster, rows, now, decision)
-  List.filled_by(rows.size, at => {
+  wary = List.filled_by(rows.size, at => {
     person_id = hidden[at] else return copy plain[at]
     :held(if otherwise[at] is :held(_, _) { :email_taken } else { :hidden_match }, [person_id])
   })
+
+  prove holds_hidden_matches(task, plain, wary)
+  prove every first: List<Match> {
+    if task.is_valid()
+        and have_distinct_ids(held)
+        and follow_names(task, plain)
+        and keeps_holds(task, held, wary, first) {
+      has_hidden_doubts(task, plain, first)
+    }
+  } by {
+    kept_holds_fit(task, held, plain, tried)
+    kept_rows_were_new(task, held, wary, first)
+    trial_is_alike(task, held, plain, wary, first, tried)
+    prove every at, row in rows {
+      if plain[at] is :person(_) {
+        would_pass(task, plain, first, row) == (otherwise[at] is not :held(_, _))
+      }
+    } by {
+      trial_tells(task, plain, first, tried, otherwise, at)
+    }
+  }
+
+  wary
 }
 
 // Returns the person whom a personnel row is matched to, if personnel lists them and only the
@@ -33,6 +66,9 @@ fn hidden_match(
   found: Match,
   decision: Decision?,
 ) -> Int? {
+  spec task = Task { people, roster, rows: [], decision }
+  claim result == if found is :person(id) and is_hidden(task, row, id) { id } else { none }
+
   :person(person_id) = found else return none
   if roster != :personnel or decision?.row_id == row.id { return none }
   shown = try person_in(people, person_id).personnel
@@ -50,10 +86,27 @@ fn with_holds_kept(
   rows: [Entry],
   decision: Decision?,
 ) -> List<Match> {
+  require matches.size == rows.size
+  claim result.size == rows.size and every at, found in result {
+    found == matches[at] or (matches[at] is :newcomer and found is :held(_, _))
+  }
+
+  claim if have_distinct_ids(held) {
+    every roster: Roster {
+      keeps_holds(Task { people, roster, rows, decision }, held, matches, result)
+    }
+  }
+
   var place_of = Map<Text, Int>()
-  for place, hold in held { place_of[hold.entry.id] = place }
+  for place, hold in held {
+    invariant every id, at in place_of { 0 <= at < place and held[at].entry.id == id }
+    invariant every at in 0..place { place_of.has(held[at].entry.id) }
+
+    place_of[hold.entry.id] = place
+  }
 
   matched = Set.of(matches.filter_map(found => if found is :person(id) { id } else { none }))
+  prove every id: Int { matched.has(id) == matches.has(:person(id)) }
   List.filled_by(rows.size, at => {
     row = rows[at]
     if matches[at] is not :newcomer or decision?.row_id == row.id { return copy matches[at] }

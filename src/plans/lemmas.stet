@@ -1,28 +1,26 @@
 // Steps toward the claims on `plan`.
 part of plans
 
-proof fn right_matches_fit(task: Task, first: [Match]) {
-  require task.is_valid(), are_right_matches(task, first)
-  claim fit_together(task, first)
+proof fn right_matches_fit(task: Task, plain: [Match]) {
+  require task.is_valid(), are_right_matches(task, plain)
+  claim follow_names(task, plain)
 }
 
-proof fn held_matches_fit(task: Task, first: [Match], matches: [Match]) {
-  require task.is_valid(), are_settled(task, first, matches)
-  claim fit_together(task, matches)
+proof fn held_matches_fit(task: Task, trace: Trace) {
+  require task.is_valid(), are_settled(task, trace)
+  claim fit_together(task, trace.matches)
 
-  right_matches_fit(task, first)
+  doubtful_matches_fit(task, trace)
 }
 
 // ## What a saved plan leaves
-
-// The matches that a plan was made from, before and after taken emails were held.
-data Trace { first: List<Match>, matches: List<Match> }
 
 spec fn is_outcome(task: Task, now: Moment, trace: Trace, after: Stored) -> Bool {
   opaque
 
   task.is_valid()
-    and are_settled(task, trace.first, trace.matches)
+    and are_settled(task, trace)
+    and only_holds_more(task, trace.plain, trace.first)
     and fit_together(task, trace.first)
     and fit_together(task, trace.matches)
     and (every person_id, person in task.people {
@@ -67,28 +65,25 @@ proof fn saving_gives_outcome(
   after: Stored,
 ) {
   require task.is_valid(), have_distinct_ids(held)
-  require is_planned_by(task, held, now, planned, trace.first, trace.matches)
+  require is_planned_by(task, now, planned, trace), trace.held == held
   require is_saved(task.people, task.roster, held, planned, after)
   claim is_outcome(task, now, trace, after)
-  claim any found: Trace { is_outcome(task, now, found, after) }
 
-  right_matches_fit(task, trace.first)
-  held_matches_fit(task, trace.first, trace.matches)
+  doubtful_matches_fit(task, trace)
+  held_matches_fit(task, trace)
 }
 
 proof fn has_a_trace(task: Task, held: List<Hold>, now: Moment, after: Stored) {
   require leads_to(task, held, now, after)
-  claim any trace: Trace { is_outcome(task, now, trace, after) }
+  claim any trace: Trace { is_outcome(task, now, trace, after) and trace.held == held }
 
   spec planned = plan(task.people, task.roster, held, task.rows, now, task.decision)
-  prove every first: List<Match> {
-    every matches: List<Match> {
-      if is_planned_by(task, held, now, planned, first, matches) {
-        any trace: Trace { is_outcome(task, now, trace, after) }
-      }
+  prove every trace: Trace {
+    if is_planned_by(task, now, planned, trace) and trace.held == held {
+      is_outcome(task, now, trace, after)
     }
   } by {
-    saving_gives_outcome(task, held, now, planned, Trace { first, matches }, after)
+    saving_gives_outcome(task, held, now, planned, trace, after)
   }
 }
 
@@ -237,6 +232,79 @@ proof fn identities_are_kept(task: Task, now: Moment, trace: Trace, after: Store
       if hold.candidates.has(person_id) and current_entry(person, task.roster) is some(entry) {
         after.people.get(person_id) is some(later) and current_entry(later, task.roster) == entry
       }
+    }
+  }
+}
+
+proof fn new_persons_hold_is_over(task: Task, trace: Trace, at: Int, hold: Hold, person_id: Int) {
+  require holds_doubtful_rows(task, trace), trace.held.has(hold), trace.first.get(at) == :newcomer
+  require task.rows.get(at) is some(row)
+    and row.id == hold.entry.id
+    and row.email == hold.entry.email
+    and not task.is_decided(row)
+  require hold.candidates.has(person_id), task.people.has(person_id)
+  claim trace.first.has(:person(person_id))
+
+  kept_rows_were_new(task, trace.held, trace.wary, trace.first)
+  prove not lasts(task, trace.wary, at, hold)
+  prove not candidates_left(task, trace.wary, hold).has(person_id)
+}
+
+// A row that's matched by its email takes none, unless it's a hidden match.
+proof fn matched_person_has_the_id(
+  task: Task,
+  now: Moment,
+  trace: Trace,
+  after: Stored,
+  at: Int,
+  person_id: Int,
+) {
+  require is_outcome(task, now, trace, after),
+    0 <= at < task.rows.size,
+    trace.first.get(at) == :person(person_id)
+  claim after.people.get(person_id) is some(later) and has_id(later, task.roster, task.rows[at].id)
+
+  spec row = task.rows[at]
+  people_follow_matches(task, now, trace, after)
+  prove task.is_right_match(row, :person(person_id)) and not is_hidden(task, row, person_id)
+  if not task.names(row, person_id) {
+    prove task.points_to(row, person_id) and doubt_of(task.people[person_id], row) is none
+    prove not takes_email(task, row, :person(person_id))
+  }
+
+  prove is_about(trace.matches[at], person_id)
+}
+
+proof fn holds_are_kept(task: Task, now: Moment, trace: Trace, after: Stored) {
+  require is_outcome(task, now, trace, after)
+  claim creates_no_double(task, trace.held, after)
+
+  prove every at, row in task.rows {
+    every person_id, later in after.people {
+      if current_entry(later, task.roster) == row and not task.people.has(person_id) {
+        trace.first[at] is :newcomer
+      }
+    }
+  } by {
+    id_comes_from_row(task, now, trace, after, at, person_id)
+  }
+
+  prove every hold in trace.held {
+    every at, row in task.rows {
+      every person_id in hold.candidates {
+        if row.id == hold.entry.id
+            and row.email == hold.entry.email
+            and not task.is_decided(row)
+            and trace.first[at] is :newcomer
+            and task.people.has(person_id) {
+          has_another_row(task, after, row, person_id)
+        }
+      }
+    }
+  } by {
+    new_persons_hold_is_over(task, trace, at, hold, person_id)
+    if trace.first.find(:person(person_id)) is some(own) {
+      matched_person_has_the_id(task, now, trace, after, own, person_id)
     }
   }
 }
@@ -407,10 +475,7 @@ proof fn swapped_email_is_given_up(
   at: Int,
   person_id: Int,
 ) {
-  require task.is_valid(),
-    are_right_matches(task, first),
-    fit_together(task, first),
-    only_swaps(task, group)
+  require task.is_valid(), follow_names(task, first), only_swaps(task, group)
   require 0 <= at < first.size,
     group.has(task.rows[at]),
     takes_email(task, task.rows[at], first[at])
@@ -440,6 +505,8 @@ proof fn swaps_are_free(task: Task, now: Moment, trace: Trace, after: Stored, gr
   require is_outcome(task, now, trace, after), only_swaps(task, group)
   claim are_applied_by_id(task, after, group)
 
+  right_matches_fit(task, trace.plain)
+  prove follow_names(task, trace.first)
   prove every at, row in task.rows {
     every person_id: Int {
       if group.has(row)

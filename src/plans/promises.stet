@@ -176,6 +176,13 @@ spec fn keeps_identities(task: Task, after: Stored) -> Bool {
 pub proof fn no_hold_slips_through(task: Task, held: List<Hold>, now: Moment, after: Stored) {
   require leads_to(task, held, now, after)
   claim creates_no_double(task, held, after)
+
+  has_a_trace(task, held, now, after)
+  prove every trace: Trace {
+    if is_outcome(task, now, trace, after) { creates_no_double(task, trace.held, after) }
+  } by {
+    holds_are_kept(task, now, trace, after)
+  }
 }
 
 spec fn creates_no_double(task: Task, held: [Hold], after: Stored) -> Bool {

@@ -66,6 +66,7 @@ proof fn candidate_is_unchanged(run: Repeat, at: Int, person_id: Int) {
     and later.personnel == person.personnel
     and later.contractor == person.contractor
 
+  pointing_is_about(run.task, run.now, run.trace, run.after, at, person_id)
   people_follow_matches(run.task, run.now, run.trace, run.after)
 }
 
@@ -139,7 +140,7 @@ proof fn held_row_matches_the_same(run: Repeat, at: Int) {
   require run.is_valid(), run.was_held(at)
 
   spec row = run.task.rows[at]
-  claim run.second().is_right_match(row, run.trace.first[at])
+  claim run.second().is_right_match(row, run.trace.plain[at])
 
   held_row_names_the_same(run, at)
   prove every person_id: Int {
@@ -156,7 +157,7 @@ proof fn held_row_matches_the_same(run: Repeat, at: Int) {
     held_row_has_the_same_doubt(run, at, person_id)
   }
 
-  prove run.task.is_right_match(row, run.trace.first[at])
+  prove run.task.is_right_match(row, run.trace.plain[at])
 }
 
 // The rules leave no choice.
@@ -182,11 +183,117 @@ proof fn only_one_match_is_right(task: Task, row: Entry, found: Match, other: Ma
   }
 }
 
-// What the second run first makes of the row that was at `at`.
+// What the second run makes of the row that was at `at`, by its id and email.
+spec fn Repeat.is_matched_again(self, at: Int, found: Match) -> Bool {
+  row = @task.rows.get(at) else return false
+  if @was_held(at) {
+    @trace.plain.get(at) == found
+      and takes_email(@second(), row, found) == takes_email(@task, row, found)
+      and if found is :person(id) { is_hidden(@second(), row, id) == is_hidden(@task, row, id) }
+  } else {
+    found is :person(person_id)
+      and @after.people.get(person_id) is some(later)
+      and current_entry(later, @task.roster) == row
+      and not takes_email(@second(), row, found)
+  }
+}
+
+proof fn row_is_matched_again(run: Repeat, at: Int, found: Match) {
+  require run.is_valid(),
+    0 <= at < run.task.rows.size,
+    run.second().is_right_match(run.task.rows[at], found)
+  claim run.is_matched_again(at, found)
+
+  spec row = run.task.rows[at]
+  if run.was_held(at) {
+    held_row_matches_the_same(run, at)
+    only_one_match_is_right(run.second(), row, found, run.trace.plain[at])
+    if found is :person(person_id) {
+      people_follow_matches(run.task, run.now, run.trace, run.after)
+      prove is_about(run.trace.matches[at], person_id) and not run.task.is_decided(row)
+    }
+  } else {
+    row_is_applied(run.task, run.now, run.trace, run.after, at)
+    prove every person_id, later in run.after.people {
+      if current_entry(later, run.task.roster) == row { found == :person(person_id) }
+    } by {
+      only_one_match_is_right(run.second(), row, found, :person(person_id))
+    }
+  }
+}
+
+// ## Hidden matches, and holds that last
+
+spec fn Repeat.is_matched_by(self, second: Trace) -> Bool {
+  @is_valid()
+    and second.held == @after.held
+    and holds_doubtful_rows(@second(), second)
+    and only_holds_more(@second(), second.plain, second.first)
+    and every at, row in @task.rows {
+      every place, same in @again {
+        if same == row { @is_matched_again(at, second.plain[place]) }
+      }
+    }
+}
+
+proof fn candidate_is_still_unmatched(run: Repeat, second: Trace, person_id: Int) {
+  require run.is_matched_by(second),
+    run.task.people.has(person_id),
+    not run.trace.wary.has(:person(person_id))
+  claim run.after.people.has(person_id) and not second.wary.has(:person(person_id))
+
+  if second.wary.find(:person(person_id)) is some(place) {
+    prove holds_hidden_matches(run.second(), second.plain, second.wary)
+    kept_rows_were_new(run.task, run.trace.held, run.trace.wary, run.trace.first)
+    spec at = run.origin_of(place)
+    prove run.is_matched_again(at, :person(person_id))
+    if not run.was_held(at) {
+      id_comes_from_row(run.task, run.now, run.trace, run.after, at, person_id)
+    }
+
+    prove run.trace.first[at] == :person(person_id)
+  }
+}
+
+// A held row that points to nobody finds its own hold, and all of that hold's candidates are left.
+proof fn hold_lasts_again(run: Repeat, second: Trace, at: Int, place: Int) {
+  require run.is_matched_by(second), run.was_held(at), run.trace.plain.get(at) == :newcomer
+  require 0 <= place < run.again.size, run.again[place] == run.task.rows[at]
+  claim second.first[place] == run.trace.first[at]
+
+  spec row = run.task.rows[at]
+  prove holds_hidden_matches(run.second(), second.plain, second.wary)
+  prove second.wary[place] is :newcomer
+  prove keeps_holds(run.second(), run.after.held, second.wary, second.first)
+  prove every hold in run.after.held {
+    if hold.entry.id == row.id { is_hold_for(row, run.trace.matches[at], hold) }
+  } by {
+    prove is_waiting(run.task, run.trace.matches, hold)
+  }
+
+  if run.trace.first[at] is :held(doubt, candidates) {
+    spec hold = Hold { entry: row, doubt, candidates }
+    prove is_waiting(run.task, run.trace.matches, hold) and run.after.held.has(hold)
+    prove holds_hidden_matches(run.task, run.trace.plain, run.trace.wary)
+    kept_rows_were_new(run.task, run.trace.held, run.trace.wary, run.trace.first)
+    prove every id in candidates {
+      run.after.people.has(id) and not second.wary.has(:person(id))
+    } by {
+      candidate_is_still_unmatched(run, second, id)
+    }
+
+    whole_hold_lasts(run.second(), run.after.held, second.wary, second.first, place, hold)
+  } else {
+    prove every hold in run.after.held { not lasts(run.second(), second.wary, place, hold) }
+  }
+}
+
+// The same, once doubtful rows are held. Their doubts are left for `row_has_the_same_doubt`.
 spec fn Repeat.is_met_again(self, at: Int, found: Match) -> Bool {
   row = @task.rows.get(at) else return false
   if @was_held(at) {
-    @trace.first.get(at) == found
+    @trace.first.get(at) is some(earlier)
+      and differ_only_in_doubt(earlier, found)
       and takes_email(@second(), row, found) == takes_email(@task, row, found)
   } else {
     found is :person(person_id)
@@ -196,23 +303,20 @@ spec fn Repeat.is_met_again(self, at: Int, found: Match) -> Bool {
   }
 }
 
-proof fn row_is_met_again(run: Repeat, at: Int, found: Match) {
-  require run.is_valid(),
-    0 <= at < run.task.rows.size,
-    run.second().is_right_match(run.task.rows[at], found)
-  claim run.is_met_again(at, found)
+spec fn differ_only_in_doubt(found: Match, other: Match) -> Bool {
+  if found is :held(_, ids) { other is :held(_, same) and same == ids } else { other == found }
+}
 
-  spec row = run.task.rows[at]
-  if run.was_held(at) {
-    held_row_matches_the_same(run, at)
-    only_one_match_is_right(run.second(), row, found, run.trace.first[at])
-  } else {
-    row_is_applied(run.task, run.now, run.trace, run.after, at)
-    prove every person_id, later in run.after.people {
-      if current_entry(later, run.task.roster) == row { found == :person(person_id) }
-    } by {
-      only_one_match_is_right(run.second(), row, found, :person(person_id))
-    }
+proof fn row_is_met_again(run: Repeat, second: Trace, at: Int, place: Int) {
+  require run.is_matched_by(second), 0 <= at < run.task.rows.size, 0 <= place < run.again.size
+  require run.again[place] == run.task.rows[at]
+  claim run.is_met_again(at, second.first[place])
+
+  prove run.is_matched_again(at, second.plain[place])
+  prove only_holds_more(run.task, run.trace.plain, run.trace.first)
+
+  if run.was_held(at) and run.trace.plain[at] is :newcomer {
+    hold_lasts_again(run, second, at, place)
   }
 }
 
@@ -235,17 +339,26 @@ spec fn Repeat.is_traced_by(self, second: Trace) -> Bool {
 }
 
 proof fn repeat_is_traced(run: Repeat, second: Trace) {
-  require run.is_valid(), are_settled(run.second(), second.first, second.matches)
-  claim run.is_traced_by(second)
+  require run.is_valid(), are_settled(run.second(), second), second.held == run.after.held
+  claim run.is_traced_by(second) and run.is_matched_by(second)
 
-  right_matches_fit(run.second(), second.first)
-  held_matches_fit(run.second(), second.first, second.matches)
+  doubtful_matches_fit(run.second(), second)
+  held_matches_fit(run.second(), second)
+  prove every at, row in run.task.rows {
+    every place, same in run.again {
+      if same == row { run.is_matched_again(at, second.plain[place]) }
+    }
+  } by {
+    row_is_matched_again(run, at, second.plain[place])
+  }
+
+  prove run.is_matched_by(second)
   prove every at, row in run.task.rows {
     every place, same in run.again {
       if same == row { run.is_met_again(at, second.first[place]) }
     }
   } by {
-    row_is_met_again(run, at, second.first[place])
+    row_is_met_again(run, second, at, place)
   }
 }
 
@@ -377,9 +490,12 @@ proof fn let_through_was_free(run: Repeat, second: Trace, group: List<Entry>) {
   prove is_free(run.task, run.trace.first, group)
 }
 
-// A row that was held is held in the same way, and any other goes to the person who already has it.
+// A row that was held is held for the same people, and any other goes to whoever already has it.
 spec fn Repeat.ends_alike(self, at: Int, found: Match) -> Bool {
-  if @was_held(at) { return @trace.matches.get(at) == found }
+  if @was_held(at) {
+    return @trace.matches.get(at) is some(earlier) and differ_only_in_doubt(earlier, found)
+  }
+
   found is :person(person_id)
     and @after.people.get(person_id) is some(later)
     and current_entry(later, @task.roster) == @task.rows.get(at)
@@ -389,6 +505,9 @@ proof fn row_ends_alike(run: Repeat, second: Trace, at: Int, place: Int) {
   require run.is_traced_by(second), 0 <= at < run.task.rows.size, 0 <= place < run.again.size
   require run.again[place] == run.task.rows[at]
   claim run.ends_alike(at, second.matches[place])
+  claim if run.was_held(at) and second.first[place] == run.trace.first[at] {
+    second.matches[place] == run.trace.matches[at]
+  }
 
   spec group = run.again.filter(row => any i, same in run.again {
     same == row and second.matches.get(i) == second.first.get(i)
@@ -397,6 +516,176 @@ proof fn row_ends_alike(run: Repeat, second: Trace, at: Int, place: Int) {
   let_through_was_free(run, second, group)
   prove run.is_met_again(at, second.first[place])
   prove (second.matches[place] == second.first[place]) == group.has(run.task.rows[at])
+}
+
+// ## A hidden match's doubt
+
+// Whoever stood in a held row's way still does, unless they've moved to another email.
+proof fn same_people_stand(run: Repeat, second: Trace, at: Int, person_id: Int) {
+  require run.is_traced_by(second), run.was_held(at)
+
+  spec email = run.task.rows[at].email
+  claim (standing_email(run.second(), second.first, person_id) == email)
+    == (standing_email(run.task, run.trace.first, person_id) == email
+      and not moves(run.task, run.trace.first, run.trace.matches, person_id))
+
+  if run.after.people.has(person_id) {
+    everyone_stands_as_shown(run, second, person_id)
+    if run.task.people.has(person_id)
+        and not moves(run.task, run.trace.first, run.trace.matches, person_id) {
+      shows_standing_email(run.task, run.now, run.trace, run.after, person_id)
+    } else {
+      email_is_standing_or_taken(run.task, run.now, run.trace, run.after, person_id)
+      prove are_distinct(run.task.rows) and not run.task.is_decided(run.task.rows[at])
+      prove active_email(run.after.people[person_id]) != email
+    }
+  } else {
+    prove not run.task.people.has(person_id)
+  }
+}
+
+proof fn giver_gives_again(run: Repeat, second: Trace, group: [Entry], person_id: Int) {
+  require run.is_matched_by(second), has_giver(run.task, run.trace.plain, group, person_id)
+  require not moves(run.task, run.trace.first, run.trace.matches, person_id)
+  claim has_giver(run.second(), second.plain, group, person_id)
+
+  prove every giver, other in run.task.rows {
+    if group.has(other)
+        and run.trace.plain.get(giver) == :person(person_id)
+        and takes_email(run.task, other, :person(person_id)) {
+      has_giver(run.second(), second.plain, group, person_id)
+    }
+  } by {
+    prove run.was_held(giver) and run.is_matched_again(giver, second.plain[run.place_of(giver)])
+  }
+}
+
+proof fn group_passes_again(run: Repeat, second: Trace, group: [Entry]) {
+  require run.is_traced_by(second), run.is_matched_by(second)
+  require could_pass(run.task, run.trace.plain, run.trace.first, group)
+  claim could_pass(run.second(), second.plain, second.first, group)
+
+  prove every place, row in run.again {
+    every person_id: Int {
+      if group.has(row)
+          and second.plain[place] is :person(_)
+          and takes_email(run.second(), row, second.plain[place])
+          and standing_email(run.second(), second.first, person_id) == row.email {
+        has_giver(run.second(), second.plain, group, person_id)
+      }
+    }
+  } by {
+    prove run.is_matched_again(run.origin_of(place), second.plain[place])
+    same_people_stand(run, second, run.origin_of(place), person_id)
+    giver_gives_again(run, second, group, person_id)
+  }
+}
+
+// `wider` has the group's rows, and all that were applied.
+spec fn Repeat.is_widened(self, group: [Entry], wider: [Entry]) -> Bool {
+  every at, row in @task.rows { wider.has(row) == (group.has(row) or not @was_held(at)) }
+}
+
+proof fn giver_gave_before(
+  run: Repeat,
+  second: Trace,
+  group: [Entry],
+  wider: [Entry],
+  person_id: Int,
+) {
+  require run.is_matched_by(second), run.is_widened(group, wider)
+  require moves(run.task, run.trace.first, run.trace.matches, person_id)
+    or has_giver(run.second(), second.plain, group, person_id)
+  claim has_giver(run.task, run.trace.plain, wider, person_id)
+
+  prove only_holds_more(run.task, run.trace.plain, run.trace.first)
+  prove every place, other in run.again {
+    if group.has(other)
+        and second.plain.get(place) == :person(person_id)
+        and takes_email(run.second(), other, :person(person_id)) {
+      has_giver(run.task, run.trace.plain, wider, person_id)
+    }
+  } by {
+    prove run.is_matched_again(run.origin_of(place), second.plain[place])
+  }
+}
+
+proof fn group_passed_before(run: Repeat, second: Trace, group: [Entry], wider: [Entry]) {
+  require run.is_traced_by(second), run.is_matched_by(second), run.is_widened(group, wider)
+  require could_pass(run.second(), second.plain, second.first, group)
+  claim could_pass(run.task, run.trace.plain, run.trace.first, wider)
+
+  prove every at, row in run.task.rows {
+    every person_id: Int {
+      if wider.has(row)
+          and run.trace.plain.get(at) is some(found)
+          and found is :person(_)
+          and takes_email(run.task, row, found)
+          and standing_email(run.task, run.trace.first, person_id) == row.email {
+        has_giver(run.task, run.trace.plain, wider, person_id)
+      }
+    }
+  } by {
+    if not moves(run.task, run.trace.first, run.trace.matches, person_id) {
+      prove run.was_held(at) and run.is_matched_again(at, second.plain[run.place_of(at)])
+      same_people_stand(run, second, at, person_id)
+      prove has_giver(run.second(), second.plain, group, person_id)
+    }
+
+    giver_gave_before(run, second, group, wider, person_id)
+  }
+}
+
+proof fn row_passed_before(run: Repeat, second: Trace, group: List<Entry>, at: Int) {
+  require run.is_traced_by(second), run.is_matched_by(second), 0 <= at < run.task.rows.size
+  require could_pass(run.second(), second.plain, second.first, group), group.has(run.task.rows[at])
+  claim would_pass(run.task, run.trace.plain, run.trace.first, run.task.rows[at])
+
+  spec wider = run.task.rows.filter(
+    row => group.has(row) or any i, same in run.task.rows { same == row and not run.was_held(i) }
+  )
+  prove are_distinct(run.task.rows) and run.is_widened(group, wider)
+  group_passed_before(run, second, group, wider)
+  group_passes(run.task, run.trace.plain, run.trace.first, wider, run.task.rows[at])
+}
+
+proof fn same_rows_would_pass(run: Repeat, second: Trace, at: Int) {
+  require run.is_traced_by(second), run.is_matched_by(second), 0 <= at < run.task.rows.size
+
+  spec row = run.task.rows[at]
+  spec passed = would_pass(run.task, run.trace.plain, run.trace.first, row)
+  spec passes = would_pass(run.second(), second.plain, second.first, row)
+  claim passes == passed
+
+  prove every group: List<Entry> {
+    if could_pass(run.task, run.trace.plain, run.trace.first, group) and group.has(row) { passes }
+  } by {
+    group_passes_again(run, second, group)
+    group_passes(run.second(), second.plain, second.first, group, row)
+  }
+
+  prove every group: List<Entry> {
+    if could_pass(run.second(), second.plain, second.first, group) and group.has(row) { passed }
+  } by {
+    row_passed_before(run, second, group, at)
+  }
+}
+
+proof fn row_has_the_same_doubt(run: Repeat, second: Trace, at: Int, place: Int) {
+  require run.is_traced_by(second), run.is_matched_by(second), run.was_held(at)
+  require 0 <= place < run.again.size, run.again[place] == run.task.rows[at]
+  claim second.first[place] == run.trace.first[at]
+
+  prove run.is_matched_again(at, second.plain[place])
+  prove only_holds_more(run.task, run.trace.plain, run.trace.first)
+
+  if run.trace.plain[at] is :newcomer {
+    hold_lasts_again(run, second, at, place)
+  } else if run.trace.plain[at] is :person(id) and is_hidden(run.task, run.task.rows[at], id) {
+    same_rows_would_pass(run, second, at)
+    hidden_row_is_held(run.task, run.trace, at, id)
+    hidden_row_is_held(run.second(), second, place, id)
+  }
 }
 
 // ## The second plan
@@ -419,7 +708,7 @@ proof fn nobody_changes(run: Repeat, second: Trace, later: Moment, person_id: In
 }
 
 proof fn same_rows_wait(run: Repeat, second: Trace, hold: Hold) {
-  require run.is_traced_by(second)
+  require run.is_traced_by(second), run.is_matched_by(second)
   claim is_waiting(run.second(), second.matches, hold) == run.after.held.has(hold)
 
   prove every at, row in run.task.rows {
@@ -427,12 +716,14 @@ proof fn same_rows_wait(run: Repeat, second: Trace, hold: Hold) {
       == is_hold_for(run.again[run.place_of(at)], second.matches[run.place_of(at)], hold)
   } by {
     row_ends_alike(run, second, at, run.place_of(at))
+    if run.was_held(at) { row_has_the_same_doubt(run, second, at, run.place_of(at)) }
   }
 }
 
 proof fn traced_repeat_is_empty(run: Repeat, second: Trace, later: Moment, planned: Plan) {
   require run.is_valid(),
-    is_planned_by(run.second(), run.after.held, later, planned, second.first, second.matches)
+    is_planned_by(run.second(), later, planned, second),
+    second.held == run.after.held
   claim is_empty(planned)
 
   repeat_is_traced(run, second)
@@ -470,13 +761,11 @@ proof fn right_repeat_is_empty(
 
   spec run = Repeat { task, now, trace, after, again }
   outcome_has_unique_ids(task, now, trace, after)
-  prove every first: List<Match> {
-    every matches: List<Match> {
-      if is_planned_by(run.second(), after.held, later, planned, first, matches) {
-        is_empty(planned)
-      }
+  prove every second: Trace {
+    if is_planned_by(run.second(), later, planned, second) and second.held == after.held {
+      is_empty(planned)
     }
   } by {
-    traced_repeat_is_empty(run, Trace { first, matches }, later, planned)
+    traced_repeat_is_empty(run, second, later, planned)
   }
 }

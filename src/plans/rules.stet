@@ -170,6 +170,107 @@ spec fn holds_taken_emails(task: Task, first: [Match], matches: [Match]) -> Bool
     and holds_no_free_row(task, first, matches)
 }
 
+// ## Hidden matches
+
+// Personnel lists this person, and its own values for them don't fit its row.
+spec fn is_hidden(task: Task, row: Entry, person_id: Int) -> Bool {
+  task.roster == :personnel
+    and not task.is_decided(row)
+    and task.people.get(person_id) is some(person)
+    and current_entry(person, :personnel) is some(shown)
+    and shown.id != row.id
+    and not matching.vouches_for(person.personnel, row)
+}
+
+spec fn holds_hidden_matches(task: Task, plain: [Match], wary: [Match]) -> Bool {
+  plain.size == task.rows.size and wary.size == task.rows.size and every at, row in task.rows {
+    if plain[at] is :person(person_id) and is_hidden(task, row, person_id) {
+      wary[at] is :held(_, candidates) and candidates == [person_id]
+    } else {
+      wary[at] == plain[at]
+    }
+  }
+}
+
+// These rows could all go to their people, if no hidden match were held.
+spec fn could_pass(task: Task, plain: [Match], first: [Match], group: [Entry]) -> Bool {
+  every at, row in task.rows {
+    every person_id: Int {
+      if group.has(row)
+          and plain.get(at) is some(found)
+          and found is :person(_)
+          and takes_email(task, row, found)
+          and standing_email(task, first, person_id) == row.email {
+        has_giver(task, plain, group, person_id)
+      }
+    }
+  }
+}
+
+spec fn has_giver(task: Task, plain: [Match], group: [Entry], person_id: Int) -> Bool {
+  any giver, other in task.rows {
+    group.has(other)
+      and plain.get(giver) == :person(person_id)
+      and takes_email(task, other, :person(person_id))
+  }
+}
+
+spec fn would_pass(task: Task, plain: [Match], first: [Match], row: Entry) -> Bool {
+  opaque
+
+  any group: List<Entry> { could_pass(task, plain, first, group) and group.has(row) }
+}
+
+// A hidden match that would be held anyway, for taking an email, has that as its doubt.
+spec fn has_hidden_doubts(task: Task, plain: [Match], first: [Match]) -> Bool {
+  opaque
+
+  every at, row in task.rows {
+    if plain.get(at) is some(:person(person_id)) and is_hidden(task, row, person_id) {
+      first.get(at) is some(:held(doubt, _))
+        and doubt == if would_pass(task, plain, first, row) { :hidden_match } else { :email_taken }
+    }
+  }
+}
+
+// ## Holds that last
+
+spec fn candidates_left(task: Task, matches: [Match], hold: Hold) -> [Int] {
+  claim every person_id: Int {
+    result.has(person_id)
+      == (hold.candidates.has(person_id)
+        and task.people.has(person_id)
+        and not matches.has(:person(person_id)))
+  }
+
+  hold.candidates.filter(id => task.people.has(id) and not matches.has(:person(id)))
+}
+
+// The hold's row has been sent again, at `at`, and would make a new person.
+spec fn lasts(task: Task, matches: [Match], at: Int, hold: Hold) -> Bool {
+  task.rows.get(at) is some(row)
+    and row.id == hold.entry.id
+    and (row.email == hold.entry.email or respelled(hold.entry.email) == row.email)
+    and not task.is_decided(row)
+    and matches.get(at) == :newcomer
+    and not candidates_left(task, matches, hold).is_empty()
+}
+
+spec fn keeps_holds(task: Task, held: [Hold], matches: [Match], kept: [Match]) -> Bool {
+  opaque
+
+  matches.size == task.rows.size and kept.size == task.rows.size and every at in 0..kept.size {
+    (kept[at] == matches[at] or any hold in held { lasts(task, matches, at, hold) })
+      and every hold in held {
+        if lasts(task, matches, at, hold) {
+          kept[at] is :held(doubt, candidates)
+            and doubt == hold.doubt
+            and candidates == candidates_left(task, matches, hold)
+        }
+      }
+  }
+}
+
 // ## A whole plan
 
 spec fn are_right_matches(task: Task, first: [Match]) -> Bool {
@@ -177,8 +278,27 @@ spec fn are_right_matches(task: Task, first: [Match]) -> Bool {
     and every at, row in task.rows { task.is_right_match(row, first[at]) }
 }
 
-spec fn are_settled(task: Task, first: [Match], matches: [Match]) -> Bool {
-  are_right_matches(task, first) and holds_taken_emails(task, first, matches)
+// How a plan came about. Each list of matches holds more rows than the one before.
+data Trace {
+  held: List<Hold>,      // the holds from before
+  plain: List<Match>,    // by id and email
+  wary: List<Match>,     // with hidden matches held
+  first: List<Match>,    // with the holds that last
+  matches: List<Match>,  // with taken emails held
+}
+
+spec fn are_settled(task: Task, trace: Trace) -> Bool {
+  are_right_matches(task, trace.plain)
+    and holds_doubtful_rows(task, trace)
+    and holds_taken_emails(task, trace.first, trace.matches)
+}
+
+spec fn holds_doubtful_rows(task: Task, trace: Trace) -> Bool {
+  opaque
+
+  holds_hidden_matches(task, trace.plain, trace.wary)
+    and keeps_holds(task, trace.held, trace.wary, trace.first)
+    and has_hidden_doubts(task, trace.plain, trace.first)
 }
 
 spec fn has_newcomers(task: Task, matches: [Match], planned: Plan) -> Bool {
@@ -275,26 +395,19 @@ spec fn has_changes(task: Task, matches: [Match], now: Moment, changes: [Change]
     }
 }
 
-spec fn is_planned_by(
-  task: Task,
-  held: [Hold],
-  now: Moment,
-  planned: Plan,
-  first: [Match],
-  matches: [Match],
-) -> Bool {
+spec fn is_planned_by(task: Task, now: Moment, planned: Plan, trace: Trace) -> Bool {
   opaque
 
-  are_settled(task, first, matches)
-    and has_newcomers(task, matches, planned)
-    and has_holds(task, matches, held, planned)
-    and has_changes(task, matches, now, planned.changes)
+  are_settled(task, trace)
+    and has_newcomers(task, trace.matches, planned)
+    and has_holds(task, trace.matches, trace.held, planned)
+    and has_changes(task, trace.matches, now, planned.changes)
 }
 
-// It follows from matching each row by id and email, and then holding those that take an email.
+// It follows from matching each row by id and email, and then holding those that are doubtful.
 spec fn is_right_plan(task: Task, held: [Hold], now: Moment, planned: Plan) -> Bool {
-  any first: List<Match> {
-    any matches: List<Match> { is_planned_by(task, held, now, planned, first, matches) }
+  any trace: Trace {
+    is_planned_by(task, now, planned, trace) and trace.held == held
   }
 }
 
