@@ -990,37 +990,46 @@ test "the server agrees with a plain model, over histories in which emails fall 
   with_server(() => _ = play_history(u64(each(0..10)), 80, is_roomy: true))
 }
 
-// plans/promises.stet supposes that what's stored is valid, and that a plan is saved as it says.
+// plans/promises.stet supposes that what's stored is valid, that everyone whom a snapshot concerns
+// is read, and that a plan is saved as it says.
 test "the database saves a plan as the proofs suppose" {
-  var steps = List<(matching.Task, List<matching.Hold>, Moment, plans.Stored)>()
+  var steps = List<(matching.Task, plans.Stored, Moment, plans.Stored)>()
   with_server(() => {
     var history = History { rng: random.new(2) }
-    for _ in 0..60 {
+    for step in 0..120 {
+      history.is_roomy = step >= 60
       roster = history.one_of(Roster.all)
       rows = history.snapshot(roster)
-      before = read_stored(roster)
+      entries = json.decode<List<people.Entry>>(json.encode(rows))
+      (before, seen) = (read_stored(roster), read_stored(roster, entries))
       wait(1s)
       _ = post_rows(roster, rows)
-      entries = json.decode<List<people.Entry>>(json.encode(rows))
       task = matching.Task { people: before.people, roster, rows: entries, decision: none }
       after = read_stored(roster)
 
       // The time only shows in whoever was dropped.
       now = after.people.filter_map((_, person) => person.listing(roster)?.dropped_at).max()
         else Moment.epoch()
-      steps.push((task, before.held, now, after))
+      steps.push((task, seen, now, after))
     }
   })
 
-  expect steps.size == 60
+  expect steps.size == 120
   claim every step in steps { plans.leads_to(step.0, step.1, step.2, step.3) }
 }
 
-fn read_stored(roster: Roster) -> plans.Stored {
+// Reads everyone, or just those whom some rows concern.
+fn read_stored(roster: Roster, rows: List<people.Entry>? = none) -> plans.Stored {
   with db.Pool = db.new_pool(), db.Db = test_db.of_scene() {
-    db.snapshot(tx => plans.Stored {
-      people: directory.as_listed(edit tx, tx.all<Int>("select id from {access.persons()}")),
-      held: directory.held_rows(edit tx, roster),
+    db.snapshot(tx => {
+      held = directory.held_rows(edit tx, roster)
+      found = if rows is some(sent) {
+        directory.concerned(edit tx, roster, held, sent)
+      } else {
+        directory.as_listed(edit tx, tx.all<Int>("select id from {access.persons()}"))
+      }
+
+      plans.Stored { people: found, held }
     })
   }
 }

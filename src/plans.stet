@@ -1,6 +1,12 @@
 // Works out what a snapshot changes. A plan's listings and holds are all for the snapshot's own
 // list, so it can't touch what another source said.
-part plans/doubts, plans/rules, plans/promises, plans/lemmas, plans/doubt_lemmas, plans/repeats
+part plans/doubts
+part plans/rules
+part plans/promises
+part plans/lemmas
+part plans/doubt_lemmas
+part plans/concerns
+part plans/repeats
 
 import unicode
 import ./matching {

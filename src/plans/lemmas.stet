@@ -73,17 +73,21 @@ proof fn saving_gives_outcome(
   held_matches_fit(task, trace)
 }
 
-proof fn has_a_trace(task: Task, held: List<Hold>, now: Moment, after: Stored) {
-  require leads_to(task, held, now, after)
-  claim any trace: Trace { is_outcome(task, now, trace, after) and trace.held == held }
+proof fn has_a_trace(task: Task, seen: Stored, now: Moment, after: Stored) {
+  require leads_to(task, seen, now, after)
+  claim any trace: Trace {
+    is_outcome(task, now, trace, after) and trace.held == seen.held
+  }
 
-  spec planned = plan(task.people, task.roster, held, task.rows, now, task.decision)
+  spec planned = plan(seen.people, task.roster, seen.held, task.rows, now, task.decision)
+  narrowed_task_is_valid(task, seen)
+  planning_is_right(task, seen, now, planned)
   prove every trace: Trace {
-    if is_planned_by(task, now, planned, trace) and trace.held == held {
+    if is_planned_by(task, now, planned, trace) and trace.held == seen.held {
       is_outcome(task, now, trace, after)
     }
   } by {
-    saving_gives_outcome(task, held, now, planned, trace, after)
+    saving_gives_outcome(task, seen.held, now, planned, trace, after)
   }
 }
 

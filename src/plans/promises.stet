@@ -2,7 +2,7 @@
 // says. That directory.save does so is only tested.
 part of plans
 
-// Everyone, and the rows of one list that are held.
+// People, and the rows of one list that are held.
 pub data Stored { people: People, held: List<Hold> }
 
 // Each change replaces a listing, each newcomer becomes one new person, and nothing else is
@@ -65,16 +65,17 @@ spec fn are_held_once(held: [Hold]) -> Bool {
   }
 }
 
-// Planning the task, and saving that plan, leaves `after`.
-pub spec fn leads_to(task: Task, held: List<Hold>, now: Moment, after: Stored) -> Bool {
+// Planning the task from what was read, and saving that plan, leaves `after`. `task` has everyone.
+pub spec fn leads_to(task: Task, seen: Stored, now: Moment, after: Stored) -> Bool {
   task.is_valid()
-    and have_distinct_ids(held)
-    and plan(task.people, task.roster, held, task.rows, now, task.decision) returns _
+    and have_distinct_ids(seen.held)
+    and covers(seen, task)
+    and plan(seen.people, task.roster, seen.held, task.rows, now, task.decision) returns _
     and is_saved(
       task.people,
       task.roster,
-      held,
-      plan(task.people, task.roster, held, task.rows, now, task.decision),
+      seen.held,
+      plan(seen.people, task.roster, seen.held, task.rows, now, task.decision),
       after,
     )
 }
@@ -85,11 +86,11 @@ spec fn is_applied(after: Stored, roster: Roster, row: Entry) -> Bool {
 
 // Each row is either applied or held, and nothing else is held. Whoever the list has afterward has
 // a row that was applied, or may be a row that's held.
-pub proof fn each_row_is_applied_or_held(task: Task, held: List<Hold>, now: Moment, after: Stored) {
-  require leads_to(task, held, now, after)
+pub proof fn each_row_is_applied_or_held(task: Task, seen: Stored, now: Moment, after: Stored) {
+  require leads_to(task, seen, now, after)
   claim keeps_each_row(task, after)
 
-  has_a_trace(task, held, now, after)
+  has_a_trace(task, seen, now, after)
   prove every trace: Trace {
     if is_outcome(task, now, trace, after) { keeps_each_row(task, after) }
   } by {
@@ -110,11 +111,11 @@ spec fn keeps_each_row(task: Task, after: Stored) -> Bool {
 }
 
 // No plan gives one id to two people or to two holds, which the database would refuse.
-pub proof fn ids_stay_unique(task: Task, held: List<Hold>, now: Moment, after: Stored) {
-  require leads_to(task, held, now, after)
+pub proof fn ids_stay_unique(task: Task, seen: Stored, now: Moment, after: Stored) {
+  require leads_to(task, seen, now, after)
   claim has_unique_ids(after.people, task.roster) and have_distinct_ids(after.held)
 
-  has_a_trace(task, held, now, after)
+  has_a_trace(task, seen, now, after)
   prove every trace: Trace {
     if is_outcome(task, now, trace, after) {
       has_unique_ids(after.people, task.roster) and have_distinct_ids(after.held)
@@ -125,11 +126,11 @@ pub proof fn ids_stay_unique(task: Task, held: List<Hold>, now: Moment, after: S
 }
 
 // Nobody is mistaken for someone else, or dropped by mistake, in an upload or a decision.
-pub proof fn nobody_is_mistaken(task: Task, held: List<Hold>, now: Moment, after: Stored) {
-  require leads_to(task, held, now, after)
+pub proof fn nobody_is_mistaken(task: Task, seen: Stored, now: Moment, after: Stored) {
+  require leads_to(task, seen, now, after)
   claim keeps_identities(task, after)
 
-  has_a_trace(task, held, now, after)
+  has_a_trace(task, seen, now, after)
   prove every trace: Trace {
     if is_outcome(task, now, trace, after) { keeps_identities(task, after) }
   } by {
@@ -173,11 +174,11 @@ spec fn keeps_identities(task: Task, after: Stored) -> Bool {
 
 // Unless the administrator says so, a held row that's sent with the same id and email only makes a
 // new person once each of its candidates has another row, or is no longer in the directory.
-pub proof fn no_hold_slips_through(task: Task, held: List<Hold>, now: Moment, after: Stored) {
-  require leads_to(task, held, now, after)
-  claim creates_no_double(task, held, after)
+pub proof fn no_hold_slips_through(task: Task, seen: Stored, now: Moment, after: Stored) {
+  require leads_to(task, seen, now, after)
+  claim creates_no_double(task, seen.held, after)
 
-  has_a_trace(task, held, now, after)
+  has_a_trace(task, seen, now, after)
   prove every trace: Trace {
     if is_outcome(task, now, trace, after) { creates_no_double(task, trace.held, after) }
   } by {
@@ -208,15 +209,15 @@ spec fn has_another_row(task: Task, after: Stored, row: Entry, person_id: Int) -
 // A row that the administrator has decided is applied, to the person they chose or to a new one.
 pub proof fn a_decision_is_carried_out(
   task: Task,
-  held: List<Hold>,
+  seen: Stored,
   now: Moment,
   after: Stored,
   row: Entry,
 ) {
-  require leads_to(task, held, now, after), task.rows.has(row), task.is_decided(row)
+  require leads_to(task, seen, now, after), task.rows.has(row), task.is_decided(row)
   claim goes_to(task, after, row, task.decision?.person_id)
 
-  has_a_trace(task, held, now, after)
+  has_a_trace(task, seen, now, after)
   prove every trace: Trace {
     if is_outcome(task, now, trace, after) { goes_to(task, after, row, task.decision?.person_id) }
   } by {
@@ -235,15 +236,15 @@ spec fn goes_to(task: Task, after: Stored, row: Entry, chosen: Int?) -> Bool {
 // snapshot. `group` has their rows.
 pub proof fn swapped_emails_are_applied(
   task: Task,
-  held: List<Hold>,
+  seen: Stored,
   now: Moment,
   after: Stored,
   group: List<Entry>,
 ) {
-  require leads_to(task, held, now, after), only_swaps(task, group)
+  require leads_to(task, seen, now, after), only_swaps(task, group)
   claim are_applied_by_id(task, after, group)
 
-  has_a_trace(task, held, now, after)
+  has_a_trace(task, seen, now, after)
   prove every trace: Trace {
     if is_outcome(task, now, trace, after) { are_applied_by_id(task, after, group) }
   } by {
@@ -276,11 +277,11 @@ spec fn are_applied_by_id(task: Task, after: Stored, group: [Entry]) -> Bool {
 
 // Unless the administrator accepts it, nobody gets an email that's new to them and that another
 // active person also shows.
-pub proof fn no_email_is_taken(task: Task, held: List<Hold>, now: Moment, after: Stored) {
-  require leads_to(task, held, now, after)
+pub proof fn no_email_is_taken(task: Task, seen: Stored, now: Moment, after: Stored) {
+  require leads_to(task, seen, now, after)
   claim shares_no_new_email(task, after)
 
-  has_a_trace(task, held, now, after)
+  has_a_trace(task, seen, now, after)
   prove every trace: Trace {
     if is_outcome(task, now, trace, after) { shares_no_new_email(task, after) }
   } by {
@@ -306,23 +307,26 @@ spec fn shares_no_new_email(task: Task, after: Stored) -> Bool {
 }
 
 // Sending the same rows again changes nothing, in any order and at any time. That's so after a
-// decision about them too.
+// decision about them too. `people` is whoever is read the second time.
 pub proof fn a_repeat_changes_nothing(
   task: Task,
-  held: List<Hold>,
+  seen: Stored,
   now: Moment,
   after: Stored,
   again: List<Entry>,
+  people: People,
   later: Moment,
 ) {
-  require leads_to(task, held, now, after), are_same_rows(task.rows, again)
-  claim if plan(after.people, task.roster, after.held, again, later) returns planned {
-    is_empty(planned)
-  }
+  require leads_to(task, seen, now, after), are_same_rows(task.rows, again)
+  require covers(Stored { people, held: after.held }, repeat_of(task, after, again))
+  claim if plan(people, task.roster, after.held, again, later) returns planned { is_empty(planned) }
 
-  has_a_trace(task, held, now, after)
-  ids_stay_unique(task, held, now, after)
-  if plan(after.people, task.roster, after.held, again, later) returns planned {
+  has_a_trace(task, seen, now, after)
+  ids_stay_unique(task, seen, now, after)
+  if plan(people, task.roster, after.held, again, later) returns planned {
+    spec reread = Stored { people, held: after.held }
+    narrowed_task_is_valid(repeat_of(task, after, again), reread)
+    planning_is_right(repeat_of(task, after, again), reread, later, planned)
     prove every trace: Trace {
       if is_outcome(task, now, trace, after) { is_empty(planned) }
     } by {
@@ -343,22 +347,22 @@ spec fn is_empty(planned: Plan) -> Bool {
 }
 
 // A decision isn't sent the snapshot, and works it out from what was saved. It gets the same rows,
-// whatever the other list has done since. `people` is everyone by then.
+// whatever the other list has done since. `people` is whoever it reads.
 pub proof fn the_snapshot_is_recovered(
   task: Task,
-  held: List<Hold>,
+  seen: Stored,
   now: Moment,
   after: Stored,
   people: People,
 ) {
-  require leads_to(task, held, now, after), have_same_list(after.people, people, task.roster)
+  require leads_to(task, seen, now, after), have_same_list(after.people, people, task.roster)
   claim are_same_rows(task.rows, last_snapshot(people, task.roster, after.held))
 
-  has_a_trace(task, held, now, after)
-  ids_stay_unique(task, held, now, after)
+  has_a_trace(task, seen, now, after)
+  ids_stay_unique(task, seen, now, after)
 
   // Each row is saved as a hold or a listing, and no such listing is taken for a candidate's.
-  each_row_is_applied_or_held(task, held, now, after)
+  each_row_is_applied_or_held(task, seen, now, after)
   prove every trace: Trace {
     if is_outcome(task, now, trace, after) { applied_are_no_candidates(task, after) }
   } by {
@@ -368,9 +372,15 @@ pub proof fn the_snapshot_is_recovered(
   saved_rows_are_recovered(task, after, people)
 }
 
+// `others` has the same listings in this list, but may leave out any that were dropped.
 spec fn have_same_list(people: People, others: People, roster: Roster) -> Bool {
   every person_id: Int {
-    (if people.get(person_id) is some(person) { listing_in(person, roster) } else { none })
-      == if others.get(person_id) is some(person) { listing_in(person, roster) } else { none }
+    listing_of(people, roster, person_id) == listing_of(others, roster, person_id)
+      or (not others.has(person_id)
+        and listing_of(people, roster, person_id)?.dropped_at is not none)
   }
+}
+
+spec fn listing_of(people: People, roster: Roster, person_id: Int) -> Listing? {
+  listing_in(try people.get(person_id), roster)
 }
