@@ -6,7 +6,8 @@
   contractor is hired, those four pass to personnel. The contractor list always owns the agency.
   People own their preferred name and location, and their phone once they've set one.
 - **Which matches are doubtful?** An identifier is trusted. An email is trusted only if it points
-  to one current person, whose name agrees.
+  to one current person, whose name agrees. If personnel lists them, a personnel row has to agree
+  with personnel's own values.
 - **Must emails be unique?** The spec doesn't ask for it, and insisting would sometimes keep a listed
   person inactive, or block a reversal. So a row that would take someone else's email is held, but
   two people can end up sharing one.
@@ -14,13 +15,13 @@
   reversed newest first.
 - **Are `weiß@` and `weiss@` one address?** They're taken as two, since mail to one needn't reach the
   other. A list that spells an email both ways over time is still matched by its ids.
-- **What should a reversal remember?** Only the row that a removed person was created from. If the
-  other list's row is sent first, they start again without their own edits. If the other list still
-  has them, under another email, sending the reversed snapshot again makes a second person. The
-  alternative is to hold such rows.
-- **Does a held row count as listing someone?** Only if it has their id. So personnel can deactivate
-  someone whom a held contractor's row may be, until that's decided. The alternative is to keep them
-  active, which would let a doubtful row keep a leaver's access.
+- **What if one snapshot's emails were those of millions of leavers?** Each is a candidate of a held
+  row, so each is read. A million have been tried, but far more would pass a request's 2 GiB. The
+  alternative is to limit a hold's candidates.
+- **Should an email that was saved with a stray dot match before it's mended?** It doesn't. Until its
+  list sends that person again, `İPEK@` finds them neither in a filter nor from a row with an unknown
+  id, which makes a new person. For a leaver, that may be for ever. The alternative is a migration
+  that rewrites the lists' history.
 
 ## Rules that must always hold
 1. Uploading the same snapshot twice changes nothing the second time.
@@ -37,6 +38,8 @@
 10. A held row never becomes a new person without the administrator, while it has the same id and
     email and one of its candidates is in the directory with no other row.
 11. Leavers whom a snapshot doesn't concern never change its answer.
+12. Contractor values that a profile doesn't show never give it to a new personnel id, without the
+    administrator.
 
 ## Other rules
 - A snapshot with a bad row, or with two rows that share an id or an email, is refused whole. No
@@ -45,7 +48,8 @@
 - Spaces around a value are ignored, and a blank is the same as no value. Emails and group names are
   put in lower case, also in a filter, and otherwise keep their letters. `İ` becomes a plain `i`,
   whether it's typed as one character or two. An id's case counts.
-- A value that an older build spelled another way is mended by its list's next upload.
+- A value that an older build spelled another way is mended by its list's next upload. A hold or a
+  removed person is still known by the row that it came from.
 - Names agree if they differ only in case, so `Weiß` agrees with `WEISS`. Accents count, but not
   whether one was typed as one character or two. In a name, `ı` and `İ` aren't paired with `I` and `i`.
 - An agency in a personnel row is accepted, and never shown. A contractor's agency goes once only
@@ -54,7 +58,9 @@
 - A leaver's profile keeps the values of the last list that had them, and has no groups.
 - A dropped person's id stays theirs, and brings them back. If an unknown id is matched to someone
   who had another in that list, it replaces the old one.
-- While a row is held, its list doesn't drop the people that it may be. The other list still can.
+- While a row is held, its list doesn't drop the people that it may be.
+- A held row lists someone only if it has their id, so the other list can deactivate its candidate.
+- A row that was never held, with an email that someone has just given up, makes a new person.
 - A held row with a known id keeps or makes its person active, with the values that they had.
 - A list's holds are worked out again at each of its uploads and decisions, and not at the other
   list's. A hold that changes gets a new id.
@@ -62,6 +68,7 @@
   while its list sends that id and email. It keeps the candidates who are still in the directory,
   leavers included, and to whom no other row is matched by id, email or decision. With none left, or
   if its email points to somebody, it's treated as a fresh row.
+- A row that's held as `hidden_match` isn't matched, so it takes no candidate from another hold.
 - A held row can be matched to anyone who has no other row in that list. A row with a known id can
   only be matched to that id's person. Two existing people can't be merged.
 - Two active people share an email only if the admin accepts that, or if an email that someone had
@@ -73,6 +80,8 @@
 - A reversal removes anyone whom it leaves on neither list, even as a leaver. If the id and email that
   they were created from are uploaded again as someone new, they get back their person id, own edits
   and token. If several removed people were created from those, it's the last to be removed.
+- A reversal remembers only the row that a removed person was created from. So sending a reversed
+  snapshot again can make a second person, if the other list has them under another email.
 - A person's token is refused while they're inactive, and works again if they're reactivated.
   It can be replaced at any time, even while a reversal has removed them.
 - On each copy of the server, a token has two reads and two writes running at once. Its others wait,
