@@ -69,10 +69,7 @@ pub fn plan(
   prove if task.is_valid() and have_distinct_ids(held) {
     are_settled(task, trace) and fit_together(task, matches)
   } by {
-    prove are_right_matches(task, plain)
     right_matches_fit(task, plain)
-    doubtful_matches_fit(task, trace)
-    held_matches_fit(task, trace)
   }
 
   var result = Plan {}, holds = List<Hold>()
@@ -102,9 +99,7 @@ pub fn plan(
   prove if task.is_valid() and have_distinct_ids(held) {
     is_planned_by(task, now, result, trace)
   } by {
-    prove has_changes(task, matches, now, result.changes)
     prove has_holds(task, matches, held, result)
-    prove has_newcomers(task, matches, result)
   }
 
   result

@@ -42,20 +42,11 @@ proof fn match_is_right_for_everyone(task: Task, seen: Stored, row: Entry, found
   require covers(seen, task), task.rows.has(row), narrowed(task, seen).is_right_match(row, found)
   claim task.is_right_match(row, found)
 
+  // Everyone whom a row names or points to has been read.
   spec narrow = narrowed(task, seen)
-  prove every other in task.rows { narrow.is_unknown(other) == task.is_unknown(other) }
-  prove every other in task.rows {
-    every id: Int { narrow.names(other, id) == task.names(other, id) }
-  }
-
   prove every id: Int { narrow.is_named(id) == task.is_named(id) }
   prove every other in task.rows {
     every id: Int { narrow.points_to(other, id) == task.points_to(other, id) }
-  }
-
-  prove every id: Int { narrow.is_contested(row, id) == task.is_contested(row, id) }
-  prove every id: Int {
-    if task.points_to(row, id) { narrow.doubt(row, id) == task.doubt(row, id) }
   }
 }
 
@@ -80,8 +71,6 @@ proof fn emails_are_taken_alike(task: Task, seen: Stored, matches: [Match], firs
   spec narrow = narrowed(task, seen)
   prove every at, row in task.rows {
     takes_email(narrow, row, matches[at]) == takes_email(task, row, matches[at])
-  } by {
-    if matches[at] is :person(id) { prove is_about(matches[at], id) and seen.people.has(id) }
   }
 
   prove every at, row in task.rows {
@@ -122,10 +111,6 @@ proof fn same_groups_pass(task: Task, narrow: Task, plain: [Match], first: [Matc
 
   prove every group: List<Entry> {
     could_pass(narrow, plain, first, group) == could_pass(task, plain, first, group)
-  } by {
-    prove every id: Int {
-      has_giver(narrow, plain, group, id) == has_giver(task, plain, group, id)
-    }
   }
 }
 
@@ -209,7 +194,6 @@ proof fn plan_is_right_for_everyone(
   require is_planned_by(narrowed(task, seen), now, planned, trace)
   claim is_planned_by(task, now, planned, trace)
 
-  narrowed_task_is_valid(task, seen)
   held_matches_fit(narrowed(task, seen), trace)
   trace_is_right_for_everyone(task, seen, trace)
   changes_are_right_for_everyone(task, seen, trace.matches, now, planned.changes)

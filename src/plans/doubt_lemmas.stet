@@ -32,9 +32,6 @@ proof fn whole_hold_lasts(
   require task.decision is none, task.rows.get(at) == hold.entry, matches.get(at) == :newcomer
   require every id in hold.candidates { task.people.has(id) and not matches.has(:person(id)) }
   claim kept.get(at) is some(found) and is_hold_for(hold.entry, found, hold)
-
-  prove candidates_left(task, matches, hold) == hold.candidates
-  prove lasts(task, matches, at, hold)
 }
 
 proof fn hidden_row_is_held(task: Task, trace: Trace, at: Int, person_id: Int) {
@@ -44,8 +41,6 @@ proof fn hidden_row_is_held(task: Task, trace: Trace, at: Int, person_id: Int) {
   spec passes = would_pass(task, trace.plain, trace.first, task.rows[at])
   claim trace.first.get(at) is some(:held(doubt, _))
     and doubt == if passes { :hidden_match } else { :email_taken }
-
-  prove has_hidden_doubts(task, trace.plain, trace.first)
 }
 
 // A row that names someone is matched to them.
@@ -60,18 +55,11 @@ spec fn follow_names(task: Task, matches: [Match]) -> Bool {
 proof fn kept_holds_fit(task: Task, held: [Hold], matches: [Match], kept: [Match]) {
   require task.is_valid(), follow_names(task, matches), keeps_holds(task, held, matches, kept)
   claim fit_together(task, kept)
-
-  kept_rows_were_new(task, held, matches, kept)
-  prove are_apart(task, kept)
 }
 
 proof fn hidden_matches_fit(task: Task, plain: [Match], wary: [Match]) {
   require task.is_valid(), follow_names(task, plain), holds_hidden_matches(task, plain, wary)
   claim follow_names(task, wary)
-
-  prove every at in 0..wary.size {
-    every id: Int { is_about(wary[at], id) == is_about(plain[at], id) }
-  }
 }
 
 // What most proofs need to know of `holds_doubtful_rows`.
@@ -93,7 +81,6 @@ proof fn doubtful_matches_fit(task: Task, trace: Trace) {
   right_matches_fit(task, trace.plain)
   hidden_matches_fit(task, trace.plain, trace.wary)
   kept_rows_were_new(task, trace.held, trace.wary, trace.first)
-  kept_holds_fit(task, trace.held, trace.wary, trace.first)
 }
 
 // ## Trying a snapshot without holding its hidden matches
@@ -122,15 +109,6 @@ proof fn candidate_is_kept_in_both(
       and not others.has(:person(person_id)) {
     others_kept.get(at) is some(other) and is_about(other, person_id)
   }
-
-  prove every hold in held {
-    if lasts(task, matches, at, hold)
-        and candidates_left(task, matches, hold).has(person_id)
-        and others.get(at) == :newcomer
-        and not others.has(:person(person_id)) {
-      candidates_left(task, others, hold).has(person_id) and lasts(task, others, at, hold)
-    }
-  }
 }
 
 proof fn trial_is_alike(
@@ -145,8 +123,6 @@ proof fn trial_is_alike(
   require keeps_holds(task, held, wary, first), keeps_holds(task, held, plain, tried)
   claim is_alike(task, plain, first, tried)
 
-  hidden_matches_fit(task, plain, wary)
-  kept_holds_fit(task, held, plain, tried)
   kept_holds_fit(task, held, wary, first)
   kept_rows_were_new(task, held, plain, tried)
   kept_rows_were_new(task, held, wary, first)
@@ -157,13 +133,10 @@ proof fn trial_is_alike(
       standing_email_by_row(task, tried, at, person_id)
       standing_email_by_row(task, first, at, person_id)
     } else if tried.find_where(found => is_about(found, person_id)) is some(at) {
-      prove not wary.has(:person(person_id))
       candidate_is_kept_in_both(task, held, plain, tried, wary, first, at, person_id)
       standing_email_by_row(task, first, at, person_id)
     } else if first.find_where(found => is_about(found, person_id)) is some(at) {
-      prove not plain.has(:person(person_id))
       candidate_is_kept_in_both(task, held, wary, first, plain, tried, at, person_id)
-      prove is_about(tried[at], person_id)
     }
   }
 }

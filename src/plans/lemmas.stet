@@ -80,7 +80,6 @@ proof fn has_a_trace(task: Task, seen: Stored, now: Moment, after: Stored) {
   }
 
   spec planned = plan(seen.people, task.roster, seen.held, task.rows, now, task.decision)
-  narrowed_task_is_valid(task, seen)
   planning_is_right(task, seen, now, planned)
   prove every trace: Trace {
     if is_planned_by(task, now, planned, trace) and trace.held == seen.held {
@@ -250,7 +249,8 @@ proof fn new_persons_hold_is_over(task: Task, trace: Trace, at: Int, hold: Hold,
   claim trace.first.has(:person(person_id))
 
   kept_rows_were_new(task, trace.held, trace.wary, trace.first)
-  prove not lasts(task, trace.wary, at, hold)
+
+  // The hold would have lasted if this candidate were left.
   prove not candidates_left(task, trace.wary, hold).has(person_id)
 }
 
@@ -282,16 +282,6 @@ proof fn matched_person_has_the_id(
 proof fn holds_are_kept(task: Task, now: Moment, trace: Trace, after: Stored) {
   require is_outcome(task, now, trace, after)
   claim creates_no_double(task, trace.held, after)
-
-  prove every at, row in task.rows {
-    every person_id, later in after.people {
-      if current_entry(later, task.roster) == row and not task.people.has(person_id) {
-        trace.first[at] is :newcomer
-      }
-    }
-  } by {
-    id_comes_from_row(task, now, trace, after, at, person_id)
-  }
 
   prove every hold in trace.held {
     every at, row in task.rows {
@@ -492,16 +482,12 @@ proof fn swapped_email_is_given_up(
 
   standing_email_is_old(task, first, person_id)
   spec person = task.people[person_id]
-  prove any own in task.rows { group.has(own) and has_id(person, task.roster, own.id) }
 
   // Their own row has another email, so it gives this one up.
   prove every giver, own in task.rows {
     if group.has(own) and has_id(person, task.roster, own.id) {
       first[giver] == :person(person_id) and takes_email(task, own, :person(person_id))
     }
-  } by {
-    prove task.names(own, person_id)
-    standing_email_by_row(task, first, giver, person_id)
   }
 }
 

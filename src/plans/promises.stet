@@ -325,7 +325,6 @@ pub proof fn a_repeat_changes_nothing(
   ids_stay_unique(task, seen, now, after)
   if plan(people, task.roster, after.held, again, later) returns planned {
     spec reread = Stored { people, held: after.held }
-    narrowed_task_is_valid(repeat_of(task, after, again), reread)
     planning_is_right(repeat_of(task, after, again), reread, later, planned)
     prove every trace: Trace {
       if is_outcome(task, now, trace, after) { is_empty(planned) }

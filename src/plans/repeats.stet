@@ -39,8 +39,6 @@ proof fn held_row_names_the_same(run: Repeat, at: Int) {
   prove not run.task.is_decided(row)
   prove every person_id: Int {
     if run.second().names(row, person_id) { run.task.names(row, person_id) }
-  } by {
-    id_comes_from_row(run.task, run.now, run.trace, run.after, at, person_id)
   }
 }
 
@@ -67,7 +65,6 @@ proof fn candidate_is_unchanged(run: Repeat, at: Int, person_id: Int) {
     and later.contractor == person.contractor
 
   pointing_is_about(run.task, run.now, run.trace, run.after, at, person_id)
-  people_follow_matches(run.task, run.now, run.trace, run.after)
 }
 
 // Someone whom no row names now was there before, with the same values, and no row named them.
@@ -80,9 +77,7 @@ proof fn unnamed_is_as_before(run: Repeat, person_id: Int) {
 
   spec later = run.after.people[person_id]
   people_follow_matches(run.task, run.now, run.trace, run.after)
-  prove every row in run.task.rows { not has_id(later, run.task.roster, row.id) } by {
-    prove run.again.has(row) and not run.second().names(row, person_id)
-  }
+  prove every row in run.task.rows { not has_id(later, run.task.roster, row.id) }
 
   prove run.task.people.has(person_id)
 }
@@ -156,8 +151,6 @@ proof fn held_row_matches_the_same(run: Repeat, at: Int) {
   } by {
     held_row_has_the_same_doubt(run, at, person_id)
   }
-
-  prove run.task.is_right_match(row, run.trace.plain[at])
 }
 
 // The rules leave no choice.
@@ -537,10 +530,7 @@ proof fn same_people_stand(run: Repeat, second: Trace, at: Int, person_id: Int) 
     } else {
       email_is_standing_or_taken(run.task, run.now, run.trace, run.after, person_id)
       prove are_distinct(run.task.rows) and not run.task.is_decided(run.task.rows[at])
-      prove active_email(run.after.people[person_id]) != email
     }
-  } else {
-    prove not run.task.people.has(person_id)
   }
 }
 
@@ -555,8 +545,6 @@ proof fn giver_gives_again(run: Repeat, second: Trace, group: [Entry], person_id
         and takes_email(run.task, other, :person(person_id)) {
       has_giver(run.second(), second.plain, group, person_id)
     }
-  } by {
-    prove run.was_held(giver) and run.is_matched_again(giver, second.plain[run.place_of(giver)])
   }
 }
 
@@ -575,7 +563,6 @@ proof fn group_passes_again(run: Repeat, second: Trace, group: [Entry]) {
       }
     }
   } by {
-    prove run.is_matched_again(run.origin_of(place), second.plain[place])
     same_people_stand(run, second, run.origin_of(place), person_id)
     giver_gives_again(run, second, group, person_id)
   }
@@ -597,17 +584,6 @@ proof fn giver_gave_before(
   require moves(run.task, run.trace.first, run.trace.matches, person_id)
     or has_giver(run.second(), second.plain, group, person_id)
   claim has_giver(run.task, run.trace.plain, wider, person_id)
-
-  prove only_holds_more(run.task, run.trace.plain, run.trace.first)
-  prove every place, other in run.again {
-    if group.has(other)
-        and second.plain.get(place) == :person(person_id)
-        and takes_email(run.second(), other, :person(person_id)) {
-      has_giver(run.task, run.trace.plain, wider, person_id)
-    }
-  } by {
-    prove run.is_matched_again(run.origin_of(place), second.plain[place])
-  }
 }
 
 proof fn group_passed_before(run: Repeat, second: Trace, group: [Entry], wider: [Entry]) {
@@ -646,7 +622,6 @@ proof fn row_passed_before(run: Repeat, second: Trace, group: List<Entry>, at: I
   )
   prove are_distinct(run.task.rows) and run.is_widened(group, wider)
   group_passed_before(run, second, group, wider)
-  group_passes(run.task, run.trace.plain, run.trace.first, wider, run.task.rows[at])
 }
 
 proof fn same_rows_would_pass(run: Repeat, second: Trace, at: Int) {
@@ -661,7 +636,6 @@ proof fn same_rows_would_pass(run: Repeat, second: Trace, at: Int) {
     if could_pass(run.task, run.trace.plain, run.trace.first, group) and group.has(row) { passes }
   } by {
     group_passes_again(run, second, group)
-    group_passes(run.second(), second.plain, second.first, group, row)
   }
 
   prove every group: List<Entry> {
