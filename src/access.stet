@@ -196,6 +196,13 @@ pub fn open_listings() -> sql.Rows<Listings> {
 
 pub fn current_listings() -> sql.Rows<Listings> { open_listings().where("dropped_at is null") }
 
+// All of one list's current listings. They have an index, whose condition is spelled this way so
+// that no other query can use it. Just after a large upload, Postgres takes that index to be tiny,
+// and would scan it once for each person.
+pub fn whole_list(roster: Roster) -> sql.Rows<Listings> {
+  listings_of(roster).where("num_nulls(closed_in, dropped_at) = 2").read_only()
+}
+
 pub fn listings_of(roster: Roster) -> sql.Writable<Listings, sql.Everyone> {
   Listings.rows().where("source = {roster}")
 }

@@ -199,7 +199,7 @@ pub Migrations is db.Schema {
       "index_current_listing",
       """
         create index concurrently if not exists current_listing on listing (source)
-          where closed_in is null and dropped_at is null
+          where num_nulls(closed_in, dropped_at) = 2
         """,
     ),
     db.step(

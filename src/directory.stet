@@ -38,7 +38,7 @@ pub fn concerned(
   chosen: Int? = none,
 ) -> People {
   (open, current) = (access.open_listings(), access.current_listings())
-  listed = tx.all<KnownId>("select person_id, source_id from {current} where source = {roster}")
+  listed = tx.all<KnownId>("select person_id, source_id from {access.whole_list(roster)}")
   var known = Set.of(listed.map(found => copy found.source_id))
 
   unlisted = rows.filter_map(row => if known.has(row.id) { none } else { copy row.id })
