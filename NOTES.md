@@ -1,27 +1,7 @@
 # Notes
 
 ## Open questions about the spec
-- **Who owns which field?** The spec doesn't say. Personnel owns the name, email, title and
-  department of anyone it lists, and the contractor list owns those of anyone else. So when a
-  contractor is hired, those four pass to personnel. The contractor list always owns the agency.
-  People own their preferred name and location, and their phone once they've set one.
-- **Which matches are doubtful?** An identifier is trusted. An email is trusted only if it points
-  to one current person, whose name agrees. If personnel lists them, a personnel row has to agree
-  with personnel's own values.
-- **Must emails be unique?** The spec doesn't ask for it, and insisting would sometimes keep a listed
-  person inactive, or block a reversal. So a row that would take someone else's email is held, but
-  two people can end up sharing one.
-- **Can any upload be reversed?** A snapshot replaces the one before it, so a list's uploads are
-  reversed newest first.
-- **Are `weiß@` and `weiss@` one address?** They're taken as two, since mail to one needn't reach the
-  other. A list that spells an email both ways over time is still matched by its ids.
-- **What if one snapshot's emails were those of millions of leavers?** Each is a candidate of a held
-  row, so each is read. A million have been tried, but far more would pass a request's 2 GiB. The
-  alternative is to limit a hold's candidates.
-- **Should an email that was saved with a stray dot match before it's mended?** It doesn't. Until its
-  list sends that person again, `İPEK@` finds them neither in a filter nor from a row with an unknown
-  id, which makes a new person. For a leaver, that may be for ever. The alternative is a migration
-  that rewrites the lists' history.
+None.
 
 ## Rules that must always hold
 1. Uploading the same snapshot twice changes nothing the second time.
@@ -40,8 +20,28 @@
 11. Leavers whom a snapshot doesn't concern never change its answer.
 12. Contractor values that a profile doesn't show never give it to a new personnel id, without the
     administrator.
+13. No upload drops or replaces more people than its list's limit, unless the administrator approved
+    exactly those changes.
+14. If nothing else happens in between, an upload does just what its preview said.
+15. A report never shows the other list's values or anyone's own edits.
 
 ## Other rules
+- Personnel owns the name, email, title and department of anyone it lists, and the contractor list
+  owns those of anyone else. So when a contractor is hired, those four pass to personnel. The
+  contractor list always owns the agency. People own their preferred name and location, and their
+  phone once they've set one.
+- An identifier is trusted. An email is trusted only if it points to one current person, whose name
+  agrees. If personnel lists them, a personnel row has to agree with personnel's own values.
+- Emails needn't be unique. A row that would take someone else's is held, but two people can end up
+  sharing one.
+- A list's uploads are reversed newest first.
+- `weiß@` and `weiss@` are two addresses. A list that spells an email both ways over time is still
+  matched by its ids.
+- A hold's candidates aren't limited, and each is read. A million leavers have been tried as one
+  snapshot's candidates, but far more would pass a request's 2 GiB.
+- An email that was saved with a stray dot doesn't match until its list sends that person again,
+  which for a leaver may be never. Until then, `İPEK@` finds them neither in a filter nor from a row
+  with an unknown id, which makes a new person.
 - A snapshot with a bad row, or with two rows that share an id or an email, is refused whole. No
   value may have a NUL. The refusal names the row and the field.
 - An empty snapshot drops everyone from its list.
@@ -52,8 +52,8 @@
   removed person is still known by the row that it came from.
 - Names agree if they differ only in case, so `Weiß` agrees with `WEISS`. Accents count, but not
   whether one was typed as one character or two. In a name, `ı` and `İ` aren't paired with `I` and `i`.
-- An agency in a personnel row is accepted, and never shown. A contractor's agency goes once only
-  personnel lists them.
+- An agency in a personnel row is accepted, and never shown on a profile. A contractor's agency goes
+  once only personnel lists them.
 - Leavers are kept for ever. An upload or a decision reads only those whom a row or a hold concerns.
 - A leaver's profile keeps the values of the last list that had them, and has no groups.
 - A dropped person's id stays theirs, and brings them back. If an unknown id is matched to someone
@@ -86,3 +86,25 @@
   It can be replaced at any time, even while a reversal has removed them.
 - On each copy of the server, a token has two reads and two writes running at once. Its others wait,
   for five minutes at most.
+
+### Reports and the brake
+- A report has a change for each person who is counted, in byte order of their row's id afterward, or
+  else of the one that's dropped. Its holds are all of the list's that wait afterward, in that order.
+- A change's `before` is this list's last row for the person, even if it had dropped them. Someone who
+  is created has no `person_id`, even in an upload's report, and even if they get an old one back.
+- A change's risk is `dropped` if the list drops the person, even if the other keeps them active. It's
+  `replaced` if their id stays, their email changes and the names don't agree. Emails are compared as
+  the report shows them, so mending a stray dot changes one.
+- A preview refuses what an upload would, and saves nothing.
+- An upload's report stays as it was when it was applied. Uploads from before reports have none.
+- A list starts with no limit. An upload with more changes at risk than the limit becomes the list's
+  pending snapshot, whoever sends it, and lists nobody until it's approved.
+- Decisions and reversals are never braked, and leave a pending snapshot where it is. A decision works
+  on the last snapshot that was applied. It can drop or replace people whom that one's holds had kept
+  as they were, and who so weren't at risk in its report.
+- A list's next valid upload discards its pending snapshot or takes its place, even if it changes
+  nothing. Issuing the list a token discards it too, even the first. Changing the limit doesn't.
+- A pending snapshot's report is worked out against the directory as it is now. Its seal depends on
+  that report alone, and approving it takes the seal that it has at that moment.
+- An approved snapshot is an ordinary upload, so it isn't recorded if it no longer changes anything.
+  It's not pending again if it's reversed.
