@@ -115,14 +115,18 @@ Sources is tables.Shared { name = "source" }
 
 pub fn sources_for_admin(_: Admin) -> sql.Writable<Sources, sql.Everyone> { Sources.rows() }
 
-// Each change to a list reads both lists, so they all take turns, across every copy of the server.
-// An importer's token is in a row that this locks, so it can't be replaced during their turn.
-pub fn take_turn(edit tx: Tx, bearer: Bearer) {
+// Readies a transaction to read a whole list and plan a snapshot.
+pub fn prepare_to_plan(edit tx: Tx) {
   // Planning a large snapshot can take over the 3 s that a transaction may usually be idle. And if
   // Postgres reused a small upload's query plans, it could compare every row with every id.
   _ = tx.all<Text>("select set_config('idle_in_transaction_session_timeout', '60s', true)")
   _ = tx.all<Text>("select set_config('plan_cache_mode', 'force_custom_plan', true)")
+}
 
+// Each change to a list reads both lists, so they all take turns, across every copy of the server.
+// An importer's token is in a row that this locks, so it can't be replaced during their turn.
+pub fn take_turn(edit tx: Tx, bearer: Bearer) {
+  prepare_to_plan(edit tx)
   _ = tx.all<Text>("select name from {Sources.rows()} order by name for no key update")
   :importer(_, hash) = bearer else return
   if tx.one<Text>("select name from {Sources.rows()} where token_hash = {hash}") is none {

@@ -22,9 +22,12 @@ import ./uploads
 // Nothing changes a list without first waiting for its turn, in the same transaction.
 claim before directory.save(_, _, _, _) inside db.change { access.take_turn returned _ }
 claim before directory.undo(_, _, _) inside db.change { access.take_turn returned _ }
-claim before directory.concerned(_, _, _, _, _) inside db.change { access.take_turn returned _ }
-claim before directory.held_rows(_, _) inside db.change { access.take_turn returned _ }
 claim before directory.latest_upload(_, _) inside db.change { access.take_turn returned _ }
+
+// A preview reads the lists without a turn, but whatever takes one does so before it reads them.
+claim before access.take_turn(_, _) inside db.change {
+  directory.concerned never called and directory.held_rows never called
+}
 
 // Only a list's latest upload is undone.
 claim before directory.undo(_, roster, id) inside db.change {

@@ -567,8 +567,8 @@ const robert = TestRow { id: "p1", name: "Robert", email: "robert@x.test" }
 const bob = TestRow { id: "c1", name: "Bob", email: "bob@x.test" }
 
 // The counts that aren't 0, as in "created 1, held 2".
-fn counted(reply: Reply) -> Text {
-  json.decode<Map<Text, Int>>(reply.json_at("counts"))
+fn counted(reply: Reply, path: Str = "counts") -> Text {
+  json.decode<Map<Text, Int>>(reply.json_at(path))
     .filter_map((name, count) => if count == 0 { none } else { "{name} {count}" })
     .join(", ")
 }
@@ -664,6 +664,125 @@ test "contractor values vouch for that list's rows, and for personnel's once it 
     if source == "personnel" { expect counted(upload(source, [])) == "updated 1" }
     expect counted(upload(source, [TestRow { ..at_agency, id: "9" }])) == "updated 1"
     expect ids_at("/people") == [1]
+  })
+}
+
+// ## Reports
+
+fn plain_row(id: Str, name: Str, mailbox: Str) -> TestRow {
+  TestRow { id, name, email: "{mailbox}@example.com" }
+}
+
+// Ann, Bo, Cy and Di, with nothing but their ids, names and emails.
+const four: List<TestRow> = [
+  plain_row("p1", "Ann", "ann"),
+  plain_row("p2", "Bo", "bo"),
+  plain_row("p3", "Cy", "cy"),
+  plain_row("p4", "Di", "di"),
+]
+
+fn preview(source: Str, rows: [TestRow], client: TestClient = admin()) -> Reply {
+  client.post("/sources/{source}/previews", json.object().put("rows", rows).finish())
+}
+
+// Each change in a reply's report, as in "p2 deactivated dropped".
+fn changes_in(reply: Reply) -> List<Text> {
+  List.filled_by(reply.int_at("report.changes.size"), at => {
+    change = "report.changes.{at}"
+    row = if reply.json_at("{change}.after") == "null" { "before" } else { "after" }
+    ["{row}.id", "effect", "risk"]
+      .filter(field => reply.json_at("{change}.{field}") != "null")
+      .map(field => reply.text_at("{change}.{field}"))
+      .join(" ")
+  })
+}
+
+// Passes on a personnel snapshot that updates, creates, drops and holds people.
+fn with_mixed_snapshot(scene: fn([TestRow])) {
+  with_server(() => {
+    _ = upload("personnel", four)
+    _ = upload("contractor", [
+      TestRow { ..plain_row("c1", "Cy", "cy"), agency: "Acme" },
+      plain_row("c2", "Robert", "bob"),
+    ])
+    expect person(1).patch("/me", `{"phone":"555-0100"}`).status() == 200
+    scene([
+      TestRow { ..four[0], title: "Boss" },
+      four[3],
+      plain_row("p6", "Bob", "bob"),
+      plain_row("p10", "Eve", "eve"),
+    ])
+  })
+}
+
+test "a preview says whom a snapshot would change and hold, and saves nothing" {
+  with_mixed_snapshot(rows => {
+    before = stored_rows()
+    seen = preview("personnel", rows)
+    expect seen.status() == 200 and stored_rows() == before
+    expect counted(seen, "report.counts") == "created 1, updated 2, deactivated 1, held 1"
+    expect changes_in(seen)
+      == ["p1 updated", "p10 created", "p2 deactivated dropped", "p3 updated dropped"]
+    expect seen.int_at("report.at_risk") == 2
+    expect not seen.body.contains("Acme") and not seen.body.contains("555-0100")
+
+    expect seen.int_at("report.changes.0.person_id") == 1
+    expect seen.json_at("report.changes.0.before") == json.encode(four[0])
+    expect seen.json_at("report.changes.0.after") == json.encode(rows[0])
+    expect seen.json_at("report.changes.1")
+      == `{"effect":"created","person_id":null,"before":null,"after":`
+        + `{"id":"p10","name":"Eve","email":"eve@example.com","groups":[]},"risk":null}`
+    expect seen.json_at("report.changes.3.before") == json.encode(four[2])
+    expect seen.json_at("report.changes.3.after") == "null"
+
+    expect upload("personnel", rows).json_at("counts") == seen.json_at("report.counts")
+    held = admin().get("/holds").json_at("items.0.row")
+    expect held == json.encode(rows[2])
+    expect seen.json_at("report.holds")
+      == `[{"row":` + held + `,"doubt":"name_differs","candidates":[5]}]`
+  })
+}
+
+test "someone is only replaced if their id stays, and both their email and their name change" {
+  with_server(() => {
+    _ = upload("personnel", [plain_row("p1", "Weiß", "w")])
+    for (row, expected) in [
+      (plain_row("p1", "Bo", "bo"), "p1 updated replaced"),
+      (plain_row("p1", "Bo", "W"), "p1 updated"),
+      (plain_row("p1", "WEISS", "bo"), "p1 updated"),
+      (plain_row("p9", "Weiß", "w"), "p9 updated"),
+    ] {
+      expect changes_in(preview("personnel", [row])) == [expected]
+    }
+  })
+}
+
+test "a report is in byte order of its ids, and has the holds that were already waiting" {
+  with_server(() => {
+    ids: List<Text> = ["é", "a", "Z", "10", "9"]
+    _ = upload("contractor", ids.map(id => plain_row(id, "Ann", "m{id}")))
+    held = ids.map(id => plain_row(id, "Bo", "m{id}"))
+    _ = upload("personnel", held[1..3])
+    seen = preview("personnel", held)
+    expect List.filled_by(5, at => seen.text_at("report.holds.{at}.row.id"))
+      == ["10", "9", "Z", "a", "é"]
+    expect changes_in(preview("contractor", []))
+      == ["10", "9", "Z", "a", "é"].map(id => "{id} deactivated dropped")
+  })
+}
+
+test "a preview refuses what an upload would" {
+  with_server(() => {
+    for bad in [
+      TestRow { ..bo, name: " " },
+      TestRow { ..bo, id: ann.id },
+      TestRow { ..bo, email: ann.email },
+    ] {
+      (seen, sent) = (preview("personnel", [ann, bad]), send(admin(), "personnel", [ann, bad]))
+      expect seen.status() == 400 and seen.text_at("field") == sent.text_at("field")
+    }
+
+    expect admin().post("/sources/personnel/previews", "\{}").status() == 400
   })
 }
 
@@ -1147,6 +1266,7 @@ test "each route refuses the callers that it isn't for" {
       ("PATCH", "/me", "person"),
       ("GET", "/sources/personnel/uploads", "personnel"),
       ("POST", "/sources/personnel/uploads", "personnel"),
+      ("POST", "/sources/personnel/previews", "personnel"),
       ("POST", "/sources/personnel/uploads/1/reverse", "personnel"),
       ("POST", "/sources/personnel/token", "admin"),
       ("POST", "/people/1/token", "admin"),

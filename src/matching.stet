@@ -18,6 +18,7 @@ pub Doubt is Row
 
 // A row that waits for an administrator. `candidates` are the people that it may be about.
 pub data Hold is Row { entry: Entry, doubt: Doubt, candidates: List<Int> }
+pub Hold is Json { entry as "row" }
 
 pub type Match = person(Int) | newcomer | held(Doubt, List<Int>)
 

@@ -1,4 +1,4 @@
-// Importers upload their lists, and reverse uploads.
+// Importers preview and upload their lists, and reverse uploads.
 import error
 import json { Json }
 import sql { Row }
@@ -10,15 +10,22 @@ import server/verbs { Verbs }
 import ./access { Bearer, Importer }
 import ./directory
 import ./matching
+import ./people { Entry }
 import ./plans { Plan }
+import ./reports { Counts, Report }
 import ./snapshots { Snapshot }
+import ./sources { Roster }
 
 // The limits for a route that works on everyone at once, and may have to wait for its turn.
 pub const whole_directory = http.Options { memory: 2 << 30, cpu: 30s, time_limit: 5m }
 
 pub fn add_routes(edit router: http.Router<Bearer>) {
   whole_list = http.Options { ..whole_directory, max_body: 32 << 20 }
-  router.with(whole_list, group => group.change("POST /sources/:source/uploads", upload))
+  router.with(whole_list, group => {
+    group.change("POST /sources/:source/uploads", upload)
+    group.query("POST /sources/:source/previews", preview)
+  })
+
   router.with(
     whole_directory,
     group => group.change("POST /sources/:source/uploads/:id/reverse", reverse_upload),
@@ -26,23 +33,39 @@ pub fn add_routes(edit router: http.Router<Bearer>) {
   router.read("GET /sources/:source/uploads", list_uploads)
 }
 
-// `held` is how many of the list's rows are waiting afterward, including any that were already.
-data Counts is Json, Row {
-  created: Int,
-  updated: Int,
-  deactivated: Int,
-  reactivated: Int,
-  held: Int,
+// What a snapshot would do to a list.
+data Proposal { plan: Plan, report: Report }
+
+// A preview and an upload both come through here, so that they agree.
+fn propose(edit tx: Tx, roster: Roster, rows: List<Entry>) -> Proposal {
+  // It plans the rows against what's stored now.
+  claim before plans.plan(people, list, waiting, sent, _, decision) {
+    list == roster
+      and decision is none
+      and sent == rows
+      and (any directory.concerned(_, asked, holds, entries, _) returned found {
+        asked == list and holds == waiting and entries == sent and identical(found, people)
+      })
+      and any directory.held_rows(_, asked) returned found { asked == list and found == waiting }
+  }
+
+  claim if succeeds {
+    any plans.plan returned planned { planned == result.plan }
+  }
+
+  held = directory.held_rows(edit tx, roster)
+  people = directory.concerned(edit tx, roster, held, rows)
+  plan = plans.plan(people, roster, held, rows, Clock.now())
+  report = reports.report_of(plan, people, roster, held)
+  Proposal { plan, report }
 }
 
-fn counts_of(plan: Plan, held_before: Int) -> Counts {
-  Counts {
-    created: plan.newcomers.size,
-    updated: plan.changes.count(change => change.effect == :updated),
-    deactivated: plan.changes.count(change => change.effect == :deactivated),
-    reactivated: plan.changes.count(change => change.effect == :reactivated),
-    held: held_before - plan.closed_holds.size + plan.opened_holds.size,
-  }
+data Preview is Json { report: Report }
+
+// It sees the directory as it was at one moment, so it needn't wait for a turn.
+fn preview(importer: Importer, edit tx: Tx, snapshot: Snapshot) -> Preview {
+  access.prepare_to_plan(edit tx)
+  Preview { report: propose(edit tx, importer.roster, snapshot.entries()).report }
 }
 
 // `upload_id` is none if the snapshot changed nothing, since then there's nothing to record.
@@ -50,16 +73,11 @@ data Receipt { upload_id: Int?, counts: Counts }
 Receipt is Json { writes_null = true }
 
 fn upload(importer: Importer, edit tx: Tx, snapshot: Snapshot) -> Receipt {
-  // It plans the snapshot against what's stored now, and saves that plan to the caller's own list.
-  claim before plans.plan(people, list, waiting, sent, _, decision) {
+  // It plans the snapshot, and saves that plan to the caller's own list.
+  claim before propose(_, list, sent) {
     list == importer.roster
-      and decision is none
       and matching.are_distinct(sent)
-      and (any Snapshot.entries(_) returned entries { entries == sent })
-      and (any directory.concerned(_, asked, holds, entries, _) returned found {
-        asked == list and holds == waiting and entries == sent and identical(found, people)
-      })
-      and any directory.held_rows(_, asked) returned found { asked == list and found == waiting }
+      and any Snapshot.entries(_) returned entries { entries == sent }
   }
 
   claim before directory.save(_, list, _, saved) {
@@ -75,10 +93,8 @@ fn upload(importer: Importer, edit tx: Tx, snapshot: Snapshot) -> Receipt {
   rows = snapshot.entries()
   roster = importer.roster
   access.take_turn(edit tx, importer.bearer)
-  held = directory.held_rows(edit tx, roster)
-  plan =
-    plans.plan(directory.concerned(edit tx, roster, held, rows), roster, held, rows, Clock.now())
-  counts = counts_of(plan, held.size)
+  Proposal { plan, report } = propose(edit tx, roster, rows)
+  counts = report.counts
   if plan == Plan {} { return Receipt { upload_id: none, counts } }
 
   upload_id = row.required(tx.execute_one<Int>("""
