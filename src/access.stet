@@ -183,6 +183,17 @@ pub fn uploads_of(roster: Roster) -> sql.Writable<Uploads, sql.Everyone> {
   Uploads.rows().restrict_to("source = {roster}")
 }
 
+pub type Reports {}
+
+Reports is tables.Shared {
+  name = "report"
+  fixed = ["upload_id", "source", "body"]
+}
+
+pub fn reports_of(roster: Roster) -> sql.Writable<Reports, sql.Everyone> {
+  Reports.rows().restrict_to("source = {roster}")
+}
+
 pub type Listings {}
 
 // A listing or a hold is history, so the only column that an update may set is `closed_in`.

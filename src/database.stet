@@ -234,5 +234,17 @@ pub Migrations is db.Schema {
           alter constraint hold_source_closed_in_fkey deferrable
         """,
     ).ignorable(),
+    // An upload's report, as the JSON that's sent. It can be as large as two snapshots, so it's
+    // kept apart from the uploads that are listed.
+    db.step(
+      "create_report",
+      """
+        create table report (
+          upload_id bigint primary key,
+          source text not null,
+          body text not null,
+          foreign key (source, upload_id) references upload (source, id))
+        """,
+    ).ignorable(),
   ]
 }

@@ -88,6 +88,7 @@ fn stored_rows() -> List<List<Text?>> {
     + test_db.rows("select person::text from person order by id")
     + test_db.rows("select * from listing order by opened_in, person_id, closed_in")
     + test_db.rows("select * from hold order by id")
+    + test_db.rows("select * from report order by upload_id")
 }
 
 test "an upload creates, updates, deactivates and reactivates people" {
@@ -743,6 +744,33 @@ test "a preview says whom a snapshot would change and hold, and saves nothing" {
   })
 }
 
+fn report_of_upload(source: Str, id: Int) -> Text {
+  admin().get("/sources/{source}/uploads/{id}").json_at("report")
+}
+
+test "an upload keeps the report that its preview had, whatever is decided or reversed" {
+  with_mixed_snapshot(rows => {
+    seen = preview("personnel", rows).json_at("report")
+    id = upload("personnel", rows).int_at("upload_id")
+    expect report_of_upload("personnel", id) == seen
+    expect match_hold(1, 5).status() == 200 and report_of_upload("personnel", id) == seen
+    expect reverse_upload("personnel", id).status() == 200
+
+    listed = admin().get("/sources/personnel/uploads").json_at("items.0")
+    expect admin().get("/sources/personnel/uploads/{id}").body
+      == listed.trim_suffix("}") + `,"report":` + seen + "}"
+    expect admin().get("/sources/contractor/uploads/{id}").status() == 404
+    expect admin().get("/sources/personnel/uploads/{id + 1}").status() == 404
+  })
+}
+
+test "an upload from before reports were kept has none" {
+  test_db.run(main, database.Migrations.steps[..20], inserts: [saved_with_stray_dots], () => {
+    found = admin().get("/sources/personnel/uploads/1")
+    expect found.int_at("counts.created") == 1 and found.json_at("report") == "null"
+  })
+}
+
 test "someone is only replaced if their id stays, and both their email and their name change" {
   with_server(() => {
     _ = upload("personnel", [plain_row("p1", "Weiß", "w")])
@@ -1265,6 +1293,7 @@ test "each route refuses the callers that it isn't for" {
       ("GET", "/me", "person"),
       ("PATCH", "/me", "person"),
       ("GET", "/sources/personnel/uploads", "personnel"),
+      ("GET", "/sources/personnel/uploads/1", "personnel"),
       ("POST", "/sources/personnel/uploads", "personnel"),
       ("POST", "/sources/personnel/previews", "personnel"),
       ("POST", "/sources/personnel/uploads/1/reverse", "personnel"),

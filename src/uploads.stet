@@ -1,5 +1,6 @@
 // Importers preview and upload their lists, and reverse uploads.
 import error
+import format
 import json { Json }
 import sql { Row }
 import server/db { Page, Tx }
@@ -26,10 +27,11 @@ pub fn add_routes(edit router: http.Router<Bearer>) {
     group.query("POST /sources/:source/previews", preview)
   })
 
-  router.with(
-    whole_directory,
-    group => group.change("POST /sources/:source/uploads/:id/reverse", reverse_upload),
-  )
+  router.with(whole_directory, group => {
+    group.change("POST /sources/:source/uploads/:id/reverse", reverse_upload)
+    group.query("GET /sources/:source/uploads/:id", show_upload)
+  })
+
   router.read("GET /sources/:source/uploads", list_uploads)
 }
 
@@ -103,6 +105,10 @@ fn upload(importer: Importer, edit tx: Tx, snapshot: Snapshot) -> Receipt {
       {counts.reactivated}, {counts.held})
     returning id
     """))
+  tx.execute("""
+    insert into {access.reports_of(roster)} (upload_id, source, body)
+    values ({upload_id}, {roster}, {json.encode(report)})
+    """)
   directory.save(edit tx, roster, upload_id, plan)
   Receipt { upload_id, counts }
 }
@@ -112,6 +118,18 @@ Upload is Json { writes_null = true }
 
 fn list_uploads(importer: Importer, paging: owned.Wanted<100>) -> Page<Upload> {
   db.page<Upload>(access.uploads_of(importer.roster), "id desc", paging.page())
+}
+
+// `report` is none for an upload from before reports were kept.
+data UploadInFull { upload: format.Flat<Upload>, report: json.RawJson? }
+UploadInFull is Json { writes_null = true }
+
+fn show_upload(importer: Importer, edit tx: Tx, id: Int) -> UploadInFull {
+  found = error.found(tx.find<Upload>(access.uploads_of(importer.roster), id))
+  report = tx.one<json.AsText<json.RawJson>>(
+    "select body from {access.reports_of(importer.roster)} where upload_id = {id}"
+  )
+  UploadInFull { upload: format.Flat(found), report: report?.value }
 }
 
 // Each snapshot replaces the one before it, so only the latest has anything to undo.
