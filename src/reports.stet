@@ -31,9 +31,15 @@ pub data Report is Json { counts: Counts, changes: List<Change>, holds: List<Hol
 // `people` and `held` are what the plan was made from.
 pub fn report_of(plan: Plan, people: People, roster: Roster, held: [Hold]) -> Report {
   var changes = plan.changes.map(change => describe(change, people, roster))
-  changes += plan.newcomers.map(entry => {
-    Change { effect: :created, person_id: none, before: none, after: entry, risk: none }
-  })
+  for entry in plan.newcomers {
+    changes.push(Change {
+      effect: :created,
+      person_id: none,
+      before: none,
+      after: entry,
+      risk: none,
+    })
+  }
 
   changes.sort_by(change => change.row_id())
 

@@ -39,7 +39,7 @@ pub fn add_routes(edit router: http.Router<Bearer>) {
 data Proposal { plan: Plan, report: Report }
 
 // A preview and an upload both come through here, so that they agree.
-fn propose(edit tx: Tx, roster: Roster, rows: List<Entry>) -> Proposal {
+fn propose(edit tx: Tx, roster: Roster, take rows: List<Entry>) -> Proposal {
   // It plans the rows against what's stored now.
   claim before plans.plan(people, list, waiting, sent, _, decision) {
     list == roster
@@ -58,6 +58,7 @@ fn propose(edit tx: Tx, roster: Roster, rows: List<Entry>) -> Proposal {
   held = directory.held_rows(edit tx, roster)
   people = directory.concerned(edit tx, roster, held, rows)
   plan = plans.plan(people, roster, held, rows, Clock.now())
+  drop(rows)  // This makes room for the report, which has its own copies.
   report = reports.report_of(plan, people, roster, held)
   Proposal { plan, report }
 }

@@ -35,7 +35,11 @@ def check():
     assert sorted(receipt["counts"]["created"] for receipt in receipts) == [0, ROWS]
 
     # Everyone takes the next person's email.
-    rotated = upload("personnel", [row(n, shift=1) for n in range(ROWS)])
+    shifted = [row(n, shift=1) for n in range(ROWS)]
+    report = call("POST", "/sources/personnel/previews", {"rows": shifted})["report"]
+    assert [change["after"]["id"] for change in report["changes"]] == [each["id"] for each in staff]
+    rotated = upload("personnel", shifted)
+    assert call("GET", f"/sources/personnel/uploads/{rotated['upload_id']}")["report"] == report
     assert rotated["counts"] == {"created": 0, "updated": ROWS, "deactivated": 0, "reactivated": 0, "held": 0}
     assert email_of(1) == "p000001@example.test"
     call("POST", f"/sources/personnel/uploads/{rotated['upload_id']}/reverse")
