@@ -115,6 +115,10 @@ Sources is tables.Shared { name = "source" }
 
 pub fn sources_for_admin(_: Admin) -> sql.Writable<Sources, sql.Everyone> { Sources.rows() }
 
+pub fn source_row(roster: Roster) -> sql.Rows<Sources> {
+  Sources.rows().where("name = {roster}").read_only()
+}
+
 // Readies a transaction to read a whole list and plan a snapshot.
 pub fn prepare_to_plan(edit tx: Tx) {
   // Planning a large snapshot can take over the 3 s that a transaction may usually be idle. And if

@@ -246,5 +246,7 @@ pub Migrations is db.Schema {
           foreign key (source, upload_id) references upload (source, id))
         """,
     ).ignorable(),
+    // An older build would let any upload through, so going back to one is refused.
+    db.step("add_risk_limit", "alter table source add column risk_limit bigint"),
   ]
 }

@@ -11,6 +11,7 @@ import server/db { Db, Tx }
 import server/http
 import server/slots { Slots }
 import ./access { Bearer, Role }
+import ./brake
 import ./database
 import ./directory
 import ./holds
@@ -37,6 +38,7 @@ claim before directory.undo(_, roster, id) inside db.change {
 fn add_routes(edit router: http.Router<Bearer>) {
   tokens.add_routes(edit router)
   uploads.add_routes(edit router)
+  brake.add_routes(edit router)
   holds.add_routes(edit router)
   profiles.add_routes(edit router)
   router.health("/healthz", () => true)

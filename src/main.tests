@@ -724,7 +724,7 @@ test "a preview says whom a snapshot would change and hold, and saves nothing" {
     expect counted(seen, "report.counts") == "created 1, updated 2, deactivated 1, held 1"
     expect changes_in(seen)
       == ["p1 updated", "p10 created", "p2 deactivated dropped", "p3 updated dropped"]
-    expect seen.int_at("report.at_risk") == 2
+    expect seen.int_at("report.at_risk") == 2 and seen.json_at("needs_approval") == "false"
     expect not seen.body.contains("Acme") and not seen.body.contains("555-0100")
 
     expect seen.int_at("report.changes.0.person_id") == 1
@@ -811,6 +811,49 @@ test "a preview refuses what an upload would" {
     }
 
     expect admin().post("/sources/personnel/previews", "\{}").status() == 400
+  })
+}
+
+// ## The brake
+
+fn set_limit(source: Str, limit: Int?) {
+  body = json.object().put("limit", limit).finish()
+  expect admin().put("/sources/{source}/limit", body).body == body
+}
+
+test "each list has its own limit, which is a whole number or null" {
+  with_server(() => {
+    path = "/sources/personnel/limit"
+    expect admin().get(path).body == `{"limit":null}`
+    set_limit("personnel", 0)
+    for body in [`{"limit":-1}`, `{"limit":1.5}`, `{"limit":"5"}`, `{}`] {
+      expect admin().put(path, body).status() == 400
+    }
+
+    expect importer("personnel").get(path).body == `{"limit":0}`
+    expect admin().get("/sources/contractor/limit").body == `{"limit":null}`
+    expect admin().put("/sources/payroll/limit", `{"limit":1}`).status() == 404
+
+    set_limit("personnel", none)
+    expect admin().get(path).body == `{"limit":null}`
+  })
+}
+
+test "a leaver's id that comes back with someone else's row needs approval" {
+  with_server(() => {
+    _ = upload("personnel", four[..1])
+    _ = upload("personnel", [])
+    set_limit("personnel", 0)
+
+    as_bo = preview("personnel", [plain_row("p1", "Bo", "bo")])
+    expect as_bo.json_at("needs_approval") == "true"
+    expect changes_in(as_bo) == ["p1 reactivated replaced"]
+    expect as_bo.json_at("report.changes.0.before") == json.encode(four[0])
+
+    as_ann = preview("personnel", four[..1])
+    expect as_ann.json_at("needs_approval") == "false" and changes_in(as_ann) == ["p1 reactivated"]
+    expect as_ann.json_at("report.changes.0.before") == json.encode(four[0])
+    expect as_ann.json_at("report.changes.0.after") == json.encode(four[0])
   })
 }
 
@@ -1296,6 +1339,8 @@ test "each route refuses the callers that it isn't for" {
       ("GET", "/sources/personnel/uploads/1", "personnel"),
       ("POST", "/sources/personnel/uploads", "personnel"),
       ("POST", "/sources/personnel/previews", "personnel"),
+      ("GET", "/sources/personnel/limit", "personnel"),
+      ("PUT", "/sources/personnel/limit", "admin"),
       ("POST", "/sources/personnel/uploads/1/reverse", "personnel"),
       ("POST", "/sources/personnel/token", "admin"),
       ("POST", "/people/1/token", "admin"),

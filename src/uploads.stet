@@ -9,6 +9,7 @@ import server/owned
 import server/row
 import server/verbs { Verbs }
 import ./access { Bearer, Importer }
+import ./brake
 import ./directory
 import ./matching
 import ./people { Entry }
@@ -63,12 +64,14 @@ fn propose(edit tx: Tx, roster: Roster, take rows: List<Entry>) -> Proposal {
   Proposal { plan, report }
 }
 
-data Preview is Json { report: Report }
+data Preview is Json { report: Report, needs_approval: Bool }
 
 // It sees the directory as it was at one moment, so it needn't wait for a turn.
 fn preview(importer: Importer, edit tx: Tx, snapshot: Snapshot) -> Preview {
   access.prepare_to_plan(edit tx)
-  Preview { report: propose(edit tx, importer.roster, snapshot.entries()).report }
+  report = propose(edit tx, importer.roster, snapshot.entries()).report
+  needs_approval = brake.limit_of(edit tx, importer.roster).stops(report.at_risk)
+  Preview { report, needs_approval }
 }
 
 // `upload_id` is none if the snapshot changed nothing, since then there's nothing to record.
