@@ -198,6 +198,13 @@ pub fn reports_of(roster: Roster) -> sql.Writable<Reports, sql.Everyone> {
   Reports.rows().restrict_to("source = {roster}")
 }
 
+pub type Pending {}
+Pending is tables.Shared { name = "pending" }
+
+pub fn pending_of(roster: Roster) -> sql.Writable<Pending, sql.Everyone> {
+  Pending.rows().restrict_to("source = {roster}")
+}
+
 pub type Listings {}
 
 // A listing or a hold is history, so the only column that an update may set is `closed_in`.

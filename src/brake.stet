@@ -1,12 +1,17 @@
-// Stops an upload that would drop or replace more people than its list's limit.
+// An upload that would drop or replace more people than its list's limit is kept as that list's
+// pending snapshot, until the administrator approves it.
+import codec
 import error
 import json { Json }
+import sha256
 import sql { Row }
 import server/db { Tx }
 import server/http
 import server/row
 import server/verbs { Verbs }
 import ./access { Admin, Bearer, Importer }
+import ./reports { Report }
+import ./snapshots { Snapshot }
 import ./sources { Roster }
 import ./uploads
 
@@ -14,8 +19,12 @@ pub fn add_routes(edit router: http.Router<Bearer>) {
   router.query("GET /sources/:source/limit", show_limit)
   router.with(uploads.whole_directory, group => {
     group.change("PUT /sources/:source/limit", set_limit)
+    group.query("GET /sources/:source/pending", show_pending)
+    group.change("DELETE /sources/:source/pending", delete_pending)
   })
 }
+
+// ## Limits
 
 // How many people one upload may drop or replace. With none, there's no limit.
 pub data Limit is Row { limit: Int? }
@@ -41,4 +50,41 @@ fn set_limit(admin: Admin, edit tx: Tx, source: Roster, new: NewLimit) -> Limit 
     "update {access.sources_for_admin(admin)} set risk_limit = {limit} where name = {source}"
   )
   Limit { limit }
+}
+
+// ## Pending snapshots
+
+pub fn keep_pending(edit tx: Tx, roster: Roster, snapshot: Snapshot) {
+  tx.execute("""
+    insert into {access.pending_of(roster)} (source, snapshot) values ({roster}, {json.encode(snapshot)})
+    on conflict (source) do update set snapshot = excluded.snapshot
+    """)
+}
+
+pub fn discard_pending(edit tx: Tx, roster: Roster) {
+  tx.execute("delete from {access.pending_of(roster)}")
+}
+
+// Only the snapshot is kept, since what it would do changes with the directory.
+fn pending_snapshot(edit tx: Tx, roster: Roster) -> Snapshot {
+  error.found(
+    tx.one<json.AsText<Snapshot>>("select snapshot from {access.pending_of(roster)}")
+  ).value
+}
+
+fn seal_of(report: Report) -> Text { codec.hex(sha256.sha256(json.encode(report))) }
+
+data SealedReport is Json { report: Report, seal: Text }
+
+fn show_pending(importer: Importer, edit tx: Tx) -> SealedReport {
+  access.prepare_to_plan(edit tx)
+  rows = pending_snapshot(edit tx, importer.roster).entries()
+  report = uploads.propose(edit tx, importer.roster, rows).report
+  seal = seal_of(report)
+  SealedReport { report, seal }
+}
+
+fn delete_pending(importer: Importer, edit tx: Tx) {
+  access.take_turn(edit tx, importer.bearer)
+  tx.must_change("delete from {access.pending_of(importer.roster)}")
 }

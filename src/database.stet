@@ -248,5 +248,10 @@ pub Migrations is db.Schema {
     ).ignorable(),
     // An older build would let any upload through, so going back to one is refused.
     db.step("add_risk_limit", "alter table source add column risk_limit bigint"),
+    // The snapshot that's waiting for approval, as JSON.
+    db.step(
+      "create_pending",
+      "create table pending (source text primary key references source, snapshot text not null)",
+    ),
   ]
 }

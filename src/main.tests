@@ -7,7 +7,7 @@ import sql
 import tasks
 import server/db { Schema }
 import server/scenarios {
-  Reply, TestClient, anonymous, as_user, becomes_true, served_routes, set_peer, wait,
+  Reply, TestClient, anonymous, as_user, becomes_true, kill, served_routes, set_peer, start, wait,
 }
 import server/test_db
 import server/two_worlds
@@ -89,6 +89,7 @@ fn stored_rows() -> List<List<Text?>> {
     + test_db.rows("select * from listing order by opened_in, person_id, closed_in")
     + test_db.rows("select * from hold order by id")
     + test_db.rows("select * from report order by upload_id")
+    + test_db.rows("select * from pending order by source")
 }
 
 test "an upload creates, updates, deactivates and reactivates people" {
@@ -857,6 +858,146 @@ test "a leaver's id that comes back with someone else's row needs approval" {
   })
 }
 
+const pending_path: Str = "/sources/personnel/pending"
+
+fn pending(source: Str = "personnel") -> Reply { admin().get("/sources/{source}/pending") }
+
+fn expect_braked(reply: Reply, at_risk: Int, limit: Int) {
+  expect reply.status() == 202
+  expect reply.body == json.object().int("at_risk", at_risk).int("limit", limit).finish()
+}
+
+test "an export that was cut short waits, until the list's next valid upload" {
+  set_time_limit(120s)
+  with_server(() => {
+    everyone = List.filled_by(2000, n => plain_row("p{n}", "Person {n}", "m{n}"))
+    set_limit("personnel", 100)
+    _ = upload("personnel", everyone)
+    expect_braked(send(admin(), "personnel", everyone[..50]), 1950, 100)
+    expect ids_at("/people?is_active=false").is_empty()
+    expect ids_at("/sources/personnel/uploads") == [1]
+
+    (seal, before) = (pending().text_at("seal"), stored_rows())
+    expect_braked(send(admin(), "personnel", everyone[..50]), 1950, 100)
+    expect pending().text_at("seal") == seal and stored_rows() == before
+    kill()
+    start([])
+    expect pending().text_at("seal") == seal
+    expect preview("personnel", everyone).status() == 200 and pending().text_at("seal") == seal
+    expect send(admin(), "personnel", [plain_row("p1", " ", "m1")]).status() == 400
+    expect pending().text_at("seal") == seal
+
+    expect upload("personnel", everyone).json_at("upload_id") == "null"
+    expect pending().status() == 404
+    expect_braked(send(admin(), "personnel", everyone[..1899]), 101, 100)
+    expect counted(upload("personnel", everyone[..1900])) == "deactivated 100"
+    expect pending().status() == 404
+  })
+}
+
+test "an export whose ids have shifted waits, but swapped emails and new names don't" {
+  with_server(() => {
+    set_limit("personnel", 1)
+    _ = upload("personnel", four[..3])
+    as_ann = person(1)
+    shifted = [plain_row("p1", "Bo", "bo"), plain_row("p2", "Cy", "cy")]
+    expect_braked(send(admin(), "personnel", shifted), 3, 1)
+    expect changes_in(pending())
+      == ["p1 updated replaced", "p2 updated replaced", "p3 deactivated dropped"]
+    expect as_ann.get("/me").text_at("fields.name.value") == "Ann"
+
+    applied = upload("personnel", [
+      plain_row("p1", "Ann", "bo"),
+      plain_row("p2", "BO", "ann"),
+      plain_row("p3", "Cyrus", "cy"),
+    ])
+    expect counted(applied) == "updated 3"
+    expect admin().get("/sources/personnel/uploads/2").int_at("report.at_risk") == 0
+  })
+}
+
+test "a decision works on the last snapshot that was applied, and isn't braked" {
+  with_server(() => {
+    (held, sue) = (plain_row("c9", "Bob", "bob"), plain_row("c2", "Sue", "sue"))
+    set_limit("contractor", 0)
+    _ = upload("contractor", [plain_row("c1", "Robert", "bob"), sue])
+    expect counted(upload("contractor", [held, sue])) == "held 1"
+    expect_braked(send(admin(), "contractor", [held]), 1, 0)
+    expect pending("contractor").int_at("report.holds.size") == 1
+
+    expect admin().post("/holds/1/create", "").status() == 200
+    expect ids_at("/people") == [2, 3] and ids_at("/people?is_active=false") == [1]
+    waiting = pending("contractor")
+    expect counted(waiting, "report.counts") == "deactivated 1"
+    expect changes_in(waiting) == ["c2 deactivated dropped"]
+    expect waiting.json_at("report.holds") == "[]"
+  })
+}
+
+// Personnel's limit is 0, and its importer has sent Ann and Bo, and then Ann alone.
+fn with_ann_alone_pending(scene: fn(TestClient)) {
+  with_server(() => {
+    staff = importer("personnel")
+    set_limit("personnel", 0)
+    expect send(staff, "personnel", four[..2]).status() == 200
+    expect_braked(send(staff, "personnel", four[..1]), 1, 0)
+    scene(staff)
+  })
+}
+
+test "an importer can try a snapshot, and read its list's reports" {
+  with_ann_alone_pending(staff => {
+    expect staff.get(pending_path).json_at("report")
+      == preview("personnel", four[..1], staff).json_at("report")
+    expect staff.get("/sources/personnel/uploads/1").int_at("report.counts.created") == 2
+  })
+}
+
+test "a snapshot that's braked takes the place of the one that was pending" {
+  with_ann_alone_pending(staff => {
+    expect_braked(send(staff, "personnel", four[1..2]), 1, 0)
+    expect changes_in(pending()) == ["p1 deactivated dropped"]
+  })
+}
+
+test "changing the limit leaves a snapshot pending" {
+  with_ann_alone_pending(staff => {
+    set_limit("personnel", none)
+    expect pending().status() == 200 and is_active(2)
+    expect counted(send(staff, "personnel", four[..1])) == "deactivated 1"
+  })
+}
+
+test "a pending snapshot can be discarded, once" {
+  with_ann_alone_pending(staff => {
+    expect staff.delete(pending_path).status() == 204
+    expect staff.delete(pending_path).status() == 404 and pending().status() == 404
+    expect is_active(2)
+  })
+}
+
+test "a list's new token discards its pending snapshot, and nothing of the other list's does" {
+  with_ann_alone_pending(_ => {
+    expect send(importer("contractor"), "contractor", four[2..]).status() == 200
+    expect admin().delete("/sources/contractor/pending").status() == 404
+    expect pending().status() == 200
+
+    _ = importer("personnel")
+    expect pending().status() == 404 and is_active(2)
+  })
+}
+
+test "an upload that's repeated under its idempotency key gets its first reply, braked or not" {
+  with_ann_alone_pending(staff => {
+    for (key, rows, status) in [("first", four[..0], 202), ("second", four[..], 200)] {
+      keyed = staff.with_header("idempotency-key", key)
+      first = send(keyed, "personnel", rows)
+      again = send(keyed, "personnel", rows)
+      expect (first.status(), again.status()) == (status, status) and again.body == first.body
+    }
+  })
+}
+
 // ## Any order of events
 
 type Few = one | two | three
@@ -1341,6 +1482,8 @@ test "each route refuses the callers that it isn't for" {
       ("POST", "/sources/personnel/previews", "personnel"),
       ("GET", "/sources/personnel/limit", "personnel"),
       ("PUT", "/sources/personnel/limit", "admin"),
+      ("GET", "/sources/personnel/pending", "personnel"),
+      ("DELETE", "/sources/personnel/pending", "personnel"),
       ("POST", "/sources/personnel/uploads/1/reverse", "personnel"),
       ("POST", "/sources/personnel/token", "admin"),
       ("POST", "/people/1/token", "admin"),

@@ -4,6 +4,7 @@ import server/db { Tx }
 import server/http
 import server/verbs { Verbs }
 import ./access { Admin, Bearer }
+import ./brake
 import ./sources { Roster }
 
 // A token is never stored, so a retry can't be sent the same one. It gets a new one.
@@ -17,6 +18,9 @@ fn replace_importer_token(admin: Admin, edit tx: Tx, source: Roster) -> http.Res
   tx.must_change(
     "update {access.sources_for_admin(admin)} set token_hash = {token.hash} where name = {source}"
   )
+
+  // The last token may have leaked. That update waited for any upload, so none can follow this.
+  brake.discard_pending(edit tx, source)
   http.json_with_token(201, "token", token)
 }
 

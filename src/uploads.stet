@@ -9,7 +9,7 @@ import server/owned
 import server/row
 import server/verbs { Verbs }
 import ./access { Bearer, Importer }
-import ./brake
+import ./brake { Limit }
 import ./directory
 import ./matching
 import ./people { Entry }
@@ -37,10 +37,10 @@ pub fn add_routes(edit router: http.Router<Bearer>) {
 }
 
 // What a snapshot would do to a list.
-data Proposal { plan: Plan, report: Report }
+pub data Proposal { plan: Plan, report: Report }
 
-// A preview and an upload both come through here, so that they agree.
-fn propose(edit tx: Tx, roster: Roster, take rows: List<Entry>) -> Proposal {
+// A preview, a pending report and an upload all come through here, so that they agree.
+pub fn propose(edit tx: Tx, roster: Roster, take rows: List<Entry>) -> Proposal {
   // It plans the rows against what's stored now.
   claim before plans.plan(people, list, waiting, sent, _, decision) {
     list == roster
@@ -78,7 +78,20 @@ fn preview(importer: Importer, edit tx: Tx, snapshot: Snapshot) -> Preview {
 data Receipt { upload_id: Int?, counts: Counts }
 Receipt is Json { writes_null = true }
 
-fn upload(importer: Importer, edit tx: Tx, snapshot: Snapshot) -> Receipt {
+data OverLimit is Json { at_risk: Int, limit: format.Flat<Limit> }
+
+type Outcome = applied(Receipt) | pending(OverLimit)
+
+Outcome is http.Reply {
+  fn respond(take self) -> http.Response {
+    match self {
+      :applied(receipt) => http.json_of(200, receipt)
+      :pending(over) => http.json_of(202, over)
+    }
+  }
+}
+
+fn upload(importer: Importer, edit tx: Tx, snapshot: Snapshot) -> Outcome {
   // It plans the snapshot, and saves that plan to the caller's own list.
   claim before propose(_, list, sent) {
     list == importer.roster
@@ -92,14 +105,23 @@ fn upload(importer: Importer, edit tx: Tx, snapshot: Snapshot) -> Receipt {
 
   claim before access.uploads_of(list) { list == importer.roster and access.take_turn returned _ }
   claim if succeeds { plans.plan returned _ }
-  claim if succeeds {
-    every plans.plan returned planned { (planned == Plan {}) == (directory.save never called) }
-  }
+  claim if succeeds { (result is :applied(_)) == (apply returned _) }
 
   rows = snapshot.entries()
   roster = importer.roster
   access.take_turn(edit tx, importer.bearer)
-  Proposal { plan, report } = propose(edit tx, roster, rows)
+  proposal = propose(edit tx, roster, rows)
+  (at_risk, limit) = (proposal.report.at_risk, brake.limit_of(edit tx, roster))
+  if not limit.stops(at_risk) { return :applied(apply(edit tx, roster, proposal)) }
+  brake.keep_pending(edit tx, roster, snapshot)
+  :pending(OverLimit { at_risk, limit: format.Flat(limit) })
+}
+
+fn apply(edit tx: Tx, roster: Roster, take proposal: Proposal) -> Receipt {
+  claim if succeeds { (proposal.plan == Plan {}) == (directory.save never called) }
+
+  brake.discard_pending(edit tx, roster)
+  Proposal { plan, report } = take proposal
   counts = report.counts
   if plan == Plan {} { return Receipt { upload_id: none, counts } }
 
