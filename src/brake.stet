@@ -13,13 +13,14 @@ import ./access { Admin, Bearer, Importer }
 import ./reports { Report }
 import ./snapshots { Snapshot }
 import ./sources { Roster }
-import ./uploads
+import ./uploads { Receipt }
 
 pub fn add_routes(edit router: http.Router<Bearer>) {
   router.query("GET /sources/:source/limit", show_limit)
   router.with(uploads.whole_directory, group => {
     group.change("PUT /sources/:source/limit", set_limit)
     group.query("GET /sources/:source/pending", show_pending)
+    group.change("POST /sources/:source/pending/approve", approve)
     group.change("DELETE /sources/:source/pending", delete_pending)
   })
 }
@@ -82,6 +83,19 @@ fn show_pending(importer: Importer, edit tx: Tx) -> SealedReport {
   report = uploads.propose(edit tx, importer.roster, rows).report
   seal = seal_of(report)
   SealedReport { report, seal }
+}
+
+data Approval is Json { seal: Text }
+
+fn approve(admin: Admin, edit tx: Tx, source: Roster, approval: Approval) -> Receipt {
+  access.take_turn(edit tx, admin.id)
+  rows = pending_snapshot(edit tx, source).entries()
+  proposal = uploads.propose(edit tx, source, rows)
+  if seal_of(proposal.report) != approval.seal {
+    fail error.conflict("That isn't the report's seal now. Read it again.", code: "report_changed")
+  }
+
+  uploads.apply(edit tx, source, proposal)
 }
 
 fn delete_pending(importer: Importer, edit tx: Tx) {

@@ -998,6 +998,73 @@ test "an upload that's repeated under its idempotency key gets its first reply, 
   })
 }
 
+// ## Approval
+
+fn approve(seal: Str, source: Str = "personnel") -> Reply {
+  admin().post("/sources/{source}/pending/approve", json.object().text("seal", seal).finish())
+}
+
+test "an approved snapshot is an ordinary upload, and isn't pending again once it's reversed" {
+  with_server(() => {
+    set_limit("personnel", 0)
+    _ = upload("personnel", four[..2])
+    expect_braked(send(admin(), "personnel", four[..1]), 1, 0)
+    sealed = pending()
+    approved = approve(sealed.text_at("seal"))
+    expect approved.status() == 200 and counted(approved) == "deactivated 1"
+    id = approved.int_at("upload_id")
+    expect report_of_upload("personnel", id) == sealed.json_at("report")
+    expect approve(sealed.text_at("seal")).status() == 404
+    expect upload("personnel", four[..1]).json_at("upload_id") == "null"
+
+    expect reverse_upload("personnel", id).status() == 200
+    expect is_active(2) and pending().status() == 404
+    expect_braked(send(admin(), "personnel", four[..1]), 1, 0)
+  })
+}
+
+test "a seal lasts until its report changes" {
+  with_ann_alone_pending(_ => {
+    (seal, zed) = (pending().text_at("seal"), plain_row("c1", "Zed", "zed"))
+    _ = upload("contractor", [zed])
+    expect pending().text_at("seal") == seal
+
+    _ = upload("contractor", [zed, plain_row("c2", "Bo", "bo")])
+    before = stored_rows()
+    for wrong in [seal, "", "\0"] {
+      refused = approve(wrong)
+      expect refused.status() == 409 and refused.text_at("code") == "report_changed"
+    }
+
+    expect stored_rows() == before
+    expect profile(2).json_at("listed_by") == `["personnel","contractor"]`
+    expect changes_in(pending()) == ["p2 updated dropped"]
+    expect counted(approve(pending().text_at("seal"))) == "updated 1"
+    expect is_active(2) and profile(2).json_at("listed_by") == `["contractor"]`
+  })
+}
+
+test "a seal doesn't approve another snapshot that has the same counts" {
+  with_ann_alone_pending(staff => {
+    expect_braked(send(staff, "personnel", [TestRow { ..four[0], title: "Cook" }]), 1, 0)
+    seal = pending().text_at("seal")
+    expect_braked(send(staff, "personnel", [TestRow { ..four[0], title: "Boss" }]), 1, 0)
+    expect approve(seal).status() == 409 and is_active(2)
+  })
+}
+
+test "a pending snapshot that a reversal has left with nothing to do is approved as no upload" {
+  with_server(() => {
+    set_limit("personnel", 0)
+    _ = upload("personnel", four[..1])
+    _ = upload("personnel", four[..2])
+    expect_braked(send(admin(), "personnel", four[..1]), 1, 0)
+    expect reverse_upload("personnel", 2).status() == 200
+    expect approve(pending().text_at("seal")).json_at("upload_id") == "null"
+    expect pending().status() == 404
+  })
+}
+
 // ## Any order of events
 
 type Few = one | two | three
@@ -1484,6 +1551,7 @@ test "each route refuses the callers that it isn't for" {
       ("PUT", "/sources/personnel/limit", "admin"),
       ("GET", "/sources/personnel/pending", "personnel"),
       ("DELETE", "/sources/personnel/pending", "personnel"),
+      ("POST", "/sources/personnel/pending/approve", "admin"),
       ("POST", "/sources/personnel/uploads/1/reverse", "personnel"),
       ("POST", "/sources/personnel/token", "admin"),
       ("POST", "/people/1/token", "admin"),

@@ -75,8 +75,8 @@ fn preview(importer: Importer, edit tx: Tx, snapshot: Snapshot) -> Preview {
 }
 
 // `upload_id` is none if the snapshot changed nothing, since then there's nothing to record.
-data Receipt { upload_id: Int?, counts: Counts }
-Receipt is Json { writes_null = true }
+pub data Receipt { upload_id: Int?, counts: Counts }
+pub Receipt is Json { writes_null = true }
 
 data OverLimit is Json { at_risk: Int, limit: format.Flat<Limit> }
 
@@ -117,7 +117,7 @@ fn upload(importer: Importer, edit tx: Tx, snapshot: Snapshot) -> Outcome {
   :pending(OverLimit { at_risk, limit: format.Flat(limit) })
 }
 
-fn apply(edit tx: Tx, roster: Roster, take proposal: Proposal) -> Receipt {
+pub fn apply(edit tx: Tx, roster: Roster, take proposal: Proposal) -> Receipt {
   claim if succeeds { (proposal.plan == Plan {}) == (directory.save never called) }
 
   brake.discard_pending(edit tx, roster)
