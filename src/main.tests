@@ -1282,7 +1282,9 @@ fn History.decide(edit self) {
     @seen.add(code)
   } else {
     expect reply.status() == 200 and ids.get(hold.row.id) == reply.int_at("person_id")
-    @expect_repeat_changes_nothing(hold.source)
+
+    // A repeat would discard a pending snapshot, whose report is about to be checked.
+    if not @model.pending.has(hold.source) { @expect_repeat_changes_nothing(hold.source) }
     @seen.add(if chosen is none { "created" } else { "matched" })
   }
 }
@@ -1386,6 +1388,127 @@ test "the server agrees with a plain model, over a long history that has every o
 test "the server agrees with a plain model, over histories in which emails fall out of use" {
   set_time_limit(120s)
   with_server(() => _ = play_history(u64(each(0..10)), 80, is_roomy: true))
+}
+
+// The same, with limits. Each snapshot is previewed first.
+type BrakedHistory {
+  history: History,
+  seals: Map<Text, Text> = Map(),           // by report
+  reports: List<(Roster, Int, Text)> = [],  // each upload's list, id and report
+}
+
+fn BrakedHistory.upload(edit self, roster: Roster) {
+  rows = @history.snapshot(roster)
+  @history.sent.push(rows)
+  expected = @history.model.report(roster, rows)
+  needs_approval = @history.model.needs_approval(roster, rows)
+  body = json.object().put("rows", rows).finish()
+  expect admin().post("/sources/{roster.name}/previews", body).body
+    == json.object().put("report", expected).put("needs_approval", needs_approval).finish()
+  @history.seen.extend(
+    expected.changes.map(change => "{change.effect} {change.risk else "safely"}")
+  )
+
+  wait(1s)
+  reply = admin().post("/sources/{roster.name}/uploads", body)
+  if not needs_approval { return @expect_applied(roster, rows, reply) }
+  expect_braked(reply, expected.at_risk, @history.model.limits.get(roster) else panic("it has one"))
+  @history.model.pending[roster] = rows
+}
+
+fn BrakedHistory.expect_applied(edit self, roster: Roster, rows: [Row], reply: Reply) {
+  expected = @history.model.report(roster, rows)
+  upload_id = reply.json_at("upload_id").to_int()
+  (_, has_changed) = @history.model.upload(roster, rows, upload_id, saved_ids(roster))
+  expect reply.status() == 200 and reply.json_at("counts") == json.encode(expected.counts)
+  expect (upload_id is not none) == has_changed
+  if upload_id is some(id) { @reports.push((roster, id, json.encode(expected))) }
+}
+
+// It sends the report's seal, or any that has been seen.
+fn BrakedHistory.approve(edit self, roster: Roster) {
+  rows = copy @history.model.pending.get(roster) else {
+    expect approve("", roster.name).status() == 404
+    return
+  }
+
+  right = pending(roster.name).text_at("seal")
+  seal = @history.one_of([right, @history.one_of(@seals.values())])
+  reply = approve(seal, roster.name)
+  if seal == right { @expect_applied(roster, rows, reply) } else { expect reply.status() == 409 }
+  @history.seen.add("approval {reply.status()}")
+}
+
+fn BrakedHistory.expect_agreement(edit self) {
+  @history.expect_agreement()
+  for roster in Roster.all {
+    reply = pending(roster.name)
+    rows = @history.model.pending.get(roster) else {
+      expect reply.status() == 404
+      continue
+    }
+
+    (report, seal) = (reply.json_at("report"), reply.text_at("seal"))
+    expect report == json.encode(@history.model.report(roster, rows))
+    expect @seals.all((other, its_seal) => (other == report) == (its_seal == seal))
+    @seals[report] = seal
+  }
+}
+
+// Returns the kinds of thing that happened.
+fn play_braked_history(seed: u64, steps: Int) -> Set<Text> {
+  var braked = BrakedHistory { history: History { rng: random.new(seed) } }
+  for _ in 0..steps {
+    wait(1s)
+    roster = braked.history.one_of(Roster.all)
+    match braked.history.rng.below(16) {
+      0..=6 => braked.upload(roster)
+      7..=9 => braked.approve(roster)
+      10 | 11 => braked.history.decide()
+      12 | 13 => {
+        limit = braked.history.one_of([0, 0, 1, 2])
+        set_limit(roster.name, limit)
+        braked.history.model.limits[roster] = limit
+      }
+      14 => braked.history.reverse_some(roster)
+      else => {
+        was_pending = braked.history.model.pending.swap_remove(roster) is not none
+        status = admin().delete("/sources/{roster.name}/pending").status()
+        expect status == if was_pending { 204 } else { 404 }
+      }
+    }
+
+    braked.expect_agreement()
+  }
+
+  for (roster, id, report) in braked.reports { expect report_of_upload(roster.name, id) == report }
+  braked.history.seen
+}
+
+test "reports and the brake agree with a plain model, over histories of 40 steps" (seed: u64) {
+  set_time_limit(120s)
+  with_server(() => _ = play_braked_history(seed, 40))
+}
+
+test "reports and the brake agree with a plain model, over a long history with every outcome" {
+  set_time_limit(120s)
+  with_server(() => {
+    seen = play_braked_history(1, 300)
+    for outcome in [
+      "created safely",
+      "updated safely",
+      "updated dropped",
+      "updated replaced",
+      "deactivated dropped",
+      "reactivated safely",
+      "reactivated replaced",
+      "approval 200",
+      "approval 409",
+      "matched",
+    ] {
+      expect seen.has(outcome)
+    }
+  })
 }
 
 // plans/promises.stet supposes that what's stored is valid, that everyone whom a snapshot concerns

@@ -43,6 +43,8 @@ pub type Model {
   origins: Map<Int, Origin> = Map(),
   removed: List<Int> = [],  // in the order of their removal
   changes: Int = 0,
+  pub limits: Map<Roster, Int> = Map(),
+  pub pending: Map<Roster, List<Row>> = Map(),
 }
 
 pub fn Model.new() -> Model { Model {} }
@@ -252,6 +254,7 @@ pub fn Model.upload(
 ) -> (Counts, Bool) {
   before = copy self
   @settle(roster, rows, none, saved_ids)
+  _ = @pending.swap_remove(roster)
   if upload_id is some(id) {
     @uploads[Int(roster)].push(Upload { id, before: before.sheet(roster) })
   }
@@ -280,6 +283,64 @@ pub fn Model.decide(edit self, roster: Roster, choice: Choice, saved_ids: Map<Te
 
   @settle(roster, rows, choice, saved_ids)
   none
+}
+
+// ## Reports and the brake
+
+pub data Change { effect: Text, person_id: Int?, before: Row?, after: Row?, risk: Text? }
+pub Change is Json { writes_null = true }
+
+pub data Waiting is Json { row: Row, doubt: Text, candidates: List<Int> }
+
+pub data Report is Json {
+  counts: Counts,
+  changes: List<Change>,
+  holds: List<Waiting>,
+  at_risk: Int,
+}
+
+// Uploads the rows to a copy of the directory, and compares the two.
+pub fn Model.report(self, roster: Roster, rows: [Row]) -> Report {
+  var later = copy self, stand_ins = Map<Text, Int>(), changes = List<Change>()
+  for at, row in rows { stand_ins[row.id] = -1 - at }
+  (counts, _) = later.upload(roster, rows, none, stand_ins)
+  for person in later.people() {
+    if @seat(roster, person) == later.seat(roster, person) { continue }
+    (before, after) = (@seat(roster, person)?.row, later.current_row(roster, person))
+    is_new = not @people().has(person)
+    effect: Text = match (is_new, @is_active(person), later.is_active(person)) {
+      (true, _, _) => "created"
+      (_, true, false) => "deactivated"
+      (_, false, true) => "reactivated"
+      else => "updated"
+    }
+
+    is_replaced = before?.id == after?.id
+      and before?.email != after?.email
+      and before?.name.lower_ascii() != after?.name.lower_ascii()
+    risk: Text? = if after is none { "dropped" } else if is_replaced { "replaced" } else { none }
+    changes.push(Change {
+      effect,
+      person_id: if is_new { none } else { person },
+      before,
+      after,
+      risk,
+    })
+  }
+
+  Report {
+    counts,
+    changes: changes.sorted_by(
+      change => change.after?.id else change.before?.id else panic("it has a row")
+    ),
+    holds: later.sheet(roster).holds
+      .map(hold => Waiting { row: hold.row, doubt: hold.doubt, candidates: hold.candidates }),
+    at_risk: changes.count(change => change.risk is not none),
+  }
+}
+
+pub fn Model.needs_approval(self, roster: Roster, rows: [Row]) -> Bool {
+  @report(roster, rows).at_risk > (@limits.get(roster) else return false)
 }
 
 // ## Reversals and own edits
