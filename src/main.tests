@@ -1648,6 +1648,128 @@ test "an upload is saved whole or not at all, whatever fails" {
   })
 }
 
+// Starts `first`, and `lead` later starts `second`, while the database is slow.
+fn overlap(
+  lead: Duration,
+  first: concurrent fn() -> Reply,
+  second: concurrent fn() -> Reply,
+) -> (Reply, Reply) {
+  set_peer("sql", :slow(100ms))
+  replies = tasks.all(
+    () => {
+      _ = tasks.sleep(1s)
+      first()
+    },
+    () => {
+      _ = tasks.sleep(1s + lead)
+      second()
+    },
+  )
+  set_peer("sql", :ok)
+  replies
+}
+
+test "an approval applies just what was sealed, or nothing, whatever else is sent at once" {
+  set_time_limit(120s)
+  rival = each(0..5)
+  var statuses = Set<Int>()
+  for lead in [-900ms, -300ms, 0ms, 300ms, 900ms] {
+    with_ann_alone_pending(staff => {
+      sealed = pending()
+      (approved, other) = overlap(
+        lead,
+        () => approve(sealed.text_at("seal")),
+        () => match rival {
+          0 => send(staff, "personnel", [])
+          1 => upload("contractor", [plain_row("c2", "Bo", "bo")])
+          2 => staff.delete(pending_path)
+          3 => admin().post("/sources/personnel/token", "")
+          else => approve(sealed.text_at("seal"))
+        },
+      )
+
+      statuses.add(approved.status())
+      approvals = [approved, other].count(reply => reply.body.contains(`"deactivated":1`))
+      ids = ids_at("/sources/personnel/uploads")
+      expect ids.size == 1 + approvals and approvals <= 1 and is_active(1)
+      if approvals == 1 {
+        expect report_of_upload("personnel", ids[0]) == sealed.json_at("report")
+      } else {
+        expect profile(2).text_at("listed_by.0") == "personnel"
+      }
+    })
+  }
+
+  expect statuses == Set.of([200, if rival < 2 { 409 } else { 404 }])
+}
+
+test "a snapshot that's sent as its token is replaced is never left pending" {
+  with_ann_alone_pending(_ => {
+    var statuses = Set<Int>()
+    for step in 0..12 {
+      leaked = importer("personnel")
+      (sent, _) = overlap(
+        100ms * step,
+        () => send(leaked, "personnel", []),
+        () => admin().post("/sources/personnel/token", ""),
+      )
+      statuses.add(sent.status())
+      expect pending().status() == 404
+    }
+
+    expect statuses == Set.of([202, 401])
+  })
+}
+
+test "a replaced token can't discard a snapshot, even by a request that was waiting" {
+  with_ann_alone_pending(leaked => {
+    (_, refused, _) = tasks.all(
+      () => keep_the_lists_busy(1s),
+      () => {
+        _ = tasks.sleep(200ms)
+        leaked.delete(pending_path)
+      },
+      () => {
+        _ = tasks.sleep(400ms)
+        _ = importer("personnel")
+        send(admin(), "personnel", [])
+      },
+    )
+    expect refused.status() == 401 and pending().status() == 200
+  })
+}
+
+test "an upload that was waiting is held to the limit as it is in its turn" {
+  with_server(() => {
+    _ = upload("personnel", four)
+    (_, sent, _) = tasks.all(
+      () => keep_the_lists_busy(1s),
+      () => {
+        _ = tasks.sleep(200ms)
+        send(admin(), "personnel", [])
+      },
+      () => {
+        _ = tasks.sleep(400ms)
+        set_limit("personnel", 3)
+      },
+    )
+    expect_braked(sent, 4, 3)
+  })
+}
+
+test "an approval is saved whole or not at all, whatever fails" {
+  set_time_limit(120s)
+  with_ann_alone_pending(_ => {
+    sealed = pending()
+    _ = simulate(() => approve(sealed.text_at("seal")))
+    expect becomes_true(5m, () => admin().get("/people").end is :status(200))
+    if is_active(2) { expect approve(sealed.text_at("seal")).status() == 200 }
+    [latest, _] = ids_at("/sources/personnel/uploads") else panic("it was applied once")
+    expect report_of_upload("personnel", latest) == sealed.json_at("report")
+    expect not is_active(2) and pending().status() == 404
+  })
+}
+
 // ## Access
 
 test "each route refuses the callers that it isn't for" {

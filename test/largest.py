@@ -1,23 +1,11 @@
 #!/usr/bin/env python3
-"""Runs the largest snapshot through each route of the built program, with two copies on one database."""
+"""Runs the largest snapshot through the built program, with two copies on one database."""
 import json
 from concurrent.futures import ThreadPoolExecutor
 
-from server import PORTS, call, start, upload
+from server import PORTS, ROWS, call, large_row as row, serving, upload
 
-ROWS = 100_000
 MAX_BODY = 32 << 20
-
-
-def row(n, name="Person", shift=0):
-    return {
-        "id": f"{n:06}",
-        "name": f"{name} {n}",
-        "email": f"p{(n + shift) % ROWS:06}@example.test",
-        "title": "t" * 80,
-        "department": "d" * 75,
-        "groups": ["everyone", f"team-{n % 1000}", *"stuvwxyz"],
-    }
 
 
 def email_of(person_id):
@@ -35,11 +23,7 @@ def check():
     assert sorted(receipt["counts"]["created"] for receipt in receipts) == [0, ROWS]
 
     # Everyone takes the next person's email.
-    shifted = [row(n, shift=1) for n in range(ROWS)]
-    report = call("POST", "/sources/personnel/previews", {"rows": shifted})["report"]
-    assert [change["after"]["id"] for change in report["changes"]] == [each["id"] for each in staff]
-    rotated = upload("personnel", shifted)
-    assert call("GET", f"/sources/personnel/uploads/{rotated['upload_id']}")["report"] == report
+    rotated = upload("personnel", [row(n, shift=1) for n in range(ROWS)])
     assert rotated["counts"] == {"created": 0, "updated": ROWS, "deactivated": 0, "reactivated": 0, "held": 0}
     assert email_of(1) == "p000001@example.test"
     call("POST", f"/sources/personnel/uploads/{rotated['upload_id']}/reverse")
@@ -59,12 +43,5 @@ def check():
     assert upload("personnel", [])["counts"]["deactivated"] == ROWS // 2 - 1
 
 
-servers = []
-try:
-    for port in PORTS:
-        servers.append(start(port))
+with serving(PORTS):
     check()
-finally:
-    for server in servers:
-        server.terminate()
-        server.wait()

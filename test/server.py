@@ -1,4 +1,5 @@
 """Starts the built program and calls it, for the scripts."""
+import contextlib
 import json
 import os
 import subprocess
@@ -8,6 +9,7 @@ import urllib.request
 
 TOKEN = "the-admin-token-for-this-script"
 PORTS = [int(os.environ["PORT"]), int(os.environ["PORT"]) + 1]
+ROWS = 100_000
 
 
 def call(method, path, body=None, port=PORTS[0], status=200):
@@ -37,5 +39,30 @@ def start(port):
     raise SystemExit("the server didn't start")
 
 
+@contextlib.contextmanager
+def serving(ports):
+    servers = []
+    try:
+        for port in ports:
+            servers.append(start(port))
+        yield
+    finally:
+        for server in servers:
+            server.terminate()
+            server.wait()
+
+
 def upload(source, rows, **options):
     return call("POST", f"/sources/{source}/uploads", {"rows": rows}, **options)
+
+
+def large_row(n, name="Person", shift=0):
+    """ROWS of these nearly fill a snapshot's 32 MiB, and have its million memberships."""
+    return {
+        "id": f"{n:06}",
+        "name": f"{name} {n}",
+        "email": f"p{(n + shift) % ROWS:06}@example.test",
+        "title": "t" * 80,
+        "department": "d" * 75,
+        "groups": ["everyone", f"team-{n % 1000}", *"stuvwxyz"],
+    }
