@@ -120,12 +120,15 @@ pub fn source_row(roster: Roster) -> sql.Rows<Sources> {
 }
 
 // Readies a transaction to read a whole list and plan a snapshot.
-pub fn prepare_to_plan(edit tx: Tx) {
+fn prepare_to_plan(edit tx: Tx) {
   // Planning a large snapshot can take over the 3 s that a transaction may usually be idle. And if
   // Postgres reused a small upload's query plans, it could compare every row with every id.
   _ = tx.all<Text>("select set_config('idle_in_transaction_session_timeout', '60s', true)")
   _ = tx.all<Text>("select set_config('plan_cache_mode', 'force_custom_plan', true)")
 }
+
+// A query sees the database as it was at one moment, so it can plan a snapshot without waiting.
+pub fn look_without_turn(edit tx: Tx) { prepare_to_plan(edit tx) }
 
 // Each change to a list reads both lists, so they all take turns, across every copy of the server.
 // An importer's token is in a row that this locks, so it can't be replaced during their turn.

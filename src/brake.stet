@@ -10,6 +10,7 @@ import server/http
 import server/row
 import server/verbs { Verbs }
 import ./access { Admin, Bearer, Importer }
+import ./matching
 import ./reports { Report }
 import ./snapshots { Snapshot }
 import ./sources { Roster }
@@ -78,7 +79,7 @@ fn seal_of(report: Report) -> Text { codec.hex(sha256.sha256(json.encode(report)
 data SealedReport is Json { report: Report, seal: Text }
 
 fn show_pending(importer: Importer, edit tx: Tx) -> SealedReport {
-  access.prepare_to_plan(edit tx)
+  access.look_without_turn(edit tx)
   rows = pending_snapshot(edit tx, importer.roster).entries()
   report = uploads.propose(edit tx, importer.roster, rows).report
   seal = seal_of(report)
@@ -88,14 +89,34 @@ fn show_pending(importer: Importer, edit tx: Tx) -> SealedReport {
 data Approval is Json { seal: Text }
 
 fn approve(admin: Admin, edit tx: Tx, source: Roster, approval: Approval) -> Receipt {
+  // It plans the snapshot that's pending in its turn, and checks the seal that was sent.
+  claim before pending_snapshot(_, list) { list == source and access.take_turn returned _ }
+  claim before uploads.propose(_, list, sent) {
+    list == source
+      and matching.are_distinct(sent)
+      and any Snapshot.entries(snapshot) returned entries {
+        entries == sent and any pending_snapshot returned found { found == snapshot }
+      }
+  }
+
+  claim before require_seal(_, _, seal) { seal == approval.seal }
+  claim if succeeds { uploads.apply returned _ }
+
   access.take_turn(edit tx, admin.id)
   rows = pending_snapshot(edit tx, source).entries()
   proposal = uploads.propose(edit tx, source, rows)
-  if seal_of(proposal.report) != approval.seal {
-    fail error.conflict("That isn't the report's seal now. Read it again.", code: "report_changed")
+  require_seal(admin, proposal.report, approval.seal)
+  uploads.apply(edit tx, source, proposal)
+}
+
+fn require_seal(_: Admin, report: Report, seal: Text) {
+  claim if succeeds {
+    any seal_of(sealed) returned right { sealed == report and right == seal }
   }
 
-  uploads.apply(edit tx, source, proposal)
+  if seal_of(report) != seal {
+    fail error.conflict("That isn't the report's seal now. Read it again.", code: "report_changed")
+  }
 }
 
 fn delete_pending(importer: Importer, edit tx: Tx) {

@@ -24,10 +24,28 @@ import ./uploads
 claim before directory.save(_, _, _, _) inside db.change { access.take_turn returned _ }
 claim before directory.undo(_, _, _) inside db.change { access.take_turn returned _ }
 claim before directory.latest_upload(_, _) inside db.change { access.take_turn returned _ }
+claim before brake.keep_pending(_, _, _) inside db.change { access.take_turn returned _ }
 
-// A preview reads the lists without a turn, but whatever takes one does so before it reads them.
-claim before access.take_turn(_, _) inside db.change {
-  directory.concerned never called and directory.held_rows never called
+// Nor does it read a list before that. Only a transaction that can't write reads without a turn.
+claim before directory.concerned(_, _, _, _, _) inside db.change, db.snapshot {
+  access.take_turn returned _ or access.look_without_turn returned _
+}
+
+claim before directory.held_rows(_, _) inside db.change, db.snapshot {
+  access.take_turn returned _ or access.look_without_turn returned _
+}
+
+claim before access.look_without_turn(_) inside db.snapshot { access.take_turn never called }
+
+// A snapshot is only applied if it's within the limit that its list has in this turn, or the admin
+// has sent its report's seal.
+claim never uses directory.save except [uploads.apply, holds.decide]
+
+claim before uploads.apply(_, roster, proposal) inside db.change {
+  (any uploads.propose(_, list, _) returned made { list == roster and made == proposal })
+    and ((any brake.limit_of(_, list) returned found {
+      list == roster and if found.limit is some(most) { proposal.report.at_risk <= most }
+    }) or any brake.require_seal(_, sealed, _) returned _ { sealed == proposal.report })
 }
 
 // Only a list's latest upload is undone.

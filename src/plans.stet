@@ -13,6 +13,7 @@ import ./matching {
   Decision, Hold, Match, Task, are_distinct, doubt_of, has_email, has_id, has_unique_ids,
 }
 import ./people { Entry, Listing, People, Person, current_entry, listing_in, other_list, person_in }
+import ./reports
 import ./snapshots
 import ./sources { Roster }
 

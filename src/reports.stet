@@ -2,8 +2,9 @@
 // only the rows of the plan's own list.
 import json { Json }
 import sql { Row }
+import unicode
 import ./matching { Hold }
-import ./people { Entry, People, person_in }
+import ./people { Entry, People, listing_in, person_in }
 import ./plans { Plan }
 import ./sources { Roster }
 
@@ -30,8 +31,33 @@ pub data Report is Json { counts: Counts, changes: List<Change>, holds: List<Hol
 
 // `people` and `held` are what the plan was made from.
 pub fn report_of(plan: Plan, people: People, roster: Roster, held: [Hold]) -> Report {
+  // It has each change and newcomer of the plan, and nothing else.
+  claim result.changes.size == plan.changes.size + plan.newcomers.size
+  claim every planned in plan.changes {
+    any shown in result.changes { describes(shown, planned, people, roster) }
+  }
+
+  claim every entry in plan.newcomers { result.changes.has(creation_of(entry)) }
+  claim every shown in result.changes {
+    (any planned in plan.changes { describes(shown, planned, people, roster) })
+      or any entry in plan.newcomers { shown == creation_of(entry) }
+  }
+
+  claim every hold: Hold {
+    result.holds.has(hold)
+      == (plan.opened_holds.has(hold)
+        or (held.has(hold) and not plan.closed_holds.has(hold.entry.id)))
+  }
+
+  claim result.at_risk == result.changes.count(shown => shown.risk is not none)
+  claim result.at_risk == plan.changes.count(planned => is_risky(planned, people, roster))
+
   var changes = plan.changes.map(change => describe(change, people, roster))
+  spec risky = plan.changes.count(planned => is_risky(planned, people, roster))
+  prove changes.count(shown => shown.risk is not none) == risky
   for entry in plan.newcomers {
+    invariant changes.count(shown => shown.risk is not none) == risky
+
     changes.push(Change {
       effect: :created,
       person_id: none,
@@ -60,6 +86,9 @@ pub fn report_of(plan: Plan, people: People, roster: Roster, held: [Hold]) -> Re
 }
 
 fn describe(change: plans.Change, people: People, roster: Roster) -> Change {
+  claim describes(result, change, people, roster)
+  claim (result.risk is not none) == is_risky(change, people, roster)
+
   before = person_in(people, change.person_id).listing(roster)?.entry
   after: Entry? = if change.listing.dropped_at is none { change.listing.entry } else { none }
   risk = risk_of(before, after)
@@ -82,4 +111,39 @@ fn risk_of(before: Entry?, after: Entry?) -> Risk? {
 fn Change.row_id(self) -> Str {
   if @after is some(row) { return row.id }
   (@before else panic("a list only drops someone whom it had")).id
+}
+
+// ## The rules
+// These call none of the code above, so that one slip can't change both.
+
+spec fn creation_of(entry: Entry) -> Change {
+  Change { effect: :created, person_id: none, before: none, after: entry, risk: none }
+}
+
+spec fn last_row(people: People, roster: Roster, person_id: Int) -> Entry? {
+  listing_in(try people.get(person_id), roster)?.entry
+}
+
+spec fn describes(shown: Change, planned: plans.Change, people: People, roster: Roster) -> Bool {
+  shown.person_id == planned.person_id
+    and shown.effect.name == planned.effect.name
+    and shown.before == last_row(people, roster, planned.person_id)
+    and if planned.listing.dropped_at is none {
+      shown.after == planned.listing.entry
+        and shown.risk == if is_risky(planned, people, roster) { :replaced } else { none }
+    } else {
+      shown.after is none and shown.risk == :dropped
+    }
+}
+
+pub spec fn is_risky(planned: plans.Change, people: People, roster: Roster) -> Bool {
+  planned.listing.dropped_at is not none
+    or (last_row(people, roster, planned.person_id) is some(last)
+      and replaces(planned.listing.entry, last))
+}
+
+pub spec fn replaces(row: Entry, last: Entry) -> Bool {
+  last.id == row.id
+    and last.email != row.email
+    and unicode.name_key(last.name) != unicode.name_key(row.name)
 }

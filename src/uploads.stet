@@ -52,8 +52,18 @@ pub fn propose(edit tx: Tx, roster: Roster, take rows: List<Entry>) -> Proposal 
       and any directory.held_rows(_, asked) returned found { asked == list and found == waiting }
   }
 
+  // Its report is of that plan.
   claim if succeeds {
-    any plans.plan returned planned { planned == result.plan }
+    any plans.plan(people, _, waiting, _, _, _) returned planned {
+      planned == result.plan
+        and any reports.report_of(described, known, list, holds) returned report {
+          described == planned
+            and identical(known, people)
+            and list == roster
+            and holds == waiting
+            and report == result.report
+        }
+    }
   }
 
   held = directory.held_rows(edit tx, roster)
@@ -66,9 +76,8 @@ pub fn propose(edit tx: Tx, roster: Roster, take rows: List<Entry>) -> Proposal 
 
 data Preview is Json { report: Report, needs_approval: Bool }
 
-// It sees the directory as it was at one moment, so it needn't wait for a turn.
 fn preview(importer: Importer, edit tx: Tx, snapshot: Snapshot) -> Preview {
-  access.prepare_to_plan(edit tx)
+  access.look_without_turn(edit tx)
   report = propose(edit tx, importer.roster, snapshot.entries()).report
   needs_approval = brake.limit_of(edit tx, importer.roster).stops(report.at_risk)
   Preview { report, needs_approval }
@@ -92,7 +101,7 @@ Outcome is http.Reply {
 }
 
 fn upload(importer: Importer, edit tx: Tx, snapshot: Snapshot) -> Outcome {
-  // It plans the snapshot, and saves that plan to the caller's own list.
+  // It plans the snapshot for the caller's own list.
   claim before propose(_, list, sent) {
     list == importer.roster
       and matching.are_distinct(sent)
@@ -104,8 +113,22 @@ fn upload(importer: Importer, edit tx: Tx, snapshot: Snapshot) -> Outcome {
   }
 
   claim before access.uploads_of(list) { list == importer.roster and access.take_turn returned _ }
+  claim before brake.limit_of(_, _) { access.take_turn returned _ }
+
+  // It's only kept back if it's over the limit, and then none of it is applied.
+  claim before brake.keep_pending(_, list, kept) {
+    list == importer.roster and kept == snapshot and any propose returned made {
+      any brake.limit_of returned found { found.limit is some(most) and made.report.at_risk > most }
+    }
+  }
+
   claim if succeeds { plans.plan returned _ }
-  claim if succeeds { (result is :applied(_)) == (apply returned _) }
+  claim if succeeds {
+    match result {
+      :applied(_) => apply returned _ and brake.keep_pending never called
+      :pending(_) => brake.keep_pending returned _ and apply never called
+    }
+  }
 
   rows = snapshot.entries()
   roster = importer.roster
@@ -118,7 +141,9 @@ fn upload(importer: Importer, edit tx: Tx, snapshot: Snapshot) -> Outcome {
 }
 
 pub fn apply(edit tx: Tx, roster: Roster, take proposal: Proposal) -> Receipt {
+  claim before directory.save(_, list, _, saved) { list == roster and saved == proposal.plan }
   claim if succeeds { (proposal.plan == Plan {}) == (directory.save never called) }
+  claim if succeeds { brake.discard_pending(roster: roster) returned _ }
 
   brake.discard_pending(edit tx, roster)
   Proposal { plan, report } = take proposal

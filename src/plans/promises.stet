@@ -306,6 +306,50 @@ spec fn shares_no_new_email(task: Task, after: Stored) -> Bool {
   }
 }
 
+// The brake goes by a report's `at_risk`. However many people end up dropped or replaced, they're
+// no more than that.
+pub proof fn no_harm_goes_uncounted(
+  task: Task,
+  seen: Stored,
+  now: Moment,
+  after: Stored,
+  harmed: List<Int>,
+  planned: Plan,
+) {
+  require leads_to(task, seen, now, after), harmed.all_distinct(id => id)
+  require planned == plan(seen.people, task.roster, seen.held, task.rows, now, task.decision)
+  require every person_id in harmed { is_harmed(task, after, person_id) }
+  claim if reports.report_of(planned, seen.people, task.roster, seen.held) returns report {
+    harmed.size <= report.at_risk
+  }
+
+  spec risky = planned.changes.filter(change => reports.is_risky(change, seen.people, task.roster))
+  spec ids = risky.map(change => change.person_id)
+  prove every person_id in harmed { ids.has(person_id) } by {
+    harm_is_planned(task, seen, planned, after, person_id)
+  }
+
+  pigeonhole(harmed, id => id, ids)
+}
+
+proof fn harm_is_planned(task: Task, seen: Stored, planned: Plan, after: Stored, person_id: Int) {
+  require is_saved(task.people, task.roster, seen.held, planned, after), covers(seen, task)
+  require every change in planned.changes { seen.people.has(change.person_id) }
+  require is_harmed(task, after, person_id)
+  claim any change in planned.changes { change.person_id == person_id }
+  claim every change in planned.changes {
+    if change.person_id == person_id { reports.is_risky(change, seen.people, task.roster) }
+  }
+}
+
+// The list had them and no longer does, or their id has another email and another name.
+spec fn is_harmed(task: Task, after: Stored, person_id: Int) -> Bool {
+  last = listing_of(task.people, task.roster, person_id) else return false
+  later = after.people.get(person_id) else return true
+  row = current_entry(later, task.roster) else return last.dropped_at is none
+  reports.replaces(row, last.entry)
+}
+
 // Sending the same rows again changes nothing, in any order and at any time. That's so after a
 // decision about them too. `people` is whoever is read the second time.
 pub proof fn a_repeat_changes_nothing(
