@@ -42,8 +42,9 @@ proof fn match_is_right_for_everyone(task: Task, seen: Stored, row: Entry, found
   require covers(seen, task), task.rows.has(row), narrowed(task, seen).is_right_match(row, found)
   claim task.is_right_match(row, found)
 
-  // Everyone whom a row names or points to has been read.
   spec narrow = narrowed(task, seen)
+
+  // Everyone whom a row names or points to has been read.
   prove every id: Int { narrow.is_named(id) == task.is_named(id) }
   prove every other in task.rows {
     every id: Int { narrow.points_to(other, id) == task.points_to(other, id) }

@@ -248,8 +248,6 @@ proof fn new_persons_hold_is_over(task: Task, trace: Trace, at: Int, hold: Hold,
   require hold.candidates.has(person_id), task.people.has(person_id)
   claim trace.first.has(:person(person_id))
 
-  kept_rows_were_new(task, trace.held, trace.wary, trace.first)
-
   // The hold would have lasted if this candidate were left.
   prove not candidates_left(task, trace.wary, hold).has(person_id)
 }
