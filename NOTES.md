@@ -1,7 +1,9 @@
 # Notes
 
 ## Open questions about the spec
-None.
+- Should colleagues see a manager who has left? The ticket "Show each person's manager" makes no
+  exception for one, but their id and name are in a leaver's profile, which rule 8 keeps from
+  colleagues. So for now only the admin sees that manager.
 
 ## Rules that must always hold
 1. Uploading the same snapshot twice changes nothing the second time.
@@ -24,12 +26,15 @@ None.
     exactly those changes.
 14. If nothing else happens in between, an upload does just what its preview said.
 15. A report never shows the other list's values or anyone's own edits.
+16. A manager who is shown is the person who has that personnel id now, whatever has happened to
+    emails.
+17. Managers never affect who is matched, held or active.
 
 ## Other rules
-- Personnel owns the name, email, title and department of anyone it lists, and the contractor list
-  owns those of anyone else. So when a contractor is hired, those four pass to personnel. The
-  contractor list always owns the agency. People own their preferred name and location, and their
-  phone once they've set one.
+- Personnel owns the name, email, title, department and manager of anyone it lists, and the
+  contractor list owns those of anyone else. So when a contractor is hired, those five pass to
+  personnel. The contractor list always owns the agency. People own their preferred name and
+  location, and their phone once they've set one.
 - An identifier is trusted. An email is trusted only if it points to one current person, whose name
   agrees. If personnel lists them, a personnel row has to agree with personnel's own values.
 - Emails needn't be unique. A row that would take someone else's is held, but two people can end up
@@ -87,6 +92,19 @@ None.
 - On each copy of the server, a token has two reads and two writes running at once. Its others wait,
   for five minutes at most.
 
+### Managers
+- A row's `manager` is an id in the personnel list, whichever list sends it. It's checked and tidied
+  like a title, its case counts, and it needn't be anyone's yet.
+- A profile has no `manager` if its owner's row gives none, or an id that's nobody's, or the person's
+  own. The other list's row never stands in. Two people may manage each other.
+- A manager whom personnel has dropped still has their id. Everyone sees them while the contractor
+  list keeps them active. Once they're a leaver, `manager` is left out for all but the admin, even on
+  a person's own profile.
+- A held row's manager isn't shown until the row is applied, and a held row with an unknown id is
+  nobody's manager.
+- A row whose `manager` changes is `updated`, with no risk. Someone whose row is the same isn't
+  counted, whatever happens to their manager. Holds and reports show the row's `manager` as an id.
+
 ### Reports and the brake
 - A report has a change for each person who is counted, in byte order of their row's id afterward, or
   else of the one that's dropped. Its holds are all of the list's that wait afterward, in that order.
@@ -94,7 +112,8 @@ None.
   is created has no `person_id`, even in an upload's report, and even if they get an old one back.
 - A change's risk is `dropped` if the list drops the person, even if the other keeps them active. It's
   `replaced` if their id stays, their email changes and the names don't agree. Emails are compared as
-  the report shows them, so mending a stray dot changes one.
+  the report shows them, so mending a stray dot changes one. Changing a name in one upload and the
+  email in the next isn't `replaced`.
 - A preview refuses what an upload would, and saves nothing.
 - An upload's report stays as it was when it was applied. Uploads from before reports have none.
 - A list starts with no limit. An upload with more changes at risk than the limit becomes the list's
