@@ -215,7 +215,7 @@ Listings is tables.Shared {
   name = "listing"
   fixed = [
     "source", "person_id", "source_id", "name", "email", "title", "department", "agency", "phone",
-    "groups", "dropped_at", "opened_in",
+    "manager", "groups", "dropped_at", "opened_in",
   ]
 }
 
@@ -242,7 +242,7 @@ Holds is tables.Shared {
   name = "hold"
   fixed = [
     "id", "source", "source_id", "name", "email", "title", "department", "agency", "phone",
-    "groups", "doubt", "candidates", "opened_in",
+    "manager", "groups", "doubt", "candidates", "opened_in",
   ]
 }
 

@@ -253,5 +253,9 @@ pub Migrations is db.Schema {
       "create_pending",
       "create table pending (source text primary key references source, snapshot text not null)",
     ),
+    // A manager's personnel id is kept as it was sent, since it may be nobody's yet. An older build
+    // would lose it when it rewrote a row, so going back to one is refused.
+    db.step("add_listing_manager", "alter table listing add column manager text"),
+    db.step("add_hold_manager", "alter table hold add column manager text"),
   ]
 }

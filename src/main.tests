@@ -57,6 +57,7 @@ data TestRow is json.Json {
   title: Text? = none,
   agency: Text? = none,
   phone: Text? = none,
+  manager: Text? = none,
   groups: List<Text> = [],
 }
 
@@ -149,7 +150,8 @@ test "a snapshot with a bad row is refused whole, and the reply names the row" {
 }
 
 test "a value with any control character is either saved, or refused by its row and field" {
-  field = each("id", "name", "email", "title", "department", "agency", "phone", "groups[0]")
+  field =
+    each("id", "name", "email", "title", "department", "agency", "phone", "manager", "groups[0]")
   with_server(() => {
     for code in 0..32 {
       odd = "a{Char(u8(code))}b@x.test"
@@ -269,7 +271,7 @@ test "a stray dot that was saved is mended by the next upload, which makes nobod
 test "values that mean something in a SQL array are saved as they were sent" {
   with_server(() => {
     odd = each("null", "NULL", `a,b`, `{a}`, `"a"`, `a\`, "a'b", "a\nb", "𠮷".repeat(200))
-    rows = [TestRow { ..ann, id: odd, title: odd, groups: [copy odd] }]
+    rows = [TestRow { ..ann, id: odd, title: odd, manager: odd, groups: [copy odd] }]
     _ = upload("personnel", rows)
     expect shown(1, "title") == "{odd} from personnel"
     expect profile(1).text_at("groups.0.name") == odd.lower_ascii()
@@ -415,7 +417,7 @@ test "a person can't edit a list's fields, and a list can't send a person's" {
   with_server(() => {
     _ = upload("personnel", [ann])
     me = person(1)
-    for field in ["name", "email", "title", "department", "agency", "groups"] {
+    for field in ["name", "email", "title", "department", "agency", "manager", "groups"] {
       expect me.patch("/me", json.object().text(field, "x@x.test").finish()).status() == 400
     }
 
@@ -1062,6 +1064,52 @@ test "a pending snapshot that a reversal has left with nothing to do is approved
     expect reverse_upload("personnel", 2).status() == 200
     expect approve(pending().text_at("seal")).json_at("upload_id") == "null"
     expect pending().status() == 404
+  })
+}
+
+// ## Managers
+
+fn TestRow.under(self, manager: Str) -> TestRow { TestRow { ..copy self, manager } }
+
+test "a manager that isn't text, or is too long, is refused by its row" {
+  with_server(() => {
+    row = `{"rows":[{"id":"p1","name":"Ann","email":"ann@example.com","manager":`
+    for bad in ["7", json.quote("x".repeat(201))] {
+      reply = admin().post("/sources/personnel/uploads", row + bad + "}]}")
+      expect reply.status() == 400 and reply.text_at("field") == "rows[0].manager"
+    }
+
+    expect counted(upload("personnel", [four[0].under("x".repeat(200))])) == "created 1"
+  })
+}
+
+test "a row whose manager changes is updated, with no risk" {
+  with_server(() => {
+    set_limit("personnel", 0)
+    _ = upload("personnel", [four[0], four[1], four[2].under("p1")])
+    rows = [four[0], four[1], four[2].under("p2")]
+    seen = preview("personnel", rows)
+    expect seen.json_at("needs_approval") == "false" and changes_in(seen) == ["p3 updated"]
+    expect seen.text_at("report.changes.0.before.manager") == "p1"
+    expect seen.text_at("report.changes.0.after.manager") == "p2"
+    expect counted(upload("personnel", rows)) == "updated 1"
+    expect upload("personnel", rows).json_at("upload_id") == "null"
+  })
+}
+
+test "holds, reports and a pending snapshot keep a row's manager, as its tidied id" {
+  with_server(() => {
+    set_limit("personnel", 0)
+    _ = upload("contractor", [plain_row("c1", "Robert", "bob")])
+    _ = upload("personnel", four[..1])
+    held = plain_row("p5", "Bob", "bob")
+    expect_braked(send(admin(), "personnel", [four[1].under(" "), held.under(" P1 ")]), 1, 0)
+    sealed = pending()
+    expect sealed.json_at("report.changes.1.after") == json.encode(four[1])
+    expect sealed.json_at("report.holds.0.row") == json.encode(held.under("P1"))
+
+    expect approve(sealed.text_at("seal")).status() == 200
+    expect admin().get("/holds").json_at("items.0.row") == json.encode(held.under("P1"))
   })
 }
 

@@ -15,6 +15,7 @@ pub data Entry {
   department: Text? = none,
   agency: Text? = none,
   phone: Text? = none,
+  manager: Text? = none,  // an id in the personnel list, whichever list this row is from
   groups: List<Text> = [],
 }
 

@@ -23,6 +23,7 @@ data SentRow is Json {
   department: Words? = none,
   agency: Words? = none,
   phone: Words? = none,
+  manager: Words? = none,
   groups: Groups = [],
 }
 
@@ -74,6 +75,7 @@ fn SentRow.tidy(self) -> Entry {
     department: tidy_value(@department),
     agency: tidy_value(@agency),
     phone: tidy_value(@phone),
+    manager: tidy_value(@manager),
     groups,
   }
 }

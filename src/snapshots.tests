@@ -38,6 +38,12 @@ test "a row needs an id, a name and an email" {
   }
 }
 
+test "a manager is tidied like a title, and keeps its case" {
+  row = `{"id":"1","name":"Ann","email":"ann@x.test","manager":`
+  expect entries_of(row + `" P1\u00a0"}`)[0].manager == "P1"
+  expect entries_of(row + each(`" "}`, `""}`, "null}"))[0].manager is none
+}
+
 test "a snapshot with no rows has to say so" {
   expect entries_of("").is_empty()
   expect json.decode<Snapshot>(`{}`) fails json.Error { .. }
