@@ -14,9 +14,14 @@ data StoredListing is Row { person_id: Int, source: Roster, listing: Listing }
 
 // This leaves out people's own edits, which play no part in an upload.
 pub fn as_listed(edit tx: Tx, ids: [Int]) -> People {
-  rows = tx.all<StoredListing>(
-    "select * from {access.open_listings()} where person_id = any({ids}) order by person_id"
+  people_from(
+    tx.all<StoredListing>(
+      "select * from {access.open_listings()} where person_id = any({ids}) order by person_id"
+    )
   )
+}
+
+fn people_from(take rows: List<StoredListing>) -> People {
   var found = Map<Int, Person>()
   for row in take rows {
     edit person = found.get_or_insert(row.person_id, Person {})
@@ -65,8 +70,18 @@ pub fn concerned(
 
 data StoredEdits is Row { id: Int, own: OwnEdits }
 
-pub fn find(edit tx: Tx, ids: [Int]) -> People {
-  var found = as_listed(edit tx, ids)
+// Reads people with their own edits, and whoever has an id that their rows give as a manager. The
+// listings come from one statement, or a write could see a row from before an upload and the id's
+// holder from after it.
+pub fn find_with_managers(edit tx: Tx, ids: [Int]) -> People {
+  open = access.open_listings()
+  var found = people_from(tx.all<StoredListing>("""
+    select * from {open}
+    where person_id = any({ids}::bigint[] || array(
+      select holder.person_id from {open} holder
+      where holder.source = {Roster.personnel} and holder.source_id = any(array(
+        select managed.manager from {open} managed where managed.person_id = any({ids})))))
+    """))
   for row in tx.all<StoredEdits>("select * from {access.persons()} where id = any({ids})") {
     if edit found.get(row.id) is some(person) { person.own = row.own }
   }

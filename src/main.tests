@@ -1071,6 +1071,132 @@ test "a pending snapshot that a reversal has left with nothing to do is approved
 
 fn TestRow.under(self, manager: Str) -> TestRow { TestRow { ..copy self, manager } }
 
+// Their manager, as in "2 from contractor, Ann from personnel". It's the same in a list of people.
+fn manager(id: Int, client: TestClient = admin()) -> Text? {
+  reply = client.get("/people/{id}")
+  page = client.get("/people?is_active={reply.json_at("is_active")}")
+  expect page.body.contains(reply.body)
+  if not reply.body.contains(`"manager"`) { return none }
+  name = "{reply.text_at("manager.name.value")} from {reply.text_at("manager.name.source")}"
+  "{reply.int_at("manager.id")} from {reply.text_at("manager.source")}, {name}"
+}
+
+test "a manager is shown wherever a profile is, even if their row comes later" {
+  with_server(() => {
+    rows = [four[1].under("p1"), four[0]]
+    expect counted(upload("personnel", rows)) == "created 2"
+    (as_bo, as_ann) = (person(1), person(2))
+    _ = as_ann.patch("/me", `{"preferred_name":"Annie"}`)
+
+    expected = `{"id":2,"source":"personnel","name":{"value":"Ann","source":"personnel"}}`
+    for client in [admin(), as_ann] {
+      expect client.get("/people/1").json_at("manager") == expected
+      for path in ["/people", "/people?limit=1", "/people?email=bo@example.com"] {
+        expect client.get(path).json_at("items.0.manager") == expected
+      }
+
+      expect ids_at("/people?limit=1", client) == [1] and manager(2, client) is none
+    }
+
+    expect as_bo.get("/me").json_at("manager") == expected
+    expect as_bo.patch("/me", `{"location":"Leeds"}`).json_at("manager") == expected
+    expect upload("personnel", rows).json_at("upload_id") == "null"
+  })
+}
+
+test "a contractor's manager is a personnel id, which personnel may send later" {
+  with_server(() => {
+    rows = [plain_row("c1", "Di", "di").under(" p1 "), plain_row("c2", "Eve", "eve").under("c1")]
+    expect counted(upload("contractor", rows)) == "created 2"
+    expect manager(1) is none and manager(2) is none
+    expect counted(upload("personnel", four[..1])) == "created 1"
+    expect manager(1) == "3 from contractor, Ann from personnel" and manager(2) is none
+  })
+}
+
+test "personnel owns the manager of anyone it lists, even if it gives none" {
+  with_server(() => {
+    _ = upload("personnel", four[..2])
+    _ = upload("contractor", [plain_row("c1", "Cy", "cy").under("p1")])
+    expect counted(upload("personnel", four[..3])) == "updated 1" and manager(3) is none
+    expect counted(upload("personnel", [four[0], four[1], four[2].under("p2")])) == "updated 1"
+    expect manager(3) == "2 from personnel, Bo from personnel"
+    expect counted(upload("personnel", four[..2])) == "updated 1"
+    expect manager(3) == "1 from contractor, Ann from personnel"
+  })
+}
+
+test "a manager stays the same person through a swap of emails and a new name" {
+  with_server(() => {
+    managed = four[2].under("p1")
+    _ = upload("personnel", [four[0], four[1], managed])
+    var rows = [plain_row("p1", "Ann", "bo"), plain_row("p2", "Bo", "ann"), managed]
+    expect counted(upload("personnel", rows)) == "updated 2"
+    expect manager(3) == "1 from personnel, Ann from personnel"
+    rows[0].name = "Anne"
+    expect counted(upload("personnel", rows)) == "updated 1"
+    expect manager(3) == "1 from personnel, Anne from personnel"
+  })
+}
+
+test "a renumbered manager is only found by their new id" {
+  with_server(() => {
+    renumbered = plain_row("p9", "Ann", "ann")
+    _ = upload("personnel", [four[0], four[1].under("p1")])
+    expect counted(upload("personnel", [renumbered, four[1].under("p1")])) == "updated 1"
+    expect manager(2) is none
+    expect counted(upload("personnel", [renumbered, four[1].under("p9")])) == "updated 1"
+    expect manager(2) == "1 from personnel, Ann from personnel"
+  })
+}
+
+test "a held row's manager is shown once it's matched" {
+  with_server(() => {
+    _ = upload("contractor", [plain_row("c1", "Robert", "bob")])
+    rows = [four[0], plain_row("p5", "Bob", "bob").under("p1")]
+    expect counted(upload("personnel", rows)) == "created 1, held 1"
+    expect admin().get("/holds").text_at("items.0.row.manager") == "p1" and manager(1) is none
+    expect match_hold(1, 1).status() == 200
+    expect manager(1) == "2 from personnel, Ann from personnel"
+  })
+}
+
+test "nobody manages themselves, an id's case counts, and two people may manage each other" {
+  with_server(() => {
+    created = upload("personnel", [
+      four[0].under("p1"),
+      four[1].under("P1"),
+      four[2].under(" "),
+      four[3].under("p5"),
+      plain_row("p5", "Eve", "eve").under("p4"),
+    ])
+    expect counted(created) == "created 5" and [1, 2, 3].all(id => manager(id) is none)
+    expect manager(4) == "5 from personnel, Eve from personnel"
+    expect manager(5) == "4 from personnel, Di from personnel"
+    expect person(2).patch("/me", `{"manager":"p1"}`).status() == 400
+  })
+}
+
+test "a manager whom personnel drops is shown while they're active, and then only to the admin" {
+  with_server(() => {
+    managed = four[1].under("p1")
+    _ = upload("personnel", [four[0], managed])
+    _ = upload("contractor", [plain_row("c1", "ANN", "ann").under("p1")])
+    as_bo = person(2)
+    expect counted(upload("personnel", [managed])) == "updated 1"
+    expect manager(2, as_bo) == "1 from personnel, ANN from contractor" and manager(1) is none
+
+    expect counted(upload("contractor", [])) == "deactivated 1"
+    expect manager(2) == "1 from personnel, ANN from contractor" and manager(2, as_bo) is none
+    for own in [as_bo.get("/me"), as_bo.patch("/me", "\{}")] {
+      expect own.body == as_bo.get("/people/2").body
+    }
+
+    expect counted(upload("personnel", four[..1])) == "deactivated 1, reactivated 1"
+    expect manager(2) == "1 from personnel, Ann from personnel"
+  })
+}
+
 test "a manager that isn't text, or is too long, is refused by its row" {
   with_server(() => {
     row = `{"rows":[{"id":"p1","name":"Ann","email":"ann@example.com","manager":`
@@ -1093,7 +1219,11 @@ test "a row whose manager changes is updated, with no risk" {
     expect seen.text_at("report.changes.0.before.manager") == "p1"
     expect seen.text_at("report.changes.0.after.manager") == "p2"
     expect counted(upload("personnel", rows)) == "updated 1"
+    expect manager(3) == "2 from personnel, Bo from personnel"
     expect upload("personnel", rows).json_at("upload_id") == "null"
+
+    expect reverse_upload("personnel", 2).status() == 200
+    expect manager(3) == "1 from personnel, Ann from personnel"
   })
 }
 
@@ -1875,6 +2005,27 @@ test "a colleague can't tell what's in a leaver's profile or a held row" {
     worlds.also_get([
       "/people?email=bo@x.test", "/people?group=ops", "/people?group=web", "/people/2",
     ])
+  })
+}
+
+test "a colleague can't tell who a manager is once they've left, or while their row is held" {
+  set_time_limit(120s)
+  two_worlds.run(with_server, worlds => {
+    managed = ann.under(bo.id)
+    _ = upload("personnel", [managed])
+    _ = worlds.secretly_either(
+      owner: admin(),
+      outsiders: [person(1), anonymous()],
+      first: () => {
+        _ = upload("personnel", [managed, bo])
+        upload("personnel", [managed])
+      },
+      second: () => {
+        _ = upload("personnel", [managed, cy])
+        _ = upload("personnel", [managed])
+        upload("personnel", [managed, TestRow { ..cy, id: bo.id }])
+      },
+    )
   })
 }
 

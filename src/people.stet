@@ -113,6 +113,12 @@ pub fn Person.value(self, field: Field) -> Text? {
   }
 }
 
+// The list that owns this person's manager, and the personnel id that it gives for them.
+pub fn Person.named_manager(self) -> (Roster, Text)? {
+  roster = @main_roster()
+  (roster, try @listing(roster)?.entry.manager)
+}
+
 fn Entry.value(self, field: Field) -> Text? {
   match field {
     :name => @name

@@ -8,7 +8,7 @@ import server/owned
 import server/verbs { Verbs }
 import ./access { Bearer, Member, Reader }
 import ./directory
-import ./people { Field, Person, current_entry }
+import ./people { Field, People, Person, current_entry, person_in }
 import ./snapshots { Words, tidy_value }
 import ./sources { Roster, Source }
 
@@ -23,16 +23,20 @@ pub fn add_routes(edit router: http.Router<Bearer>) {
 data Sourced is Json { value: Text, source: Source }
 data Membership is Json { name: Text, source: Roster }
 
+// `source` is the list whose row named them.
+data Manager is Json { id: Int, source: Roster, name: Sourced }
+
 // A field that's blank is left out. A group that both lists give is there once for each.
 data Profile is Json {
   id: Int,
   is_active: Bool,
   listed_by: List<Roster>,
   fields: Map<Text, Sourced>,
+  manager: Manager?,
   groups: List<Membership>,
 }
 
-fn profile_of(id: Int, person: Person) -> Profile {
+fn profile_of(id: Int, person: Person, manager: Manager?) -> Profile {
   claim every field: Field {
     result.fields.get(field.name)?.value == person.value(field)
       and if result.fields.get(field.name) is some(shown) { shown.source == person.owner(field) }
@@ -63,20 +67,46 @@ fn profile_of(id: Int, person: Person) -> Profile {
   listed_by = Roster.all.filter(roster => person.is_listed_by(roster))
   groups = Roster.all.flat_map(source => person.groups_from(source)
     .map(name => Membership { name, source }))
-  Profile { id, is_active: person.is_active(), listed_by, fields, groups }
+  Profile { id, is_active: person.is_active(), listed_by, fields, manager, groups }
 }
 
-fn find_profile(edit tx: Tx, id: Int) -> Profile {
-  profile_of(id, error.found(directory.find(edit tx, [id]).get(id)))
+// A manager is looked up each time, so they're whoever has the personnel id now. A leaver keeps
+// their id, but who they are is only for those who may see leavers.
+fn manager_of(id: Int, people: People, sees_leavers: Bool) -> Manager? {
+  (source, personnel_id) = try person_in(people, id).named_manager()
+  for holder_id, holder in people {
+    if holder.personnel?.entry.id != personnel_id { continue }
+    if holder_id == id or not (holder.is_active() or sees_leavers) { return none }
+    name = holder.value(:name) else panic("every row has a name")
+    return Manager {
+      id: holder_id,
+      source,
+      name: Sourced { value: name, source: holder.owner(:name) },
+    }
+  }
+
+  none
+}
+
+// It leaves out anyone who isn't in the directory.
+fn find_profiles(edit tx: Tx, ids: [Int], sees_leavers: Bool) -> List<Profile> {
+  people = directory.find_with_managers(edit tx, ids)
+  ids.filter_map(id => profile_of(id, try people.get(id), manager_of(id, people, sees_leavers)))
+}
+
+fn find_profile(edit tx: Tx, id: Int, sees_leavers: Bool) -> Profile {
+  error.found(find_profiles(edit tx, [id], sees_leavers).first())
 }
 
 fn show_person(reader: Reader, edit tx: Tx, id: Int) -> Profile {
-  profile = find_profile(edit tx, id)
+  profile = find_profile(edit tx, id, reader.sees_leavers)
   if not profile.is_active and not reader.sees_leavers { fail error.not_found() }
   profile
 }
 
-fn show_me(me: Member, edit tx: Tx) -> Profile { find_profile(edit tx, me.person_id) }
+fn show_me(me: Member, edit tx: Tx) -> Profile {
+  find_profile(edit tx, me.person_id, sees_leavers: false)
+}
 
 // A field that a list owns isn't here, so it's refused as unknown.
 data Edits is Json, Row {
@@ -96,7 +126,7 @@ fn edit_me(me: Member, edit tx: Tx, patch: http.Patch<Edits>) -> http.Response {
       phone = {tidy_value(edits.phone)},
       location = {tidy_value(edits.location)}
     """)
-  http.json(200, json.encode(find_profile(edit tx, me.person_id)))
+  http.json(200, json.encode(show_me(me, edit tx)))
 }
 
 type Paging = owned.Wanted<100>
@@ -130,15 +160,15 @@ fn list_people(reader: Reader, edit tx: Tx, filter: Filter, paging: Paging) -> P
   }
 
   page = tx.page<PersonId>(rows, "id", paging.page())
-  found = directory.find(edit tx, page.items.map(item => item.id))
-  Page { items: found.map((id, person) => profile_of(id, person)), next: page.next }
+  items = find_profiles(edit tx, page.items.map(item => item.id), reader.sees_leavers)
+  Page { items, next: page.next }
 }
 
 // A list that doesn't own someone's email may have another for them, which isn't to be shown.
 // They're left out before the page is cut, or its `next` would give that away.
 fn people_showing(edit tx: Tx, email: Text) -> List<Int> {
   ids = tx.all<Int>("select person_id from {access.open_listings()} where email = {email}")
-  directory.find(edit tx, ids)
+  directory.as_listed(edit tx, ids)
     .filter_map((id, person) => if person.value(:email) == email { id } else { none })
 }
 
