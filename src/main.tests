@@ -1197,6 +1197,21 @@ test "a manager whom personnel drops is shown while they're active, and then onl
   })
 }
 
+test "people and holds from before managers have none, until their list sends one" {
+  test_db.run(main, database.Migrations.steps[..20], inserts: [saved_with_stray_dots], () => {
+    expect manager(1) is none and not admin().get("/holds").body.contains("manager")
+    _ = upload("personnel", [ipek.under("p3"), cy])
+    expect manager(1) == "3 from personnel, Cy from personnel"
+  })
+}
+
+test "a snapshot that was pending before managers can still be approved" {
+  waiting: Sql = `insert into pending values ('personnel', '{"rows":[{"id":"p1","name":"Ann","email":"ann@x.test"}]}')`
+  test_db.run(main, database.Migrations.steps[..23], inserts: [waiting], () => {
+    expect counted(approve(pending().text_at("seal"))) == "created 1" and manager(1) is none
+  })
+}
+
 test "a manager that isn't text, or is too long, is refused by its row" {
   with_server(() => {
     row = `{"rows":[{"id":"p1","name":"Ann","email":"ann@example.com","manager":`
@@ -1323,6 +1338,7 @@ fn expect_decided(reply: Reply) {
 
 type History {
   rng: random.Rng,
+  manager_rng: random.Rng = random.new(0),  // It's apart, so that managers don't steer a history.
   is_roomy: Bool = false,  // Ids and emails are seldom reused, except by copying a row.
   model: Model = Model.new(),
   sent: List<List<Row>> = [],
@@ -1371,7 +1387,18 @@ fn History.roomy_snapshot(edit self, roster: Roster) -> List<Row> {
   rows
 }
 
+// Some rows get another manager: nobody, or an id that either list has had.
 fn History.snapshot(edit self, roster: Roster) -> List<Row> {
+  var rows = @drawn_rows(roster)
+  known = Roster.all.flat_map(list => @model.sheet(list).seats.map((_, seat) => copy seat.row.id))
+  for edit row in rows {
+    if @manager_rng.below(4) == 0 { row.manager = known.get(@manager_rng.below(known.size + 1)) }
+  }
+
+  rows
+}
+
+fn History.drawn_rows(edit self, roster: Roster) -> List<Row> {
   if @is_roomy { return @roomy_snapshot(roster) }
   if not @sent.is_empty() and @rng.below(4) == 0 { return @one_of(@sent) }
   var rows = @model.sheet(roster).rows
@@ -1475,10 +1502,18 @@ fn History.edit_own(edit self) {
   field = @one_of<Text>(["preferred_name", "phone", "location"])
   value = @value("own")
   body = json.encode(Map.of_pairs([(field, value)]))
-  status = @clients.get_or_insert_by(id, () => person(id)).patch("/me", body).status()
+  me = copy @clients.get_or_insert_by(id, () => person(id))
+  reply = me.patch("/me", body)
+  status = reply.status()
   expect status == if @model.is_active(id) { 200 } else { 403 }
-  if status == 200 { @model.set_own(id, field, value) }
   @seen.add("edit {status}")
+  if status != 200 { return }
+
+  @model.set_own(id, field, value)
+  expect json.decode<model.Profile>(reply.body) == @model.profile(id, is_for_admin: false)
+  active = @model.people().filter(other => @model.is_active(other))
+  expect items_at<model.Profile>("/people", me)
+    == active.map(other => @model.profile(other, is_for_admin: false))
 }
 
 // Anyone who was ever in the directory can be given a token, which ends their last.
@@ -1513,8 +1548,8 @@ fn History.reverse_some(edit self, roster: Roster) {
   }
 }
 
-fn items_at<T: json.Json + Owned>(path: Str) -> List<T> {
-  json.decode<List<T>>(admin().get(path).json_at("items"))
+fn items_at<T: json.Json + Owned>(path: Str, client: TestClient = admin()) -> List<T> {
+  json.decode<List<T>>(client.get(path).json_at("items"))
 }
 
 fn History.expect_agreement(edit self) {
@@ -1527,6 +1562,11 @@ fn History.expect_agreement(edit self) {
   holds = items_at<model.Held>("/holds").sorted_by(hold => (Int(hold.source), hold.row.id[..]))
   expect holds == @model.sheet(:personnel).holds + @model.sheet(:contractor).holds
   @seen.extend(holds.map(hold => copy hold.doubt))
+  for found in profiles.filter_map(shown => copy shown.manager) {
+    @seen.add(
+      if @model.is_active(found.id) { "manager from {found.source.name}" } else { "manager left" }
+    )
+  }
 }
 
 // Returns the kinds of thing that happened.
@@ -1557,8 +1597,21 @@ test "the server agrees with a plain model, over a long history that has every o
   set_time_limit(120s)
   with_server(() => {
     expect play_history(1, 400).keys().sorted() == [
-      "created", "edit 200", "edit 403", "email_taken", "former_email", "id_is_anothers", "matched",
-      "name_differs", "no_such_person", "person_has_a_row", "several_people", "several_rows",
+      "created",
+      "edit 200",
+      "edit 403",
+      "email_taken",
+      "former_email",
+      "id_is_anothers",
+      "manager from contractor",
+      "manager from personnel",
+      "manager left",
+      "matched",
+      "name_differs",
+      "no_such_person",
+      "person_has_a_row",
+      "several_people",
+      "several_rows",
     ]
   })
 }
@@ -1845,6 +1898,25 @@ fn overlap(
   )
   set_peer("sql", :ok)
   replies
+}
+
+test "an edit's reply has the right manager, while an upload renumbers them" {
+  set_time_limit(120s)
+  with_server(() => {
+    _ = upload("personnel", [ann, bo.under("p1")])
+    me = person(2)
+    renumbered = [TestRow { ..ann, id: "p9" }, TestRow { ..bo, title: "Cook", manager: "p9" }]
+    var saw_upload = Set<Bool>()
+    for step in 0..30 {
+      (_, edited) =
+        overlap(100ms * step, () => upload("personnel", renumbered), () => me.patch("/me", "\{}"))
+      expect edited.int_at("manager.id") == 1
+      saw_upload.add(edited.body.contains("Cook"))
+      expect reverse_upload("personnel", ids_at("/sources/personnel/uploads")[0]).status() == 200
+    }
+
+    expect saw_upload.size == 2
+  })
 }
 
 test "an approval applies just what was sealed, or nothing, whatever else is sent at once" {

@@ -13,6 +13,7 @@ pub data Row is Json {
   department: Text? = none,
   agency: Text? = none,
   phone: Text? = none,
+  manager: Text? = none,
   groups: List<Text> = [],
 }
 
@@ -364,22 +365,41 @@ pub fn Model.set_own(edit self, person: Int, field: Text, value: Text?) {
 
 pub data Sourced is Json { value: Text, source: Text }
 pub data Membership is Json { name: Text, source: Roster }
+pub data Manager is Json { id: Int, source: Roster, name: Sourced }
 
 pub data Profile is Json {
   id: Int,
   is_active: Bool,
   listed_by: List<Roster>,
   fields: Map<Text, Sourced>,
+  manager: Manager? = none,
   groups: List<Membership>,
 }
 
 pub data Group is Json { name: Text, members: Int }
 
-pub fn Model.profile(self, id: Int) -> Profile {
-  listed_by = Roster.all.filter(roster => @current_row(roster, id) is not none)
-  main = listed_by.first()
+pub fn Model.profile(self, id: Int, is_for_admin: Bool = true) -> Profile {
+  manager = @manager(id)
+  is_secret = manager is some(found) and not @is_active(found.id) and not is_for_admin
+  Profile { ..@unmanaged_profile(id), manager: if is_secret { none } else { manager } }
+}
+
+fn Model.manager(self, id: Int) -> Manager? {
+  source = @main_list(id)
+  holder = try @holder_of(:personnel, try @seat(source, id)?.row.manager)
+  name = @unmanaged_profile(holder).fields.get("name") else panic("everyone has a name")
+  if holder == id { none } else { Manager { id: holder, source, name } }
+}
+
+fn Model.main_list(self, id: Int) -> Roster {
+  Roster.all.first_where(roster => @current_row(roster, id) is not none)
     else Roster.all.max_by(roster => @seat(roster, id)?.dropped_on else -1)
     else panic("there are two lists")
+}
+
+fn Model.unmanaged_profile(self, id: Int) -> Profile {
+  listed_by = Roster.all.filter(roster => @current_row(roster, id) is not none)
+  main = @main_list(id)
   row = @seat(main, id)?.row else panic("no such person")
   has_agency = main == :contractor or listed_by.has(:contractor)
 

@@ -439,3 +439,56 @@ test "every upload and decision keeps the rules" {
 
   expect doubts.size == matching.Doubt.all.size
 }
+
+// ## Managers
+
+fn Directory.without_managers(self) -> Directory {
+  var plain = copy self
+  for _, edit person in plain.people {
+    if edit person.personnel is some(listing) { listing.entry.manager = none }
+    if edit person.contractor is some(listing) { listing.entry.manager = none }
+  }
+
+  for _, edit held in plain.holds {
+    for edit hold in held { hold.entry.manager = none }
+
+    // A hold whose row changes is opened again, which moves it to the end.
+    held.sort_by(hold => hold.entry.id[..])
+  }
+
+  plain
+}
+
+test "managers never affect who is matched, held or active" {
+  set_time_limit(120s)
+  var rng = random.new(2)
+  for _ in 0..1000 {
+    var directory = Directory {}, last_rows = List<Entry>()
+    for _ in 0..10 {
+      roster = Roster.all[rng.below(2)]
+      rows = if rng.below(3) == 0 { copy last_rows } else { random_rows(edit rng) }
+      var plain = directory.without_managers()
+      _ = plain.upload(roster, rows)
+      _ = directory.upload(roster, rows.map(entry => Entry {
+        ..copy entry,
+        manager: "{rng.below(6)}",
+      }))
+
+      expect directory.without_managers() == plain.without_managers()
+      last_rows = rows
+
+      row_id = copy directory.held(roster).first()?.entry.id else continue
+      chosen: Int? = if rng.below(3) == 0 { none } else { 1 + rng.below(directory.people.size) }
+      if edit directory.holds.get(roster) is some(held) { held.sort_by(hold => hold.entry.id[..]) }
+      plain = directory.without_managers()
+      expect refusal_of(edit directory, roster, row_id, chosen)
+        == refusal_of(edit plain, roster, row_id, chosen)
+      expect directory.without_managers() == plain.without_managers()
+    }
+  }
+}
+
+fn refusal_of(edit directory: Directory, roster: Roster, row_id: Str, chosen: Int?) -> Refusal? {
+  _ = directory.decide(roster, row_id, chosen) catch refused { return refused }
+  none
+}
