@@ -74,13 +74,16 @@ data StoredEdits is Row { id: Int, own: OwnEdits }
 // listings come from one statement, or a write could see a row from before an upload and the id's
 // holder from after it.
 pub fn find_with_managers(edit tx: Tx, ids: [Int]) -> People {
+  // Each id is looked up by itself. Given several, just after a large upload, Postgres would scan
+  // all of personnel for them.
   open = access.open_listings()
   var found = people_from(tx.all<StoredListing>("""
     select * from {open}
     where person_id = any({ids}::bigint[] || array(
-      select holder.person_id from {open} holder
-      where holder.source = {Roster.personnel} and holder.source_id = any(array(
-        select managed.manager from {open} managed where managed.person_id = any({ids})))))
+      select (
+        select holder.person_id from {open} holder
+        where holder.source = {Roster.personnel} and holder.source_id = managed.manager)
+      from {open} managed where managed.person_id = any({ids})))
     """))
   for row in tx.all<StoredEdits>("select * from {access.persons()} where id = any({ids})") {
     if edit found.get(row.id) is some(person) { person.own = row.own }

@@ -26,6 +26,8 @@ def check():
     rotated = upload("personnel", [row(n, shift=1) for n in range(ROWS)])
     assert rotated["counts"] == {"created": 0, "updated": ROWS, "deactivated": 0, "reactivated": 0, "held": 0}
     assert email_of(1) == "p000001@example.test"
+    managers = [shown["manager"]["name"]["value"] for shown in call("GET", "/people")["items"]]
+    assert managers == [f"Person {n + ROWS // 2}" for n in range(100)]
     call("POST", f"/sources/personnel/uploads/{rotated['upload_id']}/reverse")
     assert email_of(1) == "p000000@example.test"
 

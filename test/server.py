@@ -63,6 +63,7 @@ def large_row(n, name="Person", shift=0):
         "name": f"{name} {n}",
         "email": f"p{(n + shift) % ROWS:06}@example.test",
         "title": "t" * 80,
-        "department": "d" * 75,
+        "department": "d" * 60,
+        "manager": f"{(n + ROWS // 2) % ROWS:06}",
         "groups": ["everyone", f"team-{n % 1000}", *"stuvwxyz"],
     }
