@@ -115,6 +115,18 @@ pub fn Person.value(self, field: Field) -> Text? {
 
 // The list that owns this person's manager, and the personnel id that it gives for them.
 pub fn Person.named_manager(self) -> (Roster, Text)? {
+  // It's owned like the title, and is just what its owner supplied.
+  claim if result is some((roster, id)) {
+    roster.source() == @owner(:title) and listing_in(self, roster)?.entry.manager == id
+  }
+
+  // Its owner's word counts even if that's no manager.
+  claim if current_entry(self, :personnel) is some(entry) {
+    result == entry.manager.map(id => (Roster.personnel, id))
+  } else if current_entry(self, :contractor) is some(entry) {
+    result == entry.manager.map(id => (Roster.contractor, id))
+  }
+
   roster = @main_roster()
   (roster, try @listing(roster)?.entry.manager)
 }

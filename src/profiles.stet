@@ -8,6 +8,7 @@ import server/owned
 import server/verbs { Verbs }
 import ./access { Bearer, Member, Reader }
 import ./directory
+import ./matching { has_id, has_unique_ids }
 import ./people { Field, People, Person, current_entry, person_in }
 import ./snapshots { Words, tidy_value }
 import ./sources { Roster, Source }
@@ -46,7 +47,7 @@ fn profile_of(id: Int, person: Person, manager: Manager?) -> Profile {
     any field: Field { field.name == name }
   }
 
-  claim result.id == id and result.is_active == person.is_active()
+  claim result.id == id and result.is_active == person.is_active() and result.manager == manager
   claim every roster: Roster {
     result.listed_by.has(roster) == (current_entry(person, roster) is not none)
   }
@@ -73,6 +74,29 @@ fn profile_of(id: Int, person: Person, manager: Manager?) -> Profile {
 // A manager is looked up each time, so they're whoever has the personnel id now. A leaver keeps
 // their id, but who they are is only for those who may see leavers.
 fn manager_of(id: Int, people: People, sees_leavers: Bool) -> Manager? {
+  // Whoever is shown has the id that was named, is someone else, and has their own profile's name.
+  claim if result is some(shown) {
+    people.get(id)?.named_manager() is some((source, personnel_id))
+      and shown.source == source
+      and shown.id != id
+      and people.get(shown.id) is some(holder)
+      and has_id(holder, :personnel, personnel_id)
+      and holder.value(:name) == shown.name.value
+      and holder.owner(:name) == shown.name.source
+  }
+
+  // Anyone else who has that id is shown, unless they're a leaver whom the caller may not see.
+  claim if has_unique_ids(people, :personnel)
+      and people.get(id)?.named_manager() is some((_, personnel_id)) {
+    every holder_id, holder in people {
+      if has_id(holder, :personnel, personnel_id) and holder_id != id {
+        result?.id == if sees_leavers or holder.is_active() { holder_id } else { none }
+      }
+    }
+  }
+
+  claim if result is some(shown) and not sees_leavers { people.get(shown.id)?.is_active() == true }
+
   (source, personnel_id) = try person_in(people, id).named_manager()
   for holder_id, holder in people {
     if holder.personnel?.entry.id != personnel_id { continue }
@@ -90,6 +114,12 @@ fn manager_of(id: Int, people: People, sees_leavers: Bool) -> Manager? {
 
 // It leaves out anyone who isn't in the directory.
 fn find_profiles(edit tx: Tx, ids: [Int], sees_leavers: Bool) -> List<Profile> {
+  claim if succeeds {
+    any directory.find_with_managers(_, _) returned found {
+      every shown in result { shown.manager == manager_of(shown.id, found, sees_leavers) }
+    }
+  }
+
   people = directory.find_with_managers(edit tx, ids)
   ids.filter_map(id => profile_of(id, try people.get(id), manager_of(id, people, sees_leavers)))
 }
@@ -99,12 +129,16 @@ fn find_profile(edit tx: Tx, id: Int, sees_leavers: Bool) -> Profile {
 }
 
 fn show_person(reader: Reader, edit tx: Tx, id: Int) -> Profile {
+  claim before find_profiles(_, _, sees_leavers) { sees_leavers == reader.sees_leavers }
+
   profile = find_profile(edit tx, id, reader.sees_leavers)
   if not profile.is_active and not reader.sees_leavers { fail error.not_found() }
   profile
 }
 
 fn show_me(me: Member, edit tx: Tx) -> Profile {
+  claim before find_profiles(_, _, sees_leavers) { not sees_leavers }
+
   find_profile(edit tx, me.person_id, sees_leavers: false)
 }
 
@@ -117,6 +151,8 @@ data Edits is Json, Row {
 
 // A null or a blank clears a field. For the phone, that hands it back to the list.
 fn edit_me(me: Member, edit tx: Tx, patch: http.Patch<Edits>) -> http.Response {
+  claim before find_profiles(_, _, sees_leavers) { not sees_leavers }
+
   own = access.own_person(me)
   current = tx.one<Edits>("select * from {own} for no key update") else fail access.token_replaced()
   edits = patch.applied_to(current)
@@ -135,6 +171,8 @@ data Filter is http.Query { is_active: Bool = true, email: Text? = none, group: 
 data PersonId is Row { id: Int }
 
 fn list_people(reader: Reader, edit tx: Tx, filter: Filter, paging: Paging) -> Page<Profile> {
+  claim before find_profiles(_, _, sees_leavers) { sees_leavers == reader.sees_leavers }
+
   if not filter.is_active and not reader.sees_leavers { fail error.forbidden() }
   (open, current) = (access.open_listings(), access.current_listings())
   var rows = access.persons()
