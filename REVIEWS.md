@@ -62,3 +62,69 @@ Each of these was seen, and README.md or NOTES.md allows it. They're worst first
   full rows also worked, but they took nearly 2 KB each, and the server reached 2.1 GiB.
 - 1,200 random steps with lists of 30,000 people, while Postgres's statistics were out of date. The worst
   that this led to was `GET /people` taking 3.6 s, just after a large upload that followed a reversal.
+
+## 2027-01-07, second review, at 51a63c7
+One new bug was found. The built program was run on Postgres 15, with four cores. The code hasn't
+changed since the review above, so that one's bug is still open too.
+
+### Bug: rows that the contractor list has dropped can make every personnel upload fail
+**Input.** Start with no limits. Personnel sends 100,000 rows (p`i`, Name `i`, u`i`@), which is 6 MB.
+With its own token, the contractor list then sends 56 snapshots, each with the next 1,600 of those
+people as (c`i`, Name `i`, u`i`@), and with 100 groups of 200 ASCII characters in every row. Each is
+valid, gets 200 and drops the people of the one before. Then it sends an empty snapshot, so it lists
+nobody. Now personnel sends its list without the last two people.
+
+A directory of 10,000 is enough if each group is two digits and 198 of U+1D160. That takes 22
+snapshots of 400 people, which were sent in a little over two minutes.
+
+**The right answer** is 200 with `deactivated` 2. The snapshot is well within README.md's limits, and
+README.md says that each valid one is accepted. Its warnings about memory, and NOTES.md's, are about
+leavers and holds, and there are none here. One importer shouldn't be able to stop the other's list.
+
+**What it did.** It gave 500, "this needs more than a request's memory limit". So did every other
+personnel snapshot that was tried, even an empty one, and a preview got 507. So personnel can't add,
+change or deactivate anyone. In the smaller directory, the person who was left out stayed active, and
+their token still worked. Replacing the contractor list's token didn't help there, and `GET /groups`
+showed none of those groups. It cleared once that list's empty snapshot and its last large one had
+been reversed.
+
+It takes a hostile or badly broken importer who knows people's names and emails. Piling up ten million
+memberships in this way did no harm when the groups' names had 28 characters.
+
+### Another way into the first review's bug
+With the admin's token, as in README.md's example, start an upload of 30 MB to each list, each
+arriving at 4 Mbit/s. `POST /people/1/token` then waited 30 s and got 503, though no upload had begun
+to be applied. So a person's token is affected too, and a fix should be tried against this as well.
+
+### For the owner to decide
+Each of these was seen, and the review above doesn't list it. They're worst first.
+
+1. **Someone who has left keeps their access if a new hire gets their email.** Personnel replaces
+   (p1, Ann Lee, ann@) with (p2, Ann Ng, ann@). The row is held, and until the admin decides, Ann Lee
+   is active, in `payroll`, and her token works. The counts only say `held` 1, even with a limit of 0.
+2. **The contractor list can put any employee in any group, and keep them active.** It sends Ann's name
+   and email with the group `admins`, which is applied with no hold and no risk. When personnel drops
+   her, that counts as `updated`, and she keeps her token and that group.
+3. **A held row doesn't take away a group.** Personnel takes Ann out of `payroll`, in a row that also
+   gives her a contractor's email. The row is held, and she's still listed in `payroll`.
+4. **The brake lets some bad exports through.** With a limit of 0, one that had lost every group, title
+   and manager got 200, as did one whose emails had all slipped by a row. With a limit of 1, five
+   uploads in a row emptied a list of five.
+5. **An importer can probe the other list by previews,** which save nothing. For each email that it
+   guesses, the contractor importer learns whether it's nobody's, a current person's or one that was
+   dropped, with the person's id, and whether a guessed name is right. Colleagues can't see leavers.
+6. **Three harmless spellings refuse a whole snapshot:** `"groups": [""]`, `"groups": null`, and a title
+   of 200 characters and a space. NOTES.md says that a blank is the same as no value, and that spaces
+   around one are ignored. The reply does name the row and the field.
+
+### What else was tried, with no bug found
+- Bodies that arrive slowly, and a token that's replaced while its preview is still arriving, which
+  gets 401. One idempotency key on both lists. Database connections cut partway through a large upload.
+- Snapshots of about 32 MiB whose text is costly to tidy or grows when it's tidied, through uploads,
+  the brake, approval and reports. None took over 7 s, and the largest report had 199 MB.
+- Both importers uploading and previewing the largest snapshots while six colleagues read and edited,
+  on four cores, on one, and with 3 GB of memory. No request failed, and no colleague waited 5 s.
+- A small directory that suddenly gets 100,000 people, and 449 random uploads and reversals of 0, 60
+  or 100,000 people while Postgres's statistics were out of date. No read took over 4 s.
+- With 100,000 people, a decision took 0.7 s, and paging through everyone 14 s. Paging through
+  `GET /groups` took 31 s for 15,000 groups, and 86 s for 100,000.
