@@ -2261,6 +2261,53 @@ test "an upload that was waiting is refused if its token has been replaced" {
   })
 }
 
+// Holds up whichever upload has its turn, as if it were a large one.
+fn stall_the_upload(time: Duration) {
+  with db.Pool = db.new_pool(), db.Db = test_db.of_scene() {
+    db.transaction_no_retry(tx => {
+      _ = tx.all<Text>("select set_config('idle_in_transaction_session_timeout', '0', true)")
+      tx.execute("lock table listing")
+      _ = tasks.sleep(time)
+    })
+  }
+}
+
+test "a list's token is replaced after the upload that's being applied, and before the queued ones" {
+  with_server(() => {
+    (staff, leaked) = (importer("personnel"), importer("contractor"))
+    (_, statuses, issued) = tasks.all(
+      () => stall_the_upload(50s),
+      () => tasks.map_index(4, i => {
+        _ = tasks.sleep(100ms * (i + 1))
+        (client, source) = if i < 2 { (staff, "personnel") } else { (leaked, "contractor") }
+        send(client, source, [four[i]]).status()
+      }),
+      () => {
+        _ = tasks.sleep(4s)
+        admin().post("/sources/contractor/token", "")
+      },
+    )
+    expect issued.status() == 201 and statuses == [200, 200, 401, 401]
+    expect send(leaked, "contractor", []).status() == 401
+    expect ids_at("/sources/contractor/uploads").is_empty()
+  })
+}
+
+test "a person's token is replaced while the admin's own uploads are still arriving" {
+  with_server(() => {
+    _ = upload("personnel", four[..1])
+    slow = admin().with_slow_body(60s).with_timeout(2m)
+    (statuses, issued) = tasks.all(
+      () => tasks.map_index(2, i => send(slow, Roster.all[i].name, [four[i]]).status()),
+      () => {
+        _ = tasks.sleep(4s)
+        admin().with_timeout(500ms).post("/people/1/token", "")
+      },
+    )
+    expect issued.end is :status(201) and statuses == [200, 200]
+  })
+}
+
 // It tries every route that writes, so a new one is tried too. The database is slow, and the token
 // is replaced at each point of the requests' way.
 test "once a token has been replaced, nothing more is saved with it" {
