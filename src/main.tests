@@ -2418,6 +2418,45 @@ test "the admin can replace a token, whichever route someone else is flooding" {
   })
 }
 
+// An upload is being applied, and everyone who may work on a list has sent several requests to one
+// route, which are queued or still arriving. It tries each route, so a new one is tried too.
+test "a token waits for no more than the upload that's being applied, whatever else has been sent" {
+  set_time_limit(120s)
+  arrival = each(0s, 60s)
+  with_server(() => {
+    _ = upload("personnel", [ann])
+    for (method, pattern) in served_routes() {
+      body = if method is "GET" | "HEAD" { "" } else { `{"rows":[]}` }
+      (staff, leaked) = (importer("personnel"), importer("contractor"))
+      senders = [(leaked, "contractor"), (staff, "personnel"), (admin(), "personnel")]
+      (_, statuses, _) = tasks.all(
+        () => tasks.all(
+          () => stall_the_upload(50s),
+          () => {
+            _ = tasks.sleep(100ms)
+            expect send(staff, "personnel", [TestRow { ..ann, title: pattern }]).status() == 200
+          },
+        ),
+        // The leaked token's come first, so one of them would be next in line.
+        () => tasks.map_index(9, i => {
+          _ = tasks.sleep(200ms + 10ms * i)
+          (client, source) = senders[i / 3]
+          path = pattern.replace(":source", source).replace(":id", "1")
+          client.with_slow_body(arrival).with_timeout(3m).call(method, path, body).status()
+        }),
+        () => {
+          _ = tasks.sleep(4s)
+          expect admin().with_timeout(500ms).post("/people/1/token", "").end is :status(201)
+          expect admin().with_timeout(47s).post("/sources/contractor/token", "").end is :status(201)
+        },
+      )
+
+      is_read = method is "GET" | "HEAD" or pattern.ends_with("previews")
+      expect is_read or statuses[..3].all(status => status is 401 | 403)
+    }
+  })
+}
+
 fn keep_the_listings_busy(time: Duration) {
   with db.Pool = db.new_pool(), db.Db = test_db.of_scene() {
     db.transaction_no_retry(tx => {
