@@ -90,7 +90,10 @@
 - A person's token is refused while they're inactive, and works again if they're reactivated.
   It can be replaced at any time, even while a reversal has removed them.
 - On each copy of the server, a token has two reads and two writes running at once. Its others wait,
-  for five minutes at most.
+  for 30 seconds at most.
+- Replacing a token isn't one of those writes. It waits at most for the upload, decision or reversal
+  that's being applied, however many are queued or arriving, on any copy. Each copy runs two
+  replacements at once of each list's token, and two of people's, so a third may wait for one more.
 
 ### Managers
 - A row's `manager` is an id in the personnel list, whichever list sends it. It's checked and tidied

@@ -45,7 +45,7 @@ type WholeNumber = Int where it >= 0
 // A null takes the brake off, but leaving the field out mustn't.
 data NewLimit is Json { limit: WholeNumber?? }
 
-// The limit is in a row that each turn locks, so it can't change during an upload.
+// The limit is in a table that each turn locks, so it can't change during an upload.
 fn set_limit(admin: Admin, edit tx: Tx, source: Roster, new: NewLimit) -> Limit {
   limit: Int? = error.check_field("limit", new.limit, "is needed")
   tx.must_change(

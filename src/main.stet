@@ -72,7 +72,13 @@ fn main() {
     fail config.invalid("ADMIN_TOKEN", "it's under 16 bytes, so it could be guessed")
   }
 
-  http_config = http.Config { max_body: 65_536, staff_role: Int(Role.admin) }
+  // A request that's waiting in its caller's queue counts as running. So as many may run as there
+  // are connections for, or one long queue would keep everyone else's requests from starting.
+  http_config = http.Config {
+    max_body: queues.max_body,
+    max_running: 1_000_000,
+    staff_role: Int(Role.admin),
+  }
 
   // Check the settings first, since a migration can't be undone.
   http_config.validate(host)

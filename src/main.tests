@@ -2293,6 +2293,24 @@ test "a list's token is replaced after the upload that's being applied, and befo
   })
 }
 
+test "a token is replaced while hundreds of the admin's own uploads are queued" {
+  set_time_limit(120s)
+  with_server(() => {
+    _ = upload("personnel", four[..1])
+    _ = tasks.all(
+      () => stall_the_upload(10s),
+      () => tasks.map_index(600, i => {
+        _ = tasks.sleep(100ms + 1ms * i)
+        send(admin(), "contractor", [])
+      }),
+      () => {
+        _ = tasks.sleep(4s)
+        expect admin().with_timeout(500ms).post("/people/1/token", "").end is :status(201)
+      },
+    )
+  })
+}
+
 test "a person's token is replaced while the admin's own uploads are still arriving" {
   with_server(() => {
     _ = upload("personnel", four[..1])
@@ -2365,7 +2383,7 @@ fn expect_nothing_saved_late(
 fn keep_the_lists_busy(time: Duration) {
   with db.Pool = db.new_pool(), db.Db = test_db.of_scene() {
     db.transaction_no_retry(tx => {
-      _ = tx.all<Text>("select name from source where name = 'contractor' for no key update")
+      access.wait_in_line(edit tx)
       _ = tasks.sleep(time)
     })
   }
@@ -2422,11 +2440,11 @@ test "the admin can replace a token, whichever route someone else is flooding" {
 // route, which are queued or still arriving. It tries each route, so a new one is tried too.
 test "a token waits for no more than the upload that's being applied, whatever else has been sent" {
   set_time_limit(120s)
-  arrival = each(0s, 60s)
+  arrival = each(0s, 20s)
   with_server(() => {
     _ = upload("personnel", [ann])
     for (method, pattern) in served_routes() {
-      body = if method is "GET" | "HEAD" { "" } else { `{"rows":[]}` }
+      (body, time) = if method is "GET" | "HEAD" { ("", 0s) } else { (`{"rows":[]}`, arrival) }
       (staff, leaked) = (importer("personnel"), importer("contractor"))
       senders = [(leaked, "contractor"), (staff, "personnel"), (admin(), "personnel")]
       (_, statuses, _) = tasks.all(
@@ -2442,7 +2460,7 @@ test "a token waits for no more than the upload that's being applied, whatever e
           _ = tasks.sleep(200ms + 10ms * i)
           (client, source) = senders[i / 3]
           path = pattern.replace(":source", source).replace(":id", "1")
-          client.with_slow_body(arrival).with_timeout(3m).call(method, path, body).status()
+          client.with_slow_body(time).with_timeout(3m).call(method, path, body).status()
         }),
         () => {
           _ = tasks.sleep(4s)
@@ -2451,8 +2469,9 @@ test "a token waits for no more than the upload that's being applied, whatever e
         },
       )
 
+      // A token's third write waits for its first two, and gives up after 30 s.
       is_read = method is "GET" | "HEAD" or pattern.ends_with("previews")
-      expect is_read or statuses[..3].all(status => status is 401 | 403)
+      expect is_read or statuses[..3] is [403, 403, 403] | [401, 401, 401 | 503]
     }
   })
 }
@@ -2460,7 +2479,7 @@ test "a token waits for no more than the upload that's being applied, whatever e
 fn keep_the_listings_busy(time: Duration) {
   with db.Pool = db.new_pool(), db.Db = test_db.of_scene() {
     db.transaction_no_retry(tx => {
-      _ = tx.all<Text>("select name from source where name = 'contractor' for no key update")
+      access.wait_in_line(edit tx)
       tx.execute("lock table listing")
       _ = tasks.sleep(time)
     })
