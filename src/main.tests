@@ -671,6 +671,40 @@ test "contractor values vouch for that list's rows, and for personnel's once it 
   })
 }
 
+// ## Leavers whose rows are held
+
+test "a leaver stays a leaver while their row is held" {
+  with_server(() => {
+    in_payroll = TestRow { ..four[0], groups: ["payroll"] }
+    _ = upload("personnel", [in_payroll])
+    me = person(1)
+    _ = upload("personnel", [])
+    _ = upload("contractor", [plain_row("c1", "Zed", "zed")])
+
+    as_zed = [plain_row("p1", "Zed", "zed")]
+    expect counted(upload("personnel", as_zed)) == "held 1" and doubts() == [("email_taken", [1])]
+    expect not is_active(1) and ids_at("/people?group=payroll").is_empty()
+    expect me.get("/me").status() == 403
+    expect upload("personnel", as_zed).json_at("upload_id") == "null"
+
+    expect counted(upload("personnel", four[..1])) == "reactivated 1"
+    expect me.get("/me").status() == 200
+  })
+}
+
+test "a leaver's row is held if someone else now has the email that was theirs" {
+  with_server(() => {
+    _ = upload("personnel", four[..1])
+    _ = upload("personnel", [])
+    _ = upload("contractor", [plain_row("c1", "Di", "ann")])
+    expect admin().post("/holds/1/create", "").status() == 200
+
+    expect counted(upload("personnel", four[..1])) == "held 1"
+    expect doubts() == [("email_taken", [1])] and not is_active(1)
+    expect match_hold(2, 1).status() == 200 and is_active(1)
+  })
+}
+
 // ## Reports
 
 fn plain_row(id: Str, name: Str, mailbox: Str) -> TestRow {
