@@ -172,6 +172,32 @@ spec fn keeps_identities(task: Task, after: Stored) -> Bool {
   }
 }
 
+// Someone whom the list has dropped, or has never had, only gets on it by a row that's applied to
+// them. The other list is left as it was, so no leaver becomes active in any other way.
+pub proof fn no_held_row_brings_anyone_back(task: Task, seen: Stored, now: Moment, after: Stored) {
+  require leads_to(task, seen, now, after)
+  claim only_applied_rows_bring_back(task, after)
+
+  has_a_trace(task, seen, now, after)
+  each_row_is_applied_or_held(task, seen, now, after)
+  prove every trace: Trace {
+    if is_outcome(task, now, trace, after) { only_applied_rows_bring_back(task, after) }
+  } by {
+    people_follow_matches(task, now, trace, after)
+  }
+}
+
+spec fn only_applied_rows_bring_back(task: Task, after: Stored) -> Bool {
+  every person_id, person in task.people {
+    after.people.get(person_id) is some(later)
+      and listing_in(later, other_list(task.roster)) == listing_in(person, other_list(task.roster))
+      and if current_entry(person, task.roster) is none
+          and current_entry(later, task.roster) is some(entry) {
+            task.rows.has(entry) and every hold in after.held { hold.entry.id != entry.id }
+          }
+  }
+}
+
 // Unless the administrator says so, a held row that's sent with the same id and email only makes a
 // new person once each of its candidates has another row, or is no longer in the directory.
 pub proof fn no_hold_slips_through(task: Task, seen: Stored, now: Moment, after: Stored) {
