@@ -29,6 +29,7 @@
 16. A manager who is shown is the person who has that personnel id now, whatever has happened to
     emails.
 17. Managers never affect who is matched, held or active.
+18. A held row never brings anyone back.
 
 ## Other rules
 - Personnel owns the name, email, title, department and manager of anyone it lists, and the
@@ -61,12 +62,16 @@
   once only personnel lists them.
 - Leavers are kept for ever. An upload or a decision reads only those whom a row or a hold concerns.
 - A leaver's profile keeps the values of the last list that had them, and has no groups.
-- A dropped person's id stays theirs, and brings them back. If an unknown id is matched to someone
-  who had another in that list, it replaces the old one.
+- A dropped person's id stays theirs, and brings them back once its row is applied. If an unknown id
+  is matched to someone who had another in that list, it replaces the old one.
+- A returning person's row is held as `email_taken` if another active person would have its email
+  afterward, even one that was once theirs. That includes someone whom the other list kept active,
+  unless their profile's email wouldn't change.
 - While a row is held, its list doesn't drop the people that it may be.
-- A held row lists someone only if it has their id, so the other list can deactivate its candidate.
+- A held row puts nobody on its list, so the other list can deactivate its candidate.
 - A row that was never held, with an email that someone has just given up, makes a new person.
-- A held row with a known id keeps or makes its person active, with the values that they had.
+- A held row with a known id leaves its person as they were: listed with the values that they had, or
+  dropped. Anyone whom an older build brought back by a held row counts as listed.
 - A list's holds are worked out again at each of its uploads and decisions, and not at the other
   list's. A hold that changes gets a new id.
 - A held row with an unknown id, whose email now points to nobody, stays held with the same doubt
@@ -77,7 +82,7 @@
 - A held row can be matched to anyone who has no other row in that list. A row with a known id can
   only be matched to that id's person. Two existing people can't be merged.
 - Two active people share an email only if the admin accepts that, or if an email that someone had
-  comes back: by their return, by a reversal, or when the contractor list takes over their profile.
+  comes back: by a reversal, or when the contractor list takes over their profile.
 - In an upload's counts, `updated` includes someone who joins or leaves that list but stays active.
   `held` is all of the list's rows that are waiting. Later decisions don't alter the counts.
 - A snapshot that changes nothing isn't recorded as an upload.

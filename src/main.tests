@@ -1630,7 +1630,7 @@ test "the server agrees with a plain model, over histories of 50 steps" (seed: u
 test "the server agrees with a plain model, over a long history that has every outcome" {
   set_time_limit(120s)
   with_server(() => {
-    expect play_history(1, 400).keys().sorted() == [
+    expect play_history(3, 400).keys().sorted() == [
       "created",
       "edit 200",
       "edit 403",

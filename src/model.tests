@@ -163,10 +163,7 @@ fn Model.with_verdicts(
       :newcomer => sheet.seats[new_ids[at]] = Seat { row }
       :held(doubt, candidates) => {
         sheet.holds.push(Held { source: roster, row, doubt, candidates })
-        for person in candidates {
-          seat = @seat(roster, person) else continue
-          sheet.seats[person] = if seat.row.id == row.id { Seat { row: seat.row } } else { seat }
-        }
+        for person in candidates { sheet.seats[person] = @seat(roster, person) else continue }
       }
     }
   }

@@ -118,7 +118,7 @@ fn changes_for(
   spec task = Task { people, roster, rows, decision: none }
   claim if are_apart(task, matches) { has_changes(task, matches, now, result) }
 
-  mentions = mentions_in(matches, people, roster, rows)
+  mentions = mentions_in(matches, rows)
   prove if are_apart(task, matches) {
     every person_id, person in people {
       next_listing(person.listing(roster), mentions.get(person_id) else :absent, now)
@@ -252,12 +252,7 @@ fn ids_of(holds: [Hold]) -> List<Text> {
 }
 
 // Anyone who isn't in the result is absent.
-fn mentions_in(
-  matches: [Match],
-  people: People,
-  roster: Roster,
-  rows: [Entry],
-) -> Map<Int, Mention> {
+fn mentions_in(matches: [Match], rows: [Entry]) -> Map<Int, Mention> {
   require matches.size == rows.size
   claim every _, mention in result { mention is not :absent }
   claim every found in matches {
@@ -268,14 +263,14 @@ fn mentions_in(
 
   claim every person_id, mention in result {
     if mention is :row(entry) {
-      (people.get(person_id) is some(person) and has_id(person, roster, entry.id))
-        or any at, found in matches { found == :person(person_id) and rows[at] == entry }
+      any at, found in matches { found == :person(person_id) and rows[at] == entry }
     }
   }
 
   claim every person_id, mention in result {
     any at, found in matches {
-      is_about(found, person_id) and is_mention(people, roster, rows[at], found, person_id, mention)
+      is_about(found, person_id)
+        and mention == if found is :person(_) { :row(rows[at]) } else { :maybe }
     }
   }
 
@@ -284,22 +279,11 @@ fn mentions_in(
     match found {
       :person(person_id) => mentions[person_id] = :row(rows[at])
       :newcomer => {}
-      :held(_, candidates) => for person_id in candidates {
-        mentions[person_id] = mention_while_held(person_in(people, person_id), roster, rows[at])
-      }
+      :held(_, candidates) => for person_id in candidates { mentions[person_id] = :maybe }
     }
   }
 
   mentions
-}
-
-// A row with someone's own id lists them even while it's held, but with the values that they had.
-fn mention_while_held(person: Person, roster: Roster, row: Entry) -> Mention {
-  if person.listing(roster) is some(listing) and listing.entry.id == row.id {
-    :row(listing.entry)
-  } else {
-    :maybe
-  }
 }
 
 fn next_listing(before: Listing?, mention: Mention, now: Moment) -> Listing? {
@@ -372,7 +356,7 @@ fn hold_taken_emails(
     :person(person_id) = found else continue
     person = person_in(people, person_id)
     if email_after(person, roster, :row(rows[at]), now)
-        != email_while_held(person, roster, rows[at], now) {
+        != email_after(person, roster, :maybe, now) {
       row_taking[rows[at].email] = at
       movers.add(person_id)
     }
@@ -382,7 +366,7 @@ fn hold_taken_emails(
     movers.has(person_id) == moves(task, first, first, person_id)
   }
 
-  mentions = mentions_in(matches, people, roster, rows)
+  mentions = mentions_in(matches, rows)
   prove if is_valid {
     every person_id, person in people {
       if not movers.has(person_id) {
@@ -449,7 +433,7 @@ fn hold_taken_emails(
         matches[at] = :held(:email_taken, [person_id])
 
         // They now keep the email that they were giving up, which another row may want.
-        if email_while_held(person_in(people, person_id), roster, rows[at], now) is some(own) {
+        if email_after(person_in(people, person_id), roster, :maybe, now) is some(own) {
           kept.push(own)
         }
       }
@@ -464,10 +448,4 @@ fn email_after(person: Person, roster: Roster, mention: Mention, now: Moment) ->
 
   after = person.with_listing(roster, next_listing(person.listing(roster), mention, now))
   if after.is_active() { after.value(:email) } else { none }
-}
-
-fn email_while_held(person: Person, roster: Roster, row: Entry, now: Moment) -> Text? {
-  claim result == email_if_held(person, roster, row)
-
-  email_after(person, roster, mention_while_held(person, roster, row), now)
 }

@@ -188,13 +188,32 @@ test "three people pass their emails around" {
   expect planned.changes.size == 3 and planned.doubts().is_empty()
 }
 
-test "someone who comes back is active even if their row is held" {
+test "someone who comes back stays dropped while their row is held" {
   var directory = ann_and_bo()
   _ = directory.upload(:personnel, [])
   _ = directory.upload(:contractor, [row("c", "Cy", "c")])
   planned = directory.upload(:personnel, [row("1", "Ann", "c")])
-  expect planned.doubts() == [(:email_taken, [1])] and planned.effects() == [(1, :reactivated)]
-  expect directory.person(1).value(:email) == "a"
+  expect planned.doubts() == [(:email_taken, [1])] and planned.changes.is_empty()
+}
+
+test "a leaver whose row is held keeps nobody else from their old email" {
+  var directory = ann_and_bo()
+  _ = directory.upload(:personnel, [row("2", "Bo", "b")])
+  _ = directory.upload(:contractor, [row("c", "Cy", "c")])
+  planned = directory.upload(:personnel, [row("1", "Ann", "c"), row("2", "Bo", "a")])
+  expect planned.doubts() == [(:email_taken, [1])] and planned.effects() == [(2, :updated)]
+}
+
+test "someone whom only the other list has kept doesn't get back an email that's now another's" {
+  var directory = ann_and_bo()
+  _ = directory.upload(:contractor, [row("c", "Ann", "a")])
+  _ = directory.upload(:contractor, [row("c", "Ann", "c")])
+  _ = directory.upload(:personnel, [row("2", "Bo", "a")])
+  _ = directory.upload(:contractor, [row("c", "Ann", "c"), row("d", "Bo", "a")])
+  _ = directory.decide(:contractor, "d", 2)
+  _ = directory.upload(:personnel, [])
+  planned = directory.upload(:personnel, [row("1", "Ann", "a")])
+  expect planned.doubts() == [(:email_taken, [1])] and planned.changes.is_empty()
 }
 
 // ## Hidden matches
@@ -330,7 +349,9 @@ fn expect_settled(before: Directory, after: Directory, roster: Roster, rows: [En
     was = before.people.get(id) else Person {}
     expect person.with_listing(roster, none) == was.with_listing(roster, none)
     if was.listing(roster) is some(known) and rows.any(entry => entry.id == known.entry.id) {
-      expect person.is_listed_by(roster) and person.listing(roster)?.entry.id == known.entry.id
+      is_held = held.any(hold => hold.entry.id == known.entry.id)
+      expect person.is_listed_by(roster) == (was.is_listed_by(roster) or not is_held)
+      expect person.listing(roster)?.entry.id == known.entry.id
     }
 
     if person.is_listed_by(roster) and not held.any(hold => hold.candidates.has(id)) {

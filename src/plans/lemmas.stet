@@ -98,9 +98,6 @@ spec fn follows_matches(task: Task, matches: [Match], after: Stored) -> Bool {
         if matches.get(at) is some(found) and is_about(found, person_id) {
           if found is :person(_) {
             listing_in(later, task.roster) == Listing { entry: row }
-          } else if listing_in(person, task.roster) is some(listing)
-              and listing.entry.id == row.id {
-            listing_in(later, task.roster) == Listing { entry: listing.entry }
           } else {
             listing_in(later, task.roster) == listing_in(person, task.roster)
           }
@@ -221,13 +218,17 @@ proof fn identities_are_kept(task: Task, now: Moment, trace: Trace, after: Store
   prove every at, row in task.rows {
     every person_id, person in task.people {
       if has_id(person, task.roster, row.id) {
-        is_about(trace.matches[at], person_id)
-          and after.people.get(person_id) is some(later)
-          and current_entry(later, task.roster)?.id == row.id
+        after.people.get(person_id) is some(later)
+          and (current_entry(later, task.roster) == row
+            or (listing_in(later, task.roster) == listing_in(person, task.roster)
+              and any hold in after.held { hold.entry == row }))
       }
     }
   } by {
-    prove task.names(row, person_id)
+    prove task.names(row, person_id) and is_about(trace.matches[at], person_id)
+    if trace.matches[at] is :held(doubt, candidates) {
+      prove is_waiting(task, trace.matches, Hold { entry: row, doubt, candidates })
+    }
   }
 
   prove every hold in after.held {
@@ -329,7 +330,7 @@ proof fn standing_email_by_row(task: Task, first: [Match], at: Int, person_id: I
       == if task.is_decided(task.rows[at]) {
         email_with(person, task.roster, task.rows[at].email)
       } else {
-        email_if_held(person, task.roster, task.rows[at])
+        active_email(person)
       }
 }
 
@@ -438,11 +439,11 @@ proof fn new_emails_are_unshared(task: Task, now: Moment, trace: Trace, after: S
       if other_id != person_id
           and active_email(later) is some(email)
           and active_email(other) == email {
-        (task.people.get(person_id) is some(person) and has_email(person, email))
-          or (current_entry(later, task.roster) is some(row) and task.is_decided(row))
+        may_share(task, person_id, later, email)
       }
     }
   } by {
+    people_follow_matches(task, now, trace, after)
     email_is_standing_or_taken(task, now, trace, after, person_id)
     prove every at in 0..task.rows.size {
       if has_taken(task, trace, after, at, person_id) { active_email(other) != task.rows[at].email }

@@ -141,9 +141,14 @@ pub proof fn nobody_is_mistaken(task: Task, seen: Stored, now: Moment, after: St
 spec fn keeps_identities(task: Task, after: Stored) -> Bool {
   every person_id, person in task.people {
     after.people.get(person_id) is some(later)
-      // Someone whose id is in the snapshot keeps it, and is on the list.
+      // Someone whose id is in the snapshot keeps it. They get that row, or stay as they were while
+      // it's held.
       and (every row in task.rows {
-        if has_id(person, task.roster, row.id) { current_entry(later, task.roster)?.id == row.id }
+        if has_id(person, task.roster, row.id) {
+          current_entry(later, task.roster) == row
+            or (listing_in(later, task.roster) == listing_in(person, task.roster)
+              and any hold in after.held { hold.entry == row })
+        }
       })
       // They only get another id from the administrator, or from a row with their current email and
       // name.
@@ -301,8 +306,8 @@ spec fn are_applied_by_id(task: Task, after: Stored, group: [Entry]) -> Bool {
   }
 }
 
-// Unless the administrator accepts it, nobody gets an email that's new to them and that another
-// active person also shows.
+// Unless the administrator accepts it, no row gives someone an email that they weren't showing and
+// that another active person shows. They can only come to share the other list's, by being dropped.
 pub proof fn no_email_is_taken(task: Task, seen: Stored, now: Moment, after: Stored) {
   require leads_to(task, seen, now, after)
   claim shares_no_new_email(task, after)
@@ -315,21 +320,24 @@ pub proof fn no_email_is_taken(task: Task, seen: Stored, now: Moment, after: Sto
   }
 }
 
-spec fn active_email(person: Person) -> Text? {
-  current_entry(person, :personnel)?.email else current_entry(person, :contractor)?.email
-}
-
 spec fn shares_no_new_email(task: Task, after: Stored) -> Bool {
   every person_id, later in after.people {
     every other_id, other in after.people {
       if other_id != person_id
           and active_email(later) is some(email)
           and active_email(other) == email {
-        (task.people.get(person_id) is some(person) and has_email(person, email))
-          or (current_entry(later, task.roster) is some(row) and task.is_decided(row))
+        may_share(task, person_id, later, email)
       }
     }
   }
+}
+
+spec fn may_share(task: Task, person_id: Int, later: Person, email: Text) -> Bool {
+  (task.people.get(person_id) is some(person)
+      and (active_email(person) == email
+        or (current_entry(later, task.roster) is none
+          and current_entry(person, other_list(task.roster))?.email == email)))
+    or (current_entry(later, task.roster) is some(row) and task.is_decided(row))
 }
 
 // The brake goes by a report's `at_risk`. However many people end up dropped or replaced, they're

@@ -395,26 +395,13 @@ proof fn listed_person_has_a_row(run: Repeat, second: Trace, person_id: Int) {
   }
 }
 
-// Someone whose id is in the snapshot is on the list.
-proof fn named_person_is_listed(run: Repeat, at: Int, person_id: Int) {
-  require run.is_valid(), 0 <= at < run.task.rows.size, run.after.people.has(person_id)
-  require has_id(run.after.people[person_id], run.task.roster, run.task.rows[at].id)
-  claim current_entry(run.after.people[person_id], run.task.roster) is not none
-
-  people_follow_matches(run.task, run.now, run.trace, run.after)
-}
-
 proof fn everyone_stands_as_shown(run: Repeat, second: Trace, person_id: Int) {
   require run.is_traced_by(second), run.after.people.has(person_id)
 
   spec later = run.after.people[person_id]
   claim standing_email(run.second(), second.first, person_id) == active_email(later)
 
-  if second.first.find_where(found => is_about(found, person_id)) is some(place) {
-    if has_id(later, run.task.roster, run.again[place].id) {
-      named_person_is_listed(run, run.origin_of(place), person_id)
-    }
-  } else if current_entry(later, run.task.roster) is not none {
+  if current_entry(later, run.task.roster) is not none {
     listed_person_has_a_row(run, second, person_id)
   }
 }
@@ -673,9 +660,6 @@ proof fn nobody_changes(run: Repeat, second: Trace, later: Moment, person_id: In
 
   if second.matches.find_where(found => is_about(found, person_id)) is some(place) {
     row_ends_alike(run, second, run.origin_of(place), place)
-    if has_id(person, run.task.roster, run.again[place].id) {
-      named_person_is_listed(run, run.origin_of(place), person_id)
-    }
   } else if current_entry(person, run.task.roster) is not none {
     listed_person_has_a_row(run, second, person_id)
   }

@@ -38,24 +38,6 @@ spec fn are_apart(task: Task, matches: [Match]) -> Bool {
   }
 }
 
-// What a row says about a person whom its match is about.
-spec fn is_mention(
-  people: People,
-  roster: Roster,
-  row: Entry,
-  found: Match,
-  person_id: Int,
-  mention: Mention,
-) -> Bool {
-  if found is :person(_) { return mention == :row(row) }
-  person = people.get(person_id) else return false
-  if listing_in(person, roster) is some(listing) and listing.entry.id == row.id {
-    mention == :row(listing.entry)
-  } else {
-    mention == :maybe
-  }
-}
-
 // ## Emails that are taken
 
 // The email on an active person's profile, if `own` is the one that this list gives them.
@@ -75,19 +57,16 @@ spec fn email_by(person: Person, roster: Roster, mention: Mention) -> Text? {
   }
 }
 
-spec fn email_if_held(person: Person, roster: Roster, row: Entry) -> Text? {
-  if has_id(person, roster, row.id) {
-    email_with(person, roster, listing_in(person, roster)?.entry.email)
-  } else {
-    email_with(person, roster, current_entry(person, roster)?.email)
-  }
+// The email that they show now, and so go on showing while their row is held.
+spec fn active_email(person: Person) -> Text? {
+  current_entry(person, :personnel)?.email else current_entry(person, :contractor)?.email
 }
 
 // The row gives its person an email that they wouldn't otherwise show, without a decision.
 spec fn takes_email(task: Task, row: Entry, found: Match) -> Bool {
   not task.is_decided(row) and match found {
     :person(person_id) => task.people.get(person_id) is some(person)
-      and email_with(person, task.roster, row.email) != email_if_held(person, task.roster, row)
+      and email_with(person, task.roster, row.email) != active_email(person)
     :newcomer => true
     :held(_, _) => false
   }
@@ -102,7 +81,7 @@ spec fn standing_email(task: Task, first: [Match], person_id: Int) -> Text? {
   if task.is_decided(row) {
     email_with(person, task.roster, row.email)
   } else {
-    email_if_held(person, task.roster, row)
+    active_email(person)
   }
 }
 
@@ -350,12 +329,7 @@ spec fn listing_after(task: Task, matches: [Match], now: Moment, person_id: Int)
   }
 
   row = try task.rows.get(at)
-  if matches[at] is :person(_) { return Listing { entry: row } }
-  if before is some(listing) and listing.entry.id == row.id {
-    Listing { entry: listing.entry }
-  } else {
-    before
-  }
+  if matches[at] is :person(_) { Listing { entry: row } } else { before }
 }
 
 spec fn is_right_change(task: Task, matches: [Match], now: Moment, change: Change) -> Bool {
