@@ -1101,6 +1101,56 @@ test "a pending snapshot that a reversal has left with nothing to do is approved
   })
 }
 
+// ## Held rows that would replace someone
+
+// Each hold's risk in a report, as JSON.
+fn hold_risks(reply: Reply) -> List<Text> {
+  List.filled_by(reply.int_at("report.holds.size"), at => reply.json_at("report.holds.{at}.risk"))
+}
+
+test "held rows that one decision could replace a whole list with need approval" {
+  with_server(() => {
+    _ = upload("personnel", List.filled_by(5, n => plain_row("p{n + 1}", "N{n + 1}", "e{n + 1}")))
+    _ = upload("contractor", [plain_row("c1", "N6", "e6")])
+    set_limit("personnel", 4)
+
+    shifted = List.filled_by(5, n => plain_row("p{n + 1}", "N{n + 2}", "e{n + 2}"))
+    seen = preview("personnel", shifted)
+    expect seen.int_at("report.at_risk") == 5 and seen.json_at("needs_approval") == "true"
+    expect changes_in(seen).is_empty() and hold_risks(seen) == List.filled(5, `"replaced"`)
+
+    expect_braked(send(admin(), "personnel", shifted), 5, 4)
+    expect ids_at("/holds").is_empty()
+    expect counted(approve(pending().text_at("seal"))) == "held 5"
+    expect upload("personnel", shifted).json_at("upload_id") == "null"
+
+    expect admin().get("/holds").text_at("items.4.row.id") == "p5"
+    expect match_hold(5, 5).status() == 200 and ids_at("/holds").is_empty()
+    for id in 1..=5 { expect shown(id, "name") == "N{id + 1} from personnel" }
+  })
+}
+
+test "a held row is at risk once for each id, name and email that would replace someone" {
+  with_server(() => {
+    _ = upload("personnel", four[..1])
+    _ = upload("contractor", [plain_row("c1", "Zed", "zed")])
+    set_limit("personnel", 0)
+    expect counted(upload("personnel", [plain_row("p1", "Ann", "zed")])) == "held 1"
+    expect hold_risks(admin().get("/sources/personnel/uploads/3")) == ["null"]
+
+    as_zed = plain_row("p1", "Zed", "zed")
+    expect_braked(send(admin(), "personnel", [as_zed]), 1, 0)
+    expect approve(pending().text_at("seal")).status() == 200
+    expect counted(upload("personnel", [TestRow { ..as_zed, title: "Chef" }])) == "held 1"
+    expect admin().get("/sources/personnel/uploads/5").int_at("report.at_risk") == 0
+    expect_braked(send(admin(), "personnel", [TestRow { ..as_zed, name: "ZED" }]), 1, 0)
+
+    // Once its email is free, it's a change like any other.
+    _ = upload("contractor", [])
+    expect changes_in(preview("personnel", [as_zed])) == ["p1 updated replaced"]
+  })
+}
+
 // ## Managers
 
 fn TestRow.under(self, manager: Str) -> TestRow { TestRow { ..copy self, manager } }
