@@ -1,3 +1,4 @@
+import json { Json }
 import random
 
 // A directory in memory, which applies plans as the database does. People are numbered from 1.
@@ -459,6 +460,60 @@ test "every upload and decision keeps the rules" {
   }
 
   expect doubts.size == matching.Doubt.all.size
+}
+
+// ## Who is replaced
+
+// A change or a hold, as the administrator reads it in a report.
+data Reported is Json { after: Entry? = none, row: Entry? = none, risk: Text? = none }
+data SentReport is Json { changes: List<Reported>, holds: List<Reported>, at_risk: Int }
+
+// The rows that an upload's report counts as at risk.
+fn Directory.rows_at_risk(self, roster: Roster, rows: [Entry]) -> List<Entry> {
+  planned = plan(@people, roster, @held(roster), rows, @now)
+  report = reports.report_of(planned, @people, roster, @held(roster))
+  sent = json.decode<SentReport>(json.encode(report))
+  risky = (sent.changes + sent.holds).filter(item => item.risk is not none)
+  expect risky.size == sent.at_risk
+  risky.filter_map(item => copy (item.after else item.row))
+}
+
+// The rows that have given someone's id another name and another email.
+fn replacements(before: Directory, after: Directory, roster: Roster) -> List<Entry> {
+  before.people.filter_map((id, person) => {
+    (was, now) = (try person.listing(roster)?.entry, try after.person(id).listing(roster)?.entry)
+    if was.id == now.id and was.name != now.name and was.email != now.email { now } else { none }
+  })
+}
+
+test "nobody is replaced, even by a decision, unless a report counted that row" {
+  set_time_limit(120s)
+  var rng = random.new(3), replaced_by_decisions = 0
+  for _ in 0..1000 {
+    var directory = Directory {}, counted = Map<Roster, List<Entry>>()
+    for _ in 0..10 {
+      (roster, rows) = (Roster.all[rng.below(2)], random_rows(edit rng))
+      before = copy directory
+      at_risk = directory.rows_at_risk(roster, rows)
+      _ = directory.upload(roster, rows)
+      expect replacements(before, directory, roster).all(entry => at_risk.has(entry))
+
+      // A row only stays counted while it goes on waiting.
+      edit waiting = counted.get_or_insert(roster, [])
+      waiting.extend(at_risk)
+      waiting.retain(entry => directory.held(roster).any(hold => hold.entry == entry))
+      for hold in directory.held(roster) {
+        if rng.below(2) == 0 or not directory.held(roster).has(hold) { continue }
+        undecided = copy directory
+        _ = refusal_of(edit directory, roster, hold.entry.id, hold.candidates.first())
+        replaced = replacements(undecided, directory, roster)
+        expect replaced.all(entry => waiting.has(entry))
+        replaced_by_decisions += replaced.size
+      }
+    }
+  }
+
+  expect replaced_by_decisions > 100
 }
 
 // ## Managers
