@@ -30,6 +30,8 @@
     emails.
 17. Managers never affect who is matched, held or active.
 18. A held row never brings anyone back.
+19. Nobody is replaced, even by a decision, unless a report counted that row as at risk. Holds that
+    were waiting before holds had risks are excepted.
 
 ## Other rules
 - Personnel owns the name, email, title, department and manager of anyone it lists, and the
@@ -122,13 +124,18 @@
   `replaced` if their id stays, their email changes and the names don't agree. Emails are compared as
   the report shows them, so mending a stray dot changes one. Changing a name in one upload and the
   email in the next isn't `replaced`.
+- A hold's risk is `replaced` if its id is known, even as a leaver's, and its email and name would
+  replace that list's last applied row for the person. It has none if the list already holds a row
+  with exactly that id, name and email. A held row that a later upload applies is counted again.
+- A held row with an unknown id has no risk, though the administrator can match it to someone who has
+  another name and email. Only reports show a hold's risk, and those kept from before have none.
 - A preview refuses what an upload would, and saves nothing.
 - An upload's report stays as it was when it was applied. Uploads from before reports have none.
-- A list starts with no limit. An upload with more changes at risk than the limit becomes the list's
-  pending snapshot, whoever sends it, and lists nobody until it's approved.
+- A list starts with no limit. An upload with more changes and holds at risk than the limit becomes
+  the list's pending snapshot, whoever sends it, and lists or holds nobody until it's approved.
 - Decisions and reversals are never braked, and leave a pending snapshot where it is. A decision works
-  on the last snapshot that was applied. It can drop or replace people whom that one's holds had kept
-  as they were, and who so weren't at risk in its report.
+  on the last snapshot that was applied. It can drop people whom that one's holds had kept as they
+  were, and who so weren't at risk in its report.
 - A list's next valid upload discards its pending snapshot or takes its place, even if it changes
   nothing. Issuing the list a token discards it too, even the first. Changing the limit doesn't.
 - A pending snapshot's report is worked out against the directory as it is now. Its seal depends on

@@ -777,7 +777,7 @@ test "a preview says whom a snapshot would change and hold, and saves nothing" {
     held = admin().get("/holds").json_at("items.0.row")
     expect held == json.encode(rows[2])
     expect seen.json_at("report.holds")
-      == `[{"row":` + held + `,"doubt":"name_differs","candidates":[5]}]`
+      == `[{"row":` + held + `,"doubt":"name_differs","candidates":[5],"risk":null}]`
   })
 }
 
@@ -1723,6 +1723,7 @@ fn BrakedHistory.upload(edit self, roster: Roster) {
   @history.seen.extend(
     expected.changes.map(change => "{change.effect} {change.risk else "safely"}")
   )
+  @history.seen.extend(expected.holds.map(hold => "held {hold.risk else "safely"}"))
 
   wait(1s)
   reply = admin().post("/sources/{roster.name}/uploads", body)
@@ -1817,6 +1818,8 @@ test "reports and the brake agree with a plain model, over a long history with e
       "deactivated dropped",
       "reactivated safely",
       "reactivated replaced",
+      "held safely",
+      "held replaced",
       "approval 200",
       "approval 409",
       "matched",

@@ -288,7 +288,8 @@ pub fn Model.decide(edit self, roster: Roster, choice: Choice, saved_ids: Map<Te
 pub data Change { effect: Text, person_id: Int?, before: Row?, after: Row?, risk: Text? }
 pub Change is Json { writes_null = true }
 
-pub data Waiting is Json { row: Row, doubt: Text, candidates: List<Int> }
+pub data Waiting { row: Row, doubt: Text, candidates: List<Int>, risk: Text? }
+pub Waiting is Json { writes_null = true }
 
 pub data Report is Json {
   counts: Counts,
@@ -326,15 +327,30 @@ pub fn Model.report(self, roster: Roster, rows: [Row]) -> Report {
     })
   }
 
+  holds = later.sheet(roster).holds.map(hold => Waiting {
+    row: hold.row,
+    doubt: hold.doubt,
+    candidates: hold.candidates,
+    risk: @risk_while_held(roster, hold.row),
+  })
+
   Report {
     counts,
     changes: changes.sorted_by(
       change => change.after?.id else change.before?.id else panic("it has a row")
     ),
-    holds: later.sheet(roster).holds
-      .map(hold => Waiting { row: hold.row, doubt: hold.doubt, candidates: hold.candidates }),
-    at_risk: changes.count(change => change.risk is not none),
+    holds,
+    at_risk: changes.count(change => change.risk is not none)
+      + holds.count(hold => hold.risk is not none),
   }
+}
+
+fn Model.risk_while_held(self, roster: Roster, row: Row) -> Text? {
+  last = try @seat(roster, try @holder_of(roster, row.id))?.row
+  if last.email == row.email or last.name.lower_ascii() == row.name.lower_ascii() { return none }
+  is_repeat = @sheet(roster).holds
+    .any(hold => (hold.row.id, hold.row.name, hold.row.email) == (row.id, row.name, row.email))
+  if is_repeat { none } else { "replaced" }
 }
 
 pub fn Model.needs_approval(self, roster: Roster, rows: [Row]) -> Bool {

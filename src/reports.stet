@@ -1,9 +1,9 @@
-// Says whom a plan changes, and which of those changes a bad export could have caused. It shows
-// only the rows of the plan's own list.
+// Says whom a plan changes or holds a row for, and which of those a bad export could have caused.
+// It shows only the rows of the plan's own list.
 import json { Json }
 import sql { Row }
 import unicode
-import ./matching { Hold }
+import ./matching { Doubt, Hold, has_unique_ids }
 import ./people { Entry, People, listing_in, person_in }
 import ./plans { Plan }
 import ./sources { Roster }
@@ -21,13 +21,23 @@ pub type Effect = created | updated | deactivated | reactivated
 
 pub type Risk =
   | dropped   // The list drops them, even if the other list keeps them active.
-  | replaced  // Their id now has what seems to be someone else's row.
+  | replaced  // Their id has, or is held with, what seems to be someone else's row.
 
 // `before` is the list's last row for them, even if it had dropped them.
 pub data Change { effect: Effect, person_id: Int?, before: Entry?, after: Entry?, risk: Risk? }
 pub Change is Json { writes_null = true }
 
-pub data Report is Json { counts: Counts, changes: List<Change>, holds: List<Hold>, at_risk: Int }
+// A decision can apply any of a list's held rows, and isn't braked. So a row's risk is counted when
+// it's first held.
+pub data HeldRow { row: Entry, doubt: Doubt, candidates: List<Int>, risk: Risk? }
+pub HeldRow is Json { writes_null = true }
+
+pub data Report is Json {
+  counts: Counts,
+  changes: List<Change>,
+  holds: List<HeldRow>,
+  at_risk: Int,
+}
 
 // `people` and `held` are what the plan was made from.
 pub fn report_of(plan: Plan, people: People, roster: Roster, held: [Hold]) -> Report {
@@ -44,13 +54,22 @@ pub fn report_of(plan: Plan, people: People, roster: Roster, held: [Hold]) -> Re
   }
 
   claim every hold: Hold {
-    result.holds.has(hold)
+    (any shown in result.holds { shown.hold() == hold })
       == (plan.opened_holds.has(hold)
         or (held.has(hold) and not plan.closed_holds.has(hold.entry.id)))
   }
 
-  claim result.at_risk == result.changes.count(shown => shown.risk is not none)
-  claim result.at_risk == plan.changes.count(planned => is_risky(planned, people, roster))
+  claim if has_unique_ids(people, roster) {
+    every shown in result.holds {
+      shown.risk == if is_new_threat(shown.row, people, roster, held) { :replaced } else { none }
+    }
+  }
+
+  claim result.at_risk
+    == result.changes.count(shown => shown.risk is not none)
+      + result.holds.count(shown => shown.risk is not none)
+  claim result.changes.count(shown => shown.risk is not none)
+    == plan.changes.count(planned => is_risky(planned, people, roster))
 
   var changes = plan.changes.map(change => describe(change, people, roster))
   spec risky = plan.changes.count(planned => is_risky(planned, people, roster))
@@ -70,8 +89,9 @@ pub fn report_of(plan: Plan, people: People, roster: Roster, held: [Hold]) -> Re
   changes.sort_by(change => change.row_id())
 
   closed = Set.of(plan.closed_holds)
-  var holds = held.filter(hold => not closed.has(hold.entry.id)) + plan.opened_holds
-  holds.sort_by(hold => hold.entry.id[..])
+  waiting = held.filter(hold => not closed.has(hold.entry.id)) + plan.opened_holds
+  var holds = describe_holds(waiting, people, roster, held)
+  holds.sort_by(hold => hold.row.id[..])
 
   counts = Counts {
     created: changes.count(change => change.effect == :created),
@@ -81,7 +101,8 @@ pub fn report_of(plan: Plan, people: People, roster: Roster, held: [Hold]) -> Re
     held: holds.size,
   }
 
-  at_risk = changes.count(change => change.risk is not none)
+  at_risk =
+    changes.count(change => change.risk is not none) + holds.count(hold => hold.risk is not none)
   Report { counts, changes, holds, at_risk }
 }
 
@@ -94,6 +115,33 @@ fn describe(change: plans.Change, people: People, roster: Roster) -> Change {
   risk = risk_of(before, after)
   Change { effect: effect_of(change.effect), person_id: change.person_id, before, after, risk }
 }
+
+// `earlier` has the list's holds from before. Those have been counted already.
+fn describe_holds(
+  take holds: List<Hold>,
+  people: People,
+  roster: Roster,
+  earlier: [Hold],
+) -> List<HeldRow> {
+  claim result.size == holds.size
+  claim every at, shown in result { shown.hold() == holds[at] }
+  claim if has_unique_ids(people, roster) {
+    every shown in result {
+      shown.risk == if is_new_threat(shown.row, people, roster, earlier) { :replaced } else { none }
+    }
+  }
+
+  by_id = matching.people_by_id(people, roster)
+  counted = Set.of(earlier.map(hold => identity_of(hold.entry)))
+  holds.map(hold => {
+    last =
+      by_id.get(hold.entry.id).map(id => person_in(people, id).listing(roster)?.entry) else none
+    risk = if counted.has(identity_of(hold.entry)) { none } else { risk_of(last, hold.entry) }
+    HeldRow { row: hold.entry, doubt: hold.doubt, candidates: hold.candidates, risk }
+  })
+}
+
+fn identity_of(row: Entry) -> (Text, Text, Text) { (row.id, row.name, row.email) }
 
 table effect_of(planned: plans.Effect) -> Effect {
   :updated     => :updated
@@ -118,6 +166,10 @@ fn Change.row_id(self) -> Str {
 
 spec fn creation_of(entry: Entry) -> Change {
   Change { effect: :created, person_id: none, before: none, after: entry, risk: none }
+}
+
+pub spec fn HeldRow.hold(self) -> Hold {
+  Hold { entry: @row, doubt: @doubt, candidates: @candidates }
 }
 
 spec fn last_row(people: People, roster: Roster, person_id: Int) -> Entry? {
@@ -146,4 +198,21 @@ pub spec fn replaces(row: Entry, last: Entry) -> Bool {
   last.id == row.id
     and last.email != row.email
     and unicode.name_key(last.name) != unicode.name_key(row.name)
+}
+
+// The row would replace whoever has its id, if it were applied.
+pub spec fn is_threat(row: Entry, people: People, roster: Roster) -> Bool {
+  any _, person in people {
+    listing_in(person, roster) is some(last) and replaces(row, last.entry)
+  }
+}
+
+pub spec fn is_held_already(row: Entry, held: [Hold]) -> Bool {
+  any hold in held {
+    hold.entry.id == row.id and hold.entry.name == row.name and hold.entry.email == row.email
+  }
+}
+
+pub spec fn is_new_threat(row: Entry, people: People, roster: Roster, held: [Hold]) -> Bool {
+  is_threat(row, people, roster) and not is_held_already(row, held)
 }
