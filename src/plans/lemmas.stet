@@ -525,6 +525,44 @@ proof fn swaps_are_free(task: Task, now: Moment, trace: Trace, after: Stored, gr
   }
 }
 
+// ## Rows that could replace someone
+
+spec fn only_rows_are_given(task: Task, after: Stored) -> Bool {
+  every person_id, person in task.people {
+    if listing_of(after.people, task.roster, person_id) is some(later) {
+      task.rows.has(later.entry) or listing_in(person, task.roster)?.entry == later.entry
+    }
+  }
+}
+
+// Whoever has a held row's id is as they were.
+proof fn threat_was_one_before(task: Task, seen: Stored, now: Moment, after: Stored, hold: Hold) {
+  require leads_to(task, seen, now, after)
+  require after.held.has(hold), reports.is_threat(hold.entry, after.people, task.roster)
+  claim task.rows.has(hold.entry) and reports.is_threat(hold.entry, task.people, task.roster)
+
+  has_a_trace(task, seen, now, after)
+  prove every trace: Trace {
+    if is_outcome(task, now, trace, after) {
+      task.rows.has(hold.entry) and reports.is_threat(hold.entry, task.people, task.roster)
+    }
+  } by {
+    people_follow_matches(task, now, trace, after)
+    prove is_waiting(task, trace.matches, hold)
+    prove every at, row in task.rows {
+      every person_id, later in after.people {
+        if row == hold.entry
+            and trace.matches[at] is :held(_, _)
+            and has_id(later, task.roster, row.id) {
+          listing_of(task.people, task.roster, person_id) == listing_in(later, task.roster)
+        }
+      }
+    } by {
+      id_comes_from_row(task, now, trace, after, at, person_id)
+    }
+  }
+}
+
 // ## The last snapshot
 
 spec fn applied_are_no_candidates(task: Task, after: Stored) -> Bool {

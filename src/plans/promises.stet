@@ -384,6 +384,68 @@ spec fn is_harmed(task: Task, after: Stored, person_id: Int) -> Bool {
   reports.replaces(row, last.entry)
 }
 
+// A held row that could replace someone has a risk in the report, unless the list already held it
+// and it could then too. So by induction, each such row has been counted by some upload's report.
+pub proof fn no_threat_goes_uncounted(
+  task: Task,
+  seen: Stored,
+  now: Moment,
+  after: Stored,
+  planned: Plan,
+  hold: Hold,
+) {
+  require leads_to(task, seen, now, after)
+  require planned == plan(seen.people, task.roster, seen.held, task.rows, now, task.decision)
+  require after.held.has(hold), reports.is_threat(hold.entry, after.people, task.roster)
+  claim reports.is_threat(hold.entry, task.people, task.roster)
+  claim if reports.report_of(planned, seen.people, task.roster, seen.held) returns report {
+    reports.is_held_already(hold.entry, seen.held)
+      or any shown in report.holds { shown.row == hold.entry and shown.risk == :replaced }
+  }
+
+  threat_was_one_before(task, seen, now, after, hold)
+  narrowed_task_is_valid(task, seen)
+}
+
+// A decision has no report. It only replaces someone by a row that was held, and any row that it
+// leaves held and that could replace someone was held, and could, before.
+pub proof fn a_decision_brings_no_threat(task: Task, seen: Stored, now: Moment, after: Stored) {
+  require leads_to(task, seen, now, after)
+  require every row in task.rows {
+    is_in_last_snapshot(seen.people, task.roster, seen.held, row)
+  }
+
+  claim every person_id, person in task.people {
+    if listing_in(person, task.roster) is some(last)
+        and listing_of(after.people, task.roster, person_id) is some(later)
+        and reports.replaces(later.entry, last.entry) {
+      any hold in seen.held { hold.entry == later.entry }
+    }
+  }
+
+  claim every hold in after.held {
+    if reports.is_threat(hold.entry, after.people, task.roster) {
+      reports.is_threat(hold.entry, task.people, task.roster)
+        and any earlier in seen.held { earlier.entry == hold.entry }
+    }
+  }
+
+  has_a_trace(task, seen, now, after)
+  prove every trace: Trace {
+    if is_outcome(task, now, trace, after) { only_rows_are_given(task, after) }
+  } by {
+    people_follow_matches(task, now, trace, after)
+  }
+
+  prove every hold in after.held {
+    if reports.is_threat(hold.entry, after.people, task.roster) {
+      task.rows.has(hold.entry) and reports.is_threat(hold.entry, task.people, task.roster)
+    }
+  } by {
+    threat_was_one_before(task, seen, now, after, hold)
+  }
+}
+
 // Sending the same rows again changes nothing, in any order and at any time. That's so after a
 // decision about them too. `people` is whoever is read the second time.
 pub proof fn a_repeat_changes_nothing(
