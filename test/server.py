@@ -13,7 +13,7 @@ ROWS = 100_000
 
 
 def call(method, path, body=None, port=PORTS[0], status=200):
-    data = None if body is None else json.dumps(body, separators=(",", ":")).encode()
+    data = None if body is None else json.dumps(body, separators=(",", ":"), ensure_ascii=False).encode()
     headers = {"Authorization": f"Bearer {TOKEN}", "Content-Type": "application/json"}
     request = urllib.request.Request(f"http://127.0.0.1:{port}{path}", data, headers, method=method)
     began = time.monotonic()
