@@ -1547,11 +1547,12 @@ fn History.expect_repeat_changes_nothing(self, roster: Roster) {
   expect post_rows(roster, @model.sheet(roster).rows.reversed()).json_at("upload_id") == "null"
 }
 
-fn History.decide(edit self) {
+fn History.decide(edit self, rosters: [Roster] = Roster.all) {
   holds = admin().get("/holds")
   if holds.int_at("items.size") == 0 { return }
   item = "items.{@rng.below(holds.int_at("items.size"))}"
   (hold_id, hold) = (holds.int_at("{item}.id"), json.decode<model.Held>(holds.json_at(item)))
+  if not rosters.has(hold.source) { return }
   chosen: Int? = match @rng.below(8) {
     0 | 1 => none
     2 => 0  // Nobody has this id.
@@ -1904,6 +1905,58 @@ test "no upload, decision or reversal reads a leaver whom it doesn't concern" {
 
     expect history.seen.has("matched")
   })
+}
+
+// ## The other list's values
+
+// Meanwhile each of the list's rows has a null among its groups, so any request that reads one
+// fails.
+fn with_unreadable_groups(roster: Roster, scene: fn()) {
+  rows = access.listings_of(roster).where("closed_in is null")
+  execute("update {rows} set groups = array_append(groups, null)")
+  scene()
+  execute("update {rows} set groups = array_remove(groups, null)")
+}
+
+fn execute(statement: sql.Statement) {
+  with db.Pool = db.new_pool(), db.Db = test_db.of_scene() { _ = db.execute(statement) }
+}
+
+// What isn't read can't make a request fail, however much of it there is.
+test "no preview, upload, approval, decision or reversal reads the other list's details" {
+  set_time_limit(120s)
+  var braked = BrakedHistory { history: History { rng: random.new(5) } }, others_read = 0
+  with_server(() => {
+    for roster in Roster.all {
+      set_limit(roster.name, 0)
+      braked.history.model.limits[roster] = 0
+    }
+
+    for _ in 0..100 {
+      wait(1s)
+      roster = braked.history.one_of(Roster.all)
+      other = Roster.all[1 - Int(roster)]
+      with_unreadable_groups(other, () => match braked.history.rng.below(10) {
+        0..=3 => braked.upload(roster)
+        4..=6 => braked.approve(roster)
+        7 | 8 => braked.history.decide([roster])
+        else => if braked.history.model.standing_uploads(roster).last() is some(latest) {
+          expect reverse_upload(roster.name, latest.id).status() == 200
+          braked.history.model.reverse_latest(roster)
+        }
+      })
+
+      braked.expect_agreement()
+      rows = json.decode<List<people.Entry>>(json.encode(braked.history.snapshot(roster)))
+      for _, found in read_stored(roster, rows).people {
+        entry = found.listing(other)?.entry else continue
+        expect entry == people.Entry { id: "", name: entry.name, email: entry.email }
+        others_read += 1
+      }
+    }
+  })
+
+  expect others_read > 0 and ["matched", "approval 200"].all(kind => braked.history.seen.has(kind))
 }
 
 // ## Callers at once, and failures
