@@ -32,6 +32,8 @@
 18. A held row never brings anyone back.
 19. Nobody is replaced, even by a decision, unless a report counted that row as at risk. Holds that
     were waiting before holds had risks are excepted.
+20. One list's groups, titles and other such values, current or dropped, never make the other list's
+    uploads fail.
 
 ## Other rules
 - Personnel owns the name, email, title, department and manager of anyone it lists, and the

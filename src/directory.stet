@@ -12,7 +12,7 @@ import ./sources { Roster }
 
 data StoredListing is Row { person_id: Int, source: Roster, listing: Listing }
 
-// This leaves out people's own edits, which play no part in an upload.
+// This leaves out people's own edits.
 pub fn as_listed(edit tx: Tx, ids: [Int]) -> People {
   people_from(
     tx.all<StoredListing>(
@@ -65,7 +65,23 @@ pub fn concerned(
   )
   ids += held.flat_map(hold => copy hold.candidates)
   if chosen is some(person_id) { ids.push(person_id) }
-  as_listed(edit tx, ids)
+  as_known_to(edit tx, roster, ids)
+}
+
+// Of the other list's rows, a plan only needs the name, the email and when it was dropped. The rest
+// is left blank, since that list can pile up more of it than a request has memory for.
+fn as_known_to(edit tx: Tx, roster: Roster, ids: [Int]) -> People {
+  people_from(tx.all<StoredListing>("""
+    select person_id, source, name, email, dropped_at,
+      case when source = {roster} then source_id else '' end as source_id,
+      case when source = {roster} then title end as title,
+      case when source = {roster} then department end as department,
+      case when source = {roster} then agency end as agency,
+      case when source = {roster} then phone end as phone,
+      case when source = {roster} then manager end as manager,
+      case when source = {roster} then groups else '\{}' end as groups
+    from {access.open_listings()} where person_id = any({ids}) order by person_id
+    """))
 }
 
 data StoredEdits is Row { id: Int, own: OwnEdits }

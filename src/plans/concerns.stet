@@ -17,9 +17,20 @@ spec fn is_unchanged(task: Task, row: Entry) -> Bool {
   any _, person in task.people { current_entry(person, task.roster) == row }
 }
 
+// `known` has this list's whole listing for the person, and an outline of the other list's.
+spec fn is_known_as(person: Person, known: Person, roster: Roster) -> Bool {
+  (whole, outline) = (listing_in(person, other_list(roster)), listing_in(known, other_list(roster)))
+  listing_in(known, roster) == listing_in(person, roster)
+    and outline?.entry.name == whole?.entry.name
+    and outline?.entry.email == whole?.entry.email
+    and outline?.dropped_at == whole?.dropped_at
+}
+
 // `seen` has some of the directory's people, including all whom the task concerns.
 spec fn covers(seen: Stored, task: Task) -> Bool {
-  (every person_id, person in seen.people { task.people.get(person_id) == person })
+  (every person_id, known in seen.people {
+    task.people.get(person_id) is some(person) and is_known_as(person, known, task.roster)
+  })
     and every person_id, person in task.people {
       seen.people.has(person_id) or not is_concerned(task, seen.held, person_id, person)
     }
