@@ -169,6 +169,32 @@ test "a value with any control character is either saved, or refused by its row 
   })
 }
 
+test "a blank group, null groups and a space after the longest value don't refuse a snapshot" {
+  with_server(() => {
+    (path, longest) = ("/sources/personnel/uploads", "x".repeat(200))
+    rows = [
+      `{"id":"p1","name":"Ann","email":"ann@example.com","groups":[""]}`,
+      `{"id":"p2","name":"Bo","email":"bo@example.com","groups":null}`,
+      json.encode(TestRow { ..four[2], title: "{longest} ", groups: ["ops", " "] }),
+    ]
+    reply = admin().post(path, `{"rows":[` + rows.join(",") + "]}")
+    expect reply.status() == 200 and counted(reply) == "created 3"
+    expect admin().get("/groups").json_at("items") == `[{"name":"ops","members":1}]`
+    expect ids_at("/people?group=ops") == [3] and shown(3, "title") == "{longest} from personnel"
+
+    tidy = [four[0], four[1], TestRow { ..four[2], title: longest, groups: ["ops"] }]
+    expect upload("personnel", tidy).json_at("upload_id") == "null"
+    too_long = send(admin(), "personnel", [four[0], TestRow { ..four[2], title: "{longest}x" }])
+    expect too_long.status() == 400 and too_long.text_at("field") == "rows[1].title"
+
+    edited = person(1).patch("/me", json.object().text("location", " {longest}").finish())
+    expect edited.status() == 200 and shown(1, "location") == "{longest} from self"
+
+    // Null isn't an empty list of rows, which would drop everyone.
+    expect admin().post(path, `{"rows":null}`).status() == 400
+  })
+}
+
 test "an importer uploads only its own list" {
   with_server(() => {
     agency = importer("contractor")
