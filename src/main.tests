@@ -195,6 +195,51 @@ test "a blank group, null groups and a space after the longest value don't refus
   })
 }
 
+// The statuses and bodies of the replies to a preview of one row, and to an own edit.
+fn replies_to(me: TestClient, field: Str, value: Str) -> List<(Int, Text)> {
+  var row = Map.of_pairs([("id", `"c1"`), ("name", `"Al"`), ("email", `"al@x.test"`)])
+  row[field] = value
+  fields = row.map((name, text) => "{json.quote(name)}:{text}").join(",")
+  [
+    admin().post("/sources/contractor/previews", `{"rows":[{` + fields + "}]}"),
+    me.patch("/me", "\{{json.quote(field)}:{value}}"),
+  ].map(reply => (reply.status(), copy reply.body))
+}
+
+test "spaces and blanks never change the answer to any value, whatever its length" {
+  with_server(() => {
+    _ = upload("personnel", [ann])
+    me = person(1)
+    row_fields = ["id", "name", "email", "title", "department", "agency", "phone", "manager"]
+    for space in [" ", "\t\u{a0}\u{3000}", " ".repeat(300)] {
+      for size in [0, 1, 200, 201] {
+        (plain, spaced) = ("é".repeat(size), space + "é".repeat(size) + space)
+        for field in row_fields[..] + ["preferred_name", "location"] {
+          (value, padded) = if field == "email" {
+            ("a@x.test", "{space}a@x.test{space}")
+          } else {
+            (plain, spaced)
+          }
+
+          expect replies_to(me, field, json.quote(padded))
+            == replies_to(me, field, json.quote(value))
+        }
+
+        groups: List<Text> = if size == 0 { [] } else { [plain] }
+        expect replies_to(me, "groups", json.encode([spaced, space, ""]))
+          == replies_to(me, "groups", json.encode(groups))
+      }
+    }
+
+    // A blank is the same as null, wherever a value may be left out.
+    for field in row_fields[3..] + ["preferred_name", "location"] {
+      expect replies_to(me, field, `" "`) == replies_to(me, field, "null")
+    }
+
+    expect replies_to(me, "groups", "null") == replies_to(me, "groups", "[]")
+  })
+}
+
 test "an importer uploads only its own list" {
   with_server(() => {
     agency = importer("contractor")
