@@ -58,6 +58,9 @@
 - Spaces around a value are ignored, and a blank is the same as no value. Emails and group names are
   put in lower case, also in a filter, and otherwise keep their letters. `İ` becomes a plain `i`,
   whether it's typed as one character or two. An id's case counts.
+- A value's length is counted without the spaces around it, in own edits too. `"groups": null` means
+  no groups. A blank group is left out. It's one of the 100 that a row may send, but not one of a
+  snapshot's million memberships. A null among the groups is refused.
 - A value that an older build spelled another way is mended by its list's next upload. A hold or a
   removed person is still known by the row that it came from.
 - Names agree if they differ only in case, so `Weiß` agrees with `WEISS`. Accents count, but not

@@ -947,6 +947,22 @@ test "each list has its own limit, which is a whole number or null" {
   })
 }
 
+test "a snapshot with blanks can be left pending, and approved" {
+  with_server(() => {
+    _ = upload("personnel", four[..1])
+    set_limit("personnel", 0)
+    title = json.quote(" " + "x".repeat(200))
+    body = `{"rows":[{"id":"p2","name":"Bo","email":"bo@x.test","groups":` + each("null", `[" "]`)
+    expect_braked(
+      admin().post("/sources/personnel/uploads", body + `,"title":` + title + "}]}"),
+      1,
+      0,
+    )
+    expect counted(approve(pending().text_at("seal"))) == "created 1, deactivated 1"
+    expect profile(2).json_at("groups") == "[]"
+  })
+}
+
 test "a leaver's id that comes back with someone else's row needs approval" {
   with_server(() => {
     _ = upload("personnel", four[..1])

@@ -10,10 +10,13 @@ const max_rows = 100_000
 const max_memberships = 1_000_000  // A group takes far more memory than its bytes in the body.
 
 type Storable = Text where not it.has('\0'), "can't have a NUL character"
-pub type Words = Storable where it.char_count() <= 200
-type Name = Words where not unicode.trim(it).is_empty(), "can't be blank"
+
+pub type Words = Storable
+  where unicode.trim(it).char_count() <= 200, "must have at most 200 characters"
+
+type Name = Words where not is_blank(it), "can't be blank"
 type Email = Text where is_email(it), "isn't an email address"
-type Groups = List<Name> where it.size <= 100
+type Groups = List<Words> where it.size <= 100  // Blank ones count here, and are then left out.
 
 data SentRow is Json {
   id: Name,
@@ -24,13 +27,15 @@ data SentRow is Json {
   agency: Words? = none,
   phone: Words? = none,
   manager: Words? = none,
-  groups: Groups = [],
+  groups: Groups? = none,
 }
 
 type SentRows = List<SentRow> where it.size <= max_rows
 
 // `rows` has no default, since an empty list drops everyone.
 pub data Snapshot is Json { rows: SentRows }
+
+fn is_blank(text: Str) -> Bool { unicode.trim(text).is_empty() }
 
 fn is_email(text: Str) -> Bool { account.is_email(unicode.trim(text)) }
 
@@ -63,8 +68,13 @@ pub fn tidy_value(text: Str?) -> Text? {
   if trimmed.is_empty() { none } else { copy trimmed }
 }
 
+fn SentRow.sent_groups(self) -> [Words] {
+  if @groups is some(sent) { sent } else { [] }
+}
+
 fn SentRow.tidy(self) -> Entry {
-  var groups = @groups.map(group => tidy_group(group))
+  var groups =
+    @sent_groups().filter_map(group => if is_blank(group) { none } else { tidy_group(group) })
   groups.sort()
   groups.dedup()
   Entry {
@@ -84,7 +94,7 @@ fn SentRow.tidy(self) -> Entry {
 pub fn Snapshot.entries(self) -> List<Entry> {
   claim if succeeds { result.size == @rows.size and matching.are_distinct(result) }
 
-  if @rows.sum(row => row.groups.size) > max_memberships {
+  if @rows.sum(row => row.sent_groups().count(group => not is_blank(group))) > max_memberships {
     fail error.bad_request("The rows have over a million groups in all.", code: "too_many_groups")
   }
 

@@ -57,6 +57,21 @@ test "a snapshot can't have over a million memberships" {
   }
 }
 
+test "a blank group is one of a row's 100, but isn't one of the million memberships" {
+  blanks = `{"id":"1","name":"Ann","email":"ann@x.test","groups":[""` + `,""`.repeat(99)
+  expect entries_of(blanks + "]}")[0].groups.is_empty()
+  expect entries_of(blanks + `,""]}`) fails json.Error { path: "rows[0].groups", .. }
+
+  rows = List.filled_by(10_001, n => SentRow {
+    id: "{n}",
+    name: "Ann",
+    email: "{n}@x.test",
+    groups: List.filled(100, " "),
+  })
+
+  expect Snapshot { rows }.entries().size == 10_001
+}
+
 // ## Letters outside ASCII
 
 test tidy_email {
