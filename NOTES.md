@@ -1,9 +1,7 @@
 # Notes
 
 ## Open questions about the spec
-- Should colleagues see a manager who has left? The ticket "Show each person's manager" makes no
-  exception for one, but their id and name are in a leaver's profile, which rule 8 keeps from
-  colleagues. So for now only the admin sees that manager.
+None.
 
 ## Rules that must always hold
 1. Uploading the same snapshot twice changes nothing the second time.
@@ -105,7 +103,8 @@
   for 30 seconds at most.
 - Replacing a token isn't one of those writes. It waits at most for the upload, decision or reversal
   that's being applied, however many are queued or arriving, on any copy. Each copy runs two
-  replacements at once of each list's token, and two of people's, so a third may wait for one more.
+  replacements at once of each list's token, and two of people's. Any others wait for those, and so
+  may wait for a further upload.
 
 ### Managers
 - A row's `manager` is an id in the personnel list, whichever list sends it. It's checked and tidied

@@ -696,6 +696,8 @@ test "a hold doesn't outlast its candidate getting another row" {
 test "a hold doesn't outlast its candidate's removal" {
   with_bob_held(() => {
     for id in [3, 1] { expect reverse_upload("personnel", id).status() == 200 }
+    expect doubts() == [("name_differs", [1])]
+      and match_hold(1, 1).text_at("code") == "no_such_person"
     expect counted(upload("contractor", [bob])) == "created 1"
   })
 }
