@@ -348,9 +348,6 @@ proof fn shows_standing_email(
     and active_email(later) == standing_email(task, trace.first, person_id)
 
   people_follow_matches(task, now, trace, after)
-  prove every at, found in trace.matches {
-    is_about(found, person_id) == is_about(trace.first[at], person_id)
-  }
 
   if trace.first.find_where(found => is_about(found, person_id)) is some(at) {
     standing_email_by_row(task, trace.first, at, person_id)
@@ -535,7 +532,25 @@ spec fn only_rows_are_given(task: Task, after: Stored) -> Bool {
   }
 }
 
-// Whoever has a held row's id is as they were.
+proof fn held_rows_person_is_unchanged(
+  task: Task,
+  now: Moment,
+  trace: Trace,
+  after: Stored,
+  at: Int,
+  person_id: Int,
+) {
+  require is_outcome(task, now, trace, after), 0 <= at < task.rows.size
+  require trace.matches.get(at) is some(:held(_, _))
+  require after.people.get(person_id) is some(later)
+    and has_id(later, task.roster, task.rows[at].id)
+  claim task.people.get(person_id) is some(person)
+    and listing_in(person, task.roster) == listing_in(after.people[person_id], task.roster)
+
+  people_follow_matches(task, now, trace, after)
+  id_comes_from_row(task, now, trace, after, at, person_id)
+}
+
 proof fn threat_was_one_before(task: Task, seen: Stored, now: Moment, after: Stored, hold: Hold) {
   require leads_to(task, seen, now, after)
   require after.held.has(hold), reports.is_threat(hold.entry, after.people, task.roster)
@@ -543,23 +558,19 @@ proof fn threat_was_one_before(task: Task, seen: Stored, now: Moment, after: Sto
 
   has_a_trace(task, seen, now, after)
   prove every trace: Trace {
-    if is_outcome(task, now, trace, after) {
-      task.rows.has(hold.entry) and reports.is_threat(hold.entry, task.people, task.roster)
-    }
-  } by {
-    people_follow_matches(task, now, trace, after)
-    prove is_waiting(task, trace.matches, hold)
-    prove every at, row in task.rows {
+    every at, row in task.rows {
       every person_id, later in after.people {
-        if row == hold.entry
-            and trace.matches[at] is :held(_, _)
+        if is_outcome(task, now, trace, after)
+            and trace.matches.get(at) is some(found)
+            and is_hold_for(row, found, hold)
             and has_id(later, task.roster, row.id) {
-          listing_of(task.people, task.roster, person_id) == listing_in(later, task.roster)
+          task.people.get(person_id) is some(person)
+            and listing_in(person, task.roster) == listing_in(later, task.roster)
         }
       }
-    } by {
-      id_comes_from_row(task, now, trace, after, at, person_id)
     }
+  } by {
+    held_rows_person_is_unchanged(task, now, trace, after, at, person_id)
   }
 }
 

@@ -185,11 +185,6 @@ pub proof fn no_held_row_brings_anyone_back(task: Task, seen: Stored, now: Momen
 
   has_a_trace(task, seen, now, after)
   each_row_is_applied_or_held(task, seen, now, after)
-  prove every trace: Trace {
-    if is_outcome(task, now, trace, after) { only_applied_rows_bring_back(task, after) }
-  } by {
-    people_follow_matches(task, now, trace, after)
-  }
 }
 
 spec fn only_applied_rows_bring_back(task: Task, after: Stored) -> Bool {
