@@ -546,9 +546,6 @@ proof fn held_rows_person_is_unchanged(
     and has_id(later, task.roster, task.rows[at].id)
   claim task.people.get(person_id) is some(person)
     and listing_in(person, task.roster) == listing_in(after.people[person_id], task.roster)
-
-  people_follow_matches(task, now, trace, after)
-  id_comes_from_row(task, now, trace, after, at, person_id)
 }
 
 proof fn threat_was_one_before(task: Task, seen: Stored, now: Moment, after: Stored, hold: Hold) {

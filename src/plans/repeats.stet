@@ -171,7 +171,6 @@ proof fn only_one_match_is_right(task: Task, row: Entry, found: Match, other: Ma
 
   if found is :held(_, ids) and other is :held(_, other_ids) {
     prove every id in ids { other_ids.has(id) }
-    prove every id in other_ids { ids.has(id) }
     same_members_sorted(ids, other_ids, (a, b) => a < b)
   }
 }
