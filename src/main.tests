@@ -50,25 +50,16 @@ test "only the admin hands out tokens, and a new token ends the last one" {
 
 // ## Uploads
 
-data TestRow is json.Json {
-  id: Text,
-  name: Text,
-  email: Text,
-  title: Text? = none,
-  agency: Text? = none,
-  phone: Text? = none,
-  manager: Text? = none,
-  groups: List<Text> = [],
+const ann = Row { id: "p1", name: "Ann", email: "ann@x.test", title: "Engineer" }
+const bo = Row { id: "p2", name: "Bo", email: "bo@x.test" }
+
+fn snapshot_of(rows: [Row]) -> Text { json.object().put("rows", rows).finish() }
+
+fn send(client: TestClient, source: Str, rows: [Row]) -> Reply {
+  client.post("/sources/{source}/uploads", snapshot_of(rows))
 }
 
-const ann = TestRow { id: "p1", name: "Ann", email: "ann@x.test", title: "Engineer" }
-const bo = TestRow { id: "p2", name: "Bo", email: "bo@x.test" }
-
-fn send(client: TestClient, source: Str, rows: [TestRow]) -> Reply {
-  client.post("/sources/{source}/uploads", json.object().put("rows", rows).finish())
-}
-
-fn upload(source: Str, rows: [TestRow]) -> Reply {
+fn upload(source: Str, rows: [Row]) -> Reply {
   reply = send(admin(), source, rows)
   expect reply.status() == 200
   reply
@@ -98,7 +89,7 @@ test "an upload creates, updates, deactivates and reactivates people" {
     expect upload("personnel", [ann, bo]).int_at("counts.created") == 2
     expect shown(1, "title") == "Engineer from personnel" and profile(3).status() == 404
 
-    second = upload("personnel", [TestRow { ..ann, title: "Manager" }])
+    second = upload("personnel", [Row { ..ann, title: "Manager" }])
     expect second.int_at("counts.updated") == 1 and second.int_at("counts.deactivated") == 1
     expect shown(1, "title") == "Manager from personnel" and not is_active(2)
 
@@ -119,10 +110,7 @@ test "the same snapshot changes nothing the second time" {
 test "two people swap emails in one upload" {
   with_server(() => {
     _ = upload("personnel", [ann, bo])
-    _ = upload("personnel", [
-      TestRow { ..ann, email: bo.email },
-      TestRow { ..bo, email: ann.email },
-    ])
+    _ = upload("personnel", [Row { ..ann, email: bo.email }, Row { ..bo, email: ann.email }])
     expect shown(1, "name") == "Ann from personnel"
       and shown(1, "email") == "bo@x.test from personnel"
     expect shown(2, "name") == "Bo from personnel"
@@ -132,14 +120,14 @@ test "two people swap emails in one upload" {
 
 test "a snapshot with a bad row is refused whole, and the reply names the row" {
   with_server(() => {
-    for bad in [TestRow { ..bo, email: ann.email }, TestRow { ..bo, email: "bo" }] {
+    for bad in [Row { ..bo, email: ann.email }, Row { ..bo, email: "bo" }] {
       reply = send(admin(), "personnel", [ann, bad])
       expect reply.status() == 400 and reply.text_at("field") == "rows[1].email"
     }
 
     for (field, bad) in [
-      ("name", TestRow { ..bo, name: "B\0o" }),
-      ("title", TestRow { ..bo, title: "B\0o" }),
+      ("name", Row { ..bo, name: "B\0o" }),
+      ("title", Row { ..bo, title: "B\0o" }),
     ] {
       reply = send(admin(), "personnel", [ann, bad])
       expect reply.status() == 400 and reply.text_at("field") == "rows[1].{field}"
@@ -175,16 +163,16 @@ test "a blank group, null groups and a space after the longest value don't refus
     rows = [
       `{"id":"p1","name":"Ann","email":"ann@example.com","groups":[""]}`,
       `{"id":"p2","name":"Bo","email":"bo@example.com","groups":null}`,
-      json.encode(TestRow { ..four[2], title: "{longest} ", groups: ["ops", " "] }),
+      json.encode(Row { ..four[2], title: "{longest} ", groups: ["ops", " "] }),
     ]
     reply = admin().post(path, `{"rows":[` + rows.join(",") + "]}")
     expect reply.status() == 200 and counted(reply) == "created 3"
     expect admin().get("/groups").json_at("items") == `[{"name":"ops","members":1}]`
     expect ids_at("/people?group=ops") == [3] and shown(3, "title") == "{longest} from personnel"
 
-    tidy = [four[0], four[1], TestRow { ..four[2], title: longest, groups: ["ops"] }]
+    tidy = [four[0], four[1], Row { ..four[2], title: longest, groups: ["ops"] }]
     expect upload("personnel", tidy).json_at("upload_id") == "null"
-    too_long = send(admin(), "personnel", [four[0], TestRow { ..four[2], title: "{longest}x" }])
+    too_long = send(admin(), "personnel", [four[0], Row { ..four[2], title: "{longest}x" }])
     expect too_long.status() == 400 and too_long.text_at("field") == "rows[1].title"
 
     edited = person(1).patch("/me", json.object().text("location", " {longest}").finish())
@@ -257,15 +245,12 @@ fn ids_at(path: Str, client: TestClient = admin()) -> List<Int> {
 
 test "groups follow the list, and a leaver is in none" {
   with_server(() => {
-    _ = upload("personnel", [
-      TestRow { ..ann, groups: ["Ops", "web"] },
-      TestRow { ..bo, groups: ["ops"] },
-    ])
+    _ = upload("personnel", [Row { ..ann, groups: ["Ops", "web"] }, Row { ..bo, groups: ["ops"] }])
     expect admin().get("/groups").json_at("items")
       == `[{"name":"ops","members":2},{"name":"web","members":1}]`
     expect ids_at("/people?group=OPS") == [1, 2]
 
-    _ = upload("personnel", [TestRow { ..ann, groups: ["ops"] }])
+    _ = upload("personnel", [Row { ..ann, groups: ["ops"] }])
     expect admin().get("/groups").json_at("items") == `[{"name":"ops","members":1}]`
     expect profile(1).json_at("groups") == `[{"name":"ops","source":"personnel"}]`
     expect profile(2).json_at("groups") == "[]" and ids_at("/people?group=ops") == [1]
@@ -286,7 +271,7 @@ test "people are listed a page at a time, and found by email" {
 
 test "letters outside ASCII are saved, matched and searched for in either case" {
   with_server(() => {
-    zoe = TestRow { id: "É1", name: "Zoë Weiß", email: "ZOË@Straße.test", groups: ["Außendienst"] }
+    zoe = Row { id: "É1", name: "Zoë Weiß", email: "ZOË@Straße.test", groups: ["Außendienst"] }
     _ = upload("personnel", [zoe])
     expect shown(1, "name") == "Zoë Weiß from personnel"
     expect shown(1, "email") == "zoë@straße.test from personnel"
@@ -294,15 +279,14 @@ test "letters outside ASCII are saved, matched and searched for in either case" 
     expect ids_at("/people?email={"Zoë@STRAẞE.test".percent_encode()}") == [1]
     expect ids_at("/people?group={"AUẞENDIENST".percent_encode()}") == [1]
 
-    respelled = TestRow { ..zoe, email: "zoe\u{308}@straße.test", groups: ["AUẞENDIENST"] }
+    respelled = Row { ..zoe, email: "zoe\u{308}@straße.test", groups: ["AUẞENDIENST"] }
     expect upload("personnel", [respelled]).json_at("upload_id") == "null"
-    expect upload("contractor", [TestRow { ..respelled, name: "ZOË WEISS" }])
-        .int_at("counts.updated")
+    expect upload("contractor", [Row { ..respelled, name: "ZOË WEISS" }]).int_at("counts.updated")
       == 1
   })
 }
 
-const ipek = TestRow { id: "p1", name: "İpek", email: "İPEK@x.test", groups: ["İK"] }
+const ipek = Row { id: "p1", name: "İpek", email: "İPEK@x.test", groups: ["İK"] }
 
 test "İ is a plain i in an email or a group, and in a search for one" {
   with_server(() => {
@@ -310,7 +294,7 @@ test "İ is a plain i in an email or a group, and in a search for one" {
     expect shown(1, "name") == "İpek from personnel"
     expect shown(1, "email") == "ipek@x.test from personnel"
     expect profile(1).text_at("groups.0.name") == "ik"
-    expect counted(upload("contractor", [TestRow { id: "c1", name: "İpek", email: "ipek@x.test" }]))
+    expect counted(upload("contractor", [Row { id: "c1", name: "İpek", email: "ipek@x.test" }]))
       == "updated 1"
     expect ids_at("/people?email={ipek.email.percent_encode()}") == [1]
     expect ids_at("/people?group={"İK".percent_encode()}") == [1]
@@ -331,10 +315,10 @@ const saved_with_stray_dots: Sql = """
 
 test "a stray dot that was saved is mended by the next upload, which makes nobody new" {
   test_db.run(main, database.Migrations.steps, inserts: [saved_with_stray_dots], () => {
-    expect counted(upload("contractor", [TestRow { ..ipek, id: "c1", name: "Al" }])) == "held 1"
+    expect counted(upload("contractor", [Row { ..ipek, id: "c1", name: "Al" }])) == "held 1"
     expect admin().get("/holds").text_at("items.0.row.email") == "ipek@x.test"
 
-    _ = upload("personnel", [ipek, TestRow { id: "p2", name: "İlk", email: "İLK@x.test" }])
+    _ = upload("personnel", [ipek, Row { id: "p2", name: "İlk", email: "İLK@x.test" }])
     expect ids_at("/people?email=ipek@x.test&group=ik") == [1] and ids_at("/people") == [1, 2]
   })
 }
@@ -342,7 +326,7 @@ test "a stray dot that was saved is mended by the next upload, which makes nobod
 test "values that mean something in a SQL array are saved as they were sent" {
   with_server(() => {
     odd = each("null", "NULL", `a,b`, `{a}`, `"a"`, `a\`, "a'b", "a\nb", "𠮷".repeat(200))
-    rows = [TestRow { ..ann, id: odd, title: odd, manager: odd, groups: [copy odd] }]
+    rows = [Row { ..ann, id: odd, title: odd, manager: odd, groups: [copy odd] }]
     _ = upload("personnel", rows)
     expect shown(1, "title") == "{odd} from personnel"
     expect profile(1).text_at("groups.0.name") == odd.lower_ascii()
@@ -350,7 +334,7 @@ test "values that mean something in a SQL array are saved as they were sent" {
     expect upload("personnel", rows).json_at("upload_id") == "null"
 
     // The same goes for a row that's held, and then leaves the list.
-    held = [TestRow { ..rows[0], name: "Al" }]
+    held = [Row { ..rows[0], name: "Al" }]
     expect upload("contractor", held).int_at("counts.held") == 1
     expect upload("contractor", held).json_at("upload_id") == "null"
     _ = upload("contractor", [])
@@ -360,7 +344,7 @@ test "values that mean something in a SQL array are saved as they were sent" {
 
 // ## Matching by email
 
-const ann_as_contractor = TestRow {
+const ann_as_contractor = Row {
   id: "c1",
   name: "Ann",
   email: "ann@x.test",
@@ -368,12 +352,12 @@ const ann_as_contractor = TestRow {
   agency: "Acme",
 }
 
-const doubtful_ann = TestRow { ..ann_as_contractor, name: "A. Lee" }
+const doubtful_ann = Row { ..ann_as_contractor, name: "A. Lee" }
 
 test "someone on both lists has each one's fields and groups, until both drop them" {
   with_server(() => {
-    _ = upload("personnel", [TestRow { ..ann, agency: "None", groups: ["staff"] }])
-    expect upload("contractor", [TestRow { ..ann_as_contractor, groups: ["temps"] }])
+    _ = upload("personnel", [Row { ..ann, agency: "None", groups: ["staff"] }])
+    expect upload("contractor", [Row { ..ann_as_contractor, groups: ["temps"] }])
         .int_at("counts.created")
       == 0
     expect shown(1, "title") == "Engineer from personnel"
@@ -393,7 +377,7 @@ test "a search doesn't find someone by an email that their profile doesn't show"
   with_server(() => {
     _ = upload("contractor", [ann_as_contractor])
     _ = upload("personnel", [ann])
-    _ = upload("personnel", [TestRow { ..ann, email: "lee@x.test" }])
+    _ = upload("personnel", [Row { ..ann, email: "lee@x.test" }])
     expect ids_at("/people?email=ann@x.test").is_empty()
       and ids_at("/people?email=lee@x.test") == [1]
   })
@@ -420,13 +404,10 @@ test "a doubtful row is held once, and until it leaves the list" {
 
 test "a newcomer can have the id and email that a renumbered person began with" {
   with_server(() => {
-    renumbered = TestRow { ..ann, id: "p9" }
+    renumbered = Row { ..ann, id: "p9" }
     _ = upload("personnel", [ann])
     _ = upload("personnel", [renumbered])
-    _ = upload("personnel", [
-      TestRow { ..renumbered, email: "lee@x.test" },
-      TestRow { ..ann, name: "Cy" },
-    ])
+    _ = upload("personnel", [Row { ..renumbered, email: "lee@x.test" }, Row { ..ann, name: "Cy" }])
     expect shown(1, "email") == "lee@x.test from personnel"
     expect shown(2, "name") == "Cy from personnel"
   })
@@ -455,7 +436,7 @@ test "the admin makes a new person from a held row, but not if it has changed si
   with_server(() => {
     _ = upload("personnel", [ann])
     _ = upload("contractor", [doubtful_ann])
-    _ = upload("contractor", [TestRow { ..doubtful_ann, name: "Al" }])
+    _ = upload("contractor", [Row { ..doubtful_ann, name: "Al" }])
     expect admin().post("/holds/1/create", "").status() == 404
     expect admin().post("/holds/2/create", "").int_at("person_id") == 2
     expect shown(2, "name") == "Al from contractor" and ids_at("/holds").is_empty()
@@ -470,12 +451,12 @@ fn person(id: Int) -> TestClient {
 
 test "no upload overwrites what a person set, and clearing a phone hands it back" {
   with_server(() => {
-    _ = upload("personnel", [TestRow { ..ann, phone: "100" }, bo])
+    _ = upload("personnel", [Row { ..ann, phone: "100" }, bo])
     me = person(1)
     expect me.patch("/me", `{"phone":" 200 "}`).text_at("fields.phone.source") == "self"
     expect me.patch("/me", `{"preferred_name":"Annie","location":"Leeds"}`).status() == 200
 
-    _ = upload("personnel", [TestRow { ..ann, phone: "300" }, bo])
+    _ = upload("personnel", [Row { ..ann, phone: "300" }, bo])
     expect shown(1, "phone") == "200 from self" and shown(1, "preferred_name") == "Annie from self"
     expect shown(1, "location") == "Leeds from self" and not profile(2).contains("self")
 
@@ -528,16 +509,16 @@ fn everything_shown() -> List<Text> {
   )
 }
 
-const cy = TestRow { id: "p3", name: "Cy", email: "cy@x.test", groups: ["web"] }
+const cy = Row { id: "p3", name: "Cy", email: "cy@x.test", groups: ["web"] }
 
 test "a reversal undoes an upload's creations, swaps, deactivations and groups" {
   with_server(() => {
-    _ = upload("personnel", [ann, TestRow { ..bo, groups: ["ops"] }, cy])
+    _ = upload("personnel", [ann, Row { ..bo, groups: ["ops"] }, cy])
     before = everything_shown()
     _ = upload("personnel", [
-      TestRow { ..ann, email: bo.email },
-      TestRow { ..bo, email: ann.email },
-      TestRow { id: "p4", name: "Di", email: "di@x.test" },
+      Row { ..ann, email: bo.email },
+      Row { ..bo, email: ann.email },
+      Row { id: "p4", name: "Di", email: "di@x.test" },
     ])
     expect reverse_upload("personnel", 2).status() == 200
     expect everything_shown() == before and profile(4).status() == 404
@@ -597,7 +578,7 @@ test "someone who is removed by a reversal gets their edits back when they're up
     expect first.get("/me").status() == 403
 
     // Bo's id was a mistake, and is really Cy's. Cy mustn't inherit Bo's token.
-    expect upload("personnel", [ann, TestRow { ..cy, id: bo.id }]).int_at("counts.created") == 2
+    expect upload("personnel", [ann, Row { ..cy, id: bo.id }]).int_at("counts.created") == 2
     expect first.get("/me").text_at("fields.phone.value") == "200"
     expect second.get("/me").status() == 403 and ids_at("/people") == [1, 3]
   })
@@ -606,11 +587,11 @@ test "someone who is removed by a reversal gets their edits back when they're up
 test "two removed people who were created from the same id and email each come back as themselves" {
   with_server(() => {
     // Ann is renumbered, and then Cy is given her old id and her old email.
-    renumbered = TestRow { ..ann, id: "p9" }
-    snapshots: List<List<TestRow>> = [
+    renumbered = Row { ..ann, id: "p9" }
+    snapshots: List<List<Row>> = [
       [ann],
       [renumbered],
-      [TestRow { ..renumbered, email: "lee@x.test" }, TestRow { ..ann, name: "Cy" }],
+      [Row { ..renumbered, email: "lee@x.test" }, Row { ..ann, name: "Cy" }],
     ]
     for rows in snapshots { _ = upload("personnel", rows) }
     (as_ann, as_cy) = (person(1), person(2))
@@ -638,8 +619,8 @@ test "someone who was removed before the order of removals was kept still comes 
 
 // ## Holds whose email no longer points to anyone
 
-const robert = TestRow { id: "p1", name: "Robert", email: "robert@x.test" }
-const bob = TestRow { id: "c1", name: "Bob", email: "bob@x.test" }
+const robert = Row { id: "p1", name: "Robert", email: "robert@x.test" }
+const bob = Row { id: "c1", name: "Bob", email: "bob@x.test" }
 
 // The counts that aren't 0, as in "created 1, held 2".
 fn counted(reply: Reply, path: Str = "counts") -> Text {
@@ -655,7 +636,7 @@ fn doubts() -> List<(Text, List<Int>)> {
 // Bob is held as maybe Robert, who then gets another email.
 fn with_bob_held(scene: fn()) {
   with_server(() => {
-    _ = upload("personnel", [TestRow { ..robert, email: bob.email }])
+    _ = upload("personnel", [Row { ..robert, email: bob.email }])
     _ = upload("contractor", [bob])
     _ = upload("personnel", [robert])
     again = upload("contractor", [bob])
@@ -675,20 +656,20 @@ test "a hold outlasts its candidate's email, and can still be matched to them" {
 
 test "a hold outlasts a new title, under a new id" {
   with_bob_held(() => {
-    expect counted(upload("contractor", [TestRow { ..bob, title: "Cook" }])) == "held 1"
+    expect counted(upload("contractor", [Row { ..bob, title: "Cook" }])) == "held 1"
     expect doubts() == [("name_differs", [1])] and ids_at("/holds") == [2]
   })
 }
 
 test "a hold doesn't outlast its row's email" {
   with_bob_held(() => {
-    expect counted(upload("contractor", [TestRow { ..bob, email: "bobby@x.test" }])) == "created 1"
+    expect counted(upload("contractor", [Row { ..bob, email: "bobby@x.test" }])) == "created 1"
   })
 }
 
 test "a hold doesn't outlast its candidate getting another row" {
   with_bob_held(() => {
-    rows = [bob, TestRow { ..robert, id: "c2" }]
+    rows = [bob, Row { ..robert, id: "c2" }]
     expect counted(upload("contractor", rows)) == "created 1, updated 1"
   })
 }
@@ -704,9 +685,9 @@ test "a hold doesn't outlast its candidate's removal" {
 
 test "a hold outlasts a decision about another row" {
   with_server(() => {
-    susan = TestRow { id: "p2", name: "Susan", email: "sue@x.test" }
-    _ = upload("personnel", [TestRow { ..robert, email: bob.email }, susan])
-    _ = upload("contractor", [bob, TestRow { ..susan, id: "c2", name: "Sue" }])
+    susan = Row { id: "p2", name: "Susan", email: "sue@x.test" }
+    _ = upload("personnel", [Row { ..robert, email: bob.email }, susan])
+    _ = upload("contractor", [bob, Row { ..susan, id: "c2", name: "Sue" }])
     before = admin().get("/holds").json_at("items.0")
     _ = upload("personnel", [robert, susan])
     expect match_hold(2, 2).status() == 200
@@ -722,7 +703,7 @@ test "a new hire isn't matched to someone by contractor values that their profil
     _ = upload("contractor", [ann_as_contractor])
     me = person(1)
     _ = me.patch("/me", `{"phone":"200"}`)
-    _ = upload("contractor", [TestRow { ..cy, id: "c1" }])
+    _ = upload("contractor", [Row { ..cy, id: "c1" }])
     before = me.get("/me").body
 
     expect counted(upload("personnel", [cy])) == "held 1" and doubts() == [("hidden_match", [1])]
@@ -733,13 +714,13 @@ test "a new hire isn't matched to someone by contractor values that their profil
 
 test "contractor values vouch for that list's rows, and for personnel's once it has dropped someone" {
   with_server(() => {
-    at_agency = TestRow { ..ann_as_contractor, email: "agency@x.test" }
+    at_agency = Row { ..ann_as_contractor, email: "agency@x.test" }
     _ = upload("personnel", [ann])
     _ = upload("contractor", [ann_as_contractor])
     _ = upload("contractor", [at_agency])
     source = each("contractor", "personnel")
     if source == "personnel" { expect counted(upload(source, [])) == "updated 1" }
-    expect counted(upload(source, [TestRow { ..at_agency, id: "9" }])) == "updated 1"
+    expect counted(upload(source, [Row { ..at_agency, id: "9" }])) == "updated 1"
     expect ids_at("/people") == [1]
   })
 }
@@ -748,7 +729,7 @@ test "contractor values vouch for that list's rows, and for personnel's once it 
 
 test "a leaver stays a leaver while their row is held" {
   with_server(() => {
-    in_payroll = TestRow { ..four[0], groups: ["payroll"] }
+    in_payroll = Row { ..four[0], groups: ["payroll"] }
     _ = upload("personnel", [in_payroll])
     me = person(1)
     _ = upload("personnel", [])
@@ -780,20 +761,20 @@ test "a leaver's row is held if someone else now has the email that was theirs" 
 
 // ## Reports
 
-fn plain_row(id: Str, name: Str, mailbox: Str) -> TestRow {
-  TestRow { id, name, email: "{mailbox}@example.com" }
+fn plain_row(id: Str, name: Str, mailbox: Str) -> Row {
+  Row { id, name, email: "{mailbox}@example.com" }
 }
 
 // Ann, Bo, Cy and Di, with nothing but their ids, names and emails.
-const four: List<TestRow> = [
+const four: List<Row> = [
   plain_row("p1", "Ann", "ann"),
   plain_row("p2", "Bo", "bo"),
   plain_row("p3", "Cy", "cy"),
   plain_row("p4", "Di", "di"),
 ]
 
-fn preview(source: Str, rows: [TestRow], client: TestClient = admin()) -> Reply {
-  client.post("/sources/{source}/previews", json.object().put("rows", rows).finish())
+fn preview(source: Str, rows: [Row], client: TestClient = admin()) -> Reply {
+  client.post("/sources/{source}/previews", snapshot_of(rows))
 }
 
 // Each change in a reply's report, as in "p2 deactivated dropped".
@@ -809,16 +790,16 @@ fn changes_in(reply: Reply) -> List<Text> {
 }
 
 // Passes on a personnel snapshot that updates, creates, drops and holds people.
-fn with_mixed_snapshot(scene: fn([TestRow])) {
+fn with_mixed_snapshot(scene: fn([Row])) {
   with_server(() => {
     _ = upload("personnel", four)
     _ = upload("contractor", [
-      TestRow { ..plain_row("c1", "Cy", "cy"), agency: "Acme" },
+      Row { ..plain_row("c1", "Cy", "cy"), agency: "Acme" },
       plain_row("c2", "Robert", "bob"),
     ])
     expect person(1).patch("/me", `{"phone":"555-0100"}`).status() == 200
     scene([
-      TestRow { ..four[0], title: "Boss" },
+      Row { ..four[0], title: "Boss" },
       four[3],
       plain_row("p6", "Bob", "bob"),
       plain_row("p10", "Eve", "eve"),
@@ -911,11 +892,7 @@ test "a report is in byte order of its ids, and has the holds that were already 
 
 test "a preview refuses what an upload would" {
   with_server(() => {
-    for bad in [
-      TestRow { ..bo, name: " " },
-      TestRow { ..bo, id: ann.id },
-      TestRow { ..bo, email: ann.email },
-    ] {
+    for bad in [Row { ..bo, name: " " }, Row { ..bo, id: ann.id }, Row { ..bo, email: ann.email }] {
       (seen, sent) = (preview("personnel", [ann, bad]), send(admin(), "personnel", [ann, bad]))
       expect seen.status() == 400 and seen.text_at("field") == sent.text_at("field")
     }
@@ -1171,9 +1148,9 @@ test "a seal lasts until its report changes" {
 
 test "a seal doesn't approve another snapshot that has the same counts" {
   with_ann_alone_pending(staff => {
-    expect_braked(send(staff, "personnel", [TestRow { ..four[0], title: "Cook" }]), 1, 0)
+    expect_braked(send(staff, "personnel", [Row { ..four[0], title: "Cook" }]), 1, 0)
     seal = pending().text_at("seal")
-    expect_braked(send(staff, "personnel", [TestRow { ..four[0], title: "Boss" }]), 1, 0)
+    expect_braked(send(staff, "personnel", [Row { ..four[0], title: "Boss" }]), 1, 0)
     expect approve(seal).status() == 409 and is_active(2)
   })
 }
@@ -1230,9 +1207,9 @@ test "a held row is at risk once for each id, name and email that would replace 
     as_zed = plain_row("p1", "Zed", "zed")
     expect_braked(send(admin(), "personnel", [as_zed]), 1, 0)
     expect approve(pending().text_at("seal")).status() == 200
-    expect counted(upload("personnel", [TestRow { ..as_zed, title: "Chef" }])) == "held 1"
+    expect counted(upload("personnel", [Row { ..as_zed, title: "Chef" }])) == "held 1"
     expect admin().get("/sources/personnel/uploads/5").int_at("report.at_risk") == 0
-    expect_braked(send(admin(), "personnel", [TestRow { ..as_zed, name: "ZED" }]), 1, 0)
+    expect_braked(send(admin(), "personnel", [Row { ..as_zed, name: "ZED" }]), 1, 0)
 
     // Once its email is free, it's a change like any other.
     _ = upload("contractor", [])
@@ -1242,7 +1219,7 @@ test "a held row is at risk once for each id, name and email that would replace 
 
 // ## Managers
 
-fn TestRow.under(self, manager: Str) -> TestRow { TestRow { ..copy self, manager } }
+fn Row.under(self, manager: Str) -> Row { Row { ..copy self, manager } }
 
 // Their manager, as in "2 from contractor, Ann from personnel". It's the same in a list of people.
 fn manager(id: Int, client: TestClient = admin()) -> Text? {
@@ -1439,12 +1416,12 @@ type DrawnRows = List<Drawn> where it.size <= 3
 type Action = send(Roster, DrawnRows) | match_first_hold(Few) | create_from_first_hold
 type Actions = List<Action> where it.size <= 8
 
-fn rows_from(drawn: [Drawn]) -> List<TestRow> {
-  var rows = List<TestRow>()
+fn rows_from(drawn: [Drawn]) -> List<Row> {
+  var rows = List<Row>()
   for each_row in drawn {
     (id, email) = (each_row.id.name, "{each_row.email.name}@x.test")
     if rows.any(row => row.id == id or row.email == email) { continue }
-    rows.push(TestRow {
+    rows.push(Row {
       id,
       email,
       name: if each_row.has_other_name { "Bo" } else { "Ann" },
@@ -1616,16 +1593,10 @@ fn saved_ids(roster: Roster) -> Map<Text, Int> {
   )
 }
 
-fn post_rows(roster: Roster, rows: [Row]) -> Reply {
-  reply = admin().post("/sources/{roster.name}/uploads", json.object().put("rows", rows).finish())
-  expect reply.status() == 200
-  reply
-}
-
 fn History.upload(edit self, roster: Roster) {
   rows = @snapshot(roster)
   @sent.push(rows)
-  reply = post_rows(roster, rows)
+  reply = upload(roster.name, rows)
   upload_id = reply.json_at("upload_id").to_int()
   (counts, has_changed) = @model.upload(roster, rows, upload_id, saved_ids(roster))
   expect reply.json_at("counts") == json.encode(counts) and (upload_id is not none) == has_changed
@@ -1633,7 +1604,7 @@ fn History.upload(edit self, roster: Roster) {
 }
 
 fn History.expect_repeat_changes_nothing(self, roster: Roster) {
-  expect post_rows(roster, @model.sheet(roster).rows.reversed()).json_at("upload_id") == "null"
+  expect upload(roster.name, @model.sheet(roster).rows.reversed()).json_at("upload_id") == "null"
 }
 
 fn History.decide(edit self, rosters: [Roster] = Roster.all) {
@@ -1807,8 +1778,7 @@ fn BrakedHistory.upload(edit self, roster: Roster) {
   @history.sent.push(rows)
   expected = @history.model.report(roster, rows)
   needs_approval = @history.model.needs_approval(roster, rows)
-  body = json.object().put("rows", rows).finish()
-  expect admin().post("/sources/{roster.name}/previews", body).body
+  expect preview(roster.name, rows).body
     == json.object().put("report", expected).put("needs_approval", needs_approval).finish()
   @history.seen.extend(
     expected.changes.map(change => "{change.effect} {change.risk else "safely"}")
@@ -1816,7 +1786,7 @@ fn BrakedHistory.upload(edit self, roster: Roster) {
   @history.seen.extend(expected.holds.map(hold => "held {hold.risk else "safely"}"))
 
   wait(1s)
-  reply = admin().post("/sources/{roster.name}/uploads", body)
+  reply = send(admin(), roster.name, rows)
   if not needs_approval { return @expect_applied(roster, rows, reply) }
   expect_braked(reply, expected.at_risk, @history.model.limits.get(roster) else panic("it has one"))
   @history.model.pending[roster] = rows
@@ -1932,7 +1902,7 @@ test "the database saves a plan as the proofs suppose" {
       entries = json.decode<List<people.Entry>>(json.encode(rows))
       (before, seen) = (read_stored(roster), read_stored(roster, entries))
       wait(1s)
-      _ = post_rows(roster, rows)
+      _ = upload(roster.name, rows)
       task = matching.Task { people: before.people, roster, rows: entries, decision: none }
       after = read_stored(roster)
 
@@ -2083,8 +2053,7 @@ test "edits and an upload at once all take effect" {
     statuses = tasks.map_index(3, i => match i {
       0 => me.patch("/me", `{"phone":"200"}`).status()
       1 => me.patch("/me", `{"location":"Leeds"}`).status()
-      else =>
-        send(admin(), "personnel", [TestRow { ..ann, title: "Manager", phone: "100" }]).status()
+      else => send(admin(), "personnel", [Row { ..ann, title: "Manager", phone: "100" }]).status()
     })
 
     expect statuses == [200, 200, 200] and shown(1, "title") == "Manager from personnel"
@@ -2096,7 +2065,7 @@ test "an upload is saved whole or not at all, whatever fails" {
   set_time_limit(120s)
   with_server(() => {
     _ = upload("personnel", [ann, bo])
-    rows = [TestRow { ..ann, email: bo.email }, cy]
+    rows = [Row { ..ann, email: bo.email }, cy]
     _ = simulate(() => send(admin(), "personnel", rows))
     expect becomes_true(5m, () => admin().get("/people").end is :status(200))
     was_saved = not test_db.rows("select id from upload where created = 1").is_empty()
@@ -2134,7 +2103,7 @@ test "an edit's reply has the right manager, while an upload renumbers them" {
   with_server(() => {
     _ = upload("personnel", [ann, bo.under("p1")])
     me = person(2)
-    renumbered = [TestRow { ..ann, id: "p9" }, TestRow { ..bo, title: "Cook", manager: "p9" }]
+    renumbered = [Row { ..ann, id: "p9" }, Row { ..bo, title: "Cook", manager: "p9" }]
     var saw_upload = Set<Bool>()
     for step in 0..30 {
       (_, edited) =
@@ -2300,8 +2269,8 @@ test "a colleague can't tell what's in a leaver's profile or a held row" {
     _ = worlds.secretly_either(
       owner: admin(),
       outsiders: [person(1), anonymous()],
-      first: () => leave_and_hold(TestRow { ..bo, groups: ["ops"] }),
-      second: () => leave_and_hold(TestRow { ..cy, id: bo.id, title: "Cook" }),
+      first: () => leave_and_hold(Row { ..bo, groups: ["ops"] }),
+      second: () => leave_and_hold(Row { ..cy, id: bo.id, title: "Cook" }),
     )
     worlds.also_get([
       "/people?email=bo@x.test", "/people?group=ops", "/people?group=web", "/people/2",
@@ -2324,17 +2293,17 @@ test "a colleague can't tell who a manager is once they've left, or while their 
       second: () => {
         _ = upload("personnel", [managed, cy])
         _ = upload("personnel", [managed])
-        upload("personnel", [managed, TestRow { ..cy, id: bo.id }])
+        upload("personnel", [managed, Row { ..cy, id: bo.id }])
       },
     )
   })
 }
 
 // Adds someone who then leaves, and holds a row that has their values under another id.
-fn leave_and_hold(row: TestRow) -> Reply {
+fn leave_and_hold(row: Row) -> Reply {
   _ = upload("contractor", [row])
   _ = upload("contractor", [])
-  upload("contractor", [TestRow { ..row, id: "c9" }])
+  upload("contractor", [Row { ..row, id: "c9" }])
 }
 
 test "a search doesn't give away an email that a profile doesn't show" {
@@ -2345,7 +2314,7 @@ test "a search doesn't give away an email that a profile doesn't show" {
     _ = worlds.secretly(
       owner: importer("contractor"),
       outsiders: [person(2)],
-      () => upload("contractor", [TestRow { ..ann_as_contractor, email: bo.email }]),
+      () => upload("contractor", [Row { ..ann_as_contractor, email: bo.email }]),
     )
     worlds.also_get(["/people?email=bo@x.test&limit=1"])
   })
@@ -2374,9 +2343,9 @@ test "the database refuses to rewrite a list's history" {
   with_server(() => {
     // Uploads 2 and 3 each open a listing and a hold, and the second closes the first's.
     _ = upload("contractor", [ann_as_contractor])
-    _ = upload("personnel", [TestRow { ..ann, name: "Al" }, bo])
-    _ = upload("personnel", [TestRow { ..ann, name: "Ali" }, TestRow { ..bo, title: "Cook" }])
-    _ = upload("personnel", [TestRow { ..ann, name: "Ali" }, TestRow { ..bo, title: "Cook" }, cy])
+    _ = upload("personnel", [Row { ..ann, name: "Al" }, bo])
+    _ = upload("personnel", [Row { ..ann, name: "Ali" }, Row { ..bo, title: "Cook" }])
+    _ = upload("personnel", [Row { ..ann, name: "Ali" }, Row { ..bo, title: "Cook" }, cy])
     before = stored_rows()
 
     (listings, holds) = (access.listings_of(:personnel), access.holds_of(:personnel))
@@ -2413,8 +2382,8 @@ test "the database refuses a reversal that leaves out any of its four steps" {
   with_server(() => {
     // Upload 3 closes a listing and a hold, and opens those of other rows.
     _ = upload("contractor", [ann_as_contractor])
-    _ = upload("personnel", [TestRow { ..ann, name: "Al" }, bo])
-    _ = upload("personnel", [TestRow { ..ann, id: "p9", name: "Al" }, cy])
+    _ = upload("personnel", [Row { ..ann, name: "Al" }, bo])
+    _ = upload("personnel", [Row { ..ann, id: "p9", name: "Al" }, cy])
     before = stored_rows()
 
     (listings, holds) = (access.listings_of(:personnel), access.holds_of(:personnel))
@@ -2564,7 +2533,7 @@ test "once a token has been replaced, nothing more is saved with it" {
     var raced = 0
     for (method, pattern) in served_routes() {
       if method is "GET" | "HEAD" { continue }
-      latest = upload("personnel", [TestRow { ..ann, title: pattern }]).int_at("upload_id")
+      latest = upload("personnel", [Row { ..ann, title: pattern }]).int_at("upload_id")
       path = pattern.replace(":source", "personnel").replace(":id", "{latest}")
       holder = with_token("holder", admin().post(issuer, "").text_at("token"))
       if holder.call(method, path.replace("{latest}", "99"), "").status() == 403 { continue }
@@ -2588,12 +2557,12 @@ fn expect_nothing_saved_late(
   (statuses, when_replaced) = tasks.all(
     () => tasks.map_index(3, i => {
       body = if method == "PATCH" {
-        json.object().put("phone", "{i}")
+        json.object().put("phone", "{i}").finish()
       } else {
-        json.object().put("rows", [TestRow { ..ann, phone: "{i}" }])
+        snapshot_of([Row { ..ann, phone: "{i}" }])
       }
 
-      holder.call(method, path, body.finish()).status()
+      holder.call(method, path, body).status()
     }),
     () => {
       _ = tasks.sleep(lead)
@@ -2681,7 +2650,7 @@ test "a token waits for no more than the upload that's being applied, whatever e
           () => stall_the_upload(50s),
           () => {
             _ = tasks.sleep(100ms)
-            expect send(staff, "personnel", [TestRow { ..ann, title: pattern }]).status() == 200
+            expect send(staff, "personnel", [Row { ..ann, title: pattern }]).status() == 200
           },
         ),
         // The leaked token's come first, so one of them would be next in line.

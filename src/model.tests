@@ -4,7 +4,7 @@
 import json { Json }
 import ./sources { Roster }
 
-// Its values are already tidy, and its groups sorted.
+// A row as it's sent. The model only takes one whose values are tidy, and whose groups are sorted.
 pub data Row is Json {
   id: Text,
   name: Text,
