@@ -50,8 +50,19 @@ test "only the admin hands out tokens, and a new token ends the last one" {
 
 // ## Uploads
 
-const ann = Row { id: "p1", name: "Ann", email: "ann@x.test", title: "Engineer" }
-const bo = Row { id: "p2", name: "Bo", email: "bo@x.test" }
+fn plain_row(id: Str, name: Str, mailbox: Str) -> Row {
+  Row { id, name, email: "{mailbox}@example.com" }
+}
+
+const ann = plain_row("p1", "Ann", "ann")
+const bo = plain_row("p2", "Bo", "bo")
+const cy = plain_row("p3", "Cy", "cy")
+const di = plain_row("p4", "Di", "di")
+const zed = plain_row("c1", "Zed", "zed")
+const ipek = Row { ..plain_row("p1", "İpek", "İPEK"), groups: ["İK"] }
+
+const ann_as_contractor = Row { ..ann, id: "c1", title: "Temp", agency: "Acme" }
+const doubtful_ann = Row { ..ann_as_contractor, name: "A. Lee" }
 
 fn snapshot_of(rows: [Row]) -> Text { json.object().put("rows", rows).finish() }
 
@@ -86,23 +97,25 @@ fn stored_rows() -> List<List<Text?>> {
 
 test "an upload creates, updates, deactivates and reactivates people" {
   with_server(() => {
-    expect upload("personnel", [ann, bo]).int_at("counts.created") == 2
+    engineer = Row { ..ann, title: "Engineer" }
+    expect upload("personnel", [engineer, bo]).int_at("counts.created") == 2
     expect shown(1, "title") == "Engineer from personnel" and profile(3).status() == 404
 
     second = upload("personnel", [Row { ..ann, title: "Manager" }])
     expect second.int_at("counts.updated") == 1 and second.int_at("counts.deactivated") == 1
     expect shown(1, "title") == "Manager from personnel" and not is_active(2)
 
-    expect upload("personnel", [ann, bo]).int_at("counts.reactivated") == 1
+    expect upload("personnel", [engineer, bo]).int_at("counts.reactivated") == 1
     expect is_active(2)
   })
 }
 
 test "the same snapshot changes nothing the second time" {
   with_server(() => {
-    expect upload("personnel", [ann, bo]).int_at("upload_id") == 1
+    engineer = Row { ..ann, title: "Engineer" }
+    expect upload("personnel", [engineer, bo]).int_at("upload_id") == 1
     before = stored_rows()
-    expect upload("personnel", [bo, ann]).json_at("upload_id") == "null"
+    expect upload("personnel", [bo, engineer]).json_at("upload_id") == "null"
     expect stored_rows() == before
   })
 }
@@ -112,9 +125,9 @@ test "two people swap emails in one upload" {
     _ = upload("personnel", [ann, bo])
     _ = upload("personnel", [Row { ..ann, email: bo.email }, Row { ..bo, email: ann.email }])
     expect shown(1, "name") == "Ann from personnel"
-      and shown(1, "email") == "bo@x.test from personnel"
+      and shown(1, "email") == "bo@example.com from personnel"
     expect shown(2, "name") == "Bo from personnel"
-      and shown(2, "email") == "ann@x.test from personnel"
+      and shown(2, "email") == "ann@example.com from personnel"
   })
 }
 
@@ -142,10 +155,10 @@ test "a value with any control character is either saved, or refused by its row 
     each("id", "name", "email", "title", "department", "agency", "phone", "manager", "groups[0]")
   with_server(() => {
     for code in 0..32 {
-      odd = "a{Char(u8(code))}b@x.test"
+      odd = "a{Char(u8(code))}b@example.com"
       var row = json.object()
       for name in ["id", "name", "email"] {
-        if name != field { row = row.put(name, "a@x.test") }
+        if name != field { row = row.put(name, "a@example.com") }
       }
 
       row = if field == "groups[0]" { row.put("groups", [odd]) } else { row.put(field, odd) }
@@ -163,16 +176,16 @@ test "a blank group, null groups and a space after the longest value don't refus
     rows = [
       `{"id":"p1","name":"Ann","email":"ann@example.com","groups":[""]}`,
       `{"id":"p2","name":"Bo","email":"bo@example.com","groups":null}`,
-      json.encode(Row { ..four[2], title: "{longest} ", groups: ["ops", " "] }),
+      json.encode(Row { ..cy, title: "{longest} ", groups: ["ops", " "] }),
     ]
     reply = admin().post(path, `{"rows":[` + rows.join(",") + "]}")
     expect reply.status() == 200 and counted(reply) == "created 3"
     expect admin().get("/groups").json_at("items") == `[{"name":"ops","members":1}]`
     expect ids_at("/people?group=ops") == [3] and shown(3, "title") == "{longest} from personnel"
 
-    tidy = [four[0], four[1], Row { ..four[2], title: longest, groups: ["ops"] }]
+    tidy = [ann, bo, Row { ..cy, title: longest, groups: ["ops"] }]
     expect upload("personnel", tidy).json_at("upload_id") == "null"
-    too_long = send(admin(), "personnel", [four[0], Row { ..four[2], title: "{longest}x" }])
+    too_long = send(admin(), "personnel", [ann, Row { ..cy, title: "{longest}x" }])
     expect too_long.status() == 400 and too_long.text_at("field") == "rows[1].title"
 
     edited = person(1).patch("/me", json.object().text("location", " {longest}").finish())
@@ -185,7 +198,7 @@ test "a blank group, null groups and a space after the longest value don't refus
 
 // The statuses and bodies of the replies to a preview of one row, and to an own edit.
 fn replies_to(me: TestClient, field: Str, value: Str) -> List<(Int, Text)> {
-  var row = Map.of_pairs([("id", `"c1"`), ("name", `"Al"`), ("email", `"al@x.test"`)])
+  var row = Map.of_pairs([("id", `"c1"`), ("name", `"Al"`), ("email", `"al@example.com"`)])
   row[field] = value
   fields = row.map((name, text) => "{json.quote(name)}:{text}").join(",")
   [
@@ -204,7 +217,7 @@ test "spaces and blanks never change the answer to any value, whatever its lengt
         (plain, spaced) = ("é".repeat(size), space + "é".repeat(size) + space)
         for field in row_fields[..] + ["preferred_name", "location"] {
           (value, padded) = if field == "email" {
-            ("a@x.test", "{space}a@x.test{space}")
+            ("a@example.com", "{space}a@example.com{space}")
           } else {
             (plain, spaced)
           }
@@ -262,7 +275,7 @@ test "people are listed a page at a time, and found by email" {
     _ = upload("personnel", [ann, bo])
     expect ids_at("/people?limit=1") == [1]
     expect ids_at("/people?after={admin().get("/people?limit=1").text_at("next")}") == [2]
-    expect ids_at("/people?email=BO@x.test") == [2]
+    expect ids_at("/people?email=BO@example.com") == [2]
 
     _ = upload("personnel", [ann])
     expect ids_at("/people") == [1] and ids_at("/people?is_active=false") == [2]
@@ -286,16 +299,15 @@ test "letters outside ASCII are saved, matched and searched for in either case" 
   })
 }
 
-const ipek = Row { id: "p1", name: "İpek", email: "İPEK@x.test", groups: ["İK"] }
-
 test "İ is a plain i in an email or a group, and in a search for one" {
   with_server(() => {
     _ = upload("personnel", [ipek])
     expect shown(1, "name") == "İpek from personnel"
-    expect shown(1, "email") == "ipek@x.test from personnel"
+    expect shown(1, "email") == "ipek@example.com from personnel"
     expect profile(1).text_at("groups.0.name") == "ik"
-    expect counted(upload("contractor", [Row { id: "c1", name: "İpek", email: "ipek@x.test" }]))
-      == "updated 1"
+    expect counted(upload("contractor", [
+      Row { id: "c1", name: "İpek", email: "ipek@example.com" },
+    ])) == "updated 1"
     expect ids_at("/people?email={ipek.email.percent_encode()}") == [1]
     expect ids_at("/people?group={"İK".percent_encode()}") == [1]
   })
@@ -306,20 +318,20 @@ const saved_with_stray_dots: Sql = """
   insert into upload (source, created, updated, deactivated, reactivated)
     values ('personnel', 1, 0, 0, 0), ('contractor', 0, 0, 0, 0);
   insert into person (first_source, first_source_id, first_email, removal_order)
-    values ('personnel', 'p1', 'i\u{307}pek@x.test', null), ('personnel', 'p2', 'i\u{307}lk@x.test', 1);
+    values ('personnel', 'p1', 'i\u{307}pek@example.com', null), ('personnel', 'p2', 'i\u{307}lk@example.com', 1);
   insert into listing (person_id, source, source_id, name, email, groups, opened_in)
-    values (1, 'personnel', 'p1', 'İpek', 'i\u{307}pek@x.test', array['i\u{307}k'], 1);
+    values (1, 'personnel', 'p1', 'İpek', 'i\u{307}pek@example.com', array['i\u{307}k'], 1);
   insert into hold (source, source_id, name, email, groups, doubt, candidates, opened_in)
-    values ('contractor', 'c1', 'Al', 'i\u{307}pek@x.test', array['i\u{307}k'], 'name_differs', array[1], 2)
+    values ('contractor', 'c1', 'Al', 'i\u{307}pek@example.com', array['i\u{307}k'], 'name_differs', array[1], 2)
   """
 
 test "a stray dot that was saved is mended by the next upload, which makes nobody new" {
   test_db.run(main, database.Migrations.steps, inserts: [saved_with_stray_dots], () => {
     expect counted(upload("contractor", [Row { ..ipek, id: "c1", name: "Al" }])) == "held 1"
-    expect admin().get("/holds").text_at("items.0.row.email") == "ipek@x.test"
+    expect admin().get("/holds").text_at("items.0.row.email") == "ipek@example.com"
 
-    _ = upload("personnel", [ipek, Row { id: "p2", name: "İlk", email: "İLK@x.test" }])
-    expect ids_at("/people?email=ipek@x.test&group=ik") == [1] and ids_at("/people") == [1, 2]
+    _ = upload("personnel", [ipek, Row { id: "p2", name: "İlk", email: "İLK@example.com" }])
+    expect ids_at("/people?email=ipek@example.com&group=ik") == [1] and ids_at("/people") == [1, 2]
   })
 }
 
@@ -344,19 +356,9 @@ test "values that mean something in a SQL array are saved as they were sent" {
 
 // ## Matching by email
 
-const ann_as_contractor = Row {
-  id: "c1",
-  name: "Ann",
-  email: "ann@x.test",
-  title: "Temp",
-  agency: "Acme",
-}
-
-const doubtful_ann = Row { ..ann_as_contractor, name: "A. Lee" }
-
 test "someone on both lists has each one's fields and groups, until both drop them" {
   with_server(() => {
-    _ = upload("personnel", [Row { ..ann, agency: "None", groups: ["staff"] }])
+    _ = upload("personnel", [Row { ..ann, title: "Engineer", agency: "None", groups: ["staff"] }])
     expect upload("contractor", [Row { ..ann_as_contractor, groups: ["temps"] }])
         .int_at("counts.created")
       == 0
@@ -377,9 +379,9 @@ test "a search doesn't find someone by an email that their profile doesn't show"
   with_server(() => {
     _ = upload("contractor", [ann_as_contractor])
     _ = upload("personnel", [ann])
-    _ = upload("personnel", [Row { ..ann, email: "lee@x.test" }])
-    expect ids_at("/people?email=ann@x.test").is_empty()
-      and ids_at("/people?email=lee@x.test") == [1]
+    _ = upload("personnel", [Row { ..ann, email: "lee@example.com" }])
+    expect ids_at("/people?email=ann@example.com").is_empty()
+      and ids_at("/people?email=lee@example.com") == [1]
   })
 }
 
@@ -407,8 +409,11 @@ test "a newcomer can have the id and email that a renumbered person began with" 
     renumbered = Row { ..ann, id: "p9" }
     _ = upload("personnel", [ann])
     _ = upload("personnel", [renumbered])
-    _ = upload("personnel", [Row { ..renumbered, email: "lee@x.test" }, Row { ..ann, name: "Cy" }])
-    expect shown(1, "email") == "lee@x.test from personnel"
+    _ = upload("personnel", [
+      Row { ..renumbered, email: "lee@example.com" },
+      Row { ..ann, name: "Cy" },
+    ])
+    expect shown(1, "email") == "lee@example.com from personnel"
     expect shown(2, "name") == "Cy from personnel"
   })
 }
@@ -470,11 +475,11 @@ test "a person can't edit a list's fields, and a list can't send a person's" {
     _ = upload("personnel", [ann])
     me = person(1)
     for field in ["name", "email", "title", "department", "agency", "manager", "groups"] {
-      expect me.patch("/me", json.object().text(field, "x@x.test").finish()).status() == 400
+      expect me.patch("/me", json.object().text(field, "x@example.com").finish()).status() == 400
     }
 
     expect send(me, "personnel", []).status() == 403
-    row = `{"rows":[{"id":"p1","name":"Ann","email":"ann@x.test","location":"Hull"}]}`
+    row = `{"rows":[{"id":"p1","name":"Ann","email":"ann@example.com","location":"Hull"}]}`
     expect admin().post("/sources/personnel/uploads", row).status() == 400
   })
 }
@@ -509,17 +514,15 @@ fn everything_shown() -> List<Text> {
   )
 }
 
-const cy = Row { id: "p3", name: "Cy", email: "cy@x.test", groups: ["web"] }
-
 test "a reversal undoes an upload's creations, swaps, deactivations and groups" {
   with_server(() => {
-    _ = upload("personnel", [ann, Row { ..bo, groups: ["ops"] }, cy])
-    before = everything_shown()
     _ = upload("personnel", [
-      Row { ..ann, email: bo.email },
-      Row { ..bo, email: ann.email },
-      Row { id: "p4", name: "Di", email: "di@x.test" },
+      Row { ..ann, title: "Engineer" },
+      Row { ..bo, groups: ["ops"] },
+      Row { ..cy, groups: ["web"] },
     ])
+    before = everything_shown()
+    _ = upload("personnel", [Row { ..ann, email: bo.email }, Row { ..bo, email: ann.email }, di])
     expect reverse_upload("personnel", 2).status() == 200
     expect everything_shown() == before and profile(4).status() == 404
   })
@@ -527,7 +530,7 @@ test "a reversal undoes an upload's creations, swaps, deactivations and groups" 
 
 test "a reversal keeps what other sources have supplied since" {
   with_server(() => {
-    _ = upload("personnel", [ann])
+    _ = upload("personnel", [Row { ..ann, title: "Engineer" }])
     _ = upload("contractor", [ann_as_contractor])
     _ = person(1).patch("/me", `{"phone":"200"}`)
     expect reverse_upload("personnel", 1).status() == 200
@@ -591,7 +594,7 @@ test "two removed people who were created from the same id and email each come b
     snapshots: List<List<Row>> = [
       [ann],
       [renumbered],
-      [Row { ..renumbered, email: "lee@x.test" }, Row { ..ann, name: "Cy" }],
+      [Row { ..renumbered, email: "lee@example.com" }, Row { ..ann, name: "Cy" }],
     ]
     for rows in snapshots { _ = upload("personnel", rows) }
     (as_ann, as_cy) = (person(1), person(2))
@@ -610,7 +613,7 @@ test "two removed people who were created from the same id and email each come b
 }
 
 test "someone who was removed before the order of removals was kept still comes back" {
-  removed: Sql = "insert into person (first_source, first_source_id, first_email) values ('personnel', 'p1', 'ann@x.test')"
+  removed: Sql = "insert into person (first_source, first_source_id, first_email) values ('personnel', 'p1', 'ann@example.com')"
   test_db.run(main, database.Migrations.steps[..9], inserts: [removed], () => {
     _ = upload("personnel", [bo, ann])
     expect shown(1, "name") == "Ann from personnel"
@@ -618,9 +621,6 @@ test "someone who was removed before the order of removals was kept still comes 
 }
 
 // ## Holds whose email no longer points to anyone
-
-const robert = Row { id: "p1", name: "Robert", email: "robert@x.test" }
-const bob = Row { id: "c1", name: "Bob", email: "bob@x.test" }
 
 // The counts that aren't 0, as in "created 1, held 2".
 fn counted(reply: Reply, path: Str = "counts") -> Text {
@@ -632,6 +632,9 @@ fn counted(reply: Reply, path: Str = "counts") -> Text {
 fn doubts() -> List<(Text, List<Int>)> {
   items_at<model.Held>("/holds").map(hold => (copy hold.doubt, copy hold.candidates))
 }
+
+const robert = plain_row("p1", "Robert", "robert")
+const bob = plain_row("c1", "Bob", "bob")
 
 // Bob is held as maybe Robert, who then gets another email.
 fn with_bob_held(scene: fn()) {
@@ -663,7 +666,7 @@ test "a hold outlasts a new title, under a new id" {
 
 test "a hold doesn't outlast its row's email" {
   with_bob_held(() => {
-    expect counted(upload("contractor", [Row { ..bob, email: "bobby@x.test" }])) == "created 1"
+    expect counted(upload("contractor", [Row { ..bob, email: "bobby@example.com" }])) == "created 1"
   })
 }
 
@@ -685,7 +688,7 @@ test "a hold doesn't outlast its candidate's removal" {
 
 test "a hold outlasts a decision about another row" {
   with_server(() => {
-    susan = Row { id: "p2", name: "Susan", email: "sue@x.test" }
+    susan = Row { id: "p2", name: "Susan", email: "sue@example.com" }
     _ = upload("personnel", [Row { ..robert, email: bob.email }, susan])
     _ = upload("contractor", [bob, Row { ..susan, id: "c2", name: "Sue" }])
     before = admin().get("/holds").json_at("items.0")
@@ -699,7 +702,7 @@ test "a hold outlasts a decision about another row" {
 
 test "a new hire isn't matched to someone by contractor values that their profile hides" {
   with_server(() => {
-    _ = upload("personnel", [ann])
+    _ = upload("personnel", [Row { ..ann, title: "Engineer" }])
     _ = upload("contractor", [ann_as_contractor])
     me = person(1)
     _ = me.patch("/me", `{"phone":"200"}`)
@@ -707,14 +710,14 @@ test "a new hire isn't matched to someone by contractor values that their profil
     before = me.get("/me").body
 
     expect counted(upload("personnel", [cy])) == "held 1" and doubts() == [("hidden_match", [1])]
-    expect me.get("/me").body == before and shown(1, "email") == "ann@x.test from personnel"
+    expect me.get("/me").body == before and shown(1, "email") == "ann@example.com from personnel"
     expect upload("personnel", [cy]).json_at("upload_id") == "null"
   })
 }
 
 test "contractor values vouch for that list's rows, and for personnel's once it has dropped someone" {
   with_server(() => {
-    at_agency = Row { ..ann_as_contractor, email: "agency@x.test" }
+    at_agency = Row { ..ann_as_contractor, email: "agency@example.com" }
     _ = upload("personnel", [ann])
     _ = upload("contractor", [ann_as_contractor])
     _ = upload("contractor", [at_agency])
@@ -729,11 +732,11 @@ test "contractor values vouch for that list's rows, and for personnel's once it 
 
 test "a leaver stays a leaver while their row is held" {
   with_server(() => {
-    in_payroll = Row { ..four[0], groups: ["payroll"] }
+    in_payroll = Row { ..ann, groups: ["payroll"] }
     _ = upload("personnel", [in_payroll])
     me = person(1)
     _ = upload("personnel", [])
-    _ = upload("contractor", [plain_row("c1", "Zed", "zed")])
+    _ = upload("contractor", [zed])
 
     as_zed = [plain_row("p1", "Zed", "zed")]
     expect counted(upload("personnel", as_zed)) == "held 1" and doubts() == [("email_taken", [1])]
@@ -741,37 +744,25 @@ test "a leaver stays a leaver while their row is held" {
     expect me.get("/me").status() == 403
     expect upload("personnel", as_zed).json_at("upload_id") == "null"
 
-    expect counted(upload("personnel", four[..1])) == "reactivated 1"
+    expect counted(upload("personnel", [ann])) == "reactivated 1"
     expect me.get("/me").status() == 200
   })
 }
 
 test "a leaver's row is held if someone else now has the email that was theirs" {
   with_server(() => {
-    _ = upload("personnel", four[..1])
+    _ = upload("personnel", [ann])
     _ = upload("personnel", [])
     _ = upload("contractor", [plain_row("c1", "Di", "ann")])
     expect admin().post("/holds/1/create", "").status() == 200
 
-    expect counted(upload("personnel", four[..1])) == "held 1"
+    expect counted(upload("personnel", [ann])) == "held 1"
     expect doubts() == [("email_taken", [1])] and not is_active(1)
     expect match_hold(2, 1).status() == 200 and is_active(1)
   })
 }
 
 // ## Reports
-
-fn plain_row(id: Str, name: Str, mailbox: Str) -> Row {
-  Row { id, name, email: "{mailbox}@example.com" }
-}
-
-// Ann, Bo, Cy and Di, with nothing but their ids, names and emails.
-const four: List<Row> = [
-  plain_row("p1", "Ann", "ann"),
-  plain_row("p2", "Bo", "bo"),
-  plain_row("p3", "Cy", "cy"),
-  plain_row("p4", "Di", "di"),
-]
 
 fn preview(source: Str, rows: [Row], client: TestClient = admin()) -> Reply {
   client.post("/sources/{source}/previews", snapshot_of(rows))
@@ -792,15 +783,15 @@ fn changes_in(reply: Reply) -> List<Text> {
 // Passes on a personnel snapshot that updates, creates, drops and holds people.
 fn with_mixed_snapshot(scene: fn([Row])) {
   with_server(() => {
-    _ = upload("personnel", four)
+    _ = upload("personnel", [ann, bo, cy, di])
     _ = upload("contractor", [
       Row { ..plain_row("c1", "Cy", "cy"), agency: "Acme" },
       plain_row("c2", "Robert", "bob"),
     ])
     expect person(1).patch("/me", `{"phone":"555-0100"}`).status() == 200
     scene([
-      Row { ..four[0], title: "Boss" },
-      four[3],
+      Row { ..ann, title: "Boss" },
+      di,
       plain_row("p6", "Bob", "bob"),
       plain_row("p10", "Eve", "eve"),
     ])
@@ -819,12 +810,12 @@ test "a preview says whom a snapshot would change and hold, and saves nothing" {
     expect not seen.body.contains("Acme") and not seen.body.contains("555-0100")
 
     expect seen.int_at("report.changes.0.person_id") == 1
-    expect seen.json_at("report.changes.0.before") == json.encode(four[0])
+    expect seen.json_at("report.changes.0.before") == json.encode(ann)
     expect seen.json_at("report.changes.0.after") == json.encode(rows[0])
     expect seen.json_at("report.changes.1")
       == `{"effect":"created","person_id":null,"before":null,"after":`
         + `{"id":"p10","name":"Eve","email":"eve@example.com","groups":[]},"risk":null}`
-    expect seen.json_at("report.changes.3.before") == json.encode(four[2])
+    expect seen.json_at("report.changes.3.before") == json.encode(cy)
     expect seen.json_at("report.changes.3.after") == "null"
 
     expect upload("personnel", rows).json_at("counts") == seen.json_at("report.counts")
@@ -928,10 +919,11 @@ test "each list has its own limit, which is a whole number or null" {
 
 test "a snapshot with blanks can be left pending, and approved" {
   with_server(() => {
-    _ = upload("personnel", four[..1])
+    _ = upload("personnel", [ann])
     set_limit("personnel", 0)
     title = json.quote(" " + "x".repeat(200))
-    body = `{"rows":[{"id":"p2","name":"Bo","email":"bo@x.test","groups":` + each("null", `[" "]`)
+    body =
+      `{"rows":[{"id":"p2","name":"Bo","email":"bo@example.com","groups":` + each("null", `[" "]`)
     expect_braked(
       admin().post("/sources/personnel/uploads", body + `,"title":` + title + "}]}"),
       1,
@@ -944,19 +936,19 @@ test "a snapshot with blanks can be left pending, and approved" {
 
 test "a leaver's id that comes back with someone else's row needs approval" {
   with_server(() => {
-    _ = upload("personnel", four[..1])
+    _ = upload("personnel", [ann])
     _ = upload("personnel", [])
     set_limit("personnel", 0)
 
     as_bo = preview("personnel", [plain_row("p1", "Bo", "bo")])
     expect as_bo.json_at("needs_approval") == "true"
     expect changes_in(as_bo) == ["p1 reactivated replaced"]
-    expect as_bo.json_at("report.changes.0.before") == json.encode(four[0])
+    expect as_bo.json_at("report.changes.0.before") == json.encode(ann)
 
-    as_ann = preview("personnel", four[..1])
+    as_ann = preview("personnel", [ann])
     expect as_ann.json_at("needs_approval") == "false" and changes_in(as_ann) == ["p1 reactivated"]
-    expect as_ann.json_at("report.changes.0.before") == json.encode(four[0])
-    expect as_ann.json_at("report.changes.0.after") == json.encode(four[0])
+    expect as_ann.json_at("report.changes.0.before") == json.encode(ann)
+    expect as_ann.json_at("report.changes.0.after") == json.encode(ann)
   })
 }
 
@@ -1000,7 +992,7 @@ test "an export that was cut short waits, until the list's next valid upload" {
 test "an export whose ids have shifted waits, but swapped emails and new names don't" {
   with_server(() => {
     set_limit("personnel", 1)
-    _ = upload("personnel", four[..3])
+    _ = upload("personnel", [ann, bo, cy])
     as_ann = person(1)
     shifted = [plain_row("p1", "Bo", "bo"), plain_row("p2", "Cy", "cy")]
     expect_braked(send(admin(), "personnel", shifted), 3, 1)
@@ -1041,8 +1033,8 @@ fn with_ann_alone_pending(scene: fn(TestClient)) {
   with_server(() => {
     staff = importer("personnel")
     set_limit("personnel", 0)
-    expect send(staff, "personnel", four[..2]).status() == 200
-    expect_braked(send(staff, "personnel", four[..1]), 1, 0)
+    expect send(staff, "personnel", [ann, bo]).status() == 200
+    expect_braked(send(staff, "personnel", [ann]), 1, 0)
     scene(staff)
   })
 }
@@ -1050,14 +1042,14 @@ fn with_ann_alone_pending(scene: fn(TestClient)) {
 test "an importer can try a snapshot, and read its list's reports" {
   with_ann_alone_pending(staff => {
     expect staff.get(pending_path).json_at("report")
-      == preview("personnel", four[..1], staff).json_at("report")
+      == preview("personnel", [ann], staff).json_at("report")
     expect staff.get("/sources/personnel/uploads/1").int_at("report.counts.created") == 2
   })
 }
 
 test "a snapshot that's braked takes the place of the one that was pending" {
   with_ann_alone_pending(staff => {
-    expect_braked(send(staff, "personnel", four[1..2]), 1, 0)
+    expect_braked(send(staff, "personnel", [bo]), 1, 0)
     expect changes_in(pending()) == ["p1 deactivated dropped"]
   })
 }
@@ -1066,7 +1058,7 @@ test "changing the limit leaves a snapshot pending" {
   with_ann_alone_pending(staff => {
     set_limit("personnel", none)
     expect pending().status() == 200 and is_active(2)
-    expect counted(send(staff, "personnel", four[..1])) == "deactivated 1"
+    expect counted(send(staff, "personnel", [ann])) == "deactivated 1"
   })
 }
 
@@ -1080,7 +1072,7 @@ test "a pending snapshot can be discarded, once" {
 
 test "a list's new token discards its pending snapshot, and nothing of the other list's does" {
   with_ann_alone_pending(_ => {
-    expect send(importer("contractor"), "contractor", four[2..]).status() == 200
+    expect send(importer("contractor"), "contractor", [cy, di]).status() == 200
     expect admin().delete("/sources/contractor/pending").status() == 404
     expect pending().status() == 200
 
@@ -1091,7 +1083,8 @@ test "a list's new token discards its pending snapshot, and nothing of the other
 
 test "an upload that's repeated under its idempotency key gets its first reply, braked or not" {
   with_ann_alone_pending(staff => {
-    for (key, rows, status) in [("first", four[..0], 202), ("second", four[..], 200)] {
+    everyone = [ann, bo, cy, di]
+    for (key, rows, status) in [("first", everyone[..0], 202), ("second", everyone[..], 200)] {
       keyed = staff.with_header("idempotency-key", key)
       first = send(keyed, "personnel", rows)
       again = send(keyed, "personnel", rows)
@@ -1109,25 +1102,25 @@ fn approve(seal: Str, source: Str = "personnel") -> Reply {
 test "an approved snapshot is an ordinary upload, and isn't pending again once it's reversed" {
   with_server(() => {
     set_limit("personnel", 0)
-    _ = upload("personnel", four[..2])
-    expect_braked(send(admin(), "personnel", four[..1]), 1, 0)
+    _ = upload("personnel", [ann, bo])
+    expect_braked(send(admin(), "personnel", [ann]), 1, 0)
     sealed = pending()
     approved = approve(sealed.text_at("seal"))
     expect approved.status() == 200 and counted(approved) == "deactivated 1"
     id = approved.int_at("upload_id")
     expect report_of_upload("personnel", id) == sealed.json_at("report")
     expect approve(sealed.text_at("seal")).status() == 404
-    expect upload("personnel", four[..1]).json_at("upload_id") == "null"
+    expect upload("personnel", [ann]).json_at("upload_id") == "null"
 
     expect reverse_upload("personnel", id).status() == 200
     expect is_active(2) and pending().status() == 404
-    expect_braked(send(admin(), "personnel", four[..1]), 1, 0)
+    expect_braked(send(admin(), "personnel", [ann]), 1, 0)
   })
 }
 
 test "a seal lasts until its report changes" {
   with_ann_alone_pending(_ => {
-    (seal, zed) = (pending().text_at("seal"), plain_row("c1", "Zed", "zed"))
+    seal = pending().text_at("seal")
     _ = upload("contractor", [zed])
     expect pending().text_at("seal") == seal
 
@@ -1148,9 +1141,9 @@ test "a seal lasts until its report changes" {
 
 test "a seal doesn't approve another snapshot that has the same counts" {
   with_ann_alone_pending(staff => {
-    expect_braked(send(staff, "personnel", [Row { ..four[0], title: "Cook" }]), 1, 0)
+    expect_braked(send(staff, "personnel", [Row { ..ann, title: "Cook" }]), 1, 0)
     seal = pending().text_at("seal")
-    expect_braked(send(staff, "personnel", [Row { ..four[0], title: "Boss" }]), 1, 0)
+    expect_braked(send(staff, "personnel", [Row { ..ann, title: "Boss" }]), 1, 0)
     expect approve(seal).status() == 409 and is_active(2)
   })
 }
@@ -1158,9 +1151,9 @@ test "a seal doesn't approve another snapshot that has the same counts" {
 test "a pending snapshot that a reversal has left with nothing to do is approved as no upload" {
   with_server(() => {
     set_limit("personnel", 0)
-    _ = upload("personnel", four[..1])
-    _ = upload("personnel", four[..2])
-    expect_braked(send(admin(), "personnel", four[..1]), 1, 0)
+    _ = upload("personnel", [ann])
+    _ = upload("personnel", [ann, bo])
+    expect_braked(send(admin(), "personnel", [ann]), 1, 0)
     expect reverse_upload("personnel", 2).status() == 200
     expect approve(pending().text_at("seal")).json_at("upload_id") == "null"
     expect pending().status() == 404
@@ -1198,8 +1191,8 @@ test "held rows that one decision could replace a whole list with need approval"
 
 test "a held row is at risk once for each id, name and email that would replace someone" {
   with_server(() => {
-    _ = upload("personnel", four[..1])
-    _ = upload("contractor", [plain_row("c1", "Zed", "zed")])
+    _ = upload("personnel", [ann])
+    _ = upload("contractor", [zed])
     set_limit("personnel", 0)
     expect counted(upload("personnel", [plain_row("p1", "Ann", "zed")])) == "held 1"
     expect hold_risks(admin().get("/sources/personnel/uploads/3")) == ["null"]
@@ -1233,7 +1226,7 @@ fn manager(id: Int, client: TestClient = admin()) -> Text? {
 
 test "a manager is shown wherever a profile is, even if their row comes later" {
   with_server(() => {
-    rows = [four[1].under("p1"), four[0]]
+    rows = [bo.under("p1"), ann]
     expect counted(upload("personnel", rows)) == "created 2"
     (as_bo, as_ann) = (person(1), person(2))
     _ = as_ann.patch("/me", `{"preferred_name":"Annie"}`)
@@ -1259,27 +1252,27 @@ test "a contractor's manager is a personnel id, which personnel may send later" 
     rows = [plain_row("c1", "Di", "di").under(" p1 "), plain_row("c2", "Eve", "eve").under("c1")]
     expect counted(upload("contractor", rows)) == "created 2"
     expect manager(1) is none and manager(2) is none
-    expect counted(upload("personnel", four[..1])) == "created 1"
+    expect counted(upload("personnel", [ann])) == "created 1"
     expect manager(1) == "3 from contractor, Ann from personnel" and manager(2) is none
   })
 }
 
 test "personnel owns the manager of anyone it lists, even if it gives none" {
   with_server(() => {
-    _ = upload("personnel", four[..2])
+    _ = upload("personnel", [ann, bo])
     _ = upload("contractor", [plain_row("c1", "Cy", "cy").under("p1")])
-    expect counted(upload("personnel", four[..3])) == "updated 1" and manager(3) is none
-    expect counted(upload("personnel", [four[0], four[1], four[2].under("p2")])) == "updated 1"
+    expect counted(upload("personnel", [ann, bo, cy])) == "updated 1" and manager(3) is none
+    expect counted(upload("personnel", [ann, bo, cy.under("p2")])) == "updated 1"
     expect manager(3) == "2 from personnel, Bo from personnel"
-    expect counted(upload("personnel", four[..2])) == "updated 1"
+    expect counted(upload("personnel", [ann, bo])) == "updated 1"
     expect manager(3) == "1 from contractor, Ann from personnel"
   })
 }
 
 test "a manager stays the same person through a swap of emails and a new name" {
   with_server(() => {
-    managed = four[2].under("p1")
-    _ = upload("personnel", [four[0], four[1], managed])
+    managed = cy.under("p1")
+    _ = upload("personnel", [ann, bo, managed])
     var rows = [plain_row("p1", "Ann", "bo"), plain_row("p2", "Bo", "ann"), managed]
     expect counted(upload("personnel", rows)) == "updated 2"
     expect manager(3) == "1 from personnel, Ann from personnel"
@@ -1292,10 +1285,10 @@ test "a manager stays the same person through a swap of emails and a new name" {
 test "a renumbered manager is only found by their new id" {
   with_server(() => {
     renumbered = plain_row("p9", "Ann", "ann")
-    _ = upload("personnel", [four[0], four[1].under("p1")])
-    expect counted(upload("personnel", [renumbered, four[1].under("p1")])) == "updated 1"
+    _ = upload("personnel", [ann, bo.under("p1")])
+    expect counted(upload("personnel", [renumbered, bo.under("p1")])) == "updated 1"
     expect manager(2) is none
-    expect counted(upload("personnel", [renumbered, four[1].under("p9")])) == "updated 1"
+    expect counted(upload("personnel", [renumbered, bo.under("p9")])) == "updated 1"
     expect manager(2) == "1 from personnel, Ann from personnel"
   })
 }
@@ -1303,7 +1296,7 @@ test "a renumbered manager is only found by their new id" {
 test "a held row's manager is shown once it's matched" {
   with_server(() => {
     _ = upload("contractor", [plain_row("c1", "Robert", "bob")])
-    rows = [four[0], plain_row("p5", "Bob", "bob").under("p1")]
+    rows = [ann, plain_row("p5", "Bob", "bob").under("p1")]
     expect counted(upload("personnel", rows)) == "created 1, held 1"
     expect admin().get("/holds").text_at("items.0.row.manager") == "p1" and manager(1) is none
     expect match_hold(1, 1).status() == 200
@@ -1314,10 +1307,10 @@ test "a held row's manager is shown once it's matched" {
 test "nobody manages themselves, an id's case counts, and two people may manage each other" {
   with_server(() => {
     created = upload("personnel", [
-      four[0].under("p1"),
-      four[1].under("P1"),
-      four[2].under(" "),
-      four[3].under("p5"),
+      ann.under("p1"),
+      bo.under("P1"),
+      cy.under(" "),
+      di.under("p5"),
       plain_row("p5", "Eve", "eve").under("p4"),
     ])
     expect counted(created) == "created 5" and [1, 2, 3].all(id => manager(id) is none)
@@ -1329,8 +1322,8 @@ test "nobody manages themselves, an id's case counts, and two people may manage 
 
 test "a manager whom personnel drops is shown while they're active, and then only to the admin" {
   with_server(() => {
-    managed = four[1].under("p1")
-    _ = upload("personnel", [four[0], managed])
+    managed = bo.under("p1")
+    _ = upload("personnel", [ann, managed])
     _ = upload("contractor", [plain_row("c1", "ANN", "ann").under("p1")])
     as_bo = person(2)
     expect counted(upload("personnel", [managed])) == "updated 1"
@@ -1342,7 +1335,7 @@ test "a manager whom personnel drops is shown while they're active, and then onl
       expect own.body == as_bo.get("/people/2").body
     }
 
-    expect counted(upload("personnel", four[..1])) == "deactivated 1, reactivated 1"
+    expect counted(upload("personnel", [ann])) == "deactivated 1, reactivated 1"
     expect manager(2) == "1 from personnel, Ann from personnel"
   })
 }
@@ -1356,7 +1349,7 @@ test "people and holds from before managers have none, until their list sends on
 }
 
 test "a snapshot that was pending before managers can still be approved" {
-  waiting: Sql = `insert into pending values ('personnel', '{"rows":[{"id":"p1","name":"Ann","email":"ann@x.test"}]}')`
+  waiting: Sql = `insert into pending values ('personnel', '{"rows":[{"id":"p1","name":"Ann","email":"ann@example.com"}]}')`
   test_db.run(main, database.Migrations.steps[..23], inserts: [waiting], () => {
     expect counted(approve(pending().text_at("seal"))) == "created 1" and manager(1) is none
   })
@@ -1370,15 +1363,15 @@ test "a manager that isn't text, or is too long, is refused by its row" {
       expect reply.status() == 400 and reply.text_at("field") == "rows[0].manager"
     }
 
-    expect counted(upload("personnel", [four[0].under("x".repeat(200))])) == "created 1"
+    expect counted(upload("personnel", [ann.under("x".repeat(200))])) == "created 1"
   })
 }
 
 test "a row whose manager changes is updated, with no risk" {
   with_server(() => {
     set_limit("personnel", 0)
-    _ = upload("personnel", [four[0], four[1], four[2].under("p1")])
-    rows = [four[0], four[1], four[2].under("p2")]
+    _ = upload("personnel", [ann, bo, cy.under("p1")])
+    rows = [ann, bo, cy.under("p2")]
     seen = preview("personnel", rows)
     expect seen.json_at("needs_approval") == "false" and changes_in(seen) == ["p3 updated"]
     expect seen.text_at("report.changes.0.before.manager") == "p1"
@@ -1396,11 +1389,11 @@ test "holds, reports and a pending snapshot keep a row's manager, as its tidied 
   with_server(() => {
     set_limit("personnel", 0)
     _ = upload("contractor", [plain_row("c1", "Robert", "bob")])
-    _ = upload("personnel", four[..1])
+    _ = upload("personnel", [ann])
     held = plain_row("p5", "Bob", "bob")
-    expect_braked(send(admin(), "personnel", [four[1].under(" "), held.under(" P1 ")]), 1, 0)
+    expect_braked(send(admin(), "personnel", [bo.under(" "), held.under(" P1 ")]), 1, 0)
     sealed = pending()
-    expect sealed.json_at("report.changes.1.after") == json.encode(four[1])
+    expect sealed.json_at("report.changes.1.after") == json.encode(bo)
     expect sealed.json_at("report.holds.0.row") == json.encode(held.under("P1"))
 
     expect approve(sealed.text_at("seal")).status() == 200
@@ -1419,7 +1412,7 @@ type Actions = List<Action> where it.size <= 8
 fn rows_from(drawn: [Drawn]) -> List<Row> {
   var rows = List<Row>()
   for each_row in drawn {
-    (id, email) = (each_row.id.name, "{each_row.email.name}@x.test")
+    (id, email) = (each_row.id.name, "{each_row.email.name}@example.com")
     if rows.any(row => row.id == id or row.email == email) { continue }
     rows.push(Row {
       id,
@@ -1506,7 +1499,7 @@ fn History.row(edit self) -> Row {
   Row {
     id: "{@rng.below(12)}",
     name: @one_of<Text>(["Ann", "ANN", "Zoë"]),
-    email: "é{@rng.below(7)}@x.test",
+    email: "é{@rng.below(7)}@example.com",
     title: @value("title"),
     department: @value("department"),
     agency: @value("agency"),
@@ -1518,7 +1511,7 @@ fn History.row(edit self) -> Row {
 // One edit of the list's last snapshot, whose email is new or comes from the other list.
 fn History.roomy_snapshot(edit self, roster: Roster) -> List<Row> {
   var rows = @model.sheet(roster).rows
-  var drawn = Row { ..@row(), id: "n{@sent.size}", email: "n{@sent.size}@x.test" }
+  var drawn = Row { ..@row(), id: "n{@sent.size}", email: "n{@sent.size}@example.com" }
   others = @model.sheet(Roster.all[1 - Int(roster)]).rows
     .filter(other => rows.all(row => row.email != other.email))
   if not others.is_empty() and @rng.below(3) > 0 {
@@ -1531,7 +1524,7 @@ fn History.roomy_snapshot(edit self, roster: Roster) -> List<Row> {
   match @rng.below(6) {
     0 => _ = rows.pop()
     1 | 2 => rows[0] = drawn
-    else => rows[0].email = "n{@sent.size}@x.test"
+    else => rows[0].email = "n{@sent.size}@example.com"
   }
 
   rows
@@ -1941,7 +1934,7 @@ const unreadable_leavers: Sql = """
     select name, 0, 0, 1, 0 from source;
   insert into person (first_source) select source from upload;
   insert into listing (person_id, source, source_id, name, email, groups, dropped_at, opened_in)
-    select id, source, 'gone', 'Ann', 'gone@x.test', array[null], now(), id from upload
+    select id, source, 'gone', 'Ann', 'gone@example.com', array[null], now(), id from upload
   """
 
 test "no upload, decision or reversal reads a leaver whom it doesn't concern" {
@@ -2065,12 +2058,13 @@ test "an upload is saved whole or not at all, whatever fails" {
   set_time_limit(120s)
   with_server(() => {
     _ = upload("personnel", [ann, bo])
-    rows = [Row { ..ann, email: bo.email }, cy]
+    rows = [Row { ..ann, email: bo.email }, Row { ..cy, groups: ["web"] }]
     _ = simulate(() => send(admin(), "personnel", rows))
     expect becomes_true(5m, () => admin().get("/people").end is :status(200))
     was_saved = not test_db.rows("select id from upload where created = 1").is_empty()
-    expect is_active(2) != was_saved and ids_at("/people?email=cy@x.test").is_empty() != was_saved
-    expect ids_at("/people?email=bo@x.test") == if was_saved { [1] } else { [2] }
+    expect is_active(2) != was_saved
+      and ids_at("/people?email=cy@example.com").is_empty() != was_saved
+    expect ids_at("/people?email=bo@example.com") == if was_saved { [1] } else { [2] }
 
     _ = upload("personnel", rows)
     expect test_db.rows("select id from upload").size == 2 and ids_at("/people").size == 2
@@ -2189,7 +2183,7 @@ test "a replaced token can't discard a snapshot, even by a request that was wait
 
 test "an upload that was waiting is held to the limit as it is in its turn" {
   with_server(() => {
-    _ = upload("personnel", four)
+    _ = upload("personnel", [ann, bo, cy, di])
     (_, sent, _) = tasks.all(
       () => keep_the_lists_busy(1s),
       () => {
@@ -2270,10 +2264,10 @@ test "a colleague can't tell what's in a leaver's profile or a held row" {
       owner: admin(),
       outsiders: [person(1), anonymous()],
       first: () => leave_and_hold(Row { ..bo, groups: ["ops"] }),
-      second: () => leave_and_hold(Row { ..cy, id: bo.id, title: "Cook" }),
+      second: () => leave_and_hold(Row { ..cy, id: bo.id, title: "Cook", groups: ["web"] }),
     )
     worlds.also_get([
-      "/people?email=bo@x.test", "/people?group=ops", "/people?group=web", "/people/2",
+      "/people?email=bo@example.com", "/people?group=ops", "/people?group=web", "/people/2",
     ])
   })
 }
@@ -2316,7 +2310,7 @@ test "a search doesn't give away an email that a profile doesn't show" {
       outsiders: [person(2)],
       () => upload("contractor", [Row { ..ann_as_contractor, email: bo.email }]),
     )
-    worlds.also_get(["/people?email=bo@x.test&limit=1"])
+    worlds.also_get(["/people?email=bo@example.com&limit=1"])
   })
 }
 
@@ -2358,11 +2352,11 @@ test "the database refuses to rewrite a list's history" {
       expect_refused("update {holds} set closed_in = 3 where closed_in is null")
       expect_refused("""
         insert into {listings} (person_id, source, source_id, name, email, groups, opened_in)
-        values (1, 'personnel', 'p9', 'Di', 'di@x.test', '\{}', 3)
+        values (1, 'personnel', 'p9', 'Di', 'di@example.com', '\{}', 3)
         """)
       expect_refused("""
         insert into {holds} (source, source_id, name, email, groups, doubt, candidates, opened_in)
-        values ('personnel', 'p9', 'Di', 'di@x.test', '\{}', 'email_taken', '\{}', 3)
+        values ('personnel', 'p9', 'Di', 'di@example.com', '\{}', 'email_taken', '\{}', 3)
         """)
     }
 
@@ -2478,7 +2472,7 @@ test "a list's token is replaced after the upload that's being applied, and befo
       () => tasks.map_index(4, i => {
         _ = tasks.sleep(100ms * (i + 1))
         (client, source) = if i < 2 { (staff, "personnel") } else { (leaked, "contractor") }
-        send(client, source, [four[i]]).status()
+        send(client, source, [[ann, bo, cy, di][i]]).status()
       }),
       () => {
         _ = tasks.sleep(4s)
@@ -2494,7 +2488,7 @@ test "a list's token is replaced after the upload that's being applied, and befo
 test "a token is replaced while hundreds of the admin's own uploads are queued" {
   set_time_limit(120s)
   with_server(() => {
-    _ = upload("personnel", four[..1])
+    _ = upload("personnel", [ann])
     _ = tasks.all(
       () => stall_the_upload(10s),
       () => tasks.map_index(600, i => {
@@ -2511,10 +2505,10 @@ test "a token is replaced while hundreds of the admin's own uploads are queued" 
 
 test "a person's token is replaced while the admin's own uploads are still arriving" {
   with_server(() => {
-    _ = upload("personnel", four[..1])
+    _ = upload("personnel", [ann])
     slow = admin().with_slow_body(60s).with_timeout(2m)
     (statuses, issued) = tasks.all(
-      () => tasks.map_index(2, i => send(slow, Roster.all[i].name, [four[i]]).status()),
+      () => tasks.map_index(2, i => send(slow, Roster.all[i].name, [[ann, bo][i]]).status()),
       () => {
         _ = tasks.sleep(4s)
         admin().with_timeout(500ms).post("/people/1/token", "")
