@@ -25,7 +25,20 @@ const admin_token: Str = "the admin's token for tests"
 with Keys, KeyChecks =
   FakeKeys.with_keys([("DATABASE_URL", "".bytes), ("ADMIN_TOKEN", admin_token.bytes)])
 
-fn with_server(scene: fn()) { test_db.run(main, database.Migrations.steps, scene) }
+fn with_server(scene: fn()) { with_rows_from(:current, [], scene) }
+
+// The builds whose databases the scenes start from, and how many migrations each had.
+table Build            | migrations: Size {
+  before_removal_order | 9
+  before_reports       | 20
+  before_managers      | 23
+  current              | database.Migrations.steps.size
+}
+
+// Starts the server on a database in which that build has saved some rows.
+fn with_rows_from(build: Build, inserts: [Sql], scene: fn()) {
+  test_db.run(main, database.Migrations.steps[..build.migrations], inserts: inserts, scene)
+}
 
 fn with_token(name: Str, token: Str) -> TestClient {
   as_user(name).with_header("authorization", "Bearer {token}")
@@ -326,7 +339,7 @@ const saved_with_stray_dots: Sql = """
   """
 
 test "a stray dot that was saved is mended by the next upload, which makes nobody new" {
-  test_db.run(main, database.Migrations.steps, inserts: [saved_with_stray_dots], () => {
+  with_rows_from(:current, [saved_with_stray_dots], () => {
     expect counted(upload("contractor", [Row { ..ipek, id: "c1", name: "Al" }])) == "held 1"
     expect admin().get("/holds").text_at("items.0.row.email") == "ipek@example.com"
 
@@ -614,7 +627,7 @@ test "two removed people who were created from the same id and email each come b
 
 test "someone who was removed before the order of removals was kept still comes back" {
   removed: Sql = "insert into person (first_source, first_source_id, first_email) values ('personnel', 'p1', 'ann@example.com')"
-  test_db.run(main, database.Migrations.steps[..9], inserts: [removed], () => {
+  with_rows_from(:before_removal_order, [removed], () => {
     _ = upload("personnel", [bo, ann])
     expect shown(1, "name") == "Ann from personnel"
   })
@@ -847,7 +860,7 @@ test "an upload keeps the report that its preview had, whatever is decided or re
 }
 
 test "an upload from before reports were kept has none" {
-  test_db.run(main, database.Migrations.steps[..20], inserts: [saved_with_stray_dots], () => {
+  with_rows_from(:before_reports, [saved_with_stray_dots], () => {
     found = admin().get("/sources/personnel/uploads/1")
     expect found.int_at("counts.created") == 1 and found.json_at("report") == "null"
   })
@@ -1341,7 +1354,7 @@ test "a manager whom personnel drops is shown while they're active, and then onl
 }
 
 test "people and holds from before managers have none, until their list sends one" {
-  test_db.run(main, database.Migrations.steps[..20], inserts: [saved_with_stray_dots], () => {
+  with_rows_from(:before_reports, [saved_with_stray_dots], () => {
     expect manager(1) is none and not admin().get("/holds").body.contains("manager")
     _ = upload("personnel", [ipek.under("p3"), cy])
     expect manager(1) == "3 from personnel, Cy from personnel"
@@ -1350,7 +1363,7 @@ test "people and holds from before managers have none, until their list sends on
 
 test "a snapshot that was pending before managers can still be approved" {
   waiting: Sql = `insert into pending values ('personnel', '{"rows":[{"id":"p1","name":"Ann","email":"ann@example.com"}]}')`
-  test_db.run(main, database.Migrations.steps[..23], inserts: [waiting], () => {
+  with_rows_from(:before_managers, [waiting], () => {
     expect counted(approve(pending().text_at("seal"))) == "created 1" and manager(1) is none
   })
 }
@@ -1940,7 +1953,7 @@ const unreadable_leavers: Sql = """
 test "no upload, decision or reversal reads a leaver whom it doesn't concern" {
   set_time_limit(120s)
   var history = History { rng: random.new(3), is_roomy: each(false, true) }
-  test_db.run(main, database.Migrations.steps, inserts: [unreadable_leavers], () => {
+  with_rows_from(:current, [unreadable_leavers], () => {
     expect profile(1).status() == 500 and profile(2).status() == 500
     for _ in 0..80 {
       wait(1s)
@@ -2166,7 +2179,7 @@ test "a snapshot that's sent as its token is replaced is never left pending" {
 test "a replaced token can't discard a snapshot, even by a request that was waiting" {
   with_ann_alone_pending(leaked => {
     (_, refused, _) = tasks.all(
-      () => keep_the_lists_busy(1s),
+      () => keep_locked([:line], 1s),
       () => {
         _ = tasks.sleep(200ms)
         leaked.delete(pending_path)
@@ -2185,7 +2198,7 @@ test "an upload that was waiting is held to the limit as it is in its turn" {
   with_server(() => {
     _ = upload("personnel", [ann, bo, cy, di])
     (_, sent, _) = tasks.all(
-      () => keep_the_lists_busy(1s),
+      () => keep_locked([:line], 1s),
       () => {
         _ = tasks.sleep(200ms)
         send(admin(), "personnel", [])
@@ -2441,7 +2454,7 @@ test "an upload that was waiting is refused if its token has been replaced" {
     statuses = tasks.map_index(3, i => {
       _ = tasks.sleep(200ms * i)
       match i {
-        0 => keep_the_lists_busy(1s)
+        0 => keep_locked([:line], 1s)
         1 => return send(leaked, "personnel", []).status()
         else => return admin().post("/sources/personnel/token", "").status()
       }
@@ -2453,12 +2466,17 @@ test "an upload that was waiting is refused if its token has been replaced" {
   })
 }
 
-// Holds up whichever upload has its turn, as if it were a large one.
-fn stall_the_upload(time: Duration) {
+type Lock =
+  | line      // Every change to a list waits for this, before its turn.
+  | listings  // Whatever reads a listing waits, so an upload stalls in its turn like a large one.
+
+// Takes these locks for a while, as another copy of the server might.
+fn keep_locked(locks: [Lock], time: Duration) {
   with db.Pool = db.new_pool(), db.Db = test_db.of_scene() {
     db.transaction_no_retry(tx => {
       _ = tx.all<Text>("select set_config('idle_in_transaction_session_timeout', '0', true)")
-      tx.execute("lock table listing")
+      if locks.has(:line) { access.wait_in_line(edit tx) }
+      if locks.has(:listings) { tx.execute("lock table listing") }
       _ = tasks.sleep(time)
     })
   }
@@ -2468,7 +2486,7 @@ test "a list's token is replaced after the upload that's being applied, and befo
   with_server(() => {
     (staff, leaked) = (importer("personnel"), importer("contractor"))
     (_, statuses, issued) = tasks.all(
-      () => stall_the_upload(50s),
+      () => keep_locked([:listings], 50s),
       () => tasks.map_index(4, i => {
         _ = tasks.sleep(100ms * (i + 1))
         (client, source) = if i < 2 { (staff, "personnel") } else { (leaked, "contractor") }
@@ -2490,7 +2508,7 @@ test "a token is replaced while hundreds of the admin's own uploads are queued" 
   with_server(() => {
     _ = upload("personnel", [ann])
     _ = tasks.all(
-      () => stall_the_upload(10s),
+      () => keep_locked([:listings], 10s),
       () => tasks.map_index(600, i => {
         _ = tasks.sleep(100ms + 1ms * i)
         send(admin(), "contractor", [])
@@ -2571,16 +2589,6 @@ fn expect_nothing_saved_late(
   )
 }
 
-// Takes the first of the lists' locks, as another copy of the server might.
-fn keep_the_lists_busy(time: Duration) {
-  with db.Pool = db.new_pool(), db.Db = test_db.of_scene() {
-    db.transaction_no_retry(tx => {
-      access.wait_in_line(edit tx)
-      _ = tasks.sleep(time)
-    })
-  }
-}
-
 // ## Callers who send a great deal at once
 
 test "people can use the directory while many uploads wait, and none of those is refused" {
@@ -2588,7 +2596,7 @@ test "people can use the directory while many uploads wait, and none of those is
     _ = upload("personnel", [ann])
     (me, sender) = (person(1), if each(true, false) { admin() } else { importer("contractor") })
     (_, statuses, _) = tasks.all(
-      () => keep_the_lists_busy(2s),
+      () => keep_locked([:line], 2s),
       () => tasks.map_index(30, _ => {
         _ = tasks.sleep(100ms)
         send(sender, "contractor", [bo]).status()
@@ -2612,7 +2620,7 @@ test "the admin can replace a token, whichever route someone else is flooding" {
         path = pattern.replace(":source", "contractor").replace(":id", "1")
         body = if method == "PATCH" { "\{}" } else if method == "POST" { `{"rows":[]}` } else { "" }
         _ = tasks.all(
-          () => keep_the_listings_busy(2s),
+          () => keep_locked([:line, :listings], 2s),
           () => tasks.map_index(16, _ => {
             _ = tasks.sleep(100ms)
             client.call(method, path, body).status()
@@ -2641,7 +2649,7 @@ test "a token waits for no more than the upload that's being applied, whatever e
       senders = [(leaked, "contractor"), (staff, "personnel"), (admin(), "personnel")]
       (_, statuses, _) = tasks.all(
         () => tasks.all(
-          () => stall_the_upload(50s),
+          () => keep_locked([:listings], 50s),
           () => {
             _ = tasks.sleep(100ms)
             expect send(staff, "personnel", [Row { ..ann, title: pattern }]).status() == 200
@@ -2666,14 +2674,4 @@ test "a token waits for no more than the upload that's being applied, whatever e
       expect is_read or statuses[..3] is [403, 403, 403] | [401, 401, 401 | 503]
     }
   })
-}
-
-fn keep_the_listings_busy(time: Duration) {
-  with db.Pool = db.new_pool(), db.Db = test_db.of_scene() {
-    db.transaction_no_retry(tx => {
-      access.wait_in_line(edit tx)
-      tx.execute("lock table listing")
-      _ = tasks.sleep(time)
-    })
-  }
 }
