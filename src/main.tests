@@ -1499,7 +1499,9 @@ type History {
   model: Model = Model.new(),
   sent: List<List<Row>> = [],
   clients: Map<Int, TestClient> = Map(),
-  seen: Set<Text> = Set(),  // the kinds of thing that have happened
+  seals: Map<Text, Text> = Map(),           // by report
+  reports: List<(Roster, Int, Text)> = [],  // each upload's list, id and report
+  seen: Set<Text> = Set(),                  // the kinds of thing that have happened
 }
 
 fn History.one_of<T: Copy>(edit self, choices: [T]) -> T { choices[@rng.below(choices.size)] }
@@ -1599,18 +1601,64 @@ fn saved_ids(roster: Roster) -> Map<Text, Int> {
   )
 }
 
+// Previews a snapshot and sends it. If it's applied, it's sent again.
 fn History.upload(edit self, roster: Roster) {
   rows = @snapshot(roster)
   @sent.push(rows)
-  reply = upload(roster.name, rows)
+  expected = @model.report(roster, rows)
+  needs_approval = @model.needs_approval(roster, rows)
+  expect preview(roster.name, rows).body
+    == json.object().put("report", expected).put("needs_approval", needs_approval).finish()
+  @seen.extend(expected.changes.map(change => "{change.effect} {change.risk else "safely"}"))
+  @seen.extend(expected.holds.map(hold => "held {hold.risk else "safely"}"))
+
+  wait(1s)
+  reply = send(admin(), roster.name, rows)
+  if needs_approval {
+    expect_braked(reply, expected.at_risk, @model.limits.get(roster) else panic("it has one"))
+    @model.pending[roster] = rows
+  } else {
+    @expect_applied(roster, rows, reply)
+    @expect_repeat_changes_nothing(roster)
+  }
+}
+
+fn History.expect_applied(edit self, roster: Roster, rows: [Row], reply: Reply) {
+  expected = @model.report(roster, rows)
   upload_id = reply.json_at("upload_id").to_int()
   (counts, has_changed) = @model.upload(roster, rows, upload_id, saved_ids(roster))
-  expect reply.json_at("counts") == json.encode(counts) and (upload_id is not none) == has_changed
-  @expect_repeat_changes_nothing(roster)
+  expect reply.status() == 200 and reply.json_at("counts") == json.encode(counts)
+  expect counts == expected.counts and (upload_id is not none) == has_changed
+  if upload_id is some(id) { @reports.push((roster, id, json.encode(expected))) }
 }
 
 fn History.expect_repeat_changes_nothing(self, roster: Roster) {
   expect upload(roster.name, @model.sheet(roster).rows.reversed()).json_at("upload_id") == "null"
+}
+
+fn History.set_limit(edit self, roster: Roster, limit: Int) {
+  set_limit(roster.name, limit)
+  @model.limits[roster] = limit
+}
+
+// It sends the report's seal, or any that has been seen.
+fn History.approve(edit self, roster: Roster) {
+  rows = copy @model.pending.get(roster) else {
+    expect approve("", roster.name).status() == 404
+    return
+  }
+
+  right = pending(roster.name).text_at("seal")
+  seal = @one_of([right, @one_of(@seals.values())])
+  reply = approve(seal, roster.name)
+  if seal == right { @expect_applied(roster, rows, reply) } else { expect reply.status() == 409 }
+  @seen.add("approval {reply.status()}")
+}
+
+fn History.discard_pending(edit self, roster: Roster) {
+  was_pending = @model.pending.swap_remove(roster) is not none
+  status = admin().delete("/sources/{roster.name}/pending").status()
+  expect status == if was_pending { 204 } else { 404 }
 }
 
 fn History.decide(edit self, rosters: [Roster] = Roster.all) {
@@ -1684,17 +1732,22 @@ fn History.replace_tokens(edit self) {
   }
 }
 
+fn History.reverse_latest(edit self, roster: Roster) {
+  latest = @model.standing_uploads(roster).last()?.id else return
+  expect reverse_upload(roster.name, latest).status() == 200
+  @model.reverse_latest(roster)
+}
+
 // Several in a row go back far enough to remove people who have since been changed.
 fn History.reverse_some(edit self, roster: Roster) {
   for _ in 0..@one_of([1, 1, 2, 5]) {
     standing = @model.standing_uploads(roster)
-    latest = standing.last() else return
+    if standing.is_empty() { return }
     if standing.size > 1 {
       expect reverse_upload(roster.name, standing[0].id).text_at("code") == "not_latest"
     }
 
-    expect reverse_upload(roster.name, latest.id).status() == 200
-    @model.reverse_latest(roster)
+    @reverse_latest(roster)
     @expect_agreement()
   }
 }
@@ -1717,6 +1770,21 @@ fn History.expect_agreement(edit self) {
     @seen.add(
       if @model.is_active(found.id) { "manager from {found.source.name}" } else { "manager left" }
     )
+  }
+}
+
+fn History.expect_pending_agreement(edit self) {
+  for roster in Roster.all {
+    reply = pending(roster.name)
+    rows = @model.pending.get(roster) else {
+      expect reply.status() == 404
+      continue
+    }
+
+    (report, seal) = (reply.json_at("report"), reply.text_at("seal"))
+    expect report == json.encode(@model.report(roster, rows))
+    expect @seals.all((other, its_seal) => (other == report) == (its_seal == seal))
+    @seals[report] = seal
   }
 }
 
@@ -1749,10 +1817,14 @@ test "the server agrees with a plain model, over a long history that has every o
   with_server(() => {
     expect play_history(3, 400).keys().sorted() == [
       "created",
+      "created safely",
+      "deactivated dropped",
       "edit 200",
       "edit 403",
       "email_taken",
       "former_email",
+      "held replaced",
+      "held safely",
       "id_is_anothers",
       "manager from contractor",
       "manager from personnel",
@@ -1761,8 +1833,13 @@ test "the server agrees with a plain model, over a long history that has every o
       "name_differs",
       "no_such_person",
       "person_has_a_row",
+      "reactivated replaced",
+      "reactivated safely",
       "several_people",
       "several_rows",
+      "updated dropped",
+      "updated replaced",
+      "updated safely",
     ]
   })
 }
@@ -1772,99 +1849,30 @@ test "the server agrees with a plain model, over histories in which emails fall 
   with_server(() => _ = play_history(u64(each(0..10)), 80, is_roomy: true))
 }
 
-// The same, with limits. Each snapshot is previewed first.
-type BrakedHistory {
-  history: History,
-  seals: Map<Text, Text> = Map(),           // by report
-  reports: List<(Roster, Int, Text)> = [],  // each upload's list, id and report
-}
-
-fn BrakedHistory.upload(edit self, roster: Roster) {
-  rows = @history.snapshot(roster)
-  @history.sent.push(rows)
-  expected = @history.model.report(roster, rows)
-  needs_approval = @history.model.needs_approval(roster, rows)
-  expect preview(roster.name, rows).body
-    == json.object().put("report", expected).put("needs_approval", needs_approval).finish()
-  @history.seen.extend(
-    expected.changes.map(change => "{change.effect} {change.risk else "safely"}")
-  )
-  @history.seen.extend(expected.holds.map(hold => "held {hold.risk else "safely"}"))
-
-  wait(1s)
-  reply = send(admin(), roster.name, rows)
-  if not needs_approval { return @expect_applied(roster, rows, reply) }
-  expect_braked(reply, expected.at_risk, @history.model.limits.get(roster) else panic("it has one"))
-  @history.model.pending[roster] = rows
-}
-
-fn BrakedHistory.expect_applied(edit self, roster: Roster, rows: [Row], reply: Reply) {
-  expected = @history.model.report(roster, rows)
-  upload_id = reply.json_at("upload_id").to_int()
-  (_, has_changed) = @history.model.upload(roster, rows, upload_id, saved_ids(roster))
-  expect reply.status() == 200 and reply.json_at("counts") == json.encode(expected.counts)
-  expect (upload_id is not none) == has_changed
-  if upload_id is some(id) { @reports.push((roster, id, json.encode(expected))) }
-}
-
-// It sends the report's seal, or any that has been seen.
-fn BrakedHistory.approve(edit self, roster: Roster) {
-  rows = copy @history.model.pending.get(roster) else {
-    expect approve("", roster.name).status() == 404
-    return
-  }
-
-  right = pending(roster.name).text_at("seal")
-  seal = @history.one_of([right, @history.one_of(@seals.values())])
-  reply = approve(seal, roster.name)
-  if seal == right { @expect_applied(roster, rows, reply) } else { expect reply.status() == 409 }
-  @history.seen.add("approval {reply.status()}")
-}
-
-fn BrakedHistory.expect_agreement(edit self) {
-  @history.expect_agreement()
-  for roster in Roster.all {
-    reply = pending(roster.name)
-    rows = @history.model.pending.get(roster) else {
-      expect reply.status() == 404
-      continue
-    }
-
-    (report, seal) = (reply.json_at("report"), reply.text_at("seal"))
-    expect report == json.encode(@history.model.report(roster, rows))
-    expect @seals.all((other, its_seal) => (other == report) == (its_seal == seal))
-    @seals[report] = seal
-  }
-}
-
-// Returns the kinds of thing that happened.
+// The same, with limits. Returns the kinds of thing that happened.
 fn play_braked_history(seed: u64, steps: Int) -> Set<Text> {
-  var braked = BrakedHistory { history: History { rng: random.new(seed) } }
+  var history = History { rng: random.new(seed) }
   for _ in 0..steps {
     wait(1s)
-    roster = braked.history.one_of(Roster.all)
-    match braked.history.rng.below(16) {
-      0..=6 => braked.upload(roster)
-      7..=9 => braked.approve(roster)
-      10 | 11 => braked.history.decide()
+    roster = history.one_of(Roster.all)
+    match history.rng.below(16) {
+      0..=6 => history.upload(roster)
+      7..=9 => history.approve(roster)
+      10 | 11 => history.decide()
       12 | 13 => {
-        limit = braked.history.one_of([0, 0, 1, 2])
-        set_limit(roster.name, limit)
-        braked.history.model.limits[roster] = limit
+        limit = history.one_of([0, 0, 1, 2])
+        history.set_limit(roster, limit)
       }
-      14 => braked.history.reverse_some(roster)
-      else => {
-        was_pending = braked.history.model.pending.swap_remove(roster) is not none
-        status = admin().delete("/sources/{roster.name}/pending").status()
-        expect status == if was_pending { 204 } else { 404 }
-      }
+      14 => history.reverse_some(roster)
+      else => history.discard_pending(roster)
     }
 
-    braked.expect_agreement()
+    history.expect_agreement()
+    history.expect_pending_agreement()
   }
 
-  for (roster, id, report) in braked.reports { expect report_of_upload(roster.name, id) == report }
-  braked.history.seen
+  for (roster, id, report) in history.reports { expect report_of_upload(roster.name, id) == report }
+  history.seen
 }
 
 test "reports and the brake agree with a plain model, over histories of 40 steps" (seed: u64) {
@@ -1960,10 +1968,7 @@ test "no upload, decision or reversal reads a leaver whom it doesn't concern" {
       roster = history.one_of(Roster.all)
       match history.rng.below(8) {
         0 | 1 => history.decide()
-        2 => if history.model.standing_uploads(roster).last() is some(latest) {
-          expect reverse_upload(roster.name, latest.id).status() == 200
-          history.model.reverse_latest(roster)
-        }
+        2 => history.reverse_latest(roster)
         else => history.upload(roster)
       }
     }
@@ -1990,29 +1995,23 @@ fn execute(statement: sql.Statement) {
 // What isn't read can't make a request fail, however much of it there is.
 test "no preview, upload, approval, decision or reversal reads the other list's details" {
   set_time_limit(120s)
-  var braked = BrakedHistory { history: History { rng: random.new(5) } }, others_read = 0
+  var history = History { rng: random.new(5) }, others_read = 0
   with_server(() => {
-    for roster in Roster.all {
-      set_limit(roster.name, 0)
-      braked.history.model.limits[roster] = 0
-    }
-
+    for roster in Roster.all { history.set_limit(roster, 0) }
     for _ in 0..100 {
       wait(1s)
-      roster = braked.history.one_of(Roster.all)
+      roster = history.one_of(Roster.all)
       other = Roster.all[1 - Int(roster)]
-      with_unreadable_groups(other, () => match braked.history.rng.below(10) {
-        0..=3 => braked.upload(roster)
-        4..=6 => braked.approve(roster)
-        7 | 8 => braked.history.decide([roster])
-        else => if braked.history.model.standing_uploads(roster).last() is some(latest) {
-          expect reverse_upload(roster.name, latest.id).status() == 200
-          braked.history.model.reverse_latest(roster)
-        }
+      with_unreadable_groups(other, () => match history.rng.below(10) {
+        0..=3 => history.upload(roster)
+        4..=6 => history.approve(roster)
+        7 | 8 => history.decide([roster])
+        else => history.reverse_latest(roster)
       })
 
-      braked.expect_agreement()
-      rows = json.decode<List<people.Entry>>(json.encode(braked.history.snapshot(roster)))
+      history.expect_agreement()
+      history.expect_pending_agreement()
+      rows = json.decode<List<people.Entry>>(json.encode(history.snapshot(roster)))
       for _, found in read_stored(roster, rows).people {
         entry = found.listing(other)?.entry else continue
         expect entry == people.Entry { id: "", name: entry.name, email: entry.email }
@@ -2021,7 +2020,7 @@ test "no preview, upload, approval, decision or reversal reads the other list's 
     }
   })
 
-  expect others_read > 0 and ["matched", "approval 200"].all(kind => braked.history.seen.has(kind))
+  expect others_read > 0 and ["matched", "approval 200"].all(kind => history.seen.has(kind))
 }
 
 // ## Callers at once, and failures
