@@ -7,28 +7,39 @@ import sql
 import tasks
 import server/db { Schema }
 import server/scenarios {
-  Reply, TestClient, anonymous, as_user, becomes_true, kill, served_routes, set_peer, start, wait,
+  Reply, TestClient, anonymous, becomes_true, kill, served_routes, set_peer, start, wait,
 }
 import server/test_db
 import server/two_worlds
-import ./model { Choice, Model, Row }
-import ./sources { Roster }
-import ./people
+import ./directory
 import ./matching
+import ./model { Choice, Model, Row }
+import ./people
 import ./plans
+import ./sources { Roster }
+import ./scenes/helpers/calls {
+  admin, approve, changes_in, counted, doubts, everything_shown, expect_braked, ids_at, importer,
+  is_active, items_at, manager, match_hold, pending, pending_path, person, preview, profile,
+  report_of_upload, reverse_upload, send, set_limit, shown, snapshot_of, upload,
+  with_ann_alone_pending, with_token,
+}
+import ./scenes/helpers/cast {
+  ann, ann_as_contractor, bo, cy, di, doubtful_ann, ipek, plain_row, zed,
+}
+import ./scenes/helpers/stored { keep_locked, saved_ids, stored_rows }
 
 with scenarios
 
-const admin_token: Str = "the admin's token for tests"
+pub const admin_token: Str = "the admin's token for tests"
 
 // The test database accepts any client, so its password is empty.
 with Keys, KeyChecks =
   FakeKeys.with_keys([("DATABASE_URL", "".bytes), ("ADMIN_TOKEN", admin_token.bytes)])
 
-fn with_server(scene: fn()) { with_rows_from(:current, [], scene) }
+pub fn with_server(scene: fn()) { with_rows_from(:current, [], scene) }
 
 // The builds whose databases the scenes start from, and how many migrations each had.
-table Build            | migrations: Size {
+pub table Build        | migrations: Size {
   before_removal_order | 9
   before_reports       | 20
   before_managers      | 23
@@ -36,18 +47,8 @@ table Build            | migrations: Size {
 }
 
 // Starts the server on a database in which that build has saved some rows.
-fn with_rows_from(build: Build, inserts: [Sql], scene: fn()) {
+pub fn with_rows_from(build: Build, inserts: [Sql], scene: fn()) {
   test_db.run(main, database.Migrations.steps[..build.migrations], inserts: inserts, scene)
-}
-
-fn with_token(name: Str, token: Str) -> TestClient {
-  as_user(name).with_header("authorization", "Bearer {token}")
-}
-
-fn admin() -> TestClient { with_token("admin", admin_token) }
-
-fn importer(source: Str) -> TestClient {
-  with_token(source, admin().post("/sources/{source}/token", "").text_at("token"))
 }
 
 test "only the admin hands out tokens, and a new token ends the last one" {
@@ -62,51 +63,6 @@ test "only the admin hands out tokens, and a new token ends the last one" {
 }
 
 // ## Uploads
-
-fn plain_row(id: Str, name: Str, mailbox: Str) -> Row {
-  Row { id, name, email: "{mailbox}@example.com" }
-}
-
-const ann = plain_row("p1", "Ann", "ann")
-const bo = plain_row("p2", "Bo", "bo")
-const cy = plain_row("p3", "Cy", "cy")
-const di = plain_row("p4", "Di", "di")
-const zed = plain_row("c1", "Zed", "zed")
-const ipek = Row { ..plain_row("p1", "İpek", "İPEK"), groups: ["İK"] }
-
-const ann_as_contractor = Row { ..ann, id: "c1", title: "Temp", agency: "Acme" }
-const doubtful_ann = Row { ..ann_as_contractor, name: "A. Lee" }
-
-fn snapshot_of(rows: [Row]) -> Text { json.object().put("rows", rows).finish() }
-
-fn send(client: TestClient, source: Str, rows: [Row]) -> Reply {
-  client.post("/sources/{source}/uploads", snapshot_of(rows))
-}
-
-fn upload(source: Str, rows: [Row]) -> Reply {
-  reply = send(admin(), source, rows)
-  expect reply.status() == 200
-  reply
-}
-
-fn profile(id: Int) -> Reply { admin().get("/people/{id}") }
-
-// A field's value and its source, as in "Ann from personnel".
-fn shown(id: Int, field: Str) -> Text {
-  reply = profile(id)
-  "{reply.text_at("fields.{field}.value")} from {reply.text_at("fields.{field}.source")}"
-}
-
-fn is_active(id: Int) -> Bool { profile(id).json_at("is_active") == "true" }
-
-fn stored_rows() -> List<List<Text?>> {
-  test_db.rows("select * from upload order by id")
-    + test_db.rows("select person::text from person order by id")
-    + test_db.rows("select * from listing order by opened_in, person_id, closed_in")
-    + test_db.rows("select * from hold order by id")
-    + test_db.rows("select * from report order by upload_id")
-    + test_db.rows("select * from pending order by source")
-}
 
 test "an upload creates, updates, deactivates and reactivates people" {
   with_server(() => {
@@ -263,11 +219,6 @@ test "an importer uploads only its own list" {
 }
 
 // ## Looking people up
-
-fn ids_at(path: Str, client: TestClient = admin()) -> List<Int> {
-  reply = client.get(path)
-  List.filled_by(reply.int_at("items.size"), at => reply.int_at("items.{at}.id"))
-}
 
 test "groups follow the list, and a leaver is in none" {
   with_server(() => {
@@ -433,10 +384,6 @@ test "a newcomer can have the id and email that a renumbered person began with" 
 
 // ## Decisions
 
-fn match_hold(hold_id: Int, person_id: Int) -> Reply {
-  admin().post("/holds/{hold_id}/match", json.object().int("person_id", person_id).finish())
-}
-
 test "the admin matches a held row to a person, once" {
   with_server(() => {
     _ = upload("personnel", [ann])
@@ -462,10 +409,6 @@ test "the admin makes a new person from a held row, but not if it has changed si
 }
 
 // ## People's own edits
-
-fn person(id: Int) -> TestClient {
-  with_token("person {id}", admin().post("/people/{id}/token", "").text_at("token"))
-}
 
 test "no upload overwrites what a person set, and clearing a phone hands it back" {
   with_server(() => {
@@ -516,16 +459,6 @@ test "a leaver can't use the directory, and only the admin sees them" {
 }
 
 // ## Reversals
-
-fn reverse_upload(source: Str, id: Int, client: TestClient = admin()) -> Reply {
-  client.post("/sources/{source}/uploads/{id}/reverse", "")
-}
-
-fn everything_shown() -> List<Text> {
-  ["/people", "/people?is_active=false", "/groups", "/holds"].map(
-    path => admin().get(path).json_at("items")
-  )
-}
 
 test "a reversal undoes an upload's creations, swaps, deactivations and groups" {
   with_server(() => {
@@ -634,17 +567,6 @@ test "someone who was removed before the order of removals was kept still comes 
 }
 
 // ## Holds whose email no longer points to anyone
-
-// The counts that aren't 0, as in "created 1, held 2".
-fn counted(reply: Reply, path: Str = "counts") -> Text {
-  json.decode<Map<Text, Int>>(reply.json_at(path))
-    .filter_map((name, count) => if count == 0 { none } else { "{name} {count}" })
-    .join(", ")
-}
-
-fn doubts() -> List<(Text, List<Int>)> {
-  items_at<model.Held>("/holds").map(hold => (copy hold.doubt, copy hold.candidates))
-}
 
 const robert = plain_row("p1", "Robert", "robert")
 const bob = plain_row("c1", "Bob", "bob")
@@ -777,22 +699,6 @@ test "a leaver's row is held if someone else now has the email that was theirs" 
 
 // ## Reports
 
-fn preview(source: Str, rows: [Row], client: TestClient = admin()) -> Reply {
-  client.post("/sources/{source}/previews", snapshot_of(rows))
-}
-
-// Each change in a reply's report, as in "p2 deactivated dropped".
-fn changes_in(reply: Reply) -> List<Text> {
-  List.filled_by(reply.int_at("report.changes.size"), at => {
-    change = "report.changes.{at}"
-    row = if reply.json_at("{change}.after") == "null" { "before" } else { "after" }
-    ["{row}.id", "effect", "risk"]
-      .filter(field => reply.json_at("{change}.{field}") != "null")
-      .map(field => reply.text_at("{change}.{field}"))
-      .join(" ")
-  })
-}
-
 // Passes on a personnel snapshot that updates, creates, drops and holds people.
 fn with_mixed_snapshot(scene: fn([Row])) {
   with_server(() => {
@@ -837,10 +743,6 @@ test "a preview says whom a snapshot would change and hold, and saves nothing" {
     expect seen.json_at("report.holds")
       == `[{"row":` + held + `,"doubt":"name_differs","candidates":[5],"risk":null}]`
   })
-}
-
-fn report_of_upload(source: Str, id: Int) -> Text {
-  admin().get("/sources/{source}/uploads/{id}").json_at("report")
 }
 
 test "an upload keeps the report that its preview had, whatever is decided or reversed" {
@@ -907,11 +809,6 @@ test "a preview refuses what an upload would" {
 
 // ## The brake
 
-fn set_limit(source: Str, limit: Int?) {
-  body = json.object().put("limit", limit).finish()
-  expect admin().put("/sources/{source}/limit", body).body == body
-}
-
 test "each list has its own limit, which is a whole number or null" {
   with_server(() => {
     path = "/sources/personnel/limit"
@@ -963,15 +860,6 @@ test "a leaver's id that comes back with someone else's row needs approval" {
     expect as_ann.json_at("report.changes.0.before") == json.encode(ann)
     expect as_ann.json_at("report.changes.0.after") == json.encode(ann)
   })
-}
-
-const pending_path: Str = "/sources/personnel/pending"
-
-fn pending(source: Str = "personnel") -> Reply { admin().get("/sources/{source}/pending") }
-
-fn expect_braked(reply: Reply, at_risk: Int, limit: Int) {
-  expect reply.status() == 202
-  expect reply.body == json.object().int("at_risk", at_risk).int("limit", limit).finish()
 }
 
 test "an export that was cut short waits, until the list's next valid upload" {
@@ -1041,17 +929,6 @@ test "a decision works on the last snapshot that was applied, and isn't braked" 
   })
 }
 
-// Personnel's limit is 0, and its importer has sent Ann and Bo, and then Ann alone.
-fn with_ann_alone_pending(scene: fn(TestClient)) {
-  with_server(() => {
-    staff = importer("personnel")
-    set_limit("personnel", 0)
-    expect send(staff, "personnel", [ann, bo]).status() == 200
-    expect_braked(send(staff, "personnel", [ann]), 1, 0)
-    scene(staff)
-  })
-}
-
 test "an importer can try a snapshot, and read its list's reports" {
   with_ann_alone_pending(staff => {
     expect staff.get(pending_path).json_at("report")
@@ -1107,10 +984,6 @@ test "an upload that's repeated under its idempotency key gets its first reply, 
 }
 
 // ## Approval
-
-fn approve(seal: Str, source: Str = "personnel") -> Reply {
-  admin().post("/sources/{source}/pending/approve", json.object().text("seal", seal).finish())
-}
 
 test "an approved snapshot is an ordinary upload, and isn't pending again once it's reversed" {
   with_server(() => {
@@ -1226,16 +1099,6 @@ test "a held row is at risk once for each id, name and email that would replace 
 // ## Managers
 
 fn Row.under(self, manager: Str) -> Row { Row { ..copy self, manager } }
-
-// Their manager, as in "2 from contractor, Ann from personnel". It's the same in a list of people.
-fn manager(id: Int, client: TestClient = admin()) -> Text? {
-  reply = client.get("/people/{id}")
-  page = client.get("/people?is_active={reply.json_at("is_active")}")
-  expect page.body.contains(reply.body)
-  if not reply.body.contains(`"manager"`) { return none }
-  name = "{reply.text_at("manager.name.value")} from {reply.text_at("manager.name.source")}"
-  "{reply.int_at("manager.id")} from {reply.text_at("manager.source")}, {name}"
-}
 
 test "a manager is shown wherever a profile is, even if their row comes later" {
   with_server(() => {
@@ -1489,8 +1352,6 @@ fn expect_decided(reply: Reply) {
 }
 
 // ## Long histories, against a plain model
-// Uploads, decisions, own edits and reversals come in any order. There are few ids, names and
-// emails, so they're reused all the time, and a snapshot is usually a few edits of an earlier one.
 
 type History {
   rng: random.Rng,
@@ -1591,14 +1452,6 @@ fn History.drawn_rows(edit self, roster: Roster) -> List<Row> {
   }
 
   valid
-}
-
-fn saved_ids(roster: Roster) -> Map<Text, Int> {
-  rows = test_db.rows("select source, source_id, person_id from listing where closed_in is null")
-  Map.of(
-    rows.filter(row => row[0] == roster.name),
-    row => (row[1] else panic("it's not null"), row[2]?.to_int() else panic("it's a number")),
-  )
 }
 
 // Previews a snapshot and sends it. If it's applied, it's sent again.
@@ -1750,10 +1603,6 @@ fn History.reverse_some(edit self, roster: Roster) {
     @reverse_latest(roster)
     @expect_agreement()
   }
-}
-
-fn items_at<T: json.Json + Owned>(path: Str, client: TestClient = admin()) -> List<T> {
-  json.decode<List<T>>(client.get(path).json_at("items"))
 }
 
 fn History.expect_agreement(edit self) {
@@ -2463,22 +2312,6 @@ test "an upload that was waiting is refused if its token has been replaced" {
 
     expect statuses[1..] == [401, 201] and is_active(1)
   })
-}
-
-type Lock =
-  | line      // Every change to a list waits for this, before its turn.
-  | listings  // Whatever reads a listing waits, so an upload stalls in its turn like a large one.
-
-// Takes these locks for a while, as another copy of the server might.
-fn keep_locked(locks: [Lock], time: Duration) {
-  with db.Pool = db.new_pool(), db.Db = test_db.of_scene() {
-    db.transaction_no_retry(tx => {
-      _ = tx.all<Text>("select set_config('idle_in_transaction_session_timeout', '0', true)")
-      if locks.has(:line) { access.wait_in_line(edit tx) }
-      if locks.has(:listings) { tx.execute("lock table listing") }
-      _ = tasks.sleep(time)
-    })
-  }
 }
 
 test "a list's token is replaced after the upload that's being applied, and before the queued ones" {
