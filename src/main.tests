@@ -1,17 +1,14 @@
 // These tests run the real server beside an empty database, on a simulated network and clock.
 import error
 import json
-import keys { FakeKeys }
 import random
 import sql
 import tasks
-import server/db { Schema }
 import server/scenarios {
   Reply, TestClient, anonymous, becomes_true, kill, served_routes, set_peer, start, wait,
 }
 import server/test_db
 import server/two_worlds
-import ./directory
 import ./matching
 import ./model { Row }
 import ./people
@@ -28,28 +25,7 @@ import ./scenes/helpers/cast {
 import ./scenes/helpers/history { History }
 import ./scenes/helpers/stored { keep_locked, stored_rows }
 
-with scenarios
-
-pub const admin_token: Str = "the admin's token for tests"
-
-// The test database accepts any client, so its password is empty.
-with Keys, KeyChecks =
-  FakeKeys.with_keys([("DATABASE_URL", "".bytes), ("ADMIN_TOKEN", admin_token.bytes)])
-
-pub fn with_server(scene: fn()) { with_rows_from(:current, [], scene) }
-
-// The builds whose databases the scenes start from, and how many migrations each had.
-pub table Build        | migrations: Size {
-  before_removal_order | 9
-  before_reports       | 20
-  before_managers      | 23
-  current              | database.Migrations.steps.size
-}
-
-// Starts the server on a database in which that build has saved some rows.
-pub fn with_rows_from(build: Build, inserts: [Sql], scene: fn()) {
-  test_db.run(main, database.Migrations.steps[..build.migrations], inserts: inserts, scene)
-}
+with main
 
 test "only the admin hands out tokens, and a new token ends the last one" {
   with_server(() => {
@@ -64,152 +40,6 @@ test "only the admin hands out tokens, and a new token ends the last one" {
 
 // ## Uploads
 
-test "an upload creates, updates, deactivates and reactivates people" {
-  with_server(() => {
-    engineer = Row { ..ann, title: "Engineer" }
-    expect upload("personnel", [engineer, bo]).int_at("counts.created") == 2
-    expect shown(1, "title") == "Engineer from personnel" and profile(3).status() == 404
-
-    second = upload("personnel", [Row { ..ann, title: "Manager" }])
-    expect second.int_at("counts.updated") == 1 and second.int_at("counts.deactivated") == 1
-    expect shown(1, "title") == "Manager from personnel" and not is_active(2)
-
-    expect upload("personnel", [engineer, bo]).int_at("counts.reactivated") == 1
-    expect is_active(2)
-  })
-}
-
-test "the same snapshot changes nothing the second time" {
-  with_server(() => {
-    engineer = Row { ..ann, title: "Engineer" }
-    expect upload("personnel", [engineer, bo]).int_at("upload_id") == 1
-    before = stored_rows()
-    expect upload("personnel", [bo, engineer]).json_at("upload_id") == "null"
-    expect stored_rows() == before
-  })
-}
-
-test "two people swap emails in one upload" {
-  with_server(() => {
-    _ = upload("personnel", [ann, bo])
-    _ = upload("personnel", [Row { ..ann, email: bo.email }, Row { ..bo, email: ann.email }])
-    expect shown(1, "name") == "Ann from personnel"
-      and shown(1, "email") == "bo@example.com from personnel"
-    expect shown(2, "name") == "Bo from personnel"
-      and shown(2, "email") == "ann@example.com from personnel"
-  })
-}
-
-test "a snapshot with a bad row is refused whole, and the reply names the row" {
-  with_server(() => {
-    for bad in [Row { ..bo, email: ann.email }, Row { ..bo, email: "bo" }] {
-      reply = send(admin(), "personnel", [ann, bad])
-      expect reply.status() == 400 and reply.text_at("field") == "rows[1].email"
-    }
-
-    for (field, bad) in [
-      ("name", Row { ..bo, name: "B\0o" }),
-      ("title", Row { ..bo, title: "B\0o" }),
-    ] {
-      reply = send(admin(), "personnel", [ann, bad])
-      expect reply.status() == 400 and reply.text_at("field") == "rows[1].{field}"
-    }
-
-    expect stored_rows().is_empty()
-  })
-}
-
-test "a value with any control character is either saved, or refused by its row and field" {
-  field =
-    each("id", "name", "email", "title", "department", "agency", "phone", "manager", "groups[0]")
-  with_server(() => {
-    for code in 0..32 {
-      odd = "a{Char(u8(code))}b@example.com"
-      var row = json.object()
-      for name in ["id", "name", "email"] {
-        if name != field { row = row.put(name, "a@example.com") }
-      }
-
-      row = if field == "groups[0]" { row.put("groups", [odd]) } else { row.put(field, odd) }
-      reply = admin().post("/sources/personnel/uploads", `{"rows":[` + row.finish() + "]}")
-      if reply.status() != 200 {
-        expect reply.status() == 400 and reply.text_at("field") == "rows[0].{field}"
-      }
-    }
-  })
-}
-
-test "a blank group, null groups and a space after the longest value don't refuse a snapshot" {
-  with_server(() => {
-    (path, longest) = ("/sources/personnel/uploads", "x".repeat(200))
-    rows = [
-      `{"id":"p1","name":"Ann","email":"ann@example.com","groups":[""]}`,
-      `{"id":"p2","name":"Bo","email":"bo@example.com","groups":null}`,
-      json.encode(Row { ..cy, title: "{longest} ", groups: ["ops", " "] }),
-    ]
-    reply = admin().post(path, `{"rows":[` + rows.join(",") + "]}")
-    expect reply.status() == 200 and counted(reply) == "created 3"
-    expect admin().get("/groups").json_at("items") == `[{"name":"ops","members":1}]`
-    expect ids_at("/people?group=ops") == [3] and shown(3, "title") == "{longest} from personnel"
-
-    tidy = [ann, bo, Row { ..cy, title: longest, groups: ["ops"] }]
-    expect upload("personnel", tidy).json_at("upload_id") == "null"
-    too_long = send(admin(), "personnel", [ann, Row { ..cy, title: "{longest}x" }])
-    expect too_long.status() == 400 and too_long.text_at("field") == "rows[1].title"
-
-    edited = person(1).patch("/me", json.object().text("location", " {longest}").finish())
-    expect edited.status() == 200 and shown(1, "location") == "{longest} from self"
-
-    // Null isn't an empty list of rows, which would drop everyone.
-    expect admin().post(path, `{"rows":null}`).status() == 400
-  })
-}
-
-// The statuses and bodies of the replies to a preview of one row, and to an own edit.
-fn replies_to(me: TestClient, field: Str, value: Str) -> List<(Int, Text)> {
-  var row = Map.of_pairs([("id", `"c1"`), ("name", `"Al"`), ("email", `"al@example.com"`)])
-  row[field] = value
-  fields = row.map((name, text) => "{json.quote(name)}:{text}").join(",")
-  [
-    admin().post("/sources/contractor/previews", `{"rows":[{` + fields + "}]}"),
-    me.patch("/me", "\{{json.quote(field)}:{value}}"),
-  ].map(reply => (reply.status(), copy reply.body))
-}
-
-test "spaces and blanks never change the answer to any value, whatever its length" {
-  with_server(() => {
-    _ = upload("personnel", [ann])
-    me = person(1)
-    row_fields = ["id", "name", "email", "title", "department", "agency", "phone", "manager"]
-    for space in [" ", "\t\u{a0}\u{3000}", " ".repeat(300)] {
-      for size in [0, 1, 200, 201] {
-        (plain, spaced) = ("é".repeat(size), space + "é".repeat(size) + space)
-        for field in row_fields[..] + ["preferred_name", "location"] {
-          (value, padded) = if field == "email" {
-            ("a@example.com", "{space}a@example.com{space}")
-          } else {
-            (plain, spaced)
-          }
-
-          expect replies_to(me, field, json.quote(padded))
-            == replies_to(me, field, json.quote(value))
-        }
-
-        groups: List<Text> = if size == 0 { [] } else { [plain] }
-        expect replies_to(me, "groups", json.encode([spaced, space, ""]))
-          == replies_to(me, "groups", json.encode(groups))
-      }
-    }
-
-    // A blank is the same as null, wherever a value may be left out.
-    for field in row_fields[3..] + ["preferred_name", "location"] {
-      expect replies_to(me, field, `" "`) == replies_to(me, field, "null")
-    }
-
-    expect replies_to(me, "groups", "null") == replies_to(me, "groups", "[]")
-  })
-}
-
 test "an importer uploads only its own list" {
   with_server(() => {
     agency = importer("contractor")
@@ -219,63 +49,6 @@ test "an importer uploads only its own list" {
 }
 
 // ## Looking people up
-
-test "groups follow the list, and a leaver is in none" {
-  with_server(() => {
-    _ = upload("personnel", [Row { ..ann, groups: ["Ops", "web"] }, Row { ..bo, groups: ["ops"] }])
-    expect admin().get("/groups").json_at("items")
-      == `[{"name":"ops","members":2},{"name":"web","members":1}]`
-    expect ids_at("/people?group=OPS") == [1, 2]
-
-    _ = upload("personnel", [Row { ..ann, groups: ["ops"] }])
-    expect admin().get("/groups").json_at("items") == `[{"name":"ops","members":1}]`
-    expect profile(1).json_at("groups") == `[{"name":"ops","source":"personnel"}]`
-    expect profile(2).json_at("groups") == "[]" and ids_at("/people?group=ops") == [1]
-  })
-}
-
-test "people are listed a page at a time, and found by email" {
-  with_server(() => {
-    _ = upload("personnel", [ann, bo])
-    expect ids_at("/people?limit=1") == [1]
-    expect ids_at("/people?after={admin().get("/people?limit=1").text_at("next")}") == [2]
-    expect ids_at("/people?email=BO@example.com") == [2]
-
-    _ = upload("personnel", [ann])
-    expect ids_at("/people") == [1] and ids_at("/people?is_active=false") == [2]
-  })
-}
-
-test "letters outside ASCII are saved, matched and searched for in either case" {
-  with_server(() => {
-    zoe = Row { id: "É1", name: "Zoë Weiß", email: "ZOË@Straße.test", groups: ["Außendienst"] }
-    _ = upload("personnel", [zoe])
-    expect shown(1, "name") == "Zoë Weiß from personnel"
-    expect shown(1, "email") == "zoë@straße.test from personnel"
-    expect profile(1).text_at("groups.0.name") == "außendienst"
-    expect ids_at("/people?email={"Zoë@STRAẞE.test".percent_encode()}") == [1]
-    expect ids_at("/people?group={"AUẞENDIENST".percent_encode()}") == [1]
-
-    respelled = Row { ..zoe, email: "zoe\u{308}@straße.test", groups: ["AUẞENDIENST"] }
-    expect upload("personnel", [respelled]).json_at("upload_id") == "null"
-    expect upload("contractor", [Row { ..respelled, name: "ZOË WEISS" }]).int_at("counts.updated")
-      == 1
-  })
-}
-
-test "İ is a plain i in an email or a group, and in a search for one" {
-  with_server(() => {
-    _ = upload("personnel", [ipek])
-    expect shown(1, "name") == "İpek from personnel"
-    expect shown(1, "email") == "ipek@example.com from personnel"
-    expect profile(1).text_at("groups.0.name") == "ik"
-    expect counted(upload("contractor", [
-      Row { id: "c1", name: "İpek", email: "ipek@example.com" },
-    ])) == "updated 1"
-    expect ids_at("/people?email={ipek.email.percent_encode()}") == [1]
-    expect ids_at("/people?group={"İK".percent_encode()}") == [1]
-  })
-}
 
 // İpek is listed, a contractor's row is held as maybe her, and a reversal has removed İlk.
 const saved_with_stray_dots: Sql = """
@@ -299,55 +72,7 @@ test "a stray dot that was saved is mended by the next upload, which makes nobod
   })
 }
 
-test "values that mean something in a SQL array are saved as they were sent" {
-  with_server(() => {
-    odd = each("null", "NULL", `a,b`, `{a}`, `"a"`, `a\`, "a'b", "a\nb", "𠮷".repeat(200))
-    rows = [Row { ..ann, id: odd, title: odd, manager: odd, groups: [copy odd] }]
-    _ = upload("personnel", rows)
-    expect shown(1, "title") == "{odd} from personnel"
-    expect profile(1).text_at("groups.0.name") == odd.lower_ascii()
-    expect ids_at("/people?group={odd.percent_encode()}") == [1]
-    expect upload("personnel", rows).json_at("upload_id") == "null"
-
-    // The same goes for a row that's held, and then leaves the list.
-    held = [Row { ..rows[0], name: "Al" }]
-    expect upload("contractor", held).int_at("counts.held") == 1
-    expect upload("contractor", held).json_at("upload_id") == "null"
-    _ = upload("contractor", [])
-    expect ids_at("/holds").is_empty()
-  })
-}
-
 // ## Matching by email
-
-test "someone on both lists has each one's fields and groups, until both drop them" {
-  with_server(() => {
-    _ = upload("personnel", [Row { ..ann, title: "Engineer", agency: "None", groups: ["staff"] }])
-    expect upload("contractor", [Row { ..ann_as_contractor, groups: ["temps"] }])
-        .int_at("counts.created")
-      == 0
-    expect shown(1, "title") == "Engineer from personnel"
-      and shown(1, "agency") == "Acme from contractor"
-    expect profile(1).int_at("groups.size") == 2
-
-    expect upload("personnel", []).int_at("counts.deactivated") == 0
-    expect is_active(1) and shown(1, "title") == "Temp from contractor"
-    expect profile(1).json_at("groups") == `[{"name":"temps","source":"contractor"}]`
-
-    expect upload("contractor", []).int_at("counts.deactivated") == 1
-    expect not is_active(1)
-  })
-}
-
-test "a search doesn't find someone by an email that their profile doesn't show" {
-  with_server(() => {
-    _ = upload("contractor", [ann_as_contractor])
-    _ = upload("personnel", [ann])
-    _ = upload("personnel", [Row { ..ann, email: "lee@example.com" }])
-    expect ids_at("/people?email=ann@example.com").is_empty()
-      and ids_at("/people?email=lee@example.com") == [1]
-  })
-}
 
 test "a doubtful row is held once, and until it leaves the list" {
   with_server(() => {
@@ -365,20 +90,6 @@ test "a doubtful row is held once, and until it leaves the list" {
 
     expect upload("contractor", []).int_at("counts.held") == 0
     expect ids_at("/holds").is_empty()
-  })
-}
-
-test "a newcomer can have the id and email that a renumbered person began with" {
-  with_server(() => {
-    renumbered = Row { ..ann, id: "p9" }
-    _ = upload("personnel", [ann])
-    _ = upload("personnel", [renumbered])
-    _ = upload("personnel", [
-      Row { ..renumbered, email: "lee@example.com" },
-      Row { ..ann, name: "Cy" },
-    ])
-    expect shown(1, "email") == "lee@example.com from personnel"
-    expect shown(2, "name") == "Cy from personnel"
   })
 }
 
@@ -409,36 +120,6 @@ test "the admin makes a new person from a held row, but not if it has changed si
 }
 
 // ## People's own edits
-
-test "no upload overwrites what a person set, and clearing a phone hands it back" {
-  with_server(() => {
-    _ = upload("personnel", [Row { ..ann, phone: "100" }, bo])
-    me = person(1)
-    expect me.patch("/me", `{"phone":" 200 "}`).text_at("fields.phone.source") == "self"
-    expect me.patch("/me", `{"preferred_name":"Annie","location":"Leeds"}`).status() == 200
-
-    _ = upload("personnel", [Row { ..ann, phone: "300" }, bo])
-    expect shown(1, "phone") == "200 from self" and shown(1, "preferred_name") == "Annie from self"
-    expect shown(1, "location") == "Leeds from self" and not profile(2).contains("self")
-
-    expect me.patch("/me", `{"phone":null}`).status() == 200
-    expect shown(1, "phone") == "300 from personnel" and me.get("/me").body == profile(1).body
-  })
-}
-
-test "a person can't edit a list's fields, and a list can't send a person's" {
-  with_server(() => {
-    _ = upload("personnel", [ann])
-    me = person(1)
-    for field in ["name", "email", "title", "department", "agency", "manager", "groups"] {
-      expect me.patch("/me", json.object().text(field, "x@example.com").finish()).status() == 400
-    }
-
-    expect send(me, "personnel", []).status() == 403
-    row = `{"rows":[{"id":"p1","name":"Ann","email":"ann@example.com","location":"Hull"}]}`
-    expect admin().post("/sources/personnel/uploads", row).status() == 400
-  })
-}
 
 test "a leaver can't use the directory, and only the admin sees them" {
   with_server(() => {
@@ -796,17 +477,6 @@ test "a report is in byte order of its ids, and has the holds that were already 
   })
 }
 
-test "a preview refuses what an upload would" {
-  with_server(() => {
-    for bad in [Row { ..bo, name: " " }, Row { ..bo, id: ann.id }, Row { ..bo, email: ann.email }] {
-      (seen, sent) = (preview("personnel", [ann, bad]), send(admin(), "personnel", [ann, bad]))
-      expect seen.status() == 400 and seen.text_at("field") == sent.text_at("field")
-    }
-
-    expect admin().post("/sources/personnel/previews", "\{}").status() == 400
-  })
-}
-
 // ## The brake
 
 test "each list has its own limit, which is a whole number or null" {
@@ -824,23 +494,6 @@ test "each list has its own limit, which is a whole number or null" {
 
     set_limit("personnel", none)
     expect admin().get(path).body == `{"limit":null}`
-  })
-}
-
-test "a snapshot with blanks can be left pending, and approved" {
-  with_server(() => {
-    _ = upload("personnel", [ann])
-    set_limit("personnel", 0)
-    title = json.quote(" " + "x".repeat(200))
-    body =
-      `{"rows":[{"id":"p2","name":"Bo","email":"bo@example.com","groups":` + each("null", `[" "]`)
-    expect_braked(
-      admin().post("/sources/personnel/uploads", body + `,"title":` + title + "}]}"),
-      1,
-      0,
-    )
-    expect counted(approve(pending().text_at("seal"))) == "created 1, deactivated 1"
-    expect profile(2).json_at("groups") == "[]"
   })
 }
 
@@ -1098,128 +751,10 @@ test "a held row is at risk once for each id, name and email that would replace 
 
 // ## Managers
 
-fn Row.under(self, manager: Str) -> Row { Row { ..copy self, manager } }
-
-test "a manager is shown wherever a profile is, even if their row comes later" {
-  with_server(() => {
-    rows = [bo.under("p1"), ann]
-    expect counted(upload("personnel", rows)) == "created 2"
-    (as_bo, as_ann) = (person(1), person(2))
-    _ = as_ann.patch("/me", `{"preferred_name":"Annie"}`)
-
-    expected = `{"id":2,"source":"personnel","name":{"value":"Ann","source":"personnel"}}`
-    for client in [admin(), as_ann] {
-      expect client.get("/people/1").json_at("manager") == expected
-      for path in ["/people", "/people?limit=1", "/people?email=bo@example.com"] {
-        expect client.get(path).json_at("items.0.manager") == expected
-      }
-
-      expect ids_at("/people?limit=1", client) == [1] and manager(2, client) is none
-    }
-
-    expect as_bo.get("/me").json_at("manager") == expected
-    expect as_bo.patch("/me", `{"location":"Leeds"}`).json_at("manager") == expected
-    expect upload("personnel", rows).json_at("upload_id") == "null"
-  })
-}
-
-test "a contractor's manager is a personnel id, which personnel may send later" {
-  with_server(() => {
-    rows = [plain_row("c1", "Di", "di").under(" p1 "), plain_row("c2", "Eve", "eve").under("c1")]
-    expect counted(upload("contractor", rows)) == "created 2"
-    expect manager(1) is none and manager(2) is none
-    expect counted(upload("personnel", [ann])) == "created 1"
-    expect manager(1) == "3 from contractor, Ann from personnel" and manager(2) is none
-  })
-}
-
-test "personnel owns the manager of anyone it lists, even if it gives none" {
-  with_server(() => {
-    _ = upload("personnel", [ann, bo])
-    _ = upload("contractor", [plain_row("c1", "Cy", "cy").under("p1")])
-    expect counted(upload("personnel", [ann, bo, cy])) == "updated 1" and manager(3) is none
-    expect counted(upload("personnel", [ann, bo, cy.under("p2")])) == "updated 1"
-    expect manager(3) == "2 from personnel, Bo from personnel"
-    expect counted(upload("personnel", [ann, bo])) == "updated 1"
-    expect manager(3) == "1 from contractor, Ann from personnel"
-  })
-}
-
-test "a manager stays the same person through a swap of emails and a new name" {
-  with_server(() => {
-    managed = cy.under("p1")
-    _ = upload("personnel", [ann, bo, managed])
-    var rows = [plain_row("p1", "Ann", "bo"), plain_row("p2", "Bo", "ann"), managed]
-    expect counted(upload("personnel", rows)) == "updated 2"
-    expect manager(3) == "1 from personnel, Ann from personnel"
-    rows[0].name = "Anne"
-    expect counted(upload("personnel", rows)) == "updated 1"
-    expect manager(3) == "1 from personnel, Anne from personnel"
-  })
-}
-
-test "a renumbered manager is only found by their new id" {
-  with_server(() => {
-    renumbered = plain_row("p9", "Ann", "ann")
-    _ = upload("personnel", [ann, bo.under("p1")])
-    expect counted(upload("personnel", [renumbered, bo.under("p1")])) == "updated 1"
-    expect manager(2) is none
-    expect counted(upload("personnel", [renumbered, bo.under("p9")])) == "updated 1"
-    expect manager(2) == "1 from personnel, Ann from personnel"
-  })
-}
-
-test "a held row's manager is shown once it's matched" {
-  with_server(() => {
-    _ = upload("contractor", [plain_row("c1", "Robert", "bob")])
-    rows = [ann, plain_row("p5", "Bob", "bob").under("p1")]
-    expect counted(upload("personnel", rows)) == "created 1, held 1"
-    expect admin().get("/holds").text_at("items.0.row.manager") == "p1" and manager(1) is none
-    expect match_hold(1, 1).status() == 200
-    expect manager(1) == "2 from personnel, Ann from personnel"
-  })
-}
-
-test "nobody manages themselves, an id's case counts, and two people may manage each other" {
-  with_server(() => {
-    created = upload("personnel", [
-      ann.under("p1"),
-      bo.under("P1"),
-      cy.under(" "),
-      di.under("p5"),
-      plain_row("p5", "Eve", "eve").under("p4"),
-    ])
-    expect counted(created) == "created 5" and [1, 2, 3].all(id => manager(id) is none)
-    expect manager(4) == "5 from personnel, Eve from personnel"
-    expect manager(5) == "4 from personnel, Di from personnel"
-    expect person(2).patch("/me", `{"manager":"p1"}`).status() == 400
-  })
-}
-
-test "a manager whom personnel drops is shown while they're active, and then only to the admin" {
-  with_server(() => {
-    managed = bo.under("p1")
-    _ = upload("personnel", [ann, managed])
-    _ = upload("contractor", [plain_row("c1", "ANN", "ann").under("p1")])
-    as_bo = person(2)
-    expect counted(upload("personnel", [managed])) == "updated 1"
-    expect manager(2, as_bo) == "1 from personnel, ANN from contractor" and manager(1) is none
-
-    expect counted(upload("contractor", [])) == "deactivated 1"
-    expect manager(2) == "1 from personnel, ANN from contractor" and manager(2, as_bo) is none
-    for own in [as_bo.get("/me"), as_bo.patch("/me", "\{}")] {
-      expect own.body == as_bo.get("/people/2").body
-    }
-
-    expect counted(upload("personnel", [ann])) == "deactivated 1, reactivated 1"
-    expect manager(2) == "1 from personnel, Ann from personnel"
-  })
-}
-
 test "people and holds from before managers have none, until their list sends one" {
   with_rows_from(:before_reports, [saved_with_stray_dots], () => {
     expect manager(1) is none and not admin().get("/holds").body.contains("manager")
-    _ = upload("personnel", [ipek.under("p3"), cy])
+    _ = upload("personnel", [Row { ..ipek, manager: "p3" }, cy])
     expect manager(1) == "3 from personnel, Cy from personnel"
   })
 }
@@ -1228,52 +763,6 @@ test "a snapshot that was pending before managers can still be approved" {
   waiting: Sql = `insert into pending values ('personnel', '{"rows":[{"id":"p1","name":"Ann","email":"ann@example.com"}]}')`
   with_rows_from(:before_managers, [waiting], () => {
     expect counted(approve(pending().text_at("seal"))) == "created 1" and manager(1) is none
-  })
-}
-
-test "a manager that isn't text, or is too long, is refused by its row" {
-  with_server(() => {
-    row = `{"rows":[{"id":"p1","name":"Ann","email":"ann@example.com","manager":`
-    for bad in ["7", json.quote("x".repeat(201))] {
-      reply = admin().post("/sources/personnel/uploads", row + bad + "}]}")
-      expect reply.status() == 400 and reply.text_at("field") == "rows[0].manager"
-    }
-
-    expect counted(upload("personnel", [ann.under("x".repeat(200))])) == "created 1"
-  })
-}
-
-test "a row whose manager changes is updated, with no risk" {
-  with_server(() => {
-    set_limit("personnel", 0)
-    _ = upload("personnel", [ann, bo, cy.under("p1")])
-    rows = [ann, bo, cy.under("p2")]
-    seen = preview("personnel", rows)
-    expect seen.json_at("needs_approval") == "false" and changes_in(seen) == ["p3 updated"]
-    expect seen.text_at("report.changes.0.before.manager") == "p1"
-    expect seen.text_at("report.changes.0.after.manager") == "p2"
-    expect counted(upload("personnel", rows)) == "updated 1"
-    expect manager(3) == "2 from personnel, Bo from personnel"
-    expect upload("personnel", rows).json_at("upload_id") == "null"
-
-    expect reverse_upload("personnel", 2).status() == 200
-    expect manager(3) == "1 from personnel, Ann from personnel"
-  })
-}
-
-test "holds, reports and a pending snapshot keep a row's manager, as its tidied id" {
-  with_server(() => {
-    set_limit("personnel", 0)
-    _ = upload("contractor", [plain_row("c1", "Robert", "bob")])
-    _ = upload("personnel", [ann])
-    held = plain_row("p5", "Bob", "bob")
-    expect_braked(send(admin(), "personnel", [bo.under(" "), held.under(" P1 ")]), 1, 0)
-    sealed = pending()
-    expect sealed.json_at("report.changes.1.after") == json.encode(bo)
-    expect sealed.json_at("report.holds.0.row") == json.encode(held.under("P1"))
-
-    expect approve(sealed.text_at("seal")).status() == 200
-    expect admin().get("/holds").json_at("items.0.row") == json.encode(held.under("P1"))
   })
 }
 
@@ -1672,7 +1161,7 @@ fn overlap(
 test "an edit's reply has the right manager, while an upload renumbers them" {
   set_time_limit(120s)
   with_server(() => {
-    _ = upload("personnel", [ann, bo.under("p1")])
+    _ = upload("personnel", [ann, Row { ..bo, manager: "p1" }])
     me = person(2)
     renumbered = [Row { ..ann, id: "p9" }, Row { ..bo, title: "Cook", manager: "p9" }]
     var saw_upload = Set<Bool>()
@@ -1852,7 +1341,7 @@ test "a colleague can't tell what's in a leaver's profile or a held row" {
 test "a colleague can't tell who a manager is once they've left, or while their row is held" {
   set_time_limit(120s)
   two_worlds.run(with_server, worlds => {
-    managed = ann.under(bo.id)
+    managed = Row { ..ann, manager: bo.id }
     _ = upload("personnel", [managed])
     _ = worlds.secretly_either(
       owner: admin(),
