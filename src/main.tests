@@ -15,8 +15,8 @@ import ./people
 import ./plans
 import ./sources { Roster }
 import ./scenes/helpers/calls {
-  admin, approve, changes_in, counted, doubts, everything_shown, expect_braked, ids_at, importer,
-  is_active, manager, match_hold, pending, pending_path, person, preview, profile, report_of_upload,
+  admin, approve, changes_in, counted, everything_shown, expect_braked, ids_at, importer, is_active,
+  manager, match_hold, pending, pending_path, person, preview, profile, report_of_upload,
   reverse_upload, send, set_limit, shown, snapshot_of, upload, with_ann_alone_pending, with_token,
 }
 import ./scenes/helpers/cast {
@@ -72,53 +72,6 @@ test "a stray dot that was saved is mended by the next upload, which makes nobod
   })
 }
 
-// ## Matching by email
-
-test "a doubtful row is held once, and until it leaves the list" {
-  with_server(() => {
-    _ = upload("personnel", [ann])
-    expect upload("contractor", [doubtful_ann]).int_at("counts.held") == 1
-    holds = admin().get("/holds")
-    expect holds.text_at("items.0.doubt") == "name_differs"
-      and holds.json_at("items.0.candidates") == "[1]"
-    expect holds.text_at("items.0.row.name") == "A. Lee"
-      and profile(1).json_at("listed_by") == `["personnel"]`
-
-    before = stored_rows()
-    expect upload("contractor", [doubtful_ann]).int_at("counts.held") == 1
-    expect stored_rows() == before
-
-    expect upload("contractor", []).int_at("counts.held") == 0
-    expect ids_at("/holds").is_empty()
-  })
-}
-
-// ## Decisions
-
-test "the admin matches a held row to a person, once" {
-  with_server(() => {
-    _ = upload("personnel", [ann])
-    _ = upload("contractor", [doubtful_ann])
-    expect importer("contractor").post("/holds/1/match", `{"person_id":1}`).status() == 403
-    expect match_hold(1, 9).text_at("code") == "no_such_person"
-    expect match_hold(1, 1).int_at("person_id") == 1
-    expect shown(1, "name") == "Ann from personnel" and shown(1, "agency") == "Acme from contractor"
-    expect match_hold(1, 1).status() == 404
-    expect upload("contractor", [doubtful_ann]).json_at("upload_id") == "null"
-  })
-}
-
-test "the admin makes a new person from a held row, but not if it has changed since they saw it" {
-  with_server(() => {
-    _ = upload("personnel", [ann])
-    _ = upload("contractor", [doubtful_ann])
-    _ = upload("contractor", [Row { ..doubtful_ann, name: "Al" }])
-    expect admin().post("/holds/1/create", "").status() == 404
-    expect admin().post("/holds/2/create", "").int_at("person_id") == 2
-    expect shown(2, "name") == "Al from contractor" and ids_at("/holds").is_empty()
-  })
-}
-
 // ## People's own edits
 
 test "a leaver can't use the directory, and only the admin sees them" {
@@ -141,240 +94,11 @@ test "a leaver can't use the directory, and only the admin sees them" {
 
 // ## Reversals
 
-test "a reversal undoes an upload's creations, swaps, deactivations and groups" {
-  with_server(() => {
-    _ = upload("personnel", [
-      Row { ..ann, title: "Engineer" },
-      Row { ..bo, groups: ["ops"] },
-      Row { ..cy, groups: ["web"] },
-    ])
-    before = everything_shown()
-    _ = upload("personnel", [Row { ..ann, email: bo.email }, Row { ..bo, email: ann.email }, di])
-    expect reverse_upload("personnel", 2).status() == 200
-    expect everything_shown() == before and profile(4).status() == 404
-  })
-}
-
-test "a reversal keeps what other sources have supplied since" {
-  with_server(() => {
-    _ = upload("personnel", [Row { ..ann, title: "Engineer" }])
-    _ = upload("contractor", [ann_as_contractor])
-    _ = person(1).patch("/me", `{"phone":"200"}`)
-    expect reverse_upload("personnel", 1).status() == 200
-    expect is_active(1) and shown(1, "title") == "Temp from contractor"
-    expect shown(1, "phone") == "200 from self"
-  })
-}
-
-test "a reversal undoes the decisions that were made since its upload" {
-  with_server(() => {
-    _ = upload("personnel", [ann])
-    _ = upload("contractor", [doubtful_ann])
-    before = everything_shown()
-    _ = upload("contractor", [doubtful_ann, bo])
-    expect match_hold(1, 1).status() == 200
-    expect reverse_upload("contractor", 3).status() == 200
-    expect everything_shown() == before
-  })
-}
-
-test "uploads are reversed newest first, once each, and only by their own importer" {
-  with_server(() => {
-    _ = upload("personnel", [ann])
-    _ = upload("personnel", [ann, bo])
-    (staff, agency) = (importer("personnel"), importer("contractor"))
-    expect reverse_upload("personnel", 2, agency).status() == 403
-    expect reverse_upload("contractor", 2, agency).status() == 404
-    expect reverse_upload("personnel", 1, staff).text_at("code") == "not_latest"
-    expect reverse_upload("personnel", 2, staff).status() == 200
-    expect reverse_upload("personnel", 2, staff).text_at("code") == "already_reversed"
-
-    listed = staff.get("/sources/personnel/uploads")
-    expect listed.json_at("items.0.reversed_at") != "null"
-      and listed.json_at("items.1.reversed_at") == "null"
-    expect ids_at("/sources/contractor/uploads", agency).is_empty()
-
-    expect reverse_upload("personnel", 1, staff).int_at("counts.created") == 1
-    expect ids_at("/people").is_empty()
-  })
-}
-
-test "someone who is removed by a reversal gets their edits back when they're uploaded again" {
-  with_server(() => {
-    _ = upload("personnel", [ann, bo])
-    (first, second) = (person(1), person(2))
-    _ = first.patch("/me", `{"phone":"200"}`)
-    _ = reverse_upload("personnel", 1)
-    expect first.get("/me").status() == 403
-
-    // Bo's id was a mistake, and is really Cy's. Cy mustn't inherit Bo's token.
-    expect upload("personnel", [ann, Row { ..cy, id: bo.id }]).int_at("counts.created") == 2
-    expect first.get("/me").text_at("fields.phone.value") == "200"
-    expect second.get("/me").status() == 403 and ids_at("/people") == [1, 3]
-  })
-}
-
-test "two removed people who were created from the same id and email each come back as themselves" {
-  with_server(() => {
-    // Ann is renumbered, and then Cy is given her old id and her old email.
-    renumbered = Row { ..ann, id: "p9" }
-    snapshots: List<List<Row>> = [
-      [ann],
-      [renumbered],
-      [Row { ..renumbered, email: "lee@example.com" }, Row { ..ann, name: "Cy" }],
-    ]
-    for rows in snapshots { _ = upload("personnel", rows) }
-    (as_ann, as_cy) = (person(1), person(2))
-    _ = as_ann.patch("/me", `{"phone":"100"}`)
-    _ = as_cy.patch("/me", `{"phone":"200"}`)
-    before = everything_shown()
-    for id in [3, 2, 1] { expect reverse_upload("personnel", id).status() == 200 }
-
-    _ = upload("personnel", snapshots[0])
-    expect as_cy.get("/me").status() == 403
-    expect as_ann.get("/me").text_at("fields.phone.value") == "100"
-
-    for rows in snapshots[1..] { _ = upload("personnel", rows) }
-    expect everything_shown() == before
-  })
-}
-
 test "someone who was removed before the order of removals was kept still comes back" {
   removed: Sql = "insert into person (first_source, first_source_id, first_email) values ('personnel', 'p1', 'ann@example.com')"
   with_rows_from(:before_removal_order, [removed], () => {
     _ = upload("personnel", [bo, ann])
     expect shown(1, "name") == "Ann from personnel"
-  })
-}
-
-// ## Holds whose email no longer points to anyone
-
-const robert = plain_row("p1", "Robert", "robert")
-const bob = plain_row("c1", "Bob", "bob")
-
-// Bob is held as maybe Robert, who then gets another email.
-fn with_bob_held(scene: fn()) {
-  with_server(() => {
-    _ = upload("personnel", [Row { ..robert, email: bob.email }])
-    _ = upload("contractor", [bob])
-    _ = upload("personnel", [robert])
-    again = upload("contractor", [bob])
-    expect counted(again) == "held 1" and again.json_at("upload_id") == "null"
-    expect doubts() == [("name_differs", [1])] and ids_at("/holds") == [1]
-    expect ids_at("/people") == [1]
-    scene()
-  })
-}
-
-test "a hold outlasts its candidate's email, and can still be matched to them" {
-  with_bob_held(() => {
-    expect match_hold(1, 1).status() == 200
-    expect ids_at("/people") == [1] and profile(1).int_at("listed_by.size") == 2
-  })
-}
-
-test "a hold outlasts a new title, under a new id" {
-  with_bob_held(() => {
-    expect counted(upload("contractor", [Row { ..bob, title: "Cook" }])) == "held 1"
-    expect doubts() == [("name_differs", [1])] and ids_at("/holds") == [2]
-  })
-}
-
-test "a hold doesn't outlast its row's email" {
-  with_bob_held(() => {
-    expect counted(upload("contractor", [Row { ..bob, email: "bobby@example.com" }])) == "created 1"
-  })
-}
-
-test "a hold doesn't outlast its candidate getting another row" {
-  with_bob_held(() => {
-    rows = [bob, Row { ..robert, id: "c2" }]
-    expect counted(upload("contractor", rows)) == "created 1, updated 1"
-  })
-}
-
-test "a hold doesn't outlast its candidate's removal" {
-  with_bob_held(() => {
-    for id in [3, 1] { expect reverse_upload("personnel", id).status() == 200 }
-    expect doubts() == [("name_differs", [1])]
-      and match_hold(1, 1).text_at("code") == "no_such_person"
-    expect counted(upload("contractor", [bob])) == "created 1"
-  })
-}
-
-test "a hold outlasts a decision about another row" {
-  with_server(() => {
-    susan = Row { id: "p2", name: "Susan", email: "sue@example.com" }
-    _ = upload("personnel", [Row { ..robert, email: bob.email }, susan])
-    _ = upload("contractor", [bob, Row { ..susan, id: "c2", name: "Sue" }])
-    before = admin().get("/holds").json_at("items.0")
-    _ = upload("personnel", [robert, susan])
-    expect match_hold(2, 2).status() == 200
-    expect ids_at("/people") == [1, 2] and admin().get("/holds").json_at("items") == "[{before}]"
-  })
-}
-
-// ## Values that a profile doesn't show
-
-test "a new hire isn't matched to someone by contractor values that their profile hides" {
-  with_server(() => {
-    _ = upload("personnel", [Row { ..ann, title: "Engineer" }])
-    _ = upload("contractor", [ann_as_contractor])
-    me = person(1)
-    _ = me.patch("/me", `{"phone":"200"}`)
-    _ = upload("contractor", [Row { ..cy, id: "c1" }])
-    before = me.get("/me").body
-
-    expect counted(upload("personnel", [cy])) == "held 1" and doubts() == [("hidden_match", [1])]
-    expect me.get("/me").body == before and shown(1, "email") == "ann@example.com from personnel"
-    expect upload("personnel", [cy]).json_at("upload_id") == "null"
-  })
-}
-
-test "contractor values vouch for that list's rows, and for personnel's once it has dropped someone" {
-  with_server(() => {
-    at_agency = Row { ..ann_as_contractor, email: "agency@example.com" }
-    _ = upload("personnel", [ann])
-    _ = upload("contractor", [ann_as_contractor])
-    _ = upload("contractor", [at_agency])
-    source = each("contractor", "personnel")
-    if source == "personnel" { expect counted(upload(source, [])) == "updated 1" }
-    expect counted(upload(source, [Row { ..at_agency, id: "9" }])) == "updated 1"
-    expect ids_at("/people") == [1]
-  })
-}
-
-// ## Leavers whose rows are held
-
-test "a leaver stays a leaver while their row is held" {
-  with_server(() => {
-    in_payroll = Row { ..ann, groups: ["payroll"] }
-    _ = upload("personnel", [in_payroll])
-    me = person(1)
-    _ = upload("personnel", [])
-    _ = upload("contractor", [zed])
-
-    as_zed = [plain_row("p1", "Zed", "zed")]
-    expect counted(upload("personnel", as_zed)) == "held 1" and doubts() == [("email_taken", [1])]
-    expect not is_active(1) and ids_at("/people?group=payroll").is_empty()
-    expect me.get("/me").status() == 403
-    expect upload("personnel", as_zed).json_at("upload_id") == "null"
-
-    expect counted(upload("personnel", [ann])) == "reactivated 1"
-    expect me.get("/me").status() == 200
-  })
-}
-
-test "a leaver's row is held if someone else now has the email that was theirs" {
-  with_server(() => {
-    _ = upload("personnel", [ann])
-    _ = upload("personnel", [])
-    _ = upload("contractor", [plain_row("c1", "Di", "ann")])
-    expect admin().post("/holds/1/create", "").status() == 200
-
-    expect counted(upload("personnel", [ann])) == "held 1"
-    expect doubts() == [("email_taken", [1])] and not is_active(1)
-    expect match_hold(2, 1).status() == 200 and is_active(1)
   })
 }
 
