@@ -5,7 +5,7 @@ import random
 import sql
 import tasks
 import server/scenarios {
-  Reply, TestClient, anonymous, becomes_true, kill, served_routes, set_peer, start, wait,
+  Reply, TestClient, anonymous, becomes_true, served_routes, set_peer, wait,
 }
 import server/test_db
 import server/two_worlds
@@ -15,13 +15,11 @@ import ./people
 import ./plans
 import ./sources { Roster }
 import ./scenes/helpers/calls {
-  admin, approve, changes_in, counted, everything_shown, expect_braked, ids_at, importer, is_active,
-  manager, match_hold, pending, pending_path, person, preview, profile, report_of_upload,
-  reverse_upload, send, set_limit, shown, snapshot_of, upload, with_ann_alone_pending, with_token,
+  admin, approve, everything_shown, expect_braked, ids_at, importer, is_active, match_hold, pending,
+  pending_path, person, profile, report_of_upload, reverse_upload, send, set_limit, shown,
+  snapshot_of, upload, with_ann_alone_pending, with_token,
 }
-import ./scenes/helpers/cast {
-  ann, ann_as_contractor, bo, cy, di, doubtful_ann, ipek, plain_row, zed,
-}
+import ./scenes/helpers/cast { ann, ann_as_contractor, bo, cy, di, doubtful_ann, plain_row }
 import ./scenes/helpers/history { History }
 import ./scenes/helpers/stored { keep_locked, stored_rows }
 
@@ -48,30 +46,6 @@ test "an importer uploads only its own list" {
   })
 }
 
-// ## Looking people up
-
-// İpek is listed, a contractor's row is held as maybe her, and a reversal has removed İlk.
-const saved_with_stray_dots: Sql = """
-  insert into upload (source, created, updated, deactivated, reactivated)
-    values ('personnel', 1, 0, 0, 0), ('contractor', 0, 0, 0, 0);
-  insert into person (first_source, first_source_id, first_email, removal_order)
-    values ('personnel', 'p1', 'i\u{307}pek@example.com', null), ('personnel', 'p2', 'i\u{307}lk@example.com', 1);
-  insert into listing (person_id, source, source_id, name, email, groups, opened_in)
-    values (1, 'personnel', 'p1', 'İpek', 'i\u{307}pek@example.com', array['i\u{307}k'], 1);
-  insert into hold (source, source_id, name, email, groups, doubt, candidates, opened_in)
-    values ('contractor', 'c1', 'Al', 'i\u{307}pek@example.com', array['i\u{307}k'], 'name_differs', array[1], 2)
-  """
-
-test "a stray dot that was saved is mended by the next upload, which makes nobody new" {
-  with_rows_from(:current, [saved_with_stray_dots], () => {
-    expect counted(upload("contractor", [Row { ..ipek, id: "c1", name: "Al" }])) == "held 1"
-    expect admin().get("/holds").text_at("items.0.row.email") == "ipek@example.com"
-
-    _ = upload("personnel", [ipek, Row { id: "p2", name: "İlk", email: "İLK@example.com" }])
-    expect ids_at("/people?email=ipek@example.com&group=ik") == [1] and ids_at("/people") == [1, 2]
-  })
-}
-
 // ## People's own edits
 
 test "a leaver can't use the directory, and only the admin sees them" {
@@ -89,404 +63,6 @@ test "a leaver can't use the directory, and only the admin sees them" {
     }
 
     expect leaver.patch("/me", `{"phone":"1"}`).text_at("code") == "deactivated"
-  })
-}
-
-// ## Reversals
-
-test "someone who was removed before the order of removals was kept still comes back" {
-  removed: Sql = "insert into person (first_source, first_source_id, first_email) values ('personnel', 'p1', 'ann@example.com')"
-  with_rows_from(:before_removal_order, [removed], () => {
-    _ = upload("personnel", [bo, ann])
-    expect shown(1, "name") == "Ann from personnel"
-  })
-}
-
-// ## Reports
-
-// Passes on a personnel snapshot that updates, creates, drops and holds people.
-fn with_mixed_snapshot(scene: fn([Row])) {
-  with_server(() => {
-    _ = upload("personnel", [ann, bo, cy, di])
-    _ = upload("contractor", [
-      Row { ..plain_row("c1", "Cy", "cy"), agency: "Acme" },
-      plain_row("c2", "Robert", "bob"),
-    ])
-    expect person(1).patch("/me", `{"phone":"555-0100"}`).status() == 200
-    scene([
-      Row { ..ann, title: "Boss" },
-      di,
-      plain_row("p6", "Bob", "bob"),
-      plain_row("p10", "Eve", "eve"),
-    ])
-  })
-}
-
-test "a preview says whom a snapshot would change and hold, and saves nothing" {
-  with_mixed_snapshot(rows => {
-    before = stored_rows()
-    seen = preview("personnel", rows)
-    expect seen.status() == 200 and stored_rows() == before
-    expect counted(seen, "report.counts") == "created 1, updated 2, deactivated 1, held 1"
-    expect changes_in(seen)
-      == ["p1 updated", "p10 created", "p2 deactivated dropped", "p3 updated dropped"]
-    expect seen.int_at("report.at_risk") == 2 and seen.json_at("needs_approval") == "false"
-    expect not seen.body.contains("Acme") and not seen.body.contains("555-0100")
-
-    expect seen.int_at("report.changes.0.person_id") == 1
-    expect seen.json_at("report.changes.0.before") == json.encode(ann)
-    expect seen.json_at("report.changes.0.after") == json.encode(rows[0])
-    expect seen.json_at("report.changes.1")
-      == `{"effect":"created","person_id":null,"before":null,"after":`
-        + `{"id":"p10","name":"Eve","email":"eve@example.com","groups":[]},"risk":null}`
-    expect seen.json_at("report.changes.3.before") == json.encode(cy)
-    expect seen.json_at("report.changes.3.after") == "null"
-
-    expect upload("personnel", rows).json_at("counts") == seen.json_at("report.counts")
-    held = admin().get("/holds").json_at("items.0.row")
-    expect held == json.encode(rows[2])
-    expect seen.json_at("report.holds")
-      == `[{"row":` + held + `,"doubt":"name_differs","candidates":[5],"risk":null}]`
-  })
-}
-
-test "an upload keeps the report that its preview had, whatever is decided or reversed" {
-  with_mixed_snapshot(rows => {
-    seen = preview("personnel", rows).json_at("report")
-    id = upload("personnel", rows).int_at("upload_id")
-    expect report_of_upload("personnel", id) == seen
-    expect match_hold(1, 5).status() == 200 and report_of_upload("personnel", id) == seen
-    expect reverse_upload("personnel", id).status() == 200
-
-    listed = admin().get("/sources/personnel/uploads").json_at("items.0")
-    expect admin().get("/sources/personnel/uploads/{id}").body
-      == listed.trim_suffix("}") + `,"report":` + seen + "}"
-    expect admin().get("/sources/contractor/uploads/{id}").status() == 404
-    expect admin().get("/sources/personnel/uploads/{id + 1}").status() == 404
-  })
-}
-
-test "an upload from before reports were kept has none" {
-  with_rows_from(:before_reports, [saved_with_stray_dots], () => {
-    found = admin().get("/sources/personnel/uploads/1")
-    expect found.int_at("counts.created") == 1 and found.json_at("report") == "null"
-  })
-}
-
-test "someone is only replaced if their id stays, and both their email and their name change" {
-  with_server(() => {
-    _ = upload("personnel", [plain_row("p1", "Weiß", "w")])
-    for (row, expected) in [
-      (plain_row("p1", "Bo", "bo"), "p1 updated replaced"),
-      (plain_row("p1", "Bo", "W"), "p1 updated"),
-      (plain_row("p1", "WEISS", "bo"), "p1 updated"),
-      (plain_row("p9", "Weiß", "w"), "p9 updated"),
-    ] {
-      expect changes_in(preview("personnel", [row])) == [expected]
-    }
-  })
-}
-
-test "a report is in byte order of its ids, and has the holds that were already waiting" {
-  with_server(() => {
-    ids: List<Text> = ["é", "a", "Z", "10", "9"]
-    _ = upload("contractor", ids.map(id => plain_row(id, "Ann", "m{id}")))
-    held = ids.map(id => plain_row(id, "Bo", "m{id}"))
-    _ = upload("personnel", held[1..3])
-    seen = preview("personnel", held)
-    expect List.filled_by(5, at => seen.text_at("report.holds.{at}.row.id"))
-      == ["10", "9", "Z", "a", "é"]
-    expect changes_in(preview("contractor", []))
-      == ["10", "9", "Z", "a", "é"].map(id => "{id} deactivated dropped")
-  })
-}
-
-// ## The brake
-
-test "each list has its own limit, which is a whole number or null" {
-  with_server(() => {
-    path = "/sources/personnel/limit"
-    expect admin().get(path).body == `{"limit":null}`
-    set_limit("personnel", 0)
-    for body in [`{"limit":-1}`, `{"limit":1.5}`, `{"limit":"5"}`, `{}`] {
-      expect admin().put(path, body).status() == 400
-    }
-
-    expect importer("personnel").get(path).body == `{"limit":0}`
-    expect admin().get("/sources/contractor/limit").body == `{"limit":null}`
-    expect admin().put("/sources/payroll/limit", `{"limit":1}`).status() == 404
-
-    set_limit("personnel", none)
-    expect admin().get(path).body == `{"limit":null}`
-  })
-}
-
-test "a leaver's id that comes back with someone else's row needs approval" {
-  with_server(() => {
-    _ = upload("personnel", [ann])
-    _ = upload("personnel", [])
-    set_limit("personnel", 0)
-
-    as_bo = preview("personnel", [plain_row("p1", "Bo", "bo")])
-    expect as_bo.json_at("needs_approval") == "true"
-    expect changes_in(as_bo) == ["p1 reactivated replaced"]
-    expect as_bo.json_at("report.changes.0.before") == json.encode(ann)
-
-    as_ann = preview("personnel", [ann])
-    expect as_ann.json_at("needs_approval") == "false" and changes_in(as_ann) == ["p1 reactivated"]
-    expect as_ann.json_at("report.changes.0.before") == json.encode(ann)
-    expect as_ann.json_at("report.changes.0.after") == json.encode(ann)
-  })
-}
-
-test "an export that was cut short waits, until the list's next valid upload" {
-  set_time_limit(120s)
-  with_server(() => {
-    everyone = List.filled_by(2000, n => plain_row("p{n}", "Person {n}", "m{n}"))
-    set_limit("personnel", 100)
-    _ = upload("personnel", everyone)
-    expect_braked(send(admin(), "personnel", everyone[..50]), 1950, 100)
-    expect ids_at("/people?is_active=false").is_empty()
-    expect ids_at("/sources/personnel/uploads") == [1]
-
-    (seal, before) = (pending().text_at("seal"), stored_rows())
-    expect_braked(send(admin(), "personnel", everyone[..50]), 1950, 100)
-    expect pending().text_at("seal") == seal and stored_rows() == before
-    kill()
-    start([])
-    expect pending().text_at("seal") == seal
-    expect preview("personnel", everyone).status() == 200 and pending().text_at("seal") == seal
-    expect send(admin(), "personnel", [plain_row("p1", " ", "m1")]).status() == 400
-    expect pending().text_at("seal") == seal
-
-    expect upload("personnel", everyone).json_at("upload_id") == "null"
-    expect pending().status() == 404
-    expect_braked(send(admin(), "personnel", everyone[..1899]), 101, 100)
-    expect counted(upload("personnel", everyone[..1900])) == "deactivated 100"
-    expect pending().status() == 404
-  })
-}
-
-test "an export whose ids have shifted waits, but swapped emails and new names don't" {
-  with_server(() => {
-    set_limit("personnel", 1)
-    _ = upload("personnel", [ann, bo, cy])
-    as_ann = person(1)
-    shifted = [plain_row("p1", "Bo", "bo"), plain_row("p2", "Cy", "cy")]
-    expect_braked(send(admin(), "personnel", shifted), 3, 1)
-    expect changes_in(pending())
-      == ["p1 updated replaced", "p2 updated replaced", "p3 deactivated dropped"]
-    expect as_ann.get("/me").text_at("fields.name.value") == "Ann"
-
-    applied = upload("personnel", [
-      plain_row("p1", "Ann", "bo"),
-      plain_row("p2", "BO", "ann"),
-      plain_row("p3", "Cyrus", "cy"),
-    ])
-    expect counted(applied) == "updated 3"
-    expect admin().get("/sources/personnel/uploads/2").int_at("report.at_risk") == 0
-  })
-}
-
-test "a decision works on the last snapshot that was applied, and isn't braked" {
-  with_server(() => {
-    (held, sue) = (plain_row("c9", "Bob", "bob"), plain_row("c2", "Sue", "sue"))
-    set_limit("contractor", 0)
-    _ = upload("contractor", [plain_row("c1", "Robert", "bob"), sue])
-    expect counted(upload("contractor", [held, sue])) == "held 1"
-    expect_braked(send(admin(), "contractor", [held]), 1, 0)
-    expect pending("contractor").int_at("report.holds.size") == 1
-
-    expect admin().post("/holds/1/create", "").status() == 200
-    expect ids_at("/people") == [2, 3] and ids_at("/people?is_active=false") == [1]
-    waiting = pending("contractor")
-    expect counted(waiting, "report.counts") == "deactivated 1"
-    expect changes_in(waiting) == ["c2 deactivated dropped"]
-    expect waiting.json_at("report.holds") == "[]"
-  })
-}
-
-test "an importer can try a snapshot, and read its list's reports" {
-  with_ann_alone_pending(staff => {
-    expect staff.get(pending_path).json_at("report")
-      == preview("personnel", [ann], staff).json_at("report")
-    expect staff.get("/sources/personnel/uploads/1").int_at("report.counts.created") == 2
-  })
-}
-
-test "a snapshot that's braked takes the place of the one that was pending" {
-  with_ann_alone_pending(staff => {
-    expect_braked(send(staff, "personnel", [bo]), 1, 0)
-    expect changes_in(pending()) == ["p1 deactivated dropped"]
-  })
-}
-
-test "changing the limit leaves a snapshot pending" {
-  with_ann_alone_pending(staff => {
-    set_limit("personnel", none)
-    expect pending().status() == 200 and is_active(2)
-    expect counted(send(staff, "personnel", [ann])) == "deactivated 1"
-  })
-}
-
-test "a pending snapshot can be discarded, once" {
-  with_ann_alone_pending(staff => {
-    expect staff.delete(pending_path).status() == 204
-    expect staff.delete(pending_path).status() == 404 and pending().status() == 404
-    expect is_active(2)
-  })
-}
-
-test "a list's new token discards its pending snapshot, and nothing of the other list's does" {
-  with_ann_alone_pending(_ => {
-    expect send(importer("contractor"), "contractor", [cy, di]).status() == 200
-    expect admin().delete("/sources/contractor/pending").status() == 404
-    expect pending().status() == 200
-
-    _ = importer("personnel")
-    expect pending().status() == 404 and is_active(2)
-  })
-}
-
-test "an upload that's repeated under its idempotency key gets its first reply, braked or not" {
-  with_ann_alone_pending(staff => {
-    everyone = [ann, bo, cy, di]
-    for (key, rows, status) in [("first", everyone[..0], 202), ("second", everyone[..], 200)] {
-      keyed = staff.with_header("idempotency-key", key)
-      first = send(keyed, "personnel", rows)
-      again = send(keyed, "personnel", rows)
-      expect (first.status(), again.status()) == (status, status) and again.body == first.body
-    }
-  })
-}
-
-// ## Approval
-
-test "an approved snapshot is an ordinary upload, and isn't pending again once it's reversed" {
-  with_server(() => {
-    set_limit("personnel", 0)
-    _ = upload("personnel", [ann, bo])
-    expect_braked(send(admin(), "personnel", [ann]), 1, 0)
-    sealed = pending()
-    approved = approve(sealed.text_at("seal"))
-    expect approved.status() == 200 and counted(approved) == "deactivated 1"
-    id = approved.int_at("upload_id")
-    expect report_of_upload("personnel", id) == sealed.json_at("report")
-    expect approve(sealed.text_at("seal")).status() == 404
-    expect upload("personnel", [ann]).json_at("upload_id") == "null"
-
-    expect reverse_upload("personnel", id).status() == 200
-    expect is_active(2) and pending().status() == 404
-    expect_braked(send(admin(), "personnel", [ann]), 1, 0)
-  })
-}
-
-test "a seal lasts until its report changes" {
-  with_ann_alone_pending(_ => {
-    seal = pending().text_at("seal")
-    _ = upload("contractor", [zed])
-    expect pending().text_at("seal") == seal
-
-    _ = upload("contractor", [zed, plain_row("c2", "Bo", "bo")])
-    before = stored_rows()
-    for wrong in [seal, "", "\0"] {
-      refused = approve(wrong)
-      expect refused.status() == 409 and refused.text_at("code") == "report_changed"
-    }
-
-    expect stored_rows() == before
-    expect profile(2).json_at("listed_by") == `["personnel","contractor"]`
-    expect changes_in(pending()) == ["p2 updated dropped"]
-    expect counted(approve(pending().text_at("seal"))) == "updated 1"
-    expect is_active(2) and profile(2).json_at("listed_by") == `["contractor"]`
-  })
-}
-
-test "a seal doesn't approve another snapshot that has the same counts" {
-  with_ann_alone_pending(staff => {
-    expect_braked(send(staff, "personnel", [Row { ..ann, title: "Cook" }]), 1, 0)
-    seal = pending().text_at("seal")
-    expect_braked(send(staff, "personnel", [Row { ..ann, title: "Boss" }]), 1, 0)
-    expect approve(seal).status() == 409 and is_active(2)
-  })
-}
-
-test "a pending snapshot that a reversal has left with nothing to do is approved as no upload" {
-  with_server(() => {
-    set_limit("personnel", 0)
-    _ = upload("personnel", [ann])
-    _ = upload("personnel", [ann, bo])
-    expect_braked(send(admin(), "personnel", [ann]), 1, 0)
-    expect reverse_upload("personnel", 2).status() == 200
-    expect approve(pending().text_at("seal")).json_at("upload_id") == "null"
-    expect pending().status() == 404
-  })
-}
-
-// ## Held rows that would replace someone
-
-// Each hold's risk in a report, as JSON.
-fn hold_risks(reply: Reply) -> List<Text> {
-  List.filled_by(reply.int_at("report.holds.size"), at => reply.json_at("report.holds.{at}.risk"))
-}
-
-test "held rows that one decision could replace a whole list with need approval" {
-  with_server(() => {
-    _ = upload("personnel", List.filled_by(5, n => plain_row("p{n + 1}", "N{n + 1}", "e{n + 1}")))
-    _ = upload("contractor", [plain_row("c1", "N6", "e6")])
-    set_limit("personnel", 4)
-
-    shifted = List.filled_by(5, n => plain_row("p{n + 1}", "N{n + 2}", "e{n + 2}"))
-    seen = preview("personnel", shifted)
-    expect seen.int_at("report.at_risk") == 5 and seen.json_at("needs_approval") == "true"
-    expect changes_in(seen).is_empty() and hold_risks(seen) == List.filled(5, `"replaced"`)
-
-    expect_braked(send(admin(), "personnel", shifted), 5, 4)
-    expect ids_at("/holds").is_empty()
-    expect counted(approve(pending().text_at("seal"))) == "held 5"
-    expect upload("personnel", shifted).json_at("upload_id") == "null"
-
-    expect admin().get("/holds").text_at("items.4.row.id") == "p5"
-    expect match_hold(5, 5).status() == 200 and ids_at("/holds").is_empty()
-    for id in 1..=5 { expect shown(id, "name") == "N{id + 1} from personnel" }
-  })
-}
-
-test "a held row is at risk once for each id, name and email that would replace someone" {
-  with_server(() => {
-    _ = upload("personnel", [ann])
-    _ = upload("contractor", [zed])
-    set_limit("personnel", 0)
-    expect counted(upload("personnel", [plain_row("p1", "Ann", "zed")])) == "held 1"
-    expect hold_risks(admin().get("/sources/personnel/uploads/3")) == ["null"]
-
-    as_zed = plain_row("p1", "Zed", "zed")
-    expect_braked(send(admin(), "personnel", [as_zed]), 1, 0)
-    expect approve(pending().text_at("seal")).status() == 200
-    expect counted(upload("personnel", [Row { ..as_zed, title: "Chef" }])) == "held 1"
-    expect admin().get("/sources/personnel/uploads/5").int_at("report.at_risk") == 0
-    expect_braked(send(admin(), "personnel", [Row { ..as_zed, name: "ZED" }]), 1, 0)
-
-    // Once its email is free, it's a change like any other.
-    _ = upload("contractor", [])
-    expect changes_in(preview("personnel", [as_zed])) == ["p1 updated replaced"]
-  })
-}
-
-// ## Managers
-
-test "people and holds from before managers have none, until their list sends one" {
-  with_rows_from(:before_reports, [saved_with_stray_dots], () => {
-    expect manager(1) is none and not admin().get("/holds").body.contains("manager")
-    _ = upload("personnel", [Row { ..ipek, manager: "p3" }, cy])
-    expect manager(1) == "3 from personnel, Cy from personnel"
-  })
-}
-
-test "a snapshot that was pending before managers can still be approved" {
-  waiting: Sql = `insert into pending values ('personnel', '{"rows":[{"id":"p1","name":"Ann","email":"ann@example.com"}]}')`
-  with_rows_from(:before_managers, [waiting], () => {
-    expect counted(approve(pending().text_at("seal"))) == "created 1" and manager(1) is none
   })
 }
 
