@@ -1,6 +1,7 @@
 // Starts the real server beside a database, on a simulated network and clock. The tests that call
 // it are in scenes/, by subject, and what they share is in scenes/helpers/.
 import keys { FakeKeys }
+import sql
 import server/db { Schema }
 import server/scenarios
 import server/test_db

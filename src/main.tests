@@ -1,23 +1,18 @@
 // These tests run the real server beside an empty database, on a simulated network and clock.
-import error
 import json
 import random
-import sql
 import tasks
 import server/scenarios {
   Reply, TestClient, anonymous, becomes_true, served_routes, set_peer, wait,
 }
 import server/test_db
 import server/two_worlds
-import ./matching
 import ./model { Row }
-import ./people
-import ./plans
 import ./sources { Roster }
 import ./scenes/helpers/calls {
-  admin, approve, everything_shown, expect_braked, ids_at, importer, is_active, match_hold, pending,
-  pending_path, person, profile, report_of_upload, reverse_upload, send, set_limit, shown,
-  snapshot_of, upload, with_ann_alone_pending, with_token,
+  admin, approve, expect_braked, ids_at, importer, is_active, pending, pending_path, person,
+  profile, report_of_upload, reverse_upload, send, set_limit, shown, snapshot_of, upload,
+  with_ann_alone_pending, with_token,
 }
 import ./scenes/helpers/cast { ann, ann_as_contractor, bo, cy, di, doubtful_ann, plain_row }
 import ./scenes/helpers/history { History }
@@ -64,317 +59,6 @@ test "a leaver can't use the directory, and only the admin sees them" {
 
     expect leaver.patch("/me", `{"phone":"1"}`).text_at("code") == "deactivated"
   })
-}
-
-// ## Any order of events
-
-type Few = one | two | three
-data Drawn { id: Few, email: Few, has_other_name: Bool }
-type DrawnRows = List<Drawn> where it.size <= 3
-type Action = send(Roster, DrawnRows) | match_first_hold(Few) | create_from_first_hold
-type Actions = List<Action> where it.size <= 8
-
-fn rows_from(drawn: [Drawn]) -> List<Row> {
-  var rows = List<Row>()
-  for each_row in drawn {
-    (id, email) = (each_row.id.name, "{each_row.email.name}@example.com")
-    if rows.any(row => row.id == id or row.email == email) { continue }
-    rows.push(Row {
-      id,
-      email,
-      name: if each_row.has_other_name { "Bo" } else { "Ann" },
-      groups: [copy id],
-    })
-  }
-
-  rows
-}
-
-fn open_rows_of(source: Str) -> List<List<Text?>> {
-  rows = test_db.rows("select source, * from listing where closed_in is null order by person_id")
-    + test_db.rows("select source, * from hold where closed_in is null order by id")
-  rows.filter(row => row[0] == source)
-}
-
-test "each upload can be repeated, and reversals take each list back through its history" (
-  actions: Actions,
-) {
-  set_time_limit(120s)
-  with_server(() => {
-    var history = List<(Text, Int, List<List<Text?>>)>()
-    for action in actions {
-      match action {
-        :send(roster, drawn) => {
-          before = open_rows_of(roster.name)
-          reply = upload(roster.name, rows_from(drawn))
-          if reply.json_at("upload_id") != "null" {
-            history.push((roster.name, reply.int_at("upload_id"), before))
-          }
-
-          expect upload(roster.name, rows_from(drawn)).json_at("upload_id") == "null"
-        }
-        :match_first_hold(who) => if ids_at("/holds").first() is some(id) {
-          expect_decided(match_hold(id, Int(who) + 1))
-        }
-        :create_from_first_hold => if ids_at("/holds").first() is some(id) {
-          expect_decided(admin().post("/holds/{id}/create", ""))
-        }
-      }
-    }
-
-    for (source, other) in [("personnel", "contractor"), ("contractor", "personnel")] {
-      others_rows = open_rows_of(other)
-      for (uploaded_to, id, before) in reverse history {
-        if uploaded_to != source { continue }
-        expect reverse_upload(source, id).status() == 200
-        expect open_rows_of(source) == before and open_rows_of(other) == others_rows
-      }
-    }
-
-    expect everything_shown() == ["[]", "[]", "[]", "[]"]
-  })
-}
-
-fn expect_decided(reply: Reply) {
-  expect reply.status() == 200
-    or reply.text_at("code") is "no_such_person" | "id_is_anothers" | "person_has_a_row"
-}
-
-// ## Long histories, against a plain model
-
-// Returns the kinds of thing that happened.
-fn play_history(seed: u64, steps: Int, is_roomy: Bool = false) -> Set<Text> {
-  var history = History { rng: random.new(seed), is_roomy }
-  for _ in 0..steps {
-    wait(1s)
-    roster = history.one_of(Roster.all)
-    match history.rng.below(10) {
-      0..=4 => history.upload(roster)
-      5 | 6 => history.decide()
-      7 | 8 => history.edit_own()
-      else => history.reverse_some(roster)
-    }
-
-    history.expect_agreement()
-  }
-
-  history.seen
-}
-
-test "the server agrees with a plain model, over histories of 50 steps" (seed: u64) {
-  set_time_limit(120s)
-  with_server(() => _ = play_history(seed, 50))
-}
-
-test "the server agrees with a plain model, over a long history that has every outcome" {
-  set_time_limit(120s)
-  with_server(() => {
-    expect play_history(3, 400).keys().sorted() == [
-      "created",
-      "created safely",
-      "deactivated dropped",
-      "edit 200",
-      "edit 403",
-      "email_taken",
-      "former_email",
-      "held replaced",
-      "held safely",
-      "id_is_anothers",
-      "manager from contractor",
-      "manager from personnel",
-      "manager left",
-      "matched",
-      "name_differs",
-      "no_such_person",
-      "person_has_a_row",
-      "reactivated replaced",
-      "reactivated safely",
-      "several_people",
-      "several_rows",
-      "updated dropped",
-      "updated replaced",
-      "updated safely",
-    ]
-  })
-}
-
-test "the server agrees with a plain model, over histories in which emails fall out of use" {
-  set_time_limit(120s)
-  with_server(() => _ = play_history(u64(each(0..10)), 80, is_roomy: true))
-}
-
-// The same, with limits. Returns the kinds of thing that happened.
-fn play_braked_history(seed: u64, steps: Int) -> Set<Text> {
-  var history = History { rng: random.new(seed) }
-  for _ in 0..steps {
-    wait(1s)
-    roster = history.one_of(Roster.all)
-    match history.rng.below(16) {
-      0..=6 => history.upload(roster)
-      7..=9 => history.approve(roster)
-      10 | 11 => history.decide()
-      12 | 13 => {
-        limit = history.one_of([0, 0, 1, 2])
-        history.set_limit(roster, limit)
-      }
-      14 => history.reverse_some(roster)
-      else => history.discard_pending(roster)
-    }
-
-    history.expect_agreement()
-    history.expect_pending_agreement()
-  }
-
-  for (roster, id, report) in history.reports { expect report_of_upload(roster.name, id) == report }
-  history.seen
-}
-
-test "reports and the brake agree with a plain model, over histories of 40 steps" (seed: u64) {
-  set_time_limit(120s)
-  with_server(() => _ = play_braked_history(seed, 40))
-}
-
-test "reports and the brake agree with a plain model, over a long history with every outcome" {
-  set_time_limit(120s)
-  with_server(() => {
-    seen = play_braked_history(1, 300)
-    for outcome in [
-      "created safely",
-      "updated safely",
-      "updated dropped",
-      "updated replaced",
-      "deactivated dropped",
-      "reactivated safely",
-      "reactivated replaced",
-      "held safely",
-      "held replaced",
-      "approval 200",
-      "approval 409",
-      "matched",
-    ] {
-      expect seen.has(outcome)
-    }
-  })
-}
-
-// plans/promises.stet supposes that what's stored is valid, that everyone whom a snapshot concerns
-// is read, and that a plan is saved as it says.
-test "the database saves a plan as the proofs suppose" {
-  var steps = List<(matching.Task, plans.Stored, Moment, plans.Stored)>()
-  with_server(() => {
-    var history = History { rng: random.new(2) }
-    for step in 0..120 {
-      history.is_roomy = step >= 60
-      roster = history.one_of(Roster.all)
-      rows = history.snapshot(roster)
-      entries = json.decode<List<people.Entry>>(json.encode(rows))
-      (before, seen) = (read_stored(roster), read_stored(roster, entries))
-      wait(1s)
-      _ = upload(roster.name, rows)
-      task = matching.Task { people: before.people, roster, rows: entries, decision: none }
-      after = read_stored(roster)
-
-      // The time only shows in whoever was dropped.
-      now = after.people.filter_map((_, person) => person.listing(roster)?.dropped_at).max()
-        else Moment.epoch()
-      steps.push((task, seen, now, after))
-    }
-  })
-
-  expect steps.size == 120
-  claim every step in steps { plans.leads_to(step.0, step.1, step.2, step.3) }
-}
-
-// Reads everyone, or just those whom some rows concern.
-fn read_stored(roster: Roster, rows: List<people.Entry>? = none) -> plans.Stored {
-  with db.Pool = db.new_pool(), db.Db = test_db.of_scene() {
-    db.snapshot(tx => {
-      held = directory.held_rows(edit tx, roster)
-      found = if rows is some(sent) {
-        directory.concerned(edit tx, roster, held, sent)
-      } else {
-        directory.as_listed(edit tx, tx.all<Int>("select id from {access.persons()}"))
-      }
-
-      plans.Stored { people: found, held }
-    })
-  }
-}
-
-// ## Leavers whom nothing concerns
-
-// Each list has dropped someone whose groups have a null, so any request that reads them fails.
-const unreadable_leavers: Sql = """
-  insert into upload (source, created, updated, deactivated, reactivated)
-    select name, 0, 0, 1, 0 from source;
-  insert into person (first_source) select source from upload;
-  insert into listing (person_id, source, source_id, name, email, groups, dropped_at, opened_in)
-    select id, source, 'gone', 'Ann', 'gone@example.com', array[null], now(), id from upload
-  """
-
-test "no upload, decision or reversal reads a leaver whom it doesn't concern" {
-  set_time_limit(120s)
-  var history = History { rng: random.new(3), is_roomy: each(false, true) }
-  with_rows_from(:current, [unreadable_leavers], () => {
-    expect profile(1).status() == 500 and profile(2).status() == 500
-    for _ in 0..80 {
-      wait(1s)
-      roster = history.one_of(Roster.all)
-      match history.rng.below(8) {
-        0 | 1 => history.decide()
-        2 => history.reverse_latest(roster)
-        else => history.upload(roster)
-      }
-    }
-
-    expect history.seen.has("matched")
-  })
-}
-
-// ## The other list's values
-
-// Meanwhile each of the list's rows has a null among its groups, so any request that reads one
-// fails.
-fn with_unreadable_groups(roster: Roster, scene: fn()) {
-  rows = access.listings_of(roster).where("closed_in is null")
-  execute("update {rows} set groups = array_append(groups, null)")
-  scene()
-  execute("update {rows} set groups = array_remove(groups, null)")
-}
-
-fn execute(statement: sql.Statement) {
-  with db.Pool = db.new_pool(), db.Db = test_db.of_scene() { _ = db.execute(statement) }
-}
-
-// What isn't read can't make a request fail, however much of it there is.
-test "no preview, upload, approval, decision or reversal reads the other list's details" {
-  set_time_limit(120s)
-  var history = History { rng: random.new(5) }, others_read = 0
-  with_server(() => {
-    for roster in Roster.all { history.set_limit(roster, 0) }
-    for _ in 0..100 {
-      wait(1s)
-      roster = history.one_of(Roster.all)
-      other = Roster.all[1 - Int(roster)]
-      with_unreadable_groups(other, () => match history.rng.below(10) {
-        0..=3 => history.upload(roster)
-        4..=6 => history.approve(roster)
-        7 | 8 => history.decide([roster])
-        else => history.reverse_latest(roster)
-      })
-
-      history.expect_agreement()
-      history.expect_pending_agreement()
-      rows = json.decode<List<people.Entry>>(json.encode(history.snapshot(roster)))
-      for _, found in read_stored(roster, rows).people {
-        entry = found.listing(other)?.entry else continue
-        expect entry == people.Entry { id: "", name: entry.name, email: entry.email }
-        others_read += 1
-      }
-    }
-  })
-
-  expect others_read > 0 and ["matched", "approval 200"].all(kind => history.seen.has(kind))
 }
 
 // ## Callers at once, and failures
@@ -677,95 +361,6 @@ test "a search doesn't give away an email that a profile doesn't show" {
       () => upload("contractor", [Row { ..ann_as_contractor, email: bo.email }]),
     )
     worlds.also_get(["/people?email=bo@example.com&limit=1"])
-  })
-}
-
-test "the database refuses a shared id, and a change under the other list's upload" {
-  with_server(() => {
-    _ = upload("personnel", [ann, bo])
-    _ = upload("contractor", [cy])
-    with db.Pool = db.new_pool(), db.Db = test_db.of_scene() {
-      listings = access.listings_of(:personnel)
-      expect db.execute("update {listings} set source_id = 'p1'") fails error.Error {
-        cause: :duplicate(_),
-        ..,
-      }
-
-      expect db.execute("update {listings} set closed_in = 2") fails error.Error {
-        cause: :foreign_key(_),
-        ..,
-      }
-    }
-  })
-}
-
-test "the database refuses to rewrite a list's history" {
-  with_server(() => {
-    // Uploads 2 and 3 each open a listing and a hold, and the second closes the first's.
-    _ = upload("contractor", [ann_as_contractor])
-    _ = upload("personnel", [Row { ..ann, name: "Al" }, bo])
-    _ = upload("personnel", [Row { ..ann, name: "Ali" }, Row { ..bo, title: "Cook" }])
-    _ = upload("personnel", [Row { ..ann, name: "Ali" }, Row { ..bo, title: "Cook" }, cy])
-    before = stored_rows()
-
-    (listings, holds) = (access.listings_of(:personnel), access.holds_of(:personnel))
-    with db.Pool = db.new_pool(), db.Db = test_db.of_scene() {
-      expect_refused("delete from {listings} where opened_in = 2")
-      expect_refused("delete from {holds} where opened_in = 2")
-      expect_refused("update {listings} set closed_in = 4 where closed_in = 3")
-      expect_refused("update {holds} set closed_in = 4 where closed_in = 3")
-      expect_refused("update {listings} set closed_in = 3 where closed_in is null")
-      expect_refused("update {holds} set closed_in = 3 where closed_in is null")
-      expect_refused("""
-        insert into {listings} (person_id, source, source_id, name, email, groups, opened_in)
-        values (1, 'personnel', 'p9', 'Di', 'di@example.com', '\{}', 3)
-        """)
-      expect_refused("""
-        insert into {holds} (source, source_id, name, email, groups, doubt, candidates, opened_in)
-        values ('personnel', 'p9', 'Di', 'di@example.com', '\{}', 'email_taken', '\{}', 3)
-        """)
-    }
-
-    expect stored_rows() == before
-  })
-}
-
-fn expect_refused(statement: sql.Statement) {
-  expect db.execute(statement) fails error.Error {
-    cause: :constraint("only_under_latest_upload"),
-    ..,
-  }
-}
-
-test "the database refuses a reversal that leaves out any of its four steps" {
-  skipped = each(0..4)
-  with_server(() => {
-    // Upload 3 closes a listing and a hold, and opens those of other rows.
-    _ = upload("contractor", [ann_as_contractor])
-    _ = upload("personnel", [Row { ..ann, name: "Al" }, bo])
-    _ = upload("personnel", [Row { ..ann, id: "p9", name: "Al" }, cy])
-    before = stored_rows()
-
-    (listings, holds) = (access.listings_of(:personnel), access.holds_of(:personnel))
-    with db.Pool = db.new_pool(), db.Db = test_db.of_scene() {
-      expect db.transaction(tx => {
-        tx.execute(
-          "delete from {listings} where opened_in = 3 and (person_id = 2 or {skipped != 0})"
-        )
-        if skipped != 1 {
-          tx.execute("update {listings} set closed_in = null where closed_in = 3")
-        }
-
-        if skipped != 2 { tx.execute("delete from {holds} where opened_in = 3") }
-        if skipped != 3 {
-          tx.execute("update {holds} set closed_in = null where closed_in = 3")
-        }
-
-        tx.execute("update {access.uploads_of(:personnel)} set reversed_at = now() where id = 3")
-      }) fails error.Error { cause: :constraint("reversal_is_complete"), .. }
-    }
-
-    expect stored_rows() == before
   })
 }
 
