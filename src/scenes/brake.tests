@@ -118,6 +118,20 @@ test "a decision works on the last snapshot that was applied, and isn't braked" 
   })
 }
 
+test "an importer's reversal isn't braked, even if it empties the list" {
+  with_server(() => {
+    staff = importer("personnel")
+    set_limit("personnel", 0)
+    expect counted(send(staff, "personnel", [ann, bo])) == "created 2"
+    expect_braked(send(staff, "personnel", []), 2, 0)
+
+    expect reverse_upload("personnel", 1, staff).status() == 200
+    expect ids_at("/people").is_empty() and ids_at("/people?is_active=false").is_empty()
+    waiting = pending()
+    expect changes_in(waiting).is_empty() and waiting.int_at("report.at_risk") == 0
+  })
+}
+
 // ## Held rows that would replace someone
 
 // Each hold's risk in a report, as JSON.
@@ -201,6 +215,18 @@ test "a list's new token discards its pending snapshot, and nothing of the other
 
     _ = importer("personnel")
     expect pending().status() == 404 and is_active(2)
+  })
+}
+
+test "a list's first token discards its pending snapshot too, and leaves its limit" {
+  with_server(() => {
+    _ = upload("contractor", [Row { ..di, id: "c1" }])
+    set_limit("contractor", 0)
+    expect_braked(send(admin(), "contractor", []), 1, 0)
+
+    _ = importer("contractor")
+    expect pending("contractor").status() == 404 and is_active(1)
+    expect admin().get("/sources/contractor/limit").body == `{"limit":0}`
   })
 }
 

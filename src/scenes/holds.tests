@@ -2,8 +2,8 @@
 import /src/main { with_server }
 import /src/model { Row }
 import ./helpers/calls {
-  admin, counted, doubts, ids_at, importer, is_active, match_hold, person, profile, reverse_upload,
-  shown, upload,
+  admin, counted, doubts, groups, ids_at, importer, is_active, match_hold, person, profile,
+  reverse_upload, set_limit, shown, upload,
 }
 import ./helpers/cast { ann, ann_as_contractor, cy, doubtful_ann, plain_row, zed }
 import ./helpers/stored { stored_rows }
@@ -26,6 +26,23 @@ test "a doubtful row is held once, and until it leaves the list" {
 
     expect upload("contractor", []).int_at("counts.held") == 0
     expect ids_at("/holds").is_empty()
+  })
+}
+
+test "a held row takes away no group, and waits for its own list's next upload" {
+  with_server(() => {
+    _ = upload("personnel", [Row { ..ann, groups: ["payroll"] }])
+    _ = upload("contractor", [zed])
+    rows = [Row { ..ann, email: zed.email }]
+    expect counted(upload("personnel", rows)) == "held 1" and doubts() == [("email_taken", [1])]
+    expect ids_at("/people?group=payroll") == [1]
+
+    expect counted(upload("contractor", [])) == "deactivated 1"
+    expect doubts() == [("email_taken", [1])]
+
+    expect counted(upload("personnel", rows)) == "updated 1"
+    expect shown(1, "email") == "zed@example.com from personnel"
+    expect groups() == "[]" and doubts().is_empty()
   })
 }
 
@@ -52,6 +69,26 @@ test "the admin makes a new person from a held row, but not if it has changed si
     expect admin().post("/holds/1/create", "").status() == 404
     expect admin().post("/holds/2/create", "").int_at("person_id") == 2
     expect shown(2, "name") == "Al from contractor" and ids_at("/holds").is_empty()
+  })
+}
+
+test "someone who has left stays active until a new hire's row with their email is decided" {
+  with_server(() => {
+    _ = upload("personnel", [Row { ..ann, name: "Ann Lee", groups: ["payroll"] }])
+    ann_lee = person(1)
+    set_limit("personnel", 0)
+    hired = upload("personnel", [plain_row("p2", "Ann Ng", "ann")])
+    expect counted(hired) == "held 1" and doubts() == [("name_differs", [1])]
+    expect ann_lee.get("/me").status() == 200 and groups() == `[{"name":"payroll","members":1}]`
+
+    expect admin().post("/holds/1/create", "").int_at("person_id") == 2
+    expect ann_lee.get("/me").status() == 403 and groups() == "[]"
+    expect ids_at("/people?email=ann@example.com") == [2]
+    expect shown(2, "name") == "Ann Ng from personnel"
+
+    expect reverse_upload("personnel", hired.int_at("upload_id")).status() == 200
+    expect ann_lee.get("/me").status() == 200 and profile(2).status() == 404
+    expect doubts().is_empty()
   })
 }
 

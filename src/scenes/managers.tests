@@ -128,6 +128,17 @@ test "a manager whom personnel drops is shown while they're active, and then onl
   })
 }
 
+test "a manager whom a reversal removes isn't shown, until they come back as the same person" {
+  with_server(() => {
+    _ = upload("contractor", [plain_row("c1", "Di", "di").under("p1")])
+    id = upload("personnel", [ann]).int_at("upload_id")
+    expect manager(1) == "2 from contractor, Ann from personnel"
+    expect reverse_upload("personnel", id).status() == 200 and manager(1) is none
+    expect counted(upload("personnel", [ann])) == "created 1"
+    expect manager(1) == "2 from contractor, Ann from personnel"
+  })
+}
+
 test "a row whose manager changes is updated, with no risk" {
   with_server(() => {
     set_limit("personnel", 0)

@@ -3,8 +3,8 @@ import json
 import /src/main { with_server }
 import /src/model { Row }
 import ./helpers/calls {
-  admin, changes_in, counted, match_hold, pending_path, person, preview, report_of_upload,
-  reverse_upload, upload, with_ann_alone_pending,
+  admin, changes_in, counted, ids_at, importer, match_hold, pending_path, person, preview,
+  report_of_upload, reverse_upload, upload, with_ann_alone_pending,
 }
 import ./helpers/cast { ann, bo, cy, di, plain_row }
 import ./helpers/stored { stored_rows }
@@ -106,5 +106,21 @@ test "an importer can try a snapshot, and read its list's reports" {
     expect staff.get(pending_path).json_at("report")
       == preview("personnel", [ann], staff).json_at("report")
     expect staff.get("/sources/personnel/uploads/1").int_at("report.counts.created") == 2
+  })
+}
+
+test "a preview tells an importer whom an email points to, even a leaver, but not their name" {
+  with_server(() => {
+    _ = upload("personnel", [ann, bo])
+    _ = upload("personnel", [ann])
+    guesses = [plain_row("c1", "X", "ann"), plain_row("c2", "X", "bo"), plain_row("c3", "X", "cy")]
+    seen = preview("contractor", guesses, importer("contractor"))
+    expect counted(seen, "report.counts") == "created 1, held 2"
+    expect seen.json_at("report.holds") == json.encode([
+      model.Waiting { row: guesses[0], doubt: "name_differs", candidates: [1], risk: none },
+      model.Waiting { row: guesses[1], doubt: "former_email", candidates: [2], risk: none },
+    ])
+    expect not seen.body.contains("Ann") and not seen.body.contains("Bo")
+    expect ids_at("/holds").is_empty()
   })
 }

@@ -1,7 +1,7 @@
 // What an upload does to the people on its list.
 import /src/main { with_server }
 import /src/model { Row }
-import ./helpers/calls { admin, ids_at, is_active, profile, shown, upload }
+import ./helpers/calls { counted, groups, ids_at, is_active, profile, shown, upload }
 import ./helpers/cast { ann, ann_as_contractor, bo }
 import ./helpers/stored { stored_rows }
 
@@ -60,12 +60,11 @@ test "a newcomer can have the id and email that a renumbered person began with" 
 test "groups follow the list, and a leaver is in none" {
   with_server(() => {
     _ = upload("personnel", [Row { ..ann, groups: ["Ops", "web"] }, Row { ..bo, groups: ["ops"] }])
-    expect admin().get("/groups").json_at("items")
-      == `[{"name":"ops","members":2},{"name":"web","members":1}]`
+    expect groups() == `[{"name":"ops","members":2},{"name":"web","members":1}]`
     expect ids_at("/people?group=OPS") == [1, 2]
 
     _ = upload("personnel", [Row { ..ann, groups: ["ops"] }])
-    expect admin().get("/groups").json_at("items") == `[{"name":"ops","members":1}]`
+    expect groups() == `[{"name":"ops","members":1}]`
     expect profile(1).json_at("groups") == `[{"name":"ops","source":"personnel"}]`
     expect profile(2).json_at("groups") == "[]" and ids_at("/people?group=ops") == [1]
   })
@@ -87,5 +86,21 @@ test "someone on both lists has each one's fields and groups, until both drop th
 
     expect upload("contractor", []).int_at("counts.deactivated") == 1
     expect not is_active(1)
+  })
+}
+
+test "the contractor list can put an employee in any group, and keep them active" {
+  with_server(() => {
+    _ = upload("personnel", [Row { ..ann, groups: ["ops"] }])
+    joined = upload("contractor", [Row { ..ann, id: "c1", groups: ["ops", "admins"] }])
+    expect counted(joined) == "updated 1"
+    expect profile(1).json_at("groups")
+      == `[{"name":"ops","source":"personnel"},`
+        + `{"name":"admins","source":"contractor"},{"name":"ops","source":"contractor"}]`
+    both = `[{"name":"admins","members":1},{"name":"ops","members":1}]`
+    expect groups() == both
+
+    expect counted(upload("personnel", [])) == "updated 1"
+    expect groups() == both and is_active(1)
   })
 }

@@ -4,7 +4,7 @@ import server/scenarios { TestClient }
 import /src/main { with_server }
 import /src/model { Row }
 import ./helpers/calls {
-  admin, approve, counted, expect_braked, ids_at, pending, person, preview, profile, send,
+  admin, approve, counted, expect_braked, groups, ids_at, pending, person, preview, profile, send,
   set_limit, shown, upload,
 }
 import ./helpers/cast { ann, bo, cy, ipek }
@@ -65,6 +65,24 @@ test "a manager that isn't text, or is too long, is refused by its row" {
   })
 }
 
+test "a null among a row's groups is refused by its place" {
+  with_server(() => {
+    body = `{"rows":[{"id":"p1","name":"Ann","email":"ann@example.com","groups":["ops",null]}]}`
+    reply = admin().post("/sources/personnel/uploads", body)
+    expect reply.status() == 400 and reply.text_at("field") == "rows[0].groups[1]"
+  })
+}
+
+test "an email may have 254 bytes, without the spaces around it" {
+  with_server(() => {
+    stem = "{"a".repeat(64)}@{"b".repeat(63)}.{"c".repeat(63)}.{"d".repeat(57)}"
+    expect "{stem}.com".size == 254
+    expect counted(upload("personnel", [Row { ..ann, email: " {stem}.com " }])) == "created 1"
+    too_long = send(admin(), "personnel", [Row { ..ann, email: " {stem}d.com " }])
+    expect too_long.status() == 400 and too_long.text_at("field") == "rows[0].email"
+  })
+}
+
 test "a preview refuses what an upload would" {
   with_server(() => {
     for bad in [Row { ..bo, name: " " }, Row { ..bo, id: ann.id }, Row { ..bo, email: ann.email }] {
@@ -88,7 +106,7 @@ test "a blank group, null groups and a space after the longest value don't refus
     ]
     reply = admin().post(path, `{"rows":[` + rows.join(",") + "]}")
     expect reply.status() == 200 and counted(reply) == "created 3"
-    expect admin().get("/groups").json_at("items") == `[{"name":"ops","members":1}]`
+    expect groups() == `[{"name":"ops","members":1}]`
     expect ids_at("/people?group=ops") == [3] and shown(3, "title") == "{longest} from personnel"
 
     tidy = [ann, bo, Row { ..cy, title: longest, groups: ["ops"] }]
@@ -134,9 +152,9 @@ test "spaces and blanks never change the answer to any value, whatever its lengt
             == replies_to(me, field, json.quote(value))
         }
 
-        groups: List<Text> = if size == 0 { [] } else { [plain] }
+        kept: List<Text> = if size == 0 { [] } else { [plain] }
         expect replies_to(me, "groups", json.encode([spaced, space, ""]))
-          == replies_to(me, "groups", json.encode(groups))
+          == replies_to(me, "groups", json.encode(kept))
       }
     }
 

@@ -138,6 +138,9 @@ pub fn manager(id: Int, client: TestClient = admin()) -> Text? {
   "{reply.int_at("manager.id")} from {reply.text_at("manager.source")}, {name}"
 }
 
+// The groups and their sizes, as JSON.
+pub fn groups() -> Text { admin().get("/groups").json_at("items") }
+
 pub fn everything_shown() -> List<Text> {
   ["/people", "/people?is_active=false", "/groups", "/holds"].map(
     path => admin().get(path).json_at("items")
