@@ -4,7 +4,7 @@ import server/scenarios { served_routes }
 import /src/main { with_server }
 import /src/model { Row }
 import /src/sources { Roster }
-import ./helpers/calls { admin, ids_at, importer, person, send, upload }
+import ./helpers/calls { admin, ids_at, importer, person, send, snapshot_of, upload }
 import ./helpers/cast { ann, bo, cy, di }
 import ./helpers/stored { keep_locked }
 
@@ -26,6 +26,27 @@ test "people can use the directory while many uploads wait, and none of those is
       },
     )
     expect statuses.all(status => status == 200)
+  })
+}
+
+test "a request that's queued behind two of its caller's gets 503 after 30 seconds" {
+  (route, status) = each(("uploads", 200), ("previews", 200), ("token", 201))
+  with_server(() => {
+    _ = upload("personnel", [ann])
+    (_, _, replies) = tasks.all(
+      () => keep_locked([:listings], 50s),
+      () => {
+        _ = tasks.sleep(100ms)
+        send(importer("personnel"), "personnel", [ann])
+      },
+      () => tasks.map_index(3, i => {
+        _ = tasks.sleep(1s + 100ms * i)
+        began = Clock.now()
+        reply = admin().with_timeout(2m).post("/sources/contractor/{route}", snapshot_of([]))
+        (reply.status(), (Clock.now() - began).seconds())
+      }),
+    )
+    expect replies.map(reply => reply.0) == [status, status, 503] and replies[2].1 == 30
   })
 }
 
