@@ -70,6 +70,14 @@ fn active_person(bearer: Bearer, edit tx: Tx) -> Member {
 
 pub fn token_replaced() -> error.Error { error.new(401, code: "token_replaced") }
 
+// Fails if an importer's token has been replaced since their request arrived.
+pub fn require_current_token(edit tx: Tx, bearer: Bearer) {
+  :importer(_, hash) = bearer else return
+  if tx.one<Text>("select name from {Sources.rows()} where token_hash = {hash}") is none {
+    fail token_replaced()
+  }
+}
+
 data PersonId is Row { id: Int }
 data SourceName is Row { name: Roster }
 
@@ -117,40 +125,6 @@ pub fn sources_for_admin(_: Admin) -> sql.Writable<Sources, sql.Everyone> { Sour
 
 pub fn source_row(roster: Roster) -> sql.Rows<Sources> {
   Sources.rows().where("name = {roster}").read_only()
-}
-
-// A large snapshot can keep a core busy for over the 3 s that a transaction may usually be idle.
-pub fn allow_pauses(edit tx: Tx) {
-  _ = tx.all<Text>("select set_config('idle_in_transaction_session_timeout', '60s', true)")
-}
-
-// Readies a transaction to read a whole list and plan a snapshot.
-fn prepare_to_plan(edit tx: Tx) {
-  allow_pauses(edit tx)
-
-  // If Postgres reused a small upload's query plans, it could compare every row with every id.
-  _ = tx.all<Text>("select set_config('plan_cache_mode', 'force_custom_plan', true)")
-}
-
-// A query sees the database as it was at one moment, so it can plan a snapshot without waiting.
-pub fn look_without_turn(edit tx: Tx) { prepare_to_plan(edit tx) }
-
-// Changes to the lists wait here, so that only the first of them ever waits for the sources.
-pub fn wait_in_line(edit tx: Tx) {
-  _ = tx.all<Text>("select pg_advisory_xact_lock(hashtext(current_schema() || ' lists'))::text")
-}
-
-// Each change to a list reads both lists, so they all take turns, across every copy of the server.
-// An importer's token is in the table that this locks, so it can't be replaced during their turn.
-// Postgres grants a table's lock in order, so a new token that's waiting goes before the next turn.
-pub fn take_turn(edit tx: Tx, bearer: Bearer) {
-  prepare_to_plan(edit tx)
-  wait_in_line(edit tx)
-  tx.execute("lock table source in exclusive mode")
-  :importer(_, hash) = bearer else return
-  if tx.one<Text>("select name from {Sources.rows()} where token_hash = {hash}") is none {
-    fail token_replaced()
-  }
 }
 
 pub type Persons {}

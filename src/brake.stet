@@ -14,11 +14,12 @@ import ./matching
 import ./reports { Report }
 import ./snapshots { Snapshot }
 import ./sources { Roster }
+import ./turns
 import ./uploads { Receipt }
 
 pub fn add_routes(edit router: http.Router<Bearer>) {
   router.query("GET /sources/:source/limit", show_limit)
-  router.with(uploads.whole_directory, group => {
+  router.with(turns.whole_directory, group => {
     group.change("PUT /sources/:source/limit", set_limit)
     group.query("GET /sources/:source/pending", show_pending)
     group.change("POST /sources/:source/pending/approve", approve)
@@ -79,7 +80,7 @@ fn seal_of(report: Report) -> Text { codec.hex(sha256.sha256(json.encode(report)
 data SealedReport is Json { report: Report, seal: Text }
 
 fn show_pending(importer: Importer, edit tx: Tx) -> SealedReport {
-  access.look_without_turn(edit tx)
+  turns.look_without_turn(edit tx)
   rows = pending_snapshot(edit tx, importer.roster).entries()
   report = uploads.propose(edit tx, importer.roster, rows).report
   seal = seal_of(report)
@@ -90,7 +91,7 @@ data Approval is Json { seal: Text }
 
 fn approve(admin: Admin, edit tx: Tx, source: Roster, approval: Approval) -> Receipt {
   // It plans the snapshot that's pending in its turn, and checks the seal that was sent.
-  claim before pending_snapshot(_, list) { list == source and access.take_turn returned _ }
+  claim before pending_snapshot(_, list) { list == source and turns.take_turn returned _ }
   claim before uploads.propose(_, list, sent) {
     list == source
       and matching.are_distinct(sent)
@@ -102,7 +103,7 @@ fn approve(admin: Admin, edit tx: Tx, source: Roster, approval: Approval) -> Rec
   claim before require_seal(_, _, seal) { seal == approval.seal }
   claim if succeeds { uploads.apply returned _ }
 
-  access.take_turn(edit tx, admin.id)
+  turns.take_turn(edit tx, admin.id)
   rows = pending_snapshot(edit tx, source).entries()
   proposal = uploads.propose(edit tx, source, rows)
   require_seal(admin, proposal.report, approval.seal)
@@ -120,6 +121,6 @@ fn require_seal(_: Admin, report: Report, seal: Text) {
 }
 
 fn delete_pending(importer: Importer, edit tx: Tx) {
-  access.take_turn(edit tx, importer.bearer)
+  turns.take_turn(edit tx, importer.bearer)
   tx.must_change("delete from {access.pending_of(importer.roster)}")
 }

@@ -9,6 +9,7 @@ import ./people { Entry, Listing, OwnEdits, People, Person }
 import ./plans { Plan }
 import ./snapshots
 import ./sources { Roster }
+import ./turns
 
 data StoredListing is Row { person_id: Int, source: Roster, listing: Listing }
 
@@ -125,7 +126,7 @@ pub fn save(edit tx: Tx, roster: Roster, upload_id: Int, plan: Plan) {
   save_holds(edit tx, roster, upload_id, plan)
 
   // A foreign key takes a query for each row, so those are checked last, with their plans reused.
-  _ = tx.all<Text>("select set_config('plan_cache_mode', 'auto', true)")
+  turns.reuse_query_plans(edit tx)
   tx.execute("set constraints all immediate")
 }
 

@@ -13,11 +13,11 @@ import ./matching { Decision, Doubt }
 import ./people { Entry }
 import ./plans { Refusal }
 import ./sources { Roster }
-import ./uploads
+import ./turns
 
 pub fn add_routes(edit router: http.Router<Bearer>) {
   router.read("GET /holds", list_holds)
-  router.with(uploads.whole_directory, group => {
+  router.with(turns.whole_directory, group => {
     group.change("POST /holds/:id/match", match_to_person)
     group.change("POST /holds/:id/create", create_person)
   })
@@ -71,9 +71,9 @@ fn decide(admin: Admin, edit tx: Tx, hold_id: Int, person_id: Int?) -> Chosen {
   claim if succeeds { directory.save returned _ }
 
   // A hold that was read before this turn could have been closed since.
-  claim before access.open_holds_for_admin(_) { access.take_turn returned _ }
+  claim before access.open_holds_for_admin(_) { turns.take_turn returned _ }
 
-  access.take_turn(edit tx, admin.id)
+  turns.take_turn(edit tx, admin.id)
   hold = error.found(tx.find<StoredHold>(access.open_holds_for_admin(admin), hold_id))
   (roster, decision) = (hold.source, Decision { row_id: hold.row.id, person_id })
   held = directory.held_rows(edit tx, roster)

@@ -16,26 +16,26 @@ import ./database
 import ./directory
 import ./holds
 import ./profiles
-import ./queues
 import ./tokens
+import ./turns
 import ./uploads
 
 // Nothing changes a list without first waiting for its turn, in the same transaction.
-claim before directory.save(_, _, _, _) inside db.change { access.take_turn returned _ }
-claim before directory.undo(_, _, _) inside db.change { access.take_turn returned _ }
-claim before directory.latest_upload(_, _) inside db.change { access.take_turn returned _ }
-claim before brake.keep_pending(_, _, _) inside db.change { access.take_turn returned _ }
+claim before directory.save(_, _, _, _) inside db.change { turns.take_turn returned _ }
+claim before directory.undo(_, _, _) inside db.change { turns.take_turn returned _ }
+claim before directory.latest_upload(_, _) inside db.change { turns.take_turn returned _ }
+claim before brake.keep_pending(_, _, _) inside db.change { turns.take_turn returned _ }
 
 // Nor does it read a list before that. Only a transaction that can't write reads without a turn.
 claim before directory.concerned(_, _, _, _, _) inside db.change, db.snapshot {
-  access.take_turn returned _ or access.look_without_turn returned _
+  turns.take_turn returned _ or turns.look_without_turn returned _
 }
 
 claim before directory.held_rows(_, _) inside db.change, db.snapshot {
-  access.take_turn returned _ or access.look_without_turn returned _
+  turns.take_turn returned _ or turns.look_without_turn returned _
 }
 
-claim before access.look_without_turn(_) inside db.snapshot { access.take_turn never called }
+claim before turns.look_without_turn(_) inside db.snapshot { turns.take_turn never called }
 
 // A snapshot is only applied if it's within the limit that its list has in this turn, or the admin
 // has sent its report's seal.
@@ -72,13 +72,7 @@ fn main() {
     fail config.invalid("ADMIN_TOKEN", "it's under 16 bytes, so it could be guessed")
   }
 
-  // A request that's waiting in its caller's queue counts as running. So as many may run as there
-  // are connections for, or one long queue would keep everyone else's requests from starting.
-  http_config = http.Config {
-    max_body: queues.max_body,
-    max_running: 1_000_000,
-    staff_role: Int(Role.admin),
-  }
+  http_config = http.Config { ..turns.server_limits, staff_role: Int(Role.admin) }
 
   // Check the settings first, since a migration can't be undone.
   http_config.validate(host)
@@ -101,7 +95,7 @@ fn main() {
           request => access.sign_in(request, admin_token),
           http.json_errors,
           add_routes,
-          order: queues.ByCaller {},
+          order: turns.ByCaller {},
         )
       }
     })

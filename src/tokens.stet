@@ -6,19 +6,19 @@ import server/verbs { Verbs }
 import ./access { Admin, Bearer }
 import ./brake
 import ./sources { Roster }
-import ./uploads
+import ./turns
 
 // A token is never stored, so a retry can't be sent the same one. It gets a new one.
 pub fn add_routes(edit router: http.Router<Bearer>) {
   // Either may have to wait for the upload that's being applied, however long that may take.
-  router.with(http.Options { time_limit: uploads.whole_directory.time_limit }, group => {
+  router.with(turns.long_wait, group => {
     group.change("POST /sources/:source/token", replace_importer_token, key: :ignored)
     group.change("POST /people/:id/token", replace_person_token, key: :ignored)
   })
 }
 
 fn replace_importer_token(admin: Admin, edit tx: Tx, source: Roster) -> http.Response {
-  access.allow_pauses(edit tx)
+  turns.allow_pauses(edit tx)
   token = auth.new_token()
   tx.must_change(
     "update {access.sources_for_admin(admin)} set token_hash = {token.hash} where name = {source}"
@@ -30,7 +30,7 @@ fn replace_importer_token(admin: Admin, edit tx: Tx, source: Roster) -> http.Res
 }
 
 fn replace_person_token(admin: Admin, edit tx: Tx, id: Int) -> http.Response {
-  access.allow_pauses(edit tx)
+  turns.allow_pauses(edit tx)
   token = auth.new_token()
   tx.must_change(
     "update {access.persons_for_admin(admin)} set token_hash = {token.hash} where id = {id}"

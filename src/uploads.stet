@@ -17,18 +17,15 @@ import ./plans { Plan }
 import ./reports { Counts, Report }
 import ./snapshots { Snapshot }
 import ./sources { Roster }
-
-// The limits for a route that works on everyone at once, and may have to wait for its turn.
-pub const whole_directory = http.Options { memory: 2 << 30, cpu: 30s, time_limit: 5m }
+import ./turns
 
 pub fn add_routes(edit router: http.Router<Bearer>) {
-  whole_list = http.Options { ..whole_directory, max_body: 32 << 20 }
-  router.with(whole_list, group => {
+  router.with(turns.with_snapshot, group => {
     group.change("POST /sources/:source/uploads", upload)
     group.query("POST /sources/:source/previews", preview)
   })
 
-  router.with(whole_directory, group => {
+  router.with(turns.whole_directory, group => {
     group.change("POST /sources/:source/uploads/:id/reverse", reverse_upload)
     group.query("GET /sources/:source/uploads/:id", show_upload)
   })
@@ -77,7 +74,7 @@ pub fn propose(edit tx: Tx, roster: Roster, take rows: List<Entry>) -> Proposal 
 data Preview is Json { report: Report, needs_approval: Bool }
 
 fn preview(importer: Importer, edit tx: Tx, snapshot: Snapshot) -> Preview {
-  access.look_without_turn(edit tx)
+  turns.look_without_turn(edit tx)
   report = propose(edit tx, importer.roster, snapshot.entries()).report
   needs_approval = brake.limit_of(edit tx, importer.roster).stops(report.at_risk)
   Preview { report, needs_approval }
@@ -112,8 +109,8 @@ fn upload(importer: Importer, edit tx: Tx, snapshot: Snapshot) -> Outcome {
     list == importer.roster and any plans.plan returned planned { planned == saved }
   }
 
-  claim before access.uploads_of(list) { list == importer.roster and access.take_turn returned _ }
-  claim before brake.limit_of(_, _) { access.take_turn returned _ }
+  claim before access.uploads_of(list) { list == importer.roster and turns.take_turn returned _ }
+  claim before brake.limit_of(_, _) { turns.take_turn returned _ }
 
   // It's only kept back if it's over the limit, and then none of it is applied.
   claim before brake.keep_pending(_, list, kept) {
@@ -132,7 +129,7 @@ fn upload(importer: Importer, edit tx: Tx, snapshot: Snapshot) -> Outcome {
 
   rows = snapshot.entries()
   roster = importer.roster
-  access.take_turn(edit tx, importer.bearer)
+  turns.take_turn(edit tx, importer.bearer)
   proposal = propose(edit tx, roster, rows)
   (at_risk, limit) = (proposal.report.at_risk, brake.limit_of(edit tx, roster))
   if not limit.stops(at_risk) { return :applied(apply(edit tx, roster, proposal)) }
@@ -186,11 +183,11 @@ fn show_upload(importer: Importer, edit tx: Tx, id: Int) -> UploadInFull {
 // Each snapshot replaces the one before it, so only the latest has anything to undo.
 fn reverse_upload(importer: Importer, edit tx: Tx, id: Int) -> Upload {
   claim before directory.undo(_, list, undone) { list == importer.roster and undone == id }
-  claim before access.uploads_of(list) { list == importer.roster and access.take_turn returned _ }
+  claim before access.uploads_of(list) { list == importer.roster and turns.take_turn returned _ }
   claim if succeeds { directory.undo returned _ }
 
   roster = importer.roster
-  access.take_turn(edit tx, importer.bearer)
+  turns.take_turn(edit tx, importer.bearer)
   uploads = access.uploads_of(roster)
   found = error.found(tx.find<Upload>(uploads, id))
   if found.reversed_at is not none {

@@ -2,8 +2,8 @@
 import tasks
 import server/db
 import server/test_db
-import /src/access
 import /src/sources { Roster }
+import /src/turns
 
 pub fn stored_rows() -> List<List<Text?>> {
   test_db.rows("select * from upload order by id")
@@ -31,7 +31,7 @@ pub fn keep_locked(locks: [Lock], time: Duration) {
   with db.Pool = db.new_pool(), db.Db = test_db.of_scene() {
     db.transaction_no_retry(tx => {
       _ = tx.all<Text>("select set_config('idle_in_transaction_session_timeout', '0', true)")
-      if locks.has(:line) { access.wait_in_line(edit tx) }
+      if locks.has(:line) { turns.wait_in_line(edit tx) }
       if locks.has(:listings) { tx.execute("lock table listing") }
       _ = tasks.sleep(time)
     })
