@@ -13,15 +13,6 @@ import ./turns
 
 data StoredListing is Row { person_id: Int, source: Roster, listing: Listing }
 
-// This leaves out people's own edits.
-pub fn as_listed(edit tx: Tx, ids: [Int]) -> People {
-  people_from(
-    tx.all<StoredListing>(
-      "select * from {access.open_listings()} where person_id = any({ids}) order by person_id"
-    )
-  )
-}
-
 fn people_from(take rows: List<StoredListing>) -> People {
   var found = Map<Int, Person>()
   for row in take rows {
@@ -32,57 +23,15 @@ fn people_from(take rows: List<StoredListing>) -> People {
   found
 }
 
-data KnownId is Row { person_id: Int, source_id: Text }
+// ## Reading for profiles
 
-// Reads the people whom a plan for this list can depend on, and no other leavers. `rows` may leave
-// out any that the list already has just as they are. `chosen` is whoever a decision names.
-pub fn concerned(
-  edit tx: Tx,
-  roster: Roster,
-  held: [Hold],
-  rows: [Entry],
-  chosen: Int? = none,
-) -> People {
-  (open, current) = (access.open_listings(), access.current_listings())
-  listed = tx.all<KnownId>("select person_id, source_id from {access.whole_list(roster)}")
-  var known = Set.of(listed.map(found => copy found.source_id))
-
-  unlisted = rows.filter_map(row => if known.has(row.id) { none } else { copy row.id })
-  returning = tx.all<KnownId>(
-    "select person_id, source_id from {open} where source = {roster} and source_id = any({unlisted})"
+// Reads all that both lists say of these people, but not their own edits.
+pub fn find_without_edits(edit tx: Tx, ids: [Int]) -> People {
+  people_from(
+    tx.all<StoredListing>(
+      "select * from {access.open_listings()} where person_id = any({ids}) order by person_id"
+    )
   )
-  known.extend(returning.map(found => copy found.source_id))
-
-  // An unknown id's email may point to anyone. A known id's only matters if it's someone's now.
-  var pointing = List<Text>(), wanted = List<Text>()
-  for row in rows {
-    if known.has(row.id) { wanted.push(row.email) } else { pointing.push(row.email) }
-  }
-
-  var ids = listed.map(found => found.person_id) + returning.map(found => found.person_id)
-  ids += tx.all<Int>("select person_id from {open} where email = any({pointing})")
-  ids += tx.all<Int>(
-    "select person_id from {current} where source <> {roster} and email = any({wanted})"
-  )
-  ids += held.flat_map(hold => copy hold.candidates)
-  if chosen is some(person_id) { ids.push(person_id) }
-  as_known_to(edit tx, roster, ids)
-}
-
-// Of the other list's rows, a plan only needs the name, the email and when it was dropped. The rest
-// is left blank, since that list can pile up more of it than a request has memory for.
-fn as_known_to(edit tx: Tx, roster: Roster, ids: [Int]) -> People {
-  people_from(tx.all<StoredListing>("""
-    select person_id, source, name, email, dropped_at,
-      case when source = {roster} then source_id else '' end as source_id,
-      case when source = {roster} then title end as title,
-      case when source = {roster} then department end as department,
-      case when source = {roster} then agency end as agency,
-      case when source = {roster} then phone end as phone,
-      case when source = {roster} then manager end as manager,
-      case when source = {roster} then groups else '\{}' end as groups
-    from {access.open_listings()} where person_id = any({ids}) order by person_id
-    """))
 }
 
 data StoredEdits is Row { id: Int, own: OwnEdits }
@@ -90,7 +39,7 @@ data StoredEdits is Row { id: Int, own: OwnEdits }
 // Reads people with their own edits, and whoever has an id that their rows give as a manager. The
 // listings come from one statement, or a write could see a row from before an upload and the id's
 // holder from after it.
-pub fn find_with_managers(edit tx: Tx, ids: [Int]) -> People {
+pub fn find_with_edits_and_managers(edit tx: Tx, ids: [Int]) -> People {
   // Each id is looked up by itself. Given several, just after a large upload, Postgres would scan
   // all of personnel for them.
   open = access.open_listings()
@@ -109,6 +58,82 @@ pub fn find_with_managers(edit tx: Tx, ids: [Int]) -> People {
   found
 }
 
+// ## Reading for a plan
+
+// People as one list's plan needs them, and not fit to show. The other list's rows are only
+// outlines, with a name, an email and when they were dropped. Their ids, groups and other values
+// are blank, since that list can pile up more of those than a request has memory for.
+pub type PlanInput { pub readonly outlined: People }
+
+data KnownId is Row { person_id: Int, source_id: Text }
+
+// Reads the people whom a plan for this list can depend on, and no other leavers. `rows` may leave
+// out any that the list already has just as they are. `chosen` is whoever a decision names.
+pub fn concerned(
+  edit tx: Tx,
+  roster: Roster,
+  held: [Hold],
+  rows: [Entry],
+  chosen: Int? = none,
+) -> PlanInput {
+  known = listed_or_returning(edit tx, roster, rows)
+  var ids = known.map(found => found.person_id)
+  ids += email_holders(edit tx, roster, rows, known)
+  ids += held.flat_map(hold => copy hold.candidates)
+  if chosen is some(person_id) { ids.push(person_id) }
+  find_with_other_list_outlined(edit tx, roster, ids)
+}
+
+// Everyone who is on the list, and anyone it has dropped whose id is in a row.
+fn listed_or_returning(edit tx: Tx, roster: Roster, rows: [Entry]) -> List<KnownId> {
+  var known = tx.all<KnownId>("select person_id, source_id from {access.whole_list(roster)}")
+  listed_ids = Set.of(known.map(found => found.source_id[..]))
+  other_ids = rows.filter_map(row => if listed_ids.has(row.id) { none } else { copy row.id })
+  known += tx.all<KnownId>("""
+    select person_id, source_id from {access.open_listings()}
+    where source = {roster} and source_id = any({other_ids})
+    """)
+  known
+}
+
+// A row with an unknown id may be anyone who has its email, even a leaver. A row with a known id
+// can only take its email from someone who has it now, and `known` has those of this list.
+fn email_holders(edit tx: Tx, roster: Roster, rows: [Entry], known: [KnownId]) -> List<Int> {
+  known_ids = Set.of(known.map(found => found.source_id[..]))
+  var of_known_ids = List<Text>(), of_unknown_ids = List<Text>()
+  for row in rows {
+    if known_ids.has(row.id) {
+      of_known_ids.push(row.email)
+    } else {
+      of_unknown_ids.push(row.email)
+    }
+  }
+
+  pointed_to = tx.all<Int>(
+    "select person_id from {access.open_listings()} where email = any({of_unknown_ids})"
+  )
+  in_the_way = tx.all<Int>("""
+    select person_id from {access.current_listings()}
+    where source <> {roster} and email = any({of_known_ids})
+    """)
+  pointed_to + in_the_way
+}
+
+fn find_with_other_list_outlined(edit tx: Tx, roster: Roster, ids: [Int]) -> PlanInput {
+  rows = tx.all<StoredListing>("""
+    select person_id, source, name, email, dropped_at,
+      case when source = {roster} then source_id else '' end as source_id,
+      case when source = {roster} then title end as title,
+      case when source = {roster} then department end as department,
+      case when source = {roster} then agency end as agency,
+      case when source = {roster} then phone end as phone,
+      case when source = {roster} then manager end as manager,
+      case when source = {roster} then groups else '\{}' end as groups
+    from {access.open_listings()} where person_id = any({ids}) order by person_id
+    """)
+  PlanInput { outlined: people_from(rows) }
+}
+
 pub fn held_rows(edit tx: Tx, roster: Roster) -> List<Hold> {
   tx.all<Hold>("select * from {access.holds_of(roster)} where closed_in is null order by id")
 }
@@ -119,6 +144,8 @@ pub fn latest_upload(edit tx: Tx, roster: Roster) -> Int? {
     "select id from {access.uploads_of(roster)} where reversed_at is null order by id desc limit 1"
   )
 }
+
+// ## Saving a plan, and undoing it
 
 pub fn save(edit tx: Tx, roster: Roster, upload_id: Int, plan: Plan) {
   tx.execute("set constraints all deferred")

@@ -53,7 +53,7 @@ fn decide(admin: Admin, edit tx: Tx, hold_id: Int, person_id: Int?) -> Chosen {
         asked == list
           and holds == waiting
           and chosen == person_id
-          and identical(found, concerned)
+          and identical(found.outlined, concerned)
           and every waits in waiting { entries.has(waits.entry) }
       })
       and any directory.held_rows(_, asked) returned found { asked == list and found == waiting }
@@ -77,9 +77,8 @@ fn decide(admin: Admin, edit tx: Tx, hold_id: Int, person_id: Int?) -> Chosen {
   hold = error.found(tx.find<StoredHold>(access.open_holds_for_admin(admin), hold_id))
   (roster, decision) = (hold.source, Decision { row_id: hold.row.id, person_id })
   held = directory.held_rows(edit tx, roster)
-  people =
-    directory.concerned(edit tx, roster, held, held.map(waits => copy waits.entry), person_id)
-  plan = plans.plan_decision(people, roster, held, decision, Clock.now()) catch refusal {
+  input = directory.concerned(edit tx, roster, held, held.map(waits => copy waits.entry), person_id)
+  plan = plans.plan_decision(input.outlined, roster, held, decision, Clock.now()) catch refusal {
     fail error_for(refusal)
   }
 

@@ -115,12 +115,12 @@ fn manager_of(id: Int, people: People, sees_leavers: Bool) -> Manager? {
 // It leaves out anyone who isn't in the directory.
 fn find_profiles(edit tx: Tx, ids: [Int], sees_leavers: Bool) -> List<Profile> {
   claim if succeeds {
-    any directory.find_with_managers(_, _) returned found {
+    any directory.find_with_edits_and_managers(_, _) returned found {
       every shown in result { shown.manager == manager_of(shown.id, found, sees_leavers) }
     }
   }
 
-  people = directory.find_with_managers(edit tx, ids)
+  people = directory.find_with_edits_and_managers(edit tx, ids)
   ids.filter_map(id => profile_of(id, try people.get(id), manager_of(id, people, sees_leavers)))
 }
 
@@ -206,7 +206,7 @@ fn list_people(reader: Reader, edit tx: Tx, filter: Filter, paging: Paging) -> P
 // They're left out before the page is cut, or its `next` would give that away.
 fn people_showing(edit tx: Tx, email: Text) -> List<Int> {
   ids = tx.all<Int>("select person_id from {access.open_listings()} where email = {email}")
-  directory.as_listed(edit tx, ids)
+  directory.find_without_edits(edit tx, ids)
     .filter_map((id, person) => if person.value(:email) == email { id } else { none })
 }
 

@@ -44,7 +44,7 @@ pub fn propose(edit tx: Tx, roster: Roster, take rows: List<Entry>) -> Proposal 
       and decision is none
       and sent == rows
       and (any directory.concerned(_, asked, holds, entries, _) returned found {
-        asked == list and holds == waiting and entries == sent and identical(found, people)
+        asked == list and holds == waiting and entries == sent and identical(found.outlined, people)
       })
       and any directory.held_rows(_, asked) returned found { asked == list and found == waiting }
   }
@@ -64,10 +64,10 @@ pub fn propose(edit tx: Tx, roster: Roster, take rows: List<Entry>) -> Proposal 
   }
 
   held = directory.held_rows(edit tx, roster)
-  people = directory.concerned(edit tx, roster, held, rows)
-  plan = plans.plan(people, roster, held, rows, Clock.now())
+  input = directory.concerned(edit tx, roster, held, rows)
+  plan = plans.plan(input.outlined, roster, held, rows, Clock.now())
   drop(rows)  // This makes room for the report, which has its own copies.
-  report = reports.report_of(plan, people, roster, held)
+  report = reports.report_of(plan, input.outlined, roster, held)
   Proposal { plan, report }
 }
 

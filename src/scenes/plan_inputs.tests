@@ -23,9 +23,9 @@ fn read_stored(roster: Roster, rows: List<people.Entry>? = none) -> plans.Stored
     db.snapshot(tx => {
       held = directory.held_rows(edit tx, roster)
       found = if rows is some(sent) {
-        directory.concerned(edit tx, roster, held, sent)
+        directory.concerned(edit tx, roster, held, sent).outlined
       } else {
-        directory.as_listed(edit tx, tx.all<Int>("select id from {access.persons()}"))
+        directory.find_without_edits(edit tx, tx.all<Int>("select id from {access.persons()}"))
       }
 
       plans.Stored { people: found, held }
