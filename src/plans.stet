@@ -17,8 +17,10 @@ import ./reports
 import ./snapshots
 import ./sources { Roster }
 
-pub type Effect = updated | deactivated | reactivated
+// What a plan does to someone. Only its newcomers are `created`.
+pub type Effect = created | updated | deactivated | reactivated
 
+// The list's new listing for someone who is already in the directory.
 pub data Change { person_id: Int, listing: Listing, effect: Effect }
 
 pub data Plan {
@@ -298,6 +300,8 @@ fn next_listing(before: Listing?, mention: Mention, now: Moment) -> Listing? {
 }
 
 fn effect_of(before: Person, after: Person) -> Effect {
+  claim result != :created
+
   if before.is_active() == after.is_active() { return :updated }
   if after.is_active() { :reactivated } else { :deactivated }
 }

@@ -5,7 +5,7 @@ import sql { Row }
 import unicode
 import ./matching { Doubt, Hold, has_unique_ids }
 import ./people { Entry, People, listing_in, person_in }
-import ./plans { Plan }
+import ./plans { Change, Effect, Plan }
 import ./sources { Roster }
 
 // `held` is how many of the list's rows are waiting afterward, including any that were already.
@@ -17,15 +17,14 @@ pub data Counts is Json, Row {
   held: Int,
 }
 
-pub type Effect = created | updated | deactivated | reactivated
-
 pub type Risk =
   | dropped   // The list drops them, even if the other list keeps them active.
   | replaced  // Their id has, or is held with, what seems to be someone else's row.
 
-// `before` is the list's last row for them, even if it had dropped them.
-pub data Change { effect: Effect, person_id: Int?, before: Entry?, after: Entry?, risk: Risk? }
-pub Change is Json { writes_null = true }
+// A plan's change or newcomer, as a report shows it. `before` is the list's last row for them, even
+// if it had dropped them.
+pub data ChangedRow { effect: Effect, person_id: Int?, before: Entry?, after: Entry?, risk: Risk? }
+pub ChangedRow is Json { writes_null = true }
 
 // A decision can apply any of a list's held rows, and isn't braked. So a row's risk is counted when
 // it's first held.
@@ -34,7 +33,7 @@ pub HeldRow is Json { writes_null = true }
 
 pub data Report is Json {
   counts: Counts,
-  changes: List<Change>,
+  changes: List<ChangedRow>,
   holds: List<HeldRow>,
   at_risk: Int,
 }
@@ -77,7 +76,7 @@ pub fn report_of(plan: Plan, people: People, roster: Roster, held: [Hold]) -> Re
   for entry in plan.newcomers {
     invariant changes.count(shown => shown.risk is not none) == risky
 
-    changes.push(Change {
+    changes.push(ChangedRow {
       effect: :created,
       person_id: none,
       before: none,
@@ -106,14 +105,14 @@ pub fn report_of(plan: Plan, people: People, roster: Roster, held: [Hold]) -> Re
   Report { counts, changes, holds, at_risk }
 }
 
-fn describe(change: plans.Change, people: People, roster: Roster) -> Change {
+fn describe(change: Change, people: People, roster: Roster) -> ChangedRow {
   claim describes(result, change, people, roster)
   claim (result.risk is not none) == is_risky(change, people, roster)
 
   before = person_in(people, change.person_id).listing(roster)?.entry
   after: Entry? = if change.listing.dropped_at is none { change.listing.entry } else { none }
   risk = risk_of(before, after)
-  Change { effect: effect_of(change.effect), person_id: change.person_id, before, after, risk }
+  ChangedRow { effect: change.effect, person_id: change.person_id, before, after, risk }
 }
 
 // `earlier` has the list's holds from before. Those have been counted already.
@@ -143,12 +142,6 @@ fn describe_holds(
 
 fn identity_of(row: Entry) -> (Text, Text, Text) { (row.id, row.name, row.email) }
 
-table effect_of(planned: plans.Effect) -> Effect {
-  :updated     => :updated
-  :deactivated => :deactivated
-  :reactivated => :reactivated
-}
-
 fn risk_of(before: Entry?, after: Entry?) -> Risk? {
   row = after else return :dropped
   last = try before
@@ -156,7 +149,7 @@ fn risk_of(before: Entry?, after: Entry?) -> Risk? {
   if last.id == row.id and is_another { :replaced } else { none }
 }
 
-fn Change.row_id(self) -> Str {
+fn ChangedRow.row_id(self) -> Str {
   if @after is some(row) { return row.id }
   (@before else panic("a list only drops someone whom it had")).id
 }
@@ -164,8 +157,8 @@ fn Change.row_id(self) -> Str {
 // ## The rules
 // These call none of the code above, so that one slip can't change both.
 
-spec fn creation_of(entry: Entry) -> Change {
-  Change { effect: :created, person_id: none, before: none, after: entry, risk: none }
+spec fn creation_of(entry: Entry) -> ChangedRow {
+  ChangedRow { effect: :created, person_id: none, before: none, after: entry, risk: none }
 }
 
 pub spec fn HeldRow.hold(self) -> Hold {
@@ -176,9 +169,9 @@ spec fn last_row(people: People, roster: Roster, person_id: Int) -> Entry? {
   listing_in(try people.get(person_id), roster)?.entry
 }
 
-spec fn describes(shown: Change, planned: plans.Change, people: People, roster: Roster) -> Bool {
+spec fn describes(shown: ChangedRow, planned: Change, people: People, roster: Roster) -> Bool {
   shown.person_id == planned.person_id
-    and shown.effect.name == planned.effect.name
+    and shown.effect == planned.effect
     and shown.before == last_row(people, roster, planned.person_id)
     and if planned.listing.dropped_at is none {
       shown.after == planned.listing.entry
@@ -188,7 +181,7 @@ spec fn describes(shown: Change, planned: plans.Change, people: People, roster: 
     }
 }
 
-pub spec fn is_risky(planned: plans.Change, people: People, roster: Roster) -> Bool {
+pub spec fn is_risky(planned: Change, people: People, roster: Roster) -> Bool {
   planned.listing.dropped_at is not none
     or (last_row(people, roster, planned.person_id) is some(last)
       and replaces(planned.listing.entry, last))
