@@ -1,10 +1,10 @@
 // Works out what a snapshot changes. A plan's listings and holds are all for the snapshot's own
 // list, so it can't touch what another source said.
-part plans/doubts
+part plans/stages
 part plans/rules
 part plans/promises
 part plans/lemmas
-part plans/doubt_lemmas
+part plans/stage_lemmas
 part plans/concerns
 part plans/repeats
 
@@ -63,27 +63,28 @@ pub fn plan(
   spec task = Task { people, roster, rows, decision }
   claim if task.is_valid() and have_distinct_ids(held) { is_right_plan(task, held, now, result) }
 
-  plain = matching.match_rows(people, roster, rows, decision)
-  wary = with_hidden_held(plain, people, roster, held, rows, now, decision)
-  var matches = with_holds_kept(wary, people, held, rows, decision)
-  spec first = matches
-  hold_taken_emails(edit matches, people, roster, rows, now, decision)
-  spec trace = Trace { held, plain, wary, first, matches }
+  // Each stage holds more rows than the one before. plans/stages.stet describes them.
+  matched = matching.match_rows(people, roster, rows, decision)
+  hidden_held = with_hidden_held(matched, people, roster, held, rows, now, decision)
+  holds_kept = with_holds_kept(hidden_held, people, held, rows, decision)
+  taken_held = with_taken_held(holds_kept, people, roster, rows, now, decision)
+  spec trace = Trace { held, matched, hidden_held, holds_kept, taken_held }
   prove if task.is_valid() and have_distinct_ids(held) {
-    are_settled(task, trace) and fit_together(task, matches)
+    are_settled(task, trace) and fit_together(task, taken_held)
   } by {
-    right_matches_fit(task, plain)
+    right_matches_fit(task, matched)
   }
 
   var result = Plan {}, holds = List<Hold>()
-  for at, found in matches {
+  for at, found in taken_held {
     invariant every entry: Entry {
-      result.newcomers.has(entry) == any i in 0..at { matches[i] is :newcomer and rows[i] == entry }
+      result.newcomers.has(entry)
+        == any i in 0..at { taken_held[i] is :newcomer and rows[i] == entry }
     }
 
     invariant if task.is_valid() { are_distinct(result.newcomers) }
     invariant every hold: Hold {
-      holds.has(hold) == any i in 0..at { is_hold_for(rows[i], matches[i], hold) }
+      holds.has(hold) == any i in 0..at { is_hold_for(rows[i], taken_held[i], hold) }
     }
 
     invariant if task.is_valid() { have_distinct_ids(holds) }
@@ -97,12 +98,12 @@ pub fn plan(
 
   result.opened_holds = without(holds, held)
   result.closed_holds = ids_of(without(held, holds))
-  result.changes = changes_for(matches, people, roster, rows, now)
-  prove every hold: Hold { holds.has(hold) == is_waiting(task, matches, hold) }
+  result.changes = changes_for(taken_held, people, roster, rows, now)
+  prove every hold: Hold { holds.has(hold) == is_waiting(task, taken_held, hold) }
   prove if task.is_valid() and have_distinct_ids(held) {
     is_planned_by(task, now, result, trace)
   } by {
-    prove has_holds(task, matches, held, result)
+    prove has_holds(task, taken_held, held, result)
   }
 
   result
@@ -304,152 +305,4 @@ fn effect_of(before: Person, after: Person) -> Effect {
 
   if before.is_active() == after.is_active() { return :updated }
   if after.is_active() { :reactivated } else { :deactivated }
-}
-
-// Holds each row that would give someone an email that another active person keeps. It goes by who
-// has each email after the upload, so people can swap theirs, or pass them around a ring.
-fn hold_taken_emails(
-  edit matches: List<Match>,
-  people: People,
-  roster: Roster,
-  rows: [Entry],
-  now: Moment,
-  decision: Decision?,
-) {
-  // A row may become held, but it stays with its person.
-  claim matches.size == (old matches).size
-  claim every at, found in matches {
-    if found is :person(_) { found == (old matches)[at] }
-  }
-
-  claim every at, found in old matches {
-    if found is :person(person_id) { is_about(matches[at], person_id) }
-  }
-
-  spec task = Task { people, roster, rows, decision }
-  claim if task.is_valid() and fit_together(task, old matches) {
-    holds_taken_emails(task, old matches, matches)
-  }
-
-  spec first = matches
-  spec is_valid = task.is_valid() and fit_together(task, first)
-  var row_taking = Map<Text, Int>(), movers = Set<Int>()
-  for at, found in matches {
-    invariant every email, taker in row_taking {
-      0 <= taker < at
-        and rows[taker].email == email
-        and takes_email(task, rows[taker], first[taker])
-    }
-
-    invariant if is_valid {
-      every taker in 0..at {
-        if takes_email(task, rows[taker], first[taker]) {
-          row_taking.get(rows[taker].email) == taker
-        }
-      }
-    }
-
-    invariant every person_id: Int {
-      movers.has(person_id) == any taker in 0..at {
-        first[taker] == :person(person_id) and takes_email(task, rows[taker], first[taker])
-      }
-    }
-
-    if decision?.row_id == rows[at].id { continue }
-    if found is :newcomer { row_taking[rows[at].email] = at }
-    :person(person_id) = found else continue
-    person = person_in(people, person_id)
-    if email_after(person, roster, :row(rows[at]), now)
-        != email_after(person, roster, :maybe, now) {
-      row_taking[rows[at].email] = at
-      movers.add(person_id)
-    }
-  }
-
-  prove every person_id: Int {
-    movers.has(person_id) == moves(task, first, first, person_id)
-  }
-
-  mentions = mentions_in(matches, rows)
-  prove if is_valid {
-    every person_id, person in people {
-      if not movers.has(person_id) {
-        email_by(person, roster, mentions.get(person_id) else :absent)
-          == standing_email(task, first, person_id)
-      }
-    }
-  }
-
-  var kept = people.filter_map((person_id, person) => {
-    if movers.has(person_id) { return none }
-    email_after(person, roster, mentions.get(person_id) else :absent, now)
-  })
-
-  while kept.pop() is some(email) {
-    invariant matches.size == first.size
-    invariant every at in 0..first.size {
-      matches[at] == first[at]
-        or (takes_email(task, rows[at], first[at]) and is_held_as_taken(first[at], matches[at]))
-    }
-
-    // `row_taking` has just the rows that take an email and aren't held yet.
-    invariant every address, at in row_taking {
-      0 <= at < first.size
-        and rows[at].email == address
-        and takes_email(task, rows[at], first[at])
-        and matches[at] == first[at]
-    }
-
-    invariant if is_valid {
-      every at in 0..first.size {
-        if takes_email(task, rows[at], first[at]) and matches[at] == first[at] {
-          row_taking.get(rows[at].email) == at
-        }
-      }
-    }
-
-    // `kept` has each email that someone keeps and that a row still wants, and none that's given
-    // up.
-    invariant if is_valid {
-      every person_id: Int {
-        if standing_email(task, first, person_id) is some(address)
-            and not moves(task, first, matches, person_id) {
-          kept.has(address) or not row_taking.has(address)
-        }
-      }
-    }
-
-    invariant if is_valid {
-      every address in kept {
-        any person_id: Int {
-          standing_email(task, first, person_id) == address
-            and not moves(task, first, matches, person_id)
-        }
-      }
-    }
-
-    invariant if is_valid { holds_no_free_row(task, first, matches) }
-
-    at = row_taking.swap_remove(email) else continue
-    match matches[at] {
-      :newcomer => matches[at] = :held(:email_taken, [])
-      :person(person_id) => {
-        matches[at] = :held(:email_taken, [person_id])
-
-        // They now keep the email that they were giving up, which another row may want.
-        if email_after(person_in(people, person_id), roster, :maybe, now) is some(own) {
-          kept.push(own)
-        }
-      }
-      :held(_, _) => panic("a held row takes no email")
-    }
-  }
-}
-
-// The email that their profile would show, or none if they'd be inactive.
-fn email_after(person: Person, roster: Roster, mention: Mention, now: Moment) -> Text? {
-  claim result == email_by(person, roster, mention)
-
-  after = person.with_listing(roster, next_listing(person.listing(roster), mention, now))
-  if after.is_active() { after.value(:email) } else { none }
 }

@@ -63,22 +63,22 @@ proof fn match_is_right_for_everyone(task: Task, seen: Stored, row: Entry, found
 }
 
 // The same rows take an email, and the same people stand in their way.
-spec fn take_alike(task: Task, narrow: Task, matches: [Match], first: [Match]) -> Bool {
+spec fn take_alike(task: Task, narrow: Task, matches: [Match], holds_kept: [Match]) -> Bool {
   narrow.rows == task.rows and matches.size == task.rows.size and every at, row in task.rows {
     takes_email(narrow, row, matches[at]) == takes_email(task, row, matches[at]) and every id: Int {
       if takes_email(task, row, matches[at]) {
-        (standing_email(narrow, first, id) == row.email)
-          == (standing_email(task, first, id) == row.email)
+        (standing_email(narrow, holds_kept, id) == row.email)
+          == (standing_email(task, holds_kept, id) == row.email)
       }
     }
   }
 }
 
-proof fn emails_are_taken_alike(task: Task, seen: Stored, matches: [Match], first: [Match]) {
+proof fn emails_are_taken_alike(task: Task, seen: Stored, matches: [Match], holds_kept: [Match]) {
   require covers(seen, task),
     fit_together(narrowed(task, seen), matches),
-    fit_together(narrowed(task, seen), first)
-  claim take_alike(task, narrowed(task, seen), matches, first)
+    fit_together(narrowed(task, seen), holds_kept)
+  claim take_alike(task, narrowed(task, seen), matches, holds_kept)
 
   spec narrow = narrowed(task, seen)
   prove every at, row in task.rows {
@@ -94,35 +94,36 @@ proof fn emails_are_taken_alike(task: Task, seen: Stored, matches: [Match], firs
   }
 
   prove every id, _ in seen.people {
-    standing_email(narrow, first, id) == standing_email(task, first, id)
+    standing_email(narrow, holds_kept, id) == standing_email(task, holds_kept, id)
   }
 
   prove every id, person in task.people {
-    if not seen.people.has(id) { standing_email(task, first, id) == active_email(person) }
+    if not seen.people.has(id) { standing_email(task, holds_kept, id) == active_email(person) }
   }
 }
 
-proof fn same_emails_are_taken(task: Task, narrow: Task, first: [Match], matches: [Match]) {
-  require take_alike(task, narrow, first, first), holds_taken_emails(narrow, first, matches)
-  claim holds_taken_emails(task, first, matches)
+proof fn same_emails_are_taken(task: Task, narrow: Task, holds_kept: [Match], taken_held: [Match]) {
+  require take_alike(task, narrow, holds_kept, holds_kept),
+    holds_taken_emails(narrow, holds_kept, taken_held)
+  claim holds_taken_emails(task, holds_kept, taken_held)
 
   prove every id: Int {
-    moves(narrow, first, matches, id) == moves(task, first, matches, id)
+    moves(narrow, holds_kept, taken_held, id) == moves(task, holds_kept, taken_held, id)
   }
 
   prove every group: List<Entry> {
-    if is_free(task, first, group) { is_free(narrow, first, group) }
+    if is_free(task, holds_kept, group) { is_free(narrow, holds_kept, group) }
   }
 }
 
-proof fn same_groups_pass(task: Task, narrow: Task, plain: [Match], first: [Match]) {
-  require take_alike(task, narrow, plain, first)
+proof fn same_groups_pass(task: Task, narrow: Task, matched: [Match], holds_kept: [Match]) {
+  require take_alike(task, narrow, matched, holds_kept)
   claim every row: Entry {
-    would_pass(narrow, plain, first, row) == would_pass(task, plain, first, row)
+    would_pass(narrow, matched, holds_kept, row) == would_pass(task, matched, holds_kept, row)
   }
 
   prove every group: List<Entry> {
-    could_pass(narrow, plain, first, group) == could_pass(task, plain, first, group)
+    could_pass(narrow, matched, holds_kept, group) == could_pass(task, matched, holds_kept, group)
   }
 }
 
@@ -150,27 +151,27 @@ proof fn trace_is_right_for_everyone(task: Task, seen: Stored, trace: Trace) {
 
   spec narrow = narrowed(task, seen)
   narrowed_task_is_valid(task, seen)
-  prove every at, row in task.rows { task.is_right_match(row, trace.plain[at]) } by {
-    match_is_right_for_everyone(task, seen, row, trace.plain[at])
+  prove every at, row in task.rows { task.is_right_match(row, trace.matched[at]) } by {
+    match_is_right_for_everyone(task, seen, row, trace.matched[at])
   }
 
-  right_matches_fit(narrow, trace.plain)
+  right_matches_fit(narrow, trace.matched)
   doubtful_matches_fit(narrow, trace)
-  prove holds_taken_emails(task, trace.first, trace.matches) by {
-    emails_are_taken_alike(task, seen, trace.first, trace.first)
-    same_emails_are_taken(task, narrow, trace.first, trace.matches)
+  prove holds_taken_emails(task, trace.holds_kept, trace.taken_held) by {
+    emails_are_taken_alike(task, seen, trace.holds_kept, trace.holds_kept)
+    same_emails_are_taken(task, narrow, trace.holds_kept, trace.taken_held)
   }
 
   prove every row: Entry {
     every id: Int { is_hidden(narrow, row, id) == is_hidden(task, row, id) }
   }
 
-  prove has_hidden_doubts(task, trace.plain, trace.first) by {
-    emails_are_taken_alike(task, seen, trace.plain, trace.first)
-    same_groups_pass(task, narrow, trace.plain, trace.first)
+  prove has_hidden_doubts(task, trace.matched, trace.holds_kept) by {
+    emails_are_taken_alike(task, seen, trace.matched, trace.holds_kept)
+    same_groups_pass(task, narrow, trace.matched, trace.holds_kept)
   }
 
-  same_holds_last(task, seen, trace.wary, trace.first)
+  same_holds_last(task, seen, trace.hidden_held, trace.holds_kept)
 }
 
 proof fn changes_are_right_for_everyone(
@@ -208,7 +209,7 @@ proof fn plan_is_right_for_everyone(
 
   held_matches_fit(narrowed(task, seen), trace)
   trace_is_right_for_everyone(task, seen, trace)
-  changes_are_right_for_everyone(task, seen, trace.matches, now, planned.changes)
+  changes_are_right_for_everyone(task, seen, trace.taken_held, now, planned.changes)
 }
 
 proof fn planning_is_right(task: Task, seen: Stored, now: Moment, planned: Plan) {

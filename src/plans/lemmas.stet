@@ -1,14 +1,14 @@
 // Steps toward the claims on `plan`.
 part of plans
 
-proof fn right_matches_fit(task: Task, plain: [Match]) {
-  require task.is_valid(), are_right_matches(task, plain)
-  claim follow_names(task, plain)
+proof fn right_matches_fit(task: Task, matched: [Match]) {
+  require task.is_valid(), are_right_matches(task, matched)
+  claim follow_names(task, matched)
 }
 
 proof fn held_matches_fit(task: Task, trace: Trace) {
   require task.is_valid(), are_settled(task, trace)
-  claim fit_together(task, trace.matches)
+  claim fit_together(task, trace.taken_held)
 
   doubtful_matches_fit(task, trace)
 }
@@ -20,17 +20,17 @@ spec fn is_outcome(task: Task, now: Moment, trace: Trace, after: Stored) -> Bool
 
   task.is_valid()
     and are_settled(task, trace)
-    and only_holds_more(task, trace.plain, trace.first)
-    and fit_together(task, trace.first)
-    and fit_together(task, trace.matches)
+    and only_holds_more(task, trace.matched, trace.holds_kept)
+    and fit_together(task, trace.holds_kept)
+    and fit_together(task, trace.taken_held)
     and (every person_id, person in task.people {
       after.people.get(person_id) is some(later)
         and listing_in(later, other_list(task.roster))
           == listing_in(person, other_list(task.roster))
-        and listing_in(later, task.roster) == listing_after(task, trace.matches, now, person_id)
+        and listing_in(later, task.roster) == listing_after(task, trace.taken_held, now, person_id)
     })
     and (every at, row in task.rows {
-      if trace.matches[at] is :newcomer {
+      if trace.taken_held[at] is :newcomer {
         any person_id, person in after.people {
           not task.people.has(person_id) and current_entry(person, task.roster) == row
         }
@@ -40,7 +40,7 @@ spec fn is_outcome(task: Task, now: Moment, trace: Trace, after: Stored) -> Bool
       if not task.people.has(person_id) {
         listing_in(person, other_list(task.roster)) is none
           and (any at, row in task.rows {
-            trace.matches[at] is :newcomer and current_entry(person, task.roster) == row
+            trace.taken_held[at] is :newcomer and current_entry(person, task.roster) == row
           })
           and every other_id, other in after.people {
             if not task.people.has(other_id)
@@ -52,7 +52,7 @@ spec fn is_outcome(task: Task, now: Moment, trace: Trace, after: Stored) -> Bool
     })
     and are_held_once(after.held)
     and every hold: Hold {
-      after.held.has(hold) == is_waiting(task, trace.matches, hold)
+      after.held.has(hold) == is_waiting(task, trace.taken_held, hold)
     }
 }
 
@@ -111,7 +111,7 @@ spec fn follows_matches(task: Task, matches: [Match], after: Stored) -> Bool {
 
 proof fn people_follow_matches(task: Task, now: Moment, trace: Trace, after: Stored) {
   require is_outcome(task, now, trace, after)
-  claim follows_matches(task, trace.matches, after)
+  claim follows_matches(task, trace.taken_held, after)
 }
 
 // Whoever has a row's id afterward had it before, or was given that row.
@@ -127,12 +127,12 @@ proof fn id_comes_from_row(
   require after.people.get(person_id) is some(later)
     and has_id(later, task.roster, task.rows[at].id)
   claim if task.people.get(person_id) is some(person) {
-    trace.matches[at] == :person(person_id)
+    trace.taken_held[at] == :person(person_id)
       or (has_id(person, task.roster, task.rows[at].id)
         and task.names(task.rows[at], person_id)
-        and trace.first[at] == :person(person_id))
+        and trace.holds_kept[at] == :person(person_id))
   } else {
-    trace.matches[at] is :newcomer
+    trace.taken_held[at] is :newcomer
   }
 
   people_follow_matches(task, now, trace, after)
@@ -140,12 +140,12 @@ proof fn id_comes_from_row(
 
 proof fn row_is_applied(task: Task, now: Moment, trace: Trace, after: Stored, at: Int) {
   require is_outcome(task, now, trace, after), 0 <= at < task.rows.size
-  claim if trace.matches[at] is :person(person_id) {
+  claim if trace.taken_held[at] is :person(person_id) {
     after.people.get(person_id) is some(later)
       and current_entry(later, task.roster) == task.rows[at]
   }
 
-  claim if trace.matches[at] is not :held(_, _) { is_applied(after, task.roster, task.rows[at]) }
+  claim if trace.taken_held[at] is not :held(_, _) { is_applied(after, task.roster, task.rows[at]) }
 }
 
 proof fn rows_are_kept(task: Task, now: Moment, trace: Trace, after: Stored) {
@@ -154,29 +154,29 @@ proof fn rows_are_kept(task: Task, now: Moment, trace: Trace, after: Stored) {
 
   people_follow_matches(task, now, trace, after)
   prove every at, row in task.rows {
-    (trace.matches[at] is :held(_, _)) == any hold in after.held { hold.entry == row }
+    (trace.taken_held[at] is :held(_, _)) == any hold in after.held { hold.entry == row }
   } by {
-    if trace.matches[at] is :held(doubt, candidates) {
-      prove is_waiting(task, trace.matches, Hold { entry: row, doubt, candidates })
+    if trace.taken_held[at] is :held(doubt, candidates) {
+      prove is_waiting(task, trace.taken_held, Hold { entry: row, doubt, candidates })
     }
   }
 
   prove every at, row in task.rows {
-    if trace.matches[at] is not :held(_, _) { is_applied(after, task.roster, row) }
+    if trace.taken_held[at] is not :held(_, _) { is_applied(after, task.roster, row) }
   } by {
     row_is_applied(task, now, trace, after, at)
   }
 
   prove every at, row in task.rows {
     every person_id, person in after.people {
-      if current_entry(person, task.roster) == row { trace.matches[at] is not :held(_, _) }
+      if current_entry(person, task.roster) == row { trace.taken_held[at] is not :held(_, _) }
     }
   } by {
     id_comes_from_row(task, now, trace, after, at, person_id)
   }
 
   prove every at, row in task.rows {
-    if trace.matches[at] is :held(doubt, candidates) {
+    if trace.taken_held[at] is :held(doubt, candidates) {
       after.held.has(Hold { entry: row, doubt, candidates })
     }
   }
@@ -191,9 +191,9 @@ proof fn outcome_has_unique_ids(task: Task, now: Moment, trace: Trace, after: St
     every person_id, later in after.people {
       if has_id(later, task.roster, row.id) {
         if task.people.has(person_id) {
-          trace.first[at] == :person(person_id)
+          trace.holds_kept[at] == :person(person_id)
         } else {
-          trace.first[at] is :newcomer and current_entry(later, task.roster) == row
+          trace.holds_kept[at] is :newcomer and current_entry(later, task.roster) == row
         }
       }
     }
@@ -225,9 +225,9 @@ proof fn identities_are_kept(task: Task, now: Moment, trace: Trace, after: Store
       }
     }
   } by {
-    prove task.names(row, person_id) and is_about(trace.matches[at], person_id)
-    if trace.matches[at] is :held(doubt, candidates) {
-      prove is_waiting(task, trace.matches, Hold { entry: row, doubt, candidates })
+    prove task.names(row, person_id) and is_about(trace.taken_held[at], person_id)
+    if trace.taken_held[at] is :held(doubt, candidates) {
+      prove is_waiting(task, trace.taken_held, Hold { entry: row, doubt, candidates })
     }
   }
 
@@ -241,16 +241,18 @@ proof fn identities_are_kept(task: Task, now: Moment, trace: Trace, after: Store
 }
 
 proof fn new_persons_hold_is_over(task: Task, trace: Trace, at: Int, hold: Hold, person_id: Int) {
-  require holds_doubtful_rows(task, trace), trace.held.has(hold), trace.first.get(at) == :newcomer
+  require holds_doubtful_rows(task, trace),
+    trace.held.has(hold),
+    trace.holds_kept.get(at) == :newcomer
   require task.rows.get(at) is some(row)
     and row.id == hold.entry.id
     and row.email == hold.entry.email
     and not task.is_decided(row)
   require hold.candidates.has(person_id), task.people.has(person_id)
-  claim trace.first.has(:person(person_id))
+  claim trace.holds_kept.has(:person(person_id))
 
   // The hold would have lasted if this candidate were left.
-  prove not candidates_left(task, trace.wary, hold).has(person_id)
+  prove not candidates_left(task, trace.hidden_held, hold).has(person_id)
 }
 
 // A row that's matched by its email takes none, unless it's a hidden match.
@@ -264,7 +266,7 @@ proof fn matched_person_has_the_id(
 ) {
   require is_outcome(task, now, trace, after),
     0 <= at < task.rows.size,
-    trace.first.get(at) == :person(person_id)
+    trace.holds_kept.get(at) == :person(person_id)
   claim after.people.get(person_id) is some(later) and has_id(later, task.roster, task.rows[at].id)
 
   spec row = task.rows[at]
@@ -275,7 +277,7 @@ proof fn matched_person_has_the_id(
     prove not takes_email(task, row, :person(person_id))
   }
 
-  prove is_about(trace.matches[at], person_id)
+  prove is_about(trace.taken_held[at], person_id)
 }
 
 proof fn holds_are_kept(task: Task, now: Moment, trace: Trace, after: Stored) {
@@ -288,7 +290,7 @@ proof fn holds_are_kept(task: Task, now: Moment, trace: Trace, after: Stored) {
         if row.id == hold.entry.id
             and row.email == hold.entry.email
             and not task.is_decided(row)
-            and trace.first[at] is :newcomer
+            and trace.holds_kept[at] is :newcomer
             and task.people.has(person_id) {
           has_another_row(task, after, row, person_id)
         }
@@ -296,7 +298,7 @@ proof fn holds_are_kept(task: Task, now: Moment, trace: Trace, after: Stored) {
     }
   } by {
     new_persons_hold_is_over(task, trace, at, hold, person_id)
-    if trace.first.find(:person(person_id)) is some(own) {
+    if trace.holds_kept.find(:person(person_id)) is some(own) {
       matched_person_has_the_id(task, now, trace, after, own, person_id)
     }
   }
@@ -308,11 +310,11 @@ proof fn decided_row_is_applied(task: Task, now: Moment, trace: Trace, after: St
 
   if task.rows.find(row) is some(at) {
     row_is_applied(task, now, trace, after, at)
-    prove trace.matches[at] == trace.first[at]
+    prove trace.taken_held[at] == trace.holds_kept[at]
     if task.decision?.person_id is some(chosen) {
-      prove task.names(row, chosen) and trace.matches[at] == :person(chosen)
+      prove task.names(row, chosen) and trace.taken_held[at] == :person(chosen)
     } else {
-      prove trace.matches[at] is :newcomer
+      prove trace.taken_held[at] is :newcomer
     }
   }
 }
@@ -320,13 +322,13 @@ proof fn decided_row_is_applied(task: Task, now: Moment, trace: Trace, after: St
 // ## Emails
 
 // Any row that's about someone tells their standing email.
-proof fn standing_email_by_row(task: Task, first: [Match], at: Int, person_id: Int) {
+proof fn standing_email_by_row(task: Task, holds_kept: [Match], at: Int, person_id: Int) {
   require task.is_valid(),
-    fit_together(task, first),
-    0 <= at < first.size,
-    is_about(first[at], person_id)
+    fit_together(task, holds_kept),
+    0 <= at < holds_kept.size,
+    is_about(holds_kept[at], person_id)
   claim task.people.get(person_id) is some(person)
-    and standing_email(task, first, person_id)
+    and standing_email(task, holds_kept, person_id)
       == if task.is_decided(task.rows[at]) {
         email_with(person, task.roster, task.rows[at].email)
       } else {
@@ -343,23 +345,23 @@ proof fn shows_standing_email(
   person_id: Int,
 ) {
   require is_outcome(task, now, trace, after), task.people.has(person_id)
-  require not moves(task, trace.first, trace.matches, person_id)
+  require not moves(task, trace.holds_kept, trace.taken_held, person_id)
   claim after.people.get(person_id) is some(later)
-    and active_email(later) == standing_email(task, trace.first, person_id)
+    and active_email(later) == standing_email(task, trace.holds_kept, person_id)
 
   people_follow_matches(task, now, trace, after)
 
-  if trace.first.find_where(found => is_about(found, person_id)) is some(at) {
-    standing_email_by_row(task, trace.first, at, person_id)
-    prove is_about(trace.matches[at], person_id)
+  if trace.holds_kept.find_where(found => is_about(found, person_id)) is some(at) {
+    standing_email_by_row(task, trace.holds_kept, at, person_id)
+    prove is_about(trace.taken_held[at], person_id)
   }
 }
 
 // The row at `at` takes an email, and was applied to this person.
 spec fn has_taken(task: Task, trace: Trace, after: Stored, at: Int, person_id: Int) -> Bool {
   task.rows.get(at) is some(row)
-    and trace.first.get(at) is some(found)
-    and trace.matches.get(at) == found
+    and trace.holds_kept.get(at) is some(found)
+    and trace.taken_held.get(at) == found
     and takes_email(task, row, found)
     and after.people.get(person_id) is some(later)
     and current_entry(later, task.roster) == row
@@ -383,14 +385,14 @@ proof fn email_is_standing_or_taken(
       and active_email(later) == row.email
       and not task.people.has(person_id))
     or (task.people.has(person_id)
-      and not moves(task, trace.first, trace.matches, person_id)
-      and active_email(later) == standing_email(task, trace.first, person_id))
+      and not moves(task, trace.holds_kept, trace.taken_held, person_id)
+      and active_email(later) == standing_email(task, trace.holds_kept, person_id))
 
-  if moves(task, trace.first, trace.matches, person_id) {
+  if moves(task, trace.holds_kept, trace.taken_held, person_id) {
     prove every at, row in task.rows {
-      if trace.first[at] == :person(person_id)
-          and trace.matches[at] == trace.first[at]
-          and takes_email(task, row, trace.first[at]) {
+      if trace.holds_kept[at] == :person(person_id)
+          and trace.taken_held[at] == trace.holds_kept[at]
+          and takes_email(task, row, trace.holds_kept[at]) {
         has_taken(task, trace, after, at, person_id)
       }
     }
@@ -400,12 +402,12 @@ proof fn email_is_standing_or_taken(
 }
 
 // A standing email is one that its person had, or one that the administrator accepted.
-proof fn standing_email_is_old(task: Task, first: [Match], person_id: Int) {
-  require task.is_valid(), fit_together(task, first)
-  claim if standing_email(task, first, person_id) is some(email) {
+proof fn standing_email_is_old(task: Task, holds_kept: [Match], person_id: Int) {
+  require task.is_valid(), fit_together(task, holds_kept)
+  claim if standing_email(task, holds_kept, person_id) is some(email) {
     task.people.get(person_id) is some(person)
       and (has_email(person, email) or any at, row in task.rows {
-        task.is_decided(row) and row.email == email and first[at] == :person(person_id)
+        task.is_decided(row) and row.email == email and holds_kept[at] == :person(person_id)
       })
   }
 }
@@ -449,7 +451,7 @@ proof fn new_emails_are_unshared(task: Task, now: Moment, trace: Trace, after: S
     }
 
     prove every at, row in task.rows {
-      if task.is_decided(row) and trace.first[at] == :person(person_id) {
+      if task.is_decided(row) and trace.holds_kept[at] == :person(person_id) {
         current_entry(later, task.roster) == row
       }
     } by {
@@ -460,29 +462,29 @@ proof fn new_emails_are_unshared(task: Task, now: Moment, trace: Trace, after: S
 
 proof fn swapped_email_is_given_up(
   task: Task,
-  first: [Match],
+  holds_kept: [Match],
   group: [Entry],
   at: Int,
   person_id: Int,
 ) {
-  require task.is_valid(), follow_names(task, first), only_swaps(task, group)
-  require 0 <= at < first.size,
+  require task.is_valid(), follow_names(task, holds_kept), only_swaps(task, group)
+  require 0 <= at < holds_kept.size,
     group.has(task.rows[at]),
-    takes_email(task, task.rows[at], first[at])
-  require standing_email(task, first, person_id) == task.rows[at].email
+    takes_email(task, task.rows[at], holds_kept[at])
+  require standing_email(task, holds_kept, person_id) == task.rows[at].email
   claim any giver, other in task.rows {
     group.has(other)
-      and first.get(giver) == :person(person_id)
+      and holds_kept.get(giver) == :person(person_id)
       and takes_email(task, other, :person(person_id))
   }
 
-  standing_email_is_old(task, first, person_id)
+  standing_email_is_old(task, holds_kept, person_id)
   spec person = task.people[person_id]
 
   // Their own row has another email, so it gives this one up.
   prove every giver, own in task.rows {
     if group.has(own) and has_id(person, task.roster, own.id) {
-      first[giver] == :person(person_id) and takes_email(task, own, :person(person_id))
+      holds_kept[giver] == :person(person_id) and takes_email(task, own, :person(person_id))
     }
   }
 }
@@ -491,25 +493,25 @@ proof fn swaps_are_free(task: Task, now: Moment, trace: Trace, after: Stored, gr
   require is_outcome(task, now, trace, after), only_swaps(task, group)
   claim are_applied_by_id(task, after, group)
 
-  right_matches_fit(task, trace.plain)
-  prove follow_names(task, trace.first)
+  right_matches_fit(task, trace.matched)
+  prove follow_names(task, trace.holds_kept)
   prove every at, row in task.rows {
     every person_id: Int {
       if group.has(row)
-          and takes_email(task, row, trace.first[at])
-          and standing_email(task, trace.first, person_id) == row.email {
+          and takes_email(task, row, trace.holds_kept[at])
+          and standing_email(task, trace.holds_kept, person_id) == row.email {
         any giver, other in task.rows {
           group.has(other)
-            and trace.first.get(giver) == :person(person_id)
+            and trace.holds_kept.get(giver) == :person(person_id)
             and takes_email(task, other, :person(person_id))
         }
       }
     }
   } by {
-    swapped_email_is_given_up(task, trace.first, group, at, person_id)
+    swapped_email_is_given_up(task, trace.holds_kept, group, at, person_id)
   }
 
-  prove is_free(task, trace.first, group)
+  prove is_free(task, trace.holds_kept, group)
   prove every at, row in task.rows {
     every person_id, person in task.people {
       if group.has(row) and has_id(person, task.roster, row.id) {
@@ -517,7 +519,7 @@ proof fn swaps_are_free(task: Task, now: Moment, trace: Trace, after: Stored, gr
       }
     }
   } by {
-    prove task.names(row, person_id) and trace.matches[at] == trace.first[at]
+    prove task.names(row, person_id) and trace.taken_held[at] == trace.holds_kept[at]
     row_is_applied(task, now, trace, after, at)
   }
 }
@@ -541,7 +543,7 @@ proof fn held_rows_person_is_unchanged(
   person_id: Int,
 ) {
   require is_outcome(task, now, trace, after), 0 <= at < task.rows.size
-  require trace.matches.get(at) is some(:held(_, _))
+  require trace.taken_held.get(at) is some(:held(_, _))
   require after.people.get(person_id) is some(later)
     and has_id(later, task.roster, task.rows[at].id)
   claim task.people.get(person_id) is some(person)
@@ -558,7 +560,7 @@ proof fn threat_was_one_before(task: Task, seen: Stored, now: Moment, after: Sto
     every at, row in task.rows {
       every person_id, later in after.people {
         if is_outcome(task, now, trace, after)
-            and trace.matches.get(at) is some(found)
+            and trace.taken_held.get(at) is some(found)
             and is_hold_for(row, found, hold)
             and has_id(later, task.roster, row.id) {
           task.people.get(person_id) is some(person)
@@ -595,7 +597,7 @@ proof fn candidates_have_no_row(task: Task, now: Moment, trace: Trace, after: St
       }
     }
   } by {
-    prove is_waiting(task, trace.matches, hold)
+    prove is_waiting(task, trace.taken_held, hold)
     if hold.candidates.has(person_id) and current_entry(person, task.roster) == row {
       prove is_applied(after, task.roster, row)
 

@@ -15,13 +15,13 @@ spec fn Repeat.second(self) -> Task { repeat_of(@task, @after, @again) }
 spec fn Repeat.is_valid(self) -> Bool {
   is_outcome(@task, @now, @trace, @after)
     and are_same_rows(@task.rows, @again)
-    and @trace.first.size == @task.rows.size
-    and @trace.matches.size == @task.rows.size
+    and @trace.holds_kept.size == @task.rows.size
+    and @trace.taken_held.size == @task.rows.size
     and has_unique_ids(@after.people, @task.roster)
 }
 
 spec fn Repeat.was_held(self, at: Int) -> Bool {
-  0 <= at < @task.rows.size and @trace.matches.get(at) is some(found) and found is :held(_, _)
+  0 <= at < @task.rows.size and @trace.taken_held.get(at) is some(found) and found is :held(_, _)
 }
 
 // ## Matching by id and email
@@ -53,7 +53,7 @@ proof fn pointing_is_about(
   require is_outcome(task, now, trace, after),
     0 <= at < task.rows.size,
     task.points_to(task.rows[at], person_id)
-  claim is_about(trace.first[at], person_id) and is_about(trace.matches[at], person_id)
+  claim is_about(trace.holds_kept[at], person_id) and is_about(trace.taken_held[at], person_id)
 }
 
 // Someone whom a held row points to is left as they were.
@@ -135,7 +135,7 @@ proof fn held_row_matches_the_same(run: Repeat, at: Int) {
   require run.is_valid(), run.was_held(at)
 
   spec row = run.task.rows[at]
-  claim run.second().is_right_match(row, run.trace.plain[at])
+  claim run.second().is_right_match(row, run.trace.matched[at])
 
   held_row_names_the_same(run, at)
   prove every person_id: Int {
@@ -179,7 +179,7 @@ proof fn only_one_match_is_right(task: Task, row: Entry, found: Match, other: Ma
 spec fn Repeat.is_matched_again(self, at: Int, found: Match) -> Bool {
   row = @task.rows.get(at) else return false
   if @was_held(at) {
-    @trace.plain.get(at) == found
+    @trace.matched.get(at) == found
       and takes_email(@second(), row, found) == takes_email(@task, row, found)
       and if found is :person(id) { is_hidden(@second(), row, id) == is_hidden(@task, row, id) }
   } else {
@@ -199,10 +199,10 @@ proof fn row_is_matched_again(run: Repeat, at: Int, found: Match) {
   spec row = run.task.rows[at]
   if run.was_held(at) {
     held_row_matches_the_same(run, at)
-    only_one_match_is_right(run.second(), row, found, run.trace.plain[at])
+    only_one_match_is_right(run.second(), row, found, run.trace.matched[at])
     if found is :person(person_id) {
       people_follow_matches(run.task, run.now, run.trace, run.after)
-      prove is_about(run.trace.matches[at], person_id) and not run.task.is_decided(row)
+      prove is_about(run.trace.taken_held[at], person_id) and not run.task.is_decided(row)
     }
   } else {
     row_is_applied(run.task, run.now, run.trace, run.after, at)
@@ -220,10 +220,10 @@ spec fn Repeat.is_matched_by(self, second: Trace) -> Bool {
   @is_valid()
     and second.held == @after.held
     and holds_doubtful_rows(@second(), second)
-    and only_holds_more(@second(), second.plain, second.first)
+    and only_holds_more(@second(), second.matched, second.holds_kept)
     and every at, row in @task.rows {
       every place, same in @again {
-        if same == row { @is_matched_again(at, second.plain[place]) }
+        if same == row { @is_matched_again(at, second.matched[place]) }
       }
     }
 }
@@ -231,52 +231,59 @@ spec fn Repeat.is_matched_by(self, second: Trace) -> Bool {
 proof fn candidate_is_still_unmatched(run: Repeat, second: Trace, person_id: Int) {
   require run.is_matched_by(second),
     run.task.people.has(person_id),
-    not run.trace.wary.has(:person(person_id))
-  claim run.after.people.has(person_id) and not second.wary.has(:person(person_id))
+    not run.trace.hidden_held.has(:person(person_id))
+  claim run.after.people.has(person_id) and not second.hidden_held.has(:person(person_id))
 
-  if second.wary.find(:person(person_id)) is some(place) {
-    prove holds_hidden_matches(run.second(), second.plain, second.wary)
-    kept_rows_were_new(run.task, run.trace.held, run.trace.wary, run.trace.first)
+  if second.hidden_held.find(:person(person_id)) is some(place) {
+    prove holds_hidden_matches(run.second(), second.matched, second.hidden_held)
+    kept_rows_were_new(run.task, run.trace.held, run.trace.hidden_held, run.trace.holds_kept)
     spec at = run.origin_of(place)
     prove run.is_matched_again(at, :person(person_id))
     if not run.was_held(at) {
       id_comes_from_row(run.task, run.now, run.trace, run.after, at, person_id)
     }
 
-    prove run.trace.first[at] == :person(person_id)
+    prove run.trace.holds_kept[at] == :person(person_id)
   }
 }
 
 // A held row that points to nobody finds its own hold, and all of that hold's candidates are left.
 proof fn hold_lasts_again(run: Repeat, second: Trace, at: Int, place: Int) {
-  require run.is_matched_by(second), run.was_held(at), run.trace.plain.get(at) == :newcomer
+  require run.is_matched_by(second), run.was_held(at), run.trace.matched.get(at) == :newcomer
   require 0 <= place < run.again.size, run.again[place] == run.task.rows[at]
-  claim second.first[place] == run.trace.first[at]
+  claim second.holds_kept[place] == run.trace.holds_kept[at]
 
   spec row = run.task.rows[at]
-  prove holds_hidden_matches(run.second(), second.plain, second.wary)
-  prove second.wary[place] is :newcomer
-  prove keeps_holds(run.second(), run.after.held, second.wary, second.first)
+  prove holds_hidden_matches(run.second(), second.matched, second.hidden_held)
+  prove second.hidden_held[place] is :newcomer
+  prove keeps_holds(run.second(), run.after.held, second.hidden_held, second.holds_kept)
   prove every hold in run.after.held {
-    if hold.entry.id == row.id { is_hold_for(row, run.trace.matches[at], hold) }
+    if hold.entry.id == row.id { is_hold_for(row, run.trace.taken_held[at], hold) }
   } by {
-    prove is_waiting(run.task, run.trace.matches, hold)
+    prove is_waiting(run.task, run.trace.taken_held, hold)
   }
 
-  if run.trace.first[at] is :held(doubt, candidates) {
+  if run.trace.holds_kept[at] is :held(doubt, candidates) {
     spec hold = Hold { entry: row, doubt, candidates }
-    prove is_waiting(run.task, run.trace.matches, hold) and run.after.held.has(hold)
-    prove holds_hidden_matches(run.task, run.trace.plain, run.trace.wary)
-    kept_rows_were_new(run.task, run.trace.held, run.trace.wary, run.trace.first)
+    prove is_waiting(run.task, run.trace.taken_held, hold) and run.after.held.has(hold)
+    prove holds_hidden_matches(run.task, run.trace.matched, run.trace.hidden_held)
+    kept_rows_were_new(run.task, run.trace.held, run.trace.hidden_held, run.trace.holds_kept)
     prove every id in candidates {
-      run.after.people.has(id) and not second.wary.has(:person(id))
+      run.after.people.has(id) and not second.hidden_held.has(:person(id))
     } by {
       candidate_is_still_unmatched(run, second, id)
     }
 
-    whole_hold_lasts(run.second(), run.after.held, second.wary, second.first, place, hold)
+    whole_hold_lasts(
+      run.second(),
+      run.after.held,
+      second.hidden_held,
+      second.holds_kept,
+      place,
+      hold,
+    )
   } else {
-    prove every hold in run.after.held { not lasts(run.second(), second.wary, place, hold) }
+    prove every hold in run.after.held { not lasts(run.second(), second.hidden_held, place, hold) }
   }
 }
 
@@ -284,7 +291,7 @@ proof fn hold_lasts_again(run: Repeat, second: Trace, at: Int, place: Int) {
 spec fn Repeat.is_met_again(self, at: Int, found: Match) -> Bool {
   row = @task.rows.get(at) else return false
   if @was_held(at) {
-    @trace.first.get(at) is some(earlier)
+    @trace.holds_kept.get(at) is some(earlier)
       and differ_only_in_doubt(earlier, found)
       and takes_email(@second(), row, found) == takes_email(@task, row, found)
   } else {
@@ -302,12 +309,12 @@ spec fn differ_only_in_doubt(found: Match, other: Match) -> Bool {
 proof fn row_is_met_again(run: Repeat, second: Trace, at: Int, place: Int) {
   require run.is_matched_by(second), 0 <= at < run.task.rows.size, 0 <= place < run.again.size
   require run.again[place] == run.task.rows[at]
-  claim run.is_met_again(at, second.first[place])
+  claim run.is_met_again(at, second.holds_kept[place])
 
-  prove run.is_matched_again(at, second.plain[place])
-  prove only_holds_more(run.task, run.trace.plain, run.trace.first)
+  prove run.is_matched_again(at, second.matched[place])
+  prove only_holds_more(run.task, run.trace.matched, run.trace.holds_kept)
 
-  if run.was_held(at) and run.trace.plain[at] is :newcomer {
+  if run.was_held(at) and run.trace.matched[at] is :newcomer {
     hold_lasts_again(run, second, at, place)
   }
 }
@@ -318,14 +325,14 @@ proof fn row_is_met_again(run: Repeat, second: Trace, at: Int, place: Int) {
 spec fn Repeat.is_traced_by(self, second: Trace) -> Bool {
   @is_valid()
     and @second().is_valid()
-    and second.first.size == @again.size
-    and second.matches.size == @again.size
-    and holds_taken_emails(@second(), second.first, second.matches)
-    and fit_together(@second(), second.first)
-    and fit_together(@second(), second.matches)
+    and second.holds_kept.size == @again.size
+    and second.taken_held.size == @again.size
+    and holds_taken_emails(@second(), second.holds_kept, second.taken_held)
+    and fit_together(@second(), second.holds_kept)
+    and fit_together(@second(), second.taken_held)
     and every at, row in @task.rows {
       every place, same in @again {
-        if same == row { @is_met_again(at, second.first[place]) }
+        if same == row { @is_met_again(at, second.holds_kept[place]) }
       }
     }
 }
@@ -338,16 +345,16 @@ proof fn repeat_is_traced(run: Repeat, second: Trace) {
   held_matches_fit(run.second(), second)
   prove every at, row in run.task.rows {
     every place, same in run.again {
-      if same == row { run.is_matched_again(at, second.plain[place]) }
+      if same == row { run.is_matched_again(at, second.matched[place]) }
     }
   } by {
-    row_is_matched_again(run, at, second.plain[place])
+    row_is_matched_again(run, at, second.matched[place])
   }
 
   prove run.is_matched_by(second)
   prove every at, row in run.task.rows {
     every place, same in run.again {
-      if same == row { run.is_met_again(at, second.first[place]) }
+      if same == row { run.is_met_again(at, second.holds_kept[place]) }
     }
   } by {
     row_is_met_again(run, second, at, place)
@@ -377,17 +384,17 @@ spec fn Repeat.origin_of(self, place: Int) -> Int {
 proof fn listed_person_has_a_row(run: Repeat, second: Trace, person_id: Int) {
   require run.is_traced_by(second), run.after.people.has(person_id)
   require current_entry(run.after.people[person_id], run.task.roster) is not none
-  claim any found in second.first { is_about(found, person_id) }
+  claim any found in second.holds_kept { is_about(found, person_id) }
 
   people_follow_matches(run.task, run.now, run.trace, run.after)
   spec entry = current_entry(run.after.people[person_id], run.task.roster)
   prove any at, row in run.task.rows {
-    entry == row or (run.was_held(at) and is_about(run.trace.first[at], person_id))
+    entry == row or (run.was_held(at) and is_about(run.trace.holds_kept[at], person_id))
   }
 
   prove every at, row in run.task.rows {
-    if entry == row or (run.was_held(at) and is_about(run.trace.first[at], person_id)) {
-      is_about(second.first[run.place_of(at)], person_id)
+    if entry == row or (run.was_held(at) and is_about(run.trace.holds_kept[at], person_id)) {
+      is_about(second.holds_kept[run.place_of(at)], person_id)
     }
   } by {
     prove entry != row or run.second().names(run.again[run.place_of(at)], person_id)
@@ -398,7 +405,7 @@ proof fn everyone_stands_as_shown(run: Repeat, second: Trace, person_id: Int) {
   require run.is_traced_by(second), run.after.people.has(person_id)
 
   spec later = run.after.people[person_id]
-  claim standing_email(run.second(), second.first, person_id) == active_email(later)
+  claim standing_email(run.second(), second.holds_kept, person_id) == active_email(later)
 
   if current_entry(later, run.task.roster) is not none {
     listed_person_has_a_row(run, second, person_id)
@@ -408,36 +415,36 @@ proof fn everyone_stands_as_shown(run: Repeat, second: Trace, person_id: Int) {
 // The rows that the second run doesn't hold for their emails.
 spec fn Repeat.are_let_through(self, second: Trace, group: [Entry]) -> Bool {
   every place, row in @again {
-    group.has(row) == (second.matches.get(place) == second.first.get(place))
+    group.has(row) == (second.taken_held.get(place) == second.holds_kept.get(place))
   }
 }
 
 proof fn email_was_given_up(run: Repeat, second: Trace, group: [Entry], at: Int, person_id: Int) {
   require run.is_traced_by(second), run.are_let_through(second, group), 0 <= at < run.task.rows.size
   require group.has(run.task.rows[at]),
-    takes_email(run.task, run.task.rows[at], run.trace.first[at])
-  require standing_email(run.task, run.trace.first, person_id) == run.task.rows[at].email
+    takes_email(run.task, run.task.rows[at], run.trace.holds_kept[at])
+  require standing_email(run.task, run.trace.holds_kept, person_id) == run.task.rows[at].email
   claim any giver, other in run.task.rows {
     group.has(other)
-      and run.trace.first.get(giver) == :person(person_id)
+      and run.trace.holds_kept.get(giver) == :person(person_id)
       and takes_email(run.task, other, :person(person_id))
   }
 
-  if moves(run.task, run.trace.first, run.trace.matches, person_id) {
+  if moves(run.task, run.trace.holds_kept, run.trace.taken_held, person_id) {
     prove every giver, other in run.task.rows {
-      if run.trace.matches[giver] == :person(person_id) { group.has(other) }
+      if run.trace.taken_held[giver] == :person(person_id) { group.has(other) }
     } by {
-      prove run.is_met_again(giver, second.first[run.place_of(giver)])
+      prove run.is_met_again(giver, second.holds_kept[run.place_of(giver)])
     }
   } else {
-    prove run.was_held(at) and run.is_met_again(at, second.first[run.place_of(at)])
+    prove run.was_held(at) and run.is_met_again(at, second.holds_kept[run.place_of(at)])
     shows_standing_email(run.task, run.now, run.trace, run.after, person_id)
     everyone_stands_as_shown(run, second, person_id)
-    prove moves(run.second(), second.first, second.matches, person_id)
+    prove moves(run.second(), second.holds_kept, second.taken_held, person_id)
     prove every place, other in run.again {
-      if second.first[place] == :person(person_id)
-          and takes_email(run.second(), other, second.first[place]) {
-        run.trace.first[run.origin_of(place)] == :person(person_id)
+      if second.holds_kept[place] == :person(person_id)
+          and takes_email(run.second(), other, second.holds_kept[place]) {
+        run.trace.holds_kept[run.origin_of(place)] == :person(person_id)
           and takes_email(run.task, run.task.rows[run.origin_of(place)], :person(person_id))
       }
     }
@@ -447,17 +454,17 @@ proof fn email_was_given_up(run: Repeat, second: Trace, group: [Entry], at: Int,
 proof fn let_through_was_free(run: Repeat, second: Trace, group: List<Entry>) {
   require run.is_traced_by(second), run.are_let_through(second, group)
   claim every at, row in run.task.rows {
-    if group.has(row) { run.trace.matches[at] == run.trace.first[at] }
+    if group.has(row) { run.trace.taken_held[at] == run.trace.holds_kept[at] }
   }
 
   prove every at, row in run.task.rows {
     every person_id: Int {
       if group.has(row)
-          and takes_email(run.task, row, run.trace.first[at])
-          and standing_email(run.task, run.trace.first, person_id) == row.email {
+          and takes_email(run.task, row, run.trace.holds_kept[at])
+          and standing_email(run.task, run.trace.holds_kept, person_id) == row.email {
         any giver, other in run.task.rows {
           group.has(other)
-            and run.trace.first.get(giver) == :person(person_id)
+            and run.trace.holds_kept.get(giver) == :person(person_id)
             and takes_email(run.task, other, :person(person_id))
         }
       }
@@ -466,13 +473,13 @@ proof fn let_through_was_free(run: Repeat, second: Trace, group: List<Entry>) {
     email_was_given_up(run, second, group, at, person_id)
   }
 
-  prove is_free(run.task, run.trace.first, group)
+  prove is_free(run.task, run.trace.holds_kept, group)
 }
 
 // A row that was held is held for the same people, and any other goes to whoever already has it.
 spec fn Repeat.ends_alike(self, at: Int, found: Match) -> Bool {
   if @was_held(at) {
-    return @trace.matches.get(at) is some(earlier) and differ_only_in_doubt(earlier, found)
+    return @trace.taken_held.get(at) is some(earlier) and differ_only_in_doubt(earlier, found)
   }
 
   found is :person(person_id)
@@ -483,18 +490,18 @@ spec fn Repeat.ends_alike(self, at: Int, found: Match) -> Bool {
 proof fn row_ends_alike(run: Repeat, second: Trace, at: Int, place: Int) {
   require run.is_traced_by(second), 0 <= at < run.task.rows.size, 0 <= place < run.again.size
   require run.again[place] == run.task.rows[at]
-  claim run.ends_alike(at, second.matches[place])
-  claim if run.was_held(at) and second.first[place] == run.trace.first[at] {
-    second.matches[place] == run.trace.matches[at]
+  claim run.ends_alike(at, second.taken_held[place])
+  claim if run.was_held(at) and second.holds_kept[place] == run.trace.holds_kept[at] {
+    second.taken_held[place] == run.trace.taken_held[at]
   }
 
   spec group = run.again.filter(row => any i, same in run.again {
-    same == row and second.matches.get(i) == second.first.get(i)
+    same == row and second.taken_held.get(i) == second.holds_kept.get(i)
   })
 
   let_through_was_free(run, second, group)
-  prove run.is_met_again(at, second.first[place])
-  prove (second.matches[place] == second.first[place]) == group.has(run.task.rows[at])
+  prove run.is_met_again(at, second.holds_kept[place])
+  prove (second.taken_held[place] == second.holds_kept[place]) == group.has(run.task.rows[at])
 }
 
 // ## A hidden match's doubt
@@ -504,14 +511,14 @@ proof fn same_people_stand(run: Repeat, second: Trace, at: Int, person_id: Int) 
   require run.is_traced_by(second), run.was_held(at)
 
   spec email = run.task.rows[at].email
-  claim (standing_email(run.second(), second.first, person_id) == email)
-    == (standing_email(run.task, run.trace.first, person_id) == email
-      and not moves(run.task, run.trace.first, run.trace.matches, person_id))
+  claim (standing_email(run.second(), second.holds_kept, person_id) == email)
+    == (standing_email(run.task, run.trace.holds_kept, person_id) == email
+      and not moves(run.task, run.trace.holds_kept, run.trace.taken_held, person_id))
 
   if run.after.people.has(person_id) {
     everyone_stands_as_shown(run, second, person_id)
     if run.task.people.has(person_id)
-        and not moves(run.task, run.trace.first, run.trace.matches, person_id) {
+        and not moves(run.task, run.trace.holds_kept, run.trace.taken_held, person_id) {
       shows_standing_email(run.task, run.now, run.trace, run.after, person_id)
     } else {
       email_is_standing_or_taken(run.task, run.now, run.trace, run.after, person_id)
@@ -521,31 +528,31 @@ proof fn same_people_stand(run: Repeat, second: Trace, at: Int, person_id: Int) 
 }
 
 proof fn giver_gives_again(run: Repeat, second: Trace, group: [Entry], person_id: Int) {
-  require run.is_matched_by(second), has_giver(run.task, run.trace.plain, group, person_id)
-  require not moves(run.task, run.trace.first, run.trace.matches, person_id)
-  claim has_giver(run.second(), second.plain, group, person_id)
+  require run.is_matched_by(second), has_giver(run.task, run.trace.matched, group, person_id)
+  require not moves(run.task, run.trace.holds_kept, run.trace.taken_held, person_id)
+  claim has_giver(run.second(), second.matched, group, person_id)
 
   prove every giver, other in run.task.rows {
     if group.has(other)
-        and run.trace.plain.get(giver) == :person(person_id)
+        and run.trace.matched.get(giver) == :person(person_id)
         and takes_email(run.task, other, :person(person_id)) {
-      has_giver(run.second(), second.plain, group, person_id)
+      has_giver(run.second(), second.matched, group, person_id)
     }
   }
 }
 
 proof fn group_passes_again(run: Repeat, second: Trace, group: [Entry]) {
   require run.is_traced_by(second), run.is_matched_by(second)
-  require could_pass(run.task, run.trace.plain, run.trace.first, group)
-  claim could_pass(run.second(), second.plain, second.first, group)
+  require could_pass(run.task, run.trace.matched, run.trace.holds_kept, group)
+  claim could_pass(run.second(), second.matched, second.holds_kept, group)
 
   prove every place, row in run.again {
     every person_id: Int {
       if group.has(row)
-          and second.plain[place] is :person(_)
-          and takes_email(run.second(), row, second.plain[place])
-          and standing_email(run.second(), second.first, person_id) == row.email {
-        has_giver(run.second(), second.plain, group, person_id)
+          and second.matched[place] is :person(_)
+          and takes_email(run.second(), row, second.matched[place])
+          and standing_email(run.second(), second.holds_kept, person_id) == row.email {
+        has_giver(run.second(), second.matched, group, person_id)
       }
     }
   } by {
@@ -567,31 +574,31 @@ proof fn giver_gave_before(
   person_id: Int,
 ) {
   require run.is_matched_by(second), run.is_widened(group, wider)
-  require moves(run.task, run.trace.first, run.trace.matches, person_id)
-    or has_giver(run.second(), second.plain, group, person_id)
-  claim has_giver(run.task, run.trace.plain, wider, person_id)
+  require moves(run.task, run.trace.holds_kept, run.trace.taken_held, person_id)
+    or has_giver(run.second(), second.matched, group, person_id)
+  claim has_giver(run.task, run.trace.matched, wider, person_id)
 }
 
 proof fn group_passed_before(run: Repeat, second: Trace, group: [Entry], wider: [Entry]) {
   require run.is_traced_by(second), run.is_matched_by(second), run.is_widened(group, wider)
-  require could_pass(run.second(), second.plain, second.first, group)
-  claim could_pass(run.task, run.trace.plain, run.trace.first, wider)
+  require could_pass(run.second(), second.matched, second.holds_kept, group)
+  claim could_pass(run.task, run.trace.matched, run.trace.holds_kept, wider)
 
   prove every at, row in run.task.rows {
     every person_id: Int {
       if wider.has(row)
-          and run.trace.plain.get(at) is some(found)
+          and run.trace.matched.get(at) is some(found)
           and found is :person(_)
           and takes_email(run.task, row, found)
-          and standing_email(run.task, run.trace.first, person_id) == row.email {
-        has_giver(run.task, run.trace.plain, wider, person_id)
+          and standing_email(run.task, run.trace.holds_kept, person_id) == row.email {
+        has_giver(run.task, run.trace.matched, wider, person_id)
       }
     }
   } by {
-    if not moves(run.task, run.trace.first, run.trace.matches, person_id) {
-      prove run.was_held(at) and run.is_matched_again(at, second.plain[run.place_of(at)])
+    if not moves(run.task, run.trace.holds_kept, run.trace.taken_held, person_id) {
+      prove run.was_held(at) and run.is_matched_again(at, second.matched[run.place_of(at)])
       same_people_stand(run, second, at, person_id)
-      prove has_giver(run.second(), second.plain, group, person_id)
+      prove has_giver(run.second(), second.matched, group, person_id)
     }
 
     giver_gave_before(run, second, group, wider, person_id)
@@ -600,8 +607,9 @@ proof fn group_passed_before(run: Repeat, second: Trace, group: [Entry], wider: 
 
 proof fn row_passed_before(run: Repeat, second: Trace, group: List<Entry>, at: Int) {
   require run.is_traced_by(second), run.is_matched_by(second), 0 <= at < run.task.rows.size
-  require could_pass(run.second(), second.plain, second.first, group), group.has(run.task.rows[at])
-  claim would_pass(run.task, run.trace.plain, run.trace.first, run.task.rows[at])
+  require could_pass(run.second(), second.matched, second.holds_kept, group),
+    group.has(run.task.rows[at])
+  claim would_pass(run.task, run.trace.matched, run.trace.holds_kept, run.task.rows[at])
 
   spec wider = run.task.rows.filter(
     row => group.has(row) or any i, same in run.task.rows { same == row and not run.was_held(i) }
@@ -614,18 +622,22 @@ proof fn same_rows_would_pass(run: Repeat, second: Trace, at: Int) {
   require run.is_traced_by(second), run.is_matched_by(second), 0 <= at < run.task.rows.size
 
   spec row = run.task.rows[at]
-  spec passed = would_pass(run.task, run.trace.plain, run.trace.first, row)
-  spec passes = would_pass(run.second(), second.plain, second.first, row)
+  spec passed = would_pass(run.task, run.trace.matched, run.trace.holds_kept, row)
+  spec passes = would_pass(run.second(), second.matched, second.holds_kept, row)
   claim passes == passed
 
   prove every group: List<Entry> {
-    if could_pass(run.task, run.trace.plain, run.trace.first, group) and group.has(row) { passes }
+    if could_pass(run.task, run.trace.matched, run.trace.holds_kept, group) and group.has(row) {
+      passes
+    }
   } by {
     group_passes_again(run, second, group)
   }
 
   prove every group: List<Entry> {
-    if could_pass(run.second(), second.plain, second.first, group) and group.has(row) { passed }
+    if could_pass(run.second(), second.matched, second.holds_kept, group) and group.has(row) {
+      passed
+    }
   } by {
     row_passed_before(run, second, group, at)
   }
@@ -634,14 +646,14 @@ proof fn same_rows_would_pass(run: Repeat, second: Trace, at: Int) {
 proof fn row_has_the_same_doubt(run: Repeat, second: Trace, at: Int, place: Int) {
   require run.is_traced_by(second), run.is_matched_by(second), run.was_held(at)
   require 0 <= place < run.again.size, run.again[place] == run.task.rows[at]
-  claim second.first[place] == run.trace.first[at]
+  claim second.holds_kept[place] == run.trace.holds_kept[at]
 
-  prove run.is_matched_again(at, second.plain[place])
-  prove only_holds_more(run.task, run.trace.plain, run.trace.first)
+  prove run.is_matched_again(at, second.matched[place])
+  prove only_holds_more(run.task, run.trace.matched, run.trace.holds_kept)
 
-  if run.trace.plain[at] is :newcomer {
+  if run.trace.matched[at] is :newcomer {
     hold_lasts_again(run, second, at, place)
-  } else if run.trace.plain[at] is :person(id) and is_hidden(run.task, run.task.rows[at], id) {
+  } else if run.trace.matched[at] is :person(id) and is_hidden(run.task, run.task.rows[at], id) {
     same_rows_would_pass(run, second, at)
     hidden_row_is_held(run.task, run.trace, at, id)
     hidden_row_is_held(run.second(), second, place, id)
@@ -654,10 +666,10 @@ proof fn nobody_changes(run: Repeat, second: Trace, later: Moment, person_id: In
   require run.is_traced_by(second), run.after.people.has(person_id)
 
   spec person = run.after.people[person_id]
-  claim listing_after(run.second(), second.matches, later, person_id)
+  claim listing_after(run.second(), second.taken_held, later, person_id)
     == listing_in(person, run.task.roster)
 
-  if second.matches.find_where(found => is_about(found, person_id)) is some(place) {
+  if second.taken_held.find_where(found => is_about(found, person_id)) is some(place) {
     row_ends_alike(run, second, run.origin_of(place), place)
   } else if current_entry(person, run.task.roster) is not none {
     listed_person_has_a_row(run, second, person_id)
@@ -666,11 +678,11 @@ proof fn nobody_changes(run: Repeat, second: Trace, later: Moment, person_id: In
 
 proof fn same_rows_wait(run: Repeat, second: Trace, hold: Hold) {
   require run.is_traced_by(second), run.is_matched_by(second)
-  claim is_waiting(run.second(), second.matches, hold) == run.after.held.has(hold)
+  claim is_waiting(run.second(), second.taken_held, hold) == run.after.held.has(hold)
 
   prove every at, row in run.task.rows {
-    is_hold_for(row, run.trace.matches[at], hold)
-      == is_hold_for(run.again[run.place_of(at)], second.matches[run.place_of(at)], hold)
+    is_hold_for(row, run.trace.taken_held[at], hold)
+      == is_hold_for(run.again[run.place_of(at)], second.taken_held[run.place_of(at)], hold)
   } by {
     row_ends_alike(run, second, at, run.place_of(at))
     if run.was_held(at) { row_has_the_same_doubt(run, second, at, run.place_of(at)) }
@@ -684,12 +696,12 @@ proof fn traced_repeat_is_empty(run: Repeat, second: Trace, later: Moment, plann
   claim is_empty(planned)
 
   repeat_is_traced(run, second)
-  prove every place in 0..run.again.size { second.matches[place] is not :newcomer } by {
+  prove every place in 0..run.again.size { second.taken_held[place] is not :newcomer } by {
     row_ends_alike(run, second, run.origin_of(place), place)
   }
 
   prove every hold: Hold {
-    is_waiting(run.second(), second.matches, hold) == run.after.held.has(hold)
+    is_waiting(run.second(), second.taken_held, hold) == run.after.held.has(hold)
   } by {
     same_rows_wait(run, second, hold)
   }
@@ -698,7 +710,7 @@ proof fn traced_repeat_is_empty(run: Repeat, second: Trace, later: Moment, plann
   if planned.opened_holds.first() is some(hold) { prove not planned.opened_holds.has(hold) }
   if planned.closed_holds.first() is some(id) { prove not planned.closed_holds.has(id) }
   if planned.changes.first() is some(change) {
-    prove is_right_change(run.second(), second.matches, later, change)
+    prove is_right_change(run.second(), second.taken_held, later, change)
     nobody_changes(run, second, later, change.person_id)
   }
 }

@@ -73,9 +73,9 @@ spec fn takes_email(task: Task, row: Entry, found: Match) -> Bool {
 }
 
 // The email that someone shows afterward, unless a row that takes an email is applied to them.
-spec fn standing_email(task: Task, first: [Match], person_id: Int) -> Text? {
+spec fn standing_email(task: Task, holds_kept: [Match], person_id: Int) -> Text? {
   person = try task.people.get(person_id)
-  at = first.find_where(found => is_about(found, person_id))
+  at = holds_kept.find_where(found => is_about(found, person_id))
     else return email_with(person, task.roster, none)
   row = try task.rows.get(at)
   if task.is_decided(row) {
@@ -85,32 +85,36 @@ spec fn standing_email(task: Task, first: [Match], person_id: Int) -> Text? {
   }
 }
 
-spec fn moves(task: Task, first: [Match], matches: [Match], person_id: Int) -> Bool {
-  any at, found in first {
+spec fn moves(task: Task, holds_kept: [Match], taken_held: [Match], person_id: Int) -> Bool {
+  any at, found in holds_kept {
     found == :person(person_id)
-      and matches.get(at) == found
+      and taken_held.get(at) == found
       and task.rows.get(at) is some(row)
       and takes_email(task, row, found)
   }
 }
 
-spec fn is_held_as_taken(first: Match, found: Match) -> Bool {
+spec fn is_held_as_taken(earlier: Match, found: Match) -> Bool {
   :held(doubt, candidates) = found else return false
   doubt == :email_taken
-    and if first is :person(person_id) { candidates == [person_id] } else { candidates.is_empty() }
+    and if earlier is :person(person_id) {
+      candidates == [person_id]
+    } else {
+      candidates.is_empty()
+    }
 }
 
 // Each email that these rows take is nobody's, or is given up by another of them.
-spec fn is_free(task: Task, first: [Match], group: [Entry]) -> Bool {
+spec fn is_free(task: Task, holds_kept: [Match], group: [Entry]) -> Bool {
   every at, row in task.rows {
     every person_id: Int {
       if group.has(row)
-          and first.get(at) is some(found)
+          and holds_kept.get(at) is some(found)
           and takes_email(task, row, found)
-          and standing_email(task, first, person_id) == row.email {
+          and standing_email(task, holds_kept, person_id) == row.email {
         any giver, other in task.rows {
           group.has(other)
-            and first.get(giver) == :person(person_id)
+            and holds_kept.get(giver) == :person(person_id)
             and takes_email(task, other, :person(person_id))
         }
       }
@@ -118,35 +122,36 @@ spec fn is_free(task: Task, first: [Match], group: [Entry]) -> Bool {
   }
 }
 
-spec fn holds_no_free_row(task: Task, first: [Match], matches: [Match]) -> Bool {
+spec fn holds_no_free_row(task: Task, holds_kept: [Match], taken_held: [Match]) -> Bool {
   every group: List<Entry> {
-    if is_free(task, first, group) {
+    if is_free(task, holds_kept, group) {
       every at, row in task.rows {
-        if group.has(row) { matches.get(at) == first.get(at) }
+        if group.has(row) { taken_held.get(at) == holds_kept.get(at) }
       }
     }
   }
 }
 
-// `first` has the matches by id and email. Of those, `matches` holds each that takes an email which
-// someone keeps, and no more.
-spec fn holds_taken_emails(task: Task, first: [Match], matches: [Match]) -> Bool {
-  matches.size == task.rows.size
-    and first.size == task.rows.size
+// The last stage holds each row of `holds_kept` that takes an email which someone keeps, and no
+// other.
+spec fn holds_taken_emails(task: Task, holds_kept: [Match], taken_held: [Match]) -> Bool {
+  taken_held.size == task.rows.size
+    and holds_kept.size == task.rows.size
     and (every at, row in task.rows {
-      matches[at] == first[at]
-        or (takes_email(task, row, first[at]) and is_held_as_taken(first[at], matches[at]))
+      taken_held[at] == holds_kept[at]
+        or (takes_email(task, row, holds_kept[at])
+          and is_held_as_taken(holds_kept[at], taken_held[at]))
     })
     and (every at, row in task.rows {
       every person_id: Int {
-        if takes_email(task, row, first[at])
-            and matches[at] == first[at]
-            and standing_email(task, first, person_id) == row.email {
-          moves(task, first, matches, person_id)
+        if takes_email(task, row, holds_kept[at])
+            and taken_held[at] == holds_kept[at]
+            and standing_email(task, holds_kept, person_id) == row.email {
+          moves(task, holds_kept, taken_held, person_id)
         }
       }
     })
-    and holds_no_free_row(task, first, matches)
+    and holds_no_free_row(task, holds_kept, taken_held)
 }
 
 // ## Hidden matches
@@ -161,53 +166,58 @@ spec fn is_hidden(task: Task, row: Entry, person_id: Int) -> Bool {
     and not matching.vouches_for(person.personnel, row)
 }
 
-spec fn holds_hidden_matches(task: Task, plain: [Match], wary: [Match]) -> Bool {
-  plain.size == task.rows.size and wary.size == task.rows.size and every at, row in task.rows {
-    if plain[at] is :person(person_id) and is_hidden(task, row, person_id) {
-      wary[at] is :held(_, candidates) and candidates == [person_id]
-    } else {
-      wary[at] == plain[at]
+spec fn holds_hidden_matches(task: Task, matched: [Match], hidden_held: [Match]) -> Bool {
+  matched.size == task.rows.size
+    and hidden_held.size == task.rows.size
+    and every at, row in task.rows {
+      if matched[at] is :person(person_id) and is_hidden(task, row, person_id) {
+        hidden_held[at] is :held(_, candidates) and candidates == [person_id]
+      } else {
+        hidden_held[at] == matched[at]
+      }
     }
-  }
 }
 
 // These rows could all go to their people, if no hidden match were held.
-spec fn could_pass(task: Task, plain: [Match], first: [Match], group: [Entry]) -> Bool {
+spec fn could_pass(task: Task, matched: [Match], holds_kept: [Match], group: [Entry]) -> Bool {
   every at, row in task.rows {
     every person_id: Int {
       if group.has(row)
-          and plain.get(at) is some(found)
+          and matched.get(at) is some(found)
           and found is :person(_)
           and takes_email(task, row, found)
-          and standing_email(task, first, person_id) == row.email {
-        has_giver(task, plain, group, person_id)
+          and standing_email(task, holds_kept, person_id) == row.email {
+        has_giver(task, matched, group, person_id)
       }
     }
   }
 }
 
-spec fn has_giver(task: Task, plain: [Match], group: [Entry], person_id: Int) -> Bool {
+spec fn has_giver(task: Task, matched: [Match], group: [Entry], person_id: Int) -> Bool {
   any giver, other in task.rows {
     group.has(other)
-      and plain.get(giver) == :person(person_id)
+      and matched.get(giver) == :person(person_id)
       and takes_email(task, other, :person(person_id))
   }
 }
 
-spec fn would_pass(task: Task, plain: [Match], first: [Match], row: Entry) -> Bool {
+spec fn would_pass(task: Task, matched: [Match], holds_kept: [Match], row: Entry) -> Bool {
   opaque
 
-  any group: List<Entry> { could_pass(task, plain, first, group) and group.has(row) }
+  any group: List<Entry> {
+    could_pass(task, matched, holds_kept, group) and group.has(row)
+  }
 }
 
 // A hidden match that would be held anyway, for taking an email, has that as its doubt.
-spec fn has_hidden_doubts(task: Task, plain: [Match], first: [Match]) -> Bool {
+spec fn has_hidden_doubts(task: Task, matched: [Match], holds_kept: [Match]) -> Bool {
   opaque
 
   every at, row in task.rows {
-    if plain.get(at) is some(:person(person_id)) and is_hidden(task, row, person_id) {
-      first.get(at) is some(:held(doubt, _))
-        and doubt == if would_pass(task, plain, first, row) { :hidden_match } else { :email_taken }
+    if matched.get(at) is some(:person(person_id)) and is_hidden(task, row, person_id) {
+      holds_kept.get(at) is some(:held(doubt, _))
+        and doubt
+          == if would_pass(task, matched, holds_kept, row) { :hidden_match } else { :email_taken }
     }
   }
 }
@@ -252,32 +262,32 @@ spec fn keeps_holds(task: Task, held: [Hold], matches: [Match], kept: [Match]) -
 
 // ## A whole plan
 
-spec fn are_right_matches(task: Task, first: [Match]) -> Bool {
-  first.size == task.rows.size
-    and every at, row in task.rows { task.is_right_match(row, first[at]) }
+spec fn are_right_matches(task: Task, matched: [Match]) -> Bool {
+  matched.size == task.rows.size
+    and every at, row in task.rows { task.is_right_match(row, matched[at]) }
 }
 
-// How a plan came about. Each list of matches holds more rows than the one before.
+// How a plan came about: each row's match after each of the stages in plans/stages.stet.
 data Trace {
-  held: List<Hold>,      // the holds from before
-  plain: List<Match>,    // by id and email
-  wary: List<Match>,     // with hidden matches held
-  first: List<Match>,    // with the holds that last
-  matches: List<Match>,  // with taken emails held
+  held: List<Hold>,          // the holds from before
+  matched: List<Match>,      // 1. by id and email
+  hidden_held: List<Match>,  // 2. with hidden matches held
+  holds_kept: List<Match>,   // 3. with the holds that last
+  taken_held: List<Match>,   // 4. with taken emails held
 }
 
 spec fn are_settled(task: Task, trace: Trace) -> Bool {
-  are_right_matches(task, trace.plain)
+  are_right_matches(task, trace.matched)
     and holds_doubtful_rows(task, trace)
-    and holds_taken_emails(task, trace.first, trace.matches)
+    and holds_taken_emails(task, trace.holds_kept, trace.taken_held)
 }
 
 spec fn holds_doubtful_rows(task: Task, trace: Trace) -> Bool {
   opaque
 
-  holds_hidden_matches(task, trace.plain, trace.wary)
-    and keeps_holds(task, trace.held, trace.wary, trace.first)
-    and has_hidden_doubts(task, trace.plain, trace.first)
+  holds_hidden_matches(task, trace.matched, trace.hidden_held)
+    and keeps_holds(task, trace.held, trace.hidden_held, trace.holds_kept)
+    and has_hidden_doubts(task, trace.matched, trace.holds_kept)
 }
 
 spec fn has_newcomers(task: Task, matches: [Match], planned: Plan) -> Bool {
@@ -373,9 +383,9 @@ spec fn is_planned_by(task: Task, now: Moment, planned: Plan, trace: Trace) -> B
   opaque
 
   are_settled(task, trace)
-    and has_newcomers(task, trace.matches, planned)
-    and has_holds(task, trace.matches, trace.held, planned)
-    and has_changes(task, trace.matches, now, planned.changes)
+    and has_newcomers(task, trace.taken_held, planned)
+    and has_holds(task, trace.taken_held, trace.held, planned)
+    and has_changes(task, trace.taken_held, now, planned.changes)
 }
 
 // It follows from matching each row by id and email, and then holding those that are doubtful.
