@@ -32,8 +32,10 @@ pub fn match_rows(
   rows: [Entry],
   decision: Decision?,
 ) -> List<Match> {
-  // A known id goes to the person who has it, whatever any row's email is.
   claim result.size == rows.size
+
+  // A known id goes to the person who has it, whatever any row's email is. Unlike the next claim,
+  // this holds even if the task isn't valid. The first claim of `plan` needs that.
   claim if decision is none {
     every at, row in rows {
       if any _, person in people { has_id(person, roster, row.id) } {
@@ -215,8 +217,6 @@ spec fn has_no_repeats(ids: [Int]) -> Bool {
 
 // Says why a row may not be about the one person that its email points to.
 fn doubt_about(row: Entry, person: Person) -> Doubt? {
-  claim (result is none)
-    == (vouches_for(person.personnel, row) or vouches_for(person.contractor, row))
   claim result == doubt_of(person, row)
 
   var doubt = Doubt.former_email

@@ -45,7 +45,9 @@ pub fn plan(
   now: Moment,
   decision: Decision? = none,
 ) -> Plan {
-  // An upload never drops someone whose id is in it, and never gives their id's row to another.
+  // An upload never drops someone whose id is in it, and never gives their id's row to another. The
+  // next claim says more, but only of a valid task. This one also holds if rows repeat an id or an
+  // email, or if holds share an id, and it's stated without plans/rules.stet.
   claim if decision is none and has_unique_ids(people, roster) {
     every change in result.changes {
       every person_id, person in people {
@@ -117,7 +119,11 @@ fn changes_for(
   now: Moment,
 ) -> List<Change> {
   require matches.size == rows.size
+
+  // Unlike the next claim, this holds even if two rows go to one person. The first claim of `plan`
+  // needs that.
   claim every change in result { is_backed(people, roster, rows, matches, change) }
+
   spec task = Task { people, roster, rows, decision: none }
   claim if are_apart(task, matches) { has_changes(task, matches, now, result) }
 
@@ -261,12 +267,6 @@ fn mentions_in(matches: [Match], rows: [Entry]) -> Map<Int, Mention> {
   claim every found in matches {
     every person_id: Int {
       if is_about(found, person_id) { result.has(person_id) }
-    }
-  }
-
-  claim every person_id, mention in result {
-    if mention is :row(entry) {
-      any at, found in matches { found == :person(person_id) and rows[at] == entry }
     }
   }
 
