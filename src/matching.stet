@@ -209,12 +209,6 @@ spec fn is_under(by_email: Map<Text, List<Int>>, email: Text, person_id: Int) ->
   by_email.get(email) is some(ids) and ids.has(person_id)
 }
 
-spec fn has_no_repeats(ids: [Int]) -> Bool {
-  every j in 0..ids.size {
-    every i in 0..j { ids[i] != ids[j] }
-  }
-}
-
 // Says why a row may not be about the one person that its email points to.
 fn doubt_about(row: Entry, person: Person) -> Doubt? {
   claim result == doubt_of(person, row)
@@ -332,6 +326,14 @@ pub spec fn Task.is_right_match(self, row: Entry, found: Match) -> Bool {
       } else {
         @doubt(row, candidates[0]) == doubt
       }
+  }
+}
+
+pub spec fn has_no_repeats<T: Equal>(items: [T]) -> Bool {
+  every i in 0..items.size {
+    every j in 0..items.size {
+      if i != j { items[i] != items[j] }
+    }
   }
 }
 

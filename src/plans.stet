@@ -10,7 +10,8 @@ part plans/repeats
 
 import unicode
 import ./matching {
-  Decision, Hold, Match, Task, are_distinct, doubt_of, has_email, has_id, has_unique_ids,
+  Decision, Hold, Match, Task, are_distinct, doubt_of, has_email, has_id, has_no_repeats,
+  has_unique_ids,
 }
 import ./people { Entry, Listing, People, Person, current_entry, listing_in, other_list, person_in }
 import ./reports
@@ -216,7 +217,7 @@ fn last_snapshot(people: People, roster: Roster, held: [Hold]) -> List<Entry> {
   claim if has_unique_ids(people, roster)
       and have_distinct_ids(held)
       and are_held_apart(people, roster, held) {
-    have_no_repeats(result)
+    has_no_repeats(result)
   }
 
   candidates = Set.of(held.flat_map(hold => copy hold.candidates))
@@ -232,7 +233,7 @@ fn last_snapshot(people: People, roster: Roster, held: [Hold]) -> List<Entry> {
       }
     }
 
-    invariant if has_unique_ids(people, roster) { have_no_repeats(rows) }
+    invariant if has_unique_ids(people, roster) { has_no_repeats(rows) }
 
     if candidates.has(person_id) or not person.is_listed_by(roster) { continue }
     if person.listing(roster) is some(listing) { rows.push(listing.entry) }

@@ -50,7 +50,7 @@ spec fn is_outcome(task: Task, now: Moment, trace: Trace, after: Stored) -> Bool
           }
       }
     })
-    and are_held_once(after.held)
+    and has_no_repeats(after.held)
     and every hold: Hold {
       after.held.has(hold) == is_waiting(task, trace.taken_held, hold)
     }

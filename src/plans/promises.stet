@@ -26,7 +26,7 @@ spec fn is_saved(
         or any change in planned.changes { change.person_id == person_id })
   })
     and are_created(people, roster, planned.newcomers, after.people)
-    and are_held_once(after.held)
+    and has_no_repeats(after.held)
     and (every hold in planned.opened_holds { after.held.has(hold) })
     and (every hold in held {
       planned.closed_holds.has(hold.entry.id) or after.held.has(hold)
@@ -55,14 +55,6 @@ spec fn are_created(people: People, roster: Roster, newcomers: [Entry], after: P
           }
       }
     }
-}
-
-spec fn are_held_once(held: [Hold]) -> Bool {
-  every i in 0..held.size {
-    every j in 0..held.size {
-      if i != j { held[i] != held[j] }
-    }
-  }
 }
 
 // Planning the task from what was read, and saving that plan, leaves `after`. `task` has everyone.

@@ -410,11 +410,3 @@ spec fn are_held_apart(people: People, roster: Roster, held: [Hold]) -> Bool {
     every _, person in people { current_entry(person, roster) != hold.entry }
   }
 }
-
-spec fn have_no_repeats(rows: [Entry]) -> Bool {
-  every i in 0..rows.size {
-    every j in 0..rows.size {
-      if i != j { rows[i] != rows[j] }
-    }
-  }
-}
