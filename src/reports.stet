@@ -60,7 +60,8 @@ pub fn report_of(plan: Plan, people: People, roster: Roster, held: [Hold]) -> Re
 
   claim if has_unique_ids(people, roster) {
     every shown in result.holds {
-      shown.risk == if is_new_threat(shown.row, people, roster, held) { :replaced } else { none }
+      shown.risk
+        == if is_newly_risky_row(shown.row, people, roster, held) { :replaced } else { none }
     }
   }
 
@@ -68,10 +69,10 @@ pub fn report_of(plan: Plan, people: People, roster: Roster, held: [Hold]) -> Re
     == result.changes.count(shown => shown.risk is not none)
       + result.holds.count(shown => shown.risk is not none)
   claim result.changes.count(shown => shown.risk is not none)
-    == plan.changes.count(planned => is_risky(planned, people, roster))
+    == plan.changes.count(planned => is_risky_change(planned, people, roster))
 
   var changes = plan.changes.map(change => describe(change, people, roster))
-  spec risky = plan.changes.count(planned => is_risky(planned, people, roster))
+  spec risky = plan.changes.count(planned => is_risky_change(planned, people, roster))
   prove changes.count(shown => shown.risk is not none) == risky
   for entry in plan.newcomers {
     invariant changes.count(shown => shown.risk is not none) == risky
@@ -107,7 +108,7 @@ pub fn report_of(plan: Plan, people: People, roster: Roster, held: [Hold]) -> Re
 
 fn describe(change: Change, people: People, roster: Roster) -> ChangedRow {
   claim describes(result, change, people, roster)
-  claim (result.risk is not none) == is_risky(change, people, roster)
+  claim (result.risk is not none) == is_risky_change(change, people, roster)
 
   before = person_in(people, change.person_id).listing(roster)?.entry
   after: Entry? = if change.listing.dropped_at is none { change.listing.entry } else { none }
@@ -126,7 +127,8 @@ fn describe_holds(
   claim every at, shown in result { shown.hold() == holds[at] }
   claim if has_unique_ids(people, roster) {
     every shown in result {
-      shown.risk == if is_new_threat(shown.row, people, roster, earlier) { :replaced } else { none }
+      shown.risk
+        == if is_newly_risky_row(shown.row, people, roster, earlier) { :replaced } else { none }
     }
   }
 
@@ -175,13 +177,13 @@ spec fn describes(shown: ChangedRow, planned: Change, people: People, roster: Ro
     and shown.before == last_row(people, roster, planned.person_id)
     and if planned.listing.dropped_at is none {
       shown.after == planned.listing.entry
-        and shown.risk == if is_risky(planned, people, roster) { :replaced } else { none }
+        and shown.risk == if is_risky_change(planned, people, roster) { :replaced } else { none }
     } else {
       shown.after is none and shown.risk == :dropped
     }
 }
 
-pub spec fn is_risky(planned: Change, people: People, roster: Roster) -> Bool {
+pub spec fn is_risky_change(planned: Change, people: People, roster: Roster) -> Bool {
   planned.listing.dropped_at is not none
     or (last_row(people, roster, planned.person_id) is some(last)
       and replaces(planned.listing.entry, last))
@@ -194,7 +196,7 @@ pub spec fn replaces(row: Entry, last: Entry) -> Bool {
 }
 
 // The row would replace whoever has its id, if it were applied.
-pub spec fn is_threat(row: Entry, people: People, roster: Roster) -> Bool {
+pub spec fn is_risky_row(row: Entry, people: People, roster: Roster) -> Bool {
   any _, person in people {
     listing_in(person, roster) is some(last) and replaces(row, last.entry)
   }
@@ -206,6 +208,6 @@ pub spec fn is_held_already(row: Entry, held: [Hold]) -> Bool {
   }
 }
 
-pub spec fn is_new_threat(row: Entry, people: People, roster: Roster, held: [Hold]) -> Bool {
-  is_threat(row, people, roster) and not is_held_already(row, held)
+pub spec fn is_newly_risky_row(row: Entry, people: People, roster: Roster, held: [Hold]) -> Bool {
+  is_risky_row(row, people, roster) and not is_held_already(row, held)
 }

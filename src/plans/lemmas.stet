@@ -550,10 +550,16 @@ proof fn held_rows_person_is_unchanged(
     and listing_in(person, task.roster) == listing_in(after.people[person_id], task.roster)
 }
 
-proof fn threat_was_one_before(task: Task, seen: Stored, now: Moment, after: Stored, hold: Hold) {
+proof fn held_row_was_risky_before(
+  task: Task,
+  seen: Stored,
+  now: Moment,
+  after: Stored,
+  hold: Hold,
+) {
   require leads_to(task, seen, now, after)
-  require after.held.has(hold), reports.is_threat(hold.entry, after.people, task.roster)
-  claim task.rows.has(hold.entry) and reports.is_threat(hold.entry, task.people, task.roster)
+  require after.held.has(hold), reports.is_risky_row(hold.entry, after.people, task.roster)
+  claim task.rows.has(hold.entry) and reports.is_risky_row(hold.entry, task.people, task.roster)
 
   has_a_trace(task, seen, now, after)
   prove every trace: Trace {

@@ -329,42 +329,49 @@ spec fn may_share(task: Task, person_id: Int, later: Person, email: Text) -> Boo
 
 // The brake goes by a report's `at_risk`. However many people end up dropped or replaced, they're
 // no more than that.
-pub proof fn no_harm_goes_uncounted(
+pub proof fn no_risky_change_goes_uncounted(
   task: Task,
   seen: Stored,
   now: Moment,
   after: Stored,
-  harmed: List<Int>,
+  affected: List<Int>,
   planned: Plan,
 ) {
-  require leads_to(task, seen, now, after), harmed.all_distinct(id => id)
+  require leads_to(task, seen, now, after), affected.all_distinct(id => id)
   require planned == plan(seen.people, task.roster, seen.held, task.rows, now, task.decision)
-  require every person_id in harmed { is_harmed(task, after, person_id) }
+  require every person_id in affected { is_dropped_or_replaced(task, after, person_id) }
   claim if reports.report_of(planned, seen.people, task.roster, seen.held) returns report {
-    harmed.size <= report.at_risk
+    affected.size <= report.at_risk
   }
 
-  spec risky = planned.changes.filter(change => reports.is_risky(change, seen.people, task.roster))
+  spec risky =
+    planned.changes.filter(change => reports.is_risky_change(change, seen.people, task.roster))
   spec ids = risky.map(change => change.person_id)
-  prove every person_id in harmed { ids.has(person_id) } by {
-    harm_is_planned(task, seen, planned, after, person_id)
+  prove every person_id in affected { ids.has(person_id) } by {
+    risky_change_is_planned(task, seen, planned, after, person_id)
   }
 
-  pigeonhole(harmed, id => id, ids)
+  pigeonhole(affected, id => id, ids)
 }
 
-proof fn harm_is_planned(task: Task, seen: Stored, planned: Plan, after: Stored, person_id: Int) {
+proof fn risky_change_is_planned(
+  task: Task,
+  seen: Stored,
+  planned: Plan,
+  after: Stored,
+  person_id: Int,
+) {
   require is_saved(task.people, task.roster, seen.held, planned, after), covers(seen, task)
   require every change in planned.changes { seen.people.has(change.person_id) }
-  require is_harmed(task, after, person_id)
+  require is_dropped_or_replaced(task, after, person_id)
   claim any change in planned.changes { change.person_id == person_id }
   claim every change in planned.changes {
-    if change.person_id == person_id { reports.is_risky(change, seen.people, task.roster) }
+    if change.person_id == person_id { reports.is_risky_change(change, seen.people, task.roster) }
   }
 }
 
 // The list had them and no longer does, or their id has another email and another name.
-spec fn is_harmed(task: Task, after: Stored, person_id: Int) -> Bool {
+spec fn is_dropped_or_replaced(task: Task, after: Stored, person_id: Int) -> Bool {
   last = listing_of(task.people, task.roster, person_id) else return false
   later = after.people.get(person_id) else return true
   row = current_entry(later, task.roster) else return last.dropped_at is none
@@ -373,7 +380,7 @@ spec fn is_harmed(task: Task, after: Stored, person_id: Int) -> Bool {
 
 // A held row that could replace someone has a risk in the report, unless the list already held it
 // and it could then too. So by induction, each such row has been counted by some upload's report.
-pub proof fn no_threat_goes_uncounted(
+pub proof fn no_risky_row_goes_uncounted(
   task: Task,
   seen: Stored,
   now: Moment,
@@ -383,20 +390,20 @@ pub proof fn no_threat_goes_uncounted(
 ) {
   require leads_to(task, seen, now, after)
   require planned == plan(seen.people, task.roster, seen.held, task.rows, now, task.decision)
-  require after.held.has(hold), reports.is_threat(hold.entry, after.people, task.roster)
-  claim reports.is_threat(hold.entry, task.people, task.roster)
+  require after.held.has(hold), reports.is_risky_row(hold.entry, after.people, task.roster)
+  claim reports.is_risky_row(hold.entry, task.people, task.roster)
   claim if reports.report_of(planned, seen.people, task.roster, seen.held) returns report {
     reports.is_held_already(hold.entry, seen.held)
       or any shown in report.holds { shown.row == hold.entry and shown.risk == :replaced }
   }
 
-  threat_was_one_before(task, seen, now, after, hold)
+  held_row_was_risky_before(task, seen, now, after, hold)
   narrowed_task_is_valid(task, seen)
 }
 
 // A decision has no report. It only replaces someone by a row that was held, and any row that it
 // leaves held and that could replace someone was held, and could, before.
-pub proof fn a_decision_brings_no_threat(task: Task, seen: Stored, now: Moment, after: Stored) {
+pub proof fn a_decision_brings_no_risky_row(task: Task, seen: Stored, now: Moment, after: Stored) {
   require leads_to(task, seen, now, after)
   require every row in task.rows {
     is_in_last_snapshot(seen.people, task.roster, seen.held, row)
@@ -411,8 +418,8 @@ pub proof fn a_decision_brings_no_threat(task: Task, seen: Stored, now: Moment, 
   }
 
   claim every hold in after.held {
-    if reports.is_threat(hold.entry, after.people, task.roster) {
-      reports.is_threat(hold.entry, task.people, task.roster)
+    if reports.is_risky_row(hold.entry, after.people, task.roster) {
+      reports.is_risky_row(hold.entry, task.people, task.roster)
         and any earlier in seen.held { earlier.entry == hold.entry }
     }
   }
@@ -425,11 +432,11 @@ pub proof fn a_decision_brings_no_threat(task: Task, seen: Stored, now: Moment, 
   }
 
   prove every hold in after.held {
-    if reports.is_threat(hold.entry, after.people, task.roster) {
-      task.rows.has(hold.entry) and reports.is_threat(hold.entry, task.people, task.roster)
+    if reports.is_risky_row(hold.entry, after.people, task.roster) {
+      task.rows.has(hold.entry) and reports.is_risky_row(hold.entry, task.people, task.roster)
     }
   } by {
-    threat_was_one_before(task, seen, now, after, hold)
+    held_row_was_risky_before(task, seen, now, after, hold)
   }
 }
 
