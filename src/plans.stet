@@ -1,12 +1,12 @@
 // Works out what a snapshot changes. A plan's listings and holds are all for the snapshot's own
 // list, so it can't touch what another source said.
-part plans/stages
-part plans/rules
-part plans/promises
-part plans/lemmas
-part plans/stage_lemmas
-part plans/concerns
-part plans/repeats
+part plans/stages          // how rows are matched and held
+part plans/rules           // what a plan has to be
+part plans/stage_lemmas    // why it is
+part plans/concerns        // why it needn't read everyone
+part plans/promises        // what follows for the directory
+part plans/promise_lemmas  // why that follows
+part plans/repeats         // why a repeat changes nothing
 
 import unicode
 import ./matching {

@@ -1,4 +1,5 @@
-// Steps toward the claims about hidden matches, and about holds that last.
+// What each stage leaves true of the matches. These are steps toward the claims on `plan` and its
+// stages, and the other proofs use them too.
 part of plans
 
 // A hold only lasts in place of a newcomer, and nobody has been matched to its candidates.
@@ -52,6 +53,11 @@ spec fn follow_names(task: Task, matches: [Match]) -> Bool {
   }
 }
 
+proof fn right_matches_fit(task: Task, matched: [Match]) {
+  require task.is_valid(), are_right_matches(task, matched)
+  claim follow_names(task, matched)
+}
+
 proof fn kept_holds_fit(task: Task, held: [Hold], matches: [Match], kept: [Match]) {
   require task.is_valid(), follow_names(task, matches), keeps_holds(task, held, matches, kept)
   claim fit_together(task, kept)
@@ -90,7 +96,29 @@ proof fn doubtful_matches_fit(task: Task, trace: Trace) {
   kept_rows_were_new(task, trace.held, trace.hidden_held, trace.holds_kept)
 }
 
-// ## Trying a snapshot without holding its hidden matches
+proof fn held_matches_fit(task: Task, trace: Trace) {
+  require task.is_valid(), are_settled(task, trace)
+  claim fit_together(task, trace.taken_held)
+
+  doubtful_matches_fit(task, trace)
+}
+
+// Any row that's about someone tells their standing email.
+proof fn standing_email_by_row(task: Task, holds_kept: [Match], at: Int, person_id: Int) {
+  require task.is_valid(),
+    fit_together(task, holds_kept),
+    0 <= at < holds_kept.size,
+    is_about(holds_kept[at], person_id)
+  claim task.people.get(person_id) is some(person)
+    and standing_email(task, holds_kept, person_id)
+      == if task.is_decided(task.rows[at]) {
+        email_with(person, task.roster, task.rows[at].email)
+      } else {
+        active_email(person)
+      }
+}
+
+// ## The second stage's trial, in which no hidden match is held
 
 spec fn is_alike(task: Task, matched: [Match], holds_kept: [Match], trial_kept: [Match]) -> Bool {
   only_holds_newcomers(task, matched, trial_kept) and every person_id: Int {

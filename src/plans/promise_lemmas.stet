@@ -1,17 +1,5 @@
-// Steps toward the claims on `plan`.
+// Steps toward the promises in plans/promises.stet. Those about a repeat are in plans/repeats.stet.
 part of plans
-
-proof fn right_matches_fit(task: Task, matched: [Match]) {
-  require task.is_valid(), are_right_matches(task, matched)
-  claim follow_names(task, matched)
-}
-
-proof fn held_matches_fit(task: Task, trace: Trace) {
-  require task.is_valid(), are_settled(task, trace)
-  claim fit_together(task, trace.taken_held)
-
-  doubtful_matches_fit(task, trace)
-}
 
 // ## What a saved plan leaves
 
@@ -320,21 +308,6 @@ proof fn decided_row_is_applied(task: Task, now: Moment, trace: Trace, after: St
 }
 
 // ## Emails
-
-// Any row that's about someone tells their standing email.
-proof fn standing_email_by_row(task: Task, holds_kept: [Match], at: Int, person_id: Int) {
-  require task.is_valid(),
-    fit_together(task, holds_kept),
-    0 <= at < holds_kept.size,
-    is_about(holds_kept[at], person_id)
-  claim task.people.get(person_id) is some(person)
-    and standing_email(task, holds_kept, person_id)
-      == if task.is_decided(task.rows[at]) {
-        email_with(person, task.roster, task.rows[at].email)
-      } else {
-        active_email(person)
-      }
-}
 
 // Someone shows their standing email, unless a row that takes an email was applied to them.
 proof fn shows_standing_email(
