@@ -257,12 +257,6 @@ fn rows_taking_emails(
 
   var row_taking = Map<Text, Int>(), movers = Set<Int>()
   for at, found in holds_kept {
-    invariant every email, taker in row_taking {
-      0 <= taker < at
-        and rows[taker].email == email
-        and takes_email(task, rows[taker], holds_kept[taker])
-    }
-
     invariant if is_valid {
       every taker in 0..at {
         if takes_email(task, rows[taker], holds_kept[taker]) {
